@@ -1,0 +1,12 @@
+# Notes
+
+## Open questions
+- SPEC.md doesn't say whether the text is always valid UTF-8. Logs often aren't, so any bytes are accepted and kept as they are, and an edit may start or end inside a character.
+- SPEC.md doesn't say what ends a line. Here it's LF or CR LF. A CR by itself doesn't.
+
+## Rules that must always hold
+1. Every answer is the one that a plain scan from the start of the text would give, however many edits came before.
+2. Where the chunks happen to split never changes an answer, even on one enormous line full of tabs.
+3. An edit changes the bytes that I named and no others, and an edit that's refused changes nothing.
+4. A jump to a line and column never leaves my cursor on another line, inside a character, or between a CR and its LF.
+5. A keystroke or a jump stays quick however large the file or long the line: it reads a few chunks and the summaries above them.
