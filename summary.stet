@@ -1,0 +1,65 @@
+// What a stretch of text does to a cursor that passes over it.
+//
+// A tab's width depends on all that comes before it on its line, so a stretch has no width of its
+// own. But after its first tab the cursor is on a tab stop, and every stop is like every other. So
+// two numbers describe a stretch wherever it starts, however many tabs it has.
+
+// The distance between tab stops. The upper limit keeps the columns of any text that fits in memory
+// within an Int.
+pub type TabWidth = Int where 1 <= it <= 65_535
+
+// A place in the text, counted from zero in all three ways.
+pub data Cursor { offset: Int = 0, line: Int = 0, column: Int = 0 }
+
+// How a stretch changes the column.
+pub type Motion =
+  | forward(Int)      // It has no tab or newline, and is this wide.
+  | tabbed(Int, Int)  // Its width before its first tab, and its width from that tab's stop onward.
+  | to_column(Int)    // It has a newline, so it ends in this column wherever it starts.
+
+pub data Summary { size: Int = 0, newlines: Int = 0, motion: Motion = :forward(0) }
+
+// Returns the column that a tab in `column` moves the cursor to.
+pub fn next_tab_stop(column: Int, tab_width: TabWidth) -> Int {
+  require column >= 0
+
+  // The usual widths don't need a division.
+  if tab_width.is_power_of_two() { return (column & ~(tab_width - 1)) + tab_width }
+  column - column % tab_width + tab_width
+}
+
+fn Motion.applied_to(self, column: Int, tab_width: TabWidth) -> Int {
+  match self {
+    :forward(width) => column + width
+    :tabbed(before, after) => next_tab_stop(column + before, tab_width) + after
+    :to_column(end) => end
+  }
+}
+
+fn Motion.then(self, next: Motion, tab_width: TabWidth) -> Motion {
+  match (self, next) {
+    (_, :to_column(end)) => :to_column(end)
+    (:to_column(end), _) => :to_column(next.applied_to(end, tab_width))
+    (:tabbed(before, after), _) => :tabbed(before, next.applied_to(after, tab_width))
+    (:forward(width), :tabbed(before, after)) => :tabbed(width + before, after)
+    (:forward(width), :forward(more)) => :forward(width + more)
+  }
+}
+
+// Returns the summary of this stretch followed by `next`.
+pub fn Summary.then(self, next: Summary, tab_width: TabWidth) -> Summary {
+  Summary {
+    size: @size + next.size,
+    newlines: @newlines + next.newlines,
+    motion: @motion.then(next.motion, tab_width),
+  }
+}
+
+// Returns where this cursor would be after passing over a stretch.
+pub fn Cursor.after(self, stretch: Summary, tab_width: TabWidth) -> Cursor {
+  Cursor {
+    offset: @offset + stretch.size,
+    line: @line + stretch.newlines,
+    column: stretch.motion.applied_to(@column, tab_width),
+  }
+}
