@@ -1,0 +1,39 @@
+// Made-up text that's dense with whatever could go wrong at the edge of a chunk or a vector block.
+import random
+
+const characters: List<Text> = [
+  "a",
+  "~",
+  " ",
+  "\t",
+  "\t",
+  "\r",
+  "\u{1b}",
+  "\u{7f}",
+  "\u{0}",
+  "é",
+  "\u{301}",
+  "語",
+  "😀",
+]
+
+// Parts of characters, some of which make a whole one when they meet.
+const stray_bytes: List<u8> = [0x80, 0x80, 0x98, 0x9f, 0xa9, 0xc3, 0xe8, 0xed, 0xf0, 0xff]
+
+pub type Style = short_lines | long_lines | one_line | tabs | broken
+
+pub fn text(edit rng: random.Rng, style: Style, pieces: Int) -> List<u8> {
+  var out = List<u8>()
+  for _ in 0..pieces {
+    match style {
+      :short_lines if rng.below(4) == 0 => out.extend(if rng.chance(0.5) { "\n" } else { "\r\n" })
+      :long_lines if rng.below(150) == 0 => out.push('\n')
+      :long_lines if rng.below(40) != 0 => out.push('x')
+      :tabs => out.push(if rng.chance(0.7) { '\t' } else { 'x' })
+      :broken if rng.below(4) != 0 => out.push(stray_bytes[rng.below(stray_bytes.size)])
+      else => out.extend(characters[rng.below(characters.size)])
+    }
+  }
+
+  out
+}
