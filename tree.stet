@@ -1,0 +1,101 @@
+// A B-tree whose leaves are chunks of text, and whose nodes each keep a summary of their text.
+//
+// Between calls, every summary is current, every chunk is at the same depth, and every node but the
+// root is at least a quarter full. No character is split between two chunks, so each chunk can be
+// read by itself.
+import ./scan
+import ./summary { Summary, TabWidth }
+
+// The sizes are fields so that tests can make a deep tree from a short text. At their lower limits,
+// a node that's just been split is still a quarter full.
+pub data Layout { tab_width: TabWidth, chunk_size: Int = 1024, fanout: Int = 16 }
+  where chunk_size >= 16 and fanout >= 4
+
+type Content = chunk(List<u8>) | children(List<Node>)
+type Node { summary: Summary, content: Content }
+
+pub type Tree { layout: Layout, root: Node }
+
+pub fn Tree.new(text: [u8], layout: Layout) -> Tree {
+  Tree { layout, root: root_of(leaves_of(text, layout), layout) }
+}
+
+pub fn Tree.summary(self) -> Summary { @root.summary }
+
+// Copies the bytes from `start` up to `end`.
+pub fn Tree.bytes(self, start: Int, end: Int) -> List<u8> {
+  require 0 <= start <= end <= @root.summary.size
+
+  var out = List<u8>()
+  out.reserve(end - start)
+  @root.copy_bytes(start, end, edit out)
+  out
+}
+
+fn Node.copy_bytes(self, start: Int, end: Int, edit out: List<u8>) {
+  match @content {
+    :chunk(bytes) => out.extend(bytes[start..end])
+    :children(children) => {
+      var at = 0
+      for child in children {
+        if at >= end { break }
+        size = child.summary.size
+        if at + size > start {
+          child.copy_bytes(max(start - at, 0), min(end - at, size), edit out)
+        }
+
+        at += size
+      }
+    }
+  }
+}
+
+fn Node.new(take content: Content, layout: Layout) -> Node {
+  Node { summary: content.summarize(layout.tab_width), content }
+}
+
+fn Content.summarize(self, tab_width: TabWidth) -> Summary {
+  match self {
+    :chunk(bytes) => scan.summarize(bytes, tab_width)
+    :children(children) => {
+      var whole = Summary {}
+      for child in children { whole = whole.then(child.summary, tab_width) }
+      whole
+    }
+  }
+}
+
+// Returns where part `index` starts, if `total` items are shared evenly among `parts`.
+fn even_cut(total: Int, parts: Int, index: Int) -> Int {
+  total / parts * index + min(index, total % parts)
+}
+
+// Cuts text between characters into chunks of about equal size. Empty text makes one empty chunk.
+fn leaves_of(text: [u8], layout: Layout) -> List<Node> {
+  // Moving a cut back to the start of its character makes the next chunk longer.
+  count = max(text.size.ceil_div(layout.chunk_size - scan.max_continuation), 1)
+  List.filled_by(count, index => {
+    start = scan.char_start(text, even_cut(text.size, count, index))
+    end = scan.char_start(text, even_cut(text.size, count, index + 1))
+    Node(:chunk(copy text[start..end]), layout)
+  })
+}
+
+// Shares nodes evenly among as few new parents as can hold them.
+fn parents_of(take nodes: List<Node>, layout: Layout) -> List<Node> {
+  total = nodes.size
+  count = total.ceil_div(layout.fanout)
+  var parents = List<Node>()
+  for index in reverse 0..count {
+    parents.push(Node(:children(nodes.split_off(even_cut(total, count, index))), layout))
+  }
+
+  parents.reverse()
+  parents
+}
+
+// Adds levels above a row of nodes until there's just one.
+fn root_of(take nodes: List<Node>, layout: Layout) -> Node {
+  while nodes.size > 1 { nodes = parents_of(nodes, layout) }
+  nodes.remove(0)
+}

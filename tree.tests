@@ -1,0 +1,76 @@
+import random
+import ./summary { Cursor }
+import ./tests/plain
+import ./tests/samples { Style }
+
+// With these, a few hundred bytes make a tree of several levels.
+type Sizes { tab_width: Int, chunk_size: Int, fanout: Int }
+  where 1 <= tab_width <= 9 and 16 <= chunk_size <= 24 and 4 <= fanout <= 12
+
+fn Sizes.layout(self) -> Layout {
+  Layout { tab_width: @tab_width, chunk_size: @chunk_size, fanout: @fanout }
+}
+
+// Checks a node and all below it, collects its chunks, and returns its height.
+fn check_node(node: Node, layout: Layout, is_root: Bool, edit chunks: List<List<u8>>) -> Int {
+  expect node.summary == node.content.summarize(layout.tab_width)
+  match node.content {
+    :chunk(bytes) => {
+      expect bytes.size <= layout.chunk_size
+      expect is_root or bytes.size >= layout.chunk_size / 4
+      chunks.push(bytes)
+      0
+    }
+    :children(children) => {
+      expect 2 <= children.size <= layout.fanout
+      expect is_root or children.size >= layout.fanout / 4
+      heights = children.map(child => check_node(child, layout, false, edit chunks))
+      expect heights.all(height => height == heights[0])
+      heights[0] + 1
+    }
+  }
+}
+
+// Checks all that the top of tree.stet promises, and that the tree holds `text`.
+fn check_structure(tree: Tree, text: [u8]) {
+  var chunks = List<List<u8>>(), place = plain.Place {}, seam = 0
+  _ = check_node(tree.root, tree.layout, true, edit chunks)
+  expect chunks.flatten() == text
+
+  for chunk in chunks {
+    seam += chunk.size
+    place = plain.at_offset(text, seam, tree.layout.tab_width, place)
+    expect place.offset == seam or text[seam] == '\n'  // A seam may follow the CR of a CR LF.
+  }
+
+  expect Cursor {}.after(tree.summary(), tree.layout.tab_width) == cursor_of(place)
+}
+
+fn cursor_of(place: plain.Place) -> Cursor {
+  Cursor { offset: place.offset, line: place.line, column: place.column }
+}
+
+test "a new tree is sound, and gives back any part of its text" (
+  seed: u16,
+  style: Style,
+  pieces: u8,
+  sizes: Sizes,
+) {
+  var rng = random.new(seed)
+  text = samples.text(edit rng, style, pieces)
+  tree = Tree(text, sizes.layout())
+  check_structure(tree, text)
+
+  for _ in 0..20 {
+    start = rng.below(text.size + 1)
+    end = start + rng.below(text.size - start + 1)
+    expect tree.bytes(start, end) == text[start..end]
+  }
+}
+
+test "text of any length is cut into chunks that are neither too full nor too empty" {
+  for count in 0..70 {
+    text = "x".repeat(count % 4) + "😀".repeat(count / 4)
+    check_structure(Tree(text, Layout { tab_width: 8, chunk_size: 16, fanout: 4 }), text)
+  }
+}
