@@ -4,7 +4,7 @@
 // root is at least a quarter full. No character is split between two chunks, so each chunk can be
 // read by itself.
 import ./scan
-import ./summary { Summary, TabWidth }
+import ./summary { Cursor, Summary, TabWidth }
 
 // The sizes are fields so that tests can make a deep tree from a short text. At their lower limits,
 // a node that's just been split is still a quarter full.
@@ -21,6 +21,74 @@ pub fn Tree.new(text: [u8], layout: Layout) -> Tree {
 }
 
 pub fn Tree.summary(self) -> Summary { @root.summary }
+
+// Returns the first chunk whose end doesn't meet `is_before_goal`, or else the last chunk, and the
+// place where that chunk starts.
+inline fn Tree.seek(self, is_before_goal: fn(Cursor) -> Bool) -> ([u8], Cursor) {
+  from self
+
+  var node: read Node = @root, start = Cursor {}
+  loop {
+    match node.content {
+      :chunk(bytes) => return (bytes, start)
+      :children(children) => {
+        var index = 0
+        while index < children.size - 1 {
+          end = start.after(children[index].summary, @layout.tab_width)
+          if not is_before_goal(end) { break }
+          start = end
+          index += 1
+        }
+
+        node = children[index]
+      }
+    }
+  }
+}
+
+fn Tree.byte_at(self, offset: Int) -> u8? {
+  (chunk, start) = @seek(end => end.offset <= offset)
+  chunk.get(offset - start.offset)
+}
+
+// Returns the place of the character that holds the byte at `offset`, or of the text's end.
+pub fn Tree.cursor_at(self, offset: Int) -> Cursor {
+  require 0 <= offset <= @root.summary.size
+
+  (chunk, start) = @seek(end => end.offset <= offset)
+  passed = chunk[..scan.char_start(chunk, offset - start.offset)]
+  start.after(scan.summarize(passed, @layout.tab_width), @layout.tab_width)
+}
+
+pub fn Tree.line_start(self, line: Int) -> Int {
+  require 0 <= line <= @root.summary.newlines
+
+  (chunk, start) = @seek(end => end.line < line)
+  start.offset + skip_lines(chunk, line - start.line)
+}
+
+// Returns the offset of the character that covers a column of a line, or else of that line's end.
+pub fn Tree.offset_at(self, line: Int, column: Int) -> Int {
+  require 0 <= line <= @root.summary.newlines, column >= 0
+
+  (chunk, start) = @seek(end => end.line < line or (end.line == line and end.column <= column))
+  from = skip_lines(chunk, line - start.line)
+  to = from + (scan.find(chunk[from..], '\n') else chunk.size - from)
+  first_column = if line == start.line { start.column } else { 0 }
+  stop = from + scan.walk(chunk[from..to], first_column, column, @layout.tab_width).0
+
+  // A line ends before its CR LF, and the CR may be in the chunk before.
+  offset = start.offset + stop
+  if chunk.get(stop) == '\n' and @byte_at(offset - 1) == '\r' { offset - 1 } else { offset }
+}
+
+// Returns the offset just after the first `count` newlines of a chunk.
+fn skip_lines(chunk: [u8], count: Int) -> Int {
+  if count == 0 { return 0 }
+  1
+    + (scan.find(chunk, '\n', count - 1)
+      else panic("a chunk has the newlines that its summary counts"))
+}
 
 // Copies the bytes from `start` up to `end`.
 pub fn Tree.bytes(self, start: Int, end: Int) -> List<u8> {

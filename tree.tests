@@ -46,6 +46,29 @@ fn check_structure(tree: Tree, text: [u8]) {
   expect Cursor {}.after(tree.summary(), tree.layout.tab_width) == cursor_of(place)
 }
 
+// Asks for every offset, every line, and every column up to just past the end of each line.
+fn check_answers(tree: Tree, text: [u8]) {
+  tab_width = tree.layout.tab_width
+  var place = plain.Place {}
+  for offset in 0..=text.size {
+    place = plain.at_offset(text, offset, tab_width, place)
+    cursor = tree.cursor_at(offset)
+    expect (cursor.line, cursor.column) == (place.line, place.column)
+  }
+
+  for line, start in plain.line_starts(text) {
+    expect tree.line_start(line) == start
+    place = plain.Place { offset: start, line }
+    end = plain.at_column(text, line, Int.max_value(), tab_width, place) else panic("no such line")
+    expect tree.offset_at(line, Int.max_value()) == end.offset
+
+    for column in 0..end.column + 2 {
+      place = plain.at_column(text, line, column, tab_width, place) else panic("no such line")
+      expect tree.offset_at(line, column) == place.offset
+    }
+  }
+}
+
 fn cursor_of(place: plain.Place) -> Cursor {
   Cursor { offset: place.offset, line: place.line, column: place.column }
 }
@@ -72,5 +95,20 @@ test "text of any length is cut into chunks that are neither too full nor too em
   for count in 0..70 {
     text = "x".repeat(count % 4) + "😀".repeat(count / 4)
     check_structure(Tree(text, Layout { tab_width: 8, chunk_size: 16, fanout: 4 }), text)
+  }
+}
+
+test "a new tree answers as a plain scan does" (seed: u16, style: Style, pieces: u8, sizes: Sizes) {
+  var rng = random.new(seed)
+  text = samples.text(edit rng, style, pieces)
+  check_answers(Tree(text, sizes.layout()), text)
+}
+
+test "a line ends before its CR LF wherever the chunks split" {
+  for before in 0..30 {
+    text = "x".repeat(before) + "\r\n" + "y".repeat(30 - before)
+    tree = Tree(text, Layout { tab_width: 8, chunk_size: 16, fanout: 4 })
+    expect tree.offset_at(0, 99) == before
+    check_answers(tree, text)
   }
 }
