@@ -118,6 +118,130 @@ fn Node.copy_bytes(self, start: Int, end: Int, edit out: List<u8>) {
   }
 }
 
+// Replaces the bytes from `start` up to `end`.
+pub fn Tree.replace(edit self, start: Int, end: Int, bytes: [u8]) {
+  require 0 <= start <= end <= @root.summary.size
+
+  if continues_char(bytes.first()) or continues_char(@byte_at(end)) {
+    @rewrite_with_neighbors(start, end, bytes)
+  } else {
+    @root.splice(start, end, bytes, @layout)
+  }
+
+  if @root.is_overfull(@layout) { @root = root_of(@root.drain_into_parts(@layout), @layout) }
+  while edit @root.content is :children(children) and children.size == 1 {
+    only_child = children.remove(0)
+    @root = only_child
+  }
+}
+
+fn continues_char(byte: u8?) -> Bool { byte is some(value) and scan.is_continuation(value) }
+
+// An edit beside a continuation byte may put a character together from parts in different chunks.
+// A splice puts all its new bytes in one chunk, so this widens it to take in the whole of any such
+// character.
+fn Tree.rewrite_with_neighbors(edit self, start: Int, end: Int, bytes: [u8]) {
+  wide_start = max(start - scan.max_continuation, 0)
+  var wide_end = end
+  while wide_end < end + scan.max_continuation and continues_char(@byte_at(wide_end)) {
+    wide_end += 1
+  }
+
+  widened = concat([@bytes(wide_start, start), bytes, @bytes(end, wide_end)])
+  @root.splice(wide_start, wide_end, widened, @layout)
+}
+
+// Replaces a range of this node's text, and refreshes the summaries on the way back up. It may
+// leave the node itself too full or too empty, for its parent to mend.
+fn Node.splice(edit self, start: Int, end: Int, bytes: [u8], layout: Layout) {
+  match edit @content {
+    :chunk(chunk) => chunk.replace_range(start, end, copy bytes)
+    :children(children) => {
+      (first, first_start) = child_at(children, start)
+      first_size = children[first].summary.size
+      if end > first_start + first_size {
+        // The children in between are dropped without being read.
+        (last, last_start) = child_at(children, end - 1)
+        children[last].splice(0, end - last_start, [], layout)
+        children.remove_range(first + 1, last)
+      }
+
+      children[first].splice(start - first_start, min(end - first_start, first_size), bytes, layout)
+      rebalance(edit children, layout)
+    }
+  }
+
+  @summary = @content.summarize(layout.tab_width)
+}
+
+// Returns the index of the child that holds the byte at `offset`, or else of the last child, and
+// the offset where that child starts.
+fn child_at(children: [Node], offset: Int) -> (Int, Int) {
+  var index = 0, start = 0
+  while index < children.size - 1 and start + children[index].summary.size <= offset {
+    start += children[index].summary.size
+    index += 1
+  }
+
+  (index, start)
+}
+
+// Splits each sibling that's too full, and merges each that's too empty with a neighbor. An only
+// child stays too empty until its parent, which is then too empty as well, is merged.
+fn rebalance(edit siblings: List<Node>, layout: Layout) {
+  var index = 0
+  while index < siblings.size {
+    if siblings[index].is_overfull(layout) {
+      parts = siblings[index].drain_into_parts(layout)
+      siblings.replace_range(index, index + 1, parts)
+    } else if siblings[index].is_underfull(layout) and siblings.size > 1 {
+      index = min(index, siblings.size - 2)
+      next = siblings.remove(index + 1)
+      siblings[index].absorb(next, layout)
+    } else {
+      index += 1
+    }
+  }
+}
+
+fn Node.is_overfull(self, layout: Layout) -> Bool {
+  match @content {
+    :chunk(bytes) => bytes.size > layout.chunk_size
+    :children(children) => children.size > layout.fanout
+  }
+}
+
+fn Node.is_underfull(self, layout: Layout) -> Bool {
+  match @content {
+    :chunk(bytes) => bytes.size < layout.chunk_size / 4
+    :children(children) => children.size < max(layout.fanout / 4, 2)
+  }
+}
+
+// Moves this node's content into new nodes of the same height, which the caller puts in its place.
+fn Node.drain_into_parts(edit self, layout: Layout) -> List<Node> {
+  match edit @content {
+    :chunk(bytes) => leaves_of(bytes.take(), layout)
+    :children(children) => parents_of(children.take(), layout)
+  }
+}
+
+fn Node.absorb(edit self, take next: Node, layout: Layout) {
+  match take next.content {
+    :chunk(more) => {
+      :chunk(bytes) = edit @content else panic("siblings have the same height")
+      bytes.append(more)
+    }
+    :children(more) => {
+      :children(children) = edit @content else panic("siblings have the same height")
+      children.append(more)
+      rebalance(edit children, layout)
+    }
+  }
+
+  @summary = @summary.then(next.summary, layout.tab_width)
+}
+
 fn Node.new(take content: Content, layout: Layout) -> Node {
   Node { summary: content.summarize(layout.tab_width), content }
 }

@@ -112,3 +112,98 @@ test "a line ends before its CR LF wherever the chunks split" {
     check_answers(tree, text)
   }
 }
+
+// Makes an edit in both the tree and a plain list.
+fn replace_in_both(edit tree: Tree, edit text: List<u8>, start: Int, end: Int, bytes: [u8]) {
+  tree.replace(start, end, bytes)
+  text.replace_range(start, end, copy bytes)
+  check_structure(tree, text)
+}
+
+type Amount = nothing | little | lot | most
+type Edit { removed: Amount, added: Amount }
+type Edits = List<Edit> where it.size <= 24
+
+fn Amount.of(self, whole: Int, edit rng: random.Rng) -> Int {
+  match self {
+    :nothing => 0
+    :little => min(1 + rng.below(4), whole)
+    :lot => rng.below(whole / 2 + 1)
+    :most => max(whole - rng.below(8), 0)
+  }
+}
+
+test "after any edits, a tree is sound and answers as a plain scan does" (
+  seed: u16,
+  style: Style,
+  edits: Edits,
+  sizes: Sizes,
+) {
+  set_time_limit(120s)
+  var rng = random.new(seed)
+  var text = samples.text(edit rng, style, 200)
+  var tree = Tree(text, sizes.layout())
+  for change in edits {
+    removed = change.removed.of(text.size, edit rng)
+    start = rng.below(text.size - removed + 1)
+    added = samples.text(edit rng, style, change.added.of(200, edit rng))
+    replace_in_both(edit tree, edit text, start, start + removed, added)
+  }
+
+  check_answers(tree, text)
+}
+
+const smallest = Layout { tab_width: 3, chunk_size: 16, fanout: 4 }
+
+test "a tree grows and shrinks by several levels, one byte at a time" {
+  set_time_limit(120s)
+  var rng = random.new(1), tree = Tree("", smallest), text = List<u8>()
+  for byte in samples.text(edit rng, each(Style.all), 300) {
+    at = rng.below(text.size + 1)
+    replace_in_both(edit tree, edit text, at, at, [byte])
+  }
+
+  check_answers(tree, text)
+  while not text.is_empty() {
+    at = rng.below(text.size)
+    replace_in_both(edit tree, edit text, at, at + 1, [])
+  }
+
+  check_answers(tree, text)
+}
+
+test "any range can be deleted from a tree of three levels" {
+  set_time_limit(120s)
+  original = "a\t語\n😀é".repeat(7)
+  for start in 0..=original.size {
+    for end in start..=original.size {
+      var tree = Tree(original, smallest), text = copy original.bytes
+      replace_in_both(edit tree, edit text, start, end, [])
+    }
+  }
+}
+
+test "a character that an edit puts together is never split between chunks" {
+  emoji = "😀".bytes
+  cut = each(0..4)
+  missing = each(0..=4 - cut)
+  gap = each(0, 1, 20)
+  for before in 0..30 {
+    var text = concat([
+      "x".repeat(before),
+      emoji[..cut],
+      "-".repeat(gap),
+      emoji[cut + missing..],
+      "y".repeat(30 - before),
+    ])
+    var tree = Tree(text, smallest)
+    replace_in_both(
+      edit tree,
+      edit text,
+      before + cut,
+      before + cut + gap,
+      emoji[cut..cut + missing],
+    )
+    expect tree.cursor_at(text.size).column == 32
+  }
+}
