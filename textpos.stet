@@ -13,6 +13,13 @@ pub type TabWidth = summary.TabWidth
 
 pub data Position { line: Int, column: Int }
 
+// An edit named offsets that aren't a range of the text, which has `size` bytes.
+pub data BadRange { start: Int, end: Int, size: Int }
+
+BadRange is Shown {
+  fn text(self) -> Text { "{@start}..{@end} isn't a range of a text of {@size} bytes" }
+}
+
 pub type TextIndex { tree: Tree }
 
 // Indexes a copy of `text`, which may be any bytes.
@@ -58,6 +65,19 @@ pub fn TextIndex.line_end(self, line: Int) -> Int? {
 pub fn TextIndex.slice(self, start: Int, end: Int) -> List<u8>? {
   if @has_range(start, end) { @tree.bytes(start, end) } else { none }
 }
+
+// Replaces the bytes from `start` up to `end`. Either may be inside a character, so a file can be
+// appended in pieces of any size.
+pub fn TextIndex.replace(edit self, start: Int, end: Int, bytes: [u8]) fails BadRange {
+  if not @has_range(start, end) { fail BadRange { start, end, size: @size() } }
+  @tree.replace(start, end, bytes)
+}
+
+pub fn TextIndex.insert(edit self, offset: Int, bytes: [u8]) fails BadRange {
+  @replace(offset, offset, bytes)
+}
+
+pub fn TextIndex.delete(edit self, start: Int, end: Int) fails BadRange { @replace(start, end, []) }
 
 fn TextIndex.has_line(self, line: Int) -> Bool { 0 <= line <= @tree.summary().newlines }
 

@@ -1,3 +1,7 @@
+import random
+import ./tests/plain
+import ./tests/samples { Style }
+
 fn at(line: Int, column: Int) -> Position { Position { line, column } }
 
 test "offsets and positions convert both ways" {
@@ -70,4 +74,91 @@ test "there's no answer for what's outside the text" {
   line = each(Int.min_value(), -1, 2, Int.max_value())
   expect index.offset_of(at(line, 0)) is none
   expect index.line_start(line) is none and index.line_end(line) is none
+}
+
+fn contents(index: TextIndex) -> List<u8> {
+  index.slice(0, index.size()) else panic("it's a range")
+}
+
+test "answers follow insertions, deletions and replacements" {
+  var index = TextIndex("ab\tc", tab_width: 4)
+  index.insert(0, "xy")
+  expect index.position_of(5) == at(0, 8)
+  index.replace(1, 2, "\n")
+  expect index.position_of(5) == at(1, 4) and index.line_count() == 2
+  index.delete(0, 4)
+  expect contents(index) == "\tc".bytes and index.line_count() == 1
+}
+
+test "an edit outside the text is refused, and changes nothing" {
+  var index = TextIndex("a\nb")
+  (start, end) = each((-1, 1), (2, 1), (0, 4), (4, 4), (Int.min_value(), Int.max_value()))
+  expect index.replace(start, end, "x") fails BadRange { start, end, size: 3 }
+  expect index.delete(start, end) fails BadRange { start, end, size: 3 }
+  expect index.insert(4, "x") fails BadRange { start: 4, end: 4, size: 3 }
+  expect contents(index) == "a\nb".bytes
+}
+
+test "a refusal says what was asked for" {
+  expect "{BadRange { start: 2, end: 9, size: 3 }}" == "2..9 isn't a range of a text of 3 bytes"
+}
+
+test "a file can be appended in pieces that cut its characters" {
+  text = "語\t😀é".repeat(300)
+  var index = TextIndex("")
+  for piece in text.bytes.chunks(each(1, 7, 1500)) { index.insert(index.size(), piece) }
+  expect contents(index) == text.bytes
+  expect index.position_of(index.size()) == at(0, 300 * 8 + 3)
+}
+
+// Unlike the tree's own tests, this one has chunks of the real size.
+test "after each edit, the answers are a plain scan's" (
+  seed: u16,
+  style: Style,
+  tab_width: TabWidth,
+) {
+  set_time_limit(120s)
+  var rng = random.new(seed)
+  var text = samples.text(edit rng, style, 3000)
+  var index = TextIndex(text, tab_width)
+  for _ in 0..12 {
+    reach = if rng.chance(0.5) { 4 } else { 2000 }
+    start = rng.below(text.size + 1)
+    end = min(start + rng.below(reach), text.size)
+    added = samples.text(edit rng, style, rng.below(reach))
+    index.replace(start, end, added)
+    text.replace_range(start, end, added)
+    expect contents(index) == text and index.line_count() == plain.line_starts(text).size
+
+    offset = rng.below(text.size + 1)
+    place = plain.at_offset(text, offset, tab_width)
+    expect index.position_of(offset) == at(place.line, place.column)
+
+    column = rng.below(place.column + 20)
+    expect index.offset_of(at(place.line, column))
+      == plain.at_column(text, place.line, column, tab_width)?.offset
+  }
+}
+
+test "a jump stays on its line, and never lands inside a character or a CR LF" (
+  parts: List<Part>,
+  column: u8,
+) {
+  text = parts.map(part => part.text).join("")
+  index = TextIndex(text)
+  for line in 0..index.line_count() {
+    offset = try index.offset_of(at(line, column))
+    expect text.is_boundary(offset)
+    expect text[..offset].count("\n") == line
+    expect not (text[..offset].ends_with("\r") and text[offset..].starts_with("\n"))
+  }
+}
+
+table Part | text: Str {
+  letter   | "a"
+  tab      | "\t"
+  wide     | "語"
+  mark     | "\u{301}"
+  cr       | "\r"
+  lf       | "\n"
 }
