@@ -1,0 +1,135 @@
+// Times the package on huge texts, and checks the edited text and its answers against a plain scan.
+import random
+import textpos { Position, TextIndex }
+import ../tests/plain
+import ./texts { Kind }
+
+const edit_count = 10_000
+const jump_count = 100_000
+
+// Not a power of two, so that tab stops take the slower path.
+const tab_width = 6
+
+data Edit { start: Int, end: Int, bytes: List<u8> }
+
+type Mismatch { what: Text }
+
+Mismatch is Shown {
+  fn text(self) -> Text { "{@what} differs from the plain version's" }
+}
+
+// Returns edits all over the text in a random order, and the text that they should leave.
+fn plan_edits(text: [u8], kind: Kind, edit rng: random.Rng) -> (List<Edit>, List<u8>) {
+  // Each edit has a region to itself, so the expected text can be built in one pass.
+  region = text.size / edit_count
+  var edits = List<Edit>(), expected = List<u8>(), copied = 0
+  for number in 0..edit_count {
+    start = number * region + rng.below(region / 2)
+    end = start + rng.below(if rng.chance(0.1) { region / 2 } else { 4 })
+    bytes = texts.passage(kind, edit rng).repeat(if rng.chance(0.1) { 50 } else { rng.below(2) })
+    expected.extend(text[copied..start])
+    expected.extend(bytes)
+    copied = end
+    edits.push(Edit { start, end, bytes: bytes.into_bytes() })
+  }
+
+  expected.extend(text[copied..])
+  rng.shuffle(edit edits)
+  moved = List.filled_by(edits.size, i => {
+    change = edits[i]
+    shift = edits[..i].sum(earlier => if earlier.start < change.start {
+      earlier.bytes.size - (earlier.end - earlier.start)
+    } else {
+      0
+    })
+
+    Edit { ..change, start: change.start + shift, end: change.end + shift }
+  })
+
+  (moved, expected)
+}
+
+fn check(index: TextIndex, text: [u8], edit rng: random.Rng) {
+  if index.slice(0, index.size()) != text { fail Mismatch { what: "the text" } }
+
+  var place = plain.Place {}
+  for offset in List.filled_by(jump_count, _ => rng.below(text.size)).sorted() + [text.size] {
+    place = plain.at_offset(text, offset, tab_width, place)
+    if index.position_of(offset) != Position { line: place.line, column: place.column } {
+      fail Mismatch { what: "the position of offset {offset}" }
+    }
+
+    goal = Position { line: place.line, column: place.column + rng.below(40) }
+    if index.offset_of(goal)
+        != plain.at_column(text, goal.line, goal.column, tab_width, place)?.offset {
+      fail Mismatch { what: "the offset of {goal}" }
+    }
+  }
+}
+
+fn timed<R, E>(what: Str, count: Int, work: fn() -> R fails E) -> R fails E {
+  start = Clock.monotonic()
+  answer = work()
+  micros = F64((Clock.monotonic() - start).micros())
+  each = if count > 1 { "{(micros / F64(count)).to_fixed(2).pad_start(8)} us each" } else { "" }
+  Console.print("  {what.pad_end(28)}{(micros / 1000.0).to_fixed(0).pad_start(6)} ms{each}")
+  answer
+}
+
+fn run(kind: Kind, megabytes: Int) {
+  Console.print("{kind.name}, {megabytes} MB")
+  var rng = random.new(1)
+  text = texts.make(kind, megabytes * 1_000_000, edit rng)
+  (edits, expected) = plan_edits(text, kind, edit rng)
+
+  var index = timed("index", 1, () => TextIndex(text, tab_width))
+  timed("{edit_count} scattered edits", edit_count, () => {
+    for change in edits { index.replace(change.start, change.end, change.bytes) }
+  })
+
+  // These keystrokes and the cut below are undone, so they leave the expected text alone.
+  middle = index.size() / 2
+  timed("{edit_count} keys, with cursor", edit_count, () => {
+    for typed in 0..edit_count {
+      index.insert(middle + typed, "k")
+      if index.position_of(middle + typed + 1) is none { fail Mismatch { what: "the size" } }
+    }
+  })
+
+  index.delete(middle, middle + edit_count)
+  timed("cut and paste half", 1, () => {
+    (start, end) = (middle / 2, middle / 2 + middle)
+    clipboard = index.slice(start, end) else fail Mismatch { what: "the size" }
+    index.delete(start, end)
+    index.insert(start, clipboard)
+  })
+
+  var positions = timed("{jump_count} offsets", jump_count, () => {
+    List.filled_by(jump_count, _ => index.position_of(rng.below(index.size()))
+      else fail Mismatch { what: "the size" })
+  })
+
+  rng.shuffle(edit positions)
+  timed("{jump_count} positions", jump_count, () => {
+    if positions.any(position => index.offset_of(position) is none) {
+      fail Mismatch { what: "the line count" }
+    }
+  })
+
+  check(index, expected, edit rng)
+}
+
+fn main() -> u8 {
+  megabytes = match Env.args() {
+    [] => 300
+    [size] if size.to_int() is some(n) and 1 <= n <= 100_000 => n
+    else => {
+      Log.line("usage: bench [MEGABYTES]")
+      return 2
+    }
+  }
+
+  for kind in Kind.all { run(kind, megabytes) }
+  Console.print("Every answer that was checked matches a plain scan.")
+  0
+}
