@@ -23,6 +23,9 @@ pub data Summary { size: Int = 0, newlines: Int = 0, motion: Motion = :forward(0
 pub fn next_tab_stop(column: Int, tab_width: TabWidth) -> Int {
   require column >= 0
 
+  claim result == stop_after(column, tab_width)
+  claim result % tab_width == 0 and column < result <= column + tab_width
+
   // The usual widths don't need a division.
   if tab_width.is_power_of_two() { return (column & ~(tab_width - 1)) + tab_width }
   column - column % tab_width + tab_width
@@ -37,6 +40,14 @@ fn Motion.applied_to(self, column: Int, tab_width: TabWidth) -> Int {
 }
 
 fn Motion.then(self, next: Motion, tab_width: TabWidth) -> Motion {
+  claim every column: Int {
+    moved(result, column, tab_width) == moved(next, moved(self, column, tab_width), tab_width)
+  } by {
+    if self is :tabbed(before, after) and next is :tabbed(more, _) {
+      stops_repeat(column + before, after + more, tab_width)
+    }
+  }
+
   match (self, next) {
     (_, :to_column(end)) => :to_column(end)
     (:to_column(end), _) => :to_column(next.applied_to(end, tab_width))
@@ -48,6 +59,14 @@ fn Motion.then(self, next: Motion, tab_width: TabWidth) -> Motion {
 
 // Returns the summary of this stretch followed by `next`.
 pub fn Summary.then(self, next: Summary, tab_width: TabWidth) -> Summary {
+  // Passing over both at once is the same as passing over each in turn, from any column. This is
+  // why it doesn't matter how the tree groups its chunks.
+  claim result.size == @size + next.size and result.newlines == @newlines + next.newlines
+  claim every column: Int {
+    moved(result.motion, column, tab_width)
+      == moved(next.motion, moved(@motion, column, tab_width), tab_width)
+  }
+
   Summary {
     size: @size + next.size,
     newlines: @newlines + next.newlines,
@@ -57,9 +76,33 @@ pub fn Summary.then(self, next: Summary, tab_width: TabWidth) -> Summary {
 
 // Returns where this cursor would be after passing over a stretch.
 pub fn Cursor.after(self, stretch: Summary, tab_width: TabWidth) -> Cursor {
+  claim result.offset == @offset + stretch.size and result.line == @line + stretch.newlines
+  claim result.column == moved(stretch.motion, @column, tab_width)
+
   Cursor {
     offset: @offset + stretch.size,
     line: @line + stretch.newlines,
     column: stretch.motion.applied_to(@column, tab_width),
   }
+}
+
+// The claims above are written in terms of these definitions, which are never compiled.
+
+spec fn stop_after(column: Int, tab_width: TabWidth) -> Int {
+  (column.floor_div(tab_width) + 1) * tab_width
+}
+
+spec fn moved(motion: Motion, column: Int, tab_width: TabWidth) -> Int {
+  match motion {
+    :forward(width) => column + width
+    :tabbed(before, after) => stop_after(column + before, tab_width) + after
+    :to_column(end) => end
+  }
+}
+
+// Measuring from a tab stop finds the same stops as measuring from the start of the line.
+proof fn stops_repeat(column: Int, width: Int, tab_width: TabWidth) {
+  spec stop = stop_after(column, tab_width)
+
+  claim stop_after(stop + width, tab_width) == stop + stop_after(width, tab_width)
 }

@@ -69,15 +69,26 @@ pub fn TextIndex.slice(self, start: Int, end: Int) -> List<u8>? {
 // Replaces the bytes from `start` up to `end`. Either may be inside a character, so a file can be
 // appended in pieces of any size.
 pub fn TextIndex.replace(edit self, start: Int, end: Int, bytes: [u8]) fails BadRange {
+  claim fails == not (0 <= start <= end <= (old self).size())
+  claim if fails { identical(self, old self) }
+
   if not @has_range(start, end) { fail BadRange { start, end, size: @size() } }
   @tree.replace(start, end, bytes)
 }
 
 pub fn TextIndex.insert(edit self, offset: Int, bytes: [u8]) fails BadRange {
+  claim fails == not (0 <= offset <= (old self).size())
+  claim if fails { identical(self, old self) }
+
   @replace(offset, offset, bytes)
 }
 
-pub fn TextIndex.delete(edit self, start: Int, end: Int) fails BadRange { @replace(start, end, []) }
+pub fn TextIndex.delete(edit self, start: Int, end: Int) fails BadRange {
+  claim fails == not (0 <= start <= end <= (old self).size())
+  claim if fails { identical(self, old self) }
+
+  @replace(start, end, [])
+}
 
 fn TextIndex.has_line(self, line: Int) -> Bool { 0 <= line <= @tree.summary().newlines }
 

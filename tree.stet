@@ -226,6 +226,7 @@ fn Node.drain_into_parts(edit self, layout: Layout) -> List<Node> {
   }
 }
 
+// allow(may-not-terminate): it only recurses to the level below, so the tree's height bounds it.
 fn Node.absorb(edit self, take next: Node, layout: Layout) {
   match take next.content {
     :chunk(more) => {
