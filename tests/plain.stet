@@ -34,6 +34,8 @@ pub fn is_line_end(text: [u8], offset: Int) -> Bool {
 // Returns the place of the character that holds the byte at `offset`, or of the text's end. A scan
 // may be resumed `from` an earlier answer.
 pub fn at_offset(text: [u8], offset: Int, tab_width: Int, from: Place = Place {}) -> Place {
+  require from.offset <= text.size
+
   var place = from
   while place.offset < text.size {
     next = step(text, place, tab_width)
@@ -52,6 +54,8 @@ pub fn at_column(
   tab_width: Int,
   from: Place = Place {},
 ) -> Place? {
+  require from.offset <= text.size
+
   if line < 0 or column < 0 { return none }
 
   var place = from
