@@ -85,9 +85,8 @@ pub fn Tree.offset_at(self, line: Int, column: Int) -> Int {
 // Returns the offset just after the first `count` newlines of a chunk.
 fn skip_lines(chunk: [u8], count: Int) -> Int {
   if count == 0 { return 0 }
-  1
-    + (scan.find(chunk, '\n', count - 1)
-      else panic("a chunk has the newlines that its summary counts"))
+  newline = scan.find(chunk, '\n', count - 1) else panic("a summary counts its chunk's newlines")
+  newline + 1
 }
 
 // Copies the bytes from `start` up to `end`.
