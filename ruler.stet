@@ -1,0 +1,268 @@
+// The summaries of a row of parts, kept as running totals so that they can be searched.
+//
+// Mark k is where a cursor would be after the first k parts, if the row began in column 0. The mark
+// after the last part is the row's total, and those beyond it are as large as can be.
+import masks
+import ./summary { Cursor, Motion, Summary, TabWidth, next_tab_stop }
+
+// The type of a mark's numbers. A row of small parts can use narrow ones.
+pub trait Tally {
+  of_int(number: Int) -> Self
+  int(self) -> Int
+  largest() -> Self
+}
+
+i16 is Tally {
+  fn of_int(number: Int) -> i16 { i16(number) }
+  fn int(self) -> Int { self }
+  fn largest() -> i16 { i16.max_value() }
+}
+
+i32 is Tally {
+  fn of_int(number: Int) -> i32 { i32(number) }
+  fn int(self) -> Int { self }
+  fn largest() -> i32 { i32.max_value() }
+}
+
+Int is Tally {
+  fn of_int(number: Int) -> Int { number }
+  fn int(self) -> Int { self }
+  fn largest() -> Int { Int.max_value() }
+}
+
+// A *lead* is the width of the text before the first tab. This stands for there being no such tab.
+const no_lead = -1
+
+// It has `n` marks, which is 16 or 64, and so room for one part fewer.
+pub type Ruler<Count: Tally + Number, Column: Tally + Number, n> {
+  pub readonly count: Int,
+  lead: Int,  // The lead of the parts before the first one that has a newline.
+  offsets: [Count; n],
+  lines: [Count; n],
+  columns: [Column; n],
+  leads: [Count; n],  // The lead of each part, unless it has a newline.
+}
+
+pub fn Ruler.new() -> Ruler<Count, Column, n> {
+  require n == 16 or n == 64
+
+  var ruler = Ruler<Count, Column, n> {
+    count: 0,
+    lead: no_lead,
+    offsets: [0; n],
+    lines: [0; n],
+    columns: [0; n],
+    leads: [0; n],
+  }
+
+  ruler.truncate(0)
+  ruler
+}
+
+// Keeps the first `count` parts.
+pub inline fn Ruler.truncate(edit self, count: Int) {
+  require 0 <= count <= @count
+
+  if @lines[count] == 0 and @column(count) <= @lead { @lead = no_lead }
+  @count = count
+  for k in 0..n {
+    @offsets[k] = if k > count { Count.largest() } else { @offsets[k] }
+    @lines[k] = if k > count { Count.largest() } else { @lines[k] }
+    @columns[k] = if k > count { Column.largest() } else { @columns[k] }
+  }
+}
+
+pub inline fn Ruler.push(edit self, part: Summary, tab_width: TabWidth) {
+  require @count < n - 1
+
+  index = @count
+  end = @mark(index).after(part, tab_width)
+  @leads[index] = Count.of_int(lead_of(part.motion))
+  if @lead == no_lead { @lead = @lead_through(index) }
+  @offsets[index + 1] = Count.of_int(end.offset)
+  @lines[index + 1] = Count.of_int(end.line)
+  @columns[index + 1] = Column.of_int(end.column)
+  @count = index + 1
+}
+
+// Changes the summary of one part. Returns false if that changed nothing but sizes.
+pub inline fn Ruler.set(edit self, index: Int, part: Summary, tab_width: TabWidth) -> Bool {
+  require 0 <= index < @count
+
+  end = @mark(index).after(part, tab_width)
+  old_end = @mark(index + 1)
+  @grow(index, end.offset - old_end.offset)
+  if end.line == old_end.line
+      and end.column == old_end.column
+      and lead_of(part.motion) == @leads[index].int() {
+    return false
+  }
+
+  @leads[index] = Count.of_int(lead_of(part.motion))
+  if end.line != old_end.line {
+    shift(edit @lines, index + 1, @count, end.line - old_end.line)
+  }
+
+  // The columns move together as far as the next tab or newline. After a tab they move by whole
+  // stops, so they again move together as far as the next newline.
+  moved = end.column - old_end.column
+  next = @first_uneven(index + 1)
+  if moved != 0 {
+    if next < @count and @leads[next].int() != no_lead {
+      tab = @column(next) + @leads[next].int()
+      stops_moved = next_tab_stop(tab + moved, tab_width) - next_tab_stop(tab, tab_width)
+      if stops_moved != 0 {
+        shift(edit @columns, next + 1, @marks_before_line(@line(next) + 1) - 1, stops_moved)
+      }
+    }
+
+    shift(edit @columns, index + 1, next, moved)
+  }
+
+  if @lines[index] == 0 and (@lead == no_lead or @column(index) <= @lead) {
+    first = if part.motion is :forward(_) { next } else { index }
+    @lead = if first < @count { @lead_through(first) } else { no_lead }
+  }
+
+  true
+}
+
+// Changes the size of one part.
+pub inline fn Ruler.grow(edit self, index: Int, growth: Int) {
+  shift(edit @offsets, index + 1, @count, growth)
+}
+
+inline fn shift<T: Tally + Number>(edit marks: [T], first: Int, last: Int, distance: Int) {
+  step = T.of_int(distance)
+  for edit mark in marks[first..last + 1] { mark += step }
+}
+
+fn lead_of(motion: Motion) -> Int {
+  if motion is :tabbed(before, _) { before } else { no_lead }
+}
+
+// Returns what the row's lead is, if no part before this one has a tab.
+inline fn Ruler.lead_through(self, index: Int) -> Int {
+  lead = @leads[index].int()
+  if @lines[index] == 0 and lead != no_lead { @column(index) + lead } else { no_lead }
+}
+
+// Returns the first part from `start` on that has a tab or a newline, or else `count`.
+inline fn Ruler.first_uneven(self, start: Int) -> Int {
+  var index = start
+  while index < @count and @leads[index].int() == no_lead and @lines[index + 1] == @lines[index] {
+    index += 1
+  }
+
+  index
+}
+
+pub inline fn Ruler.offset(self, index: Int) -> Int { @offsets[index].int() }
+pub inline fn Ruler.line(self, index: Int) -> Int { @lines[index].int() }
+inline fn Ruler.column(self, index: Int) -> Int { @columns[index].int() }
+
+inline fn Ruler.mark(self, index: Int) -> Cursor {
+  Cursor { offset: @offset(index), line: @line(index), column: @column(index) }
+}
+
+pub inline fn Ruler.size(self) -> Int { @offset(@count) }
+pub inline fn Ruler.newlines(self) -> Int { @line(@count) }
+
+// Returns the summary of the whole row.
+pub inline fn Ruler.summary(self, tab_width: TabWidth) -> Summary {
+  summary_between(Cursor {}, @mark(@count), @lead, tab_width)
+}
+
+// Returns the summary of one part.
+pub inline fn Ruler.part(self, index: Int, tab_width: TabWidth) -> Summary {
+  summary_between(@mark(index), @mark(index + 1), @leads[index].int(), tab_width)
+}
+
+inline fn summary_between(start: Cursor, end: Cursor, lead: Int, tab_width: TabWidth) -> Summary {
+  motion: Motion = if end.line > start.line {
+    :to_column(end.column)
+  } else if lead == no_lead {
+    :forward(end.column - start.column)
+  } else {
+    :tabbed(lead, end.column - next_tab_stop(start.column + lead, tab_width))
+  }
+
+  Summary { size: end.offset - start.offset, newlines: end.line - start.line, motion }
+}
+
+// Returns where a part starts, if the row starts at `start`.
+pub inline fn Ruler.place_of(self, index: Int, start: Cursor, tab_width: TabWidth) -> Cursor {
+  mark = @mark(index)
+  is_past_tab = (@lead != no_lead) & (mark.column > @lead)
+  distance = if is_past_tab { @first_stop_distance(start.column, tab_width) } else { start.column }
+  Cursor {
+    offset: start.offset + mark.offset,
+    line: start.line + mark.line,
+    column: mark.column + if mark.line == 0 { distance } else { 0 },
+  }
+}
+
+// Returns how much further right the row's first tab stops, if the row starts in `column`.
+inline fn Ruler.first_stop_distance(self, column: Int, tab_width: TabWidth) -> Int {
+  lead = max(@lead, 0)
+  next_tab_stop(column + lead, tab_width) - next_tab_stop(lead, tab_width)
+}
+
+// Returns the part that holds the byte at `offset`, or else the last part.
+pub inline fn Ruler.part_at_offset(self, offset: Int) -> Int {
+  require offset >= 0
+
+  goal = Count.of_int(offset)
+  min(@count_marks(k => @offsets[k] <= goal), @count) - 1
+}
+
+// Returns the part that holds the newline before a line, which isn't line 0.
+pub inline fn Ruler.part_before_line(self, line: Int) -> Int { @marks_before_line(line) - 1 }
+
+inline fn Ruler.marks_before_line(self, line: Int) -> Int {
+  require line > 0
+
+  goal = Count.of_int(line)
+  @count_marks(k => @lines[k] < goal)
+}
+
+// Returns the last part that starts at or before a position, if the row starts at `start`.
+pub inline fn Ruler.part_at_position(
+  self,
+  line: Int,
+  column: Int,
+  start: Cursor,
+  tab_width: TabWidth,
+) -> Int {
+  var marked_column = column
+  if line > start.line {
+    index = @part_before_line(line - start.line)
+    if @line(index + 1) > line - start.line { return index }
+  } else if @lead == no_lead {
+    marked_column = column - start.column
+  } else if column < next_tab_stop(start.column + @lead, tab_width) {
+    marked_column = min(column - start.column, @lead)
+  } else {
+    marked_column = column - @first_stop_distance(start.column, tab_width)
+  }
+
+  goal_line = Count.of_int(line - start.line)
+  goal = Column.of_int(min(marked_column, Column.largest().int()))
+  passed = if @newlines() == 0 {
+    @count_marks(k => @columns[k] <= goal)
+  } else {
+    @count_marks(k => (@lines[k] < goal_line) | ((@lines[k] == goal_line) & (@columns[k] <= goal)))
+  }
+
+  min(passed, @count) - 1
+}
+
+// Counts the marks that pass a test. They all come before those that don't, and mark 0 is one.
+// There's no branch here to mispredict.
+inline fn Ruler.count_marks(self, passes: fn(Int) -> Bool) -> Int {
+  if n == 16 { return masks.bitmask_x16(k => passes(k)).count_ones() }
+
+  var last = 16 * (Int(passes(16)) + Int(passes(32)) + Int(passes(48)))
+  last += 4 * (Int(passes(last + 4)) + Int(passes(last + 8)) + Int(passes(last + 12)))
+  last + 1 + Int(passes(last + 1)) + Int(passes(last + 2)) + Int(passes(last + 3))
+}
