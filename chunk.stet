@@ -1,0 +1,148 @@
+// Reads one chunk of text. Each loop compares a block of 64 bytes at once, with vector
+// instructions, and then works on masks that have a bit for each byte.
+import masks
+import ./summary { Motion, Summary, TabWidth, next_tab_stop }
+import ./widths { block_at, block_size, lanes_before }
+
+// The part from `start` to `end` of some whole blocks. It may begin or end inside a character,
+// whose whole width belongs to its first byte.
+pub data Chunk { blocks: [u8], start: Int, end: Int, is_regular: Bool }
+
+inline fn Chunk.first_block(self) -> Int { @start & ~(block_size - 1) }
+
+// Returns the lanes of the block at `at` that are in the chunk.
+inline fn Chunk.lanes(self, at: Int) -> u64 {
+  ~lanes_before(max(@start - at, 0)) & lanes_before(@end - at)
+}
+
+inline fn Chunk.lanes_with(self, byte: u8, at: Int) -> u64 {
+  block = block_at(@blocks, at)
+  masks.bitmask_x64(k => block[k] == byte) & @lanes(at)
+}
+
+// Returns the position of the set bit that has `skipped` set bits below it, or 63 if there's none.
+inline fn nth_set_bit(mask: u64, skipped: Int) -> Int {
+  var lane = 0
+  for step in [32, 16, 8, 4, 2, 1] {
+    lane += step * Int((mask & ~(~u64(0) <<% (lane + step))).count_ones() <= skipped)
+  }
+
+  lane
+}
+
+// Returns the number of newlines, and the offset at which the last line starts.
+pub inline fn Chunk.count_newlines(self) -> (Int, Int) {
+  var count = 0, last_line = @start
+  for at in @first_block()..@end by block_size {
+    newlines = @lanes_with('\n', at)
+    count += newlines.count_ones()
+    last_line = if newlines != 0 { at + newlines.bit_width() } else { last_line }
+  }
+
+  (count, last_line)
+}
+
+// Returns the offset of a tab or a newline, after passing over `skipped` of them.
+pub inline fn Chunk.find(self, byte: u8, skipped: Int = 0) -> Int? {
+  require skipped >= 0
+
+  var left = skipped
+  for at in @first_block()..@end by block_size {
+    found = @lanes_with(byte, at)
+    if found.count_ones() > left {
+      return at + if left == 0 { masks.first_set_bit(found) } else { nth_set_bit(found, left) }
+    }
+
+    left -= found.count_ones()
+  }
+
+  none
+}
+
+// What one block puts on screen. `filled` has a bit for each column that its characters fill: one
+// at the first byte of each, and another at the second byte of a wide one. That byte may be in the
+// next block, and then `overhang` is 1.
+type Cells { tabs: u64, visible: u64, filled: u64, overhang: Int }
+
+inline fn Chunk.cells(self, at: Int, lanes: u64) -> Cells {
+  block = block_at(@blocks, at)
+  found = if @is_regular { widths.guess(block) } else { widths.measure(@blocks, at) }
+  (visible, wide) = (found.visible & lanes, found.wide & lanes)
+  Cells {
+    tabs: masks.bitmask_x64(k => block[k] == '\t') & lanes,
+    visible,
+    filled: visible | (wide <<% 1),
+    overhang: Int(wide >> 63),
+  }
+}
+
+// Returns the column after these cells, if they start in column `start`.
+inline fn Cells.column_after(self, start: Int, tab_width: TabWidth) -> Int {
+  var column = start, tabs = @tabs, filled = @filled
+  while tabs != 0 {
+    before = filled & (tabs ^ (tabs - 1))
+    column = next_tab_stop(column + before.count_ones(), tab_width)
+    filled ^= before
+    tabs = masks.clear_first_set_bit(tabs)
+  }
+
+  column + filled.count_ones() + @overhang
+}
+
+// Returns the column after a chunk that has no newline, if it starts in column `start`.
+pub inline fn Chunk.column_after(self, start: Int, tab_width: TabWidth) -> Int {
+  var column = start
+  for at in @first_block()..@end by block_size {
+    column = @cells(at, @lanes(at)).column_after(column, tab_width)
+  }
+
+  column
+}
+
+// Walks along a chunk that starts in column `start`. Returns the offset of the first newline, or of
+// the first character that would end past column `limit`, or else of the chunk's end.
+pub inline fn Chunk.walk(self, start: Int, limit: Int, tab_width: TabWidth) -> Int {
+  require 0 <= start <= limit
+
+  var column = start
+  for at in @first_block()..@end by block_size {
+    newlines = @lanes_with('\n', at)
+    cells = @cells(at, @lanes(at) & ~newlines & (newlines -% 1))
+    var tabs = cells.tabs, filled = cells.filled
+    while tabs != 0 {
+      before = filled & (tabs ^ (tabs - 1))
+      if before.count_ones() > limit - column { break }
+      column = next_tab_stop(column + before.count_ones(), tab_width)
+      if column > limit { return at + masks.first_set_bit(tabs) }
+      filled ^= before
+      tabs = masks.clear_first_set_bit(tabs)
+    }
+
+    if filled.count_ones() + cells.overhang > limit - column {
+      lane = nth_set_bit(filled, limit - column)
+      return at + lane - Int((cells.visible >> lane) & 1 == 0)
+    }
+
+    if newlines != 0 { return at + masks.first_set_bit(newlines) }
+    column += filled.count_ones() + cells.overhang
+  }
+
+  @end
+}
+
+// Only the last line has to be measured, since a newline resets the column.
+pub inline fn Chunk.summary(self, tab_width: TabWidth) -> Summary {
+  (newlines, last_line) = @count_newlines()
+  first_tab = if newlines == 0 { @find('\t') } else { none }
+  last_stop = if first_tab is some(tab) { tab + 1 } else { last_line }
+  width = Chunk { ..self, start: last_stop }.column_after(0, tab_width)
+  motion: Motion = if newlines > 0 {
+    :to_column(width)
+  } else if first_tab is some(tab) {
+    :tabbed(Chunk { ..self, end: tab }.column_after(0, tab_width), width)
+  } else {
+    :forward(width)
+  }
+
+  Summary { size: @end - @start, newlines, motion }
+}
