@@ -166,6 +166,7 @@ inline fn Ruler.mark(self, index: Int) -> Cursor {
 }
 
 pub inline fn Ruler.size(self) -> Int { @offset(@count) }
+pub inline fn Ruler.size_of(self, index: Int) -> Int { @offset(index + 1) - @offset(index) }
 pub inline fn Ruler.newlines(self) -> Int { @line(@count) }
 
 // Returns the summary of the whole row.

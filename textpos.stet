@@ -6,8 +6,9 @@
 
 pub module
 
+import ./page { Layout }
 import ./summary
-import ./tree { Layout, Tree }
+import ./tree { Tree }
 
 pub type TabWidth = summary.TabWidth
 
@@ -28,10 +29,10 @@ pub fn TextIndex.new(text: [u8], tab_width: TabWidth = 8) -> TextIndex {
 }
 
 // The length of the text in bytes.
-pub fn TextIndex.size(self) -> Int { @tree.summary().size }
+pub fn TextIndex.size(self) -> Int { @tree.size() }
 
 // One more than the number of newlines, since a cursor can stand after the last one.
-pub fn TextIndex.line_count(self) -> Int { @tree.summary().newlines + 1 }
+pub fn TextIndex.line_count(self) -> Int { @tree.newlines() + 1 }
 
 // Returns the line and column of an offset, or none unless it's from 0 to `size()`. An offset
 // inside a character has that character's position.
@@ -58,7 +59,7 @@ pub fn TextIndex.line_start(self, line: Int) -> Int? {
 // Returns the offset of a line's LF or CR LF, or `size()` for the last line. Returns none if
 // there's no such line.
 pub fn TextIndex.line_end(self, line: Int) -> Int? {
-  @offset_of(Position { line, column: Int.max_value() })
+  if @has_line(line) { @tree.line_end(line) } else { none }
 }
 
 // Copies the bytes from `start` up to `end`, or returns none if that isn't a range of the text.
@@ -90,6 +91,6 @@ pub fn TextIndex.delete(edit self, start: Int, end: Int) fails BadRange {
   @replace(start, end, [])
 }
 
-fn TextIndex.has_line(self, line: Int) -> Bool { 0 <= line <= @tree.summary().newlines }
+fn TextIndex.has_line(self, line: Int) -> Bool { 0 <= line <= @tree.newlines() }
 
 fn TextIndex.has_range(self, start: Int, end: Int) -> Bool { 0 <= start <= end <= @size() }

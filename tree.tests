@@ -1,30 +1,50 @@
 import random
+import ./page { Layout }
 import ./summary { Cursor }
 import ./tests/plain
 import ./tests/samples { Style }
 
 // With these, a few hundred bytes make a tree of several levels.
-type Sizes { tab_width: Int, chunk_size: Int, fanout: Int }
-  where 1 <= tab_width <= 9 and 16 <= chunk_size <= 24 and 4 <= fanout <= 12
+type Sizes { tab_width: Int, chunk_size: Int, page_chunks: Int, fanout: Int }
+  where 1 <= tab_width <= 9
+    and 12 <= chunk_size <= 20
+    and 2 <= page_chunks <= 3
+    and 3 <= fanout <= 9
 
 fn Sizes.layout(self) -> Layout {
-  Layout { tab_width: @tab_width, chunk_size: @chunk_size, fanout: @fanout }
+  Layout {
+    tab_width: @tab_width,
+    chunk_size: @chunk_size,
+    page_chunks: @page_chunks,
+    fanout: @fanout,
+  }
 }
 
-// Checks a node and all below it, collects its chunks, and returns its height.
-fn check_node(node: Node, layout: Layout, is_root: Bool, edit chunks: List<List<u8>>) -> Int {
-  expect node.summary == node.content.summarize(layout.tab_width)
-  match node.content {
-    :chunk(bytes) => {
-      expect bytes.size <= layout.chunk_size
-      expect is_root or bytes.size >= layout.chunk_size / 4
-      chunks.push(bytes)
+const smallest = Layout { tab_width: 3, chunk_size: 12, page_chunks: 2, fanout: 3 }
+
+// Checks a node and all below it, collects the text of its pages, and returns its height.
+fn check_node(node: Node, layout: Layout, edit texts: List<List<u8>>) -> Int {
+  expect 1 <= node.ruler.count <= layout.fanout + layout.fanout / 8
+  match node.children {
+    :pages(pages) => {
+      expect pages.size == node.ruler.count
+      for index, child in pages {
+        expect node.ruler.part(index, layout.tab_width) == child.ruler.summary(layout.tab_width)
+        expect child.size <= layout.page_size() + layout.slack()
+        expect index == 0 or pages[index - 1].size + child.size > layout.page_size()
+        texts.push(copy child.text())
+      }
+
       0
     }
-    :children(children) => {
-      expect 2 <= children.size <= layout.fanout
-      expect is_root or children.size >= layout.fanout / 4
-      heights = children.map(child => check_node(child, layout, false, edit chunks))
+    :nodes(nodes) => {
+      expect nodes.size == node.ruler.count
+      for index, child in nodes {
+        expect node.ruler.part(index, layout.tab_width) == child.ruler.summary(layout.tab_width)
+        expect index == 0 or nodes[index - 1].ruler.count + child.ruler.count > layout.fanout
+      }
+
+      heights = nodes.map(child => check_node(child.value, layout, edit texts))
       expect heights.all(height => height == heights[0])
       heights[0] + 1
     }
@@ -33,17 +53,20 @@ fn check_node(node: Node, layout: Layout, is_root: Bool, edit chunks: List<List<
 
 // Checks all that the top of tree.stet promises, and that the tree holds `text`.
 fn check_structure(tree: Tree, text: [u8]) {
-  var chunks = List<List<u8>>(), place = plain.Place {}, seam = 0
-  _ = check_node(tree.root, tree.layout, true, edit chunks)
-  expect chunks.flatten() == text
+  var texts = List<List<u8>>(), place = plain.Place {}, seam = 0
+  height = check_node(tree.root.value, tree.layout, edit texts)
+  expect height == 0 or tree.root.ruler.count >= 2
+  expect texts.flatten() == text
 
-  for chunk in chunks {
-    seam += chunk.size
+  for held in texts {
+    expect not held.is_empty() or texts.size == 1
+    seam += held.size
     place = plain.at_offset(text, seam, tree.layout.tab_width, place)
     expect place.offset == seam or text[seam] == '\n'  // A seam may follow the CR of a CR LF.
   }
 
-  expect Cursor {}.after(tree.summary(), tree.layout.tab_width) == cursor_of(place)
+  whole = tree.root.ruler.summary(tree.layout.tab_width)
+  expect Cursor {}.after(whole, tree.layout.tab_width) == cursor_of(place)
 }
 
 // Asks for every offset, every line, and every column up to just past the end of each line.
@@ -60,7 +83,7 @@ fn check_answers(tree: Tree, text: [u8]) {
     expect tree.line_start(line) == start
     place = plain.Place { offset: start, line }
     end = plain.at_column(text, line, Int.max_value(), tab_width, place) else panic("no such line")
-    expect tree.offset_at(line, Int.max_value()) == end.offset
+    expect tree.offset_at(line, Int.max_value()) == end.offset and tree.line_end(line) == end.offset
 
     for column in 0..end.column + 2 {
       place = plain.at_column(text, line, column, tab_width, place) else panic("no such line")
@@ -91,10 +114,10 @@ test "a new tree is sound, and gives back any part of its text" (
   }
 }
 
-test "text of any length is cut into chunks that are neither too full nor too empty" {
-  for count in 0..70 {
+test "text of any length is cut into pages that are neither too full nor too empty" {
+  for count in 0..100 {
     text = "x".repeat(count % 4) + "😀".repeat(count / 4)
-    check_structure(Tree(text, Layout { tab_width: 8, chunk_size: 16, fanout: 4 }), text)
+    check_structure(Tree(text, smallest), text)
   }
 }
 
@@ -104,10 +127,10 @@ test "a new tree answers as a plain scan does" (seed: u16, style: Style, pieces:
   check_answers(Tree(text, sizes.layout()), text)
 }
 
-test "a line ends before its CR LF wherever the chunks split" {
+test "a line ends before its CR LF wherever the pages split" {
   for before in 0..30 {
     text = "x".repeat(before) + "\r\n" + "y".repeat(30 - before)
-    tree = Tree(text, Layout { tab_width: 8, chunk_size: 16, fanout: 4 })
+    tree = Tree(text, smallest)
     expect tree.offset_at(0, 99) == before
     check_answers(tree, text)
   }
@@ -153,8 +176,6 @@ test "after any edits, a tree is sound and answers as a plain scan does" (
   check_answers(tree, text)
 }
 
-const smallest = Layout { tab_width: 3, chunk_size: 16, fanout: 4 }
-
 test "a tree grows and shrinks by several levels, one byte at a time" {
   set_time_limit(120s)
   var rng = random.new(1), tree = Tree("", smallest), text = List<u8>()
@@ -174,7 +195,7 @@ test "a tree grows and shrinks by several levels, one byte at a time" {
 
 test "any range can be deleted from a tree of three levels" {
   set_time_limit(120s)
-  original = "a\t語\n😀é".repeat(7)
+  original = "a\t語\n😀é".repeat(8)
   for start in 0..=original.size {
     for end in start..=original.size {
       var tree = Tree(original, smallest), text = copy original.bytes
@@ -183,7 +204,7 @@ test "any range can be deleted from a tree of three levels" {
   }
 }
 
-test "a character that an edit puts together is never split between chunks" {
+test "a character that an edit puts together is never split between pages" {
   emoji = "😀".bytes
   cut = each(0..4)
   missing = each(0..=4 - cut)
