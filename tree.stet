@@ -3,6 +3,7 @@
 // Between calls, every ruler is current, every page is at the same depth, and no two siblings that
 // are next to each other would fit in one. Only an empty text has an empty page. No character is
 // split between two pages, so each page can be read by itself.
+import parallel
 import ./page { Layout, Page }
 import ./ruler { Ruler }
 import ./summary { Cursor, Summary }
@@ -424,10 +425,11 @@ fn Pieces.cut_near(self, offset: Int) -> Int {
   offset  // No character is long enough to reach it.
 }
 
-// Cuts text between characters into pages, which are full but for the last.
+// Cuts text between characters into pages, which are full but for the last. Even the few pages of a
+// paste are made sooner on several cores.
 fn pages_of(text: Pieces, layout: Layout) -> List<Part> {
   size = layout.page_size()
-  List.filled_by(text.size().ceil_div(size), index => {
+  parallel.filled_by(text.size().ceil_div(size), index => {
     page_of(text, text.cut_near(index * size), text.cut_near((index + 1) * size), layout)
   })
 }
