@@ -21,42 +21,51 @@ pub inline fn Layout.page_size(self) -> Int { @chunk_size * @page_chunks }
 // How far a chunk or a page may grow past its first size, so that most typing doesn't split it.
 pub inline fn Layout.slack(self) -> Int { @chunk_size / 4 }
 
-// The fields before `bytes` take 192 bytes, which puts each block in a cache line of its own and
-// makes the page 4,096 bytes in all.
-pub type Page {
-  pub readonly size: Int,
-  irregular: u64,  // A bit for each chunk that may be irregular.
+// The most text that a page can hold, which is a whole number of blocks.
+pub const room = 3904
+
+// It takes 192 bytes, which is three cache lines.
+pub type Marks {
+  pub readonly size: Int = 0,
+  irregular: u64 = 0,  // A bit for each chunk that may be irregular.
   pub readonly ruler: Ruler<i16, i32, 16>,
-  bytes: [u8; 3904],  // The text, and then zeros.
 }
 
-// Returns a page of `size` bytes, which `fill` writes.
-pub inline fn new(size: Int, layout: Layout, fill: fn(edit [u8])) -> Box<Page> {
-  var page = Box.of(Page { size, irregular: 0, ruler: Ruler(), bytes: [0; 3904] })
-  fill(edit page.bytes[..size])
-  page.mark_from(0, layout)
-  page
-}
+pub inline fn Marks.new() -> Marks { Marks { ruler: Ruler() } }
 
-pub inline fn Page.text(self) -> [u8] { @bytes[..@size] }
+// `bytes` is all of the page's room: its text, and then zeros.
+pub data Page { marks: read Marks, bytes: [u8] }
 
-inline fn Page.chunk(self, index: Int) -> Chunk {
+pub inline fn Page.text(self) -> [u8] { @bytes[..@marks.size] }
+
+inline fn Marks.chunk(self, bytes: [u8], index: Int) -> Chunk {
   Chunk {
-    blocks: @bytes,
+    blocks: bytes,
     start: @ruler.offset(index),
     end: @ruler.offset(index + 1),
     is_regular: (@irregular >> index) & 1 == 0,
   }
 }
 
+// Returns the marks for a page whose first `size` bytes have just been written.
+pub fn marks_for(edit bytes: [u8], size: Int, layout: Layout) -> Marks {
+  bytes[size..].fill(0)
+  var marks = Marks()
+  marks.size = size
+  marks.mark_from(bytes, 0, layout)
+  marks
+}
+
 // Cuts the text into chunks again, keeping those before `first` if they're still evenly spaced.
-simd fn Page.mark_from(edit self, first: Int, layout: Layout) {
+simd fn Marks.mark_from(edit self, bytes: [u8], first: Int, layout: Layout) {
+  require bytes.size == room
+
   var kept = first
   while @ruler.offset(kept) != kept * layout.chunk_size { kept -= 1 }
 
   @ruler.truncate(kept)
   @irregular &= lanes_before(kept)
-  irregular_blocks = widths.irregular_blocks(@bytes, @ruler.size(), @size)
+  irregular_blocks = widths.irregular_blocks(bytes, @ruler.size(), @size)
   count = max(@size.ceil_div(layout.chunk_size), 1)
   for index in kept..min(count, layout.page_chunks) {
     start = index * layout.chunk_size
@@ -65,7 +74,7 @@ simd fn Page.mark_from(edit self, first: Int, layout: Layout) {
       (irregular_blocks & lanes_before(end.ceil_div(block_size))) >> (start / block_size) == 0
     @irregular |= u64(not is_regular) << index
     @ruler.push(
-      Chunk { blocks: @bytes, start, end, is_regular }.summary(layout.tab_width),
+      Chunk { blocks: bytes, start, end, is_regular }.summary(layout.tab_width),
       layout.tab_width,
     )
   }
@@ -73,16 +82,24 @@ simd fn Page.mark_from(edit self, first: Int, layout: Layout) {
 
 // Replaces the bytes from `start` up to `end`. Returns false if that changed nothing in the page's
 // summary but its size.
-pub simd fn Page.replace(edit self, start: Int, end: Int, bytes: [u8], layout: Layout) -> Bool {
+pub simd fn Marks.replace(
+  edit self,
+  edit bytes: [u8],
+  start: Int,
+  end: Int,
+  added: [u8],
+  layout: Layout,
+) -> Bool {
+  require bytes.size == room
   require 0 <= start <= end <= @size
-  require @size - (end - start) + bytes.size <= layout.page_size() + layout.slack()
+  require @size - (end - start) + added.size <= layout.page_size() + layout.slack()
 
-  (old_size, new_end) = (@size, start + bytes.size)
+  (old_size, new_end) = (@size, start + added.size)
   growth = new_end - end
   @size += growth
-  @bytes.copy_items(end, new_end, old_size - end)
-  @bytes[start..new_end].copy_from(bytes)
-  if growth < 0 { @bytes[@size..old_size].fill(0) }
+  bytes.copy_items(end, new_end, old_size - end)
+  bytes[start..new_end].copy_from(added)
+  if growth < 0 { bytes[@size..old_size].fill(0) }
 
   // The edit may have made or broken a character at either end of it.
   (reach_start, reach_end) =
@@ -91,12 +108,12 @@ pub simd fn Page.replace(edit self, start: Int, end: Int, bytes: [u8], layout: L
   chunk_end = @ruler.offset(index + 1) + growth
   if reach_end > chunk_end
       or chunk_end - @ruler.offset(index) > layout.chunk_size + layout.slack() {
-    @mark_from(index, layout)
+    @mark_from(bytes, index, layout)
     return true
   }
 
-  @irregular |= u64(widths.irregular_blocks(@bytes, reach_start, reach_end) != 0) << index
-  changed = Chunk { ..@chunk(index), end: chunk_end }.summary(layout.tab_width)
+  @irregular |= u64(widths.irregular_blocks(bytes, reach_start, reach_end) != 0) << index
+  changed = Chunk { ..@chunk(bytes, index), end: chunk_end }.summary(layout.tab_width)
   @ruler.set(index, changed, layout.tab_width)
 }
 
@@ -105,9 +122,9 @@ pub simd fn Page.replace(edit self, start: Int, end: Int, bytes: [u8], layout: L
 // Returns the place of the character that holds the byte at `offset`, or of the page's end.
 pub inline fn Page.cursor_at(self, offset: Int, start: Cursor, tab_width: TabWidth) -> Cursor {
   end = @char_start(offset - start.offset)
-  index = @ruler.part_at_offset(end)
-  mark = @ruler.place_of(index, start, tab_width)
-  passed = Chunk { ..@chunk(index), end }
+  index = @marks.ruler.part_at_offset(end)
+  mark = @marks.ruler.place_of(index, start, tab_width)
+  passed = Chunk { ..@marks.chunk(@bytes, index), end }
   (newlines, last_line) = passed.count_newlines()
   first_column = if newlines == 0 { mark.column } else { 0 }
   Cursor {
@@ -118,8 +135,8 @@ pub inline fn Page.cursor_at(self, offset: Int, start: Cursor, tab_width: TabWid
 }
 
 inline fn Page.char_start(self, offset: Int) -> Int {
-  if offset == @size or not is_continuation(@bytes[offset]) { return offset }
-  if @irregular != 0 { return widths.char_start(@bytes, offset) }
+  if offset == @marks.size or not is_continuation(@bytes[offset]) { return offset }
+  if @marks.irregular != 0 { return widths.char_start(@bytes, offset) }
 
   // Regular text is valid UTF-8.
   var at = offset - 1
@@ -129,8 +146,8 @@ inline fn Page.char_start(self, offset: Int) -> Int {
 
 // Returns the offset in the page of the newline before one of its lines, counted from its first.
 pub inline fn Page.newline_before(self, line: Int) -> Int {
-  index = @ruler.part_before_line(line)
-  nth_newline(@chunk(index), line - @ruler.line(index))
+  index = @marks.ruler.part_before_line(line)
+  nth_newline(@marks.chunk(@bytes, index), line - @marks.ruler.line(index))
 }
 
 inline fn nth_newline(text: Chunk, number: Int) -> Int {
@@ -146,9 +163,9 @@ pub inline fn Page.offset_at(
   start: Cursor,
   tab_width: TabWidth,
 ) -> Int {
-  index = @ruler.part_at_position(line, column, start, tab_width)
-  mark = @ruler.place_of(index, start, tab_width)
-  var rest = @chunk(index), first_column = mark.column
+  index = @marks.ruler.part_at_position(line, column, start, tab_width)
+  mark = @marks.ruler.place_of(index, start, tab_width)
+  var rest = @marks.chunk(@bytes, index), first_column = mark.column
   if line > mark.line {
     rest.start = nth_newline(rest, line - mark.line) + 1
     first_column = 0

@@ -16,7 +16,7 @@ fn check_answers(page: Page, text: [u8], start: Cursor, tab_width: TabWidth) {
     expect (cursor.line, cursor.column) == (start.line + place.line, place.column)
   }
 
-  expect start.after(page.ruler.summary(tab_width), tab_width) == Cursor {
+  expect start.after(page.marks.ruler.summary(tab_width), tab_width) == Cursor {
     offset: start.offset + text.size,
     line: start.line + place.line,
     column: place.column,
@@ -47,34 +47,44 @@ test "after any edits, a page answers as a plain scan does" (
   layout = Layout { tab_width: sizes.tab_width, chunk_size: sizes.chunk_size }
   var rng = random.new(seed)
   var text = copy samples.text(edit rng, style, rng.below(200)).first_items(layout.page_size())
-  var page = new(text.size, layout, (edit bytes) => bytes.copy_from(text))
+  var bytes = concat([text, List.filled(room - text.size, u8(0x80))])
+  var marks = marks_for(edit bytes, text.size, layout)
   for _ in 0..edit_count % 16 {
     reach = if rng.chance(0.8) { 4 } else { 100 }
     start = rng.below(text.size + 1)
     end = min(start + rng.below(reach), text.size)
-    room = layout.page_size() + layout.slack() - text.size + (end - start)
-    added = copy samples.text(edit rng, style, rng.below(reach)).first_items(room)
+    free = layout.page_size() + layout.slack() - text.size + (end - start)
+    added = copy samples.text(edit rng, style, rng.below(reach)).first_items(free)
 
-    before = page.ruler.summary(layout.tab_width)
+    before = marks.ruler.summary(layout.tab_width)
     text.replace_range(start, end, added)
-    if not page.replace(start, end, added, layout) {
-      expect page.ruler.summary(layout.tab_width) == Summary { ..before, size: text.size }
+    if not marks.replace(edit bytes, start, end, added, layout) {
+      expect marks.ruler.summary(layout.tab_width) == Summary { ..before, size: text.size }
     }
   }
 
-  check_answers(page, text, Cursor { offset: 7, line: 3, column }, layout.tab_width)
+  check_answers(
+    Page { marks, bytes },
+    text,
+    Cursor { offset: 7, line: 3, column },
+    layout.tab_width,
+  )
 }
 
 test "a page can be typed full, and then emptied" {
   set_time_limit(120s)
   layout = Layout { tab_width: each(4, 65_535) }
   text = "я\t語😀\t\t\t\t\t\t".repeat(244).bytes
-  var page = new(0, layout, (edit _bytes) => {})
-  for byte in text { _ = page.replace(page.size, page.size, [byte], layout) }
-  expect page.size == page.bytes.size
-  expect page.cursor_at(page.size, Cursor {}, layout.tab_width).column
+  var bytes = List.filled(room, u8(0))
+  var marks = marks_for(edit bytes, 0, layout)
+  for byte in text {
+    _ = marks.replace(edit bytes, marks.size, marks.size, [byte], layout)
+  }
+
+  expect marks.size == room
+  expect Page { marks, bytes }.cursor_at(room, Cursor {}, layout.tab_width).column
     == plain.at_offset(text, text.size, layout.tab_width).column
 
-  while page.size > 0 { _ = page.replace(0, 1, [], layout) }
-  check_answers(page, "", Cursor {}, layout.tab_width)
+  while marks.size > 0 { _ = marks.replace(edit bytes, 0, 1, [], layout) }
+  check_answers(Page { marks, bytes }, "", Cursor {}, layout.tab_width)
 }

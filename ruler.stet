@@ -263,7 +263,6 @@ pub inline fn Ruler.part_at_position(
 inline fn Ruler.count_marks(self, passes: fn(Int) -> Bool) -> Int {
   if n == 16 { return masks.bitmask_x16(k => passes(k)).count_ones() }
 
-  var last = 16 * (Int(passes(16)) + Int(passes(32)) + Int(passes(48)))
-  last += 4 * (Int(passes(last + 4)) + Int(passes(last + 8)) + Int(passes(last + 12)))
-  last + 1 + Int(passes(last + 1)) + Int(passes(last + 2)) + Int(passes(last + 3))
+  first = 16 * (Int(passes(16)) + Int(passes(32)) + Int(passes(48)))
+  first + masks.bitmask_x16(k => passes(first + k)).count_ones()
 }

@@ -64,6 +64,19 @@ test "the widest tabs make columns that don't fit in 32 bits" {
   expect index.offset_of(at(0, 70_000 * 65_535 - 1)) == 69_999
 }
 
+test "the widest tabs can fill many pages, through edits" {
+  tab_width = each(8_000, 9_000, 40_000, 65_535)
+  var index = TextIndex("\t".repeat(300_000), tab_width)
+  for number in 0..100 {
+    index.insert(number * 3_000, "\t".repeat(60 + number % 2 * 4_000))
+  }
+
+  for offset in [1, 123_456, index.size()] {
+    expect index.position_of(offset) == at(0, offset * tab_width)
+    expect index.offset_of(at(0, offset * tab_width - 1)) == offset - 1
+  }
+}
+
 test "there's no answer for what's outside the text" {
   index = TextIndex("a\nb")
   outside = each(Int.min_value(), -1, 4, Int.max_value())

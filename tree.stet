@@ -3,79 +3,122 @@
 // Between calls, every ruler is current, every page is at the same depth, and no two siblings that
 // are next to each other would fit in one. Only an empty text has an empty page. No character is
 // split between two pages, so each page can be read by itself.
-import parallel
 import ./page { Layout, Page }
-import ./ruler { Ruler }
-import ./summary { Cursor, Summary }
+import ./pool { Leaf, PageId, Pieces, Pool }
+import ./ruler { Ruler, Tally }
+import ./summary { Cursor, Summary, TabWidth }
 import ./widths { is_continuation, max_continuation }
 
-type NodeRuler = Ruler<Int, Int, 64>
-type Children = pages(List<Box<Page>>) | nodes(List<Box<Node>>)
-type Node { ruler: NodeRuler, children: Children }
+// A *branch* is a node or a shelf, and has a child for each part of its ruler.
+type Child = page(PageId) | shelf(Box<Shelf>) | node(Box<Node>)
+type Node { ruler: Ruler<Int, Int, 64>, children: List<Child> }
 
-pub type Tree { layout: Layout, root: Box<Node> }
+// Most branches are just above the pages. Their numbers fit in 32 bits, which helps to keep them
+// all in the processor's cache.
+type Shelf { ruler: Ruler<i32, i32, 64>, pages: [PageId; 64] }
+
+pub type Tree { pool: Pool, root: Box<Node> }
 
 pub fn Tree.new(text: [u8], layout: Layout) -> Tree {
-  Tree { layout, root: root_of(pages_of(Pieces { middle: text }, layout), layout) }
+  var pool = Pool(layout)
+  root = root_of(parts_of(pool.add(Pieces { middle: text })), edit pool)
+  Tree { pool, root }
 }
 
 pub inline fn Tree.size(self) -> Int { @root.ruler.size() }
 pub inline fn Tree.newlines(self) -> Int { @root.ruler.newlines() }
 
-// Walks down to a page, by the child that `choose` picks from each ruler.
-inline fn Tree.descend(self, choose: fn(NodeRuler) -> Int) -> read Page {
+// Walks down to a shelf, by the child that `choose` picks from each node's ruler.
+inline fn Tree.descend(self, choose: fn(Ruler<Int, Int, 64>) -> Int) -> read Shelf {
   from self
 
   var node: read Node = @root.value
   loop {
-    index = choose(node.ruler)
-    match node.children {
-      :pages(pages) => return pages[index].value
-      :nodes(nodes) => node = nodes[index].value
+    match node.children[choose(node.ruler)] {
+      :node(lower) => node = lower.value
+      :shelf(shelf) => return shelf.value
+      :page(_) => panic("pages are on shelves")
     }
   }
 }
 
-// Returns the text from `offset` to the end of its page.
-inline fn Tree.text_from(self, offset: Int) -> [u8] {
-  var inner = offset
-  found = @descend(marks => {
-    index = marks.part_at_offset(inner)
-    inner -= marks.offset(index)
-    index
-  })
+// Each of these picks a part, and moves `start` from the start of the row to the start of that
+// part.
 
-  found.text()[inner..]
+inline fn enter_at_offset<T: Tally + Number>(
+  row: Ruler<T, T, 64>,
+  offset: Int,
+  edit start: Cursor,
+  tab_width: TabWidth,
+) -> Int {
+  index = row.part_at_offset(offset - start.offset)
+  start = row.place_of(index, start, tab_width)
+  index
 }
 
-fn Tree.byte_at(self, offset: Int) -> u8? { @text_from(offset).first() }
+inline fn enter_at_position<T: Tally + Number>(
+  row: Ruler<T, T, 64>,
+  line: Int,
+  column: Int,
+  edit start: Cursor,
+  tab_width: TabWidth,
+) -> Int {
+  index = row.part_at_position(line, column, start, tab_width)
+  start = row.place_of(index, start, tab_width)
+  index
+}
+
+// These two don't keep track of the column.
+
+inline fn enter_at_byte<T: Tally + Number>(
+  row: Ruler<T, T, 64>,
+  offset: Int,
+  edit start: Int,
+) -> Int {
+  index = row.part_at_offset(offset - start)
+  start += row.offset(index)
+  index
+}
+
+inline fn enter_before_line<T: Tally + Number>(
+  row: Ruler<T, T, 64>,
+  line: Int,
+  edit start: Cursor,
+) -> Int {
+  index = row.part_before_line(line - start.line)
+  start.offset += row.offset(index)
+  start.line += row.line(index)
+  index
+}
+
+// Returns the text from `offset` to the end of its page.
+inline fn Tree.text_from(self, offset: Int) -> [u8] {
+  var start = 0
+  shelf = @descend(row => enter_at_byte(row, offset, edit start))
+  found = @pool.page(shelf.pages[enter_at_byte(shelf.ruler, offset, edit start)])
+  found.text()[offset - start..]
+}
+
+simd fn Tree.byte_at(self, offset: Int) -> u8? { @text_from(offset).first() }
 
 // Returns the place of the character that holds the byte at `offset`, or of the text's end.
 pub simd fn Tree.cursor_at(self, offset: Int) -> Cursor {
   require 0 <= offset <= @size()
 
+  tab_width = @pool.layout.tab_width
   var start = Cursor {}
-  found = @descend(marks => {
-    index = marks.part_at_offset(offset - start.offset)
-    start = marks.place_of(index, start, @layout.tab_width)
-    index
-  })
-
-  found.cursor_at(offset, start, @layout.tab_width)
+  shelf = @descend(row => enter_at_offset(row, offset, edit start, tab_width))
+  found = @pool.page(shelf.pages[enter_at_offset(shelf.ruler, offset, edit start, tab_width)])
+  found.cursor_at(offset, start, tab_width)
 }
 
 // Returns the page that holds the newline before a line, where that page starts, and where the
 // newline is in it.
-inline fn Tree.newline_before(self, line: Int) -> (read Page, Int, Int) {
-  var page_start = 0, inner_line = line
-  found = @descend(marks => {
-    index = marks.part_before_line(inner_line)
-    page_start += marks.offset(index)
-    inner_line -= marks.line(index)
-    index
-  })
-
-  (found, page_start, found.newline_before(inner_line))
+inline fn Tree.newline_before(self, line: Int) -> (Page, Int, Int) {
+  var start = Cursor {}
+  shelf = @descend(row => enter_before_line(row, line, edit start))
+  found = @pool.page(shelf.pages[enter_before_line(shelf.ruler, line, edit start)])
+  (found, start.offset, found.newline_before(line - start.line))
 }
 
 pub simd fn Tree.line_start(self, line: Int) -> Int {
@@ -98,14 +141,12 @@ pub simd fn Tree.line_end(self, line: Int) -> Int {
 pub simd fn Tree.offset_at(self, line: Int, column: Int) -> Int {
   require 0 <= line <= @newlines(), column >= 0
 
+  tab_width = @pool.layout.tab_width
   var start = Cursor {}
-  found = @descend(marks => {
-    index = marks.part_at_position(line, column, start, @layout.tab_width)
-    start = marks.place_of(index, start, @layout.tab_width)
-    index
-  })
-
-  stop = found.offset_at(line, column, start, @layout.tab_width)
+  shelf = @descend(row => enter_at_position(row, line, column, edit start, tab_width))
+  found =
+    @pool.page(shelf.pages[enter_at_position(shelf.ruler, line, column, edit start, tab_width)])
+  stop = found.offset_at(line, column, start, tab_width)
   if found.text().get(stop) == '\n' {
     @before_carriage_return(found, start.offset, stop)
   } else {
@@ -126,7 +167,7 @@ inline fn Tree.before_carriage_return(self, found: Page, page_start: Int, newlin
 }
 
 // Copies the bytes from `start` up to `end`.
-pub fn Tree.bytes(self, start: Int, end: Int) -> List<u8> {
+pub simd fn Tree.bytes(self, start: Int, end: Int) -> List<u8> {
   require 0 <= start <= end <= @size()
 
   var out = List<u8>()
@@ -142,67 +183,93 @@ pub fn Tree.bytes(self, start: Int, end: Int) -> List<u8> {
 pub fn Tree.replace(edit self, start: Int, end: Int, bytes: [u8]) {
   require 0 <= start <= end <= @size()
 
-  reach = (max(start - max_continuation, 0), min(end + max_continuation, @size()))
-  if @root.replace_in_page(0, reach, start, end, bytes, @layout) is not :declined { return }
+  change = Change {
+    start,
+    end,
+    bytes,
+    reach_start: max(start - max_continuation, 0),
+    reach_end: min(end + max_continuation, @size()),
+  }
+
+  if edit_node(edit @root.value, 0, change, edit @pool) is not :declined { return }
 
   if continues_char(bytes.first()) or continues_char(@byte_at(end)) {
     @splice_with_neighbors(start, end, bytes)
   } else {
     @splice(start, end, bytes)
   }
+
+  // Unused pages are kept for later edits. But an edit that removes most of the text can afford to
+  // index the rest again, and so give them back.
+  if end - start > @size() and @pool.unused_count() > max_idle_pages {
+    self = Tree(@bytes(0, @size()), @pool.layout)
+  }
 }
 
-// What an edit did to a node's summary, if it could be made in place.
+const max_idle_pages = 256
+
+// An edit, and its *reach*, which is every byte that could share a character with the edit's.
+type Change { start: Int, end: Int, bytes: [u8], reach_start: Int, reach_end: Int }
+
+// What an edit did to a branch's summary, if it could be made in place.
 type Outcome = declined | resized | changed
 
-// Makes an edit in place, if it fits in one page and leaves the tree's shape alone. That page has
-// to hold all of `reach`, which is every byte that could share a character with the edit's.
-simd fn Node.replace_in_page(
-  edit self,
-  node_start: Int,
-  reach: (Int, Int),
-  start: Int,
-  end: Int,
-  bytes: [u8],
-  layout: Layout,
-) -> Outcome {
-  index = @ruler.part_at_offset(reach.0 - node_start)
-  child_start = node_start + @ruler.offset(index)
-  growth = bytes.size - (end - start)
-  var part = Summary {}
-  match edit @children {
-    :pages(pages) => {
-      if reach.1 > node_start + @ruler.offset(index + 1)
-          or not may_grow(@ruler, index, growth, layout) {
-        return :declined
-      }
-
-      edit found = pages[index]
-      if not found.replace(start - child_start, end - child_start, bytes, layout) {
-        @ruler.grow(index, growth)
-        return :resized
-      }
-
-      part = found.ruler.summary(layout.tab_width)
+// Makes an edit in place, if one page holds all of its reach and the tree can keep its shape.
+simd fn edit_node(edit node: Node, node_start: Int, change: Change, edit pool: Pool) -> Outcome {
+  layout = pool.layout
+  var start = node_start, part = Summary {}
+  index = enter_at_byte(node.ruler, change.reach_start, edit start)
+  var outcome = Outcome.declined
+  match edit node.children[index] {
+    :node(lower) => {
+      outcome = edit_node(edit lower.value, start, change, edit pool)
+      if outcome is :changed { part = lower.ruler.summary(layout.tab_width) }
     }
-    :nodes(nodes) => {
-      edit child = nodes[index]
-      match child.replace_in_page(child_start, reach, start, end, bytes, layout) {
-        :declined => return :declined
-        :resized => {
-          @ruler.grow(index, growth)
-          return :resized
-        }
-        :changed => part = child.ruler.summary(layout.tab_width)
-      }
+    :shelf(shelf) => {
+      outcome = edit_shelf(edit shelf.value, start, change, edit pool)
+      if outcome is :changed { part = shelf.ruler.summary(layout.tab_width) }
     }
+    :page(_) => panic("pages are on shelves")
   }
 
-  if @ruler.set(index, part, layout.tab_width) { :changed } else { :resized }
+  match outcome {
+    :declined => :declined
+    :resized => {
+      node.ruler.grow(index, change.growth())
+      :resized
+    }
+    :changed => if node.ruler.set(index, part, layout.tab_width) { :changed } else { :resized }
+  }
 }
 
+inline fn edit_shelf(
+  edit shelf: Shelf,
+  shelf_start: Int,
+  change: Change,
+  edit pool: Pool,
+) -> Outcome {
+  layout = pool.layout
+  var start = shelf_start
+  index = enter_at_byte(shelf.ruler, change.reach_start, edit start)
+  if change.reach_end > start + shelf.ruler.size_of(index)
+      or not may_grow(shelf.ruler, index, change.growth(), layout) {
+    return :declined
+  }
+
+  id = shelf.pages[index]
+  if not pool.replace(id, change.start - start, change.end - start, change.bytes) {
+    shelf.ruler.grow(index, change.growth())
+    return :resized
+  }
+
+  part = pool.summary(id)
+  if shelf.ruler.set(index, part, layout.tab_width) { :changed } else { :resized }
+}
+
+inline fn Change.growth(self) -> Int { @bytes.size - (@end - @start) }
+
 // Returns whether a page can change its size without having to be split or merged.
-inline fn may_grow(pages: NodeRuler, index: Int, growth: Int, layout: Layout) -> Bool {
+inline fn may_grow(pages: Ruler<i32, i32, 64>, index: Int, growth: Int, layout: Layout) -> Bool {
   size = pages.size_of(index) + growth
   if growth >= 0 { return size <= layout.page_size() + layout.slack() }
   (index == 0 or pages.size_of(index - 1) + size > layout.page_size())
@@ -223,218 +290,211 @@ fn Tree.splice_with_neighbors(edit self, start: Int, end: Int, bytes: [u8]) {
   @splice(wide_start, wide_end, widened)
 }
 
-// Replaces a range by making new pages in place of those that it touches.
+// Replaces a range, and reshapes the tree around it.
 fn Tree.splice(edit self, start: Int, end: Int, bytes: [u8]) {
-  parts = @root.take_spliced(0, start, end, bytes, @layout)
-  @root = root_of(parts, @layout)
+  top = replace(edit @root, empty_node())
+  row = spliced(:node(top), start, end, bytes, edit @pool)
+  @root = root_of(row, edit @pool)
 }
 
 // A child that's been taken out of its parent. Its summary comes with it, so that moving it doesn't
 // mean reading it.
-type Child = page(Box<Page>) | node(Box<Node>)
 type Part { summary: Summary, child: Child }
 
+fn parts_of(leaves: [Leaf]) -> List<Part> {
+  leaves.map(leaf => Part { summary: leaf.summary, child: :page(leaf.id) })
+}
+
 // Replaces a range of a child's text, and returns the children that take its place.
-fn spliced(take child: Child, start: Int, end: Int, bytes: [u8], layout: Layout) -> List<Part> {
-  match take child {
-    :page(old_page) => {
-      text = old_page.text()
-      pages_of(Pieces { head: text[..start], middle: bytes, tail: text[end..] }, layout)
-    }
-    :node(found) => {
-      var node = found
+// allow(may-not-terminate): it only recurses to the level below, so the tree's height bounds it.
+fn spliced(take child: Child, start: Int, end: Int, bytes: [u8], edit pool: Pool) -> List<Part> {
+  if child is :page(id) { return parts_of(pool.splice(id, start, end, bytes)) }
 
-      // The children before the edit stay where they are, apart from one that it may merge with.
-      kept = max(node.ruler.part_at_offset(start) - 1, 0)
-      parts = node.take_spliced(kept, start, end, bytes, layout)
-      refilled(node, parts, layout)
-    }
+  layout = pool.layout
+  (first, first_start, first_end) = child.part_at(start)
+  (last, last_start, _) = child.part_at(max(end - 1, start))
+  after = child.take_parts(last + 1, layout)
+  var touched = child.take_parts(first, layout)
+
+  // The parts before the edit stay where they are, apart from one that it may merge with.
+  var row = child.take_parts(max(first - 1, 0), layout)
+  (head, tail) = (touched.remove(0), touched.pop())
+  for part in touched { release(part.child, edit pool) }
+
+  head_end = min(end, first_end) - first_start
+  new_head = spliced(head.child, start - first_start, head_end, bytes, edit pool)
+  join(edit row, new_head, edit pool)
+  if take tail is some(part) {
+    new_tail = spliced(part.child, 0, end - last_start, [], edit pool)
+    join(edit row, new_tail, edit pool)
   }
+
+  join(edit row, after, edit pool)
+  refilled(child, row, layout)
 }
 
-// Takes out the children after the first `kept`, and returns them with a range replaced.
-fn Node.take_spliced(
-  edit self,
-  kept: Int,
-  start: Int,
-  end: Int,
-  bytes: [u8],
-  layout: Layout,
-) -> List<Part> {
-  first = @ruler.part_at_offset(start)
-  last = @ruler.part_at_offset(max(end - 1, start))
-  (first_start, first_end) = (@ruler.offset(first), @ruler.offset(first + 1))
-  last_start = @ruler.offset(last)
-
-  after = @take_parts(last + 1, layout)
-  var touched = @take_parts(first, layout)
-  var row = @take_parts(kept, layout)
-  head = touched.remove(0).child
-  join(
-    edit row,
-    spliced(head, start - first_start, min(end, first_end) - first_start, bytes, layout),
-    layout,
-  )
-
-  // The children in between are dropped without being read.
-  if touched.pop() is some(tail) {
-    join(edit row, spliced(tail.child, 0, end - last_start, [], layout), layout)
+// Gives up all the pages below a child, without reading them.
+fn release(child: Child, edit pool: Pool) {
+  match child {
+    :page(id) => pool.release(id)
+    :shelf(shelf) => for id in shelf.pages[..shelf.ruler.count] { pool.release(id) }
+    :node(node) => for lower in node.children { release(lower, edit pool) }
   }
-
-  join(edit row, after, layout)
-  row
-}
-
-// Takes out the children after the first `kept`.
-fn Node.take_parts(edit self, kept: Int, layout: Layout) -> List<Part> {
-  var parts = List<Part>()
-  parts.reserve(@ruler.count - kept)
-  match edit @children {
-    :pages(pages) => for taken in take pages.split_off(kept) {
-      parts.push(Part {
-        summary: @ruler.part(kept + parts.size, layout.tab_width),
-        child: :page(taken),
-      })
-    }
-    :nodes(nodes) => for taken in take nodes.split_off(kept) {
-      parts.push(Part {
-        summary: @ruler.part(kept + parts.size, layout.tab_width),
-        child: :node(taken),
-      })
-    }
-  }
-
-  @ruler.truncate(kept)
-  parts
 }
 
 // Puts one row of siblings after another, and merges the two that meet if they fit in one.
-// allow(may-not-terminate): it only recurses to the level below, so the tree's height bounds it.
-fn join(edit row: List<Part>, take more: List<Part>, layout: Layout) {
-  if row.last() is some(left) and more.first() is some(right) and fit_in_one(left, right, layout) {
-    row.append(merged(row.remove(row.size - 1).child, more.remove(0).child, layout))
+fn join(edit row: List<Part>, take more: List<Part>, edit pool: Pool) {
+  if row.last() is some(left)
+      and more.first() is some(right)
+      and fit_in_one(left, right, pool.layout) {
+    both = merged(row.remove(row.size - 1).child, more.remove(0).child, edit pool)
+    row.append(both)
   }
 
   row.append(more)
 }
 
 fn fit_in_one(left: Part, right: Part, layout: Layout) -> Bool {
-  if left.child is :node(first) and right.child is :node(second) {
-    first.ruler.count + second.ruler.count <= layout.fanout
-  } else {
-    left.summary.size + right.summary.size <= layout.page_size()
+  if left.child is :page(_) {
+    return left.summary.size + right.summary.size <= layout.page_size()
   }
+
+  left.child.count() + right.child.count() <= left.child.fanout(layout)
 }
 
-fn merged(take left: Child, take right: Child, layout: Layout) -> List<Part> {
-  match take (left, right) {
-    (:page(first), :page(second)) => {
-      pages_of(Pieces { head: first.text(), tail: second.text() }, layout)
-    }
-    (:node(one), :node(other)) => {
-      var first = one, second = other
-      var row = first.take_parts(first.ruler.count - 1, layout)
-      join(edit row, second.take_parts(0, layout), layout)
-      refilled(first, row, layout)
-    }
-    else => panic("siblings have the same height")
-  }
+fn merged(take left: Child, take right: Child, edit pool: Pool) -> List<Part> {
+  if left is :page(first) and right is :page(second) { return parts_of(pool.merge(first, second)) }
+
+  layout = pool.layout
+  var row = left.take_parts(left.count() - 1, layout)
+  join(edit row, right.take_parts(0, layout), edit pool)
+  refilled(left, row, layout)
 }
 
-// Adds children to a node. Returns it, unless it's empty, and new nodes for those that don't fit.
-fn refilled(take node: Box<Node>, take parts: List<Part>, layout: Layout) -> List<Part> {
-  // A node may grow a little past its first size, so that most pastes don't split it.
-  has_room = node.ruler.count + parts.size <= layout.fanout + layout.fanout / 8
+// Adds parts to a branch. Returns it, unless it's empty, and new branches for those that don't fit.
+fn refilled(take branch: Child, take parts: List<Part>, layout: Layout) -> List<Part> {
+  // A branch may grow a little past its first size, so that most pastes don't split it.
+  fanout = branch.fanout(layout)
+  has_room = branch.count() + parts.size <= fanout + fanout / 8
   var row = List<Part>()
   for part in take parts {
-    if not has_room and node.ruler.count >= layout.fanout {
-      full = replace(edit node, empty_parent_of(part.child))
-      row.push(Part { summary: full.ruler.summary(layout.tab_width), child: :node(full) })
+    if not has_room and branch.count() >= fanout {
+      full = replace(edit branch, empty_parent_of(part.child))
+      row.push(Part { summary: full.summary(layout), child: full })
     }
 
-    node.ruler.push(part.summary, layout.tab_width)
-    match take part.child {
-      :page(added) => {
-        :pages(pages) = edit node.children else panic("siblings have the same height")
-        pages.push(added)
-      }
-      :node(added) => {
-        :nodes(nodes) = edit node.children else panic("siblings have the same height")
-        nodes.push(added)
-      }
-    }
+    branch.push(part, layout)
   }
 
-  if node.ruler.count > 0 {
-    row.push(Part { summary: node.ruler.summary(layout.tab_width), child: :node(node) })
+  if branch.count() > 0 {
+    row.push(Part { summary: branch.summary(layout), child: branch })
   }
 
   row
 }
 
-fn empty_parent_of(child: Child) -> Box<Node> {
-  children: Children = if child is :page(_) { :pages([]) } else { :nodes([]) }
-  Box.of(Node { ruler: Ruler(), children })
-}
-
 // Returns the lowest node that can be above a whole row.
-fn root_of(take row: List<Part>, layout: Layout) -> Box<Node> {
-  if row.is_empty() { row.push(page_of(Pieces {}, 0, 0, layout)) }
-  while row.size > 1 or row[0].child is :page(_) {
+fn root_of(take row: List<Part>, edit pool: Pool) -> Box<Node> {
+  if row.is_empty() { row = parts_of(pool.add(Pieces {})) }
+  while row.size > 1 or row[0].child is not :node(_) {
     parent = empty_parent_of(row[0].child)
-    row = refilled(parent, row, layout)
+    row = refilled(parent, row, pool.layout)
   }
 
-  :node(top) = take row.remove(0).child else panic("the loop ends at a node")
-  var root = top
-  while edit root.children is :nodes(nodes) and nodes.size == 1 {
-    only_child = nodes.remove(0)
-    root = only_child
+  while edit row[0].child is :node(node) and node.children is [:node(_)] {
+    row = row[0].child.take_parts(0, pool.layout)
   }
 
+  :node(root) = take row.remove(0).child else panic("both loops end at a node")
   root
 }
 
-// A text that's in three pieces.
-data Pieces { head: [u8] = [], middle: [u8] = [], tail: [u8] = [] }
+fn empty_node() -> Box<Node> { Box.of(Node { ruler: Ruler(), children: [] }) }
 
-fn Pieces.size(self) -> Int { @head.size + @middle.size + @tail.size }
+fn empty_parent_of(child: Child) -> Child {
+  if child is not :page(_) { return :node(empty_node()) }
+  :shelf(Box.of(Shelf { ruler: Ruler(), pages: [0; 64] }))
+}
 
-fn Pieces.copy_to(self, start: Int, edit out: [u8]) {
-  var at = -start
-  for piece in [@head, @middle, @tail] {
-    (from, to) = (max(at, 0), min(at + piece.size, out.size))
-    if from < to { out[from..to].copy_from(piece[from - at..to - at]) }
-    at += piece.size
+// The rest of these treat the two kinds of branch alike.
+
+// Returns how many children a new branch gets. With very wide tabs a shelf gets fewer, so that its
+// columns still fit in 32 bits.
+fn Child.fanout(self, layout: Layout) -> Int {
+  if self is not :shelf(_) { return layout.fanout }
+  widest_page = (layout.page_size() + layout.slack()) * layout.tab_width
+  min(layout.fanout, Int(i32.max_value()) / widest_page * 8 / 9)
+}
+
+inline fn Child.count(self) -> Int {
+  match self {
+    :page(_) => panic("a page isn't a branch")
+    :shelf(shelf) => shelf.ruler.count
+    :node(node) => node.ruler.count
   }
 }
 
-fn Pieces.byte_at(self, offset: Int) -> u8 {
-  if offset < @head.size { return @head[offset] }
-  inner = offset - @head.size
-  if inner < @middle.size { @middle[inner] } else { @tail[inner - @middle.size] }
+fn Child.summary(self, layout: Layout) -> Summary {
+  match self {
+    :page(_) => panic("a page isn't a branch")
+    :shelf(shelf) => shelf.ruler.summary(layout.tab_width)
+    :node(node) => node.ruler.summary(layout.tab_width)
+  }
 }
 
-// Returns an offset at or just before `offset` that isn't inside a character.
-fn Pieces.cut_near(self, offset: Int) -> Int {
-  if offset == 0 or offset >= @size() { return min(offset, @size()) }
-  for cut in reverse offset - max_continuation..=offset {
-    if not is_continuation(@byte_at(cut)) { return cut }
+// Returns the index of the part that holds the byte at `offset`, and where that starts and ends.
+simd fn Child.part_at(self, offset: Int) -> (Int, Int, Int) {
+  match self {
+    :page(_) => panic("a page isn't a branch")
+    :shelf(shelf) => span_at(shelf.ruler, offset)
+    :node(node) => span_at(node.ruler, offset)
+  }
+}
+
+inline fn span_at<T: Tally + Number>(row: Ruler<T, T, 64>, offset: Int) -> (Int, Int, Int) {
+  index = row.part_at_offset(offset)
+  (index, row.offset(index), row.offset(index + 1))
+}
+
+// Takes out the parts after the first `kept`.
+simd fn Child.take_parts(edit self, kept: Int, layout: Layout) -> List<Part> {
+  var parts = List<Part>()
+  parts.reserve(@count() - kept)
+  match edit self {
+    :page(_) => panic("a page isn't a branch")
+    :shelf(shelf) => {
+      for index in kept..shelf.ruler.count {
+        parts.push(Part {
+          summary: shelf.ruler.part(index, layout.tab_width),
+          child: :page(shelf.pages[index]),
+        })
+      }
+
+      shelf.ruler.truncate(kept)
+    }
+    :node(node) => {
+      for child in take node.children.split_off(kept) {
+        parts.push(Part { summary: node.ruler.part(kept + parts.size, layout.tab_width), child })
+      }
+
+      node.ruler.truncate(kept)
+    }
   }
 
-  offset  // No character is long enough to reach it.
+  parts
 }
 
-// Cuts text between characters into pages, which are full but for the last. Even the few pages of a
-// paste are made sooner on several cores.
-fn pages_of(text: Pieces, layout: Layout) -> List<Part> {
-  size = layout.page_size()
-  parallel.filled_by(text.size().ceil_div(size), index => {
-    page_of(text, text.cut_near(index * size), text.cut_near((index + 1) * size), layout)
-  })
-}
-
-fn page_of(text: Pieces, start: Int, end: Int, layout: Layout) -> Part {
-  made = page.new(end - start, layout, (edit bytes) => text.copy_to(start, edit bytes))
-  Part { summary: made.ruler.summary(layout.tab_width), child: :page(made) }
+inline fn Child.push(edit self, take part: Part, layout: Layout) {
+  match edit self {
+    :page(_) => panic("a page isn't a branch")
+    :shelf(shelf) => {
+      :page(id) = part.child else panic("a shelf holds pages")
+      shelf.pages[shelf.ruler.count] = id
+      shelf.ruler.push(part.summary, layout.tab_width)
+    }
+    :node(node) => {
+      node.ruler.push(part.summary, layout.tab_width)
+      node.children.push(part.child)
+    }
+  }
 }

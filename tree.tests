@@ -1,5 +1,6 @@
 import random
 import ./page { Layout }
+import ./pool { PageId, Pool }
 import ./summary { Cursor }
 import ./tests/plain
 import ./tests/samples { Style }
@@ -22,56 +23,59 @@ fn Sizes.layout(self) -> Layout {
 
 const smallest = Layout { tab_width: 3, chunk_size: 12, page_chunks: 2, fanout: 3 }
 
-// Checks a node and all below it, collects the text of its pages, and returns its height.
-fn check_node(node: Node, layout: Layout, edit texts: List<List<u8>>) -> Int {
-  expect 1 <= node.ruler.count <= layout.fanout + layout.fanout / 8
-  match node.children {
-    :pages(pages) => {
-      expect pages.size == node.ruler.count
-      for index, child in pages {
-        expect node.ruler.part(index, layout.tab_width) == child.ruler.summary(layout.tab_width)
-        expect child.size <= layout.page_size() + layout.slack()
-        expect index == 0 or pages[index - 1].size + child.size > layout.page_size()
-        texts.push(copy child.text())
-      }
+// Checks a child and all below it, collects its pages, and returns its height.
+fn check_part(part: Part, pool: Pool, edit ids: List<PageId>) -> Int {
+  layout = pool.layout
+  if part.child is :page(id) {
+    expect part.summary == pool.summary(id)
+    expect part.summary.size <= layout.page_size() + layout.slack()
+    ids.push(id)
+    return 0
+  }
 
-      0
-    }
-    :nodes(nodes) => {
-      expect nodes.size == node.ruler.count
-      for index, child in nodes {
-        expect node.ruler.part(index, layout.tab_width) == child.ruler.summary(layout.tab_width)
-        expect index == 0 or nodes[index - 1].ruler.count + child.ruler.count > layout.fanout
-      }
-
-      heights = nodes.map(child => check_node(child.value, layout, edit texts))
-      expect heights.all(height => height == heights[0])
-      heights[0] + 1
+  expect part.summary == part.child.summary(layout)
+  var branch = copy part.child
+  parts = branch.take_parts(0, layout)
+  expect 1 <= parts.size <= layout.fanout + layout.fanout / 8
+  for index in 1..parts.size {
+    (left, right) = (parts[index - 1], parts[index])
+    if right.child is :page(_) {
+      expect left.summary.size + right.summary.size > layout.page_size()
+    } else {
+      expect left.child.count() + right.child.count() > layout.fanout
     }
   }
+
+  heights = parts.map(lower => check_part(lower, pool, edit ids))
+  expect heights.all(height => height == heights[0])
+  heights[0] + 1
 }
 
 // Checks all that the top of tree.stet promises, and that the tree holds `text`.
 fn check_structure(tree: Tree, text: [u8]) {
-  var texts = List<List<u8>>(), place = plain.Place {}, seam = 0
-  height = check_node(tree.root.value, tree.layout, edit texts)
-  expect height == 0 or tree.root.ruler.count >= 2
+  tab_width = tree.pool.layout.tab_width
+  whole = tree.root.ruler.summary(tab_width)
+  var ids = List<PageId>(), place = plain.Place {}, seam = 0
+  height = check_part(Part { summary: whole, child: :node(tree.root) }, tree.pool, edit ids)
+  expect Set.of(ids).size == ids.size and ids.size + tree.pool.unused_count() == tree.pool.size()
+
+  texts = ids.map(id => copy tree.pool.page(id).text())
+  expect height == 2 or tree.root.ruler.count >= 2
   expect texts.flatten() == text
 
   for held in texts {
     expect not held.is_empty() or texts.size == 1
     seam += held.size
-    place = plain.at_offset(text, seam, tree.layout.tab_width, place)
+    place = plain.at_offset(text, seam, tab_width, place)
     expect place.offset == seam or text[seam] == '\n'  // A seam may follow the CR of a CR LF.
   }
 
-  whole = tree.root.ruler.summary(tree.layout.tab_width)
-  expect Cursor {}.after(whole, tree.layout.tab_width) == cursor_of(place)
+  expect Cursor {}.after(whole, tab_width) == cursor_of(place)
 }
 
 // Asks for every offset, every line, and every column up to just past the end of each line.
 fn check_answers(tree: Tree, text: [u8]) {
-  tab_width = tree.layout.tab_width
+  tab_width = tree.pool.layout.tab_width
   var place = plain.Place {}
   for offset in 0..=text.size {
     place = plain.at_offset(text, offset, tab_width, place)
@@ -227,4 +231,17 @@ test "a character that an edit puts together is never split between pages" {
     )
     expect tree.cursor_at(text.size).column == 32
   }
+}
+
+test "the pages that a cut frees are used again, and deleting most of a text gives them back" {
+  var text = copy "a\t語\n".repeat(2000).bytes
+  var tree = Tree(text, smallest)
+  page_count = tree.pool.size()
+  replace_in_both(edit tree, edit text, 1200, 3600, [])
+  replace_in_both(edit tree, edit text, 6000, 6000, "x".repeat(2000))
+  expect tree.pool.size() == page_count
+
+  replace_in_both(edit tree, edit text, 100, text.size - 100, [])
+  expect tree.pool.size() == 9
+  check_answers(tree, text)
 }

@@ -1,0 +1,149 @@
+// All the pages of a text, in no particular order. They're in one list because that wastes no
+// memory between them and gets huge pages from the system, which makes a jump much quicker.
+import parallel
+import ./page { Layout, Marks, Page, room }
+import ./summary { Summary }
+import ./widths { is_continuation, max_continuation }
+
+pub type PageId = u32
+
+pub type Pool {
+  pub readonly layout: Layout,
+  marks: List<Marks> = [],
+  bytes: List<u8> = [],  // The room of each page in turn.
+  unused: List<PageId> = [],
+}
+
+// A page that's been made or changed.
+pub data Leaf { id: PageId, summary: Summary }
+
+pub fn Pool.new(layout: Layout) -> Pool { Pool { layout } }
+
+pub inline fn Pool.page(self, id: PageId) -> Page {
+  Page { marks: @marks[id], bytes: @bytes.chunk(id, room) }
+}
+
+pub inline fn Pool.summary(self, id: PageId) -> Summary {
+  @marks[id].ruler.summary(@layout.tab_width)
+}
+
+pub fn Pool.release(edit self, id: PageId) { @unused.push(id) }
+
+// Counts the pages, whether or not they're in use.
+pub fn Pool.size(self) -> Int { @marks.size }
+
+pub fn Pool.unused_count(self) -> Int { @unused.size }
+
+// Cuts text between characters into new pages, which are full but for the last. Empty text makes
+// one empty page.
+pub fn Pool.add(edit self, text: Pieces) -> List<Leaf> {
+  layout = @layout
+  count = max(text.size().ceil_div(layout.page_size()), 1)
+  var leaves = List<Leaf>()
+  leaves.reserve(count)
+  while leaves.size < count {
+    done = leaves.size
+    (first, end) = @claim_run(count - done)
+    edit marks = @marks[first..end]
+    edit bytes = @bytes[first * room..end * room]
+
+    // Even the few pages of a paste are made sooner on several cores.
+    parallel.each_index(end - first, k => {
+      marks[k] = text.fill_page(done + k, edit bytes.chunk(k, room), layout)
+    })
+
+    for id in first..end {
+      leaves.push(Leaf { id: PageId(id), summary: @summary(PageId(id)) })
+    }
+  }
+
+  leaves
+}
+
+// Returns the range of ids of up to `most` pages that are next to each other, and aren't in use.
+fn Pool.claim_run(edit self, most: Int) -> (Int, Int) {
+  last = @unused.pop() else {
+    @marks.grow_by(most, Marks())
+    @bytes.grow_by(most * room, 0)
+    return (@marks.size - most, @marks.size)
+  }
+
+  var first = Int(last), end = Int(last) + 1
+  while end - first < most and @unused.last() is some(id) and Int(id) == first - 1 {
+    @unused.pop()
+    first -= 1
+  }
+
+  (first, end)
+}
+
+// Replaces a range of a page's text with some that fits. Returns false if that changed nothing in
+// its summary but its size.
+pub inline fn Pool.replace(
+  edit self,
+  id: PageId,
+  start: Int,
+  end: Int,
+  bytes: [u8],
+) -> ignorable Bool {
+  @marks[id].replace(edit @bytes.chunk(id, room), start, end, bytes, @layout)
+}
+
+// Replaces a range of a page's text, and returns the pages that take its place.
+pub fn Pool.splice(edit self, id: PageId, start: Int, end: Int, bytes: [u8]) -> List<Leaf> {
+  size = @marks[id].size - (end - start) + bytes.size
+  if 0 < size <= @layout.page_size() + @layout.slack() {
+    @replace(id, start, end, bytes)
+    return [Leaf { id, summary: @summary(id) }]
+  }
+
+  @release(id)
+  if size == 0 { return [] }
+  text = copy @page(id).text()
+  @add(Pieces { head: text[..start], middle: bytes, tail: text[end..] })
+}
+
+// Moves the text of one page to the end of another, which has room for it.
+pub fn Pool.merge(edit self, first: PageId, second: PageId) -> List<Leaf> {
+  @release(second)
+  (end, text) = (@marks[first].size, copy @page(second).text())
+  @splice(first, end, end, text)
+}
+
+// A text that's in three pieces.
+pub data Pieces { head: [u8] = [], middle: [u8] = [], tail: [u8] = [] }
+
+fn Pieces.size(self) -> Int { @head.size + @middle.size + @tail.size }
+
+fn Pieces.copy_to(self, start: Int, edit out: [u8]) {
+  var at = -start
+  for piece in [@head, @middle, @tail] {
+    (from, to) = (max(at, 0), min(at + piece.size, out.size))
+    if from < to { out[from..to].copy_from(piece[from - at..to - at]) }
+    at += piece.size
+  }
+}
+
+fn Pieces.byte_at(self, offset: Int) -> u8 {
+  if offset < @head.size { return @head[offset] }
+  inner = offset - @head.size
+  if inner < @middle.size { @middle[inner] } else { @tail[inner - @middle.size] }
+}
+
+// Returns an offset at or just before `offset` that isn't inside a character.
+fn Pieces.cut_near(self, offset: Int) -> Int {
+  if offset == 0 or offset >= @size() { return min(offset, @size()) }
+  for cut in reverse offset - max_continuation..=offset {
+    if not is_continuation(@byte_at(cut)) { return cut }
+  }
+
+  offset  // No character is long enough to reach it.
+}
+
+// Copies one page's worth of the text to `bytes`, and returns that page's marks.
+fn Pieces.fill_page(self, number: Int, edit bytes: [u8], layout: Layout) -> Marks {
+  start = @cut_near(number * layout.page_size())
+  size = @cut_near((number + 1) * layout.page_size()) - start
+  @copy_to(start, edit bytes[..size])
+  page.marks_for(edit bytes, size, layout)
+}
