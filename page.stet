@@ -5,15 +5,19 @@ import ./ruler { Ruler }
 import ./summary { Cursor, Summary, TabWidth }
 import ./widths { block_size, is_continuation, lanes_before, max_continuation }
 
+pub const usual_chunk_size = 256
 const max_chunks = 15
 
 // The sizes are fields so that tests can make a deep tree from a short text.
 pub data Layout {
   tab_width: TabWidth,
-  chunk_size: Int = 256,
+  chunk_size: Int = usual_chunk_size,
   page_chunks: Int = max_chunks,
   fanout: Int = 56,
-} where 12 <= chunk_size <= 256 and 2 <= page_chunks <= max_chunks and 3 <= fanout <= 56
+}
+  where 12 <= chunk_size <= usual_chunk_size
+    and 2 <= page_chunks <= max_chunks
+    and 3 <= fanout <= 56
 
 // How much text a new page gets.
 pub inline fn Layout.page_size(self) -> Int { @chunk_size * @page_chunks }

@@ -1,9 +1,9 @@
 // All the pages of a text, in no particular order. They're in one list because that wastes no
 // memory between them and gets huge pages from the system, which makes a jump much quicker.
 import parallel
-import ./page { Layout, Marks, Page, room }
+import ./page { Layout, Marks, Page, room, usual_chunk_size }
 import ./summary { Summary }
-import ./widths { is_continuation, max_continuation }
+import ./widths { block_size, is_continuation, max_continuation }
 
 pub type PageId = u32
 
@@ -21,6 +21,25 @@ pub fn Pool.new(layout: Layout) -> Pool { Pool { layout } }
 
 pub inline fn Pool.page(self, id: PageId) -> Page {
   Page { marks: @marks[id], bytes: @bytes.chunk(id, room) }
+}
+
+// Waiting for memory is most of a jump's time. Fetching a page's text along with its marks, and not
+// after they've said where to look, means waiting only once.
+
+pub inline fn Pool.prefetch_marks(self, id: PageId) { @marks.prefetch(id) }
+
+// Starts to fetch the text up to `offset` from where the mark before it is likely to be.
+pub inline fn Pool.prefetch_up_to(self, id: PageId, offset: Int) {
+  last = Int(id) * room + offset
+  for step in 0..usual_chunk_size / block_size {
+    @bytes.prefetch(min(last - (offset & (usual_chunk_size - 1)) + step * block_size, last))
+  }
+}
+
+// Starts to fetch all of the chunk that's likely to hold `offset`.
+pub inline fn Pool.prefetch_around(self, id: PageId, offset: Int) {
+  first = Int(id) * room + (offset & ~(usual_chunk_size - 1))
+  for step in 0..usual_chunk_size / block_size { @bytes.prefetch(first + step * block_size) }
 }
 
 pub inline fn Pool.summary(self, id: PageId) -> Summary {

@@ -258,6 +258,18 @@ pub inline fn Ruler.part_at_position(
   min(passed, @count) - 1
 }
 
+// Guesses how far into a part a position is, from how many lines and columns it's past the part's
+// start, as if they were spread evenly. Returns none if that's unlikely to come close.
+pub inline fn Ruler.likely_offset(self, index: Int, lines: Int, columns: Int) -> Int? {
+  newlines = @line(index + 1) - @line(index)
+  if newlines == 0 {
+    width = max(@column(index + 1) - @column(index), 1)
+    return @size_of(index) * min(columns, width) / width
+  }
+
+  if newlines >= 8 { @size_of(index) * lines / newlines } else { none }
+}
+
 // Counts the marks that pass a test. They all come before those that don't, and mark 0 is one.
 // There's no branch here to mispredict.
 inline fn Ruler.count_marks(self, passes: fn(Int) -> Bool) -> Int {

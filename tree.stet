@@ -108,8 +108,11 @@ pub simd fn Tree.cursor_at(self, offset: Int) -> Cursor {
   tab_width = @pool.layout.tab_width
   var start = Cursor {}
   shelf = @descend(row => enter_at_offset(row, offset, edit start, tab_width))
-  found = @pool.page(shelf.pages[enter_at_offset(shelf.ruler, offset, edit start, tab_width)])
-  found.cursor_at(offset, start, tab_width)
+  index = shelf.ruler.part_at_offset(offset - start.offset)
+  id = shelf.pages[index]
+  @pool.prefetch_marks(id)
+  @pool.prefetch_up_to(id, offset - start.offset - shelf.ruler.offset(index))
+  @pool.page(id).cursor_at(offset, shelf.ruler.place_of(index, start, tab_width), tab_width)
 }
 
 // Returns the page that holds the newline before a line, where that page starts, and where the
@@ -117,7 +120,9 @@ pub simd fn Tree.cursor_at(self, offset: Int) -> Cursor {
 inline fn Tree.newline_before(self, line: Int) -> (Page, Int, Int) {
   var start = Cursor {}
   shelf = @descend(row => enter_before_line(row, line, edit start))
-  found = @pool.page(shelf.pages[enter_before_line(shelf.ruler, line, edit start)])
+  id = shelf.pages[enter_before_line(shelf.ruler, line, edit start)]
+  @pool.prefetch_marks(id)
+  found = @pool.page(id)
   (found, start.offset, found.newline_before(line - start.line))
 }
 
@@ -144,8 +149,14 @@ pub simd fn Tree.offset_at(self, line: Int, column: Int) -> Int {
   tab_width = @pool.layout.tab_width
   var start = Cursor {}
   shelf = @descend(row => enter_at_position(row, line, column, edit start, tab_width))
-  found =
-    @pool.page(shelf.pages[enter_at_position(shelf.ruler, line, column, edit start, tab_width)])
+  index = enter_at_position(shelf.ruler, line, column, edit start, tab_width)
+  id = shelf.pages[index]
+  @pool.prefetch_marks(id)
+  if shelf.ruler.likely_offset(index, line - start.line, column - start.column) is some(likely) {
+    @pool.prefetch_around(id, likely)
+  }
+
+  found = @pool.page(id)
   stop = found.offset_at(line, column, start, tab_width)
   if found.text().get(stop) == '\n' {
     @before_carriage_return(found, start.offset, stop)
