@@ -8,12 +8,8 @@ import ./widths { block_at, block_size, lanes_before }
 // whose whole width belongs to its first byte.
 pub data Chunk { blocks: [u8], start: Int, end: Int, is_regular: Bool }
 
-inline fn Chunk.first_block(self) -> Int { @start & ~(block_size - 1) }
-
 // Returns the lanes of the block at `at` that are in the chunk.
-inline fn Chunk.lanes(self, at: Int) -> u64 {
-  ~lanes_before(max(@start - at, 0)) & lanes_before(@end - at)
-}
+inline fn Chunk.lanes(self, at: Int) -> u64 { lanes_before(@end - at) }
 
 inline fn Chunk.lanes_with(self, byte: u8, at: Int) -> u64 {
   block = block_at(@blocks, at)
@@ -33,7 +29,7 @@ inline fn nth_set_bit(mask: u64, skipped: Int) -> Int {
 // Returns the number of newlines, and the offset at which the last line starts.
 pub inline fn Chunk.count_newlines(self) -> (Int, Int) {
   var count = 0, last_line = @start
-  for at in @first_block()..@end by block_size {
+  for at in @start..@end by block_size {
     newlines = @lanes_with('\n', at)
     count += newlines.count_ones()
     last_line = if newlines != 0 { at + newlines.bit_width() } else { last_line }
@@ -47,7 +43,7 @@ pub inline fn Chunk.find(self, byte: u8, skipped: Int = 0) -> Int? {
   require skipped >= 0
 
   var left = skipped
-  for at in @first_block()..@end by block_size {
+  for at in @start..@end by block_size {
     found = @lanes_with(byte, at)
     if found.count_ones() > left {
       return at + if left == 0 { masks.first_set_bit(found) } else { nth_set_bit(found, left) }
@@ -92,7 +88,7 @@ inline fn Cells.column_after(self, start: Int, tab_width: TabWidth) -> Int {
 // Returns the column after a chunk that has no newline, if it starts in column `start`.
 pub inline fn Chunk.column_after(self, start: Int, tab_width: TabWidth) -> Int {
   var column = start
-  for at in @first_block()..@end by block_size {
+  for at in @start..@end by block_size {
     column = @cells(at, @lanes(at)).column_after(column, tab_width)
   }
 
@@ -105,7 +101,7 @@ pub inline fn Chunk.walk(self, start: Int, limit: Int, tab_width: TabWidth) -> I
   require 0 <= start <= limit
 
   var column = start
-  for at in @first_block()..@end by block_size {
+  for at in @start..@end by block_size {
     newlines = @lanes_with('\n', at)
     cells = @cells(at, @lanes(at) & ~newlines & (newlines -% 1))
     var tabs = cells.tabs, filled = cells.filled

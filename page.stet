@@ -1,5 +1,6 @@
 // A page holds about 4 KB of text in one piece, and a ruler with a mark every 256 bytes or so. The
 // text between two marks is a *chunk*, and a question or a keystroke reads just one.
+import cpu/simd512
 import ./chunk { Chunk }
 import ./ruler { Ruler }
 import ./summary { Cursor, Summary, TabWidth }
@@ -64,6 +65,7 @@ pub fn marks_for(edit bytes: [u8], size: Int, layout: Layout) -> Marks {
 simd fn Marks.mark_from(edit self, bytes: [u8], first: Int, layout: Layout) {
   require bytes.size == room
 
+  simd512.enable()
   var kept = first
   while @ruler.offset(kept) != kept * layout.chunk_size { kept -= 1 }
 
@@ -98,6 +100,7 @@ pub simd fn Marks.replace(
   require 0 <= start <= end <= @size
   require @size - (end - start) + added.size <= layout.page_size() + layout.slack()
 
+  simd512.enable()
   (old_size, new_end) = (@size, start + added.size)
   growth = new_end - end
   @size += growth

@@ -77,8 +77,9 @@ pub inline fn Ruler.push(edit self, part: Summary, tab_width: TabWidth) {
 
   index = @count
   end = @mark(index).after(part, tab_width)
-  @leads[index] = Count.of_int(lead_of(part.motion))
-  if @lead == no_lead { @lead = @lead_through(index) }
+  lead = lead_of(part.motion)
+  if @lead == no_lead and lead != no_lead and end.line == 0 { @lead = @column(index) + lead }
+  @leads[index] = Count.of_int(lead)
   @offsets[index + 1] = Count.of_int(end.offset)
   @lines[index + 1] = Count.of_int(end.line)
   @columns[index + 1] = Column.of_int(end.column)
@@ -89,39 +90,40 @@ pub inline fn Ruler.push(edit self, part: Summary, tab_width: TabWidth) {
 pub inline fn Ruler.set(edit self, index: Int, part: Summary, tab_width: TabWidth) -> Bool {
   require 0 <= index < @count
 
-  end = @mark(index).after(part, tab_width)
-  old_end = @mark(index + 1)
+  start = @mark(index)
+  (old_end, end) = (@mark(index + 1), start.after(part, tab_width))
+  lead = lead_of(part.motion)
   @grow(index, end.offset - old_end.offset)
-  if end.line == old_end.line
-      and end.column == old_end.column
-      and lead_of(part.motion) == @leads[index].int() {
-    return false
-  }
-
-  @leads[index] = Count.of_int(lead_of(part.motion))
-  if end.line != old_end.line {
-    shift(edit @lines, index + 1, @count, end.line - old_end.line)
-  }
+  moved = end.column - old_end.column
+  if moved == 0 and end.line == old_end.line and lead == @leads[index].int() { return false }
 
   // The columns move together as far as the next tab or newline. After a tab they move by whole
   // stops, so they again move together as far as the next newline.
-  moved = end.column - old_end.column
   next = @first_uneven(index + 1)
+  next_lead = if next < @count { @leads[next].int() } else { no_lead }
+  next_tab = if next_lead == no_lead { no_lead } else { @column(next) + next_lead + moved }
   if moved != 0 {
-    if next < @count and @leads[next].int() != no_lead {
-      tab = @column(next) + @leads[next].int()
-      stops_moved = next_tab_stop(tab + moved, tab_width) - next_tab_stop(tab, tab_width)
-      if stops_moved != 0 {
-        shift(edit @columns, next + 1, @marks_before_line(@line(next) + 1) - 1, stops_moved)
+    if next_tab != no_lead {
+      stops = next_tab_stop(next_tab, tab_width) - next_tab_stop(next_tab - moved, tab_width)
+      if stops != 0 {
+        shift(edit @columns, next + 1, @part_before_line(@line(next) + 1), stops)
       }
     }
 
     shift(edit @columns, index + 1, next, moved)
   }
 
-  if @lines[index] == 0 and (@lead == no_lead or @column(index) <= @lead) {
-    first = if part.motion is :forward(_) { next } else { index }
-    @lead = if first < @count { @lead_through(first) } else { no_lead }
+  if end.line != old_end.line {
+    shift(edit @lines, index + 1, @count, end.line - old_end.line)
+  }
+
+  @leads[index] = Count.of_int(lead)
+  if start.line == 0 and (@lead == no_lead or start.column <= @lead) {
+    @lead = match part.motion {
+      :forward(_) => next_tab
+      :tabbed(before, _) => start.column + before
+      :to_column(_) => no_lead
+    }
   }
 
   true
@@ -132,29 +134,43 @@ pub inline fn Ruler.grow(edit self, index: Int, growth: Int) {
   shift(edit @offsets, index + 1, @count, growth)
 }
 
-inline fn shift<T: Tally + Number>(edit marks: [T], first: Int, last: Int, distance: Int) {
-  step = T.of_int(distance)
-  for edit mark in marks[first..last + 1] { mark += step }
+// Moves the marks from `first` to `last`. It goes by whole rows of 16, as the searches do.
+inline fn shift<T: Tally + Number, n>(edit marks: [T; n], first: Int, last: Int, distance: Int) {
+  require 0 <= first <= last < n
+
+  // Only the total moves when text is appended.
+  if first == last {
+    marks[first] += T.of_int(distance)
+    return
+  }
+
+  (step, from, to) = (T.of_int(distance), T.of_int(first), T.of_int(last))
+  for row in first >> 4..=last >> 4 {
+    for k in 0..16 {
+      index = T.of_int(row * 16 + k)
+      marks[row * 16 + k] += if (from <= index) & (index <= to) { step } else { 0 }
+    }
+  }
 }
 
 fn lead_of(motion: Motion) -> Int {
   if motion is :tabbed(before, _) { before } else { no_lead }
 }
 
-// Returns what the row's lead is, if no part before this one has a tab.
-inline fn Ruler.lead_through(self, index: Int) -> Int {
-  lead = @leads[index].int()
-  if @lines[index] == 0 and lead != no_lead { @column(index) + lead } else { no_lead }
-}
-
 // Returns the first part from `start` on that has a tab or a newline, or else `count`.
 inline fn Ruler.first_uneven(self, start: Int) -> Int {
-  var index = start
-  while index < @count and @leads[index].int() == no_lead and @lines[index + 1] == @lines[index] {
-    index += 1
+  if start == @count or @leads[start].int() != no_lead or @lines[start + 1] != @lines[start] {
+    return start
   }
 
-  index
+  (line, absent) = (@lines[start], Count.of_int(no_lead))
+  var with_tab = u64(1) << @count, after_newline = u64(0)
+  for row in 0..n / 16 {
+    with_tab |= u64(masks.bitmask_x16(k => @leads[row * 16 + k] != absent)) << (row * 16)
+    after_newline |= u64(masks.bitmask_x16(k => @lines[row * 16 + k] > line)) << (row * 16)
+  }
+
+  start + masks.first_set_bit((with_tab | (after_newline >> 1)) >> start)
 }
 
 pub inline fn Ruler.offset(self, index: Int) -> Int { @offsets[index].int() }
@@ -273,8 +289,10 @@ pub inline fn Ruler.likely_offset(self, index: Int, lines: Int, columns: Int) ->
 // Counts the marks that pass a test. They all come before those that don't, and mark 0 is one.
 // There's no branch here to mispredict.
 inline fn Ruler.count_marks(self, passes: fn(Int) -> Bool) -> Int {
-  if n == 16 { return masks.bitmask_x16(k => passes(k)).count_ones() }
+  var count = 0
+  for row in 0..n / 16 {
+    count += masks.bitmask_x16(k => passes(row * 16 + k)).count_ones()
+  }
 
-  first = 16 * (Int(passes(16)) + Int(passes(32)) + Int(passes(48)))
-  first + masks.bitmask_x16(k => passes(first + k)).count_ones()
+  count
 }

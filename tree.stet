@@ -3,6 +3,7 @@
 // Between calls, every ruler is current, every page is at the same depth, and no two siblings that
 // are next to each other would fit in one. Only an empty text has an empty page. No character is
 // split between two pages, so each page can be read by itself.
+import cpu/simd512
 import ./page { Layout, Page }
 import ./pool { Leaf, PageId, Pieces, Pool }
 import ./ruler { Ruler, Tally }
@@ -105,6 +106,7 @@ simd fn Tree.byte_at(self, offset: Int) -> u8? { @text_from(offset).first() }
 pub simd fn Tree.cursor_at(self, offset: Int) -> Cursor {
   require 0 <= offset <= @size()
 
+  simd512.enable()
   tab_width = @pool.layout.tab_width
   var start = Cursor {}
   shelf = @descend(row => enter_at_offset(row, offset, edit start, tab_width))
@@ -129,6 +131,7 @@ inline fn Tree.newline_before(self, line: Int) -> (Page, Int, Int) {
 pub simd fn Tree.line_start(self, line: Int) -> Int {
   require 0 <= line <= @newlines()
 
+  simd512.enable()
   if line == 0 { return 0 }
   (_, page_start, newline) = @newline_before(line)
   page_start + newline + 1
@@ -137,6 +140,7 @@ pub simd fn Tree.line_start(self, line: Int) -> Int {
 pub simd fn Tree.line_end(self, line: Int) -> Int {
   require 0 <= line <= @newlines()
 
+  simd512.enable()
   if line == @newlines() { return @size() }
   (found, page_start, newline) = @newline_before(line + 1)
   @before_carriage_return(found, page_start, newline)
@@ -146,6 +150,7 @@ pub simd fn Tree.line_end(self, line: Int) -> Int {
 pub simd fn Tree.offset_at(self, line: Int, column: Int) -> Int {
   require 0 <= line <= @newlines(), column >= 0
 
+  simd512.enable()
   tab_width = @pool.layout.tab_width
   var start = Cursor {}
   shelf = @descend(row => enter_at_position(row, line, column, edit start, tab_width))
@@ -181,6 +186,7 @@ inline fn Tree.before_carriage_return(self, found: Page, page_start: Int, newlin
 pub simd fn Tree.bytes(self, start: Int, end: Int) -> List<u8> {
   require 0 <= start <= end <= @size()
 
+  simd512.enable()
   var out = List<u8>()
   out.reserve_exact(end - start)
   while start + out.size < end {
@@ -227,6 +233,7 @@ type Outcome = declined | resized | changed
 
 // Makes an edit in place, if one page holds all of its reach and the tree can keep its shape.
 simd fn edit_node(edit node: Node, node_start: Int, change: Change, edit pool: Pool) -> Outcome {
+  simd512.enable()
   layout = pool.layout
   var start = node_start, part = Summary {}
   index = enter_at_byte(node.ruler, change.reach_start, edit start)
@@ -373,6 +380,7 @@ fn fit_in_one(left: Part, right: Part, layout: Layout) -> Bool {
   left.child.count() + right.child.count() <= left.child.fanout(layout)
 }
 
+// allow(may-not-terminate): it only recurses to the level below, so the tree's height bounds it.
 fn merged(take left: Child, take right: Child, edit pool: Pool) -> List<Part> {
   if left is :page(first) and right is :page(second) { return parts_of(pool.merge(first, second)) }
 
@@ -455,6 +463,7 @@ fn Child.summary(self, layout: Layout) -> Summary {
 
 // Returns the index of the part that holds the byte at `offset`, and where that starts and ends.
 simd fn Child.part_at(self, offset: Int) -> (Int, Int, Int) {
+  simd512.enable()
   match self {
     :page(_) => panic("a page isn't a branch")
     :shelf(shelf) => span_at(shelf.ruler, offset)
@@ -469,6 +478,7 @@ inline fn span_at<T: Tally + Number>(row: Ruler<T, T, 64>, offset: Int) -> (Int,
 
 // Takes out the parts after the first `kept`.
 simd fn Child.take_parts(edit self, kept: Int, layout: Layout) -> List<Part> {
+  simd512.enable()
   var parts = List<Part>()
   parts.reserve(@count() - kept)
   match edit self {

@@ -3,6 +3,7 @@
 // Nearly every character's width can be guessed from its first byte. Text is *regular* where all
 // those guesses are right. That's checked once, when it's indexed, and from then on measuring it
 // takes three vector comparisons for each block.
+import hint
 import masks
 import unicode
 
@@ -22,11 +23,25 @@ pub const max_continuation = 3
 
 pub inline fn is_continuation(byte: u8) -> Bool { i8.wrap(byte) < -0x40 }
 
+// Past the end of `bytes` the block is filled with zeros.
 pub inline fn block_at(bytes: [u8], at: Int) -> Block {
-  require 0 <= at <= bytes.size - block_size
+  require 0 <= at
 
   var block = [u8(0); block_size]
-  block.copy_from(bytes[at..at + block_size])
+  if at <= bytes.size - block_size {
+    block.copy_from(bytes[at..at + block_size])
+  } else {
+    hint.cold_path()
+    block = last_block(bytes, at)
+  }
+
+  block
+}
+
+fn last_block(bytes: [u8], at: Int) -> Block {
+  hint.no_inline()
+  var block = [u8(0); block_size]
+  if at < bytes.size { block[..bytes.size - at].copy_from(bytes[at..]) }
   block
 }
 
@@ -114,8 +129,6 @@ pub fn char_start(bytes: [u8], at: Int) -> Int {
 inline fn doubtful_lanes(bytes: [u8], at: Int, vouched_for: u64) -> (u64, u64) {
   first = block_at(bytes, at)
   unusual = masks.bitmask_x64(k => first[k] >= 0x7f) & ~vouched_for
-  if at + block_size + 2 > bytes.size { return (unusual, 0) }
-
   second = block_at(bytes, at + 1)
   third = block_at(bytes, at + 2)
   var shared = [u8(0); block_size]
