@@ -1,10 +1,13 @@
 // A page holds about 4 KB of text in one piece, and a ruler with a mark every 256 bytes or so. The
 // text between two marks is a *chunk*, and a question or a keystroke reads just one.
+part caret
+
+import unicode
 import cpu/simd512
 import ./chunk { Chunk }
 import ./ruler { Ruler }
 import ./summary { Cursor, Summary, TabWidth }
-import ./widths { block_size, is_continuation, lanes_before, max_continuation }
+import ./widths { block_size, continues_char, is_continuation, lanes_before, max_continuation }
 
 pub const usual_chunk_size = 256
 const max_chunks = 15
@@ -86,42 +89,27 @@ simd fn Marks.mark_from(edit self, bytes: [u8], first: Int, layout: Layout) {
   }
 }
 
-// Replaces the bytes from `start` up to `end`. Returns false if that changed nothing in the page's
-// summary but its size.
-pub simd fn Marks.replace(
+// Replaces the bytes from `start` up to `end`, and marks the text again from there.
+pub fn Marks.replace(
   edit self,
   edit bytes: [u8],
   start: Int,
   end: Int,
   added: [u8],
   layout: Layout,
-) -> Bool {
-  require bytes.size == room
-  require 0 <= start <= end <= @size
-  require @size - (end - start) + added.size <= layout.page_size() + layout.slack()
+) {
+  @move_text(edit bytes, start, end, added)
 
-  simd512.enable()
+  // The edit may have made or broken a character that starts before it.
+  @mark_from(bytes, @ruler.part_at_offset(max(start - max_continuation, 0)), layout)
+}
+
+inline fn Marks.move_text(edit self, edit bytes: [u8], start: Int, end: Int, added: [u8]) {
   (old_size, new_end) = (@size, start + added.size)
-  growth = new_end - end
-  @size += growth
-  bytes.copy_items(end, new_end, old_size - end)
+  @size += new_end - end
+  if end < old_size { bytes.copy_items(end, new_end, old_size - end) }
   bytes[start..new_end].copy_from(added)
-  if growth < 0 { bytes[@size..old_size].fill(0) }
-
-  // The edit may have made or broken a character at either end of it.
-  (reach_start, reach_end) =
-    (max(start - max_continuation, 0), min(new_end + max_continuation, @size))
-  index = @ruler.part_at_offset(reach_start)
-  chunk_end = @ruler.offset(index + 1) + growth
-  if reach_end > chunk_end
-      or chunk_end - @ruler.offset(index) > layout.chunk_size + layout.slack() {
-    @mark_from(bytes, index, layout)
-    return true
-  }
-
-  @irregular |= u64(widths.irregular_blocks(bytes, reach_start, reach_end) != 0) << index
-  changed = Chunk { ..@chunk(bytes, index), end: chunk_end }.summary(layout.tab_width)
-  @ruler.set(index, changed, layout.tab_width)
+  if @size < old_size { bytes[@size..old_size].fill(0) }
 }
 
 // In what follows, `start` is the place where the page starts in the whole text.

@@ -56,11 +56,8 @@ test "after any edits, a page answers as a plain scan does" (
     free = layout.page_size() + layout.slack() - text.size + (end - start)
     added = copy samples.text(edit rng, style, rng.below(reach)).first_items(free)
 
-    before = marks.ruler.summary(layout.tab_width)
     text.replace_range(start, end, added)
-    if not marks.replace(edit bytes, start, end, added, layout) {
-      expect marks.ruler.summary(layout.tab_width) == Summary { ..before, size: text.size }
-    }
+    marks.replace(edit bytes, start, end, added, layout)
   }
 
   check_answers(
@@ -78,13 +75,13 @@ test "a page can be typed full, and then emptied" {
   var bytes = List.filled(room, u8(0))
   var marks = marks_for(edit bytes, 0, layout)
   for byte in text {
-    _ = marks.replace(edit bytes, marks.size, marks.size, [byte], layout)
+    marks.replace(edit bytes, marks.size, marks.size, [byte], layout)
   }
 
   expect marks.size == room
   expect Page { marks, bytes }.cursor_at(room, Cursor {}, layout.tab_width).column
     == plain.at_offset(text, text.size, layout.tab_width).column
 
-  while marks.size > 0 { _ = marks.replace(edit bytes, 0, 1, [], layout) }
+  while marks.size > 0 { marks.replace(edit bytes, 0, 1, [], layout) }
   check_answers(Page { marks, bytes }, "", Cursor {}, layout.tab_width)
 }

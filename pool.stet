@@ -1,7 +1,7 @@
 // All the pages of a text, in no particular order. They're in one list because that wastes no
 // memory between them and gets huge pages from the system, which makes a jump much quicker.
 import parallel
-import ./page { Layout, Marks, Page, room, usual_chunk_size }
+import ./page { Caret, Layout, Marks, Page, room, usual_chunk_size }
 import ./summary { Summary }
 import ./widths { block_size, is_continuation, max_continuation }
 
@@ -96,16 +96,21 @@ fn Pool.claim_run(edit self, most: Int) -> (Int, Int) {
   (first, end)
 }
 
-// Replaces a range of a page's text with some that fits. Returns false if that changed nothing in
-// its summary but its size.
-pub inline fn Pool.replace(
+// Replaces the bytes from `start` up to a caret in a page. Returns false if that changed nothing in
+// the page's summary but its size.
+pub inline fn Pool.type_at(
   edit self,
   id: PageId,
+  edit caret: Caret,
   start: Int,
-  end: Int,
-  bytes: [u8],
-) -> ignorable Bool {
-  @marks[id].replace(edit @bytes.chunk(id, room), start, end, bytes, @layout)
+  added: [u8],
+) -> Bool {
+  @marks[id].type_at(edit @bytes.chunk(id, room), edit caret, start, added, @layout.tab_width)
+}
+
+// Replaces a range of a page's text with some that fits.
+pub fn Pool.replace(edit self, id: PageId, start: Int, end: Int, added: [u8]) {
+  @marks[id].replace(edit @bytes.chunk(id, room), start, end, added, @layout)
 }
 
 // Replaces a range of a page's text, and returns the pages that take its place.

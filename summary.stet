@@ -74,6 +74,23 @@ pub fn Summary.then(self, next: Summary, tab_width: TabWidth) -> Summary {
   }
 }
 
+// Returns the summary of this stretch without its last `size` bytes, which are `width` wide and
+// have no tab or newline.
+pub fn Summary.without(self, size: Int, width: Int) -> Summary {
+  claim result.size == @size - size and result.newlines == @newlines
+  claim every column: Int, tab_width: TabWidth {
+    moved(result.motion, column, tab_width) + width == moved(@motion, column, tab_width)
+  }
+
+  motion: Motion = match @motion {
+    :forward(whole) => :forward(whole - width)
+    :tabbed(before, after) => :tabbed(before, after - width)
+    :to_column(end) => :to_column(end - width)
+  }
+
+  Summary { size: @size - size, newlines: @newlines, motion }
+}
+
 // Returns where this cursor would be after passing over a stretch.
 pub fn Cursor.after(self, stretch: Summary, tab_width: TabWidth) -> Cursor {
   claim result.offset == @offset + stretch.size and result.line == @line + stretch.newlines

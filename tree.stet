@@ -4,11 +4,11 @@
 // are next to each other would fit in one. Only an empty text has an empty page. No character is
 // split between two pages, so each page can be read by itself.
 import cpu/simd512
-import ./page { Layout, Page }
+import ./page { Caret, Layout, Page }
 import ./pool { Leaf, PageId, Pieces, Pool }
 import ./ruler { Ruler, Tally }
 import ./summary { Cursor, Summary, TabWidth }
-import ./widths { is_continuation, max_continuation }
+import ./widths { continues_char, max_continuation }
 
 // A *branch* is a node or a shelf, and has a child for each part of its ruler.
 type Child = page(PageId) | shelf(Box<Shelf>) | node(Box<Node>)
@@ -18,7 +18,19 @@ type Node { ruler: Ruler<Int, Int, 64>, children: List<Child> }
 // all in the processor's cache.
 type Shelf { ruler: Ruler<i32, i32, 64>, pages: [PageId; 64] }
 
-pub type Tree { pool: Pool, root: Box<Node> }
+pub type Tree {
+  pool: Pool,
+  root: Box<Node>,
+  focus: Focus = Focus {},
+  caret: Caret? = none,  // Where the last edit ended, if it was typed in the page that's in focus.
+}
+
+// The page that's being edited.
+type Focus {
+  path: List<Int> = [],  // The child to take from each branch, starting at the root.
+  id: PageId = 0,
+  least_size: Int = 0,  // Any smaller, and it would have to be merged or dropped.
+}
 
 pub fn Tree.new(text: [u8], layout: Layout) -> Tree {
   var pool = Pool(layout)
@@ -103,7 +115,12 @@ inline fn Tree.text_from(self, offset: Int) -> [u8] {
 simd fn Tree.byte_at(self, offset: Int) -> u8? { @text_from(offset).first() }
 
 // Returns the place of the character that holds the byte at `offset`, or of the text's end.
-pub simd fn Tree.cursor_at(self, offset: Int) -> Cursor {
+pub inline fn Tree.cursor_at(self, offset: Int) -> Cursor {
+  if @caret is some(caret) and caret.offset == offset { return caret.place(@pool.layout.tab_width) }
+  @find_cursor(offset)
+}
+
+simd fn Tree.find_cursor(self, offset: Int) -> Cursor {
   require 0 <= offset <= @size()
 
   simd512.enable()
@@ -200,15 +217,114 @@ pub simd fn Tree.bytes(self, start: Int, end: Int) -> List<u8> {
 pub fn Tree.replace(edit self, start: Int, end: Int, bytes: [u8]) {
   require 0 <= start <= end <= @size()
 
-  change = Change {
-    start,
-    end,
-    bytes,
-    reach_start: max(start - max_continuation, 0),
-    reach_end: min(end + max_continuation, @size()),
+  if not @type_at_caret(start, end, bytes) { @replace_elsewhere(start, end, bytes) }
+}
+
+// Makes an edit that ends at the caret, if it's within the caret's chunk and the tree can keep its
+// shape. Otherwise it returns false.
+simd fn Tree.type_at_caret(edit self, start: Int, end: Int, bytes: [u8]) -> Bool {
+  simd512.enable()
+  edit caret = @caret else return false
+  if end != caret.offset or not caret.reaches(start) { return false }
+
+  (layout, id, growth) = (@pool.layout, @focus.id, bytes.size - (end - start))
+  found = @pool.page(id)
+  if not @focus.allows(found.marks.size + growth, layout)
+      or not found.can_type(caret, start, bytes, layout) {
+    return false
   }
 
-  if edit_node(edit @root.value, 0, change, edit @pool) is not :declined { return }
+  // The next page may begin with stray bytes that would complete a character.
+  if end == caret.page_start + found.marks.size and end < @root.ruler.size() { return false }
+
+  if @pool.type_at(id, edit caret, start, bytes) {
+    set_summary(edit @root.value, @focus.path, @pool.summary(id), layout.tab_width)
+  } else {
+    grow(edit @root.value, @focus.path, growth)
+  }
+
+  true
+}
+
+inline fn Focus.allows(self, size: Int, layout: Layout) -> Bool {
+  @least_size <= size <= layout.page_size() + layout.slack()
+}
+
+// Changes the size of the page at the end of a path.
+simd fn grow(edit node: Node, path: [Int], growth: Int) {
+  simd512.enable()
+  node.ruler.grow(path[0], growth)
+  match edit node.children[path[0]] {
+    :node(lower) => grow(edit lower.value, path[1..], growth)
+    :shelf(shelf) => shelf.ruler.grow(path[1], growth)
+    :page(_) => panic("pages are on shelves")
+  }
+}
+
+// Changes the summary of the page at the end of a path.
+simd fn set_summary(edit node: Node, path: [Int], leaf: Summary, tab_width: TabWidth) {
+  simd512.enable()
+  var part = leaf
+  match edit node.children[path[0]] {
+    :node(lower) => {
+      set_summary(edit lower.value, path[1..], leaf, tab_width)
+      part = lower.ruler.summary(tab_width)
+    }
+    :shelf(shelf) => {
+      _ = shelf.ruler.set(path[1], leaf, tab_width)
+      part = shelf.ruler.summary(tab_width)
+    }
+    :page(_) => panic("pages are on shelves")
+  }
+
+  _ = node.ruler.set(path[0], part, tab_width)
+}
+
+// Focuses on the page that holds the byte at `offset`, or else on the last page, and returns the
+// place where it starts.
+simd fn Tree.focus_on(edit self, offset: Int) -> Cursor {
+  simd512.enable()
+  layout = @pool.layout
+  var start = Cursor {}, path = @focus.path.take()
+  path.clear()
+  shelf = @descend(row => {
+    index = enter_at_offset(row, offset, edit start, layout.tab_width)
+    path.push(index)
+    index
+  })
+
+  index = enter_at_offset(shelf.ruler, offset, edit start, layout.tab_width)
+  path.push(index)
+  var least_size = 1
+  for neighbor in [index - 1, index + 1] {
+    if 0 <= neighbor < shelf.ruler.count {
+      least_size = max(least_size, layout.page_size() - shelf.ruler.size_of(neighbor) + 1)
+    }
+  }
+
+  id = shelf.pages[index]
+  @focus = Focus { path, id, least_size }
+  start
+}
+
+fn Tree.replace_elsewhere(edit self, start: Int, end: Int, bytes: [u8]) {
+  layout = @pool.layout
+  @caret = none
+  if max(end - start, bytes.size) <= layout.page_size() {
+    page_start = @focus_on(start)
+    @caret = @pool.page(@focus.id).caret_for(start, end, page_start, layout.tab_width)
+    if @type_at_caret(start, end, bytes) { return }
+
+    @caret = none
+    if @replace_in_focus(
+      start - page_start.offset,
+      end - page_start.offset,
+      bytes,
+      page_start.offset,
+    ) {
+      return
+    }
+  }
 
   if continues_char(bytes.first()) or continues_char(@byte_at(end)) {
     @splice_with_neighbors(start, end, bytes)
@@ -225,76 +341,21 @@ pub fn Tree.replace(edit self, start: Int, end: Int, bytes: [u8]) {
 
 const max_idle_pages = 256
 
-// An edit, and its *reach*, which is every byte that could share a character with the edit's.
-type Change { start: Int, end: Int, bytes: [u8], reach_start: Int, reach_end: Int }
-
-// What an edit did to a branch's summary, if it could be made in place.
-type Outcome = declined | resized | changed
-
-// Makes an edit in place, if one page holds all of its reach and the tree can keep its shape.
-simd fn edit_node(edit node: Node, node_start: Int, change: Change, edit pool: Pool) -> Outcome {
-  simd512.enable()
-  layout = pool.layout
-  var start = node_start, part = Summary {}
-  index = enter_at_byte(node.ruler, change.reach_start, edit start)
-  var outcome = Outcome.declined
-  match edit node.children[index] {
-    :node(lower) => {
-      outcome = edit_node(edit lower.value, start, change, edit pool)
-      if outcome is :changed { part = lower.ruler.summary(layout.tab_width) }
-    }
-    :shelf(shelf) => {
-      outcome = edit_shelf(edit shelf.value, start, change, edit pool)
-      if outcome is :changed { part = shelf.ruler.summary(layout.tab_width) }
-    }
-    :page(_) => panic("pages are on shelves")
+// Makes an edit in the page that's in focus, if the tree can keep its shape and that page has every
+// byte that could share a character with the edit's. Otherwise it returns false.
+fn Tree.replace_in_focus(edit self, start: Int, end: Int, bytes: [u8], page_start: Int) -> Bool {
+  (layout, id) = (@pool.layout, @focus.id)
+  size = @pool.page(id).marks.size
+  if (start < max_continuation and page_start > 0)
+      or min(page_start + end + max_continuation, @size()) > page_start + size
+      or not @focus.allows(size - (end - start) + bytes.size, layout) {
+    return false
   }
 
-  match outcome {
-    :declined => :declined
-    :resized => {
-      node.ruler.grow(index, change.growth())
-      :resized
-    }
-    :changed => if node.ruler.set(index, part, layout.tab_width) { :changed } else { :resized }
-  }
+  @pool.replace(id, start, end, bytes)
+  set_summary(edit @root.value, @focus.path, @pool.summary(id), layout.tab_width)
+  true
 }
-
-inline fn edit_shelf(
-  edit shelf: Shelf,
-  shelf_start: Int,
-  change: Change,
-  edit pool: Pool,
-) -> Outcome {
-  layout = pool.layout
-  var start = shelf_start
-  index = enter_at_byte(shelf.ruler, change.reach_start, edit start)
-  if change.reach_end > start + shelf.ruler.size_of(index)
-      or not may_grow(shelf.ruler, index, change.growth(), layout) {
-    return :declined
-  }
-
-  id = shelf.pages[index]
-  if not pool.replace(id, change.start - start, change.end - start, change.bytes) {
-    shelf.ruler.grow(index, change.growth())
-    return :resized
-  }
-
-  part = pool.summary(id)
-  if shelf.ruler.set(index, part, layout.tab_width) { :changed } else { :resized }
-}
-
-inline fn Change.growth(self) -> Int { @bytes.size - (@end - @start) }
-
-// Returns whether a page can change its size without having to be split or merged.
-inline fn may_grow(pages: Ruler<i32, i32, 64>, index: Int, growth: Int, layout: Layout) -> Bool {
-  size = pages.size_of(index) + growth
-  if growth >= 0 { return size <= layout.page_size() + layout.slack() }
-  (index == 0 or pages.size_of(index - 1) + size > layout.page_size())
-    and (index == pages.count - 1 or size + pages.size_of(index + 1) > layout.page_size())
-}
-
-fn continues_char(byte: u8?) -> Bool { byte is some(value) and is_continuation(value) }
 
 // An edit beside a continuation byte may put a character together from parts in different pages. A
 // splice cuts its new bytes only between characters, so this widens it to take in the whole of any

@@ -4,6 +4,7 @@ import ./pool { PageId, Pool }
 import ./summary { Cursor }
 import ./tests/plain
 import ./tests/samples { Style }
+import ./widths
 
 // With these, a few hundred bytes make a tree of several levels.
 type Sizes { tab_width: Int, chunk_size: Int, page_chunks: Int, fanout: Int }
@@ -178,6 +179,54 @@ test "after any edits, a tree is sound and answers as a plain scan does" (
   }
 
   check_answers(tree, text)
+}
+
+type Stroke = key | several_keys | backspace | erase_bytes | forward_delete | overtype | move
+type Strokes = List<Stroke> where it.size <= 60
+
+test "after any typing, a tree is sound and knows where the cursor is" (
+  seed: u16,
+  style: Style,
+  strokes: Strokes,
+  sizes: Sizes,
+) {
+  set_time_limit(120s)
+  var rng = random.new(seed)
+  var text = samples.text(edit rng, style, 60)
+  var tree = Tree(text, sizes.layout()), cursor = rng.below(text.size + 1)
+  for stroke in strokes {
+    previous = widths.char_start(text, max(cursor - 1, 0))
+    (start, end, keys) = match stroke {
+      :key => (cursor, cursor, 1)
+      :several_keys => (cursor, cursor, 3)
+      :backspace => (previous, cursor, 0)
+      :erase_bytes => (max(cursor - rng.below(6), 0), cursor, 0)
+      :forward_delete => (cursor, min(cursor + 1, text.size), 0)
+      :overtype => (previous, cursor, 1)
+      :move => {
+        cursor = rng.below(text.size + 1)
+        continue
+      }
+    }
+
+    added = samples.text(edit rng, style, keys)
+    replace_in_both(edit tree, edit text, start, end, added)
+    cursor = start + added.size
+    place = plain.at_offset(text, cursor, sizes.tab_width)
+    found = tree.cursor_at(cursor)
+    expect (found.line, found.column) == (place.line, place.column)
+  }
+
+  check_answers(tree, text)
+}
+
+test "ordinary typing keeps its caret" {
+  var tree = Tree("a\tb\n".repeat(2000), Layout { tab_width: 4 }), cursor = 1001
+  for key in ["x", "я", "語", "\t", "\n", "\u{301}", "word"] {
+    tree.replace(cursor, cursor, key + key)
+    cursor += key.size
+    expect tree.type_at_caret(cursor, cursor + key.size, []) and tree.caret?.offset == cursor
+  }
 }
 
 test "a tree grows and shrinks by several levels, one byte at a time" {

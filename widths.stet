@@ -23,6 +23,8 @@ pub const max_continuation = 3
 
 pub inline fn is_continuation(byte: u8) -> Bool { i8.wrap(byte) < -0x40 }
 
+pub inline fn continues_char(byte: u8?) -> Bool { byte is some(value) and is_continuation(value) }
+
 // Past the end of `bytes` the block is filled with zeros.
 pub inline fn block_at(bytes: [u8], at: Int) -> Block {
   require 0 <= at
@@ -50,6 +52,11 @@ pub inline fn lanes_before(lane: Int) -> u64 {
   require lane >= 0
 
   if lane < block_size { ~(~u64(0) <<% lane) } else { ~u64(0) }
+}
+
+// Returns the width that a character outside ASCII has if it's regular.
+pub inline fn guess_from_lead(first_byte: u8) -> Int {
+  if first_byte >= first_wide_lead { 2 } else { 1 }
 }
 
 // Returns the widths that a block has if it's regular.
@@ -200,6 +207,5 @@ fn families_of(prefixes_by_family: [List<List<u8>>]) -> Families {
 }
 
 fn is_as_guessed(bytes: [u8]) -> Bool {
-  bytes.decode_char(0) is some((char, _))
-    and unicode.char_width(char) == if bytes[0] >= first_wide_lead { 2 } else { 1 }
+  bytes.decode_char(0) is some((char, _)) and unicode.char_width(char) == guess_from_lead(bytes[0])
 }
