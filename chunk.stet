@@ -18,6 +18,10 @@ inline fn Chunk.lanes_with(self, byte: u8, at: Int) -> u64 {
 
 // Returns the position of the set bit that has `skipped` set bits below it, or 63 if there's none.
 inline fn nth_set_bit(mask: u64, skipped: Int) -> Int {
+  if skipped <= 1 {
+    return min(masks.first_set_bit(mask & (mask -% u64(skipped))), 63)
+  }
+
   var lane = 0
   for step in [32, 16, 8, 4, 2, 1] {
     lane += step * Int((mask & ~(~u64(0) <<% (lane + step))).count_ones() <= skipped)
@@ -38,18 +42,35 @@ pub inline fn Chunk.count_newlines(self) -> (Int, Int) {
   (count, last_line)
 }
 
-// Returns the offset of a tab or a newline, after passing over `skipped` of them.
-pub inline fn Chunk.find(self, byte: u8, skipped: Int = 0) -> Int? {
+// Returns the offset of a newline that's in the chunk, after passing over `skipped` of them. It
+// looks at four blocks at once, since a loop that stopped at the right one would be mispredicted.
+pub inline fn Chunk.nth_newline(self, skipped: Int) -> Int {
   require skipped >= 0
 
   var left = skipped
-  for at in @start..@end by block_size {
-    found = @lanes_with(byte, at)
-    if found.count_ones() > left {
-      return at + if left == 0 { masks.first_set_bit(found) } else { nth_set_bit(found, left) }
+  for at in @start..@end by 4 * block_size {
+    var newlines = [u64(0); 4], before = [0; 5]
+    for number in 0..4 {
+      block = block_at(@blocks, at + number * block_size)
+      newlines[number] = masks.bitmask_x64(k => block[k] == '\n')
+      before[number + 1] = before[number] + newlines[number].count_ones()
     }
 
-    left -= found.count_ones()
+    if before[4] > left {
+      number = Int(before[1] <= left) + Int(before[2] <= left) + Int(before[3] <= left)
+      return at + number * block_size + nth_set_bit(newlines[number], left - before[number])
+    }
+
+    left -= before[4]
+  }
+
+  panic("a summary counts its chunk's newlines")
+}
+
+inline fn Chunk.first_tab(self) -> Int? {
+  for at in @start..@end by block_size {
+    tabs = @lanes_with('\t', at)
+    if tabs != 0 { return at + masks.first_set_bit(tabs) }
   }
 
   none
@@ -74,6 +95,11 @@ inline fn Chunk.cells(self, at: Int, lanes: u64) -> Cells {
 
 // Returns the column after these cells, if they start in column `start`.
 inline fn Cells.column_after(self, start: Int, tab_width: TabWidth) -> Int {
+  used = @filled | @tabs
+  if tab_width.is_power_of_two() and used & (used +% 1) == 0 and @tabs != 0 {
+    return @column_after_gapless(start, tab_width)
+  }
+
   var column = start, tabs = @tabs, filled = @filled
   while tabs != 0 {
     before = filled & (tabs ^ (tabs - 1))
@@ -83,6 +109,21 @@ inline fn Cells.column_after(self, start: Int, tab_width: TabWidth) -> Int {
   }
 
   column + filled.count_ones() + @overhang
+}
+
+// Passes over all the tabs at once, if every other byte fills a column, as in ASCII. After the
+// first tab, the cursor lands on a stop at each tab and at each `tab_width` columns beyond one.
+inline fn Cells.column_after_gapless(self, start: Int, tab_width: TabWidth) -> Int {
+  // `runs` has the lanes that end a run of `length` filled ones.
+  var stops = @tabs, runs = @filled
+  for length in [1, 2, 4, 8, 16, 32] {
+    if length >= tab_width { stops |= (stops <<% length) & runs }
+    runs &= runs <<% length
+  }
+
+  first_stop = next_tab_stop(start + masks.first_set_bit(@tabs), tab_width)
+  left_over = (@filled | @tabs).bit_width() - stops.bit_width() + @overhang
+  first_stop + (stops.count_ones() - 1) * tab_width + left_over
 }
 
 // Returns the column after a chunk that has no newline, if it starts in column `start`.
@@ -104,6 +145,15 @@ pub inline fn Chunk.walk(self, start: Int, limit: Int, tab_width: TabWidth) -> I
   for at in @start..@end by block_size {
     newlines = @lanes_with('\n', at)
     cells = @cells(at, @lanes(at) & ~newlines & (newlines -% 1))
+    if limit - column >= block_size {
+      after = cells.column_after(column, tab_width)
+      if after <= limit {
+        if newlines != 0 { return at + masks.first_set_bit(newlines) }
+        column = after
+        continue
+      }
+    }
+
     var tabs = cells.tabs, filled = cells.filled
     while tabs != 0 {
       before = filled & (tabs ^ (tabs - 1))
@@ -129,7 +179,7 @@ pub inline fn Chunk.walk(self, start: Int, limit: Int, tab_width: TabWidth) -> I
 // Only the last line has to be measured, since a newline resets the column.
 pub inline fn Chunk.summary(self, tab_width: TabWidth) -> Summary {
   (newlines, last_line) = @count_newlines()
-  first_tab = if newlines == 0 { @find('\t') } else { none }
+  first_tab = if newlines == 0 { @first_tab() } else { none }
   last_stop = if first_tab is some(tab) { tab + 1 } else { last_line }
   width = Chunk { ..self, start: last_stop }.column_after(0, tab_width)
   motion: Motion = if newlines > 0 {

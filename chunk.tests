@@ -26,25 +26,17 @@ test "newlines and tabs are found where a plain scan finds them" (
   starts = plain.line_starts(text)
   expect chunk.count_newlines() == (starts.size - 1, margin + starts[starts.size - 1])
 
-  for byte in "\n\t".bytes {
-    var seen = 0
-    for offset in 0..text.size {
-      if text[offset] != byte { continue }
-      expect chunk.find(byte, seen) == margin + offset
-      seen += 1
-    }
-
-    expect chunk.find(byte, seen) is none
-  }
+  for skipped, start in starts[1..] { expect chunk.nth_newline(skipped) == margin + start - 1 }
+  expect chunk.first_tab() == text.find('\t').map(tab => margin + tab)
 }
 
 test "a newline is found in every lane of a whole or partial block" {
-  size = each(1, 63, 64, 65, 128, 130)
+  size = each(1, 63, 64, 65, 128, 130, 256, 320)
   for offset in 0..size {
     var blocks = surrounded("x".repeat(size), 0)
     blocks[offset] = '\n'
     expect chunk_of(blocks, 0, size).count_newlines() == (1, offset + 1)
-    expect chunk_of(blocks, 0, size).find('\n') == offset
+    expect chunk_of(blocks, 0, size).nth_newline(0) == offset
   }
 }
 
@@ -97,6 +89,23 @@ test "a character is measured once wherever it lies across the end of a block" {
   chunk = chunk_of(blocks, 0, before + 5)
   expect chunk.column_after(0, 8) == before + 3 and chunk.walk(0, 999, 8) == before + 5
   expect chunk.walk(0, before + each(0, 1), 8) == before
+}
+
+test "fields of any two lengths end where a plain scan says" {
+  set_time_limit(120s)
+  tab_width = each(1, 2, 4, 8, 16, 32, 64, 128)
+  for first in 0..66 {
+    for second in 0..66 - first {
+      text = "x\t"
+        + "x".repeat(first)
+        + "\t"
+        + "x".repeat(second)
+        + if second % 3 == 0 { "語" } else { "" }
+      blocks = surrounded(text, 0)
+      expect chunk_of(blocks, 0, text.size).column_after(first, tab_width)
+        == plain.at_offset(text, text.size, tab_width, plain.Place { column: first }).column
+    }
+  }
 }
 
 test "every byte by itself is as wide as a plain scan says" {

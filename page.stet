@@ -142,11 +142,7 @@ inline fn Page.char_start(self, offset: Int) -> Int {
 // Returns the offset in the page of the newline before one of its lines, counted from its first.
 pub inline fn Page.newline_before(self, line: Int) -> Int {
   index = @marks.ruler.part_before_line(line)
-  nth_newline(@marks.chunk(@bytes, index), line - @marks.ruler.line(index))
-}
-
-inline fn nth_newline(text: Chunk, number: Int) -> Int {
-  text.find('\n', number - 1) else panic("a summary counts its chunk's newlines")
+  @marks.chunk(@bytes, index).nth_newline(line - @marks.ruler.line(index) - 1)
 }
 
 // Returns the offset in the page of the character that covers a column of a line, or else of that
@@ -162,7 +158,7 @@ pub inline fn Page.offset_at(
   mark = @marks.ruler.place_of(index, start, tab_width)
   var rest = @marks.chunk(@bytes, index), first_column = mark.column
   if line > mark.line {
-    rest.start = nth_newline(rest, line - mark.line) + 1
+    rest.start = rest.nth_newline(line - mark.line - 1) + 1
     first_column = 0
   }
 

@@ -77,16 +77,25 @@ pub simd fn irregular_blocks(bytes: [u8], start: Int, end: Int) -> u64 {
   require 0 <= start <= end <= bytes.size <= 64 * block_size
 
   // Beginning a little early takes in the whole of a character that lies across `start`.
-  var at = max(start - max_continuation, 0) & ~(block_size - 1)
-  var irregular = u64(0), vouched_for = lanes_before(start - at)
-  while at < end {
-    (doubts, overhang) = doubtful_lanes(bytes, at, vouched_for)
-    if doubts != 0 and may_be_irregular(bytes, at, doubts & lanes_before(end - at)) {
-      irregular |= u64(1) << (at / block_size)
+  first = max(start - max_continuation, 0) & ~(block_size - 1)
+  var outside_ascii = u64(0)
+  for at in first..end by block_size {
+    block = block_at(bytes, at)
+    outside_ascii |= u64(masks.bitmask_x64(k => block[k] >= 0x7f) != 0) << (at / block_size)
+  }
+
+  var irregular = u64(0), overhang = u64(0)
+  while outside_ascii != 0 {
+    number = masks.first_set_bit(outside_ascii)
+    at = number * block_size
+    (doubts, next_overhang) = doubtful_lanes(bytes, at, overhang)
+    if doubts != 0 {
+      asked = doubts & ~lanes_before(max(start - at, 0)) & lanes_before(end - at)
+      irregular |= u64(may_be_irregular(bytes, at, asked)) << number
     }
 
-    vouched_for = overhang
-    at += block_size
+    overhang = next_overhang
+    outside_ascii = masks.clear_first_set_bit(outside_ascii)
   }
 
   irregular
