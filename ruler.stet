@@ -283,8 +283,10 @@ pub inline fn Ruler.likely_offset(self, index: Int, lines: Int, columns: Int) ->
     return @size_of(index) * min(columns, width) / width
   }
 
-  if newlines >= 8 { @size_of(index) * lines / newlines } else { none }
+  if @has_long_lines(index) { none } else { @size_of(index) * lines / newlines }
 }
+
+pub inline fn Ruler.has_long_lines(self, index: Int) -> Bool { @line(index + 1) - @line(index) < 8 }
 
 // Counts the marks that pass a test. They all come before those that don't, and mark 0 is one.
 // There's no branch here to mispredict.

@@ -49,7 +49,11 @@ inline fn Tree.descend(self, choose: fn(Ruler<Int, Int, 64>) -> Int) -> read She
   loop {
     match node.children[choose(node.ruler)] {
       :node(lower) => node = lower.value
-      :shelf(shelf) => return shelf.value
+      :shelf(shelf) => {
+        // The search of its ruler will wait for memory, so these can be fetched meanwhile.
+        for index in 0..64 by 16 { shelf.pages.prefetch(index) }
+        return shelf.value
+      }
       :page(_) => panic("pages are on shelves")
     }
   }
@@ -136,13 +140,28 @@ simd fn Tree.find_cursor(self, offset: Int) -> Cursor {
 
 // Returns the page that holds the newline before a line, where that page starts, and where the
 // newline is in it.
-inline fn Tree.newline_before(self, line: Int) -> (Page, Int, Int) {
+inline fn Tree.newline_before(self, line: Int, reads_ahead: Bool) -> (Page, Int, Int) {
   var start = Cursor {}
   shelf = @descend(row => enter_before_line(row, line, edit start))
-  id = shelf.pages[enter_before_line(shelf.ruler, line, edit start)]
-  @pool.prefetch_marks(id)
-  found = @pool.page(id)
+  line_in_shelf = line - start.line
+  index = enter_before_line(shelf.ruler, line, edit start)
+  @pool.prefetch_marks(shelf.pages[index])
+  if reads_ahead and shelf.ruler.has_long_lines(index) { @read_ahead(shelf, line_in_shelf + 1) }
+
+  found = @pool.page(shelf.pages[index])
   (found, start.offset, found.newline_before(line - start.line))
+}
+
+// An editor draws lines in order, and long ones are too far apart for the processor to notice. So
+// this starts to fetch the text around the newline before a line, and the marks for the next one.
+inline fn Tree.read_ahead(self, shelf: Shelf, line: Int) {
+  if line >= shelf.ruler.newlines() { return }
+  @pool.prefetch_marks(shelf.pages[shelf.ruler.part_before_line(line + 1)])
+
+  index = shelf.ruler.part_before_line(line)
+  marks = @pool.page(shelf.pages[index]).marks.ruler
+  chunk = marks.part_before_line(line - shelf.ruler.line(index))
+  @pool.prefetch_around(shelf.pages[index], marks.offset(chunk) + marks.size_of(chunk) / 2)
 }
 
 pub simd fn Tree.line_start(self, line: Int) -> Int {
@@ -150,7 +169,7 @@ pub simd fn Tree.line_start(self, line: Int) -> Int {
 
   simd512.enable()
   if line == 0 { return 0 }
-  (_, page_start, newline) = @newline_before(line)
+  (_, page_start, newline) = @newline_before(line, reads_ahead: false)
   page_start + newline + 1
 }
 
@@ -159,7 +178,7 @@ pub simd fn Tree.line_end(self, line: Int) -> Int {
 
   simd512.enable()
   if line == @newlines() { return @size() }
-  (found, page_start, newline) = @newline_before(line + 1)
+  (found, page_start, newline) = @newline_before(line + 1, reads_ahead: true)
   @before_carriage_return(found, page_start, newline)
 }
 
