@@ -53,6 +53,9 @@ pub fn Pool.size(self) -> Int { @marks.size }
 
 pub fn Pool.unused_count(self) -> Int { @unused.size }
 
+// A long paste is indexed sooner on several cores, but typing shouldn't wake them.
+const min_parallel_pages = 4
+
 // Cuts text between characters into new pages, which are full but for the last. Empty text makes
 // one empty page.
 pub fn Pool.add(edit self, text: Pieces) -> List<Leaf> {
@@ -66,10 +69,15 @@ pub fn Pool.add(edit self, text: Pieces) -> List<Leaf> {
     edit marks = @marks[first..end]
     edit bytes = @bytes[first * room..end * room]
 
-    // Even the few pages of a paste are made sooner on several cores.
-    parallel.each_index(end - first, k => {
-      marks[k] = text.fill_page(done + k, edit bytes.chunk(k, room), layout)
-    })
+    if end - first < min_parallel_pages {
+      for k, edit made in marks {
+        made = text.fill_page(done + k, edit bytes.chunk(k, room), layout)
+      }
+    } else {
+      parallel.each_index(end - first, k => {
+        marks[k] = text.fill_page(done + k, edit bytes.chunk(k, room), layout)
+      })
+    }
 
     for id in first..end {
       leaves.push(Leaf { id: PageId(id), summary: @summary(PageId(id)) })

@@ -207,6 +207,15 @@ inline fn summary_between(start: Cursor, end: Cursor, lead: Int, tab_width: TabW
   Summary { size: end.offset - start.offset, newlines: end.line - start.line, motion }
 }
 
+// Starts to fetch all the marks, so that a search and what follows it wait for memory only once.
+pub inline fn Ruler.prefetch(self) {
+  for index in 0..n by 16 {
+    @offsets.prefetch(index)
+    @lines.prefetch(index)
+    @columns.prefetch(index)
+  }
+}
+
 // Returns where a part starts, if the row starts at `start`.
 pub inline fn Ruler.place_of(self, index: Int, start: Cursor, tab_width: TabWidth) -> Cursor {
   mark = @mark(index)

@@ -112,8 +112,8 @@ inline fn enter_before_line<T: Tally + Number>(
 inline fn Tree.text_from(self, offset: Int) -> [u8] {
   var start = 0
   shelf = @descend(row => enter_at_byte(row, offset, edit start))
-  found = @pool.page(shelf.pages[enter_at_byte(shelf.ruler, offset, edit start)])
-  found.text()[offset - start..]
+  index = enter_at_byte(shelf.ruler, offset, edit start)
+  @pool.page(shelf.pages[index]).bytes[offset - start..shelf.ruler.size_of(index)]
 }
 
 simd fn Tree.byte_at(self, offset: Int) -> u8? { @text_from(offset).first() }
@@ -190,6 +190,7 @@ pub simd fn Tree.offset_at(self, line: Int, column: Int) -> Int {
   tab_width = @pool.layout.tab_width
   var start = Cursor {}
   shelf = @descend(row => enter_at_position(row, line, column, edit start, tab_width))
+  shelf.ruler.prefetch()
   index = enter_at_position(shelf.ruler, line, column, edit start, tab_width)
   id = shelf.pages[index]
   @pool.prefetch_marks(id)
@@ -225,8 +226,11 @@ pub simd fn Tree.bytes(self, start: Int, end: Int) -> List<u8> {
   simd512.enable()
   var out = List<u8>()
   out.reserve_exact(end - start)
-  while start + out.size < end {
-    out.extend(@text_from(start + out.size).first_items(end - start - out.size))
+  var at = start
+  while at < end {
+    text = @text_from(at).first_items(end - at)
+    out.extend(text)
+    at += text.size
   }
 
   out
