@@ -18,7 +18,8 @@ pub inline fn Caret.place(self, tab_width: TabWidth) -> Cursor {
 // Returns whether the text from `start` up to the caret is all in its chunk.
 pub inline fn Caret.reaches(self, start: Int) -> Bool { start >= @chunk_start.offset }
 
-// Returns a caret at `end` that reaches back to `start`, unless those are in different chunks.
+// Returns a caret at `end` that reaches back to `start`, unless those are in different chunks, or
+// `end` is inside a character.
 pub simd fn Page.caret_for(
   self,
   start: Int,
@@ -30,7 +31,7 @@ pub simd fn Page.caret_for(
   index = @marks.ruler.part_at_offset(start - page_start.offset)
   whole = @marks.chunk(@bytes, index)
   cut = end - page_start.offset
-  if cut > whole.end { return none }
+  if cut > whole.end or continues_char(@bytes.get(cut)) { return none }
 
   Caret {
     offset: end,
@@ -93,9 +94,8 @@ inline fn key_of(bytes: [u8]) -> Key? {
     return if byte is ' '..='~' { Key { width: 1, is_regular: true } } else { none }
   }
 
-  (char, size) = try bytes.decode_char(0)
+  (size, width) = widths.measure_char(bytes, 0)
   if size != bytes.size { return none }
-  width = unicode.char_width(char)
   Key { width, is_regular: width == widths.guess_from_lead(bytes[0]) }
 }
 

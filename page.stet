@@ -2,7 +2,6 @@
 // text between two marks is a *chunk*, and a question or a keystroke reads just one.
 part caret
 
-import unicode
 import cpu/simd512
 import ./chunk { Chunk }
 import ./ruler { Ruler }
@@ -89,8 +88,8 @@ simd fn Marks.mark_from(edit self, bytes: [u8], first: Int, layout: Layout) {
   }
 }
 
-// Replaces the bytes from `start` up to `end`, and marks the text again from there.
-pub fn Marks.replace(
+// Replaces the bytes from `start` up to `end`, and measures the chunks that that touches.
+pub simd fn Marks.replace(
   edit self,
   edit bytes: [u8],
   start: Int,
@@ -98,10 +97,24 @@ pub fn Marks.replace(
   added: [u8],
   layout: Layout,
 ) {
+  // The edit may make or break a character at either end of it.
+  first = @ruler.part_at_offset(max(start - max_continuation, 0))
+  last = @ruler.part_at_offset(end + max_continuation - 1)
+  (span_start, count) = (@ruler.offset(first), last - first + 1)
+  span = @ruler.offset(last + 1) - span_start + added.size - (end - start)
   @move_text(edit bytes, start, end, added)
+  if last == @ruler.count - 1 or span > count * (layout.chunk_size + layout.slack()) {
+    return @mark_from(bytes, first, layout)
+  }
 
-  // The edit may have made or broken a character that starts before it.
-  @mark_from(bytes, @ruler.part_at_offset(max(start - max_continuation, 0)), layout)
+  // Those chunks share the text that's now between their neighbors.
+  for number in 0..count {
+    (from, to) = (span_start + span * number / count, span_start + span * (number + 1) / count)
+    (part, is_regular) = measure(bytes, from, to, layout.tab_width)
+    bit = u64(1) << (first + number)
+    @irregular = if is_regular { @irregular & ~bit } else { @irregular | bit }
+    _ = @ruler.set(first + number, part, layout.tab_width)
+  }
 }
 
 inline fn Marks.move_text(edit self, edit bytes: [u8], start: Int, end: Int, added: [u8]) {

@@ -129,10 +129,20 @@ pub fn Pool.splice(edit self, id: PageId, start: Int, end: Int, bytes: [u8]) -> 
     return [Leaf { id, summary: @summary(id) }]
   }
 
-  @release(id)
-  if size == 0 { return [] }
-  text = copy @page(id).text()
-  @add(Pieces { head: text[..start], middle: bytes, tail: text[end..] })
+  if size == 0 {
+    @release(id)
+    return []
+  }
+
+  // The page keeps as much as a new one would get, so what's before the edit needn't be read again.
+  old_text = copy @page(id).text()
+  text = Pieces { head: old_text[..start], middle: bytes, tail: old_text[end..] }
+  cut = text.cut_near(@layout.page_size())
+  kept = min(start, cut)
+  var filler = List.filled(cut - kept, u8(0))
+  text.copy_to(kept, edit filler)
+  @replace(id, kept, old_text.size, filler)
+  [Leaf { id, summary: @summary(id) }] + @add(text.from(cut))
 }
 
 // Moves the text of one page to the end of another, which has room for it.
@@ -154,6 +164,12 @@ fn Pieces.copy_to(self, start: Int, edit out: [u8]) {
     if from < to { out[from..to].copy_from(piece[from - at..to - at]) }
     at += piece.size
   }
+}
+
+fn Pieces.from(self, offset: Int) -> Pieces {
+  head = min(offset, @head.size)
+  middle = min(offset - head, @middle.size)
+  Pieces { head: @head[head..], middle: @middle[middle..], tail: @tail[offset - head - middle..] }
 }
 
 fn Pieces.byte_at(self, offset: Int) -> u8 {

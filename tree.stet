@@ -318,7 +318,7 @@ simd fn Tree.focus_on(edit self, offset: Int) -> Cursor {
 
   index = enter_at_offset(shelf.ruler, offset, edit start, layout.tab_width)
   path.push(index)
-  var least_size = 1
+  var least_size = if shelf.ruler.size_of(index) == @size() { 0 } else { 1 }
   for neighbor in [index - 1, index + 1] {
     if 0 <= neighbor < shelf.ruler.count {
       least_size = max(least_size, layout.page_size() - shelf.ruler.size_of(neighbor) + 1)

@@ -109,23 +109,37 @@ simd fn may_be_irregular(bytes: [u8], at: Int, doubts: u64) -> Bool {
   doubts.count_ones() > max_doubts or corrected(guessed, bytes, at, doubts) != guessed
 }
 
-// Decodes the characters in doubtful lanes. A byte that isn't part of valid UTF-8 is a character by
-// itself, as wide as the U+FFFD that an editor shows for it.
+// Decodes the characters in doubtful lanes.
 inline fn corrected(guessed: Widths, bytes: [u8], at: Int, doubts: u64) -> Widths {
-  var visible = guessed.visible & ~doubts, wide = guessed.wide & ~doubts, left = doubts
-  while left != 0 {
-    lane = masks.first_set_bit(left)
-    (size, width) = match bytes.decode_char(at + lane) {
-      some((char, size)) => (size, unicode.char_width(char))
-      none => (1, if char_start(bytes, at + lane) == at + lane { 1 } else { 0 })
-    }
-
+  block = block_at(bytes, at)
+  var strays = doubts & masks.bitmask_x64(k => is_continuation(block[k]))
+  var visible = guessed.visible & ~doubts, wide = guessed.wide & ~doubts, starts = doubts & ~strays
+  while starts != 0 {
+    lane = masks.first_set_bit(starts)
+    (size, width) = measure_char(bytes, at + lane)
     visible |= u64(width >= 1) << lane
     wide |= u64(width == 2) << lane
-    left &= (~u64(0) <<% size) <<% lane
+    strays &= ~(lanes_before(size) <<% lane)
+    starts = masks.clear_first_set_bit(starts)
   }
 
-  Widths { visible, wide }
+  // The first of those that are left may be the end of a character that began earlier.
+  if strays != 0 {
+    first = at + masks.first_set_bit(strays)
+    start = char_start(bytes, first)
+    if start < first {
+      strays &= ~lanes_before(start + measure_char(bytes, start).0 - at)
+    }
+  }
+
+  Widths { visible: visible | strays, wide }
+}
+
+// Returns the size and width of the character that starts at `at`. A byte that isn't part of valid
+// UTF-8 is a character by itself, as wide as the U+FFFD that an editor shows for it.
+pub inline fn measure_char(bytes: [u8], at: Int) -> (Int, Int) {
+  (char, size) = bytes.decode_char(at) else return (1, 1)
+  (size, unicode.char_width(char))
 }
 
 // Returns where the character that holds the byte at `at` starts, or `at` if that's the end.

@@ -33,9 +33,9 @@ test "blocks are measured as a plain scan measures them" (
   expect is_measured_plainly(samples.text(edit rng, style, pieces))
 }
 
-test "every character of up to three bytes is as wide as a plain scan says" {
+test "every character of the first two planes, and a few more, is as wide as a plain scan says" {
   set_time_limit(120s)
-  for row in 0..1024 {
+  for row in 0..2050 {
     var text = "x".repeat(row % 64)
     for code in row * 64..row * 64 + 64 {
       if Char.of(u32(code)) is some(char) { text.push_char(char) }
