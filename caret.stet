@@ -27,7 +27,6 @@ pub simd fn Page.caret_for(
   page_start: Cursor,
   tab_width: TabWidth,
 ) -> Caret? {
-  simd512.enable()
   index = @marks.ruler.part_at_offset(start - page_start.offset)
   whole = @marks.chunk(@bytes, index)
   cut = end - page_start.offset
@@ -101,12 +100,8 @@ inline fn key_of(bytes: [u8]) -> Key? {
 
 // Returns the summary of some whole characters, and whether they're regular.
 simd fn measure(bytes: [u8], start: Int, end: Int, tab_width: TabWidth) -> (Summary, Bool) {
-  simd512.enable()
   is_regular = widths.irregular_blocks(bytes, start, end) == 0
   (Chunk { blocks: bytes, start, end, is_regular }.summary(tab_width), is_regular)
 }
 
-simd fn summary_of(text: Chunk, tab_width: TabWidth) -> Summary {
-  simd512.enable()
-  text.summary(tab_width)
-}
+simd fn summary_of(text: Chunk, tab_width: TabWidth) -> Summary { text.summary(tab_width) }

@@ -2,7 +2,6 @@
 // text between two marks is a *chunk*, and a question or a keystroke reads just one.
 part caret
 
-import cpu/simd512
 import ./chunk { Chunk }
 import ./ruler { Ruler }
 import ./summary { Cursor, Summary, TabWidth }
@@ -67,7 +66,6 @@ pub fn marks_for(edit bytes: [u8], size: Int, layout: Layout) -> Marks {
 simd fn Marks.mark_from(edit self, bytes: [u8], first: Int, layout: Layout) {
   require bytes.size == room
 
-  simd512.enable()
   var kept = first
   while @ruler.offset(kept) != kept * layout.chunk_size { kept -= 1 }
 

@@ -3,7 +3,6 @@
 // Between calls, every ruler is current, every page is at the same depth, and no two siblings that
 // are next to each other would fit in one. Only an empty text has an empty page. No character is
 // split between two pages, so each page can be read by itself.
-import cpu/simd512
 import ./page { Caret, Layout, Page }
 import ./pool { Leaf, PageId, Pieces, Pool }
 import ./ruler { Ruler, Tally }
@@ -127,7 +126,6 @@ pub inline fn Tree.cursor_at(self, offset: Int) -> Cursor {
 simd fn Tree.find_cursor(self, offset: Int) -> Cursor {
   require 0 <= offset <= @size()
 
-  simd512.enable()
   tab_width = @pool.layout.tab_width
   var start = Cursor {}
   shelf = @descend(row => enter_at_offset(row, offset, edit start, tab_width))
@@ -167,7 +165,6 @@ inline fn Tree.read_ahead(self, shelf: Shelf, line: Int) {
 pub simd fn Tree.line_start(self, line: Int) -> Int {
   require 0 <= line <= @newlines()
 
-  simd512.enable()
   if line == 0 { return 0 }
   (_, page_start, newline) = @newline_before(line, reads_ahead: false)
   page_start + newline + 1
@@ -176,7 +173,6 @@ pub simd fn Tree.line_start(self, line: Int) -> Int {
 pub simd fn Tree.line_end(self, line: Int) -> Int {
   require 0 <= line <= @newlines()
 
-  simd512.enable()
   if line == @newlines() { return @size() }
   (found, page_start, newline) = @newline_before(line + 1, reads_ahead: true)
   @before_carriage_return(found, page_start, newline)
@@ -186,7 +182,6 @@ pub simd fn Tree.line_end(self, line: Int) -> Int {
 pub simd fn Tree.offset_at(self, line: Int, column: Int) -> Int {
   require 0 <= line <= @newlines(), column >= 0
 
-  simd512.enable()
   tab_width = @pool.layout.tab_width
   var start = Cursor {}
   shelf = @descend(row => enter_at_position(row, line, column, edit start, tab_width))
@@ -223,7 +218,6 @@ inline fn Tree.before_carriage_return(self, found: Page, page_start: Int, newlin
 pub simd fn Tree.bytes(self, start: Int, end: Int) -> List<u8> {
   require 0 <= start <= end <= @size()
 
-  simd512.enable()
   var out = List<u8>()
   out.reserve_exact(end - start)
   var at = start
@@ -246,7 +240,6 @@ pub fn Tree.replace(edit self, start: Int, end: Int, bytes: [u8]) {
 // Makes an edit that ends at the caret, if it's within the caret's chunk and the tree can keep its
 // shape. Otherwise it returns false.
 simd fn Tree.type_at_caret(edit self, start: Int, end: Int, bytes: [u8]) -> Bool {
-  simd512.enable()
   edit caret = @caret else return false
   if end != caret.offset or not caret.reaches(start) { return false }
 
@@ -275,7 +268,6 @@ inline fn Focus.allows(self, size: Int, layout: Layout) -> Bool {
 
 // Changes the size of the page at the end of a path.
 simd fn grow(edit node: Node, path: [Int], growth: Int) {
-  simd512.enable()
   node.ruler.grow(path[0], growth)
   match edit node.children[path[0]] {
     :node(lower) => grow(edit lower.value, path[1..], growth)
@@ -286,7 +278,6 @@ simd fn grow(edit node: Node, path: [Int], growth: Int) {
 
 // Changes the summary of the page at the end of a path.
 simd fn set_summary(edit node: Node, path: [Int], leaf: Summary, tab_width: TabWidth) {
-  simd512.enable()
   var part = leaf
   match edit node.children[path[0]] {
     :node(lower) => {
@@ -306,7 +297,6 @@ simd fn set_summary(edit node: Node, path: [Int], leaf: Summary, tab_width: TabW
 // Focuses on the page that holds the byte at `offset`, or else on the last page, and returns the
 // place where it starts.
 simd fn Tree.focus_on(edit self, offset: Int) -> Cursor {
-  simd512.enable()
   layout = @pool.layout
   var start = Cursor {}, path = @focus.path.take()
   path.clear()
@@ -547,7 +537,6 @@ fn Child.summary(self, layout: Layout) -> Summary {
 
 // Returns the index of the part that holds the byte at `offset`, and where that starts and ends.
 simd fn Child.part_at(self, offset: Int) -> (Int, Int, Int) {
-  simd512.enable()
   match self {
     :page(_) => panic("a page isn't a branch")
     :shelf(shelf) => span_at(shelf.ruler, offset)
@@ -562,7 +551,6 @@ inline fn span_at<T: Tally + Number>(row: Ruler<T, T, 64>, offset: Int) -> (Int,
 
 // Takes out the parts after the first `kept`.
 simd fn Child.take_parts(edit self, kept: Int, layout: Layout) -> List<Part> {
-  simd512.enable()
   var parts = List<Part>()
   parts.reserve(@count() - kept)
   match edit self {

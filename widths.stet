@@ -3,7 +3,6 @@
 // Nearly every character's width can be guessed from its first byte. Text is *regular* where all
 // those guesses are right. That's checked once, when it's indexed, and from then on measuring it
 // takes three vector comparisons for each block.
-import hint
 import masks
 import unicode
 
@@ -33,7 +32,6 @@ pub inline fn block_at(bytes: [u8], at: Int) -> Block {
   if at <= bytes.size - block_size {
     block.copy_from(bytes[at..at + block_size])
   } else {
-    hint.cold_path()
     block = last_block(bytes, at)
   }
 
@@ -41,7 +39,6 @@ pub inline fn block_at(bytes: [u8], at: Int) -> Block {
 }
 
 fn last_block(bytes: [u8], at: Int) -> Block {
-  hint.no_inline()
   var block = [u8(0); block_size]
   if at < bytes.size { block[..bytes.size - at].copy_from(bytes[at..]) }
   block
