@@ -101,7 +101,7 @@ inline fn key_of(bytes: [u8]) -> Key? {
 // Returns the summary of some whole characters, and whether they're regular.
 simd fn measure(bytes: [u8], start: Int, end: Int, tab_width: TabWidth) -> (Summary, Bool) {
   is_regular = widths.irregular_blocks(bytes, start, end) == 0
-  (Chunk { blocks: bytes, start, end, is_regular }.summary(tab_width), is_regular)
+  (Chunk { bytes, start, end, is_regular }.summary(tab_width), is_regular)
 }
 
 simd fn summary_of(text: Chunk, tab_width: TabWidth) -> Summary { text.summary(tab_width) }

@@ -4,15 +4,15 @@ import masks
 import ./summary { Motion, Summary, TabWidth, next_tab_stop }
 import ./widths { block_at, block_size, lanes_before }
 
-// The part from `start` to `end` of some whole blocks. It may begin or end inside a character,
+// The part from `start` to `end` of `bytes`. It may begin or end inside a character,
 // whose whole width belongs to its first byte.
-pub data Chunk { blocks: [u8], start: Int, end: Int, is_regular: Bool }
+pub data Chunk { bytes: [u8], start: Int, end: Int, is_regular: Bool }
 
 // Returns the lanes of the block at `at` that are in the chunk.
 inline fn Chunk.lanes(self, at: Int) -> u64 { lanes_before(@end - at) }
 
 inline fn Chunk.lanes_with(self, byte: u8, at: Int) -> u64 {
-  block = block_at(@blocks, at)
+  block = block_at(@bytes, at)
   masks.bitmask_x64(k => block[k] == byte) & @lanes(at)
 }
 
@@ -51,7 +51,7 @@ pub inline fn Chunk.nth_newline(self, skipped: Int) -> Int {
   for at in @start..@end by 4 * block_size {
     var newlines = [u64(0); 4], before = [0; 5]
     for number in 0..4 {
-      block = block_at(@blocks, at + number * block_size)
+      block = block_at(@bytes, at + number * block_size)
       newlines[number] = masks.bitmask_x64(k => block[k] == '\n')
       before[number + 1] = before[number] + newlines[number].count_ones()
     }
@@ -82,8 +82,8 @@ inline fn Chunk.first_tab(self) -> Int? {
 type Cells { tabs: u64, visible: u64, filled: u64, overhang: Int }
 
 inline fn Chunk.cells(self, at: Int, lanes: u64) -> Cells {
-  block = block_at(@blocks, at)
-  found = if @is_regular { widths.guess(block) } else { widths.measure(@blocks, at) }
+  block = block_at(@bytes, at)
+  found = if @is_regular { widths.guess(block) } else { widths.measure(@bytes, at) }
   (visible, wide) = (found.visible & lanes, found.wide & lanes)
   Cells {
     tabs: masks.bitmask_x64(k => block[k] == '\t') & lanes,

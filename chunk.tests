@@ -10,7 +10,7 @@ fn surrounded(text: [u8], margin: Int) -> List<u8> {
 }
 
 fn chunk_of(blocks: [u8], start: Int, end: Int) -> Chunk {
-  Chunk { blocks, start, end, is_regular: widths.irregular_blocks(blocks, start, end) == 0 }
+  Chunk { bytes: blocks, start, end, is_regular: widths.irregular_blocks(blocks, start, end) == 0 }
 }
 
 test "newlines and tabs are found where a plain scan finds them" (

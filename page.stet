@@ -46,7 +46,7 @@ pub inline fn Page.text(self) -> [u8] { @bytes[..@marks.size] }
 
 inline fn Marks.chunk(self, bytes: [u8], index: Int) -> Chunk {
   Chunk {
-    blocks: bytes,
+    bytes,
     start: @ruler.offset(index),
     end: @ruler.offset(index + 1),
     is_regular: (@irregular >> index) & 1 == 0,
@@ -79,10 +79,7 @@ simd fn Marks.mark_from(edit self, bytes: [u8], first: Int, layout: Layout) {
     is_regular =
       (irregular_blocks & lanes_before(end.ceil_div(block_size))) >> (start / block_size) == 0
     @irregular |= u64(not is_regular) << index
-    @ruler.push(
-      Chunk { blocks: bytes, start, end, is_regular }.summary(layout.tab_width),
-      layout.tab_width,
-    )
+    @ruler.push(Chunk { bytes, start, end, is_regular }.summary(layout.tab_width), layout.tab_width)
   }
 }
 

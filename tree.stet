@@ -3,6 +3,8 @@
 // Between calls, every ruler is current, every page is at the same depth, and no two siblings that
 // are next to each other would fit in one. Only an empty text has an empty page. No character is
 // split between two pages, so each page can be read by itself.
+part editing, reshaping
+
 import ./page { Caret, Layout, Page }
 import ./pool { Leaf, PageId, Pieces, Pool }
 import ./ruler { Ruler, Tally }
@@ -228,366 +230,4 @@ pub simd fn Tree.bytes(self, start: Int, end: Int) -> List<u8> {
   }
 
   out
-}
-
-// Replaces the bytes from `start` up to `end`.
-pub fn Tree.replace(edit self, start: Int, end: Int, bytes: [u8]) {
-  require 0 <= start <= end <= @size()
-
-  if not @type_at_caret(start, end, bytes) { @replace_elsewhere(start, end, bytes) }
-}
-
-// Makes an edit that ends at the caret, if it's within the caret's chunk and the tree can keep its
-// shape. Otherwise it returns false.
-simd fn Tree.type_at_caret(edit self, start: Int, end: Int, bytes: [u8]) -> Bool {
-  edit caret = @caret else return false
-  if end != caret.offset or not caret.reaches(start) { return false }
-
-  (layout, id, growth) = (@pool.layout, @focus.id, bytes.size - (end - start))
-  found = @pool.page(id)
-  if not @focus.allows(found.marks.size + growth, layout)
-      or not found.can_type(caret, start, bytes, layout) {
-    return false
-  }
-
-  // The next page may begin with stray bytes that would complete a character.
-  if end == caret.page_start + found.marks.size and end < @root.ruler.size() { return false }
-
-  if @pool.type_at(id, edit caret, start, bytes) {
-    set_summary(edit @root.value, @focus.path, @pool.summary(id), layout.tab_width)
-  } else {
-    grow(edit @root.value, @focus.path, growth)
-  }
-
-  true
-}
-
-inline fn Focus.allows(self, size: Int, layout: Layout) -> Bool {
-  @least_size <= size <= layout.page_size() + layout.slack()
-}
-
-// Changes the size of the page at the end of a path.
-simd fn grow(edit node: Node, path: [Int], growth: Int) {
-  node.ruler.grow(path[0], growth)
-  match edit node.children[path[0]] {
-    :node(lower) => grow(edit lower.value, path[1..], growth)
-    :shelf(shelf) => shelf.ruler.grow(path[1], growth)
-    :page(_) => panic("pages are on shelves")
-  }
-}
-
-// Changes the summary of the page at the end of a path.
-simd fn set_summary(edit node: Node, path: [Int], leaf: Summary, tab_width: TabWidth) {
-  var part = leaf
-  match edit node.children[path[0]] {
-    :node(lower) => {
-      set_summary(edit lower.value, path[1..], leaf, tab_width)
-      part = lower.ruler.summary(tab_width)
-    }
-    :shelf(shelf) => {
-      _ = shelf.ruler.set(path[1], leaf, tab_width)
-      part = shelf.ruler.summary(tab_width)
-    }
-    :page(_) => panic("pages are on shelves")
-  }
-
-  _ = node.ruler.set(path[0], part, tab_width)
-}
-
-// Focuses on the page that holds the byte at `offset`, or else on the last page, and returns the
-// place where it starts.
-simd fn Tree.focus_on(edit self, offset: Int) -> Cursor {
-  layout = @pool.layout
-  var start = Cursor {}, path = @focus.path.take()
-  path.clear()
-  shelf = @descend(row => {
-    index = enter_at_offset(row, offset, edit start, layout.tab_width)
-    path.push(index)
-    index
-  })
-
-  index = enter_at_offset(shelf.ruler, offset, edit start, layout.tab_width)
-  path.push(index)
-  var least_size = if shelf.ruler.size_of(index) == @size() { 0 } else { 1 }
-  for neighbor in [index - 1, index + 1] {
-    if 0 <= neighbor < shelf.ruler.count {
-      least_size = max(least_size, layout.page_size() - shelf.ruler.size_of(neighbor) + 1)
-    }
-  }
-
-  id = shelf.pages[index]
-  @focus = Focus { path, id, least_size }
-  start
-}
-
-fn Tree.replace_elsewhere(edit self, start: Int, end: Int, bytes: [u8]) {
-  layout = @pool.layout
-  @caret = none
-  if max(end - start, bytes.size) <= layout.page_size() {
-    page_start = @focus_on(start)
-    @caret = @pool.page(@focus.id).caret_for(start, end, page_start, layout.tab_width)
-    if @type_at_caret(start, end, bytes) { return }
-
-    @caret = none
-    if @replace_in_focus(
-      start - page_start.offset,
-      end - page_start.offset,
-      bytes,
-      page_start.offset,
-    ) {
-      return
-    }
-  }
-
-  if continues_char(bytes.first()) or continues_char(@byte_at(end)) {
-    @splice_with_neighbors(start, end, bytes)
-  } else {
-    @splice(start, end, bytes)
-  }
-
-  // Unused pages are kept for later edits. But an edit that removes most of the text can afford to
-  // index the rest again, and so give them back.
-  if end - start > @size() and @pool.unused_count() > max_idle_pages {
-    self = Tree(@bytes(0, @size()), @pool.layout)
-  }
-}
-
-const max_idle_pages = 256
-
-// Makes an edit in the page that's in focus, if the tree can keep its shape and that page has every
-// byte that could share a character with the edit's. Otherwise it returns false.
-fn Tree.replace_in_focus(edit self, start: Int, end: Int, bytes: [u8], page_start: Int) -> Bool {
-  (layout, id) = (@pool.layout, @focus.id)
-  size = @pool.page(id).marks.size
-  if (start < max_continuation and page_start > 0)
-      or min(page_start + end + max_continuation, @size()) > page_start + size
-      or not @focus.allows(size - (end - start) + bytes.size, layout) {
-    return false
-  }
-
-  @pool.replace(id, start, end, bytes)
-  set_summary(edit @root.value, @focus.path, @pool.summary(id), layout.tab_width)
-  true
-}
-
-// An edit beside a continuation byte may put a character together from parts in different pages. A
-// splice cuts its new bytes only between characters, so this widens it to take in the whole of any
-// such character.
-fn Tree.splice_with_neighbors(edit self, start: Int, end: Int, bytes: [u8]) {
-  wide_start = max(start - max_continuation, 0)
-  var wide_end = end
-  while wide_end < end + max_continuation and continues_char(@byte_at(wide_end)) { wide_end += 1 }
-
-  widened = concat([@bytes(wide_start, start), bytes, @bytes(end, wide_end)])
-  @splice(wide_start, wide_end, widened)
-}
-
-// Replaces a range, and reshapes the tree around it.
-fn Tree.splice(edit self, start: Int, end: Int, bytes: [u8]) {
-  top = replace(edit @root, empty_node())
-  row = spliced(:node(top), start, end, bytes, edit @pool)
-  @root = root_of(row, edit @pool)
-}
-
-// A child that's been taken out of its parent. Its summary comes with it, so that moving it doesn't
-// mean reading it.
-type Part { summary: Summary, child: Child }
-
-fn parts_of(leaves: [Leaf]) -> List<Part> {
-  leaves.map(leaf => Part { summary: leaf.summary, child: :page(leaf.id) })
-}
-
-// Replaces a range of a child's text, and returns the children that take its place.
-// allow(may-not-terminate): it only recurses to the level below, so the tree's height bounds it.
-fn spliced(take child: Child, start: Int, end: Int, bytes: [u8], edit pool: Pool) -> List<Part> {
-  if child is :page(id) { return parts_of(pool.splice(id, start, end, bytes)) }
-
-  layout = pool.layout
-  (first, first_start, first_end) = child.part_at(start)
-  (last, last_start, _) = child.part_at(max(end - 1, start))
-  after = child.take_parts(last + 1, layout)
-  var touched = child.take_parts(first, layout)
-
-  // The parts before the edit stay where they are, apart from one that it may merge with.
-  var row = child.take_parts(max(first - 1, 0), layout)
-  (head, tail) = (touched.remove(0), touched.pop())
-  for part in touched { release(part.child, edit pool) }
-
-  head_end = min(end, first_end) - first_start
-  new_head = spliced(head.child, start - first_start, head_end, bytes, edit pool)
-  join(edit row, new_head, edit pool)
-  if take tail is some(part) {
-    new_tail = spliced(part.child, 0, end - last_start, [], edit pool)
-    join(edit row, new_tail, edit pool)
-  }
-
-  join(edit row, after, edit pool)
-  refilled(child, row, layout)
-}
-
-// Gives up all the pages below a child, without reading them.
-fn release(child: Child, edit pool: Pool) {
-  match child {
-    :page(id) => pool.release(id)
-    :shelf(shelf) => for id in shelf.pages[..shelf.ruler.count] { pool.release(id) }
-    :node(node) => for lower in node.children { release(lower, edit pool) }
-  }
-}
-
-// Puts one row of siblings after another, and merges the two that meet if they fit in one.
-fn join(edit row: List<Part>, take more: List<Part>, edit pool: Pool) {
-  if row.last() is some(left)
-      and more.first() is some(right)
-      and fit_in_one(left, right, pool.layout) {
-    both = merged(row.remove(row.size - 1).child, more.remove(0).child, edit pool)
-    row.append(both)
-  }
-
-  row.append(more)
-}
-
-fn fit_in_one(left: Part, right: Part, layout: Layout) -> Bool {
-  if left.child is :page(_) {
-    return left.summary.size + right.summary.size <= layout.page_size()
-  }
-
-  left.child.count() + right.child.count() <= left.child.fanout(layout)
-}
-
-// allow(may-not-terminate): it only recurses to the level below, so the tree's height bounds it.
-fn merged(take left: Child, take right: Child, edit pool: Pool) -> List<Part> {
-  if left is :page(first) and right is :page(second) { return parts_of(pool.merge(first, second)) }
-
-  layout = pool.layout
-  var row = left.take_parts(left.count() - 1, layout)
-  join(edit row, right.take_parts(0, layout), edit pool)
-  refilled(left, row, layout)
-}
-
-// Adds parts to a branch. Returns it, unless it's empty, and new branches for those that don't fit.
-fn refilled(take branch: Child, take parts: List<Part>, layout: Layout) -> List<Part> {
-  // A branch may grow a little past its first size, so that most pastes don't split it.
-  fanout = branch.fanout(layout)
-  has_room = branch.count() + parts.size <= fanout + fanout / 8
-  var row = List<Part>()
-  for part in take parts {
-    if not has_room and branch.count() >= fanout {
-      full = replace(edit branch, empty_parent_of(part.child))
-      row.push(Part { summary: full.summary(layout), child: full })
-    }
-
-    branch.push(part, layout)
-  }
-
-  if branch.count() > 0 {
-    row.push(Part { summary: branch.summary(layout), child: branch })
-  }
-
-  row
-}
-
-// Returns the lowest node that can be above a whole row.
-fn root_of(take row: List<Part>, edit pool: Pool) -> Box<Node> {
-  if row.is_empty() { row = parts_of(pool.add(Pieces {})) }
-  while row.size > 1 or row[0].child is not :node(_) {
-    parent = empty_parent_of(row[0].child)
-    row = refilled(parent, row, pool.layout)
-  }
-
-  while edit row[0].child is :node(node) and node.children is [:node(_)] {
-    row = row[0].child.take_parts(0, pool.layout)
-  }
-
-  :node(root) = take row.remove(0).child else panic("both loops end at a node")
-  root
-}
-
-fn empty_node() -> Box<Node> { Box.of(Node { ruler: Ruler(), children: [] }) }
-
-fn empty_parent_of(child: Child) -> Child {
-  if child is not :page(_) { return :node(empty_node()) }
-  :shelf(Box.of(Shelf { ruler: Ruler(), pages: [0; 64] }))
-}
-
-// The rest of these treat the two kinds of branch alike.
-
-// Returns how many children a new branch gets. With very wide tabs a shelf gets fewer, so that its
-// columns still fit in 32 bits.
-fn Child.fanout(self, layout: Layout) -> Int {
-  if self is not :shelf(_) { return layout.fanout }
-  widest_page = (layout.page_size() + layout.slack()) * layout.tab_width
-  min(layout.fanout, Int(i32.max_value()) / widest_page * 8 / 9)
-}
-
-inline fn Child.count(self) -> Int {
-  match self {
-    :page(_) => panic("a page isn't a branch")
-    :shelf(shelf) => shelf.ruler.count
-    :node(node) => node.ruler.count
-  }
-}
-
-fn Child.summary(self, layout: Layout) -> Summary {
-  match self {
-    :page(_) => panic("a page isn't a branch")
-    :shelf(shelf) => shelf.ruler.summary(layout.tab_width)
-    :node(node) => node.ruler.summary(layout.tab_width)
-  }
-}
-
-// Returns the index of the part that holds the byte at `offset`, and where that starts and ends.
-simd fn Child.part_at(self, offset: Int) -> (Int, Int, Int) {
-  match self {
-    :page(_) => panic("a page isn't a branch")
-    :shelf(shelf) => span_at(shelf.ruler, offset)
-    :node(node) => span_at(node.ruler, offset)
-  }
-}
-
-inline fn span_at<T: Tally + Number>(row: Ruler<T, T, 64>, offset: Int) -> (Int, Int, Int) {
-  index = row.part_at_offset(offset)
-  (index, row.offset(index), row.offset(index + 1))
-}
-
-// Takes out the parts after the first `kept`.
-simd fn Child.take_parts(edit self, kept: Int, layout: Layout) -> List<Part> {
-  var parts = List<Part>()
-  parts.reserve(@count() - kept)
-  match edit self {
-    :page(_) => panic("a page isn't a branch")
-    :shelf(shelf) => {
-      for index in kept..shelf.ruler.count {
-        parts.push(Part {
-          summary: shelf.ruler.part(index, layout.tab_width),
-          child: :page(shelf.pages[index]),
-        })
-      }
-
-      shelf.ruler.truncate(kept)
-    }
-    :node(node) => {
-      for child in take node.children.split_off(kept) {
-        parts.push(Part { summary: node.ruler.part(kept + parts.size, layout.tab_width), child })
-      }
-
-      node.ruler.truncate(kept)
-    }
-  }
-
-  parts
-}
-
-inline fn Child.push(edit self, take part: Part, layout: Layout) {
-  match edit self {
-    :page(_) => panic("a page isn't a branch")
-    :shelf(shelf) => {
-      :page(id) = part.child else panic("a shelf holds pages")
-      shelf.pages[shelf.ruler.count] = id
-      shelf.ruler.push(part.summary, layout.tab_width)
-    }
-    :node(node) => {
-      node.ruler.push(part.summary, layout.tab_width)
-      node.children.push(part.child)
-    }
-  }
 }
