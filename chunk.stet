@@ -4,8 +4,8 @@ import masks
 import ./summary { Motion, Summary, TabWidth, next_tab_stop }
 import ./widths { block_at, block_size, lanes_before }
 
-// The part from `start` to `end` of `bytes`. It may begin or end inside a character,
-// whose whole width belongs to its first byte.
+// The part from `start` to `end` of `bytes`. It may begin or end inside a character, whose whole
+// width belongs to its first byte.
 pub data Chunk { bytes: [u8], start: Int, end: Int, is_regular: Bool }
 
 // Returns the lanes of the block at `at` that are in the chunk.
@@ -18,6 +18,7 @@ inline fn Chunk.lanes_with(self, byte: u8, at: Int) -> u64 {
 
 // Returns the position of the set bit that has `skipped` set bits below it, or 63 if there's none.
 inline fn nth_set_bit(mask: u64, skipped: Int) -> Int {
+  // Subtracting 1 clears the lowest bit, and subtracting 0 leaves it.
   if skipped <= 1 {
     return min(masks.first_set_bit(mask & (mask -% u64(skipped))), 63)
   }
@@ -111,7 +112,7 @@ inline fn Cells.column_after(self, start: Int, tab_width: TabWidth) -> Int {
   column + filled.count_ones() + @overhang
 }
 
-// Passes over all the tabs at once, if every other byte fills a column, as in ASCII. After the
+// Passes over all the tabs at once, if all other bytes fill a column, as in ASCII. After the
 // first tab, the cursor lands on a stop at each tab and at each `tab_width` columns beyond one.
 inline fn Cells.column_after_gapless(self, start: Int, tab_width: TabWidth) -> Int {
   // `runs` has the lanes that end a run of `length` filled ones.

@@ -18,7 +18,6 @@ fn parts_of(leaves: [Leaf]) -> List<Part> {
 }
 
 // Replaces a range of a child's text, and returns the children that take its place.
-// allow(may-not-terminate): it only recurses to the level below, so the tree's height bounds it.
 fn spliced(take child: Child, start: Int, end: Int, bytes: [u8], edit pool: Pool) -> List<Part> {
   if child is :page(id) { return parts_of(pool.splice(id, start, end, bytes)) }
 
@@ -34,6 +33,8 @@ fn spliced(take child: Child, start: Int, end: Int, bytes: [u8], edit pool: Pool
   for part in touched { release(part.child, edit pool) }
 
   head_end = min(end, first_end) - first_start
+
+  // allow(may-not-terminate): it only recurses to the level below, so the height bounds it.
   new_head = spliced(head.child, start - first_start, head_end, bytes, edit pool)
   join(edit row, new_head, edit pool)
   if take tail is some(part) {
@@ -59,6 +60,7 @@ fn join(edit row: List<Part>, take more: List<Part>, edit pool: Pool) {
   if row.last() is some(left)
       and more.first() is some(right)
       and fit_in_one(left, right, pool.layout) {
+    // allow(may-not-terminate): it only recurses to the level below, so the height bounds it.
     both = merged(row.remove(row.size - 1).child, more.remove(0).child, edit pool)
     row.append(both)
   }
@@ -74,7 +76,6 @@ fn fit_in_one(left: Part, right: Part, layout: Layout) -> Bool {
   left.child.count() + right.child.count() <= left.child.fanout(layout)
 }
 
-// allow(may-not-terminate): it only recurses to the level below, so the tree's height bounds it.
 fn merged(take left: Child, take right: Child, edit pool: Pool) -> List<Part> {
   if left is :page(first) and right is :page(second) { return parts_of(pool.merge(first, second)) }
 

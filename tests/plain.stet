@@ -6,6 +6,8 @@ pub data Place { offset: Int = 0, line: Int = 0, column: Int = 0 }
 
 // Returns the place after the character that starts at `place`. CR LF counts as one character.
 pub fn step(text: [u8], place: Place, tab_width: Int) -> Place {
+  require place.offset < text.size
+
   Place { offset, line, column } = place
   if is_line_end(text, offset) {
     return Place { offset: offset + if text[offset] == '\r' { 2 } else { 1 }, line: line + 1 }
