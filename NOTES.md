@@ -9,10 +9,11 @@
 2. Where the chunks happen to split never changes an answer, even on one enormous line full of tabs.
 3. An edit changes the bytes that I named and no others, and an edit that's refused changes nothing.
 4. A jump to a line and column never leaves my cursor on another line, inside a character, or between a CR and its LF.
-5. A keystroke or a jump stays quick however large the file or long the line: it reads a few chunks and the summaries above them.
+5. A keystroke or a jump stays quick however large the file or long the line: it touches a few pages of 4 KB and the summaries above them.
 
 ## Other rules
 - A jump passes over characters that have no width, so it never lands between a letter and its accent. If a line begins with one, such as a byte order mark, column 0 is after it and `line_start` is before it.
 - An offset between a CR and its LF has the same position as the CR.
 - A negative column has no offset.
 - An index keeps the tab width that it was made with. To change it, index the text again.
+- Memory that a deletion frees is kept for later edits. It's given back when one edit removes more text than it leaves, and over 1 MB is unused.
