@@ -1,7 +1,7 @@
 import random
 import ./page { Layout }
 import ./pool { PageId, Pool }
-import ./summary { Cursor }
+import ./summary { Cursor, TabWidth }
 import ./tests/plain
 import ./tests/samples { Style }
 import ./widths
@@ -184,6 +184,20 @@ test "after any edits, a tree is sound and answers as a plain scan does" (
 type Stroke = key | several_keys | backspace | erase_bytes | forward_delete | overtype | move
 type Strokes = List<Stroke> where it.size <= 60
 
+// Returns the range that a stroke replaces, and how many characters it types there.
+fn Stroke.at(self, cursor: Int, text: [u8], edit rng: random.Rng) -> (Int, Int, Int) {
+  previous = widths.char_start(text, max(cursor - 1, 0))
+  match self {
+    :key => (cursor, cursor, 1)
+    :several_keys => (cursor, cursor, 3)
+    :backspace => (previous, cursor, 0)
+    :erase_bytes => (max(cursor - rng.below(6), 0), cursor, 0)
+    :forward_delete => (cursor, min(cursor + 1, text.size), 0)
+    :overtype => (previous, cursor, 1)
+    :move => panic("a move edits nothing")
+  }
+}
+
 test "after any typing, a tree is sound and knows where the cursor is" (
   seed: u16,
   style: Style,
@@ -195,20 +209,12 @@ test "after any typing, a tree is sound and knows where the cursor is" (
   var text = samples.text(edit rng, style, 60)
   var tree = Tree(text, sizes.layout()), cursor = rng.below(text.size + 1)
   for stroke in strokes {
-    previous = widths.char_start(text, max(cursor - 1, 0))
-    (start, end, keys) = match stroke {
-      :key => (cursor, cursor, 1)
-      :several_keys => (cursor, cursor, 3)
-      :backspace => (previous, cursor, 0)
-      :erase_bytes => (max(cursor - rng.below(6), 0), cursor, 0)
-      :forward_delete => (cursor, min(cursor + 1, text.size), 0)
-      :overtype => (previous, cursor, 1)
-      :move => {
-        cursor = rng.below(text.size + 1)
-        continue
-      }
+    if stroke is :move {
+      cursor = rng.below(text.size + 1)
+      continue
     }
 
+    (start, end, keys) = stroke.at(cursor, text, edit rng)
     added = samples.text(edit rng, style, keys)
     replace_in_both(edit tree, edit text, start, end, added)
     cursor = start + added.size
@@ -218,6 +224,93 @@ test "after any typing, a tree is sound and knows where the cursor is" (
   }
 
   check_answers(tree, text)
+}
+
+// Asks for the position of an offset, and for the offset of a column near it. The plain scan
+// resumes from `known`.
+fn check_jumps(tree: Tree, text: [u8], offset: Int, known: plain.Place) -> ignorable plain.Place {
+  tab_width = tree.pool.layout.tab_width
+  place = plain.at_offset(text, offset, tab_width, known)
+  found = tree.cursor_at(offset)
+  expect (found.line, found.column) == (place.line, place.column)
+
+  column = place.column + offset % 3
+  expect tree.offset_at(place.line, column)
+    == plain.at_column(text, place.line, column, tab_width, place)?.offset
+  place
+}
+
+// Types `count` strokes from `start` on, of which three in four are `usual`. After each one it asks
+// about the cursor and the text after it, which is answered without the caret.
+fn check_run(
+  edit tree: Tree,
+  edit text: List<u8>,
+  start: Int,
+  usual: Stroke,
+  count: Int,
+  style: Style,
+  edit rng: random.Rng,
+) {
+  tab_width = tree.pool.layout.tab_width
+  var cursor = start, known = plain.Place {}
+  for _ in 0..count {
+    stroke = if rng.chance(0.75) { usual } else { Stroke.all[rng.below(Int(Stroke.move))] }
+    (from, to, keys) = stroke.at(cursor, text, edit rng)
+    added = samples.text(edit rng, style, keys)
+
+    // No character that starts before `known` may reach the edit.
+    if known.offset > from - 4 { known = plain.at_offset(text, max(from - 200, 0), tab_width) }
+    known = plain.at_offset(text, from - 100, tab_width, known)
+
+    tree.replace(from, to, added)
+    text.replace_range(from, to, copy added)
+    cursor = from + added.size
+    place = check_jumps(tree, text, cursor, known)
+    check_jumps(tree, text, min(cursor + 1 + rng.below(400), text.size), place)
+  }
+
+  check_structure(tree, text)
+  var place = plain.Place {}
+  for offset in 0..=text.size by 61 { place = check_jumps(tree, text, offset, place) }
+}
+
+// The runs are long enough to fill a chunk and a page, and to empty a chunk.
+fn check_runs(seed: Int, style: Style, tab_width: TabWidth) {
+  layout = Layout { tab_width }
+  var rng = random.new(seed), text = List<u8>()
+  while text.size < 2 * layout.page_size() { text.append(samples.text(edit rng, style, 200)) }
+  var tree = Tree(text, layout)
+  for usual in [Stroke.key, :backspace, :forward_delete, :several_keys, :overtype] {
+    near_seam = layout.page_size() + rng.between(-20, 100)
+    start = if rng.chance(0.5) { min(near_seam, text.size) } else { rng.below(text.size + 1) }
+    check_run(edit tree, edit text, start, usual, rng.between(20, 300), style, edit rng)
+  }
+}
+
+test "at the real sizes, runs of typing and backspacing answer as a plain scan does" (
+  seed: u16,
+  style: Style,
+  tab_width: TabWidth,
+) {
+  set_time_limit(120s)
+  check_runs(seed, style, tab_width)
+}
+
+test "so do runs in each style of text, with the usual tabs and the widest" {
+  set_time_limit(120s)
+  tab_width = each(4, 8, 100, 65_535)
+  check_runs(tab_width, each(Style.all), tab_width)
+}
+
+test "backspacing can empty whole pages, and typing can fill new ones" {
+  set_time_limit(120s)
+  var rng = random.new(1)
+  var text = samples.text(edit rng, :everyday, 5_000)
+  var tree = Tree(text, Layout { tab_width: 8 })
+  check_run(edit tree, edit text, text.size - 300, :erase_bytes, 2_500, :everyday, edit rng)
+  expect tree.pool.unused_count() > 0
+  check_run(edit tree, edit text, 300, :several_keys, 1_800, :everyday, edit rng)
+  expect tree.pool.size() > 3
 }
 
 test "ordinary typing keeps its caret" {

@@ -6,6 +6,7 @@ import ./texts { Kind }
 
 const edit_count = 10_000
 const jump_count = 100_000
+const run_count = 500
 
 // Not a power of two, so that tab stops take the slower path.
 const tab_width = 6
@@ -49,6 +50,42 @@ fn plan_edits(text: [u8], kind: Kind, edit rng: random.Rng) -> (List<Edit>, List
   (moved, expected)
 }
 
+// Types and backspaces in runs all through the text, and compares the cursor's position with a
+// plain scan's after every key. Returns the text that that should leave.
+fn check_typing(edit index: TextIndex, text: [u8], kind: Kind, edit rng: random.Rng) -> List<u8> {
+  // The runs go from left to right, so the expected text ends at the cursor.
+  region = text.size / run_count
+  var expected = List<u8>(), known = plain.Place {}, copied = 0
+  for number in 1..run_count {
+    var spot = number * region
+    while text[spot] is 0x80..=0xbf { spot += 1 }
+    expected.extend(text[copied..spot])
+    copied = spot
+
+    // Backspacing stops short of `known`, where the plain scan resumes.
+    known = plain.at_offset(expected, expected.size - 600, tab_width, known)
+    backspace_chance = if number % 2 == 0 { 0.2 } else { 0.8 }
+    for key in texts.passage(kind, edit rng).repeat(4).chars {
+      cursor = expected.size
+      if rng.chance(backspace_chance) and cursor > known.offset + 8 {
+        while expected.pop() is some(0x80..=0xbf) {}
+        index.delete(expected.size, cursor)
+      } else {
+        expected.extend("{key}")
+        index.insert(cursor, "{key}")
+      }
+
+      place = plain.at_offset(expected, expected.size, tab_width, known)
+      if index.position_of(expected.size) != Position { line: place.line, column: place.column } {
+        fail Mismatch { what: "the cursor's position at offset {expected.size}" }
+      }
+    }
+  }
+
+  expected.extend(text[copied..])
+  expected
+}
+
 fn check(index: TextIndex, text: [u8], edit rng: random.Rng) {
   if index.slice(0, index.size()) != text { fail Mismatch { what: "the text" } }
 
@@ -80,9 +117,10 @@ fn run(kind: Kind, megabytes: Int) {
   Console.print("{kind.name}, {megabytes} MB")
   var rng = random.new(1)
   text = texts.make(kind, megabytes * 1_000_000, edit rng)
-  (edits, expected) = plan_edits(text, kind, edit rng)
-
   var index = timed("index", 1, () => TextIndex(text, tab_width))
+  typed_text = check_typing(edit index, text, kind, edit rng)
+
+  (edits, expected) = plan_edits(typed_text, kind, edit rng)
   timed("{edit_count} scattered edits", edit_count, () => {
     for change in edits { index.replace(change.start, change.end, change.bytes) }
   })
