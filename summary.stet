@@ -3,6 +3,8 @@
 // A tab's width depends on all that comes before it on its line, so a stretch has no width of its
 // own. But after its first tab the cursor is on a tab stop, and every stop is like every other. So
 // two numbers describe a stretch wherever it starts, however many tabs it has.
+import ./proofs/stretch { Stretch, join_is_possible, stops_repeat }
+import ./scan { stop_after }
 
 // The distance between tab stops. The upper limit keeps the columns of any text that fits in memory
 // within an Int.
@@ -67,6 +69,12 @@ pub fn Summary.then(self, next: Summary, tab_width: TabWidth) -> Summary {
       == moved(next.motion, moved(@motion, column, tab_width), tab_width)
   }
 
+  claim if @is_possible(tab_width) and next.is_possible(tab_width) {
+    result.sums_up(@stretch().join(next.stretch(), tab_width), tab_width)
+  } by {
+    join_is_possible(@stretch(), next.stretch(), tab_width)
+  }
+
   Summary {
     size: @size + next.size,
     newlines: @newlines + next.newlines,
@@ -95,6 +103,7 @@ pub fn Summary.without(self, size: Int, width: Int) -> Summary {
 pub fn Cursor.after(self, stretch: Summary, tab_width: TabWidth) -> Cursor {
   claim result.offset == @offset + stretch.size and result.line == @line + stretch.newlines
   claim result.column == moved(stretch.motion, @column, tab_width)
+  claim if stretch.is_possible(tab_width) { result.is_after(self, stretch.stretch(), tab_width) }
 
   Cursor {
     offset: @offset + stretch.size,
@@ -105,10 +114,6 @@ pub fn Cursor.after(self, stretch: Summary, tab_width: TabWidth) -> Cursor {
 
 // The claims above are written in terms of these definitions, which are never compiled.
 
-spec fn stop_after(column: Int, tab_width: TabWidth) -> Int {
-  (column.floor_div(tab_width) + 1) * tab_width
-}
-
 spec fn moved(motion: Motion, column: Int, tab_width: TabWidth) -> Int {
   match motion {
     :forward(width) => column + width
@@ -117,9 +122,36 @@ spec fn moved(motion: Motion, column: Int, tab_width: TabWidth) -> Int {
   }
 }
 
-// Measuring from a tab stop finds the same stops as measuring from the start of the line.
-proof fn stops_repeat(column: Int, width: Int, tab_width: TabWidth) {
-  spec stop = stop_after(column, tab_width)
-
-  claim stop_after(stop + width, tab_width) == stop + stop_after(width, tab_width)
+// The same numbers, in the form that the proofs use.
+pub spec fn Summary.stretch(self) -> Stretch {
+  match @motion {
+    :forward(width) => Stretch { size: @size, newlines: @newlines, width }
+    :tabbed(lead, width) => Stretch { size: @size, newlines: @newlines, lead, width }
+    :to_column(width) => Stretch { size: @size, newlines: @newlines, width }
+  }
 }
+
+// Whether this is the one summary of a stretch that some text could have.
+pub spec fn Summary.sums_up(self, whole: Stretch, tab_width: Int) -> Bool {
+  @stretch() == whole
+    and whole.is_possible(tab_width)
+    and (@motion is :to_column(_)) == (whole.newlines > 0)
+    and (@motion is :tabbed(_, _)) == (whole.lead >= 0)
+}
+
+// Whether this cursor is where `start` would be after a stretch.
+pub spec fn Cursor.is_after(self, start: Cursor, passed: Stretch, tab_width: Int) -> Bool {
+  tab_width >= 1
+    and @offset == start.offset + passed.size
+    and @line == start.line + passed.newlines
+    and @column == passed.column_from(start.column, tab_width)
+}
+
+// Whether this cursor would still be at or before a position after a stretch.
+pub spec fn Cursor.stays_by(self, passed: Stretch, line: Int, column: Int, tab_width: Int) -> Bool {
+  tab_width >= 1
+    and (@line + passed.newlines < line
+      or (@line + passed.newlines == line and passed.column_from(@column, tab_width) <= column))
+}
+
+pub spec fn Summary.is_possible(self, tab_width: Int) -> Bool { @sums_up(@stretch(), tab_width) }

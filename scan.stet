@@ -1,0 +1,68 @@
+// The plain scan that the claims compare with. It goes one byte at a time from the start of the
+// text, and gives a character's whole width to its first byte. None of this is compiled.
+import unicode
+
+// The first multiple of the tab width that's past a column.
+pub spec fn stop_after(column: Int, tab_width: Int) -> Int {
+  opaque
+
+  require tab_width >= 1
+
+  claim column < result <= column + tab_width
+
+  (column.floor_div(tab_width) + 1) * tab_width
+}
+
+// The size of the valid UTF-8 character that starts at `at`, or 0 if none does.
+pub spec fn char_size(text: [u8], at: Int) -> Int {
+  if 0 <= at < text.size and utf8_whole(text, at) { utf8_width(text[at]) } else { 0 }
+}
+
+// Whether `at` is after the first byte of a character, and before its end.
+pub spec fn is_inside_char(text: [u8], at: Int) -> Bool {
+  char_size(text, at - 1) > 1 or char_size(text, at - 2) > 2 or char_size(text, at - 3) > 3
+}
+
+// The width of the one character that `bytes` spell.
+pub spec fn char_width(bytes: [u8]) -> Int {
+  opaque
+
+  claim 0 <= result <= 2
+
+  if bytes.size <= 4 and bytes.decode_char(0) is some((char, _)) {
+    unicode.char_width(char)
+  } else {
+    1
+  }
+}
+
+// How far a byte moves the cursor, unless it's a tab or a newline.
+pub spec fn width_at(text: [u8], at: Int) -> Int {
+  opaque
+
+  claim 0 <= result <= 2
+
+  size = char_size(text, at)
+  if size > 0 { return char_width(text[at..at + size]) }
+  if is_inside_char(text, at) { 0 } else { 1 }
+}
+
+// The line that the cursor is on after the first `offset` bytes.
+pub spec fn line_at(text: [u8], offset: Int) -> Int {
+  require 0 <= offset <= text.size
+
+  if offset == 0 { 0 } else { line_at(text, offset - 1) + Int(text[offset - 1] == '\n') }
+}
+
+// The column that it's in there.
+pub spec fn column_at(text: [u8], offset: Int, tab_width: Int) -> Int {
+  require 0 <= offset <= text.size, tab_width >= 1
+
+  if offset == 0 or text[offset - 1] == '\n' { return 0 }
+  column = column_at(text, offset - 1, tab_width)
+  if text[offset - 1] == '\t' {
+    stop_after(column, tab_width)
+  } else {
+    column + width_at(text, offset - 1)
+  }
+}
