@@ -28,7 +28,7 @@ simd fn Tree.type_at_caret(edit self, start: Int, end: Int, bytes: [u8]) -> Bool
   if @pool.type_at(id, edit caret, start, bytes) {
     set_summary(edit @root.value, @focus.path, @pool.summary(id), layout.tab_width)
   } else {
-    grow(edit @root.value, @focus.path, growth)
+    grow(edit @root.value, @focus.path, growth, layout)
   }
 
   true
@@ -39,11 +39,11 @@ inline fn Focus.allows(self, size: Int, layout: Layout) -> Bool {
 }
 
 // Changes the size of the page at the end of a path.
-simd fn grow(edit node: Node, path: [Int], growth: Int) {
-  node.ruler.grow(path[0], growth)
+simd fn grow(edit node: Node, path: [Int], growth: Int, layout: Layout) {
+  node.ruler.grow(path[0], growth, proof_only(layout.tab_width))
   match edit node.children[path[0]] {
-    :node(lower) => grow(edit lower.value, path[1..], growth)
-    :shelf(shelf) => shelf.ruler.grow(path[1], growth)
+    :node(lower) => grow(edit lower.value, path[1..], growth, layout)
+    :shelf(shelf) => shelf.ruler.grow(path[1], growth, proof_only(layout.tab_width))
     :page(_) => panic("pages are on shelves")
   }
 }

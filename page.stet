@@ -69,7 +69,7 @@ simd fn Marks.mark_from(edit self, bytes: [u8], first: Int, layout: Layout) {
   var kept = first
   while @ruler.offset(kept) != kept * layout.chunk_size { kept -= 1 }
 
-  @ruler.truncate(kept)
+  @ruler.truncate(kept, proof_only(layout.tab_width))
   @irregular &= lanes_before(kept)
   irregular_blocks = widths.irregular_blocks(bytes, @ruler.size(), @size)
   count = max(@size.ceil_div(layout.chunk_size), 1)

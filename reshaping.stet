@@ -184,14 +184,14 @@ simd fn Child.take_parts(edit self, kept: Int, layout: Layout) -> List<Part> {
         })
       }
 
-      shelf.ruler.truncate(kept)
+      shelf.ruler.truncate(kept, proof_only(layout.tab_width))
     }
     :node(node) => {
       for child in take node.children.split_off(kept) {
         parts.push(Part { summary: node.ruler.part(kept + parts.size, layout.tab_width), child })
       }
 
-      node.ruler.truncate(kept)
+      node.ruler.truncate(kept, proof_only(layout.tab_width))
     }
   }
 

@@ -57,7 +57,7 @@ fn check_changes<Count: Tally + Number, Column: Tally + Number, n>(
   for _ in 0..8 {
     if rng.chance(0.3) or parts.is_empty() {
       parts.truncate(rng.below(max(parts.size, 1)))
-      ruler.truncate(parts.size)
+      ruler.truncate(parts.size, proof_only(tab_width))
       for _ in 0..rng.between(1, n - 1 - parts.size) {
         part = any_part(edit rng, kinds)
         ruler.push(part, tab_width)

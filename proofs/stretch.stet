@@ -47,6 +47,8 @@ pub spec fn Stretch.join(self, next: Stretch, tab_width: Int) -> Stretch {
   Stretch { size, newlines, lead: @width + next.lead, width: next.width }
 }
 
+pub spec fn Stretch.grown(self, growth: Int) -> Stretch { Stretch { ..self, size: @size + growth } }
+
 // Measuring from a tab stop finds the same stops as measuring from the start of the line.
 pub proof fn stops_repeat(column: Int, width: Int, tab_width: Int) {
   require tab_width >= 1
