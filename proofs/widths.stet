@@ -1,0 +1,89 @@
+// The terms and lemmas that only the proofs about widths use.
+part of widths
+
+spec fn are_inside_chars(lanes: u64, bytes: [u8], at: Int) -> Bool {
+  every k in 0..64 { not has_bit(lanes, k) or is_inside_char(bytes, at + k) }
+}
+
+spec fn are_outside_ascii(lanes: u64, bytes: [u8], at: Int) -> Bool {
+  0 <= at <= bytes.size
+    and every k in 0..64 { not has_bit(lanes, k) or byte_or_zero(bytes, at + k) >= 0x7f }
+}
+
+// The lane where the character in `lane` starts, which is negative if that's in the block before.
+spec fn first_lane(bytes: [u8], at: Int, lane: Int) -> Int { first_byte(bytes, at + lane) - at }
+
+// Whether the lanes take in the start of each character that they're in, if it's in the block.
+spec fn has_whole_chars(lanes: u64, bytes: [u8], at: Int) -> Bool {
+  every k in 0..64 {
+    not has_bit(lanes, k)
+      or first_lane(bytes, at, k) < 0
+      or has_bit(lanes, first_lane(bytes, at, k))
+  }
+}
+
+proof fn spilled_bits(familiar: u64, long: u64) {
+  claim every k in 0..64 {
+    has_bit(familiar | (familiar <<% 1) | (long <<% 2), k)
+      == (has_bit(familiar, k) or has_bit(familiar, k - 1) or has_bit(long, k - 2))
+  }
+
+  claim every k in 0..64 {
+    has_bit((familiar >> 63) | (long >> 62), k)
+      == (has_bit(familiar, k + 63) or has_bit(long, k + 62))
+  }
+
+  claim (familiar >> 63) | (long >> 62) == 0
+    or has_bit(familiar, 63)
+    or has_bit(long, 62)
+    or has_bit(long, 63)
+}
+
+// How the tables were made isn't proved. Instead the build tries all the characters that they let
+// through.
+const families_are_right: Bool = families.has_only_regular_chars()
+
+fn Families.has_only_regular_chars(self) -> Bool {
+  claim if result {
+    every code in 0..64 * 64 * 64 { @is_right_about(code) }
+  }
+
+  for code in 0..64 * 64 * 64 {
+    if not @is_right_about(code) { return false }
+  }
+
+  true
+}
+
+// `code` has the low six bits of three bytes.
+fn Families.is_right_about(self, code: Int) -> Bool {
+  require 0 <= code < 64 * 64 * 64
+
+  (first, second, third) = (u8(0xc0 + code / 4096), u8(0x80 + code / 64 % 64), u8(0x80 + code % 64))
+  @shared_by(first, second, third) == 0 or is_as_guessed([first, second, third])
+}
+
+proof fn familiar_is_regular(bytes: [u8], at: Int, first: u8, second: u8, third: u8) {
+  require bytes.size <= 1 << 48, 0 <= at
+  require first == byte_or_zero(bytes, at),
+    second == byte_or_zero(bytes, at + 1),
+    third == byte_or_zero(bytes, at + 2)
+  require first >= 0xc0, 0x80 <= second < 0xc0, first < 0xe0 or 0x80 <= third < 0xc0
+  require families.shared_by(first, second, third) != 0
+
+  claim is_regular_at(bytes, at) and char_size(bytes, at) == 2 + Int(first >= 0xe0)
+
+  prove families_are_right
+
+  code = (first - 0xc0) * 4096 + (second - 0x80) * 64 + third % 64
+  prove code / 4096 == first - 0xc0 and code / 64 % 64 == second - 0x80 and code % 64 == third % 64
+  prove families.has_only_regular_chars()
+  prove families.is_right_about(code)
+  tried: [u8] = [first, second, u8(0x80 + third % 64)]
+  prove families.shared_by(first, second, tried[2]) != 0
+  prove is_as_guessed(tried)
+  size = char_size(tried, 0)
+  prove size == char_size(bytes, at) == 2 + Int(first >= 0xe0)
+  prove tried[..size] == bytes[at..at + size]
+  decodes_in_place(tried, 0)
+}
