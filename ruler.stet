@@ -10,7 +10,7 @@ import ./proofs/row {
   later_marks_shift, lead_shows, mark_is_possible, mark_steps, marks_agree, marks_fit, marks_rise,
 }
 import ./proofs/stretch { Stretch, widest }
-import ./summary { Cursor, Motion, Summary, TabWidth, max_size, next_tab_stop }
+import ./summary { Cursor, Motion, Summary, TabWidth, max_column, max_size, next_tab_stop }
 
 // The type of a mark's numbers. A row of small parts can use narrow ones.
 pub trait Tally {
@@ -231,9 +231,7 @@ inline fn Ruler.move_columns(edit self, index: Int, moved: Int, tab_width: TabWi
   spec row = (old self).row(tab_width)
   proved require @is_sound(tab_width), 0 <= index < @count
   proved require every k in index + 1..=@count {
-    0
-      <= row.column(k) + row.shift_at(index, moved, k)
-      <= min(Column.largest().int(), 65_535 * max_size)
+    0 <= row.column(k) + row.shift_at(index, moved, k) <= min(Column.largest().int(), max_column)
   }
 
   spec uneven = row.first_uneven(index + 1)
@@ -260,7 +258,7 @@ inline fn Ruler.move_columns(edit self, index: Int, moved: Int, tab_width: TabWi
   // stops, so they again move together as far as the next newline.
   next = @first_uneven(index + 1)
   prove next == uneven by { stops_at_first_uneven(self, index + 1, next, tab_width) }
-  prove 0 <= row.column(next) + moved <= min(Column.largest().int(), 65_535 * max_size)
+  prove 0 <= row.column(next) + moved <= min(Column.largest().int(), max_column)
   proof if next < @count { mark_steps(row, next) }
   next_lead = if next < @count { @leads[next].int() } else { no_lead }
   next_tab = if next_lead == no_lead { no_lead } else { @column(next) + next_lead + moved }

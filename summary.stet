@@ -12,6 +12,7 @@ pub type TabWidth = Int where 1 <= it <= 65_535
 
 // No text is larger, since a page has under 4 KB and its number has 32 bits.
 pub const max_size = 1 << 44
+pub const max_column = 65_535 * max_size
 
 // A place in the text, counted from zero in all three ways.
 pub data Cursor { offset: Int = 0, line: Int = 0, column: Int = 0 }
@@ -144,7 +145,7 @@ pub spec fn Summary.sums_up(self, whole: Stretch, tab_width: Int) -> Bool {
 
 // Whether this could be a place in some text.
 pub spec fn Cursor.is_in_range(self) -> Bool {
-  0 <= @offset <= max_size and 0 <= @line <= max_size and 0 <= @column <= 65_535 * max_size
+  0 <= @offset <= max_size and 0 <= @line <= max_size and 0 <= @column <= max_column
 }
 
 // Whether this cursor is where `start` would be after a stretch.

@@ -167,6 +167,7 @@ pub spec fn measured(text: [u8], start: Int, end: Int, tab_width: Int) -> Stretc
   decreases end
 
   claim result.size == end - start and result.newlines >= 0
+  claim result.newlines == line_at(text, end) - line_at(text, start)
 
   if end == start { return Stretch {} }
   measured(text, start, end - 1, tab_width).join(unit(text, end - 1), tab_width)
@@ -227,4 +228,79 @@ pub proof fn measured_is_scanned(text: [u8], offset: Int, tab_width: Int) {
       tab_width,
     )
   }
+}
+
+// The column after the bytes from `start` up to `end`, if they start in `column`.
+pub spec fn column_over(text: [u8], start: Int, end: Int, column: Int, tab_width: Int) -> Int {
+  opaque
+
+  if not (0 <= start <= end <= text.size and tab_width >= 1) { return column }
+  measured(text, start, end, tab_width).column_from(column, tab_width)
+}
+
+pub proof fn column_splits(
+  text: [u8],
+  start: Int,
+  cut: Int,
+  end: Int,
+  column: Int,
+  tab_width: Int,
+) {
+  require 0 <= start <= cut <= end <= text.size, tab_width >= 1
+
+  spec middle = column_over(text, start, cut, column, tab_width)
+
+  claim column_over(text, start, end, column, tab_width)
+    == column_over(text, cut, end, middle, tab_width)
+  claim column < 0 or 0 <= middle <= column + widest(cut - start, tab_width)
+  claim line_at(text, start) < line_at(text, cut) or middle >= column
+  claim line_at(text, start) <= line_at(text, cut) <= line_at(text, end)
+
+  measured_splits(text, start, cut, end, tab_width)
+  join_moves_in_turn(
+    measured(text, start, cut, tab_width),
+    measured(text, cut, end, tab_width),
+    column,
+    tab_width,
+  )
+}
+
+pub proof fn column_steps(text: [u8], start: Int, at: Int, column: Int, tab_width: Int) {
+  require 0 <= start <= at < text.size, tab_width >= 1
+
+  spec before = column_over(text, start, at, column, tab_width)
+
+  claim column_over(text, start, start, column, tab_width) == column
+  claim column_over(text, start, at + 1, column, tab_width) == match text[at] {
+    '\n' => 0
+    '\t' => stop_after(before, tab_width)
+    else => before + width_at(text, at)
+  }
+
+  measured_is_possible(text, start, at, tab_width)
+  join_moves_in_turn(measured(text, start, at, tab_width), unit(text, at), column, tab_width)
+}
+
+pub spec fn lacks(text: [u8], start: Int, end: Int, byte: u8) -> Bool {
+  0 <= start <= end <= text.size and every i in start..end { text[i] != byte }
+}
+
+// Text has no newline exactly if it ends on the line that it starts on.
+pub proof fn same_line(text: [u8], start: Int, end: Int) {
+  require 0 <= start <= end <= text.size
+  decreases end
+
+  claim 0 <= line_at(text, end) - line_at(text, start) <= end - start
+  claim lacks(text, start, end, '\n') == (line_at(text, start) == line_at(text, end))
+
+  if start < end { same_line(text, start, end - 1) }
+}
+
+pub proof fn no_tab_no_lead(text: [u8], start: Int, end: Int, tab_width: Int) {
+  require lacks(text, start, end, '\t'), tab_width >= 1
+  decreases end
+
+  claim measured(text, start, end, tab_width).lead == -1
+
+  if start < end { no_tab_no_lead(text, start, end - 1, tab_width) }
 }
