@@ -218,7 +218,7 @@ inline fn Chunk.cells(self, at: Int, lanes: u64, size: ProofOnly<Int>) -> Cells 
 
 // Returns the column after these cells, if they start in column `start`.
 inline fn Cells.column_after(self, start: Int, tab_width: TabWidth) -> Int {
-  proved require @is_sound(), 0 <= start <= 2 * max_column
+  proved require @is_sound(), 0 <= start <= 3 * max_column
 
   claim never panics
   claim result == @column_at(64, start, tab_width) + @overhang
@@ -248,7 +248,7 @@ inline fn Cells.column_after(self, start: Int, tab_width: TabWidth) -> Int {
 // Passes over all the tabs at once, if all other bytes fill a column, as in ASCII. After the
 // first tab, the cursor lands on a stop at each tab and at each `tab_width` columns beyond one.
 inline fn Cells.column_after_gapless(self, start: Int, tab_width: TabWidth) -> Int {
-  proved require @is_sound(), 0 <= start <= 2 * max_column, tab_width.is_power_of_two()
+  proved require @is_sound(), 0 <= start <= 3 * max_column, tab_width.is_power_of_two()
   proved require (@filled | @tabs) & ((@filled | @tabs) +% 1) == 0, @tabs != 0
 
   claim never panics
@@ -284,7 +284,7 @@ inline fn Cells.stop_lanes(self, tab_width: TabWidth) -> u64 {
 
 // Returns the column after a chunk that has no newline, if it starts in column `start`.
 pub inline fn Chunk.column_after(self, start: Int, tab_width: TabWidth) -> Int {
-  proved require @is_sound(), lacks(@bytes, @start, @end, '\n'), 0 <= start <= max_column
+  proved require @is_sound(), lacks(@bytes, @start, @end, '\n'), 0 <= start <= 2 * max_column
 
   claim never panics
   claim result == column_over(@bytes, @start, @end, start, tab_width)
@@ -310,7 +310,7 @@ pub inline fn Chunk.column_after(self, start: Int, tab_width: TabWidth) -> Int {
 // the first character that would end past column `limit`, or else of the chunk's end.
 pub inline fn Chunk.walk(self, start: Int, limit: Int, tab_width: TabWidth) -> Int {
   require 0 <= start <= limit
-  proved require @is_sound(), start <= max_column
+  proved require @is_sound(), start <= 2 * max_column
 
   claim never panics
   claim @start <= result <= @end and lacks(@bytes, @start, result, '\n')
@@ -356,7 +356,7 @@ pub inline fn Chunk.walk(self, start: Int, limit: Int, tab_width: TabWidth) -> I
 // Returns the first lane that would end past column `limit`. If there's none, it returns 64 and
 // the column after them all.
 inline fn Cells.walk(self, start: Int, limit: Int, tab_width: TabWidth) -> (Int, Int) {
-  proved require @is_sound(), 0 <= start <= min(limit, 2 * max_column)
+  proved require @is_sound(), 0 <= start <= min(limit, 3 * max_column)
 
   claim never panics
   claim 0 <= result.0 <= 64

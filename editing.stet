@@ -25,7 +25,7 @@ simd fn Tree.type_at_caret(edit self, start: Int, end: Int, bytes: [u8]) -> Bool
   // The next page may begin with stray bytes that would complete a character.
   if end == caret.page_start + found.marks.size and end < @root.ruler.size() { return false }
 
-  if @pool.type_at(id, edit caret, start, bytes) {
+  if @pool.type_at(id, edit caret, start, bytes, proof_only(Cursor {})) {
     set_summary(edit @root.value, @focus.path, @pool.summary(id), layout.tab_width)
   } else {
     grow(edit @root.value, @focus.path, growth, layout)

@@ -23,7 +23,7 @@ fn check_answers(page: Page, text: [u8], start: Cursor, tab_width: TabWidth) {
   }
 
   for line, offset in plain.line_starts(text) {
-    expect line == 0 or page.newline_before(line) == offset - 1
+    expect line == 0 or page.newline_before(line, proof_only(tab_width)) == offset - 1
     place = plain.Place { offset, line, column: if line == 0 { start.column } else { 0 } }
     end = plain.at_column(text, line, Int.max_value(), tab_width, place) else panic("no such line")
     for column in place.column..end.column + 2 {

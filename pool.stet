@@ -2,7 +2,7 @@
 // memory between them and gets huge pages from the system, which makes a jump much quicker.
 import parallel
 import ./page { Caret, Layout, Marks, Page, room, usual_chunk_size }
-import ./summary { Summary }
+import ./summary { Cursor, Summary }
 import ./widths { block_size, is_continuation, max_continuation }
 
 pub type PageId = u32
@@ -112,8 +112,9 @@ pub inline fn Pool.type_at(
   edit caret: Caret,
   start: Int,
   added: [u8],
+  page_start: ProofOnly<Cursor>,
 ) -> Bool {
-  @marks[id].type_at(edit @bytes.chunk(id, room), edit caret, start, added, @layout.tab_width)
+  @marks[id].type_at(edit @bytes.chunk(id, room), edit caret, start, added, @layout, page_start)
 }
 
 // Replaces a range of a page's text with some that fits.

@@ -58,7 +58,11 @@ pub spec fn Ruler.is_sound(self, tab_width: Int) -> Bool {
   opaque
 
   claim if result {
-    @count == @parts.size < n and 1 <= tab_width <= 65_535 and @row(tab_width).is_possible()
+    @count == @parts.size < n
+      and 1 <= tab_width <= 65_535
+      and @row(tab_width).is_possible()
+      and @size() == @row(tab_width).total().size
+      and @newlines() == @row(tab_width).total().newlines
   }
 
   row = @row(tab_width)
@@ -112,6 +116,7 @@ pub inline fn Ruler.truncate(edit self, count: Int, tab_width: ProofOnly<Int>) {
 
   claim never panics
   claim @is_sound(tab_width) and @parts == (old @parts)[..count]
+  claim every k in 0..=count { @offset(k) == (old self).offset(k) }
 
   spec whole = @row(tab_width)
   if @lines[count] == 0 and @column(count) <= @lead { @lead = no_lead }
@@ -151,6 +156,8 @@ pub inline fn Ruler.push(edit self, part: Summary, tab_width: TabWidth) {
 
   claim never panics
   claim @is_sound(tab_width) and @parts == old @parts + [part.stretch()]
+  claim every k in 0..@count { @offset(k) == (old self).offset(k) }
+  claim @size() == (old self).size() + part.size
 
   spec (before, after) = (@row(tab_width), Row { parts: @parts + [part.stretch()], tab_width })
   proof {
@@ -182,6 +189,11 @@ pub inline fn Ruler.set(edit self, index: Int, part: Summary, tab_width: TabWidt
 
   claim never panics
   claim @is_sound(tab_width) and @parts == (old @parts).with_item_at(index, part.stretch())
+  claim every k in 0..=@count {
+    @offset(k)
+      == (old self).offset(k) + if k > index { part.size - (old self).size_of(index) } else { 0 }
+  }
+
   claim result
     or @row(tab_width).total() == Stretch { ..before.total(), size: @row(tab_width).total().size }
 

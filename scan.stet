@@ -66,3 +66,10 @@ pub spec fn column_at(text: [u8], offset: Int, tab_width: Int) -> Int {
     column + width_at(text, offset - 1)
   }
 }
+
+// A text with the bytes from `start` up to `end` replaced.
+pub spec fn edited(text: [u8], start: Int, end: Int, added: [u8]) -> List<u8> {
+  require 0 <= start <= end <= text.size
+
+  text[..start] + added + text[end..]
+}

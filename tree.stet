@@ -149,7 +149,7 @@ inline fn Tree.newline_before(self, line: Int, reads_ahead: Bool) -> (Page, Int,
   if reads_ahead and shelf.ruler.has_long_lines(index) { @read_ahead(shelf, line_in_shelf + 1) }
 
   found = @pool.page(shelf.pages[index])
-  (found, start.offset, found.newline_before(line - start.line))
+  (found, start.offset, found.newline_before(line - start.line, proof_only(@pool.layout.tab_width)))
 }
 
 // An editor draws lines in order, and long ones are too far apart for the processor to notice. So

@@ -334,7 +334,7 @@ inline fn corrected(guessed: Widths, bytes: [u8], at: Int, doubts: u64) -> Width
 }
 
 // Clears `count` bits of a mask, from `lane` on.
-inline fn without_lanes(mask: u64, lane: Int, count: Int) -> u64 {
+pub inline fn without_lanes(mask: u64, lane: Int, count: Int) -> u64 {
   proved require 0 <= lane < 64, 1 <= count <= 4
 
   claim never panics

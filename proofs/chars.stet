@@ -46,3 +46,63 @@ pub proof fn one_byte_width(text: [u8], at: Int) {
     ascii_width(text[at])
   }
 }
+
+// Whether `size` bytes of one text are in another, and have the same widths there.
+pub spec fn read_alike(a: [u8], from: Int, b: [u8], to: Int, size: Int) -> Bool {
+  are_copied(a, from, b, to, size)
+    and every i in to..to + size { width_at(b, i) == width_at(a, i - to + from) }
+}
+
+pub spec fn are_copied(a: [u8], from: Int, b: [u8], to: Int, size: Int) -> Bool {
+  0 <= from
+    and 0 <= to
+    and 0 <= size
+    and from + size <= a.size
+    and to + size <= b.size
+    and every i in to..to + size { b[i] == a[i - to + from] }
+}
+
+// A character only depends on its own bytes.
+pub proof fn char_is_copied(a: [u8], from: Int, b: [u8], to: Int, size: Int, at: Int) {
+  require are_copied(a, from, b, to, size), 0 <= at
+
+  spec (in_a, in_b) = (char_size(a, from + at), char_size(b, to + at))
+
+  claim if 0 < in_a <= size - at or 0 < in_b <= size - at { in_a == in_b }
+}
+
+// Copied bytes keep their widths, apart from three at any end that's inside a character.
+pub proof fn copies_read_alike(
+  a: [u8],
+  from: Int,
+  b: [u8],
+  to: Int,
+  size: Int,
+  head: Int,
+  tail: Int,
+) {
+  require are_copied(a, from, b, to, size), 0 <= head, 0 <= tail, head + tail <= size
+  require head >= 3 or not (is_inside_char(a, from) or is_inside_char(b, to))
+  require tail >= 3 or not (is_inside_char(a, from + size) or is_inside_char(b, to + size))
+
+  claim read_alike(a, from + head, b, to + head, size - head - tail)
+  claim every i in to + head..=to + size - tail {
+    is_inside_char(b, i) == is_inside_char(a, i - to + from)
+  }
+
+  prove every i in to + head..=to + size - tail {
+    is_inside_char(b, i) == is_inside_char(a, i - to + from)
+  } by {
+    k = i - to
+    if k >= 1 { char_is_copied(a, from, b, to, size, k - 1) }
+    if k >= 2 { char_is_copied(a, from, b, to, size, k - 2) }
+    if k >= 3 { char_is_copied(a, from, b, to, size, k - 3) }
+  }
+
+  prove every i in to + head..to + size - tail { width_at(b, i) == width_at(a, i - to + from) } by {
+    char_is_copied(a, from, b, to, size, i - to)
+    length = char_size(b, i)
+    prove length == char_size(a, i - to + from) and i + length <= to + size
+    prove b[i..i + length] == a[i - to + from..i - to + from + length]
+  }
+}

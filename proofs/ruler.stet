@@ -32,6 +32,10 @@ pub proof fn Ruler.marks_are_ordered(self, tab_width: Int) {
   spec row = @row(tab_width)
 
   claim @offsets_rise() and @lines_rise()
+  claim every k in 0..=@count {
+    @offset(k) == row.up_to(k).size and @line(k) == row.up_to(k).newlines
+  }
+
   claim every high in 0..n {
     every low in 0..high {
       @lines[low] != @lines[high] or @columns[low].int() <= @columns[high].int()

@@ -1,6 +1,7 @@
 // The algebra that the proofs share. A Stretch is a Summary whose numbers have no limit. Joining
 // them is associative, and joining those of a text's bytes gives what the plain scan does.
-import ../scan { column_at, line_at, stop_after, width_at }
+import ./chars { char_shape, read_alike }
+import ../scan { char_size, column_at, line_at, stop_after, width_at }
 
 // `lead` is the width before the first tab, and `width` is measured from that tab's stop. If
 // there's a newline or no tab, then `lead` is -1, and `width` is that of the last line.
@@ -303,4 +304,23 @@ pub proof fn no_tab_no_lead(text: [u8], start: Int, end: Int, tab_width: Int) {
   claim measured(text, start, end, tab_width).lead == -1
 
   if start < end { no_tab_no_lead(text, start, end - 1, tab_width) }
+}
+
+pub proof fn measured_alike(a: [u8], from: Int, b: [u8], to: Int, size: Int, tab_width: Int) {
+  require read_alike(a, from, b, to, size), tab_width >= 1
+  decreases size
+
+  claim measured(a, from, from + size, tab_width) == measured(b, to, to + size, tab_width)
+
+  if size > 0 { measured_alike(a, from, b, to, size - 1, tab_width) }
+}
+
+pub proof fn one_char_is_measured(text: [u8], at: Int, size: Int, tab_width: Int) {
+  require 1 <= size <= char_size(text, at), text[at] >= ' ', tab_width >= 1
+  decreases size
+
+  claim measured(text, at, at + size, tab_width) == Stretch { size, width: width_at(text, at) }
+
+  char_shape(text, at + size - 1)
+  if size > 1 { one_char_is_measured(text, at, size - 1, tab_width) }
 }
