@@ -26,7 +26,7 @@ simd fn Tree.type_at_caret(edit self, start: Int, end: Int, bytes: [u8]) -> Bool
   if end == caret.page_start + found.marks.size and end < @root.ruler.size() { return false }
 
   if @pool.type_at(id, edit caret, start, bytes, proof_only(Cursor {})) {
-    set_summary(edit @root.value, @focus.path, @pool.summary(id), layout.tab_width)
+    set_summary(edit @root.value, @focus.path, @pool.leaf(id).summary, layout.tab_width)
   } else {
     grow(edit @root.value, @focus.path, growth, layout)
   }
@@ -87,7 +87,7 @@ simd fn Tree.focus_on(edit self, offset: Int) -> Cursor {
     }
   }
 
-  id = shelf.pages[index]
+  id = shelf.pages[index].id
   @focus = Focus { path, id, least_size }
   start
 }
@@ -132,7 +132,7 @@ fn Tree.replace_in_focus(edit self, start: Int, end: Int, bytes: [u8], page_star
   }
 
   @pool.replace(id, start - page_start, end - page_start, bytes)
-  set_summary(edit @root.value, @focus.path, @pool.summary(id), layout.tab_width)
+  set_summary(edit @root.value, @focus.path, @pool.leaf(id).summary, layout.tab_width)
   true
 }
 

@@ -1,11 +1,25 @@
 // All the pages of a text, in no particular order. They're in one list because that wastes no
 // memory between them and gets huge pages from the system, which makes a jump much quicker.
+part proofs/pool
+
 import parallel
-import ./page { Caret, Layout, Marks, Page, room, usual_chunk_size }
-import ./summary { Cursor, Summary }
+import ./page { Caret, Layout, Marks, Page, pages_have_room, room, usual_chunk_size }
+import ./proofs/chars { continues, copies_read_alike }
+import ./proofs/pages {
+  cut_is_edit, cuts_join, is_clean_cut, is_cut_from, is_edit, is_recut, one_page, size_of, text_of,
+  texts_join,
+}
+import ./proofs/stretch { Stretch, measured, measured_alike }
+import ./scan { edited }
+import ./summary { Cursor, Summary, max_size }
 import ./widths { block_size, is_continuation, max_continuation }
 
 pub type PageId = u32
+
+const max_pages = 1 << 32
+
+// A page's id. The proofs also keep its text here, so that they can say what a tree holds.
+pub data Handle { id: PageId = 0, text: ProofOnly<List<u8>> = proof_only([]) }
 
 pub type Pool {
   pub readonly layout: Layout,
@@ -15,9 +29,13 @@ pub type Pool {
 }
 
 // A page that's been made or changed.
-pub data Leaf { id: PageId, summary: Summary }
+pub data Leaf { page: Handle, summary: Summary }
 
-pub fn Pool.new(layout: Layout) -> Pool { Pool { layout } }
+pub fn Pool.new(layout: Layout) -> Pool {
+  claim result.is_sound() and result.layout == layout
+
+  Pool { layout }
+}
 
 pub inline fn Pool.page(self, id: PageId) -> Page {
   Page { marks: @marks[id], bytes: @bytes.chunk(id, room) }
@@ -42,11 +60,28 @@ pub inline fn Pool.prefetch_around(self, id: PageId, offset: Int) {
   for step in 0..usual_chunk_size / block_size { @bytes.prefetch(first + step * block_size) }
 }
 
-pub inline fn Pool.summary(self, id: PageId) -> Summary {
-  @marks[id].ruler.summary(@layout.tab_width)
+pub inline fn Pool.leaf(self, id: PageId) -> Leaf {
+  proved require @is_used(id)
+
+  claim never panics
+  claim result.page.id == id and @holds(result.page) and result.is_sound(@layout)
+  claim result.summary.stretch() == @page(id).marks.ruler.row(@layout.tab_width).total()
+
+  proof @page_is_summed(id)
+  Leaf {
+    page: Handle { id, text: proof_only(@text_at(id)) },
+    summary: @marks[id].ruler.summary(@layout.tab_width),
+  }
 }
 
-pub fn Pool.release(edit self, id: PageId) { @unused.push(id) }
+pub fn Pool.release(edit self, page: Handle) {
+  proved require @is_sound(), @holds(page)
+
+  claim never panics
+  claim @has_replaced(old self, [page], [])
+
+  @unused.push(page.id)
+}
 
 // Counts the pages, whether or not they're in use.
 pub fn Pool.size(self) -> Int { @marks.size }
@@ -59,50 +94,110 @@ const min_parallel_pages = 4
 // Cuts text between characters into new pages, which are full but for the last. Empty text makes
 // one empty page.
 pub fn Pool.add(edit self, text: Pieces) -> List<Leaf> {
+  proved require @is_sound()
+
+  claim never panics except [too_many_pages]
+  claim @has_replaced(old self, [], pages_of(result))
+    and is_cut_from(pages_of(result), text.whole())
+  claim result.size > 0 and every leaf in result { leaf.is_sound(@layout) }
+
   layout = @layout
+  proof pages_have_room(layout)
   count = max(text.size().ceil_div(layout.page_size()), 1)
   var leaves = List<Leaf>()
   leaves.reserve(count)
   while leaves.size < count {
-    done = leaves.size
-    (first, end) = @claim_run(count - done)
-    edit marks = @marks[first..end]
-    edit bytes = @bytes[first * room..end * room]
-
-    if end - first < min_parallel_pages {
-      for k, edit made in marks {
-        made = text.fill_page(done + k, edit bytes.chunk(k, room), layout)
-      }
-    } else {
-      parallel.each_index(end - first, k => {
-        marks[k] = text.fill_page(done + k, edit bytes.chunk(k, room), layout)
-      })
+    invariant leaves.size <= count and @has_replaced(old self, [], pages_of(leaves))
+    invariant every k in 0..leaves.size {
+      leaves[k].is_sound(layout) and leaves[k].page.text == text.page_text(k, layout)
     }
 
-    for id in first..end {
-      leaves.push(Leaf { id: PageId(id), summary: @summary(PageId(id)) })
+    spec (earlier, done) = (self, pages_of(leaves))
+    @add_run(text, count, edit leaves)
+    proof {
+      prove pages_of(leaves) == done + pages_of(leaves[done.size..]) + [] and done == done + [] + []
+      replacing_part(old self, earlier, self, [], done, [], pages_of(leaves[done.size..]), [])
     }
   }
 
+  proof text.pages_are_cut(pages_of(leaves), layout)
+  prove text.page_start(count, layout) == text.whole().size
   leaves
+}
+
+// Makes some more of a text's `count` pages, as many as the pool has next to each other.
+fn Pool.add_run(edit self, text: Pieces, count: Int, edit leaves: List<Leaf>) {
+  proved require @is_sound(), leaves.size < count <= 1 << 46
+
+  spec kept = (old leaves).size
+  claim never panics except [too_many_pages]
+  claim kept < leaves.size <= count and leaves[..kept] == old leaves
+  claim @has_replaced(old self, [], pages_of(leaves[kept..]))
+  claim every k in kept..leaves.size {
+    leaves[k].is_sound(@layout) and leaves[k].page.text == text.page_text(k, @layout)
+  }
+
+  done = leaves.size
+  (first, end) = @claim_run(count - done)
+  spec claimed = self
+  text.fill_pages(done, edit @marks[first..end], edit @bytes[first * room..end * room], @layout)
+  prove every id in first..end {
+    @is_used(id) and @text_at(id) == text.page_text(done + id - first, @layout)
+  } by {
+    prove @room_of(id)
+      == @bytes[first * room..end * room][(id - first) * room..(id - first + 1) * room]
+    prove text.has_filled(done + id - first, @marks[first..end][id - first], @room_of(id), @layout)
+  }
+
+  proof others_are_kept(claimed, self, first, end)
+  for id in first..end {
+    invariant leaves.size == done + id - first and leaves[..done] == old leaves
+    invariant every k in done..leaves.size {
+      leaves[k].is_sound(@layout)
+        and leaves[k].page.id == first + k - done
+        and @holds(leaves[k].page)
+    }
+
+    leaves.push(@leaf(PageId(id)))
+  }
+
+  prove @holds_all(pages_of(leaves[done..]))
 }
 
 // Returns the range of ids of up to `most` pages that are next to each other, and aren't in use.
 fn Pool.claim_run(edit self, most: Int) -> (Int, Int) {
+  proved require @is_sound(), 1 <= most <= 1 << 46
+
+  claim never panics except [too_many_pages]
+  claim @is_sound() and @layout == old @layout
+  claim 0 <= result.0 < result.1 <= min(@marks.size, result.0 + most)
+  claim every id in result.0..result.1 { not @is_free(id) and not (old self).is_used(id) }
+  claim @keeps_others(old self, 0, 0)
+
   last = @unused.pop() else {
+    if most > max_pages - @marks.size { too_many_pages() }
     @marks.grow_by(most, Marks())
     @bytes.grow_by(most * room, 0)
+    proof others_are_kept(old self, self, 0, 0)
     return (@marks.size - most, @marks.size)
   }
 
   var first = Int(last), end = Int(last) + 1
   while end - first < most and @unused.last() is some(id) and Int(id) == first - 1 {
+    invariant 0 <= first < end <= first + most and end == last + 1
+    invariant @unused.size + end - first == (old @unused).size
+      and @unused == (old @unused)[..@unused.size]
+    invariant every taken in first..end { (old @unused)[@unused.size + taken - first] == taken }
+
     @unused.pop()
     first -= 1
   }
 
+  proof others_are_kept(old self, self, 0, 0)
   (first, end)
 }
+
+fn too_many_pages() -> never { panic("a text can have at most {max_pages} pages") }
 
 // Replaces the bytes from `start` up to a caret in a page. Returns false if that changed nothing in
 // the page's summary but its size.
@@ -114,43 +209,137 @@ pub inline fn Pool.type_at(
   added: [u8],
   page_start: ProofOnly<Cursor>,
 ) -> Bool {
-  @marks[id].type_at(edit @bytes.chunk(id, room), edit caret, start, added, @layout, page_start)
+  proved require @is_sound(),
+    @is_used(id),
+    @page(id).has_caret(caret, page_start, @layout.tab_width)
+  proved require page_start.is_in_range(), caret.reaches(start), start <= caret.offset
+  proved require @page(id).can_type(caret, start, added, @layout)
+  proved require @text_at(id).size - (caret.offset - start) + added.size
+    <= @layout.page_size() + @layout.slack()
+
+  spec was = (old self).handle(id)
+  claim never panics
+  claim @has_replaced(old self, [was], [@handle(id)]) and @is_used(id)
+  claim @page(id).has_caret(caret, page_start, @layout.tab_width)
+    and caret.offset == start + added.size
+  claim @text_at(id)
+    == edited(was.text, start - page_start.offset, old caret.offset - page_start.offset, added)
+  claim result
+    or @handle(id).stretch(@layout.tab_width)
+      == was.stretch(@layout.tab_width).grown(@text_at(id).size - was.text.size)
+
+  proof @page_is_summed(id)
+  has_moved =
+    @marks[id].type_at(edit @bytes.chunk(id, room), edit caret, start, added, @layout, page_start)
+  proof {
+    replacing_one(old self, self, id)
+    @page_is_summed(id)
+  }
+
+  has_moved
 }
 
 // Replaces a range of a page's text with some that fits.
 pub fn Pool.replace(edit self, id: PageId, start: Int, end: Int, added: [u8]) {
+  proved require @is_sound(), @is_used(id), 0 <= start <= end <= @text_at(id).size
+  proved require @text_at(id).size - (end - start) + added.size
+    <= @layout.page_size() + @layout.slack()
+
+  claim never panics
+  claim @has_replaced(old self, [(old self).handle(id)], [@handle(id)]) and @is_used(id)
+  claim @text_at(id) == edited((old self).text_at(id), start, end, added)
+
   @marks[id].replace(edit @bytes.chunk(id, room), start, end, added, @layout)
+  proof replacing_one(old self, self, id)
 }
 
 // Replaces a range of a page's text, and returns the pages that take its place.
-pub fn Pool.splice(edit self, id: PageId, start: Int, end: Int, bytes: [u8]) -> List<Leaf> {
+pub fn Pool.splice(edit self, page: Handle, start: Int, end: Int, bytes: [u8]) -> List<Leaf> {
+  proved require @is_sound(), @holds(page), 0 <= start <= end <= page.text.size
+
+  claim never panics except [too_many_pages]
+  claim @has_replaced(old self, [page], pages_of(result))
+  claim is_cut_from(pages_of(result), edited(page.text, start, end, bytes))
+  claim every leaf in result { leaf.is_sound(@layout) }
+  claim result.size > 0 or edited(page.text, start, end, bytes).size == 0
+
+  id = page.id
+  proof pages_have_room(@layout)
+  prove @handle(id) == page
   size = @marks[id].size - (end - start) + bytes.size
   if 0 < size <= @layout.page_size() + @layout.slack() {
     @replace(id, start, end, bytes)
-    return [Leaf { id, summary: @summary(id) }]
+    only = @leaf(id)
+    proof one_page(only.page, 1)
+    prove pages_of([only]) == [@handle(id)]
+    return [only]
   }
 
   if size == 0 {
-    @release(id)
+    @release(page)
+    prove pages_of([]) == []
     return []
   }
 
   // The page keeps as much as a new one would get, so what's before the edit needn't be read again.
   old_text = copy @page(id).text()
   text = Pieces { head: old_text[..start], middle: bytes, tail: old_text[end..] }
+  spec whole = edited(page.text, start, end, bytes)
+  prove text.whole() == whole
   cut = text.cut_near(@layout.page_size())
   kept = min(start, cut)
   var filler = List.filled(cut - kept, u8(0))
   text.copy_to(kept, edit filler)
   @replace(id, kept, old_text.size, filler)
-  [Leaf { id, summary: @summary(id) }] + @add(text.from(cut))
+  first = @leaf(id)
+  prove first.page == @handle(id) and first.page.text == whole[..cut]
+
+  spec shortened = self
+  rest = @add(text.from(cut))
+  proof {
+    one_page(first.page, 1)
+    prove whole[..whole.size] == whole
+    cuts_join([first.page], pages_of(rest), whole, cut, whole.size)
+    prove [first.page] + [] + [] == [first.page]
+    replacing_part(old self, shortened, self, [page], [first.page], [], pages_of(rest), [])
+    prove pages_of([first] + rest)
+      == [first.page] + pages_of(rest)
+      == [first.page] + pages_of(rest) + []
+  }
+
+  [first] + rest
 }
 
 // Moves the text of one page to the end of another, which has room for it.
-pub fn Pool.merge(edit self, first: PageId, second: PageId) -> List<Leaf> {
+pub fn Pool.merge(edit self, first: Handle, second: Handle) -> List<Leaf> {
+  proved require @is_sound(), @holds_all([first, second])
+
+  claim never panics except [too_many_pages]
+  claim @has_replaced(old self, [first, second], pages_of(result))
+  claim is_recut([first, second], pages_of(result))
+  claim every leaf in result { leaf.is_sound(@layout) }
+
+  prove @holds(first) and @holds(second) and first.id != second.id
+  (end, text) = (@marks[first.id].size, copy @page(second.id).text())
   @release(second)
-  (end, text) = (@marks[first].size, copy @page(second).text())
-  @splice(first, end, end, text)
+  spec released = self
+  proof {
+    prove [first, second] == [first] + [second] + [] and [first] + [] + [] == [] + [first] + []
+    replacing_within(old self, self, [first], [second], [], [])
+  }
+
+  merged = @splice(first, end, end, text)
+  proof {
+    replacing_part(old self, released, self, [first, second], [], [first], pages_of(merged), [])
+    prove [] + pages_of(merged) + [] == pages_of(merged)
+    one_page(first, 1)
+    one_page(second, 1)
+    texts_join([first], [second])
+    prove [first] + [second] == [first, second]
+    prove edited(first.text, end, end, text) == text_of([first, second])
+  }
+
+  merged
 }
 
 // A text that's in three pieces.
@@ -159,21 +348,46 @@ pub data Pieces { head: [u8] = [], middle: [u8] = [], tail: [u8] = [] }
 fn Pieces.size(self) -> Int { @head.size + @middle.size + @tail.size }
 
 fn Pieces.copy_to(self, start: Int, edit out: [u8]) {
-  var at = -start
-  for piece in [@head, @middle, @tail] {
-    (from, to) = (max(at, 0), min(at + piece.size, out.size))
-    if from < to { out[from..to].copy_from(piece[from - at..to - at]) }
-    at += piece.size
+  proved require 0 <= start, start + out.size <= @size()
+
+  claim never panics
+  claim out == @whole()[start..start + out.size]
+
+  copy_overlap(@head, -start, edit out)
+  copy_overlap(@middle, @head.size - start, edit out)
+  copy_overlap(@tail, @head.size + @middle.size - start, edit out)
+}
+
+// Copies as much of a piece as lands in `out`, if it's put at `at`.
+inline fn copy_overlap(piece: [u8], at: Int, edit out: [u8]) {
+  proved require at.abs() <= 1 << 60
+
+  claim never panics
+  claim every i in 0..out.size {
+    out[i] == if at <= i < at + piece.size { piece[i - at] } else { (old out)[i] }
   }
+
+  (from, to) = (max(at, 0), min(at + piece.size, out.size))
+  if from < to { out[from..to].copy_from(piece[from - at..to - at]) }
 }
 
 fn Pieces.from(self, offset: Int) -> Pieces {
+  proved require 0 <= offset <= @size()
+
+  claim never panics
+  claim result.whole() == @whole()[offset..]
+
   head = min(offset, @head.size)
   middle = min(offset - head, @middle.size)
   Pieces { head: @head[head..], middle: @middle[middle..], tail: @tail[offset - head - middle..] }
 }
 
 fn Pieces.byte_at(self, offset: Int) -> u8 {
+  proved require 0 <= offset < @size()
+
+  claim never panics
+  claim result == @whole()[offset]
+
   if offset < @head.size { return @head[offset] }
   inner = offset - @head.size
   if inner < @middle.size { @middle[inner] } else { @tail[inner - @middle.size] }
@@ -181,16 +395,57 @@ fn Pieces.byte_at(self, offset: Int) -> u8 {
 
 // Returns an offset at or just before `offset` that isn't inside a character.
 fn Pieces.cut_near(self, offset: Int) -> Int {
+  proved require offset == 0 or offset >= max_continuation
+
+  claim never panics
+  claim result == clean_cut_near(@whole(), offset)
+
   if offset == 0 or offset >= @size() { return min(offset, @size()) }
-  for cut in reverse offset - max_continuation..=offset {
+  for cut in reverse offset - max_continuation..offset + 1 {
+    invariant every later in cut..=offset { continues(@whole(), later) }
+
     if not is_continuation(@byte_at(cut)) { return cut }
   }
 
   offset  // No character is long enough to reach it.
 }
 
+// Copies the text's pages from number `first` on to `bytes`, and makes their marks.
+fn Pieces.fill_pages(self, first: Int, edit marks: [Marks], edit bytes: [u8], layout: Layout) {
+  proved require 0 <= first, first + marks.size <= 1 << 46, bytes.size == marks.size * room
+
+  claim never panics
+  claim every k in 0..marks.size {
+    @has_filled(first + k, marks[k], bytes[k * room..(k + 1) * room], layout)
+  }
+
+  if marks.size < min_parallel_pages {
+    for k in 0..marks.size {
+      invariant every j in 0..k {
+        @has_filled(first + j, marks[j], bytes[j * room..(j + 1) * room], layout)
+      }
+
+      marks[k] = @fill_page(first + k, edit bytes.chunk(k, room), layout)
+    }
+  } else {
+    parallel.each_index(marks.size, k => {
+      invariant every j in 0..k {
+        @has_filled(first + j, marks[j], bytes[j * room..(j + 1) * room], layout)
+      }
+
+      marks[k] = @fill_page(first + k, edit bytes.chunk(k, room), layout)
+    })
+  }
+}
+
 // Copies one page's worth of the text to `bytes`, and returns that page's marks.
 fn Pieces.fill_page(self, number: Int, edit bytes: [u8], layout: Layout) -> Marks {
+  proved require 0 <= number < 1 << 46, bytes.size == room
+
+  claim never panics
+  claim @has_filled(number, result, bytes, layout)
+
+  proof @pages_follow(number, layout)
   start = @cut_near(number * layout.page_size())
   size = @cut_near((number + 1) * layout.page_size()) - start
   @copy_to(start, edit bytes[..size])

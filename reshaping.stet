@@ -14,12 +14,12 @@ fn Tree.splice(edit self, start: Int, end: Int, bytes: [u8]) {
 type Part { summary: Summary, child: Child }
 
 fn parts_of(leaves: [Leaf]) -> List<Part> {
-  leaves.map(leaf => Part { summary: leaf.summary, child: :page(leaf.id) })
+  leaves.map(leaf => Part { summary: leaf.summary, child: :page(leaf.page) })
 }
 
 // Replaces a range of a child's text, and returns the children that take its place.
 fn spliced(take child: Child, start: Int, end: Int, bytes: [u8], edit pool: Pool) -> List<Part> {
-  if child is :page(id) { return parts_of(pool.splice(id, start, end, bytes)) }
+  if child is :page(leaf) { return parts_of(pool.splice(leaf, start, end, bytes)) }
 
   layout = pool.layout
   (first, first_start, first_end) = child.part_at(start)
@@ -49,8 +49,8 @@ fn spliced(take child: Child, start: Int, end: Int, bytes: [u8], edit pool: Pool
 // Gives up all the pages below a child, without reading them.
 fn release(child: Child, edit pool: Pool) {
   match child {
-    :page(id) => pool.release(id)
-    :shelf(shelf) => for id in shelf.pages[..shelf.ruler.count] { pool.release(id) }
+    :page(leaf) => pool.release(leaf)
+    :shelf(shelf) => for leaf in shelf.pages[..shelf.ruler.count] { pool.release(leaf) }
     :node(node) => for lower in node.children { release(lower, edit pool) }
   }
 }
@@ -127,7 +127,7 @@ fn empty_node() -> Box<Node> { Box.of(Node { ruler: Ruler(), children: [] }) }
 
 fn empty_parent_of(child: Child) -> Child {
   if child is not :page(_) { return :node(empty_node()) }
-  :shelf(Box.of(Shelf { ruler: Ruler(), pages: [0; 64] }))
+  :shelf(Box.of(Shelf { ruler: Ruler(), pages: [Handle {}; 64] }))
 }
 
 // The rest of these treat the two kinds of branch alike.
@@ -202,8 +202,8 @@ inline fn Child.push(edit self, take part: Part, layout: Layout) {
   match edit self {
     :page(_) => panic("a page isn't a branch")
     :shelf(shelf) => {
-      :page(id) = part.child else panic("a shelf holds pages")
-      shelf.pages[shelf.ruler.count] = id
+      :page(leaf) = part.child else panic("a shelf holds pages")
+      shelf.pages[shelf.ruler.count] = leaf
       shelf.ruler.push(part.summary, layout.tab_width)
     }
     :node(node) => {

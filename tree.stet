@@ -6,18 +6,18 @@
 part editing, reshaping
 
 import ./page { Caret, Layout, Page }
-import ./pool { Leaf, PageId, Pieces, Pool }
+import ./pool { Handle, Leaf, PageId, Pieces, Pool }
 import ./ruler { Ruler, Tally }
 import ./summary { Cursor, Summary, TabWidth }
 import ./widths { continues_char, max_continuation }
 
 // A *branch* is a node or a shelf, and has a child for each part of its ruler.
-type Child = page(PageId) | shelf(Box<Shelf>) | node(Box<Node>)
+type Child = page(Handle) | shelf(Box<Shelf>) | node(Box<Node>)
 type Node { ruler: Ruler<Int, Int, 64>, children: List<Child> }
 
 // Most branches are just above the pages. Their numbers fit in 32 bits, which helps to keep them
 // all in the processor's cache.
-type Shelf { ruler: Ruler<i32, i32, 64>, pages: [PageId; 64] }
+type Shelf { ruler: Ruler<i32, i32, 64>, pages: [Handle; 64] }
 
 pub type Tree {
   pool: Pool,
@@ -114,7 +114,7 @@ inline fn Tree.text_from(self, offset: Int) -> [u8] {
   var start = 0
   shelf = @descend(row => enter_at_byte(row, offset, edit start))
   index = enter_at_byte(shelf.ruler, offset, edit start)
-  @pool.page(shelf.pages[index]).bytes[offset - start..shelf.ruler.size_of(index)]
+  @pool.page(shelf.pages[index].id).bytes[offset - start..shelf.ruler.size_of(index)]
 }
 
 simd fn Tree.byte_at(self, offset: Int) -> u8? { @text_from(offset).first() }
@@ -132,7 +132,7 @@ simd fn Tree.find_cursor(self, offset: Int) -> Cursor {
   var start = Cursor {}
   shelf = @descend(row => enter_at_offset(row, offset, edit start, tab_width))
   index = shelf.ruler.part_at_offset(offset - start.offset)
-  id = shelf.pages[index]
+  id = shelf.pages[index].id
   @pool.prefetch_marks(id)
   @pool.prefetch_up_to(id, offset - start.offset - shelf.ruler.offset(index))
   @pool.page(id).cursor_at(offset, shelf.ruler.place_of(index, start, tab_width), tab_width)
@@ -145,10 +145,10 @@ inline fn Tree.newline_before(self, line: Int, reads_ahead: Bool) -> (Page, Int,
   shelf = @descend(row => enter_before_line(row, line, edit start))
   line_in_shelf = line - start.line
   index = enter_before_line(shelf.ruler, line, edit start)
-  @pool.prefetch_marks(shelf.pages[index])
+  @pool.prefetch_marks(shelf.pages[index].id)
   if reads_ahead and shelf.ruler.has_long_lines(index) { @read_ahead(shelf, line_in_shelf + 1) }
 
-  found = @pool.page(shelf.pages[index])
+  found = @pool.page(shelf.pages[index].id)
   (found, start.offset, found.newline_before(line - start.line, proof_only(@pool.layout.tab_width)))
 }
 
@@ -156,12 +156,12 @@ inline fn Tree.newline_before(self, line: Int, reads_ahead: Bool) -> (Page, Int,
 // this starts to fetch the text around the newline before a line, and the marks for the next one.
 inline fn Tree.read_ahead(self, shelf: Shelf, line: Int) {
   if line >= shelf.ruler.newlines() { return }
-  @pool.prefetch_marks(shelf.pages[shelf.ruler.part_before_line(line + 1)])
+  @pool.prefetch_marks(shelf.pages[shelf.ruler.part_before_line(line + 1)].id)
 
   index = shelf.ruler.part_before_line(line)
-  marks = @pool.page(shelf.pages[index]).marks.ruler
+  marks = @pool.page(shelf.pages[index].id).marks.ruler
   chunk = marks.part_before_line(line - shelf.ruler.line(index))
-  @pool.prefetch_around(shelf.pages[index], marks.offset(chunk) + marks.size_of(chunk) / 2)
+  @pool.prefetch_around(shelf.pages[index].id, marks.offset(chunk) + marks.size_of(chunk) / 2)
 }
 
 pub simd fn Tree.line_start(self, line: Int) -> Int {
@@ -189,7 +189,7 @@ pub simd fn Tree.offset_at(self, line: Int, column: Int) -> Int {
   shelf = @descend(row => enter_at_position(row, line, column, edit start, tab_width))
   shelf.ruler.prefetch()
   index = enter_at_position(shelf.ruler, line, column, edit start, tab_width)
-  id = shelf.pages[index]
+  id = shelf.pages[index].id
   @pool.prefetch_marks(id)
   if shelf.ruler.likely_offset(index, line - start.line, column - start.column) is some(likely) {
     @pool.prefetch_around(id, likely)

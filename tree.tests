@@ -1,7 +1,7 @@
 import codec
 import random
 import ./page { Layout }
-import ./pool { PageId, Pool }
+import ./pool { Handle, PageId, Pool }
 import ./summary { Cursor, TabWidth }
 import ./tests/plain
 import ./tests/samples { Style }
@@ -28,8 +28,8 @@ const smallest = Layout { tab_width: 3, chunk_size: 12, page_chunks: 2, fanout: 
 // Checks a child and all below it, collects its pages, and returns its height.
 fn check_part(part: Part, pool: Pool, edit ids: List<PageId>) -> Int {
   layout = pool.layout
-  if part.child is :page(id) {
-    expect part.summary == pool.summary(id)
+  if part.child is :page(Handle { id, .. }) {
+    expect part.summary == pool.leaf(id).summary
     expect part.summary.size <= layout.page_size() + layout.slack()
     ids.push(id)
     return 0
@@ -423,7 +423,11 @@ fn Part.touches(self, start: Int, seams: [Int]) -> Bool {
 fn pruned(part: Part, start: Int, seams: [Int], layout: Layout) -> Part {
   is_kept = part.touches(start, seams)
   if part.child is :page(_) {
-    return if is_kept { part } else { Part { ..part, child: :page(PageId.max_value()) } }
+    return if is_kept {
+      part
+    } else {
+      Part { ..part, child: :page(Handle { id: PageId.max_value() }) }
+    }
   }
 
   var branch = copy part.child, at = start
@@ -446,7 +450,7 @@ fn Tree.pruned_to(self, seams: [Int]) -> Tree {
 // Describes each part that touches none of `seams`: a page by its bytes, and a branch by its ruler.
 fn add_contents(part: Part, start: Int, seams: [Int], pool: Pool, edit contents: Set<Text>) {
   is_wanted = not part.touches(start, seams)
-  if part.child is :page(id) {
+  if part.child is :page(Handle { id, .. }) {
     if is_wanted { contents.add("{id}: {codec.hex(pool.page(id).text())}") }
     return
   }

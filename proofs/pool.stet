@@ -1,0 +1,350 @@
+// What a pool holds, and what a change to some of its pages leaves alone.
+part of pool
+
+pub spec fn Handle.stretch(self, tab_width: Int) -> Stretch {
+  require tab_width >= 1
+
+  measured(@text, 0, @text.size, tab_width)
+}
+
+pub spec fn Handle.fits(self, layout: Layout) -> Bool {
+  @text.size <= layout.page_size() + layout.slack()
+}
+
+pub spec fn Leaf.is_sound(self, layout: Layout) -> Bool {
+  @page.fits(layout) and @summary.sums_up(@page.stretch(layout.tab_width), layout.tab_width)
+}
+
+pub spec fn pages_of(leaves: [Leaf]) -> List<Handle> { leaves.map(leaf => leaf.page) }
+
+pub spec fn Pool.is_sound(self) -> Bool {
+  @marks.size <= max_pages
+    and @bytes.size == @marks.size * room
+    and (every k in 0..@unused.size { @unused[k] < @marks.size })
+    and every k in 0..@unused.size {
+      every j in 0..k { @unused[j] != @unused[k] }
+    }
+}
+
+spec fn Pool.is_free(self, id: Int) -> Bool {
+  any k in 0..@unused.size { @unused[k] == id }
+}
+
+spec fn Pool.room_of(self, id: Int) -> List<u8> {
+  require 0 <= id, (id + 1) * room <= @bytes.size
+
+  @bytes[id * room..(id + 1) * room]
+}
+
+// Whether a page is in use, and its marks are right.
+pub spec fn Pool.is_used(self, id: Int) -> Bool {
+  0 <= id < @marks.size
+    and (id + 1) * room <= @bytes.size
+    and not @is_free(id)
+    and @marks[id].is_sound(@room_of(id), @layout.tab_width)
+    and @marks[id].fits(@layout)
+}
+
+pub spec fn Pool.text_at(self, id: Int) -> List<u8> {
+  require @is_used(id)
+
+  @room_of(id)[..@marks[id].size]
+}
+
+pub spec fn Pool.handle(self, id: PageId) -> Handle {
+  require @is_used(id)
+
+  Handle { id, text: @text_at(id) }
+}
+
+pub spec fn Pool.holds(self, page: Handle) -> Bool {
+  @is_used(page.id) and @text_at(page.id) == page.text
+}
+
+// Whether these are different pages of the pool, with the text that their handles say.
+pub spec fn Pool.holds_all(self, pages: [Handle]) -> Bool {
+  opaque
+
+  claim pages.size > 0 or result
+
+  (every k in 0..pages.size { @holds(pages[k]) }) and every k in 0..pages.size {
+    every j in 0..k { pages[j].id != pages[k].id }
+  }
+}
+
+spec fn has_id(pages: [Handle], id: Int) -> Bool {
+  any k in 0..pages.size { pages[k].id == id }
+}
+
+spec fn Pool.keeps(self, earlier: Pool, id: Int) -> Bool {
+  earlier.is_used(id) and @is_used(id) and @text_at(id) == earlier.text_at(id)
+}
+
+// Whether this pool has the pages `now` where an earlier one had `was`, and all its others as they
+// were.
+pub spec fn Pool.has_replaced(self, earlier: Pool, was: [Handle], now: [Handle]) -> Bool {
+  opaque
+
+  claim if result {
+    @is_sound() and @layout == earlier.layout and @holds_all(now)
+  }
+
+  @is_sound()
+    and @layout == earlier.layout
+    and @holds_all(now)
+    and every id in 0..earlier.marks.size {
+      if earlier.is_used(id) and not has_id(was, id) { @keeps(earlier, id) and not has_id(now, id) }
+    }
+}
+
+// Whether it has all of an earlier pool's pages as they were, apart from some in a row.
+spec fn Pool.keeps_others(self, earlier: Pool, first: Int, end: Int) -> Bool {
+  every id in 0..earlier.marks.size {
+    first <= id < end or not earlier.is_used(id) or @keeps(earlier, id)
+  }
+}
+
+proof fn others_are_kept(earlier: Pool, later: Pool, first: Int, end: Int) {
+  require earlier.is_sound(),
+    later.is_sound(),
+    later.layout == earlier.layout,
+    later.marks.size >= earlier.marks.size
+  require later.unused.size <= earlier.unused.size,
+    later.unused == earlier.unused[..later.unused.size]
+  require every id in 0..earlier.marks.size {
+    first <= id < end or later.marks[id] == earlier.marks[id]
+  }
+
+  require every i in 0..earlier.bytes.size {
+    first * room <= i < end * room or later.bytes[i] == earlier.bytes[i]
+  }
+
+  claim later.keeps_others(earlier, first, end)
+
+  prove every id in 0..earlier.marks.size {
+    first <= id < end or not earlier.is_used(id) or later.keeps(earlier, id)
+  } by {
+    prove later.room_of(id) == earlier.room_of(id)
+  }
+}
+
+proof fn replacing_one(earlier: Pool, later: Pool, id: PageId) {
+  require earlier.is_sound(),
+    earlier.is_used(id),
+    later.layout == earlier.layout,
+    later.unused == earlier.unused
+  require later.marks.size == earlier.marks.size, later.bytes.size == earlier.bytes.size
+  require later.marks[id].is_sound(later.room_of(id), later.layout.tab_width),
+    later.marks[id].fits(later.layout)
+  require every other in 0..earlier.marks.size {
+    other == id or later.marks[other] == earlier.marks[other]
+  }
+
+  require every i in 0..earlier.bytes.size {
+    id * room <= i < (id + 1) * room or later.bytes[i] == earlier.bytes[i]
+  }
+
+  claim later.is_used(id) and later.has_replaced(earlier, [earlier.handle(id)], [later.handle(id)])
+
+  others_are_kept(earlier, later, id, id + 1)
+  prove has_id([earlier.handle(id)], id)
+}
+
+pub proof fn Pool.holds_each(self, a: [Handle], b: [Handle]) {
+  require @holds_all(a + b)
+
+  claim @holds_all(a) and @holds_all(b)
+
+  prove every k in 0..a.size { a[k] == (a + b)[k] }
+  prove every k in 0..b.size { b[k] == (a + b)[a.size + k] }
+}
+
+proof fn ids_join(a: [Handle], b: [Handle], id: Int) {
+  claim has_id(a + b, id) == (has_id(a, id) or has_id(b, id))
+
+  prove every k in 0..a.size { a[k] == (a + b)[k] }
+  prove every k in 0..b.size { b[k] == (a + b)[a.size + k] }
+}
+
+// Replacing some of a list of pages leaves those on either side as they were.
+pub proof fn replacing_within(
+  earlier: Pool,
+  later: Pool,
+  left: [Handle],
+  was: [Handle],
+  now: [Handle],
+  right: [Handle],
+) {
+  require earlier.holds_all(left + was + right), later.has_replaced(earlier, was, now)
+
+  spec (before, after) = (left + was + right, left + now + right)
+
+  claim later.has_replaced(earlier, before, after)
+
+  growth = now.size - was.size
+  prove every k in 0..was.size { was[k] == before[left.size + k] }
+  prove every k in 0..before.size {
+    left.size <= k < left.size + was.size
+      or (later.holds(before[k]) and not has_id(now, before[k].id))
+  } by {
+    prove earlier.holds(before[k]) and not has_id(was, before[k].id)
+  }
+
+  prove every k in 0..after.size {
+    after[k]
+      == if k < left.size {
+        before[k]
+      } else if k < left.size + now.size {
+        now[k - left.size]
+      } else {
+        before[k - growth]
+      }
+  }
+
+  prove later.holds_all(after)
+  prove every id in 0..earlier.marks.size {
+    if earlier.is_used(id) and not has_id(before, id) {
+      later.keeps(earlier, id) and not has_id(after, id)
+    }
+  } by {
+    ids_join(left, was, id)
+    ids_join(left + was, right, id)
+    ids_join(left, now, id)
+    ids_join(left + now, right, id)
+  }
+}
+
+// One step of a longer change.
+pub proof fn replacing_part(
+  first: Pool,
+  earlier: Pool,
+  later: Pool,
+  whole: [Handle],
+  left: [Handle],
+  was: [Handle],
+  now: [Handle],
+  right: [Handle],
+) {
+  require earlier.has_replaced(first, whole, left + was + right),
+    later.has_replaced(earlier, was, now)
+
+  claim later.has_replaced(first, whole, left + now + right)
+
+  replacing_within(earlier, later, left, was, now, right)
+}
+
+pub proof fn Pool.replacing_nothing(self, pages: [Handle]) {
+  require @is_sound(), @holds_all(pages)
+
+  claim @has_replaced(self, pages, pages)
+}
+
+// There are only so many ids, so there's only so much text.
+pub proof fn Pool.text_is_bounded(self, pages: [Handle]) {
+  require @holds_all(pages)
+
+  claim size_of(pages) <= max_size
+
+  pigeonhole_in_range(pages, page => Int(page.id), 0, max_pages)
+  prove every k in 0..pages.size { pages[k].text.size <= room } by { prove @holds(pages[k]) }
+  pages_are_bounded(pages, room)
+}
+
+pub proof fn pages_are_bounded(pages: [Handle], most: Int) {
+  require every k in 0..pages.size { pages[k].text.size <= most }
+  decreases pages.size
+
+  claim size_of(pages) <= pages.size * most
+
+  if pages.size > 0 { pages_are_bounded(pages[..pages.size - 1], most) }
+}
+
+// The zeros after a page's text don't change how it's read.
+pub proof fn Pool.page_is_summed(self, id: PageId) {
+  require @is_used(id)
+
+  spec (found, tab_width) = (@page(id), @layout.tab_width)
+
+  claim found.marks.is_sound(found.bytes, tab_width)
+    and found.text() == @text_at(id)
+    and @handle(id).fits(@layout)
+  claim found.marks.ruler.row(tab_width).total() == @handle(id).stretch(tab_width)
+
+  prove found.bytes == @room_of(id)
+  found.marks.marks_are_scanned(found.bytes, found.marks.ruler.count, tab_width)
+  prove not continues(found.bytes, found.marks.size)
+  copies_read_alike(found.bytes, 0, @text_at(id), 0, found.marks.size, 0, 0)
+  measured_alike(found.bytes, 0, @text_at(id), 0, found.marks.size, tab_width)
+}
+
+pub spec fn Pieces.whole(self) -> List<u8> { @head + @middle + @tail }
+
+spec fn clean_cut_near(text: [u8], offset: Int) -> Int {
+  require offset == 0 or offset >= 3
+
+  claim 0 <= result <= min(offset, text.size)
+  claim if 0 < offset < text.size {
+    offset - 3 <= result and is_clean_cut(text, result)
+  } else {
+    result == min(offset, text.size)
+  }
+
+  if offset == 0 or offset >= text.size { return min(offset, text.size) }
+  if not continues(text, offset) { return offset }
+  if not continues(text, offset - 1) { return offset - 1 }
+  if not continues(text, offset - 2) { return offset - 2 }
+  if not continues(text, offset - 3) { offset - 3 } else { offset }
+}
+
+spec fn Pieces.page_start(self, number: Int, layout: Layout) -> Int {
+  claim 0 <= result <= @whole().size
+
+  if number <= 0 { 0 } else { clean_cut_near(@whole(), number * layout.page_size()) }
+}
+
+spec fn Pieces.page_text(self, number: Int, layout: Layout) -> List<u8> {
+  opaque
+
+  start = @page_start(number, layout)
+  @whole()[start..max(start, @page_start(number + 1, layout))]
+}
+
+spec fn Pieces.has_filled(self, number: Int, marks: Marks, bytes: [u8], layout: Layout) -> Bool {
+  marks.is_sound(bytes, layout.tab_width)
+    and marks.fits(layout)
+    and bytes[..marks.size] == @page_text(number, layout)
+}
+
+proof fn Pieces.pages_follow(self, number: Int, layout: Layout) {
+  require number >= 0
+
+  spec (start, end) = (@page_start(number, layout), @page_start(number + 1, layout))
+
+  claim start <= end <= start + layout.page_size() + layout.slack()
+  claim 24 <= layout.page_size() and layout.page_size() + layout.slack() <= room
+  claim @page_text(number, layout) == @whole()[start..end]
+
+  pages_have_room(layout)
+  prove (number + 1) * layout.page_size() == number * layout.page_size() + layout.page_size()
+}
+
+proof fn Pieces.pages_are_cut(self, pages: [Handle], layout: Layout) {
+  require every k in 0..pages.size { pages[k].text == @page_text(k, layout) }
+  decreases pages.size
+
+  claim is_cut_from(pages, @whole()[..@page_start(pages.size, layout)])
+
+  if pages.size == 0 { return }
+  (early, last) = (pages[..pages.size - 1], pages[pages.size - 1])
+  @pages_are_cut(early, layout)
+  @pages_follow(early.size, layout)
+  one_page(last, 1)
+  cuts_join(
+    early,
+    [last],
+    @whole(),
+    @page_start(early.size, layout),
+    @page_start(pages.size, layout),
+  )
+  prove early + [last] == pages
+}
