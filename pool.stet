@@ -197,7 +197,7 @@ fn Pool.claim_run(edit self, most: Int) -> (Int, Int) {
   (first, end)
 }
 
-fn too_many_pages() -> never { panic("a text can have at most {max_pages} pages") }
+pub fn too_many_pages() -> never { panic("a text can have at most {max_pages} pages") }
 
 // Replaces the bytes from `start` up to a caret in a page. Returns false if that changed nothing in
 // the page's summary but its size.

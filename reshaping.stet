@@ -4,72 +4,375 @@ part of tree
 
 // Replaces a range, and reshapes the tree around it.
 fn Tree.splice(edit self, start: Int, end: Int, bytes: [u8]) {
-  top = replace(edit @root, empty_node())
+  proved require @is_whole(), 0 <= start <= end <= size_of(@pages())
+
+  claim never panics except [too_many_pages, "deep recursion"]
+  claim @is_whole() and is_edit((old self).pages(), @pages(), start, end, bytes)
+  claim @pool.layout == old @pool.layout
+
+  top = replace(edit @root, empty_node(proof_only(@root.height)))
+  proof pages_are_below(:node(top))
   row = spliced(:node(top), start, end, bytes, edit @pool)
+  spec edited_pages = pages_in(row)
   @root = root_of(row, edit @pool)
+  proof edit_then_recut((old self).pages(), edited_pages, @pages(), start, end, bytes)
 }
 
 // A child that's been taken out of its parent. Its summary comes with it, so that moving it doesn't
 // mean reading it.
 type Part { summary: Summary, child: Child }
 
-fn parts_of(leaves: [Leaf]) -> List<Part> {
-  leaves.map(leaf => Part { summary: leaf.summary, child: :page(leaf.page) })
+fn parts_of(leaves: [Leaf], layout: ProofOnly<Layout>) -> List<Part> {
+  proved require every leaf in leaves { leaf.is_sound(layout) }
+
+  claim never panics
+  claim result.size == leaves.size
+    and are_parts(result, 0, layout)
+    and pages_in(result) == pages_of(leaves)
+
+  row = leaves.map(leaf => Part { summary: leaf.summary, child: :page(leaf.page) })
+  proof pages_as_children(pages_of(leaves), children_of(row))
+  prove every k in 0..row.size { row[k].is_sound(0, layout) } by {
+    prove row[k].child.pages() == [leaves[k].page]
+    one_page(leaves[k].page, layout.tab_width)
+  }
+
+  row
 }
 
 // Replaces a range of a child's text, and returns the children that take its place.
 fn spliced(take child: Child, start: Int, end: Int, bytes: [u8], edit pool: Pool) -> List<Part> {
-  if child is :page(leaf) { return parts_of(pool.splice(leaf, start, end, bytes)) }
+  proved require pool.is_sound(),
+    child.is_part(child.height(), pool.layout),
+    pool.holds_all(child.pages())
+  proved require 0 <= start <= end <= size_of(child.pages())
+
+  claim never panics except [too_many_pages, "deep recursion"]
+  claim pool.has_replaced(old pool, child.pages(), pages_in(result))
+  claim is_edit(child.pages(), pages_in(result), start, end, bytes)
+  claim are_parts(result, child.height(), pool.layout)
 
   layout = pool.layout
-  (first, first_start, first_end) = child.part_at(start)
-  (last, last_start, _) = child.part_at(max(end - 1, start))
+  if child is :page(leaf) {
+    prove child.pages() == [leaf] and pool.holds([leaf][0])
+    proof one_page(leaf, 1)
+    leaves = pool.splice(leaf, start, end, bytes)
+    proof cut_is_edit(leaf, pages_of(leaves), start, end, bytes)
+    return parts_of(leaves, proof_only(layout))
+  }
+
+  spec (whole, lower) = (child.pages(), child.children())
+  (first, first_start) = child.part_at(start, proof_only(layout))
+  (last, last_start) = child.part_at(max(end - 1, start), proof_only(layout))
+  proof child.range_is_found(start, end, first, last, layout)
   after = child.take_parts(last + 1, layout)
-  var touched = child.take_parts(first, layout)
+  touched = child.take_parts(first, layout)
 
   // The parts before the edit stay where they are, apart from one that it may merge with.
   var row = child.take_parts(max(first - 1, 0), layout)
-  (head, tail) = (touched.remove(0), touched.pop())
-  for part in touched { release(part.child, edit pool) }
-
-  head_end = min(end, first_end) - first_start
+  spec (left, was, right) = (pages_under(lower[..first]), pages_in(touched), pages_in(after))
+  prove children_of(touched) == lower[first..last + 1] and children_of(after) == lower[last + 1..]
+  prove children_of(touched[..touched.size - 1]) == lower[first..last]
+  prove whole == left + was + right and left == child.pages() + pages_in(row)
+  proof holds_middle(pool, left, was, right)
 
   // allow(may-not-terminate): it only recurses to the level below, so the height bounds it.
-  new_head = spliced(head.child, start - first_start, head_end, bytes, edit pool)
-  join(edit row, new_head, edit pool)
-  if take tail is some(part) {
-    new_tail = spliced(part.child, 0, end - last_start, [], edit pool)
-    join(edit row, new_tail, edit pool)
+  (head, tail) = spliced_ends(
+    touched,
+    start - first_start,
+    end - first_start,
+    last_start - first_start,
+    bytes,
+    edit pool,
+  )
+  spec (spliced_pool, now) = (pool, pages_in(head) + pages_in(tail))
+  spec loose = pages_in(row) + pages_in(head) + pages_in(tail) + right
+  proof {
+    replacing_within(old pool, pool, left, was, now, right)
+    edit_in_context(left, was, now, right, start - first_start, end - first_start, bytes)
+    prove left + now + right == child.pages() + loose + []
+    holds_middle(pool, child.pages(), loose, [])
   }
 
-  join(edit row, after, edit pool)
+  join_all(
+    edit row,
+    head,
+    tail,
+    after,
+    edit pool,
+    proof_only(Height { levels: child.height() - 1 }),
+  )
+  proof {
+    replacing_part(old pool, spliced_pool, pool, whole, child.pages(), loose, pages_in(row), [])
+    recut_in_context(child.pages(), loose, pages_in(row), [])
+    prove child.pages() + pages_in(row) + [] == child.pages() + pages_in(row)
+    edit_then_recut(whole, left + now + right, child.pages() + pages_in(row), start, end, bytes)
+    pool.text_is_bounded(child.pages() + pages_in(row))
+  }
+
   refilled(child, row, layout)
 }
 
-// Gives up all the pages below a child, without reading them.
-fn release(child: Child, edit pool: Pool) {
-  match child {
-    :page(leaf) => pool.release(leaf)
-    :shelf(shelf) => for leaf in shelf.pages[..shelf.ruler.count] { pool.release(leaf) }
-    :node(node) => for lower in node.children { release(lower, edit pool) }
+// Replaces a range that begins in the first of some siblings and ends in the last, which starts at
+// `last_start`. Returns the children that take the place of the first, and of the others.
+fn spliced_ends(
+  take touched: List<Part>,
+  start: Int,
+  end: Int,
+  last_start: Int,
+  bytes: [u8],
+  edit pool: Pool,
+) -> (List<Part>, List<Part>) {
+  proved require pool.is_sound(),
+    touched.size > 0,
+    are_parts(touched, height_of(touched), pool.layout)
+  proved require pool.holds_all(pages_in(touched)),
+    last_start == size_of(pages_in(touched[..touched.size - 1]))
+  proved require 0 <= start <= min(end, size_of(touched[0].child.pages())),
+    last_start <= end <= size_of(pages_in(touched))
+
+  claim never panics except [too_many_pages, "deep recursion"]
+  claim pool.has_replaced(old pool, pages_in(touched), pages_in(result.0) + pages_in(result.1))
+  claim is_edit(pages_in(touched), pages_in(result.0) + pages_in(result.1), start, end, bytes)
+  claim are_parts(result.0, height_of(touched), pool.layout)
+    and are_parts(result.1, height_of(touched), pool.layout)
+
+  spec all = touched
+  proof around_part(all, 0)
+  head = touched.remove(0)
+  tail = touched.pop() else {
+    prove pages_in(all) == head.child.pages()
+
+    // allow(may-not-terminate): it only recurses to the level below, so the height bounds it.
+    only = spliced(head.child, start, end, bytes, edit pool)
+    prove pages_in(only) + pages_in([]) == pages_in(only)
+    return (only, [])
+  }
+
+  spec (first, between, last) = (head.child.pages(), pages_in(touched), tail.child.pages())
+  proof {
+    prove all[..all.size - 1] == [head] + touched and all == [head] + touched + [tail]
+    one_part(head)
+    one_part(tail)
+    rows_join([head], touched)
+    rows_join([head] + touched, [tail])
+    texts_join(first, between)
+    texts_join(first + between, last)
+    holds_middle(pool, first, between, last)
+  }
+
+  release_all(children_of_parts(touched), edit pool)
+  spec released = pool
+  proof {
+    replacing_within(old pool, pool, first, between, [], last)
+    prove first + [] + last == first + last
+    pool.holds_each(first, last)
+  }
+
+  new_head = spliced(head.child, start, head.summary.size, bytes, edit pool)
+  spec halfway = pool
+  proof {
+    replacing_front(old pool, released, pool, pages_in(all), first, pages_in(new_head), last)
+    pool.holds_each(pages_in(new_head), last)
+  }
+
+  new_tail = spliced(tail.child, 0, end - last_start, [], edit pool)
+  proof {
+    prove pages_in(new_head) + last == pages_in(new_head) + last + []
+    replacing_part(
+      old pool,
+      halfway,
+      pool,
+      pages_in(all),
+      pages_in(new_head),
+      last,
+      pages_in(new_tail),
+      [],
+    )
+    prove pages_in(new_head) + pages_in(new_tail) + [] == pages_in(new_head) + pages_in(new_tail)
+    edit_across(
+      first,
+      pages_in(new_head),
+      between,
+      last,
+      pages_in(new_tail),
+      start,
+      end - last_start,
+      bytes,
+    )
+  }
+
+  (new_head, new_tail)
+}
+
+fn children_of_parts(take row: List<Part>) -> List<Child> {
+  claim never panics
+  claim result == children_of(row)
+
+  var children = List<Child>()
+  for part in take row { children.push(part.child) }
+  children
+}
+
+// Gives up all the pages below some children, without reading them.
+fn release_all(children: [Child], edit pool: Pool) {
+  proved require pool.is_sound(), pool.holds_all(pages_under(children))
+  proved require every k in 0..children.size { children[k].is_sound(pool.layout) }
+
+  claim never panics except ["deep recursion"]
+  claim pool.has_replaced(old pool, pages_under(children), [])
+
+  proof pool.replacing_nothing(pages_under(children))
+  prove children[0..] == children
+  for index, child in children {
+    invariant pool.has_replaced(old pool, pages_under(children), pages_under(children[index..]))
+
+    spec (earlier, rest) = (pool, pages_under(children[index + 1..]))
+    proof {
+      around_child(children, index)
+      pool.holds_each(child.pages(), rest)
+    }
+
+    match child {
+      :page(leaf) => {
+        prove child.pages() == [leaf] and pool.holds([leaf][0])
+        pool.release(leaf)
+      }
+      :shelf(shelf) => release_pages(shelf.pages[..shelf.ruler.count], edit pool)
+      :node(node) => {
+        proof pages_are_below(child)
+        release_all(node.children, edit pool)
+      }
+    }
+
+    proof replacing_front(old pool, earlier, pool, pages_under(children), child.pages(), [], rest)
+    prove [] + rest == rest
   }
 }
 
+fn release_pages(pages: [Handle], edit pool: Pool) {
+  proved require pool.is_sound(), pool.holds_all(pages)
+
+  claim never panics
+  claim pool.has_replaced(old pool, pages, [])
+
+  proof pool.replacing_nothing(pages)
+  prove pages[0..] == pages
+  for index, leaf in pages {
+    invariant pool.has_replaced(old pool, pages, pages[index..])
+
+    spec (earlier, rest) = (pool, pages[index + 1..])
+    prove pages[index..] == [leaf] + rest and [] + rest == rest and pool.holds(pages[index..][0])
+    pool.release(leaf)
+    proof replacing_front(old pool, earlier, pool, pages, [leaf], [], rest)
+  }
+}
+
+fn join_all(
+  edit row: List<Part>,
+  take head: List<Part>,
+  take tail: List<Part>,
+  take after: List<Part>,
+  edit pool: Pool,
+  height: ProofOnly<Height>,
+) {
+  spec whole = pages_in(old row) + pages_in(old head) + pages_in(old tail) + pages_in(old after)
+  proved require pool.is_sound(), pool.holds_all(whole)
+  proved require are_parts(row, height.levels, pool.layout),
+    are_parts(head, height.levels, pool.layout)
+  proved require are_parts(tail, height.levels, pool.layout),
+    are_parts(after, height.levels, pool.layout)
+
+  claim never panics except [too_many_pages, "deep recursion"]
+  claim has_recut(old pool, pool, whole, pages_in(row))
+    and are_parts(row, height.levels, pool.layout)
+
+  spec (second, third, fourth) = (pages_in(head), pages_in(tail), pages_in(after))
+  proof {
+    prove whole == pages_in(row) + second + (third + fourth)
+    pool.replacing_nothing(whole)
+    pool.holds_each(pages_in(row) + second, third + fourth)
+  }
+
+  join(edit row, head, edit pool, height)
+  spec (once, with_head) = (pool, pages_in(row))
+  proof {
+    recutting_front(
+      old pool,
+      old pool,
+      pool,
+      whole,
+      pages_in(old row) + second,
+      with_head,
+      third + fourth,
+    )
+    prove with_head + (third + fourth) == with_head + third + fourth
+    pool.holds_each(with_head + third, fourth)
+  }
+
+  join(edit row, tail, edit pool, height)
+  spec (twice, with_tail) = (pool, pages_in(row))
+  proof recutting_front(old pool, once, pool, whole, with_head + third, with_tail, fourth)
+
+  join(edit row, after, edit pool, height)
+  prove with_tail + fourth == with_tail + fourth + [] and pages_in(row) + [] == pages_in(row)
+  proof recutting_front(old pool, twice, pool, whole, with_tail + fourth, pages_in(row), [])
+}
+
 // Puts one row of siblings after another, and merges the two that meet if they fit in one.
-fn join(edit row: List<Part>, take more: List<Part>, edit pool: Pool) {
+fn join(edit row: List<Part>, take more: List<Part>, edit pool: Pool, height: ProofOnly<Height>) {
+  spec whole = pages_in(old row) + pages_in(old more)
+  proved require pool.is_sound(), pool.holds_all(whole)
+  proved require are_parts(row, height.levels, pool.layout),
+    are_parts(more, height.levels, pool.layout)
+
+  claim never panics except [too_many_pages, "deep recursion"]
+  claim has_recut(old pool, pool, whole, pages_in(row))
+    and are_parts(row, height.levels, pool.layout)
+
+  proof pool.replacing_nothing(whole)
   if row.last() is some(left)
       and more.first() is some(right)
       and fit_in_one(left, right, pool.layout) {
+    spec (before, after) = (pages_in(row[..row.size - 1]), pages_in(more[1..]))
+    spec pair = left.child.pages() + right.child.pages()
+    proof {
+      around_part(row, row.size - 1)
+      around_part(more, 0)
+      prove whole == before + pair + after
+      holds_middle(pool, before, pair, after)
+    }
+
+    (first, second) = (row.remove(row.size - 1), more.remove(0))
+    prove before == pages_in(row) and after == pages_in(more)
+
     // allow(may-not-terminate): it only recurses to the level below, so the height bounds it.
-    both = merged(row.remove(row.size - 1).child, more.remove(0).child, edit pool)
+    both = merged(first.child, second.child, edit pool)
+    proof {
+      recutting_within(old pool, pool, before, pair, pages_in(both), after)
+      rows_join(row, both)
+    }
+
     row.append(both)
   }
 
+  prove has_recut(old pool, pool, whole, pages_in(row) + pages_in(more))
+  proof rows_join(row, more)
   row.append(more)
 }
 
 fn fit_in_one(left: Part, right: Part, layout: Layout) -> Bool {
+  proved require left.is_sound(left.child.height(), layout),
+    right.is_sound(left.child.height(), layout)
+
+  claim never panics
+
   if left.child is :page(_) {
+    proof {
+      left.page_fits(layout)
+      right.page_fits(layout)
+    }
+
     return left.summary.size + right.summary.size <= layout.page_size()
   }
 
@@ -77,31 +380,103 @@ fn fit_in_one(left: Part, right: Part, layout: Layout) -> Bool {
 }
 
 fn merged(take left: Child, take right: Child, edit pool: Pool) -> List<Part> {
-  if left is :page(first) and right is :page(second) { return parts_of(pool.merge(first, second)) }
+  spec whole = (old left).pages() + (old right).pages()
+  proved require pool.is_sound(), pool.holds_all(whole)
+  proved require left.is_part(left.height(), pool.layout), right.is_part(left.height(), pool.layout)
+
+  claim never panics except [too_many_pages, "deep recursion"]
+  claim has_recut(old pool, pool, whole, pages_in(result))
+    and are_parts(result, left.height(), pool.layout)
 
   layout = pool.layout
+  if left is :page(first) and right is :page(second) {
+    prove whole == [first, second]
+    return parts_of(pool.merge(first, second), proof_only(layout))
+  }
+
+  proof {
+    left.is_a_branch(layout)
+    right.is_a_branch(layout)
+  }
+
   var row = left.take_parts(left.count() - 1, layout)
-  join(edit row, right.take_parts(0, layout), edit pool)
+  more = right.take_parts(0, layout)
+  spec loose = pages_in(row) + pages_in(more)
+  proof {
+    pages_are_below(right)
+    prove whole == left.pages() + loose + []
+    holds_middle(pool, left.pages(), loose, [])
+  }
+
+  join(edit row, more, edit pool, proof_only(Height { levels: left.height() - 1 }))
+  proof {
+    recutting_within(old pool, pool, left.pages(), loose, pages_in(row), [])
+    prove left.pages() + pages_in(row) + [] == left.pages() + pages_in(row)
+    pool.text_is_bounded(left.pages() + pages_in(row))
+  }
+
   refilled(left, row, layout)
 }
 
 // Adds parts to a branch. Returns it, unless it's empty, and new branches for those that don't fit.
 fn refilled(take branch: Child, take parts: List<Part>, layout: Layout) -> List<Part> {
+  spec height = (old branch).height()
+  spec whole = (old branch).pages() + pages_in(old parts)
+  proved require branch is not :page(_),
+    branch.is_sound(layout),
+    are_parts(parts, height - 1, layout)
+  proved require size_of(whole) <= max_size
+
+  claim never panics
+  claim pages_in(result) == whole and are_parts(result, height, layout)
+
   // A branch may grow a little past its first size, so that most pastes don't split it.
+  proof branch.is_a_branch(layout)
   fanout = branch.fanout(layout)
   has_room = branch.count() + parts.size <= fanout + fanout / 8
+  spec (all, first_count) = (parts, branch.children().size)
+  prove all[0..] == all
   var row = List<Part>()
-  for part in take parts {
+  for index, part in take parts {
+    invariant branch is not :page(_) and branch.is_sound(layout) and branch.height() == height
+    invariant are_parts(row, height, layout)
+      and whole == pages_in(row) + branch.pages() + pages_in(all[index..])
+    invariant not has_room or branch.children().size == first_count + index
+
+    proof {
+      branch.is_a_branch(layout)
+      around_part(all, index)
+    }
+
     if not has_room and branch.count() >= fanout {
-      full = replace(edit branch, empty_parent_of(part.child))
-      row.push(Part { summary: full.summary(layout), child: full })
+      full = part_for(replace(edit branch, empty_parent_of(part.child, proof_only(layout))), layout)
+      proof {
+        one_part(full)
+        rows_join(row, [full])
+      }
+
+      row.push(full)
+    }
+
+    spec grown = branch.pages() + part.child.pages()
+    proof {
+      prove whole == pages_in(row) + grown + pages_in(all[index + 1..])
+      texts_join(pages_in(row), grown)
+      texts_join(pages_in(row) + grown, pages_in(all[index + 1..]))
     }
 
     branch.push(part, layout)
   }
 
+  proof branch.is_a_branch(layout)
   if branch.count() > 0 {
-    row.push(Part { summary: branch.summary(layout), child: branch })
+    last = part_for(branch, layout)
+    proof {
+      one_part(last)
+      rows_join(row, [last])
+    }
+
+    row.push(last)
   }
 
   row
@@ -109,24 +484,74 @@ fn refilled(take branch: Child, take parts: List<Part>, layout: Layout) -> List<
 
 // Returns the lowest node that can be above a whole row.
 fn root_of(take row: List<Part>, edit pool: Pool) -> Box<Node> {
-  if row.is_empty() { row = parts_of(pool.add(Pieces {})) }
+  proved require pool.is_sound(),
+    pool.holds_all(pages_in(row)),
+    are_parts(row, height_of(row), pool.layout)
+
+  claim never panics except [too_many_pages]
+  claim result.is_sound(pool.layout) and pages_under(result.children).size > 0
+  claim has_recut(old pool, pool, pages_in(row), pages_under(result.children))
+
+  layout = pool.layout
+  spec given = pages_in(row)
+  proof pool.replacing_nothing(given)
+  if row.is_empty() { row = parts_of(pool.add(Pieces {}), proof_only(layout)) }
+
+  spec whole = pages_in(row)
+  prove has_recut(old pool, pool, given, whole)
+  proof {
+    around_part(row, 0)
+    pool.text_is_bounded(whole)
+  }
+
   while row.size > 1 or row[0].child is not :node(_) {
-    parent = empty_parent_of(row[0].child)
-    row = refilled(parent, row, pool.layout)
+    invariant row.size > 0 and pages_in(row) == whole and are_parts(row, height_of(row), layout)
+
+    parent = empty_parent_of(row[0].child, proof_only(layout))
+    prove parent.pages() + whole == whole
+    row = refilled(parent, row, layout)
   }
 
-  while edit row[0].child is :node(node) and node.children is [:node(_)] {
-    row = row[0].child.take_parts(0, pool.layout)
+  proof around_part(row, 0)
+  var top = row.remove(0).child
+  while top is :node(node) and node.children is [:node(_)] {
+    invariant top is :node(_) and top.is_sound(layout) and top.pages() == whole
+
+    var only = top.take_parts(0, layout)
+    proof {
+      pages_are_below(top)
+      around_part(only, 0)
+    }
+
+    prove only[0].child == children_of(only)[0]
+    top = only.remove(0).child
   }
 
-  :node(root) = take row.remove(0).child else panic("both loops end at a node")
+  proof pages_are_below(top)
+  :node(root) = take top else panic("both loops end at a node")
   root
 }
 
-fn empty_node() -> Box<Node> { Box.of(Node { ruler: Ruler(), children: [] }) }
+fn empty_node(height: ProofOnly<Height>) -> Box<Node> {
+  claim never panics
+  claim result.children.size == 0 and result.height == height
+  claim every tab_width: TabWidth { result.ruler.is_sound(tab_width) }
+  claim result.ruler.parts.size == 0
 
-fn empty_parent_of(child: Child) -> Child {
-  if child is not :page(_) { return :node(empty_node()) }
+  Box.of(Node { ruler: Ruler(), children: [], height })
+}
+
+fn empty_parent_of(child: Child, layout: ProofOnly<Layout>) -> Child {
+  proved require child.is_sound(layout)
+
+  claim never panics
+  claim result is not :page(_) and result.is_sound(layout) and result.height() == child.height() + 1
+  claim result.children().size == 0 and result.pages().size == 0
+
+  if child is not :page(_) {
+    return :node(empty_node(proof_only(Height { levels: child.height() + 1 })))
+  }
+
   :shelf(Box.of(Shelf { ruler: Ruler(), pages: [Handle {}; 64] }))
 }
 
@@ -135,8 +560,16 @@ fn empty_parent_of(child: Child) -> Child {
 // Returns how many children a new branch gets. With very wide tabs a shelf gets fewer, so that its
 // columns still fit in 32 bits.
 fn Child.fanout(self, layout: Layout) -> Int {
+  proved require @is_sound(layout)
+
+  claim never panics
+  claim 3 <= result and result + result / 8 <= room_at(@height(), layout) <= 63
+
   if self is not :shelf(_) { return layout.fanout }
+  proof pages_have_room(layout)
   widest_page = (layout.page_size() + layout.slack()) * layout.tab_width
+  prove 1 <= widest_page <= room * 65_535
+  prove Int(i32.max_value()) / widest_page >= 8
   min(layout.fanout, Int(i32.max_value()) / widest_page * 8 / 9)
 }
 
@@ -149,6 +582,12 @@ inline fn Child.count(self) -> Int {
 }
 
 fn Child.summary(self, layout: Layout) -> Summary {
+  proved require self is not :page(_), @is_sound(layout)
+
+  claim never panics
+  claim result.sums_up(summed(@pages(), layout.tab_width), layout.tab_width)
+
+  proof @is_a_branch(layout)
   match self {
     :page(_) => panic("a page isn't a branch")
     :shelf(shelf) => shelf.ruler.summary(layout.tab_width)
@@ -156,28 +595,75 @@ fn Child.summary(self, layout: Layout) -> Summary {
   }
 }
 
-// Returns the index of the part that holds the byte at `offset`, and where that starts and ends.
-simd fn Child.part_at(self, offset: Int) -> (Int, Int, Int) {
-  match self {
-    :page(_) => panic("a page isn't a branch")
-    :shelf(shelf) => span_at(shelf.ruler, offset)
-    :node(node) => span_at(node.ruler, offset)
-  }
+inline fn part_for(take branch: Child, layout: Layout) -> Part {
+  proved require branch is not :page(_), branch.is_part(branch.height(), layout)
+
+  claim never panics
+  claim result.child == branch and result.is_sound(branch.height(), layout)
+
+  Part { summary: branch.summary(layout), child: branch }
 }
 
-inline fn span_at<T: Tally + Number>(row: Ruler<T, T, 64>, offset: Int) -> (Int, Int, Int) {
+// Returns the index of the part that holds the byte at `offset`, and where that starts.
+simd fn Child.part_at(self, offset: Int, layout: ProofOnly<Layout>) -> (Int, Int) {
+  proved require self is not :page(_), @is_part(@height(), layout), 0 <= offset <= size_of(@pages())
+
+  claim never panics
+  claim @branch(layout).has_byte_in(result.0, offset)
+  claim result.1 == size_of(pages_under(@children()[..result.0]))
+
+  proof @is_a_branch(layout)
+  found = match self {
+    :page(_) => panic("a page isn't a branch")
+    :shelf(shelf) => start_at(shelf.ruler, offset, proof_only(layout.tab_width))
+    :node(node) => start_at(node.ruler, offset, proof_only(layout.tab_width))
+  }
+
+  proof @branch(layout).marks_are_summed(found.0, layout)
+  found
+}
+
+inline fn start_at<T: Tally + Number>(
+  row: Ruler<T, T, 64>,
+  offset: Int,
+  tab_width: ProofOnly<Int>,
+) -> (Int, Int) {
+  proved require row.is_sound(tab_width), row.count > 0, 0 <= offset <= row.size()
+
+  claim never panics
+  claim 0 <= result.0 < row.count and result.1 == row.row(tab_width).up_to(result.0).size <= offset
+  claim result.0 == row.count - 1 or offset < row.row(tab_width).up_to(result.0 + 1).size
+
+  proof row.marks_are_ordered(tab_width)
   index = row.part_at_offset(offset)
-  (index, row.offset(index), row.offset(index + 1))
+  (index, row.offset(index))
 }
 
 // Takes out the parts after the first `kept`.
 simd fn Child.take_parts(edit self, kept: Int, layout: Layout) -> List<Part> {
+  proved require self is not :page(_), @is_sound(layout), 0 <= kept <= @children().size
+
+  spec lower = (old self).children()
+  claim never panics
+  claim self is not :page(_) and @is_sound(layout) and @height() == (old self).height()
+  claim @children() == lower[..kept] and children_of(result) == lower[kept..]
+  claim are_parts(result, @height() - 1, layout)
+  claim @pages() == pages_under(lower[..kept]) and (old self).pages() == @pages() + pages_in(result)
+
+  spec branch = @branch(layout)
+  proof {
+    @is_a_branch(layout)
+    children_split(lower, kept)
+  }
+
   var parts = List<Part>()
   parts.reserve(@count() - kept)
   match edit self {
     :page(_) => panic("a page isn't a branch")
     :shelf(shelf) => {
       for index in kept..shelf.ruler.count {
+        invariant branch.has_given(parts, kept, index)
+
         parts.push(Part {
           summary: shelf.ruler.part(index, layout.tab_width),
           child: :page(shelf.pages[index]),
@@ -187,22 +673,48 @@ simd fn Child.take_parts(edit self, kept: Int, layout: Layout) -> List<Part> {
       shelf.ruler.truncate(kept, proof_only(layout.tab_width))
     }
     :node(node) => {
-      for child in take node.children.split_off(kept) {
-        parts.push(Part { summary: node.ruler.part(kept + parts.size, layout.tab_width), child })
+      for index, child in take node.children.split_off(kept) {
+        invariant branch.has_given(parts, kept, kept + index)
+
+        parts.push(Part { summary: node.ruler.part(kept + index, layout.tab_width), child })
       }
 
       node.ruler.truncate(kept, proof_only(layout.tab_width))
     }
   }
 
+  prove branch.has_given(parts, kept, lower.size)
+  prove @children() == lower[..kept] and children_of(parts) == lower[kept..]
+  proof pages_are_below(self)
   parts
 }
 
 inline fn Child.push(edit self, take part: Part, layout: Layout) {
+  proved require self is not :page(_), @is_sound(layout), part.is_sound(@height() - 1, layout)
+  proved require @children().size < room_at(@height(), layout),
+    size_of(@pages() + part.child.pages()) <= max_size
+
+  claim never panics
+  claim self is not :page(_) and @is_sound(layout) and @height() == (old self).height()
+  claim @children() == (old self).children() + [part.child]
+    and @pages() == (old self).pages() + part.child.pages()
+
+  spec (lower, added) = (@children(), part.child)
+  proof {
+    @is_a_branch(layout)
+    texts_join(@pages(), added.pages())
+  }
+
   match edit self {
     :page(_) => panic("a page isn't a branch")
     :shelf(shelf) => {
       :page(leaf) = part.child else panic("a shelf holds pages")
+      proof {
+        prove added.pages() == [leaf]
+        one_page(leaf, layout.tab_width)
+        shelf_can_hold(shelf.ruler, shelf.held() + [leaf], layout)
+      }
+
       shelf.pages[shelf.ruler.count] = leaf
       shelf.ruler.push(part.summary, layout.tab_width)
     }
@@ -210,5 +722,12 @@ inline fn Child.push(edit self, take part: Part, layout: Layout) {
       node.ruler.push(part.summary, layout.tab_width)
       node.children.push(part.child)
     }
+  }
+
+  prove @children() == lower + [added]
+  proof {
+    pages_are_below(self)
+    one_child(added)
+    children_join(lower, [added])
   }
 }

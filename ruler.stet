@@ -61,6 +61,7 @@ pub spec fn Ruler.is_sound(self, tab_width: Int) -> Bool {
     @count == @parts.size < n
       and 1 <= tab_width <= 65_535
       and @row(tab_width).is_possible()
+      and @can_hold(@row(tab_width).total().size, tab_width)
       and @size() == @row(tab_width).total().size
       and @newlines() == @row(tab_width).total().newlines
   }

@@ -3,17 +3,26 @@
 // Between calls, every ruler is current, every page is at the same depth, and no two siblings that
 // are next to each other would fit in one. Only an empty text has an empty page. No character is
 // split between two pages, so each page can be read by itself.
-part editing, reshaping
+part editing, reshaping, proofs/branches
 
-import ./page { Caret, Layout, Page }
-import ./pool { Handle, Leaf, PageId, Pieces, Pool }
+import ./page { Caret, Layout, Page, pages_have_room, room }
+import ./pool {
+  Handle, Leaf, PageId, Pieces, Pool, pages_are_bounded, pages_of, replacing_part, replacing_within,
+  too_many_pages,
+}
+import ./proofs/pages {
+  cut_is_edit, edit_across, edit_in_context, edit_then_recut, is_edit, is_recut, one_page,
+  recut_in_context, recut_twice, size_of, sum_is_possible, summed, sums_join, text_of, texts_join,
+}
+import ./proofs/row { Row, mark_is_possible, mark_steps, marks_rise }
+import ./proofs/stretch { widest }
 import ./ruler { Ruler, Tally }
-import ./summary { Cursor, Summary, TabWidth }
+import ./summary { Cursor, Summary, TabWidth, max_size }
 import ./widths { continues_char, max_continuation }
 
 // A *branch* is a node or a shelf, and has a child for each part of its ruler.
 type Child = page(Handle) | shelf(Box<Shelf>) | node(Box<Node>)
-type Node { ruler: Ruler<Int, Int, 64>, children: List<Child> }
+type Node { ruler: Ruler<Int, Int, 64>, children: List<Child>, height: ProofOnly<Height> }
 
 // Most branches are just above the pages. Their numbers fit in 32 bits, which helps to keep them
 // all in the processor's cache.
@@ -26,6 +35,16 @@ pub type Tree {
   caret: Caret? = none,  // Where the last edit ended, if it was typed in the page that's in focus.
 }
 
+pub spec fn Tree.pages(self) -> List<Handle> { pages_under(@root.children) }
+
+// Whether the branches are sound, and the pool has the pages that they name.
+spec fn Tree.is_whole(self) -> Bool {
+  @pool.is_sound()
+    and @root.is_sound(@pool.layout)
+    and @pages().size > 0
+    and @pool.holds_all(@pages())
+}
+
 // The page that's being edited.
 type Focus {
   path: List<Int> = [],  // The child to take from each branch, starting at the root.
@@ -35,7 +54,7 @@ type Focus {
 
 pub fn Tree.new(text: [u8], layout: Layout) -> Tree {
   var pool = Pool(layout)
-  root = root_of(parts_of(pool.add(Pieces { middle: text })), edit pool)
+  root = root_of(parts_of(pool.add(Pieces { middle: text }), proof_only(layout)), edit pool)
   Tree { pool, root }
 }
 

@@ -1,0 +1,432 @@
+// What's below a branch, and what it means for one to be sound.
+part of tree
+
+// A node's height, which only the proofs keep. A page's is 0, and a shelf's is 1.
+spec data Height { levels: Int }
+
+spec fn Child.height(self) -> Int {
+  match self {
+    :page(_) => 0
+    :shelf(_) => 1
+    :node(node) => node.height.levels
+  }
+}
+
+spec fn Shelf.held(self) -> List<Handle> { @pages[..@ruler.count.clamp(0, 64)] }
+
+spec fn Shelf.children(self) -> List<Child> { @held().map(leaf => Child.page(leaf)) }
+
+spec fn Child.children(self) -> List<Child> {
+  match self {
+    :page(_) => []
+    :shelf(shelf) => shelf.children()
+    :node(node) => node.children
+  }
+}
+
+// All the pages at or below a child, in order.
+spec fn Child.pages(self) -> List<Handle> {
+  opaque
+
+  match self {
+    :page(leaf) => [leaf]
+    :shelf(shelf) => shelf.held()
+    :node(node) => node.children.flat_map(lower => lower.pages())
+  }
+}
+
+spec fn pages_under(children: [Child]) -> List<Handle> {
+  opaque
+
+  claim children.size > 0 or result.size == 0
+
+  children.flat_map(lower => lower.pages())
+}
+
+spec fn children_of(row: [Part]) -> List<Child> { row.map(part => part.child) }
+
+spec fn pages_in(row: [Part]) -> List<Handle> { pages_under(children_of(row)) }
+
+// The most children that a branch has room for. A shelf's columns have to fit in 32 bits, even if
+// each of its pages is full of tabs.
+spec fn room_at(height: Int, layout: Layout) -> Int {
+  if height != 1 { return 63 }
+  min(
+    63,
+    Int(i32.max_value()) / max(widest(layout.page_size() + layout.slack(), layout.tab_width), 1),
+  )
+}
+
+spec fn Shelf.is_sound(self, layout: Layout) -> Bool {
+  @ruler.is_sound(layout.tab_width)
+    and @ruler.count <= room_at(1, layout)
+    and every k in 0..@ruler.count {
+      @pages[k].fits(layout) and @ruler.parts[k] == @pages[k].stretch(layout.tab_width)
+    }
+}
+
+spec fn Node.is_sound(self, layout: Layout) -> Bool {
+  decreases (max(@height.levels, 0), 0)
+
+  @ruler.is_sound(layout.tab_width)
+    and @ruler.count == @children.size
+    and @height.levels >= 2
+    and every k in 0..@children.size {
+      @children[k].height() == @height.levels - 1
+        and @children[k].is_sound(layout)
+        and @children[k].pages().size > 0
+        and @ruler.parts[k] == summed(@children[k].pages(), layout.tab_width)
+    }
+}
+
+// Whether each ruler at or below a child has its children's summaries, and its pages are all at
+// one depth.
+spec fn Child.is_sound(self, layout: Layout) -> Bool {
+  decreases (max(@height(), 0), 1)
+
+  match self {
+    :page(leaf) => leaf.fits(layout)
+    :shelf(shelf) => shelf.is_sound(layout)
+    :node(node) => node.is_sound(layout)
+  }
+}
+
+spec fn Child.is_part(self, height: Int, layout: Layout) -> Bool {
+  @height() == height and @is_sound(layout) and @pages().size > 0
+}
+
+spec fn Part.is_sound(self, height: Int, layout: Layout) -> Bool {
+  @child.is_part(height, layout)
+    and @summary.sums_up(summed(@child.pages(), layout.tab_width), layout.tab_width)
+}
+
+spec fn are_parts(row: [Part], height: Int, layout: Layout) -> Bool {
+  every k in 0..row.size { row[k].is_sound(height, layout) }
+}
+
+spec fn height_of(row: [Part]) -> Int {
+  if row.size > 0 { row[0].child.height() } else { 0 }
+}
+
+// A node or a shelf, apart from how it's stored.
+spec data Branch { row: Row, children: List<Child>, height: Int }
+
+spec fn Node.branch(self, layout: Layout) -> Branch {
+  Branch { row: @ruler.row(layout.tab_width), children: @children, height: @height.levels }
+}
+
+spec fn Shelf.branch(self, layout: Layout) -> Branch {
+  Branch { row: @ruler.row(layout.tab_width), children: @children(), height: 1 }
+}
+
+spec fn Child.branch(self, layout: Layout) -> Branch {
+  match self {
+    :page(_) => Branch {
+      row: Row { parts: [], tab_width: layout.tab_width },
+      children: [],
+      height: 0,
+    }
+    :shelf(shelf) => shelf.branch(layout)
+    :node(node) => node.branch(layout)
+  }
+}
+
+spec fn Branch.is_sound(self, layout: Layout) -> Bool {
+  @row.tab_width == layout.tab_width
+    and @row.is_possible()
+    and @row.parts.size == @children.size
+    and every k in 0..@children.size {
+      @children[k].is_part(@height - 1, layout)
+        and @row.parts[k] == summed(@children[k].pages(), layout.tab_width)
+    }
+}
+
+proof fn children_join(a: [Child], b: [Child]) {
+  claim pages_under(a + b) == pages_under(a) + pages_under(b)
+
+  flat_map_join(a, b, lower => lower.pages())
+}
+
+proof fn one_child(child: Child) { claim pages_under([child]) == child.pages() }
+
+proof fn children_split(children: [Child], cut: Int) {
+  require 0 <= cut <= children.size
+
+  claim pages_under(children) == pages_under(children[..cut]) + pages_under(children[cut..])
+
+  prove children == children[..cut] + children[cut..]
+
+  children_join(children[..cut], children[cut..])
+}
+
+proof fn around_child(children: [Child], index: Int) {
+  require 0 <= index < children.size
+
+  spec (before, after) = (pages_under(children[..index]), pages_under(children[index + 1..]))
+
+  claim pages_under(children[..index + 1]) == before + children[index].pages()
+  claim pages_under(children[index..]) == children[index].pages() + after
+  claim pages_under(children) == before + children[index].pages() + after
+
+  one_child(children[index])
+  prove children[..index + 1] == children[..index] + [children[index]]
+  children_join(children[..index], [children[index]])
+  prove children[index..] == [children[index]] + children[index + 1..]
+  children_join([children[index]], children[index + 1..])
+  children_split(children, index + 1)
+}
+
+proof fn rows_join(a: [Part], b: [Part]) {
+  claim pages_in(a + b) == pages_in(a) + pages_in(b)
+
+  prove children_of(a + b) == children_of(a) + children_of(b)
+
+  children_join(children_of(a), children_of(b))
+}
+
+proof fn one_part(part: Part) {
+  claim pages_in([part]) == part.child.pages()
+
+  prove children_of([part]) == [part.child]
+
+  one_child(part.child)
+}
+
+proof fn around_part(row: [Part], index: Int) {
+  require 0 <= index < row.size
+
+  spec (before, after) = (pages_in(row[..index]), pages_in(row[index + 1..]))
+
+  claim pages_in(row[..index + 1]) == before + row[index].child.pages()
+  claim pages_in(row[index..]) == row[index].child.pages() + after
+  claim pages_in(row) == before + row[index].child.pages() + after
+
+  children = children_of(row)
+  prove children_of(row[..index]) == children[..index]
+    and children_of(row[index..]) == children[index..]
+  prove children_of(row[..index + 1]) == children[..index + 1]
+    and children_of(row[index + 1..]) == children[index + 1..]
+  around_child(children, index)
+}
+
+proof fn pages_as_children(pages: [Handle], children: [Child]) {
+  require children.size == pages.size,
+    every k in 0..pages.size { children[k] == Child.page(pages[k]) }
+  decreases pages.size
+
+  claim pages_under(children) == pages
+
+  if pages.size > 0 {
+    last = pages.size - 1
+    pages_as_children(pages[..last], children[..last])
+    around_child(children, last)
+    prove children[last].pages() == [pages[last]]
+  }
+}
+
+proof fn pages_are_below(branch: Child) {
+  require branch is not :page(_)
+
+  claim branch.pages() == pages_under(branch.children())
+
+  if branch is :shelf(shelf) { pages_as_children(shelf.held(), shelf.children()) }
+}
+
+proof fn Part.page_fits(self, layout: Layout) {
+  require @is_sound(0, layout)
+
+  claim 0 <= @summary.size <= room
+
+  pages_have_room(layout)
+  if @child is :page(leaf) {
+    prove @child.pages() == [leaf]
+    one_page(leaf, 1)
+  }
+}
+
+proof fn Shelf.is_a_branch(self, layout: Layout) {
+  require @is_sound(layout)
+
+  claim @branch(layout).is_sound(layout) and pages_under(@children()) == @held()
+
+  pages_as_children(@held(), @children())
+  prove every k in 0..@ruler.count {
+    @children()[k].is_part(0, layout)
+      and @ruler.parts[k] == summed(@children()[k].pages(), layout.tab_width)
+  } by {
+    prove @children()[k].pages() == [@pages[k]]
+    one_page(@pages[k], layout.tab_width)
+  }
+}
+
+proof fn Child.is_a_branch(self, layout: Layout) {
+  require @is_sound(layout), self is not :page(_)
+
+  spec branch = @branch(layout)
+
+  claim branch.is_sound(layout)
+    and branch.children == @children()
+    and branch.height == @height() >= 1
+  claim @pages() == pages_under(@children()) and (@pages().size > 0) == (@children().size > 0)
+  claim branch.row.total() == summed(@pages(), layout.tab_width)
+    and @children().size <= room_at(@height(), layout)
+
+  pages_are_below(self)
+  if self is :shelf(shelf) { shelf.is_a_branch(layout) }
+  branch.marks_are_summed(branch.children.size, layout)
+  prove branch.children[..branch.children.size] == branch.children
+  if branch.children.size > 0 { around_child(branch.children, 0) }
+}
+
+// Each mark is the sum of the pages before it.
+proof fn Branch.marks_are_summed(self, index: Int, layout: Layout) {
+  require @is_sound(layout), 0 <= index <= @children.size
+  decreases index
+
+  claim @row.up_to(index) == summed(pages_under(@children[..index]), layout.tab_width)
+
+  mark_is_possible(@row, 0)
+  if index > 0 {
+    @marks_are_summed(index - 1, layout)
+    mark_steps(@row, index - 1)
+    around_child(@children, index - 1)
+    sums_join(pages_under(@children[..index - 1]), @children[index - 1].pages(), layout.tab_width)
+  }
+}
+
+// Whether `parts` are the children from `start` up to `end`, with their summaries.
+spec fn Branch.has_given(self, parts: [Part], start: Int, end: Int) -> Bool {
+  0 <= start <= end <= min(@children.size, @row.parts.size)
+    and parts.size == end - start
+    and every k in 0..parts.size {
+      parts[k].child == @children[start + k]
+        and parts[k].summary.sums_up(@row.parts[start + k], @row.tab_width)
+    }
+}
+
+// Whether a child holds the byte at `offset`, or else is the last.
+spec fn Branch.has_byte_in(self, index: Int, offset: Int) -> Bool {
+  0 <= index < @children.size
+    and @row.up_to(index).size <= offset
+    and (index == @children.size - 1 or offset < @row.up_to(index + 1).size)
+}
+
+// A range begins in the child that has its first byte, and ends in the one that has its last.
+proof fn Child.range_is_found(self, start: Int, end: Int, first: Int, last: Int, layout: Layout) {
+  require self is not :page(_), @is_sound(layout), 0 <= start <= end <= size_of(@pages())
+  require @branch(layout).has_byte_in(first, start),
+    @branch(layout).has_byte_in(last, max(end - 1, start))
+
+  spec lower = @children()
+  spec base = size_of(pages_under(lower[..first]))
+
+  claim 0 <= first <= last < lower.size
+  claim @pages()
+    == pages_under(lower[..first])
+      + pages_under(lower[first..last + 1])
+      + pages_under(lower[last + 1..])
+  claim size_of(pages_under(lower[..last]))
+    == base + size_of(pages_under(lower[first..last]))
+    <= end
+  claim base <= start <= base + size_of(lower[first].pages())
+  claim end <= base + size_of(pages_under(lower[first..last + 1])) <= max_size
+
+  branch = @branch(layout)
+  @is_a_branch(layout)
+  if last < first { marks_rise(branch.row, last + 1, first, 0) }
+  marks_rise(branch.row, last + 1, lower.size, 0)
+  mark_steps(branch.row, first)
+  branch.marks_are_summed(first, layout)
+  branch.marks_are_summed(last, layout)
+  branch.marks_are_summed(last + 1, layout)
+  children_split(lower, last + 1)
+  prove lower[..last + 1] == lower[..first] + lower[first..last + 1]
+  prove lower[..last] == lower[..first] + lower[first..last]
+  children_join(lower[..first], lower[first..last + 1])
+  children_join(lower[..first], lower[first..last])
+  texts_join(pages_under(lower[..first]), pages_under(lower[first..last + 1]))
+  texts_join(pages_under(lower[..first]), pages_under(lower[first..last]))
+}
+
+// A shelf's 32-bit totals are wide enough for any pages that it has room for.
+proof fn shelf_can_hold(ruler: Ruler<i32, i32, 64>, pages: [Handle], layout: Layout) {
+  require pages.size <= room_at(1, layout), every k in 0..pages.size { pages[k].fits(layout) }
+
+  claim ruler.can_hold(size_of(pages), layout.tab_width)
+
+  most = layout.page_size() + layout.slack()
+  pages_have_room(layout)
+  pages_are_bounded(pages, most)
+  prove pages.size * most <= 63 * room
+  prove widest(size_of(pages), layout.tab_width) <= pages.size * widest(most, layout.tab_width)
+  prove pages.size * widest(most, layout.tab_width) <= Int(i32.max_value())
+}
+
+// Whether a pool has the pages `now` in place of `was`, with the same text.
+spec fn has_recut(earlier: Pool, later: Pool, was: [Handle], now: [Handle]) -> Bool {
+  later.has_replaced(earlier, was, now) and is_recut(was, now)
+}
+
+proof fn recutting_within(
+  earlier: Pool,
+  later: Pool,
+  left: [Handle],
+  was: [Handle],
+  now: [Handle],
+  right: [Handle],
+) {
+  require earlier.holds_all(left + was + right), has_recut(earlier, later, was, now)
+
+  claim has_recut(earlier, later, left + was + right, left + now + right)
+
+  replacing_within(earlier, later, left, was, now, right)
+  recut_in_context(left, was, now, right)
+}
+
+// One step of a longer change, which works on the first few pages.
+proof fn recutting_front(
+  first: Pool,
+  earlier: Pool,
+  later: Pool,
+  whole: [Handle],
+  was: [Handle],
+  now: [Handle],
+  right: [Handle],
+) {
+  require has_recut(first, earlier, whole, was + right), has_recut(earlier, later, was, now)
+
+  claim has_recut(first, later, whole, now + right)
+
+  prove [] + was + right == was + right and [] + now + right == now + right
+
+  replacing_part(first, earlier, later, whole, [], was, now, right)
+  recut_in_context([], was, now, right)
+  recut_twice(whole, was + right, now + right)
+}
+
+proof fn replacing_front(
+  first: Pool,
+  earlier: Pool,
+  later: Pool,
+  whole: [Handle],
+  was: [Handle],
+  now: [Handle],
+  right: [Handle],
+) {
+  require earlier.has_replaced(first, whole, was + right), later.has_replaced(earlier, was, now)
+
+  claim later.has_replaced(first, whole, now + right)
+
+  prove [] + was + right == was + right and [] + now + right == now + right
+
+  replacing_part(first, earlier, later, whole, [], was, now, right)
+}
+
+proof fn holds_middle(pool: Pool, left: [Handle], middle: [Handle], right: [Handle]) {
+  require pool.holds_all(left + middle + right)
+
+  claim pool.holds_all(middle)
+
+  pool.holds_each(left + middle, right)
+  pool.holds_each(left, middle)
+}
