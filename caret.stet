@@ -36,6 +36,11 @@ pub spec fn Page.has_caret(self, caret: Caret, start: Cursor, tab_width: Int) ->
 }
 
 pub inline fn Caret.place(self, tab_width: TabWidth) -> Cursor {
+  proved require @is_in_range(tab_width)
+
+  claim never panics
+  claim result.is_after(@chunk_start, @before.stretch(), tab_width)
+
   @chunk_start.after(@before, tab_width)
 }
 

@@ -4,14 +4,39 @@ part of tree
 
 // Replaces the bytes from `start` up to `end`.
 pub fn Tree.replace(edit self, start: Int, end: Int, bytes: [u8]) {
-  require 0 <= start <= end <= @size()
+  proved require @is_sound(), 0 <= start <= end <= @text().size
+
+  claim never panics except [too_many_pages, "deep recursion"]
+  claim @is_sound() and @has_made_edit(old self, start, end, bytes)
 
   if not @type_at_caret(start, end, bytes) { @replace_elsewhere(start, end, bytes) }
+}
+
+pub spec fn Tree.has_made_edit(self, earlier: Tree, start: Int, end: Int, bytes: [u8]) -> Bool {
+  0 <= start <= end <= earlier.text().size
+    and @text() == edited(earlier.text(), start, end, bytes)
+    and @tab_width() == earlier.tab_width()
 }
 
 // Makes an edit that ends at the caret, if it's within the caret's chunk and the tree can keep its
 // shape. Otherwise it returns false.
 simd fn Tree.type_at_caret(edit self, start: Int, end: Int, bytes: [u8]) -> Bool {
+  proved require @is_sound(), 0 <= start <= end <= @text().size
+
+  claim never panics except ["deep recursion"]
+  claim if result {
+    @is_sound() and @has_made_edit(old self, start, end, bytes)
+  } else {
+    identical(self, old self)
+  }
+
+  proof if @caret is some(was) {
+    @caret_is_scanned(was)
+    @root_is_scanned()
+    @focus_is_read()
+    @page_is_read(@focus.place.page, @focus.start.offset)
+  }
+
   edit caret = @caret else return false
   if end != caret.offset or not caret.reaches(start) { return false }
 
@@ -25,12 +50,25 @@ simd fn Tree.type_at_caret(edit self, start: Int, end: Int, bytes: [u8]) -> Bool
   // The next page may begin with stray bytes that would complete a character.
   if end == caret.page_start + found.marks.size and end < @root.ruler.size() { return false }
 
-  if @pool.type_at(id, edit caret, start, bytes, proof_only(Cursor {})) {
-    set_summary(edit @root.value, @focus.path, @pool.leaf(id).summary, layout.tab_width)
+  prove not continues(bytes, 0) and not continues((old self).text(), end)
+  has_moved = @pool.type_at(id, edit caret, start, bytes, @focus.start)
+  spec (place, changed) = (@focus.place, @pool.handle(id))
+  proof editing_in_focus(old @pool, @pool, place, changed, start, end, bytes)
+  if has_moved {
+    set_summary(edit @root.value, @focus.path, @pool.leaf(id), layout, @focus.place)
   } else {
-    grow(edit @root.value, @focus.path, growth, layout)
+    grow(
+      edit @root.value,
+      @focus.path,
+      growth,
+      proof_only(changed),
+      proof_only(layout),
+      @focus.place,
+    )
   }
 
+  @focus.place = proof_only(place.with_page(changed))
+  proof @focus.place.has_all(@root.children, @focus.path)
   true
 }
 
@@ -38,29 +76,92 @@ inline fn Focus.allows(self, size: Int, layout: Layout) -> Bool {
   @least_size <= size <= layout.page_size() + layout.slack()
 }
 
-// Changes the size of the page at the end of a path.
-simd fn grow(edit node: Node, path: [Int], growth: Int, layout: Layout) {
-  node.ruler.grow(path[0], growth, proof_only(layout.tab_width))
+// Changes the size of the page at the end of a path, which is now `changed`.
+simd fn grow(
+  edit node: Node,
+  path: [Int],
+  growth: Int,
+  changed: ProofOnly<Handle>,
+  layout: ProofOnly<Layout>,
+  place: ProofOnly<Among>,
+) {
+  proved require node.can_change(path, place, changed, layout)
+  proved require changed.stretch(layout.tab_width)
+    == place.page.stretch(layout.tab_width).grown(growth)
+
+  claim never panics except ["deep recursion"]
+  claim node.has_changed(old node, path, place.with_page(changed), layout)
+  claim node.ruler.row(layout.tab_width).total()
+    == (old node).ruler.row(layout.tab_width).total().grown(growth)
+
+  proof node.going_down(path, place, changed, layout)
+  spec (inner, earlier) = (inner_place(node.children, path, place.page), node.children[path[0]])
+  proof earlier.is_a_branch(layout)
   match edit node.children[path[0]] {
-    :node(lower) => grow(edit lower.value, path[1..], growth, layout)
-    :shelf(shelf) => shelf.ruler.grow(path[1], growth, proof_only(layout.tab_width))
+    :node(lower) => grow(edit lower.value, path[1..], growth, changed, layout, proof_only(inner))
+    :shelf(shelf) => {
+      spec was = shelf.value
+      proof {
+        was.changing_page(path[1..], inner, changed, layout)
+        measured_is_possible(changed.text, 0, changed.text.size, layout.tab_width)
+      }
+
+      shelf.ruler.grow(path[1], growth, proof_only(layout.tab_width))
+      shelf.pages[path[1]].text = proof_only(changed.text)
+      prove shelf.pages[path[1]] == changed and shelf.is_sound(layout)
+      proof shelf.changed_page(was, path[1..], inner, changed)
+    }
     :page(_) => panic("pages are on shelves")
   }
+
+  proof {
+    coming_up((old node).children, node.children, path, place, changed)
+    node.children[path[0]].is_a_branch(layout)
+    inner.with_page(changed).has_all(node.children[path[0]].children(), path[1..])
+    sum_is_possible(node.children[path[0]].pages(), layout.tab_width)
+  }
+
+  node.ruler.grow(path[0], growth, proof_only(layout.tab_width))
 }
 
 // Changes the summary of the page at the end of a path.
-simd fn set_summary(edit node: Node, path: [Int], leaf: Summary, tab_width: TabWidth) {
-  var part = leaf
+simd fn set_summary(
+  edit node: Node,
+  path: [Int],
+  leaf: Leaf,
+  layout: Layout,
+  place: ProofOnly<Among>,
+) {
+  proved require node.can_change(path, place, leaf.page, layout), leaf.is_sound(layout)
+
+  claim never panics except ["deep recursion"]
+  claim node.has_changed(old node, path, place.with_page(leaf.page), layout)
+
+  proof node.going_down(path, place, leaf.page, layout)
+  spec inner = inner_place(node.children, path, place.page)
+  tab_width = layout.tab_width
+  var part = leaf.summary
   match edit node.children[path[0]] {
     :node(lower) => {
-      set_summary(edit lower.value, path[1..], leaf, tab_width)
+      set_summary(edit lower.value, path[1..], leaf, layout, proof_only(inner))
       part = lower.ruler.summary(tab_width)
     }
     :shelf(shelf) => {
-      _ = shelf.ruler.set(path[1], leaf, tab_width)
+      spec was = shelf.value
+      proof was.changing_page(path[1..], inner, leaf.page, layout)
+      _ = shelf.ruler.set(path[1], leaf.summary, tab_width)
+      shelf.pages[path[1]].text = leaf.page.text
+      prove shelf.pages[path[1]] == leaf.page and shelf.is_sound(layout)
+      proof shelf.changed_page(was, path[1..], inner, leaf.page)
       part = shelf.ruler.summary(tab_width)
     }
     :page(_) => panic("pages are on shelves")
+  }
+
+  proof {
+    coming_up((old node).children, node.children, path, place, leaf.page)
+    node.children[path[0]].is_a_branch(layout)
+    inner.with_page(leaf.page).has_all(node.children[path[0]].children(), path[1..])
   }
 
   _ = node.ruler.set(path[0], part, tab_width)
@@ -69,35 +170,109 @@ simd fn set_summary(edit node: Node, path: [Int], leaf: Summary, tab_width: TabW
 // Focuses on the page that holds the byte at `offset`, or else on the last page, and returns the
 // place where it starts.
 simd fn Tree.focus_on(edit self, offset: Int) -> Cursor {
-  layout = @pool.layout
+  proved require @has_sound_pages(), 0 <= offset <= @text().size
+
+  claim never panics
+  claim identical(self, Tree { ..old self, focus: @focus }) and @is_focused()
+  claim result == @focus.start and 0 <= offset - result.offset <= @focus.place.page.text.size
+
   var start = Cursor {}, path = @focus.path.take()
   path.clear()
-  shelf = @descend(row => {
-    index = enter_at_offset(row, offset, edit start, layout.tab_width)
-    path.push(index)
-    index
-  })
-
-  index = enter_at_offset(shelf.ruler, offset, edit start, layout.tab_width)
+  shelf = @trace_path(offset, edit start, edit path)
+  spec spot = spot_at(@root.children, path)
+  index = @enter_shelf(shelf, :offset(offset), edit start)
+  proof path_goes_on(@root.children, path, index)
   path.push(index)
-  var least_size = if shelf.ruler.size_of(index) == @size() { 0 } else { 1 }
-  for neighbor in [index - 1, index + 1] {
-    if 0 <= neighbor < shelf.ruler.count {
-      least_size = max(least_size, layout.page_size() - shelf.ruler.size_of(neighbor) + 1)
-    }
+
+  spec (found, leaf) = (spot_at(@root.children, path), shelf.pages[index])
+  spec place = Among { before: found.before, page: leaf, after: found.after }
+  proof {
+    prove place.is_at(@root.children, path)
+    texts_join(spot.before, pages_under(shelf.children()[..index]))
+    one_page(leaf, 1)
+    Goal.offset(offset).is_local(@text(), start, leaf.text.size, 0, @tab_width())
+    place.has_all(@root.children, path)
+    prove place.all() == [] + place.before + ([leaf] + place.after)
+    middle_lies_at([], place.before, [leaf] + place.after, @text(), 0)
+    pages_are_scanned(place.before, @text(), 0, @tab_width())
   }
 
-  id = shelf.pages[index].id
-  @focus = Focus { path, id, least_size }
+  (id, least_size) = (shelf.pages[index].id, @least_size(shelf, index))
+  @focus = Focus { path, id, least_size, place: proof_only(place), start: proof_only(start) }
   start
+}
+
+// Walks down to the shelf that has an offset as `descend` does, and notes the way there.
+inline fn Tree.trace_path(
+  self,
+  offset: Int,
+  edit start: Cursor,
+  edit path: List<Int>,
+) -> read Shelf {
+  from self
+  proved require @has_sound_pages(), 0 <= offset <= @text().size, start == Cursor {}, path.size == 0
+
+  claim never panics
+  claim result.is_sound(@pool.layout)
+    and @has_goal_in(pages_under(result.children()), :offset(offset), start)
+  claim @is_traced(path, result.children(), start) and path.size > 0
+
+  proof @starting(:offset(offset))
+  var node: read Node = @root.value
+  loop {
+    invariant node.is_sound(@pool.layout)
+      and @has_goal_in(pages_under(node.children), :offset(offset), start)
+    invariant @is_traced(path, node.children, start)
+
+    spec levels = node.height.levels
+
+    decreases levels
+
+    index = @enter_node(node, :offset(offset), edit start)
+    proof if path.size > 0 {
+      path_goes_on(@root.children, path, index)
+      texts_join(spot_at(@root.children, path).before, pages_under(node.children[..index]))
+    }
+
+    path.push(index)
+    match node.children[index] {
+      :node(lower) => node = lower.value
+      :shelf(shelf) => return shelf.value
+      :page(_) => panic("pages are on shelves")
+    }
+  }
+}
+
+// Returns the size below which one of a shelf's pages would have to be merged or dropped.
+inline fn Tree.least_size(self, shelf: Shelf, index: Int) -> Int {
+  proved require @has_sound_pages(), shelf.is_sound(@pool.layout), 0 <= index < shelf.ruler.count
+
+  claim never panics
+
+  proof pages_have_room(@pool.layout)
+  (ruler, page_size) = (shelf.ruler, @pool.layout.page_size())
+  var least = if ruler.size_of(index) == @size() { 0 } else { 1 }
+  if index > 0 { least = max(least, page_size - ruler.size_of(index - 1) + 1) }
+  if index + 1 < ruler.count { least = max(least, page_size - ruler.size_of(index + 1) + 1) }
+  least
 }
 
 // Makes an edit that the caret can't take where it is.
 fn Tree.replace_elsewhere(edit self, start: Int, end: Int, bytes: [u8]) {
+  proved require @is_sound(), 0 <= start <= end <= @text().size
+
+  claim never panics except [too_many_pages, "deep recursion"]
+  claim @is_sound() and @has_made_edit(old self, start, end, bytes)
+
   layout = @pool.layout
   @caret = none
   if max(end - start, bytes.size) <= layout.page_size() {
     page_start = @focus_on(start)
+    proof {
+      @focus_is_read()
+      @page_is_read(@focus.place.page, page_start.offset)
+    }
+
     @caret = @pool.page(@focus.id).caret_for(start, end, page_start, layout.tab_width)
     if @type_at_caret(start, end, bytes) { return }
 
@@ -105,15 +280,19 @@ fn Tree.replace_elsewhere(edit self, start: Int, end: Int, bytes: [u8]) {
     if @replace_in_focus(start, end, bytes, page_start.offset) { return }
   }
 
+  prove @is_sound() and @text() == (old self).text()
   if continues_char(bytes.first()) or continues_char(@byte_at(end)) {
     @splice_with_neighbors(start, end, bytes)
   } else {
+    proof edit_between_chars(@text(), start, end, bytes)
     @splice(start, end, bytes)
   }
 
   // Unused pages are kept for later edits. But an edit that removes most of the text can afford to
   // index the rest again, and so give them back.
+  prove @is_sound() and @has_made_edit(old self, start, end, bytes)
   if end - start > @size() and @pool.unused_count() > max_idle_pages {
+    prove @text()[0..@text().size] == @text()
     self = Tree(@bytes(0, @size()), @pool.layout)
   }
 }
@@ -123,6 +302,22 @@ const max_idle_pages = 256
 // Makes an edit in the page that's in focus, if the tree can keep its shape and that page has every
 // byte that could share a character with the edit's. Otherwise it returns false.
 fn Tree.replace_in_focus(edit self, start: Int, end: Int, bytes: [u8], page_start: Int) -> Bool {
+  proved require @is_sound(), @caret is none, @is_focused(), page_start == @focus.start.offset
+  proved require 0 <= start <= end <= @text().size
+
+  claim never panics except ["deep recursion"]
+  claim if result {
+    @is_sound() and @has_made_edit(old self, start, end, bytes)
+  } else {
+    identical(self, old self)
+  }
+
+  proof {
+    @root_is_scanned()
+    @focus_is_read()
+    @page_is_read(@focus.place.page, page_start)
+  }
+
   (layout, id) = (@pool.layout, @focus.id)
   size = @pool.page(id).marks.size
   if max(start - max_continuation, 0) < page_start
@@ -132,7 +327,10 @@ fn Tree.replace_in_focus(edit self, start: Int, end: Int, bytes: [u8], page_star
   }
 
   @pool.replace(id, start - page_start, end - page_start, bytes)
-  set_summary(edit @root.value, @focus.path, @pool.leaf(id).summary, layout.tab_width)
+  spec changed = @pool.handle(id)
+  proof editing_in_focus(old @pool, @pool, @focus.place, changed, start, end, bytes)
+  set_summary(edit @root.value, @focus.path, @pool.leaf(id), layout, @focus.place)
+  proof @focus.place.with_page(changed).has_all(@root.children, @focus.path)
   true
 }
 
@@ -140,10 +338,22 @@ fn Tree.replace_in_focus(edit self, start: Int, end: Int, bytes: [u8], page_star
 // splice cuts its new bytes only between characters, so this widens it to take in the whole of any
 // such character.
 fn Tree.splice_with_neighbors(edit self, start: Int, end: Int, bytes: [u8]) {
+  proved require @is_sound(), @caret is none, 0 <= start <= end <= @text().size
+
+  claim never panics except [too_many_pages, "deep recursion"]
+  claim @is_sound() and @has_made_edit(old self, start, end, bytes)
+
+  proof @root_is_scanned()
   wide_start = max(start - max_continuation, 0)
   var wide_end = end
-  while wide_end < end + max_continuation and continues_char(@byte_at(wide_end)) { wide_end += 1 }
+  while wide_end < end + max_continuation and continues_char(@byte_at(wide_end)) {
+    invariant end <= wide_end <= min(end + max_continuation, @text().size)
+    invariant every i in end..wide_end { continues(@text(), i) }
 
+    wide_end += 1
+  }
+
+  proof widened_edit(@text(), start, end, bytes, wide_end)
   widened = concat([@bytes(wide_start, start), bytes, @bytes(end, wide_end)])
   @splice(wide_start, wide_end, widened)
 }

@@ -4,8 +4,7 @@ part caret, proofs/page
 
 import ./chunk { Chunk }
 import ./proofs/chars {
-  are_copied, char_is_copied, char_shape, continues, copies_read_alike, first_byte, one_byte_width,
-  read_alike,
+  are_copied, char_is_copied, char_shape, continues, copies_read_alike, one_byte_width, read_alike,
 }
 import ./proofs/row { mark_is_possible, mark_steps }
 import ./proofs/stretch {
@@ -13,7 +12,7 @@ import ./proofs/stretch {
   measured_is_possible, measured_splits, one_char_is_measured, same_line,
 }
 import ./ruler { Ruler }
-import ./scan { char_size, char_width, edited, is_inside_char, line_at, width_at }
+import ./scan { char_size, char_width, first_byte, edited, is_inside_char, line_at, width_at }
 import ./summary { Cursor, Summary, TabWidth, max_column, max_size }
 import ./widths {
   block_size, continues_char, guessed_width, is_continuation, is_regular_at, lanes_before,

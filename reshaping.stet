@@ -4,18 +4,21 @@ part of tree
 
 // Replaces a range, and reshapes the tree around it.
 fn Tree.splice(edit self, start: Int, end: Int, bytes: [u8]) {
-  proved require @is_whole(), 0 <= start <= end <= size_of(@pages())
+  proved require @is_sound(), @caret is none, 0 <= start <= end <= @text().size
+  proved require joins_no_chars(@text(), start, end, bytes)
 
   claim never panics except [too_many_pages, "deep recursion"]
-  claim @is_whole() and is_edit((old self).pages(), @pages(), start, end, bytes)
-  claim @pool.layout == old @pool.layout
+  claim @is_sound() and @has_made_edit(old self, start, end, bytes)
 
   top = replace(edit @root, empty_node(proof_only(@root.height)))
   proof pages_are_below(:node(top))
   row = spliced(:node(top), start, end, bytes, edit @pool)
   spec edited_pages = pages_in(row)
   @root = root_of(row, edit @pool)
-  proof edit_then_recut((old self).pages(), edited_pages, @pages(), start, end, bytes)
+  proof {
+    edit_then_recut((old self).pages(), edited_pages, @pages(), start, end, bytes)
+    edit_splits_none((old self).pages(), @pages(), start, end, bytes)
+  }
 }
 
 // A child that's been taken out of its parent. Its summary comes with it, so that moving it doesn't

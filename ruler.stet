@@ -590,7 +590,24 @@ pub inline fn Ruler.part_at_position(
 
 // Guesses how far into a part a position is, from how many lines and columns it's past the part's
 // start, as if they were spread evenly. Returns none if that's unlikely to come close.
-pub inline fn Ruler.likely_offset(self, index: Int, lines: Int, columns: Int) -> Int? {
+pub inline fn Ruler.likely_offset(
+  self,
+  index: Int,
+  lines: Int,
+  columns: Int,
+  tab_width: ProofOnly<Int>,
+) -> Int? {
+  proved require 0 <= index < @count, @is_sound(tab_width), @size() <= 1 << 30
+  proved require 0 <= lines <= @parts[index].newlines, lines > 0 or columns >= 0
+
+  claim never panics
+  claim if result is some(offset) { 0 <= offset <= 1 << 30 }
+
+  proof {
+    mark_steps(@row(tab_width), index)
+    marks_fit(@row(tab_width))
+  }
+
   newlines = @line(index + 1) - @line(index)
   if newlines == 0 {
     width = max(@column(index + 1) - @column(index), 1)

@@ -23,6 +23,16 @@ pub spec fn is_inside_char(text: [u8], at: Int) -> Bool {
   char_size(text, at - 1) > 1 or char_size(text, at - 2) > 2 or char_size(text, at - 3) > 3
 }
 
+// Where the character that holds the byte at `at` starts.
+pub spec fn first_byte(text: [u8], at: Int) -> Int {
+  claim at - 3 <= result <= at and (result < at) == is_inside_char(text, at)
+  claim result == at or result + char_size(text, result) > at
+
+  if char_size(text, at - 1) > 1 { return at - 1 }
+  if char_size(text, at - 2) > 2 { return at - 2 }
+  if char_size(text, at - 3) > 3 { at - 3 } else { at }
+}
+
 // The width of the one character that `bytes` spell.
 pub spec fn char_width(bytes: [u8]) -> Int {
   opaque
@@ -65,6 +75,23 @@ pub spec fn column_at(text: [u8], offset: Int, tab_width: Int) -> Int {
   } else {
     column + width_at(text, offset - 1)
   }
+}
+
+// Whether `offset` is at an LF, a CR LF or the end of the text.
+pub spec fn is_line_end(text: [u8], offset: Int) -> Bool {
+  require 0 <= offset <= text.size
+
+  offset == text.size
+    or text[offset] == '\n'
+    or (text[offset] == '\r' and text.get(offset + 1) == '\n')
+}
+
+// Whether a scan for a line and column would stop at `offset`, if it got that far.
+pub spec fn stops_jump(text: [u8], offset: Int, line: Int, column: Int, tab_width: Int) -> Bool {
+  0 <= offset <= text.size
+    and tab_width >= 1
+    and line_at(text, offset) == line
+    and (is_line_end(text, offset) or column_at(text, offset + 1, tab_width) > column)
 }
 
 // A text with the bytes from `start` up to `end` replaced.

@@ -7,6 +7,8 @@
 pub module
 
 import ./page { Layout }
+import ./pool { too_many_pages }
+import ./scan { column_at, edited, first_byte, is_inside_char, is_line_end, line_at, stops_jump }
 import ./summary
 import ./tree { Tree }
 
@@ -22,21 +24,50 @@ BadRange is Shown {
 }
 
 pub type TextIndex { tree: Tree }
+  claim @tree.is_sound()
+
+// The text that an index holds. The claims below compare each call with a plain scan of it.
+pub spec fn TextIndex.text(self) -> List<u8> { @tree.text() }
+
+pub spec fn TextIndex.tab_width(self) -> Int { @tree.tab_width() }
+
+pub spec fn TextIndex.last_line(self) -> Int { line_at(@text(), @text().size) }
 
 // Indexes a copy of `text`, which may be any bytes.
 pub fn TextIndex.new(text: [u8], tab_width: TabWidth = 8) -> TextIndex {
+  claim result.text() == text and result.tab_width() == tab_width
+  claim never panics except [too_many_pages]
+
   TextIndex { tree: Tree(text, Layout { tab_width }) }
 }
 
 // The length of the text in bytes.
-pub fn TextIndex.size(self) -> Int { @tree.size() }
+pub fn TextIndex.size(self) -> Int {
+  claim result == @text().size
+  claim never panics
+
+  @tree.size()
+}
 
 // One more than the number of newlines, since a cursor can stand after the last one.
-pub fn TextIndex.line_count(self) -> Int { @tree.newlines() + 1 }
+pub fn TextIndex.line_count(self) -> Int {
+  claim result == @last_line() + 1
+  claim never panics
+
+  @tree.newlines() + 1
+}
 
 // Returns the line and column of an offset, or none unless it's from 0 to `size()`. An offset
 // inside a character has that character's position.
 pub fn TextIndex.position_of(self, offset: Int) -> Position? {
+  claim (result is not none) == (0 <= offset <= @text().size)
+  claim if result is some(position) {
+    position.line == line_at(@text(), first_byte(@text(), offset))
+      and position.column == column_at(@text(), first_byte(@text(), offset), @tab_width())
+  }
+
+  claim never panics
+
   if not @has_range(offset, offset) { return none }
   cursor = @tree.cursor_at(offset)
   Position { line: cursor.line, column: cursor.column }
@@ -46,6 +77,25 @@ pub fn TextIndex.position_of(self, offset: Int) -> Position? {
 // a wide character gives its start. A column past the end of the line gives `line_end`. Returns
 // none if there's no such line, or the column is negative.
 pub fn TextIndex.offset_of(self, position: Position) -> Int? {
+  claim (result is not none) == (0 <= position.line <= @last_line() and position.column >= 0)
+
+  // It's the first offset where a scan would stop.
+  claim if result is some(offset) {
+    stops_jump(@text(), offset, position.line, position.column, @tab_width())
+      and every earlier in 0..offset {
+        not stops_jump(@text(), earlier, position.line, position.column, @tab_width())
+      }
+  }
+
+  // The cursor is never left on another line, inside a character, or between a CR and its LF.
+  claim if result is some(offset) {
+    line_at(@text(), offset) == position.line
+      and not is_inside_char(@text(), offset)
+      and not (@text().get(offset - 1) == '\r' and @text().get(offset) == '\n')
+  }
+
+  claim never panics
+
   if not @has_line(position.line) or position.column < 0 { return none }
   @tree.offset_at(position.line, position.column)
 }
@@ -53,17 +103,42 @@ pub fn TextIndex.offset_of(self, position: Position) -> Int? {
 // Returns the offset of a line's first byte, or none if there's no such line. It's before column
 // 0's offset if the line begins with characters that have no width.
 pub fn TextIndex.line_start(self, line: Int) -> Int? {
+  claim (result is not none) == (0 <= line <= @last_line())
+  claim if result is some(offset) {
+    0 <= offset <= @text().size
+      and line_at(@text(), offset) == line
+      and every earlier in 0..offset { line_at(@text(), earlier) != line }
+  }
+
+  claim never panics
+
   if @has_line(line) { @tree.line_start(line) } else { none }
 }
 
 // Returns the offset of a line's LF or CR LF, or `size()` for the last line. Returns none if
 // there's no such line.
 pub fn TextIndex.line_end(self, line: Int) -> Int? {
+  claim (result is not none) == (0 <= line <= @last_line())
+  claim if result is some(offset) {
+    0 <= offset <= @text().size
+      and line_at(@text(), offset) == line
+      and is_line_end(@text(), offset)
+      and every earlier in 0..offset {
+        line_at(@text(), earlier) != line or not is_line_end(@text(), earlier)
+      }
+  }
+
+  claim never panics
+
   if @has_line(line) { @tree.line_end(line) } else { none }
 }
 
 // Copies the bytes from `start` up to `end`, or returns none if that isn't a range of the text.
 pub fn TextIndex.slice(self, start: Int, end: Int) -> List<u8>? {
+  claim (result is not none) == (0 <= start <= end <= @text().size)
+  claim if result is some(bytes) { bytes == @text()[start..end] }
+  claim never panics
+
   if @has_range(start, end) { @tree.bytes(start, end) } else { none }
 }
 
@@ -72,6 +147,9 @@ pub fn TextIndex.slice(self, start: Int, end: Int) -> List<u8>? {
 pub fn TextIndex.replace(edit self, start: Int, end: Int, bytes: [u8]) fails BadRange {
   claim fails == not (0 <= start <= end <= (old self).size())
   claim if fails { identical(self, old self) }
+  claim if succeeds { @text() == edited((old self).text(), start, end, bytes) }
+  claim @tab_width() == (old self).tab_width()
+  claim never panics except [too_many_pages, "deep recursion"]
 
   if not @has_range(start, end) { fail BadRange { start, end, size: @size() } }
   @tree.replace(start, end, bytes)
@@ -80,6 +158,9 @@ pub fn TextIndex.replace(edit self, start: Int, end: Int, bytes: [u8]) fails Bad
 pub fn TextIndex.insert(edit self, offset: Int, bytes: [u8]) fails BadRange {
   claim fails == not (0 <= offset <= (old self).size())
   claim if fails { identical(self, old self) }
+  claim if succeeds { @text() == edited((old self).text(), offset, offset, bytes) }
+  claim @tab_width() == (old self).tab_width()
+  claim never panics except [too_many_pages, "deep recursion"]
 
   @replace(offset, offset, bytes)
 }
@@ -87,6 +168,9 @@ pub fn TextIndex.insert(edit self, offset: Int, bytes: [u8]) fails BadRange {
 pub fn TextIndex.delete(edit self, start: Int, end: Int) fails BadRange {
   claim fails == not (0 <= start <= end <= (old self).size())
   claim if fails { identical(self, old self) }
+  claim if succeeds { @text() == edited((old self).text(), start, end, []) }
+  claim @tab_width() == (old self).tab_width()
+  claim never panics except [too_many_pages, "deep recursion"]
 
   @replace(start, end, [])
 }

@@ -3,21 +3,31 @@
 // Between calls, every ruler is current, every page is at the same depth, and no two siblings that
 // are next to each other would fit in one. Only an empty text has an empty page. No character is
 // split between two pages, so each page can be read by itself.
-part editing, reshaping, proofs/branches
+part editing, reshaping, proofs/branches, proofs/goals, proofs/paths
 
 import ./page { Caret, Layout, Page, pages_have_room, room }
 import ./pool {
   Handle, Leaf, PageId, Pieces, Pool, pages_are_bounded, pages_of, replacing_part, replacing_within,
   too_many_pages,
 }
+import ./proofs/chars { are_copied, continues, copies_read_alike, read_alike }
+import ./proofs/jumps { before_return, is_by, jump_is_scanned, line_ends_once, line_starts_once }
 import ./proofs/pages {
   cut_is_edit, edit_across, edit_in_context, edit_then_recut, is_edit, is_recut, one_page,
   recut_in_context, recut_twice, size_of, sum_is_possible, summed, sums_join, text_of, texts_join,
 }
-import ./proofs/row { Row, mark_is_possible, mark_steps, marks_rise }
-import ./proofs/stretch { widest }
+import ./proofs/row { Row, mark_is_possible, mark_steps, marks_fit, marks_rise }
+import ./proofs/seams {
+  cuts_split_none, edit_between_chars, edit_in_page, edit_splits_none, joins_no_chars, lie_at,
+  middle_lies_at, pages_are_scanned, split_no_char, widened_edit,
+}
+import ./proofs/stretch {
+  Stretch, join_moves_in_turn, measured, measured_alike, measured_is_possible, measured_is_scanned,
+  measured_splits, same_line, widest,
+}
 import ./ruler { Ruler, Tally }
-import ./summary { Cursor, Summary, TabWidth, max_size }
+import ./scan { column_at, edited, first_byte, is_inside_char, is_line_end, line_at, stops_jump }
+import ./summary { Cursor, Summary, TabWidth, max_column, max_size }
 import ./widths { continues_char, max_continuation }
 
 // A *branch* is a node or a shelf, and has a child for each part of its ruler.
@@ -45,29 +55,170 @@ spec fn Tree.is_whole(self) -> Bool {
     and @pool.holds_all(@pages())
 }
 
+pub spec fn Tree.text(self) -> List<u8> { text_of(@pages()) }
+
+pub spec fn Tree.tab_width(self) -> Int { @pool.layout.tab_width }
+
+pub spec fn Tree.has_sound_pages(self) -> Bool { @is_whole() and split_no_char(@pages()) }
+
+// Whether the focus leads to its page, and knows where that starts.
+spec fn Tree.is_focused(self) -> Bool {
+  place = @focus.place
+  place.is_at(@root.children, @focus.path)
+    and place.page.id == @focus.id
+    and @focus.start.is_after(Cursor {}, summed(place.before, @tab_width()), @tab_width())
+    and @focus.start.is_in_range()
+}
+
+// What every call relies on, and keeps.
+pub spec fn Tree.is_sound(self) -> Bool {
+  @has_sound_pages()
+    and if @caret is some(caret) {
+      @is_focused()
+        and @pool.is_used(@focus.id)
+        and @pool.page(@focus.id).has_caret(caret, @focus.start, @tab_width())
+    } else {
+      true
+    }
+}
+
 // The page that's being edited.
 type Focus {
   path: List<Int> = [],  // The child to take from each branch, starting at the root.
   id: PageId = 0,
   least_size: Int = 0,  // Any smaller, and it would have to be merged or dropped.
+  place: ProofOnly<Among> = proof_only(Among { before: [], page: Handle {}, after: [] }),
+  start: ProofOnly<Cursor> = proof_only(Cursor {}),
 }
 
 pub fn Tree.new(text: [u8], layout: Layout) -> Tree {
+  claim never panics except [too_many_pages]
+  claim result.is_sound() and result.text() == text and result.tab_width() == layout.tab_width
+
   var pool = Pool(layout)
-  root = root_of(parts_of(pool.add(Pieces { middle: text }), proof_only(layout)), edit pool)
+  leaves = pool.add(Pieces { middle: text })
+  root = root_of(parts_of(leaves, proof_only(layout)), edit pool)
+  prove Pieces { middle: text }.whole() == text
+  proof cuts_split_none(pages_of(leaves), pages_under(root.children), text)
   Tree { pool, root }
 }
 
-pub inline fn Tree.size(self) -> Int { @root.ruler.size() }
-pub inline fn Tree.newlines(self) -> Int { @root.ruler.newlines() }
+pub inline fn Tree.size(self) -> Int {
+  proved require @has_sound_pages()
 
-// Walks down to a shelf, by the child that `choose` picks from each node's ruler.
-inline fn Tree.descend(self, choose: fn(Ruler<Int, Int, 64>) -> Int) -> read Shelf {
+  claim never panics
+  claim result == @text().size <= max_size
+
+  proof @root_is_scanned()
+  @root.ruler.size()
+}
+
+pub inline fn Tree.newlines(self) -> Int {
+  proved require @has_sound_pages()
+
+  claim never panics
+  claim result == line_at(@text(), @text().size) <= max_size
+
+  proof @root_is_scanned()
+  @root.ruler.newlines()
+}
+
+// What a walk down the tree is looking for. The last two don't keep track of the column.
+type Goal = offset(Int) | position(Int, Int) | byte(Int) | before_line(Int)
+
+// Picks the part that has the goal, and moves `start` from the start of the row to the start of
+// that part.
+inline fn enter<T: Tally + Number>(
+  row: Ruler<T, T, 64>,
+  goal: Goal,
+  edit start: Cursor,
+  tab_width: TabWidth,
+) -> Int {
+  proved require row.is_sound(tab_width), goal.can_enter(row.row(tab_width), start)
+
+  claim never panics
+  claim goal.enters(row.row(tab_width), old start, result, start)
+
+  proof {
+    row.marks_are_ordered(tab_width)
+    marks_fit(row.row(tab_width))
+  }
+
+  index = match goal {
+    :offset(offset) | :byte(offset) => row.part_at_offset(offset - start.offset)
+    :position(line, column) => row.part_at_position(line, column, start, tab_width)
+    :before_line(line) => row.part_before_line(line - start.line)
+  }
+
+  match goal {
+    :offset(_) | :position(_, _) => start = row.place_of(index, start, tab_width)
+    :byte(_) => start.offset += row.offset(index)
+    :before_line(_) => {
+      start.offset += row.offset(index)
+      start.line += row.line(index)
+    }
+  }
+
+  index
+}
+
+inline fn Tree.enter_node(self, node: Node, goal: Goal, edit start: Cursor) -> Int {
+  proved require node.is_sound(@pool.layout), @has_goal_in(pages_under(node.children), goal, start)
+
+  claim never panics
+  claim 0 <= result < node.children.size and node.children[result] is not :page(_)
+  claim node.children[result].is_part(node.height.levels - 1, @pool.layout)
+  claim @has_goal_in(pages_under(node.children[result].children()), goal, start)
+  claim start.offset == old start.offset + size_of(pages_under(node.children[..result]))
+
+  proof @entering(node.branch(@pool.layout), goal, start)
+  index = enter(node.ruler, goal, edit start, @pool.layout.tab_width)
+  proof {
+    @entered(node.branch(@pool.layout), goal, old start, index, start)
+    pages_are_below(node.children[index])
+  }
+
+  index
+}
+
+inline fn Tree.enter_shelf(self, shelf: Shelf, goal: Goal, edit start: Cursor) -> Int {
+  proved require shelf.is_sound(@pool.layout),
+    @has_goal_in(pages_under(shelf.children()), goal, start)
+
+  claim never panics
+  claim 0 <= result < shelf.ruler.count and @has_goal_in([shelf.pages[result]], goal, start)
+  claim start.offset == old start.offset + size_of(pages_under(shelf.children()[..result]))
+  claim goal.allows(old start, Stretch {}, @tab_width()) and (old start).is_in_range()
+
+  proof {
+    shelf.is_a_branch(@pool.layout)
+    @entering(shelf.branch(@pool.layout), goal, start)
+  }
+
+  index = enter(shelf.ruler, goal, edit start, @pool.layout.tab_width)
+  proof @entered(shelf.branch(@pool.layout), goal, old start, index, start)
+  prove shelf.children()[index].pages() == [shelf.pages[index]]
+  index
+}
+
+// Walks down to the shelf that has the goal, and moves `start` to where that starts.
+inline fn Tree.descend(self, goal: Goal, edit start: Cursor) -> read Shelf {
   from self
+  proved require @has_sound_pages(), @can_reach(goal), start == Cursor {}
 
+  claim never panics
+  claim result.is_sound(@pool.layout) and @has_goal_in(pages_under(result.children()), goal, start)
+
+  proof @starting(goal)
   var node: read Node = @root.value
   loop {
-    match node.children[choose(node.ruler)] {
+    invariant node.is_sound(@pool.layout) and @has_goal_in(pages_under(node.children), goal, start)
+
+    spec levels = node.height.levels
+
+    decreases levels
+
+    match node.children[@enter_node(node, goal, edit start)] {
       :node(lower) => node = lower.value
       :shelf(shelf) => {
         // The search of its ruler will wait for memory, so these can be fetched meanwhile.
@@ -79,143 +230,230 @@ inline fn Tree.descend(self, choose: fn(Ruler<Int, Int, 64>) -> Int) -> read She
   }
 }
 
-// Each of these picks a part, and moves `start` from the start of the row to the start of that
-// part.
-
-inline fn enter_at_offset<T: Tally + Number>(
-  row: Ruler<T, T, 64>,
-  offset: Int,
-  edit start: Cursor,
-  tab_width: TabWidth,
-) -> Int {
-  index = row.part_at_offset(offset - start.offset)
-  start = row.place_of(index, start, tab_width)
-  index
-}
-
-inline fn enter_at_position<T: Tally + Number>(
-  row: Ruler<T, T, 64>,
-  line: Int,
-  column: Int,
-  edit start: Cursor,
-  tab_width: TabWidth,
-) -> Int {
-  index = row.part_at_position(line, column, start, tab_width)
-  start = row.place_of(index, start, tab_width)
-  index
-}
-
-// These two don't keep track of the column.
-
-inline fn enter_at_byte<T: Tally + Number>(
-  row: Ruler<T, T, 64>,
-  offset: Int,
-  edit start: Int,
-) -> Int {
-  index = row.part_at_offset(offset - start)
-  start += row.offset(index)
-  index
-}
-
-inline fn enter_before_line<T: Tally + Number>(
-  row: Ruler<T, T, 64>,
-  line: Int,
-  edit start: Cursor,
-) -> Int {
-  index = row.part_before_line(line - start.line)
-  start.offset += row.offset(index)
-  start.line += row.line(index)
-  index
-}
-
 // Returns the text from `offset` to the end of its page.
 inline fn Tree.text_from(self, offset: Int) -> [u8] {
-  var start = 0
-  shelf = @descend(row => enter_at_byte(row, offset, edit start))
-  index = enter_at_byte(shelf.ruler, offset, edit start)
-  @pool.page(shelf.pages[index].id).bytes[offset - start..shelf.ruler.size_of(index)]
+  proved require @has_sound_pages(), 0 <= offset <= @text().size
+
+  claim never panics
+  claim are_copied(@text(), offset, result, 0, result.size)
+    and (result.size > 0 or offset == @text().size)
+
+  var start = Cursor {}
+  shelf = @descend(:byte(offset), edit start)
+  index = @enter_shelf(shelf, :byte(offset), edit start)
+  proof {
+    @page_is_read(shelf.pages[index], start.offset)
+    shelf.ruler.marks_are_ordered(@tab_width())
+    mark_steps(shelf.ruler.row(@tab_width()), index)
+  }
+
+  @pool.page(shelf.pages[index].id).bytes[offset - start.offset..shelf.ruler.size_of(index)]
 }
 
-simd fn Tree.byte_at(self, offset: Int) -> u8? { @text_from(offset).first() }
+simd fn Tree.byte_at(self, offset: Int) -> u8? {
+  proved require @has_sound_pages(), 0 <= offset <= @text().size
+
+  claim never panics
+  claim result == @text().get(offset)
+
+  @text_from(offset).first()
+}
 
 // Returns the place of the character that holds the byte at `offset`, or of the text's end.
 pub inline fn Tree.cursor_at(self, offset: Int) -> Cursor {
-  if @caret is some(caret) and caret.offset == offset { return caret.place(@pool.layout.tab_width) }
+  proved require @is_sound(), 0 <= offset <= @text().size
+
+  claim never panics
+  claim @is_scanned(result, first_byte(@text(), offset))
+
+  if @caret is some(caret) and caret.offset == offset {
+    proof @caret_is_scanned(caret)
+    return caret.place(@pool.layout.tab_width)
+  }
+
   @find_cursor(offset)
 }
 
 simd fn Tree.find_cursor(self, offset: Int) -> Cursor {
-  require 0 <= offset <= @size()
+  proved require @is_sound(), 0 <= offset <= @text().size
 
-  tab_width = @pool.layout.tab_width
+  claim never panics
+  claim @is_scanned(result, first_byte(@text(), offset))
+
   var start = Cursor {}
-  shelf = @descend(row => enter_at_offset(row, offset, edit start, tab_width))
-  index = shelf.ruler.part_at_offset(offset - start.offset)
-  id = shelf.pages[index].id
-  @pool.prefetch_marks(id)
-  @pool.prefetch_up_to(id, offset - start.offset - shelf.ruler.offset(index))
-  @pool.page(id).cursor_at(offset, shelf.ruler.place_of(index, start, tab_width), tab_width)
+  shelf = @descend(:offset(offset), edit start)
+  leaf = shelf.pages[@enter_shelf(shelf, :offset(offset), edit start)]
+  proof {
+    @page_is_read(leaf, start.offset)
+    Goal.offset(offset).is_local(@text(), start, leaf.text.size, 0, @tab_width())
+    bytes = @pool.page(leaf.id).bytes
+    same_first_byte(@text(), start.offset, bytes, leaf.text.size, offset - start.offset)
+    scan_goes_on(
+      @text(),
+      start.offset,
+      bytes,
+      leaf.text.size,
+      first_byte(bytes, offset - start.offset),
+      @tab_width(),
+    )
+  }
+
+  @pool.prefetch_marks(leaf.id)
+  @pool.prefetch_up_to(leaf.id, offset - start.offset)
+  @pool.page(leaf.id).cursor_at(offset, start, @pool.layout.tab_width)
 }
 
 // Returns the page that holds the newline before a line, where that page starts, and where the
 // newline is in it.
 inline fn Tree.newline_before(self, line: Int, reads_ahead: Bool) -> (Page, Int, Int) {
+  proved require @has_sound_pages(), 0 < line <= line_at(@text(), @text().size)
+
+  claim never panics
+  claim @has_newline_in(result.0, result.1, result.2)
+    and line_at(@text(), result.1 + result.2) == line - 1
+
   var start = Cursor {}
-  shelf = @descend(row => enter_before_line(row, line, edit start))
+  shelf = @descend(:before_line(line), edit start)
+  spec shelf_line = start.line
+  prove 0 <= shelf_line < line <= max_size by {
+    @root_is_scanned()
+    Goal.before_line(line)
+      .is_local(@text(), start, size_of(pages_under(shelf.children())), 0, @tab_width())
+  }
+
   line_in_shelf = line - start.line
-  index = enter_before_line(shelf.ruler, line, edit start)
-  @pool.prefetch_marks(shelf.pages[index].id)
+  index = @enter_shelf(shelf, :before_line(line), edit start)
+  leaf = shelf.pages[index]
+  proof {
+    shelf.is_a_branch(@pool.layout)
+    marks_fit(shelf.ruler.row(@tab_width()))
+    @page_is_read(leaf, start.offset)
+    scan_goes_on(
+      @text(),
+      start.offset,
+      @pool.page(leaf.id).bytes,
+      leaf.text.size,
+      leaf.text.size,
+      @tab_width(),
+    )
+  }
+
+  @pool.prefetch_marks(leaf.id)
   if reads_ahead and shelf.ruler.has_long_lines(index) { @read_ahead(shelf, line_in_shelf + 1) }
 
-  found = @pool.page(shelf.pages[index].id)
-  (found, start.offset, found.newline_before(line - start.line, proof_only(@pool.layout.tab_width)))
+  found = @pool.page(leaf.id)
+  newline = found.newline_before(line - start.line, proof_only(@tab_width()))
+  proof scan_goes_on(@text(), start.offset, found.bytes, leaf.text.size, newline, @tab_width())
+  (found, start.offset, newline)
 }
 
 // An editor draws lines in order, and long ones are too far apart for the processor to notice. So
 // this starts to fetch the text around the newline before a line, and the marks for the next one.
 inline fn Tree.read_ahead(self, shelf: Shelf, line: Int) {
+  proved require shelf.is_sound(@pool.layout), @pool.holds_all(shelf.held()), line > 0
+
+  claim never panics
+
+  proof {
+    shelf.ruler.marks_are_ordered(@tab_width())
+    marks_fit(shelf.ruler.row(@tab_width()))
+  }
+
   if line >= shelf.ruler.newlines() { return }
   @pool.prefetch_marks(shelf.pages[shelf.ruler.part_before_line(line + 1)].id)
 
   index = shelf.ruler.part_before_line(line)
-  marks = @pool.page(shelf.pages[index].id).marks.ruler
+  id = shelf.pages[index].id
+  proof {
+    prove @pool.holds(shelf.held()[index]) and @pool.handle(id) == shelf.pages[index]
+    @pool.page_is_summed(id)
+    mark_steps(shelf.ruler.row(@tab_width()), index)
+  }
+
+  marks = @pool.page(id).marks.ruler
+  proof marks.marks_are_ordered(@tab_width())
   chunk = marks.part_before_line(line - shelf.ruler.line(index))
-  @pool.prefetch_around(shelf.pages[index].id, marks.offset(chunk) + marks.size_of(chunk) / 2)
+  @pool.prefetch_around(id, marks.offset(chunk) + marks.size_of(chunk) / 2)
 }
 
 pub simd fn Tree.line_start(self, line: Int) -> Int {
-  require 0 <= line <= @newlines()
+  proved require @is_sound(), 0 <= line <= line_at(@text(), @text().size)
+
+  claim never panics
+  claim 0 <= result <= @text().size and line_at(@text(), result) == line
+  claim every offset in 0..result { line_at(@text(), offset) != line }
 
   if line == 0 { return 0 }
   (_, page_start, newline) = @newline_before(line, reads_ahead: false)
+  proof line_starts_once(@text(), page_start + newline)
   page_start + newline + 1
 }
 
 pub simd fn Tree.line_end(self, line: Int) -> Int {
-  require 0 <= line <= @newlines()
+  proved require @is_sound(), 0 <= line <= line_at(@text(), @text().size)
 
+  claim never panics
+  claim 0 <= result <= @text().size
+    and line_at(@text(), result) == line
+    and is_line_end(@text(), result)
+  claim every offset in 0..result {
+    line_at(@text(), offset) != line or not is_line_end(@text(), offset)
+  }
+
+  proof line_ends_once(@text(), @text().size)
   if line == @newlines() { return @size() }
   (found, page_start, newline) = @newline_before(line + 1, reads_ahead: true)
+  proof line_ends_once(@text(), page_start + newline)
   @before_carriage_return(found, page_start, newline)
 }
 
 // Returns the offset of the character that covers a column of a line, or else of that line's end.
 pub simd fn Tree.offset_at(self, line: Int, column: Int) -> Int {
-  require 0 <= line <= @newlines(), column >= 0
+  proved require @is_sound(), 0 <= line <= line_at(@text(), @text().size), column >= 0
 
-  tab_width = @pool.layout.tab_width
+  claim never panics
+  claim stops_jump(@text(), result, line, column, @tab_width())
+  claim every offset in 0..result { not stops_jump(@text(), offset, line, column, @tab_width()) }
+  claim not is_inside_char(@text(), result) and before_return(@text(), result) == result
+
+  (goal, tab_width) = (Goal.position(line, column), @pool.layout.tab_width)
   var start = Cursor {}
-  shelf = @descend(row => enter_at_position(row, line, column, edit start, tab_width))
+  shelf = @descend(goal, edit start)
   shelf.ruler.prefetch()
-  index = enter_at_position(shelf.ruler, line, column, edit start, tab_width)
-  id = shelf.pages[index].id
-  @pool.prefetch_marks(id)
-  if shelf.ruler.likely_offset(index, line - start.line, column - start.column) is some(likely) {
-    @pool.prefetch_around(id, likely)
+  index = @enter_shelf(shelf, goal, edit start)
+  leaf = shelf.pages[index]
+  spec size = leaf.text.size
+  proof {
+    @page_is_read(leaf, start.offset)
+    goal.is_local(@text(), start, size, size, tab_width)
+    scan_goes_on(@text(), start.offset, @pool.page(leaf.id).bytes, size, size, tab_width)
+    pages_are_scanned([leaf], @text(), start.offset, tab_width)
+    one_page(leaf, tab_width)
   }
 
-  found = @pool.page(id)
+  @pool.prefetch_marks(leaf.id)
+  if shelf.ruler.likely_offset(
+    index,
+    line - start.line,
+    column - start.column,
+    proof_only(tab_width),
+  ) is some(likely) {
+    @pool.prefetch_around(leaf.id, likely)
+  }
+
+  found = @pool.page(leaf.id)
   stop = found.offset_at(line, column, start, tab_width)
+  proof {
+    scan_goes_on(@text(), start.offset, found.bytes, size, stop, tab_width)
+    if stop < size {
+      scan_goes_on(@text(), start.offset, found.bytes, size, stop + 1, tab_width)
+    }
+
+    prove is_by(@text(), start.offset + stop, line, column, tab_width)
+    prove stop < size or start.offset + size == @text().size
+    jump_is_scanned(@text(), start.offset + stop, line, column, tab_width)
+  }
+
   if found.text().get(stop) == '\n' {
     @before_carriage_return(found, start.offset, stop)
   } else {
@@ -225,6 +463,11 @@ pub simd fn Tree.offset_at(self, line: Int, column: Int) -> Int {
 
 // A line ends before its CR LF, and the CR may be in the page before.
 inline fn Tree.before_carriage_return(self, found: Page, page_start: Int, newline: Int) -> Int {
+  proved require @has_sound_pages(), @has_newline_in(found, page_start, newline)
+
+  claim never panics
+  claim result == before_return(@text(), page_start + newline)
+
   offset = page_start + newline
   follows_return = if newline > 0 {
     found.text()[newline - 1] == '\r'
@@ -237,12 +480,19 @@ inline fn Tree.before_carriage_return(self, found: Page, page_start: Int, newlin
 
 // Copies the bytes from `start` up to `end`.
 pub simd fn Tree.bytes(self, start: Int, end: Int) -> List<u8> {
-  require 0 <= start <= end <= @size()
+  proved require @is_sound(), 0 <= start <= end <= @text().size
 
+  claim never panics
+  claim result == @text()[start..end]
+
+  proof @root_is_scanned()
   var out = List<u8>()
   out.reserve_exact(end - start)
   var at = start
   while at < end {
+    invariant start <= at <= end and out == @text()[start..at]
+    decreases end - at
+
     text = @text_from(at).first_items(end - at)
     out.extend(text)
     at += text.size

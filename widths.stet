@@ -7,8 +7,8 @@ part proofs/widths
 
 import masks
 import unicode
-import ./proofs/chars { char_shape, continues, decodes_in_place, first_byte, one_byte_width }
-import ./scan { char_size, char_width, is_inside_char, width_at }
+import ./proofs/chars { char_shape, continues, decodes_in_place, one_byte_width }
+import ./scan { char_size, char_width, first_byte, is_inside_char, width_at }
 
 pub const block_size = 64
 

@@ -359,7 +359,13 @@ proof fn shelf_can_hold(ruler: Ruler<i32, i32, 64>, pages: [Handle], layout: Lay
   pages_are_bounded(pages, most)
   prove pages.size * most <= 63 * room
   prove widest(size_of(pages), layout.tab_width) <= pages.size * widest(most, layout.tab_width)
-  prove pages.size * widest(most, layout.tab_width) <= Int(i32.max_value())
+  at_most_the_quotient(pages.size, widest(most, layout.tab_width), Int(i32.max_value()))
+}
+
+proof fn at_most_the_quotient(count: Int, each: Int, total: Int) {
+  require each >= 1, total >= 0, 0 <= count <= total / each
+
+  claim count * each <= total
 }
 
 // Whether a pool has the pages `now` in place of `was`, with the same text.

@@ -3,16 +3,6 @@ import ../scan { char_size, char_width, is_inside_char, width_at }
 
 pub spec fn continues(text: [u8], at: Int) -> Bool { is_continuation_byte(text, at) }
 
-// Where the character that holds the byte at `at` starts.
-pub spec fn first_byte(text: [u8], at: Int) -> Int {
-  claim at - 3 <= result <= at and (result < at) == is_inside_char(text, at)
-  claim result == at or result + char_size(text, result) > at
-
-  if char_size(text, at - 1) > 1 { return at - 1 }
-  if char_size(text, at - 2) > 2 { return at - 2 }
-  if char_size(text, at - 3) > 3 { at - 3 } else { at }
-}
-
 // A character is a byte that doesn't continue one, and then bytes that do and that have no width.
 pub proof fn char_shape(text: [u8], at: Int) {
   spec size = char_size(text, at)

@@ -161,7 +161,7 @@ pub spec fn is_recut(was: [Handle], now: [Handle]) -> Bool {
   }
 }
 
-proof fn three_join(left: [Handle], middle: [Handle], right: [Handle], offset: Int) {
+pub proof fn three_join(left: [Handle], middle: [Handle], right: [Handle], offset: Int) {
   spec (all, inner) = (left + middle + right, offset - size_of(left))
 
   claim text_of(all) == text_of(left) + text_of(middle) + text_of(right)
