@@ -111,15 +111,9 @@ pub inline fn Chunk.nth_newline(self, skipped: Int) -> Int {
   for at in @start..@end by 4 * block_size {
     invariant 0 <= left == line - line_at(@bytes, min(at, @bytes.size))
 
-    newlines = [
-      newlines_in(@bytes, at),
-      newlines_in(@bytes, at + block_size),
-      newlines_in(@bytes, at + 2 * block_size),
-      newlines_in(@bytes, at + 3 * block_size),
-    ]
-
-    var before = [0; 5]
+    var newlines = [u64(0); 4], before = [0; 5]
     for number in 0..4 {
+      newlines[number] = newlines_in(@bytes, at + number * block_size)
       before[number + 1] = before[number] + newlines[number].count_ones()
     }
 
@@ -334,6 +328,15 @@ pub inline fn Chunk.walk(self, start: Int, limit: Int, tab_width: TabWidth) -> I
       cells.columns_are_scanned(@bytes, at, size, column, tab_width)
     }
 
+    if limit - column >= block_size {
+      whole = cells.column_after(column, tab_width)
+      if whole <= limit {
+        if newlines != 0 { return at + masks.first_set_bit(newlines) }
+        column = whole
+        continue
+      }
+    }
+
     (lane, after) = cells.walk(column, limit, tab_width)
     if lane < block_size {
       proof {
@@ -364,11 +367,6 @@ inline fn Cells.walk(self, start: Int, limit: Int, tab_width: TabWidth) -> (Int,
     @is_first_past(result.0, start, limit, tab_width)
   } else {
     result.1 == @column_at(64, start, tab_width) + @overhang <= limit
-  }
-
-  if limit - start >= block_size {
-    after = @column_after(start, tab_width)
-    if after <= limit { return (block_size, after) }
   }
 
   var column = start, tabs = @tabs, filled = @filled

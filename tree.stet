@@ -280,10 +280,24 @@ simd fn Tree.find_cursor(self, offset: Int) -> Cursor {
   claim never panics
   claim @is_scanned(result, first_byte(@text(), offset))
 
-  var start = Cursor {}
-  shelf = @descend(:offset(offset), edit start)
-  leaf = shelf.pages[@enter_shelf(shelf, :offset(offset), edit start)]
+  var shelf_start = Cursor {}
+  shelf = @descend(:offset(offset), edit shelf_start)
   proof {
+    shelf.is_a_branch(@pool.layout)
+    shelf.ruler.marks_are_ordered(@tab_width())
+    marks_fit(shelf.ruler.row(@tab_width()))
+    @entering(shelf.branch(@pool.layout), :offset(offset), shelf_start)
+  }
+
+  // This enters the shelf in two steps, so that the page is fetched while its place is worked out.
+  index = shelf.ruler.part_at_offset(offset - shelf_start.offset)
+  leaf = shelf.pages[index]
+  @pool.prefetch_marks(leaf.id)
+  @pool.prefetch_up_to(leaf.id, offset - shelf_start.offset - shelf.ruler.offset(index))
+  start = shelf.ruler.place_of(index, shelf_start, @pool.layout.tab_width)
+  proof {
+    @entered(shelf.branch(@pool.layout), :offset(offset), shelf_start, index, start)
+    prove shelf.children()[index].pages() == [leaf]
     @page_is_read(leaf, start.offset)
     Goal.offset(offset).is_local(@text(), start, leaf.text.size, 0, @tab_width())
     bytes = @pool.page(leaf.id).bytes
@@ -298,8 +312,6 @@ simd fn Tree.find_cursor(self, offset: Int) -> Cursor {
     )
   }
 
-  @pool.prefetch_marks(leaf.id)
-  @pool.prefetch_up_to(leaf.id, offset - start.offset)
   @pool.page(leaf.id).cursor_at(offset, start, @pool.layout.tab_width)
 }
 
