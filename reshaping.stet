@@ -49,8 +49,10 @@ fn spliced(take child: Child, start: Int, end: Int, bytes: [u8], edit pool: Pool
     child.is_part(child.height(), pool.layout),
     pool.holds_all(child.pages())
   proved require 0 <= start <= end <= size_of(child.pages())
+  decreases (max(child.height(), 0), 0)
 
   claim never panics except [too_many_pages, "deep recursion"]
+  claim terminates
   claim pool.has_replaced(old pool, child.pages(), pages_in(result))
   claim is_edit(child.pages(), pages_in(result), start, end, bytes)
   claim are_parts(result, child.height(), pool.layout)
@@ -79,7 +81,6 @@ fn spliced(take child: Child, start: Int, end: Int, bytes: [u8], edit pool: Pool
   prove whole == left + was + right and left == child.pages() + pages_in(row)
   proof holds_middle(pool, left, was, right)
 
-  // allow(may-not-terminate): it only recurses to the level below, so the height bounds it.
   (head, tail) = spliced_ends(
     touched,
     start - first_start,
@@ -133,6 +134,7 @@ fn spliced_ends(
     last_start == size_of(pages_in(touched[..touched.size - 1]))
   proved require 0 <= start <= min(end, size_of(touched[0].child.pages())),
     last_start <= end <= size_of(pages_in(touched))
+  decreases (max(height_of(touched), 0), 1)
 
   claim never panics except [too_many_pages, "deep recursion"]
   claim pool.has_replaced(old pool, pages_in(touched), pages_in(result.0) + pages_in(result.1))
@@ -146,7 +148,6 @@ fn spliced_ends(
   tail = touched.pop() else {
     prove pages_in(all) == head.child.pages()
 
-    // allow(may-not-terminate): it only recurses to the level below, so the height bounds it.
     only = spliced(head.child, start, end, bytes, edit pool)
     prove pages_in(only) + pages_in([]) == pages_in(only)
     return (only, [])
@@ -328,8 +329,11 @@ fn join(edit row: List<Part>, take more: List<Part>, edit pool: Pool, height: Pr
   proved require pool.is_sound(), pool.holds_all(whole)
   proved require are_parts(row, height.levels, pool.layout),
     are_parts(more, height.levels, pool.layout)
+  spec levels = max(height.levels, 0)
+  decreases (levels, 1)
 
   claim never panics except [too_many_pages, "deep recursion"]
+  claim terminates
   claim has_recut(old pool, pool, whole, pages_in(row))
     and are_parts(row, height.levels, pool.layout)
 
@@ -349,7 +353,6 @@ fn join(edit row: List<Part>, take more: List<Part>, edit pool: Pool, height: Pr
     (first, second) = (row.remove(row.size - 1), more.remove(0))
     prove before == pages_in(row) and after == pages_in(more)
 
-    // allow(may-not-terminate): it only recurses to the level below, so the height bounds it.
     both = merged(first.child, second.child, edit pool)
     proof {
       recutting_within(old pool, pool, before, pair, pages_in(both), after)
@@ -386,6 +389,7 @@ fn merged(take left: Child, take right: Child, edit pool: Pool) -> List<Part> {
   spec whole = (old left).pages() + (old right).pages()
   proved require pool.is_sound(), pool.holds_all(whole)
   proved require left.is_part(left.height(), pool.layout), right.is_part(left.height(), pool.layout)
+  decreases (max(left.height(), 0), 0)
 
   claim never panics except [too_many_pages, "deep recursion"]
   claim has_recut(old pool, pool, whole, pages_in(result))
@@ -432,6 +436,7 @@ fn refilled(take branch: Child, take parts: List<Part>, layout: Layout) -> List<
 
   claim never panics
   claim pages_in(result) == whole and are_parts(result, height, layout)
+  claim 3 * result.size <= branch.children().size + parts.size + 2
 
   // A branch may grow a little past its first size, so that most pastes don't split it.
   proof branch.is_a_branch(layout)
@@ -445,6 +450,7 @@ fn refilled(take branch: Child, take parts: List<Part>, layout: Layout) -> List<
     invariant are_parts(row, height, layout)
       and whole == pages_in(row) + branch.pages() + pages_in(all[index..])
     invariant not has_room or branch.children().size == first_count + index
+    invariant 3 * row.size + branch.children().size <= first_count + index
 
     proof {
       branch.is_a_branch(layout)
@@ -510,6 +516,10 @@ fn root_of(take row: List<Part>, edit pool: Pool) -> Box<Node> {
   while row.size > 1 or row[0].child is not :node(_) {
     invariant row.size > 0 and pages_in(row) == whole and are_parts(row, height_of(row), layout)
 
+    spec missing_levels = max(2 - height_of(row), 0)
+
+    decreases (row.size, missing_levels)
+
     parent = empty_parent_of(row[0].child, proof_only(layout))
     prove parent.pages() + whole == whole
     row = refilled(parent, row, layout)
@@ -519,6 +529,10 @@ fn root_of(take row: List<Part>, edit pool: Pool) -> Box<Node> {
   var top = row.remove(0).child
   while top is :node(node) and node.children is [:node(_)] {
     invariant top is :node(_) and top.is_sound(layout) and top.pages() == whole
+
+    spec levels = top.height()
+
+    decreases levels
 
     var only = top.take_parts(0, layout)
     proof {

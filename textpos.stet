@@ -7,7 +7,7 @@
 pub module
 
 import ./page { Layout }
-import ./pool { too_many_pages }
+import ./pool { Pool, too_many_pages }
 import ./scan { column_at, edited, first_byte, is_inside_char, is_line_end, line_at, stops_jump }
 import ./summary
 import ./tree { Tree }
@@ -37,6 +37,7 @@ pub spec fn TextIndex.last_line(self) -> Int { line_at(@text(), @text().size) }
 pub fn TextIndex.new(text: [u8], tab_width: TabWidth = 8) -> TextIndex {
   claim result.text() == text and result.tab_width() == tab_width
   claim never panics except [too_many_pages]
+  claim terminates
 
   TextIndex { tree: Tree(text, Layout { tab_width }) }
 }
@@ -45,6 +46,7 @@ pub fn TextIndex.new(text: [u8], tab_width: TabWidth = 8) -> TextIndex {
 pub fn TextIndex.size(self) -> Int {
   claim result == @text().size
   claim never panics
+  claim terminates
 
   @tree.size()
 }
@@ -53,6 +55,7 @@ pub fn TextIndex.size(self) -> Int {
 pub fn TextIndex.line_count(self) -> Int {
   claim result == @last_line() + 1
   claim never panics
+  claim terminates
 
   @tree.newlines() + 1
 }
@@ -66,7 +69,9 @@ pub fn TextIndex.position_of(self, offset: Int) -> Position? {
       and position.column == column_at(@text(), first_byte(@text(), offset), @tab_width())
   }
 
+  claim Pool.page.calls.size <= 1
   claim never panics
+  claim terminates
 
   if not @has_range(offset, offset) { return none }
   cursor = @tree.cursor_at(offset)
@@ -94,7 +99,9 @@ pub fn TextIndex.offset_of(self, position: Position) -> Int? {
       and not (@text().get(offset - 1) == '\r' and @text().get(offset) == '\n')
   }
 
+  claim Pool.page.calls.size <= 2
   claim never panics
+  claim terminates
 
   if not @has_line(position.line) or position.column < 0 { return none }
   @tree.offset_at(position.line, position.column)
@@ -110,7 +117,9 @@ pub fn TextIndex.line_start(self, line: Int) -> Int? {
       and every earlier in 0..offset { line_at(@text(), earlier) != line }
   }
 
+  claim Pool.page.calls.size <= 1
   claim never panics
+  claim terminates
 
   if @has_line(line) { @tree.line_start(line) } else { none }
 }
@@ -128,7 +137,9 @@ pub fn TextIndex.line_end(self, line: Int) -> Int? {
       }
   }
 
+  claim Pool.page.calls.size <= 3
   claim never panics
+  claim terminates
 
   if @has_line(line) { @tree.line_end(line) } else { none }
 }
@@ -138,6 +149,7 @@ pub fn TextIndex.slice(self, start: Int, end: Int) -> List<u8>? {
   claim (result is not none) == (0 <= start <= end <= @text().size)
   claim if result is some(bytes) { bytes == @text()[start..end] }
   claim never panics
+  claim terminates
 
   if @has_range(start, end) { @tree.bytes(start, end) } else { none }
 }
@@ -150,6 +162,7 @@ pub fn TextIndex.replace(edit self, start: Int, end: Int, bytes: [u8]) fails Bad
   claim if succeeds { @text() == edited((old self).text(), start, end, bytes) }
   claim @tab_width() == (old self).tab_width()
   claim never panics except [too_many_pages, "deep recursion"]
+  claim terminates
 
   if not @has_range(start, end) { fail BadRange { start, end, size: @size() } }
   @tree.replace(start, end, bytes)
@@ -161,6 +174,7 @@ pub fn TextIndex.insert(edit self, offset: Int, bytes: [u8]) fails BadRange {
   claim if succeeds { @text() == edited((old self).text(), offset, offset, bytes) }
   claim @tab_width() == (old self).tab_width()
   claim never panics except [too_many_pages, "deep recursion"]
+  claim terminates
 
   @replace(offset, offset, bytes)
 }
@@ -171,6 +185,7 @@ pub fn TextIndex.delete(edit self, start: Int, end: Int) fails BadRange {
   claim if succeeds { @text() == edited((old self).text(), start, end, []) }
   claim @tab_width() == (old self).tab_width()
   claim never panics except [too_many_pages, "deep recursion"]
+  claim terminates
 
   @replace(start, end, [])
 }
