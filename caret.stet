@@ -223,7 +223,6 @@ inline fn key_of(bytes: [u8]) -> Key? {
   claim never panics
   claim if result is some(key) { key.is_right_about(bytes) }
 
-  proof if bytes.size > 0 { one_byte_width(bytes, 0) }
   if bytes is [byte] {
     return if byte is ' '..='~' { Key { width: 1, is_regular: true } } else { none }
   }

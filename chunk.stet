@@ -123,7 +123,6 @@ pub inline fn Chunk.nth_newline(self, skipped: Int) -> Int {
 
     if before[4] > left {
       number = Int(before[1] <= left) + Int(before[2] <= left) + Int(before[3] <= left)
-      prove before[number] <= left < before[number + 1]
       lane = nth_set_bit(newlines[number], left - before[number])
       spec found = at + number * block_size + lane
       proof newline_is_found(
@@ -138,9 +137,6 @@ pub inline fn Chunk.nth_newline(self, skipped: Int) -> Int {
     }
 
     left -= before[4]
-    proof if at + 4 * block_size >= @end {
-      same_line(@bytes, @end, min(at + 4 * block_size, @bytes.size))
-    }
   }
 
   panic("a summary counts its chunk's newlines")
@@ -174,10 +170,7 @@ inline fn Chunk.first_tab(self) -> Int? {
   claim if result is some(tab) { tab < @end and @bytes[tab] == '\t' }
 
   for at in @start..@end by block_size {
-    invariant lacks(@bytes, @start, min(at, @end), '\t')
-
     tabs = @lanes_with('\t', at)
-    prove every i in at..min(at + block_size, @end) { has_bit(tabs, i - at) == (@bytes[i] == '\t') }
     if tabs != 0 { return at + masks.first_set_bit(tabs) }
   }
 
@@ -201,7 +194,6 @@ inline fn Chunk.cells(self, at: Int, lanes: u64, size: ProofOnly<Int>) -> Cells 
   found = if @is_regular { widths.guess(block) } else { widths.measure(@bytes, at) }
   prove every k in 0..size { found.is_right(k, @bytes, at + k) }
   (visible, wide) = (found.visible & lanes, found.wide & lanes)
-  proof filled_bits(visible, wide)
   Cells {
     tabs: masks.bitmask_x64(k => block[k] == '\t') & lanes,
     visible,
@@ -263,8 +255,8 @@ inline fn Cells.stop_lanes(self, tab_width: TabWidth) -> u64 {
 
   // `runs` has the lanes that end a run of `length` filled ones.
   var stops = @tabs, runs = @filled
-  proof @first_round(tab_width)
   for round in 0..6 {
+    // Each round doubles how far past a tab the stops have been found.
     invariant @has_found(stops, runs, 1 << round, tab_width)
 
     length = 1 << round
@@ -315,13 +307,11 @@ pub inline fn Chunk.walk(self, start: Int, limit: Int, tab_width: TabWidth) -> I
 
   var column = start
   for at in @start..@end by block_size {
-    invariant lacks(@bytes, @start, min(at, @end), '\n')
     invariant column == column_over(@bytes, @start, min(at, @end), start, tab_width) <= limit
 
     newlines = @lanes_with('\n', at)
     spec size = min(@end - at, masks.first_set_bit(newlines))
     proof lanes_before_first(newlines)
-    prove every i in at..at + size { @bytes[i] != '\n' } by { prove not has_bit(newlines, i - at) }
     cells = @cells(at, @lanes(at) & ~newlines & (newlines -% 1), proof_only(size))
     proof {
       column_splits(@bytes, @start, at, at + size, start, tab_width)
@@ -410,7 +400,6 @@ pub inline fn Chunk.summary(self, tab_width: TabWidth) -> Summary {
     same_line(@bytes, last_stop, @end)
     if newlines == 0 {
       no_tab_no_lead(@bytes, @start, first_tab else @end, tab_width)
-      same_line(@bytes, @start, first_tab else @end)
     }
   }
 

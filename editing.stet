@@ -34,7 +34,6 @@ simd fn Tree.type_at_caret(edit self, start: Int, end: Int, bytes: [u8]) -> Bool
     @caret_is_scanned(was)
     @root_is_scanned()
     @focus_is_read()
-    @page_is_read(@focus.place.page, @focus.start.offset)
   }
 
   edit caret = @caret else return false
@@ -187,12 +186,10 @@ simd fn Tree.focus_on(edit self, offset: Int) -> Cursor {
   spec (found, leaf) = (spot_at(@root.children, path), shelf.pages[index])
   spec place = Among { before: found.before, page: leaf, after: found.after }
   proof {
-    prove place.is_at(@root.children, path)
     texts_join(spot.before, pages_under(shelf.children()[..index]))
     one_page(leaf, 1)
     Goal.offset(offset).is_local(@text(), start, leaf.text.size, 0, @tab_width())
     place.has_all(@root.children, path)
-    prove place.all() == [] + place.before + ([leaf] + place.after)
     middle_lies_at([], place.before, [leaf] + place.after, @text(), 0)
     pages_are_scanned(place.before, @text(), 0, @tab_width())
   }
@@ -220,8 +217,6 @@ inline fn Tree.trace_path(
   proof @starting(:offset(offset))
   var node: read Node = @root.value
   loop {
-    invariant node.is_sound(@pool.layout)
-      and @has_goal_in(pages_under(node.children), :offset(offset), start)
     invariant @is_traced(path, node.children, start)
 
     spec levels = node.height.levels
@@ -249,7 +244,6 @@ inline fn Tree.least_size(self, shelf: Shelf, index: Int) -> Int {
 
   claim never panics
 
-  proof pages_have_room(@pool.layout)
   (ruler, page_size) = (shelf.ruler, @pool.layout.page_size())
   var least = if ruler.size_of(index) == @size() { 0 } else { 1 }
   if index > 0 { least = max(least, page_size - ruler.size_of(index - 1) + 1) }
@@ -268,10 +262,7 @@ fn Tree.replace_elsewhere(edit self, start: Int, end: Int, bytes: [u8]) {
   @caret = none
   if max(end - start, bytes.size) <= layout.page_size() {
     page_start = @focus_on(start)
-    proof {
-      @focus_is_read()
-      @page_is_read(@focus.place.page, page_start.offset)
-    }
+    proof @focus_is_read()
 
     @caret = @pool.page(@focus.id).caret_for(start, end, page_start, layout.tab_width)
     if @type_at_caret(start, end, bytes) { return }
@@ -284,7 +275,6 @@ fn Tree.replace_elsewhere(edit self, start: Int, end: Int, bytes: [u8]) {
   if continues_char(bytes.first()) or continues_char(@byte_at(end)) {
     @splice_with_neighbors(start, end, bytes)
   } else {
-    proof edit_between_chars(@text(), start, end, bytes)
     @splice(start, end, bytes)
   }
 
@@ -292,7 +282,6 @@ fn Tree.replace_elsewhere(edit self, start: Int, end: Int, bytes: [u8]) {
   // index the rest again, and so give them back.
   prove @is_sound() and @has_made_edit(old self, start, end, bytes)
   if end - start > @size() and @pool.unused_count() > max_idle_pages {
-    prove @text()[0..@text().size] == @text()
     self = Tree(@bytes(0, @size()), @pool.layout)
   }
 }
@@ -315,7 +304,6 @@ fn Tree.replace_in_focus(edit self, start: Int, end: Int, bytes: [u8], page_star
   proof {
     @root_is_scanned()
     @focus_is_read()
-    @page_is_read(@focus.place.page, page_start)
   }
 
   (layout, id) = (@pool.layout, @focus.id)
@@ -346,12 +334,7 @@ fn Tree.splice_with_neighbors(edit self, start: Int, end: Int, bytes: [u8]) {
   proof @root_is_scanned()
   wide_start = max(start - max_continuation, 0)
   var wide_end = end
-  while wide_end < end + max_continuation and continues_char(@byte_at(wide_end)) {
-    invariant end <= wide_end <= min(end + max_continuation, @text().size)
-    invariant every i in end..wide_end { continues(@text(), i) }
-
-    wide_end += 1
-  }
+  while wide_end < end + max_continuation and continues_char(@byte_at(wide_end)) { wide_end += 1 }
 
   proof widened_edit(@text(), start, end, bytes, wide_end)
   widened = concat([@bytes(wide_start, start), bytes, @bytes(end, wide_end)])

@@ -93,7 +93,6 @@ pub fn marks_for(edit bytes: [u8], size: Int, layout: Layout) -> Marks {
   claim result.is_sound(bytes, layout.tab_width) and result.fits(layout)
   claim result.size == size and bytes[..size] == (old bytes)[..size]
 
-  proof pages_have_room(layout)
   bytes[size..].fill(0)
   var marks = Marks()
   marks.size = size
@@ -116,39 +115,26 @@ simd fn Marks.mark_from(edit self, bytes: [u8], first: Int, layout: Layout) {
 
   proof @ruler.marks_are_ordered(layout.tab_width)
   var kept = first
-  while @ruler.offset(kept) != kept * layout.chunk_size {
-    invariant 0 <= kept <= first
-
-    kept -= 1
-  }
+  while @ruler.offset(kept) != kept * layout.chunk_size { kept -= 1 }
 
   @ruler.truncate(kept, proof_only(layout.tab_width))
   @irregular &= lanes_before(kept)
   irregular_blocks = widths.irregular_blocks(bytes, @ruler.size(), @size)
   count = min(max(@size.ceil_div(layout.chunk_size), 1), layout.page_chunks)
-  prove kept <= count and (count - 1) * layout.chunk_size <= @size
   prove @size
     <= count * layout.chunk_size + if count == layout.page_chunks { layout.slack() } else { 0 }
-  prove every k in 0..kept { @is_right_at(k, bytes, 0, layout.tab_width) } by {
-    prove (old self).is_right_at(k, bytes, 0, layout.tab_width)
-  }
 
   for index in kept..count {
     invariant @ruler.is_sound(layout.tab_width) and @ruler.count == index
     invariant @ruler.size() == if index < count { index * layout.chunk_size } else { @size }
     invariant every k in 0..index { @is_right_at(k, bytes, 0, layout.tab_width) }
 
-    spec before = self
     start = index * layout.chunk_size
     end = if index < count - 1 { start + layout.chunk_size } else { @size }
     prove kept * layout.chunk_size <= start <= end <= @size
     is_regular = misses_blocks(irregular_blocks, start, end)
     @irregular = with_bit(@irregular, index, not is_regular)
     @ruler.push(Chunk { bytes, start, end, is_regular }.summary(layout.tab_width), layout.tab_width)
-    prove @is_right_at(index, bytes, 0, layout.tab_width)
-    prove every k in 0..index { @is_right_at(k, bytes, 0, layout.tab_width) } by {
-      prove before.is_right_at(k, bytes, 0, layout.tab_width)
-    }
   }
 }
 
@@ -162,7 +148,6 @@ inline fn misses_blocks(blocks: u64, start: Int, end: Int) -> Bool {
   }
 
   early = blocks & lanes_before(end.ceil_div(block_size))
-  proof high_bits_are_clear(early, start / block_size)
   early >> (start / block_size) == 0
 }
 
@@ -182,10 +167,7 @@ pub simd fn Marks.replace(
   claim @is_sound(bytes, layout.tab_width) and @fits(layout)
   claim bytes[..@size] == edited((old bytes)[..old @size], start, end, added)
 
-  proof {
-    pages_have_room(layout)
-    @ruler.marks_are_ordered(layout.tab_width)
-  }
+  proof @ruler.marks_are_ordered(layout.tab_width)
 
   // The edit may make or break a character at either end of it.
   first = @ruler.part_at_offset(max(start - max_continuation, 0))
@@ -244,7 +226,6 @@ inline fn Marks.share(
     spec next = first + number
     spec moved = span_start + span * number / count - (old @ruler).offset(next)
 
-    invariant @ruler.is_sound(tab_width) and @ruler.count == old @ruler.count
     invariant every k in 0..next { @is_right_at(k, bytes, 0, tab_width) }
     invariant every k in next..=@ruler.count { @ruler.offset(k) == (old @ruler).offset(k) + moved }
     invariant every k in next..@ruler.count {
@@ -321,8 +302,6 @@ pub inline fn Page.cursor_at(self, offset: Int, start: Cursor, tab_width: TabWid
     if newlines != 0 {
       column_steps(@bytes, 0, last_line - 1, start.column, tab_width)
     }
-
-    prove first_column == column_over(@bytes, 0, last_line, start.column, tab_width)
   }
 
   Cursor {
@@ -363,7 +342,6 @@ pub inline fn Page.newline_before(self, line: Int, tab_width: ProofOnly<Int>) ->
   proof {
     @marks.ruler.marks_are_ordered(tab_width)
     @marks.marks_are_scanned(@bytes, @marks.ruler.count, tab_width)
-    same_line(@bytes, 0, @marks.size)
   }
 
   index = @marks.ruler.part_before_line(line)
@@ -405,18 +383,10 @@ pub inline fn Page.offset_at(
   prove line == start.line + line_at(@bytes, rest.start)
   stop = rest.walk(first_column, column, tab_width)
   proof {
-    same_line(@bytes, rest.start, stop)
     column_splits(@bytes, 0, rest.start, stop, start.column, tab_width)
     if stop < rest.end {
       column_splits(@bytes, 0, rest.start, stop + 1, start.column, tab_width)
     }
-
-    if stop < @marks.size {
-      column_splits(@bytes, 0, stop, stop + 1, start.column, tab_width)
-    }
-
-    if stop < @marks.size { column_steps(@bytes, stop, stop, 0, tab_width) }
-    prove stop < rest.end or stop == @marks.size
   }
 
   stop

@@ -143,10 +143,6 @@ fn Pool.add_run(edit self, text: Pieces, count: Int, edit leaves: List<Leaf>) {
   text.fill_pages(done, edit @marks[first..end], edit @bytes[first * room..end * room], @layout)
   prove every id in first..end {
     @is_used(id) and @text_at(id) == text.page_text(done + id - first, @layout)
-  } by {
-    prove @room_of(id)
-      == @bytes[first * room..end * room][(id - first) * room..(id - first + 1) * room]
-    prove text.has_filled(done + id - first, @marks[first..end][id - first], @room_of(id), @layout)
   }
 
   proof others_are_kept(claimed, self, first, end)
@@ -160,8 +156,6 @@ fn Pool.add_run(edit self, text: Pieces, count: Int, edit leaves: List<Leaf>) {
 
     leaves.push(@leaf(PageId(id)))
   }
-
-  prove @holds_all(pages_of(leaves[done..]))
 }
 
 // Returns the range of ids of up to `most` pages that are next to each other, and aren't in use.
@@ -178,22 +172,18 @@ fn Pool.claim_run(edit self, most: Int) -> (Int, Int) {
     if most > max_pages - @marks.size { too_many_pages() }
     @marks.grow_by(most, Marks())
     @bytes.grow_by(most * room, 0)
-    proof others_are_kept(old self, self, 0, 0)
     return (@marks.size - most, @marks.size)
   }
 
   var first = Int(last), end = Int(last) + 1
   while end - first < most and @unused.last() is some(id) and Int(id) == first - 1 {
-    invariant 0 <= first < end <= first + most and end == last + 1
     invariant @unused.size + end - first == (old @unused).size
       and @unused == (old @unused)[..@unused.size]
-    invariant every taken in first..end { (old @unused)[@unused.size + taken - first] == taken }
 
     @unused.pop()
     first -= 1
   }
 
-  proof others_are_kept(old self, self, 0, 0)
   (first, end)
 }
 
@@ -231,10 +221,7 @@ pub inline fn Pool.type_at(
   proof @page_is_summed(id)
   has_moved =
     @marks[id].type_at(edit @bytes.chunk(id, room), edit caret, start, added, @layout, page_start)
-  proof {
-    replacing_one(old self, self, id)
-    @page_is_summed(id)
-  }
+  proof @page_is_summed(id)
 
   has_moved
 }
@@ -250,7 +237,6 @@ pub fn Pool.replace(edit self, id: PageId, start: Int, end: Int, added: [u8]) {
   claim @text_at(id) == edited((old self).text_at(id), start, end, added)
 
   @marks[id].replace(edit @bytes.chunk(id, room), start, end, added, @layout)
-  proof replacing_one(old self, self, id)
 }
 
 // Replaces a range of a page's text, and returns the pages that take its place.
@@ -264,20 +250,16 @@ pub fn Pool.splice(edit self, page: Handle, start: Int, end: Int, bytes: [u8]) -
   claim result.size > 0 or edited(page.text, start, end, bytes).size == 0
 
   id = page.id
-  proof pages_have_room(@layout)
-  prove @handle(id) == page
   size = @marks[id].size - (end - start) + bytes.size
   if 0 < size <= @layout.page_size() + @layout.slack() {
     @replace(id, start, end, bytes)
     only = @leaf(id)
     proof one_page(only.page, 1)
-    prove pages_of([only]) == [@handle(id)]
     return [only]
   }
 
   if size == 0 {
     @release(page)
-    prove pages_of([]) == []
     return []
   }
 
@@ -292,19 +274,13 @@ pub fn Pool.splice(edit self, page: Handle, start: Int, end: Int, bytes: [u8]) -
   text.copy_to(kept, edit filler)
   @replace(id, kept, old_text.size, filler)
   first = @leaf(id)
-  prove first.page == @handle(id) and first.page.text == whole[..cut]
 
   spec shortened = self
   rest = @add(text.from(cut))
   proof {
     one_page(first.page, 1)
-    prove whole[..whole.size] == whole
     cuts_join([first.page], pages_of(rest), whole, cut, whole.size)
-    prove [first.page] + [] + [] == [first.page]
     replacing_part(old self, shortened, self, [page], [first.page], [], pages_of(rest), [])
-    prove pages_of([first] + rest)
-      == [first.page] + pages_of(rest)
-      == [first.page] + pages_of(rest) + []
   }
 
   [first] + rest
@@ -319,25 +295,11 @@ pub fn Pool.merge(edit self, first: Handle, second: Handle) -> List<Leaf> {
   claim is_recut([first, second], pages_of(result))
   claim every leaf in result { leaf.is_sound(@layout) }
 
-  prove @holds(first) and @holds(second) and first.id != second.id
   (end, text) = (@marks[first.id].size, copy @page(second.id).text())
   @release(second)
-  spec released = self
-  proof {
-    prove [first, second] == [first] + [second] + [] and [first] + [] + [] == [] + [first] + []
-    replacing_within(old self, self, [first], [second], [], [])
-  }
 
   merged = @splice(first, end, end, text)
-  proof {
-    replacing_part(old self, released, self, [first, second], [], [first], pages_of(merged), [])
-    prove [] + pages_of(merged) + [] == pages_of(merged)
-    one_page(first, 1)
-    one_page(second, 1)
-    texts_join([first], [second])
-    prove [first] + [second] == [first, second]
-    prove edited(first.text, end, end, text) == text_of([first, second])
-  }
+  proof texts_join([first], [second])
 
   merged
 }
@@ -402,8 +364,6 @@ fn Pieces.cut_near(self, offset: Int) -> Int {
 
   if offset == 0 or offset >= @size() { return min(offset, @size()) }
   for cut in reverse offset - max_continuation..offset + 1 {
-    invariant every later in cut..=offset { continues(@whole(), later) }
-
     if not is_continuation(@byte_at(cut)) { return cut }
   }
 
@@ -421,18 +381,10 @@ fn Pieces.fill_pages(self, first: Int, edit marks: [Marks], edit bytes: [u8], la
 
   if marks.size < min_parallel_pages {
     for k in 0..marks.size {
-      invariant every j in 0..k {
-        @has_filled(first + j, marks[j], bytes[j * room..(j + 1) * room], layout)
-      }
-
       marks[k] = @fill_page(first + k, edit bytes.chunk(k, room), layout)
     }
   } else {
     parallel.each_index(marks.size, k => {
-      invariant every j in 0..k {
-        @has_filled(first + j, marks[j], bytes[j * room..(j + 1) * room], layout)
-      }
-
       marks[k] = @fill_page(first + k, edit bytes.chunk(k, room), layout)
     })
   }
@@ -445,7 +397,6 @@ fn Pieces.fill_page(self, number: Int, edit bytes: [u8], layout: Layout) -> Mark
   claim never panics
   claim @has_filled(number, result, bytes, layout)
 
-  proof @pages_follow(number, layout)
   start = @cut_near(number * layout.page_size())
   size = @cut_near((number + 1) * layout.page_size()) - start
   @copy_to(start, edit bytes[..size])

@@ -13,10 +13,8 @@ fn Tree.splice(edit self, start: Int, end: Int, bytes: [u8]) {
   top = replace(edit @root, empty_node(proof_only(@root.height)))
   proof pages_are_below(:node(top))
   row = spliced(:node(top), start, end, bytes, edit @pool)
-  spec edited_pages = pages_in(row)
   @root = root_of(row, edit @pool)
   proof {
-    edit_then_recut((old self).pages(), edited_pages, @pages(), start, end, bytes)
     edit_splits_none((old self).pages(), @pages(), start, end, bytes)
   }
 }
@@ -59,10 +57,8 @@ fn spliced(take child: Child, start: Int, end: Int, bytes: [u8], edit pool: Pool
 
   layout = pool.layout
   if child is :page(leaf) {
-    prove child.pages() == [leaf] and pool.holds([leaf][0])
     proof one_page(leaf, 1)
     leaves = pool.splice(leaf, start, end, bytes)
-    proof cut_is_edit(leaf, pages_of(leaves), start, end, bytes)
     return parts_of(leaves, proof_only(layout))
   }
 
@@ -79,7 +75,6 @@ fn spliced(take child: Child, start: Int, end: Int, bytes: [u8], edit pool: Pool
   prove children_of(touched) == lower[first..last + 1] and children_of(after) == lower[last + 1..]
   prove children_of(touched[..touched.size - 1]) == lower[first..last]
   prove whole == left + was + right and left == child.pages() + pages_in(row)
-  proof holds_middle(pool, left, was, right)
 
   (head, tail) = spliced_ends(
     touched,
@@ -95,7 +90,6 @@ fn spliced(take child: Child, start: Int, end: Int, bytes: [u8], edit pool: Pool
     replacing_within(old pool, pool, left, was, now, right)
     edit_in_context(left, was, now, right, start - first_start, end - first_start, bytes)
     prove left + now + right == child.pages() + loose + []
-    holds_middle(pool, child.pages(), loose, [])
   }
 
   join_all(
@@ -109,8 +103,6 @@ fn spliced(take child: Child, start: Int, end: Int, bytes: [u8], edit pool: Pool
   proof {
     replacing_part(old pool, spliced_pool, pool, whole, child.pages(), loose, pages_in(row), [])
     recut_in_context(child.pages(), loose, pages_in(row), [])
-    prove child.pages() + pages_in(row) + [] == child.pages() + pages_in(row)
-    edit_then_recut(whole, left + now + right, child.pages() + pages_in(row), start, end, bytes)
     pool.text_is_bounded(child.pages() + pages_in(row))
   }
 
@@ -143,13 +135,9 @@ fn spliced_ends(
     and are_parts(result.1, height_of(touched), pool.layout)
 
   spec all = touched
-  proof around_part(all, 0)
   head = touched.remove(0)
   tail = touched.pop() else {
-    prove pages_in(all) == head.child.pages()
-
     only = spliced(head.child, start, end, bytes, edit pool)
-    prove pages_in(only) + pages_in([]) == pages_in(only)
     return (only, [])
   }
 
@@ -160,18 +148,12 @@ fn spliced_ends(
     one_part(tail)
     rows_join([head], touched)
     rows_join([head] + touched, [tail])
-    texts_join(first, between)
     texts_join(first + between, last)
-    holds_middle(pool, first, between, last)
   }
 
   release_all(children_of_parts(touched), edit pool)
   spec released = pool
-  proof {
-    replacing_within(old pool, pool, first, between, [], last)
-    prove first + [] + last == first + last
-    pool.holds_each(first, last)
-  }
+  proof replacing_within(old pool, pool, first, between, [], last)
 
   new_head = spliced(head.child, start, head.summary.size, bytes, edit pool)
   spec halfway = pool
@@ -182,7 +164,6 @@ fn spliced_ends(
 
   new_tail = spliced(tail.child, 0, end - last_start, [], edit pool)
   proof {
-    prove pages_in(new_head) + last == pages_in(new_head) + last + []
     replacing_part(
       old pool,
       halfway,
@@ -193,7 +174,6 @@ fn spliced_ends(
       pages_in(new_tail),
       [],
     )
-    prove pages_in(new_head) + pages_in(new_tail) + [] == pages_in(new_head) + pages_in(new_tail)
     edit_across(
       first,
       pages_in(new_head),
@@ -226,8 +206,6 @@ fn release_all(children: [Child], edit pool: Pool) {
   claim never panics except ["deep recursion"]
   claim pool.has_replaced(old pool, pages_under(children), [])
 
-  proof pool.replacing_nothing(pages_under(children))
-  prove children[0..] == children
   for index, child in children {
     invariant pool.has_replaced(old pool, pages_under(children), pages_under(children[index..]))
 
@@ -238,19 +216,12 @@ fn release_all(children: [Child], edit pool: Pool) {
     }
 
     match child {
-      :page(leaf) => {
-        prove child.pages() == [leaf] and pool.holds([leaf][0])
-        pool.release(leaf)
-      }
+      :page(leaf) => pool.release(leaf)
       :shelf(shelf) => release_pages(shelf.pages[..shelf.ruler.count], edit pool)
-      :node(node) => {
-        proof pages_are_below(child)
-        release_all(node.children, edit pool)
-      }
+      :node(node) => release_all(node.children, edit pool)
     }
 
     proof replacing_front(old pool, earlier, pool, pages_under(children), child.pages(), [], rest)
-    prove [] + rest == rest
   }
 }
 
@@ -260,16 +231,7 @@ fn release_pages(pages: [Handle], edit pool: Pool) {
   claim never panics
   claim pool.has_replaced(old pool, pages, [])
 
-  proof pool.replacing_nothing(pages)
-  prove pages[0..] == pages
-  for index, leaf in pages {
-    invariant pool.has_replaced(old pool, pages, pages[index..])
-
-    spec (earlier, rest) = (pool, pages[index + 1..])
-    prove pages[index..] == [leaf] + rest and [] + rest == rest and pool.holds(pages[index..][0])
-    pool.release(leaf)
-    proof replacing_front(old pool, earlier, pool, pages, [leaf], [], rest)
-  }
+  for leaf in pages { pool.release(leaf) }
 }
 
 fn join_all(
@@ -292,11 +254,6 @@ fn join_all(
     and are_parts(row, height.levels, pool.layout)
 
   spec (second, third, fourth) = (pages_in(head), pages_in(tail), pages_in(after))
-  proof {
-    prove whole == pages_in(row) + second + (third + fourth)
-    pool.replacing_nothing(whole)
-    pool.holds_each(pages_in(row) + second, third + fourth)
-  }
 
   join(edit row, head, edit pool, height)
   spec (once, with_head) = (pool, pages_in(row))
@@ -310,8 +267,6 @@ fn join_all(
       with_head,
       third + fourth,
     )
-    prove with_head + (third + fourth) == with_head + third + fourth
-    pool.holds_each(with_head + third, fourth)
   }
 
   join(edit row, tail, edit pool, height)
@@ -319,8 +274,6 @@ fn join_all(
   proof recutting_front(old pool, once, pool, whole, with_head + third, with_tail, fourth)
 
   join(edit row, after, edit pool, height)
-  prove with_tail + fourth == with_tail + fourth + [] and pages_in(row) + [] == pages_in(row)
-  proof recutting_front(old pool, twice, pool, whole, with_tail + fourth, pages_in(row), [])
 }
 
 // Puts one row of siblings after another, and merges the two that meet if they fit in one.
@@ -337,7 +290,6 @@ fn join(edit row: List<Part>, take more: List<Part>, edit pool: Pool, height: Pr
   claim has_recut(old pool, pool, whole, pages_in(row))
     and are_parts(row, height.levels, pool.layout)
 
-  proof pool.replacing_nothing(whole)
   if row.last() is some(left)
       and more.first() is some(right)
       and fit_in_one(left, right, pool.layout) {
@@ -346,12 +298,9 @@ fn join(edit row: List<Part>, take more: List<Part>, edit pool: Pool, height: Pr
     proof {
       around_part(row, row.size - 1)
       around_part(more, 0)
-      prove whole == before + pair + after
-      holds_middle(pool, before, pair, after)
     }
 
     (first, second) = (row.remove(row.size - 1), more.remove(0))
-    prove before == pages_in(row) and after == pages_in(more)
 
     both = merged(first.child, second.child, edit pool)
     proof {
@@ -362,8 +311,6 @@ fn join(edit row: List<Part>, take more: List<Part>, edit pool: Pool, height: Pr
     row.append(both)
   }
 
-  prove has_recut(old pool, pool, whole, pages_in(row) + pages_in(more))
-  proof rows_join(row, more)
   row.append(more)
 }
 
@@ -374,11 +321,6 @@ fn fit_in_one(left: Part, right: Part, layout: Layout) -> Bool {
   claim never panics
 
   if left.child is :page(_) {
-    proof {
-      left.page_fits(layout)
-      right.page_fits(layout)
-    }
-
     return left.summary.size + right.summary.size <= layout.page_size()
   }
 
@@ -397,28 +339,16 @@ fn merged(take left: Child, take right: Child, edit pool: Pool) -> List<Part> {
 
   layout = pool.layout
   if left is :page(first) and right is :page(second) {
-    prove whole == [first, second]
     return parts_of(pool.merge(first, second), proof_only(layout))
-  }
-
-  proof {
-    left.is_a_branch(layout)
-    right.is_a_branch(layout)
   }
 
   var row = left.take_parts(left.count() - 1, layout)
   more = right.take_parts(0, layout)
   spec loose = pages_in(row) + pages_in(more)
-  proof {
-    pages_are_below(right)
-    prove whole == left.pages() + loose + []
-    holds_middle(pool, left.pages(), loose, [])
-  }
 
   join(edit row, more, edit pool, proof_only(Height { levels: left.height() - 1 }))
   proof {
     recutting_within(old pool, pool, left.pages(), loose, pages_in(row), [])
-    prove left.pages() + pages_in(row) + [] == left.pages() + pages_in(row)
     pool.text_is_bounded(left.pages() + pages_in(row))
   }
 
@@ -583,10 +513,7 @@ fn Child.fanout(self, layout: Layout) -> Int {
   claim 3 <= result and result + result / 8 <= room_at(@height(), layout) <= 63
 
   if self is not :shelf(_) { return layout.fanout }
-  proof pages_have_room(layout)
   widest_page = (layout.page_size() + layout.slack()) * layout.tab_width
-  prove 1 <= widest_page <= room * 65_535
-  prove Int(i32.max_value()) / widest_page >= 8
   min(layout.fanout, Int(i32.max_value()) / widest_page * 8 / 9)
 }
 

@@ -103,9 +103,6 @@ pub fn Ruler.new() -> Ruler<Count, Column, n> {
   }
 
   ruler.pad()
-  prove every tab_width: TabWidth { ruler.is_sound(tab_width) } by {
-    mark_is_possible(ruler.row(tab_width), 0)
-  }
 
   ruler
 }
@@ -343,12 +340,6 @@ inline fn shift<T: Tally + Number, n>(edit marks: [T; n], first: Int, last: Int,
     }
 
     for k in 0..16 {
-      invariant every j in 0..n {
-        marks[j].int()
-          == (old marks)[j].int()
-            + if first <= j <= last and j < row * 16 + k { distance } else { 0 }
-      }
-
       index = T.of_int(row * 16 + k)
       marks[row * 16 + k] += if (from <= index) & (index <= to) { step } else { 0 }
     }
@@ -392,7 +383,6 @@ inline fn Ruler.first_uneven(self, start: Int) -> Int {
   }
 
   uneven = (with_tab | (after_newline >> 1)) >> start
-  proof bits_of_uneven(with_tab, after_newline, start)
   prove has_bit(uneven, @count - start)
   prove every k in start..@count {
     has_bit(uneven, k - start) == (@leads[k] != absent or @lines[k + 1] > line)
@@ -408,8 +398,6 @@ inline fn with_row(mask: u64, row: Int, bits: u16) -> u64 {
   claim never panics
   claim every k in 0..64 {
     has_bit(result, k) == (has_bit(mask, k) or has_bit(bits, k - row * 16))
-  } by {
-    cases row
   }
 
   mask | (u64(bits) << (row * 16))

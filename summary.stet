@@ -75,8 +75,6 @@ pub fn Summary.then(self, next: Summary, tab_width: TabWidth) -> Summary {
 
   claim if @is_possible(tab_width) and next.is_possible(tab_width) {
     result.sums_up(@stretch().join(next.stretch(), tab_width), tab_width)
-  } by {
-    join_is_possible(@stretch(), next.stretch(), tab_width)
   }
 
   Summary {

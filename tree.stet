@@ -98,7 +98,6 @@ pub fn Tree.new(text: [u8], layout: Layout) -> Tree {
   var pool = Pool(layout)
   leaves = pool.add(Pieces { middle: text })
   root = root_of(parts_of(leaves, proof_only(layout)), edit pool)
-  prove Pieces { middle: text }.whole() == text
   proof cuts_split_none(pages_of(leaves), pages_under(root.children), text)
   Tree { pool, root }
 }
@@ -139,10 +138,7 @@ inline fn enter<T: Tally + Number>(
   claim never panics
   claim goal.enters(row.row(tab_width), old start, result, start)
 
-  proof {
-    row.marks_are_ordered(tab_width)
-    marks_fit(row.row(tab_width))
-  }
+  proof row.marks_are_ordered(tab_width)
 
   index = match goal {
     :offset(offset) | :byte(offset) => row.part_at_offset(offset - start.offset)
@@ -197,7 +193,6 @@ inline fn Tree.enter_shelf(self, shelf: Shelf, goal: Goal, edit start: Cursor) -
 
   index = enter(shelf.ruler, goal, edit start, @pool.layout.tab_width)
   proof @entered(shelf.branch(@pool.layout), goal, old start, index, start)
-  prove shelf.children()[index].pages() == [shelf.pages[index]]
   index
 }
 
@@ -212,6 +207,7 @@ inline fn Tree.descend(self, goal: Goal, edit start: Cursor) -> read Shelf {
   proof @starting(goal)
   var node: read Node = @root.value
   loop {
+    // The goal is in this node's part of the text, and `start` is where that begins.
     invariant node.is_sound(@pool.layout) and @has_goal_in(pages_under(node.children), goal, start)
 
     spec levels = node.height.levels
@@ -497,12 +493,10 @@ pub simd fn Tree.bytes(self, start: Int, end: Int) -> List<u8> {
   claim never panics
   claim result == @text()[start..end]
 
-  proof @root_is_scanned()
   var out = List<u8>()
   out.reserve_exact(end - start)
   var at = start
   while at < end {
-    invariant start <= at <= end and out == @text()[start..at]
     decreases end - at
 
     text = @text_from(at).first_items(end - at)

@@ -137,9 +137,6 @@ pub simd fn irregular_blocks(bytes: [u8], start: Int, end: Int) -> u64 {
 
     block = block_at(bytes, at)
     unusual = masks.bitmask_x64(k => block[k] >= 0x7f)
-    prove every i in at..min(at + block_size, end) {
-      has_bit(unusual, i - at) == (bytes[i] >= 0x7f)
-    }
 
     outside_ascii = with_bit(outside_ascii, at / block_size, unusual != 0)
   }
@@ -154,7 +151,6 @@ pub simd fn irregular_blocks(bytes: [u8], start: Int, end: Int) -> u64 {
   spec var done = 0
   var irregular = u64(0), overhang = u64(0)
   while outside_ascii != 0 {
-    invariant 0 <= done <= 64
     invariant every k in 0..64 {
       has_bit(outside_ascii, k) == (k >= done and has_bit(all_outside, k))
     }
@@ -182,12 +178,6 @@ pub simd fn irregular_blocks(bytes: [u8], start: Int, end: Int) -> u64 {
       }
 
       irregular = with_bit(irregular, number, may_be_irregular(bytes, at, asked))
-    }
-
-    prove every i in max(start, at)..min(end, at + block_size) {
-      has_bit(irregular, number) or is_regular_at(bytes, i)
-    } by {
-      cases has_bit(doubts, i - at)
     }
 
     overhang = next_overhang
@@ -244,7 +234,6 @@ inline fn corrected(guessed: Widths, bytes: [u8], at: Int, doubts: u64) -> Width
   var visible = guessed.visible & ~doubts, wide = guessed.wide & ~doubts, starts = doubts & ~strays
   spec var done = 0
   while starts != 0 {
-    invariant 0 <= done <= 64
     invariant every k in 0..64 {
       has_bit(starts, k) == (k >= done and has_bit(doubts, k) and not continues(bytes, at + k))
     }
@@ -280,10 +269,6 @@ inline fn corrected(guessed: Widths, bytes: [u8], at: Int, doubts: u64) -> Width
     (size, width) = measure_char(bytes, at + lane)
     visible = with_bit(visible, lane, width >= 1)
     wide = with_bit(wide, lane, width == 2)
-    prove every k in 0..64 {
-      (first_lane(bytes, at, k) == lane and is_inside_char(bytes, at + k))
-        == (lane < k < lane + size)
-    }
 
     strays = without_lanes(strays, lane, size)
     starts = masks.clear_first_set_bit(starts)
@@ -306,19 +291,8 @@ inline fn corrected(guessed: Widths, bytes: [u8], at: Int, doubts: u64) -> Width
       strays &= ~lanes_before(start + measure_char(bytes, start).0 - at)
     }
 
-    prove every k in 0..64 {
-      has_bit(strays, k)
-        == (has_bit(left, k) and not (start < at + k < start + char_size(bytes, start)))
-    }
-
     prove if has_whole_chars(doubts, bytes, at) {
       every k in 0..64 { not has_bit(strays, k) or not is_inside_char(bytes, at + k) }
-    } by {
-      prove every k in 0..64 {
-        not has_bit(left, k)
-          or not is_inside_char(bytes, at + k)
-          or first_byte(bytes, at + k) == start
-      }
     }
   }
 
@@ -326,8 +300,6 @@ inline fn corrected(guessed: Widths, bytes: [u8], at: Int, doubts: u64) -> Width
     if continues(bytes, at + k) {
       width_at(bytes, at + k) == Int(not is_inside_char(bytes, at + k))
     }
-  } by {
-    char_shape(bytes, at + k)
   }
 
   Widths { visible: visible | strays, wide }
@@ -351,11 +323,6 @@ pub inline fn measure_char(bytes: [u8], at: Int) -> (Int, Int) {
   claim never panics
   claim result.0 == max(char_size(bytes, at), 1)
   claim result.1 == if is_inside_char(bytes, at) { 1 } else { width_at(bytes, at) }
-
-  proof {
-    char_shape(bytes, at)
-    if char_size(bytes, at) > 0 { decodes_in_place(bytes, at) }
-  }
 
   (char, size) = bytes.decode_char(at) else return (1, 1)
   (size, unicode.char_width(char))
@@ -396,7 +363,6 @@ inline fn doubtful_lanes(bytes: [u8], at: Int, vouched_for: u64) -> (u64, u64) {
   (familiar, long) = familiar_lanes(bytes, at)
   doubts = unusual & ~(familiar | (familiar <<% 1) | (long <<% 2))
   overhang = (familiar >> 63) | (long >> 62)
-  proof spilled_bits(familiar, long)
   prove every k in 0..64 {
     has_bit(doubts, k)
       == (first[k] >= 0x7f
@@ -434,10 +400,6 @@ inline fn familiar_lanes(bytes: [u8], at: Int) -> (u64, u64) {
   third = block_at(bytes, at + 2)
   var shared = [u8(0); block_size]
   for k in 0..block_size {
-    invariant every j in 0..k {
-      shared[j] == families.shared_by(first[j], second[j], third[j])
-    }
-
     shared[k] = families.shared_by(first[k], second[k], third[k])
   }
 

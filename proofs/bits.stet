@@ -16,9 +16,7 @@ proof fn one_more_lane(mask: u64, lane: Int) {
   require 0 <= lane < 64
 
   claim low_lanes(mask, lane + 1).count_ones()
-      == low_lanes(mask, lane).count_ones() + Int(has_bit(mask, lane)) by {
-    cases lane
-  }
+    == low_lanes(mask, lane).count_ones() + Int(has_bit(mask, lane))
 }
 
 proof fn low_lanes_are_counted(mask: u64, lane: Int) {

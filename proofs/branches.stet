@@ -143,8 +143,6 @@ spec fn Branch.is_sound(self, layout: Layout) -> Bool {
 
 proof fn children_join(a: [Child], b: [Child]) {
   claim pages_under(a + b) == pages_under(a) + pages_under(b)
-
-  flat_map_join(a, b, lower => lower.pages())
 }
 
 proof fn one_child(child: Child) { claim pages_under([child]) == child.pages() }
@@ -153,10 +151,6 @@ proof fn children_split(children: [Child], cut: Int) {
   require 0 <= cut <= children.size
 
   claim pages_under(children) == pages_under(children[..cut]) + pages_under(children[cut..])
-
-  prove children == children[..cut] + children[cut..]
-
-  children_join(children[..cut], children[cut..])
 }
 
 proof fn around_child(children: [Child], index: Int) {
@@ -167,30 +161,15 @@ proof fn around_child(children: [Child], index: Int) {
   claim pages_under(children[..index + 1]) == before + children[index].pages()
   claim pages_under(children[index..]) == children[index].pages() + after
   claim pages_under(children) == before + children[index].pages() + after
-
-  one_child(children[index])
-  prove children[..index + 1] == children[..index] + [children[index]]
-  children_join(children[..index], [children[index]])
-  prove children[index..] == [children[index]] + children[index + 1..]
-  children_join([children[index]], children[index + 1..])
-  children_split(children, index + 1)
 }
 
 proof fn rows_join(a: [Part], b: [Part]) {
   claim pages_in(a + b) == pages_in(a) + pages_in(b)
 
   prove children_of(a + b) == children_of(a) + children_of(b)
-
-  children_join(children_of(a), children_of(b))
 }
 
-proof fn one_part(part: Part) {
-  claim pages_in([part]) == part.child.pages()
-
-  prove children_of([part]) == [part.child]
-
-  one_child(part.child)
-}
+proof fn one_part(part: Part) { claim pages_in([part]) == part.child.pages() }
 
 proof fn around_part(row: [Part], index: Int) {
   require 0 <= index < row.size
@@ -204,8 +183,6 @@ proof fn around_part(row: [Part], index: Int) {
   children = children_of(row)
   prove children_of(row[..index]) == children[..index]
     and children_of(row[index..]) == children[index..]
-  prove children_of(row[..index + 1]) == children[..index + 1]
-    and children_of(row[index + 1..]) == children[index + 1..]
   around_child(children, index)
 }
 
@@ -219,8 +196,6 @@ proof fn pages_as_children(pages: [Handle], children: [Child]) {
   if pages.size > 0 {
     last = pages.size - 1
     pages_as_children(pages[..last], children[..last])
-    around_child(children, last)
-    prove children[last].pages() == [pages[last]]
   }
 }
 
@@ -232,31 +207,12 @@ proof fn pages_are_below(branch: Child) {
   if branch is :shelf(shelf) { pages_as_children(shelf.held(), shelf.children()) }
 }
 
-proof fn Part.page_fits(self, layout: Layout) {
-  require @is_sound(0, layout)
-
-  claim 0 <= @summary.size <= room
-
-  pages_have_room(layout)
-  if @child is :page(leaf) {
-    prove @child.pages() == [leaf]
-    one_page(leaf, 1)
-  }
-}
-
 proof fn Shelf.is_a_branch(self, layout: Layout) {
   require @is_sound(layout)
 
   claim @branch(layout).is_sound(layout) and pages_under(@children()) == @held()
 
   pages_as_children(@held(), @children())
-  prove every k in 0..@ruler.count {
-    @children()[k].is_part(0, layout)
-      and @ruler.parts[k] == summed(@children()[k].pages(), layout.tab_width)
-  } by {
-    prove @children()[k].pages() == [@pages[k]]
-    one_page(@pages[k], layout.tab_width)
-  }
 }
 
 proof fn Child.is_a_branch(self, layout: Layout) {
@@ -274,8 +230,6 @@ proof fn Child.is_a_branch(self, layout: Layout) {
   pages_are_below(self)
   if self is :shelf(shelf) { shelf.is_a_branch(layout) }
   branch.marks_are_summed(branch.children.size, layout)
-  prove branch.children[..branch.children.size] == branch.children
-  if branch.children.size > 0 { around_child(branch.children, 0) }
 }
 
 // Each mark is the sum of the pages before it.
@@ -285,10 +239,8 @@ proof fn Branch.marks_are_summed(self, index: Int, layout: Layout) {
 
   claim @row.up_to(index) == summed(pages_under(@children[..index]), layout.tab_width)
 
-  mark_is_possible(@row, 0)
   if index > 0 {
     @marks_are_summed(index - 1, layout)
-    mark_steps(@row, index - 1)
     around_child(@children, index - 1)
     sums_join(pages_under(@children[..index - 1]), @children[index - 1].pages(), layout.tab_width)
   }
@@ -355,10 +307,7 @@ proof fn shelf_can_hold(ruler: Ruler<i32, i32, 64>, pages: [Handle], layout: Lay
   claim ruler.can_hold(size_of(pages), layout.tab_width)
 
   most = layout.page_size() + layout.slack()
-  pages_have_room(layout)
   pages_are_bounded(pages, most)
-  prove pages.size * most <= 63 * room
-  prove widest(size_of(pages), layout.tab_width) <= pages.size * widest(most, layout.tab_width)
   at_most_the_quotient(pages.size, widest(most, layout.tab_width), Int(i32.max_value()))
 }
 
@@ -403,11 +352,8 @@ proof fn recutting_front(
 
   claim has_recut(first, later, whole, now + right)
 
-  prove [] + was + right == was + right and [] + now + right == now + right
-
   replacing_part(first, earlier, later, whole, [], was, now, right)
   recut_in_context([], was, now, right)
-  recut_twice(whole, was + right, now + right)
 }
 
 proof fn replacing_front(
@@ -422,17 +368,4 @@ proof fn replacing_front(
   require earlier.has_replaced(first, whole, was + right), later.has_replaced(earlier, was, now)
 
   claim later.has_replaced(first, whole, now + right)
-
-  prove [] + was + right == was + right and [] + now + right == now + right
-
-  replacing_part(first, earlier, later, whole, [], was, now, right)
-}
-
-proof fn holds_middle(pool: Pool, left: [Handle], middle: [Handle], right: [Handle]) {
-  require pool.holds_all(left + middle + right)
-
-  claim pool.holds_all(middle)
-
-  pool.holds_each(left + middle, right)
-  pool.holds_each(left, middle)
 }

@@ -30,11 +30,6 @@ pub proof fn one_byte_width(text: [u8], at: Int) {
 
   claim if text[at] < 0x80 { width_at(text, at) == Int(0x20 <= text[at] < 0x7f) }
   claim if width_at(text, at) == 2 { is_inside_char(text, at + 1) }
-
-  if text[at] < 0x80 {
-    prove text[at..at + 1] == [text[at]]
-    ascii_width(text[at])
-  }
 }
 
 // Whether `size` bytes of one text are in another, and have the same widths there.
@@ -78,21 +73,5 @@ pub proof fn copies_read_alike(
   claim read_alike(a, from + head, b, to + head, size - head - tail)
   claim every i in to + head..=to + size - tail {
     is_inside_char(b, i) == is_inside_char(a, i - to + from)
-  }
-
-  prove every i in to + head..=to + size - tail {
-    is_inside_char(b, i) == is_inside_char(a, i - to + from)
-  } by {
-    k = i - to
-    if k >= 1 { char_is_copied(a, from, b, to, size, k - 1) }
-    if k >= 2 { char_is_copied(a, from, b, to, size, k - 2) }
-    if k >= 3 { char_is_copied(a, from, b, to, size, k - 3) }
-  }
-
-  prove every i in to + head..to + size - tail { width_at(b, i) == width_at(a, i - to + from) } by {
-    char_is_copied(a, from, b, to, size, i - to)
-    length = char_size(b, i)
-    prove length == char_size(a, i - to + from) and i + length <= to + size
-    prove b[i..i + length] == a[i - to + from..i - to + from + length]
   }
 }

@@ -30,14 +30,6 @@ proof fn lanes_before_first(mask: u64) {
   }
 }
 
-proof fn filled_bits(visible: u64, wide: u64) {
-  claim every k in 0..64 {
-    has_bit(visible | (wide <<% 1), k) == (has_bit(visible, k) or has_bit(wide, k - 1))
-  }
-
-  claim Int(wide >> 63) == Int(has_bit(wide, 63))
-}
-
 proof fn first_two_bits(mask: u64, skipped: Int) {
   require 0 <= skipped <= 1
 
@@ -61,11 +53,6 @@ proof fn newlines_are_counted(mask: u64, bytes: [u8], at: Int, size: Int) {
 
   claim mask.count_ones() == ones_before(mask, 64) == line_at(bytes, at + size) - line_at(bytes, at)
   claim every i in at..at + size { has_bit(mask, i - at) == (bytes[i] == '\n') }
-
-  piece_is_counted(mask, mask, 0, 64)
-  prove every k in 0..=64 {
-    ones_before(mask, k) == line_at(bytes, at + min(k, size)) - line_at(bytes, at)
-  }
 }
 
 proof fn newline_is_found(mask: u64, bytes: [u8], at: Int, lane: Int, skipped: Int) {
@@ -76,8 +63,6 @@ proof fn newline_is_found(mask: u64, bytes: [u8], at: Int, lane: Int, skipped: I
   claim at + lane < bytes.size and bytes[at + lane] == '\n'
   claim line_at(bytes, at + lane) == line_at(bytes, at) + skipped
 
-  piece_is_counted(mask, mask, 0, 64)
-  prove has_bit(mask, lane)
   newlines_are_counted(mask, bytes, at, min(bytes.size - at, 64))
 }
 
@@ -143,7 +128,6 @@ proof fn Cells.columns_are_scanned(
         or (width_at(bytes, at + k + 1) == 0 and bytes[at + k + 1] != '\t'))
   } by {
     one_byte_width(bytes, at + k)
-    char_shape(bytes, at + k + 1)
   }
 
   prove every k in 0..=64 {
@@ -185,13 +169,8 @@ proof fn Cells.stops_in_text(
 
   @columns_are_scanned(bytes, at, size, start, tab_width)
   prove has_bit(@tabs | @visible, lane) == (has_bit(@tabs, lane) or has_bit(@visible, lane))
-  prove at <= stop < at + size
-  one_byte_width(bytes, stop)
   if stop > at { one_byte_width(bytes, stop - 1) }
   char_shape(bytes, stop)
-  prove stop == at or width_at(bytes, stop - 1) < 2
-  prove column_over(bytes, at, stop, start, tab_width) == @column_at(stop - at, start, tab_width)
-  column_steps(bytes, at, stop, start, tab_width)
 }
 
 // Whether `tabs` and `filled` are what's left of the cells from `lane` on.
@@ -214,7 +193,6 @@ proof fn Cells.passing_filled(self, tabs: u64, filled: u64, lane: Int, start: In
 
   piece_is_counted(filled, filled, 0, 64)
   ones_rise(filled, tab, 64)
-  prove every k in 0..=lane { ones_before(filled, k) == 0 }
 }
 
 proof fn Cells.passing_tab(self, tabs: u64, filled: u64, lane: Int, start: Int, tab_width: Int) {
@@ -277,12 +255,6 @@ proof fn Cells.run_shortens(self, lane: Int, distance: Int) {
   if distance > 0 { @run_shortens(lane - 1, distance - 1) }
 }
 
-proof fn Cells.first_round(self, tab_width: Int) {
-  require @is_sound(), tab_width >= 1
-
-  claim @has_found(@tabs, @filled, 1, tab_width)
-}
-
 proof fn Cells.next_round(self, stops: u64, runs: u64, round: Int, tab_width: TabWidth) {
   require 0 <= round < 6,
     tab_width.is_power_of_two(),
@@ -293,17 +265,10 @@ proof fn Cells.next_round(self, stops: u64, runs: u64, round: Int, tab_width: Ta
 
   claim @has_found(more, runs & (runs <<% length), 1 << (round + 1), tab_width)
 
-  prove 1 << (round + 1) == 2 * length and 1 <= length <= 32
-  prove if length >= tab_width { length % tab_width == 0 } else { 2 * length <= tab_width } by {
-    cases round
-  }
-
   prove every k in 0..64 {
     has_bit(runs & (runs <<% length), k) == (@run_at(k) >= 2 * length)
       and has_bit(more, k) == @is_stop(k, 2 * length, tab_width)
   } by {
-    shifted_bits(runs, length, k)
-    shifted_bits(stops, length, k)
     if @run_at(k) >= length {
       @run_shortens(k, length)
       same_remainder(@run_at(k), length, tab_width)
@@ -335,12 +300,10 @@ proof fn Cells.columns_follow_stops(self, stops: u64, lane: Int, start: Int, tab
     == stop_after(start + first, tab_width) + (ones_before(stops, lane) - 1) * tab_width + since
 
   if lane == first + 1 {
-    prove every k in 0..first { not has_bit(stops, k) }
     prove every k in 0..=first {
       ones_before(stops, k) == 0 and @column_at(k, start, tab_width) == start + k
     }
 
-    prove has_bit(stops, first)
     return
   }
 
@@ -348,9 +311,7 @@ proof fn Cells.columns_follow_stops(self, stops: u64, lane: Int, start: Int, tab
   (here, gap) = (lane - 1, lanes_since(stops, lane - 1))
   whole_stops(start + first, ones_before(stops, here) - 1, gap, tab_width)
   if not has_bit(@tabs, here) {
-    prove run == @run_at(here - 1) + 1
     prove run % tab_width == if gap + 1 == tab_width { 0 } else { gap + 1 }
-    prove has_bit(stops, here) == (gap + 1 == tab_width)
   }
 }
 
@@ -386,12 +347,5 @@ proof fn Cells.stops_are_counted(self, stops: u64, start: Int, tab_width: TabWid
 
   piece_is_counted(stops, stops, 0, size)
   last_bit(stops)
-  prove has_bit(stops, size - lanes_since(stops, size) - 1)
   prove stops.bit_width() == size - lanes_since(stops, size)
-}
-
-proof fn shifted_bits(mask: u64, distance: Int, lane: Int) {
-  require 0 <= distance < 64, 0 <= lane < 64
-
-  claim has_bit(mask <<% distance, lane) == has_bit(mask, lane - distance)
 }

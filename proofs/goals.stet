@@ -103,7 +103,6 @@ proof fn Tree.root_is_scanned(self) {
 
   Child.node(@root).is_a_branch(@pool.layout)
   pages_are_scanned(@pages(), @text(), 0, @pool.layout.tab_width)
-  @pool.text_is_bounded(@pages())
   same_line(@text(), 0, @text().size)
 }
 
@@ -123,7 +122,6 @@ proof fn Tree.entering(self, branch: Branch, goal: Goal, start: Cursor) {
   claim goal.can_enter(branch.row, start)
 
   @mark_is_scanned(branch, start.offset, branch.children.size)
-  prove branch.children[..branch.children.size] == branch.children
   goal.is_local(@text(), start, size_of(pages), size_of(pages), layout.tab_width)
 }
 
@@ -140,7 +138,6 @@ proof fn Tree.mark_is_scanned(self, branch: Branch, start: Int, index: Int) {
   branch.marks_are_summed(index, @pool.layout)
   children_split(branch.children, index)
   texts_join(before, after)
-  prove [] + before + after == before + after
   middle_lies_at([], before, after, @text(), start)
   pages_are_scanned(before, @text(), start, @pool.layout.tab_width)
 }
@@ -160,10 +157,8 @@ proof fn Tree.entered(self, branch: Branch, goal: Goal, start: Cursor, index: In
   (before, after) =
     (pages_under(branch.children[..index]), pages_under(branch.children[index + 1..]))
   around_child(branch.children, index)
-  holds_middle(@pool, before, lower.pages(), after)
   middle_lies_at(before, lower.pages(), after, @text(), start.offset)
   texts_join(before, lower.pages())
-  texts_join(before + lower.pages(), after)
   @mark_is_scanned(branch, start.offset, index)
   @mark_is_scanned(branch, start.offset, index + 1)
   goal.is_local(@text(), start, size_of(pages), size_of(before), layout.tab_width)
@@ -183,14 +178,6 @@ proof fn Tree.page_is_read(self, page: Handle, start: Int) {
     is_inside_char(found.bytes, i) == is_inside_char(@text(), start + i)
   }
 
-  prove @pool.holds([page][0])
-  @pool.page_is_summed(page.id)
-  one_page(page, 1)
-  prove are_copied(@text(), start, found.bytes, 0, found.marks.size) by {
-    prove every i in 0..found.marks.size { found.bytes[i] == page.text[i] == @text()[start + i] }
-  }
-
-  prove not continues(found.bytes, found.marks.size)
   copies_read_alike(@text(), start, found.bytes, 0, found.marks.size, 0, 0)
 }
 
@@ -209,10 +196,8 @@ proof fn scan_goes_on(text: [u8], start: Int, bytes: [u8], size: Int, passed: In
   claim column_at(text, end, tab_width)
     == near.column_from(column_at(text, start, tab_width), tab_width)
 
-  measured_alike(text, start, bytes, 0, passed, tab_width)
   measured_splits(text, 0, start, end, tab_width)
   join_moves_in_turn(measured(text, 0, start, tab_width), near, 0, tab_width)
-  measured_is_scanned(text, start, tab_width)
   measured_is_scanned(text, end, tab_width)
 }
 
@@ -221,17 +206,6 @@ proof fn same_first_byte(text: [u8], start: Int, bytes: [u8], size: Int, at: Int
   require every i in 0..=size { is_inside_char(bytes, i) == is_inside_char(text, start + i) }
 
   claim 0 <= first_byte(bytes, at) and first_byte(text, start + at) == start + first_byte(bytes, at)
-
-  steps_back(bytes, at)
-  prove not is_inside_char(bytes, 0)
-  steps_back(text, start + at)
-}
-
-// A character starts at the nearest offset that isn't inside one.
-proof fn steps_back(text: [u8], at: Int) {
-  spec first = first_byte(text, at)
-
-  claim not is_inside_char(text, first) and every i in first + 1..=at { is_inside_char(text, i) }
 }
 
 // Whether a cursor is at `offset`, in the line and column that the plain scan gives there.
@@ -262,11 +236,6 @@ proof fn Tree.focus_is_read(self) {
   claim @is_scanned(start, start.offset)
 
   place.has_all(@root.children, @focus.path)
-  place.sizes_add_up()
-  holds_middle(@pool, place.before, [place.page], place.after)
-  middle_lies_at(place.before, [place.page], place.after, @text(), 0)
-  prove place.all() == [] + place.before + ([place.page] + place.after)
-    and @pool.holds([place.page][0])
   middle_lies_at([], place.before, [place.page] + place.after, @text(), 0)
   pages_are_scanned(place.before, @text(), 0, @tab_width())
   measured_is_scanned(@text(), start.offset, @tab_width())
@@ -290,5 +259,4 @@ proof fn Tree.caret_is_scanned(self, caret: Caret) {
     caret.offset - start.offset,
     @tab_width(),
   )
-  prove not is_inside_char(found.bytes, caret.offset - start.offset)
 }

@@ -22,10 +22,7 @@ proof fn columns_rise(text: [u8], low: Int, high: Int, tab_width: Int) {
 
   claim column_at(text, low, tab_width) <= column_at(text, high, tab_width)
 
-  if low < high {
-    same_line(text, low, high - 1)
-    columns_rise(text, low, high - 1, tab_width)
-  }
+  if low < high { columns_rise(text, low, high - 1, tab_width) }
 }
 
 // A line ends just once.
@@ -38,8 +35,6 @@ pub proof fn line_ends_once(text: [u8], end: Int) {
   claim if end == text.size or text[end] == '\n' { is_line_end(text, found) }
   claim every offset in 0..found {
     line_at(text, offset) != line or not is_line_end(text, offset)
-  } by {
-    same_line(text, offset, end)
   }
 }
 
@@ -47,9 +42,7 @@ pub proof fn line_starts_once(text: [u8], newline: Int) {
   require 0 <= newline < text.size, text[newline] == '\n'
 
   claim line_at(text, newline + 1) == line_at(text, newline) + 1
-  claim every offset in 0..=newline { line_at(text, offset) <= line_at(text, newline) } by {
-    same_line(text, offset, newline)
-  }
+  claim every offset in 0..=newline { line_at(text, offset) <= line_at(text, newline) }
 }
 
 pub proof fn jump_is_scanned(text: [u8], last: Int, line: Int, column: Int, tab_width: Int) {
@@ -61,15 +54,10 @@ pub proof fn jump_is_scanned(text: [u8], last: Int, line: Int, column: Int, tab_
 
   claim stops_jump(text, found, line, column, tab_width)
   claim every offset in 0..found { not stops_jump(text, offset, line, column, tab_width) } by {
-    same_line(text, offset + 1, last)
     if line_at(text, offset + 1) == line_at(text, last) {
       columns_rise(text, offset + 1, last, tab_width)
     }
   }
 
   claim not is_inside_char(text, found) and before_return(text, found) == found
-
-  prove line_at(text, last) == line
-  line_ends_once(text, last)
-  char_shape(text, found)
 }

@@ -30,11 +30,8 @@ pub proof fn Marks.marks_are_scanned(self, bytes: [u8], index: Int, tab_width: I
   claim @ruler.row(tab_width).up_to(index) == measured(bytes, 0, @ruler.offset(index), tab_width)
 
   @ruler.marks_are_ordered(tab_width)
-  mark_is_possible(@ruler.row(tab_width), 0)
   if index > 0 {
     @marks_are_scanned(bytes, index - 1, tab_width)
-    mark_steps(@ruler.row(tab_width), index - 1)
-    prove @is_right_at(index - 1, bytes, 0, tab_width)
     measured_splits(bytes, 0, @ruler.offset(index - 1), @ruler.offset(index), tab_width)
   }
 }
@@ -53,9 +50,7 @@ proof fn Marks.chunk_is_scanned(self, bytes: [u8], index: Int, column: Int, tab_
   claim column_over(bytes, 0, start, column, tab_width)
     == measured(bytes, 0, start, tab_width).column_from(column, tab_width)
 
-  @marks_are_scanned(bytes, index, tab_width)
   @marks_are_scanned(bytes, index + 1, tab_width)
-  prove @is_right_at(index, bytes, 0, tab_width)
   column_splits(bytes, 0, start, start, column, tab_width)
 }
 
@@ -83,20 +78,12 @@ proof fn Marks.chunks_survive(
   }
 }
 
-proof fn high_bits_are_clear(mask: u64, lane: Int) {
-  require 0 <= lane < 64
-
-  claim if mask >> lane == 0 {
-    every k in lane..64 { not has_bit(mask, k) }
-  }
-}
-
 proof fn shares_are_even(span: Int, number: Int, count: Int) {
   require 0 <= number < count <= 15, 0 <= span <= count * max_chunk_size
 
   spec (from, to) = (span * number / count, span * (number + 1) / count)
 
-  claim 0 <= from <= to <= span and to - from <= max_chunk_size by { cases count }
+  claim 0 <= from <= to <= span and to - from <= max_chunk_size
 }
 
 spec fn Key.is_right_about(self, bytes: [u8]) -> Bool {
@@ -115,11 +102,7 @@ proof fn key_is_measured(key: Key, typed: [u8], bytes: [u8], at: Int, tab_width:
     every i in at..at + typed.size { is_regular_at(bytes, i) }
   }
 
-  char_is_copied(typed, 0, bytes, at, typed.size, 0)
-  prove bytes[at..at + typed.size] == typed[0..typed.size]
-  prove width_at(bytes, at) == key.width
   one_char_is_measured(bytes, at, typed.size, tab_width)
-  prove every i in at + 1..at + typed.size { is_regular_at(bytes, i) } by { char_shape(bytes, i) }
 }
 
 // An edit between characters changes how nothing else is read.
@@ -158,10 +141,8 @@ proof fn Page.typing_is_local(
   copies_read_alike(@bytes, to, now, cut, @marks.size - to, 0, 0)
   @marks.chunks_survive(@bytes, now, 0, chunk, 0, tab_width)
   @marks.chunks_survive(@bytes, now, chunk + 1, @marks.ruler.count, cut - to, tab_width)
-  measured_alike(@bytes, 0, now, 0, start, tab_width)
   measured_alike(@bytes, start, now, start, from - start, tab_width)
   measured_alike(@bytes, to, now, cut, end - to, tab_width)
-  prove @marks.is_right_at(chunk, @bytes, 0, tab_width)
 }
 
 pub proof fn Page.caret_is_placed(self, caret: Caret, start: Cursor, tab_width: TabWidth) {
@@ -173,7 +154,6 @@ pub proof fn Page.caret_is_placed(self, caret: Caret, start: Cursor, tab_width: 
   claim caret.place(tab_width).is_after(start, measured(@bytes, 0, cut, tab_width), tab_width)
 
   from = @marks.ruler.offset(caret.chunk)
-  @marks.chunk_is_scanned(@bytes, caret.chunk, start.column, tab_width)
   measured_splits(@bytes, 0, from, cut, tab_width)
   join_moves_in_turn(
     measured(@bytes, 0, from, tab_width),

@@ -64,10 +64,7 @@ pub proof fn texts_join(a: [Handle], b: [Handle]) {
 
   claim text_of(a + b) == text_of(a) + text_of(b)
 
-  if b.size > 0 {
-    texts_join(a, b[..b.size - 1])
-    prove (a + b)[..a.size + b.size - 1] == a + b[..b.size - 1]
-  }
+  if b.size > 0 { texts_join(a, b[..b.size - 1]) }
 }
 
 pub proof fn seams_join(a: [Handle], b: [Handle], offset: Int) {
@@ -75,11 +72,7 @@ pub proof fn seams_join(a: [Handle], b: [Handle], offset: Int) {
 
   claim is_seam(a + b, offset) == (is_seam(a, offset) or is_seam(b, offset - size_of(a)))
 
-  texts_join(a, b)
-  if b.size > 0 {
-    seams_join(a, b[..b.size - 1], offset)
-    prove (a + b)[..a.size + b.size - 1] == a + b[..b.size - 1]
-  }
+  if b.size > 0 { seams_join(a, b[..b.size - 1], offset) }
 }
 
 pub proof fn sums_join(a: [Handle], b: [Handle], tab_width: Int) {
@@ -90,11 +83,9 @@ pub proof fn sums_join(a: [Handle], b: [Handle], tab_width: Int) {
   claim summed(a + b, tab_width) == summed(a, tab_width).join(summed(b, tab_width), tab_width)
 
   sum_is_possible(a, tab_width)
-  sum_is_possible(b, tab_width)
   if b.size > 0 {
     (early, last) = (b[..b.size - 1], b[b.size - 1])
     sums_join(a, early, tab_width)
-    prove (a + b)[..a.size + b.size - 1] == a + early
     measured_is_possible(last.text, 0, last.text.size, tab_width)
     join_is_associative(
       summed(a, tab_width),
@@ -115,7 +106,6 @@ pub proof fn sum_is_possible(pages: [Handle], tab_width: Int) {
     (early, last) = (pages[..pages.size - 1], pages[pages.size - 1])
     sum_is_possible(early, tab_width)
     measured_is_possible(last.text, 0, last.text.size, tab_width)
-    join_is_possible(summed(early, tab_width), last.stretch(tab_width), tab_width)
   }
 }
 
@@ -168,11 +158,6 @@ pub proof fn three_join(left: [Handle], middle: [Handle], right: [Handle], offse
   claim is_seam(all, offset)
     == (is_seam(left, offset) or is_seam(middle, inner) or is_seam(right, inner - size_of(middle)))
   claim if is_clean_cut(text_of(middle), inner) { is_clean_cut(text_of(all), offset) }
-
-  texts_join(left, middle)
-  texts_join(left + middle, right)
-  seams_join(left, middle, offset)
-  seams_join(left + middle, right, offset)
 }
 
 pub proof fn recut_in_context(left: [Handle], was: [Handle], now: [Handle], right: [Handle]) {
@@ -255,7 +240,6 @@ pub proof fn edit_across(
 
   claim is_edit(before, after, start, stop, added)
 
-  three_join(head, dropped, tail, 0)
   texts_join(new_head, new_tail)
   prove size_of(new_head) == start + added.size
   prove text_of(after) == edited(text_of(before), start, stop, added)
@@ -269,7 +253,6 @@ pub proof fn edit_across(
     three_join(head, dropped, tail, offset)
     three_join(head, dropped, tail, offset - start - added.size + stop)
     seams_join(new_head, new_tail, offset)
-    cases offset < size_of(new_head)
   }
 }
 
@@ -290,8 +273,6 @@ pub proof fn cut_is_edit(page: Handle, now: [Handle], start: Int, end: Int, adde
     is_cut_from(now, edited(page.text, start, end, added))
 
   claim is_edit([page], now, start, end, added)
-
-  one_page(page, 1)
 }
 
 // Pages that are cut from the two sides of a clean cut are cut from the whole.
@@ -301,11 +282,9 @@ pub proof fn cuts_join(a: [Handle], b: [Handle], text: [u8], cut: Int, end: Int)
 
   claim is_cut_from(a + b, text[..end])
 
-  texts_join(a, b)
   prove every offset in 1..end {
     not is_seam(a + b, offset) or is_clean_cut(text[..end], offset)
   } by {
     seams_join(a, b, offset)
-    cases offset < cut
   }
 }

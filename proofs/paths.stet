@@ -69,7 +69,6 @@ proof fn Among.has_all(self, children: [Child], path: [Int]) {
   claim pages_under(children) == @all()
 
   spot_has_all(children, path)
-  prove spot_at(children, path).child.pages() == [@page]
 }
 
 proof fn path_goes_on(children: [Child], path: [Int], index: Int) {
@@ -88,12 +87,7 @@ proof fn path_goes_on(children: [Child], path: [Int], index: Int) {
     after: pages_under(lower[index + 1..]) + spot.after,
   }
 
-  prove (path + [index])[1..] == path[1..] + [index] and (path + [index])[0] == path[0]
-  if path.size > 1 {
-    path_goes_on(children[path[0]].children(), path[1..], index)
-  } else {
-    prove (path + [index])[1..] == [index]
-  }
+  if path.size > 1 { path_goes_on(children[path[0]].children(), path[1..], index) }
 }
 
 // The same page, among just those that are below the path's first child.
@@ -121,17 +115,14 @@ proof fn Node.going_down(self, path: [Int], place: Among, page: Handle, layout: 
     <= max_size
 
   lower = @children[path[0]]
-  prove leads_down(@children, path) and lower.is_part(@height.levels - 1, layout) and path.size > 1
   inner = inner_place(@children, path, place.page)
   inner.has_all(lower.children(), path[1..])
   pages_are_below(lower)
   place.has_all(@children, path)
   @branch(layout).marks_are_summed(@children.size, layout)
-  prove @children[..@children.size] == @children
   place.sizes_add_up()
   place.with_page(page).sizes_add_up()
   inner.sizes_add_up()
-  inner.with_page(page).sizes_add_up()
   texts_join(pages_under(@children[..path[0]]), inner.before)
   texts_join(inner.after, pages_under(@children[path[0] + 1..]))
 }
@@ -142,8 +133,6 @@ proof fn coming_up(was: [Child], now: [Child], path: [Int], place: Among, page: 
   require inner_place(was, path, page).is_at(now[path[0]].children(), path[1..])
 
   claim place.with_page(page).is_at(now, path)
-
-  prove now[..path[0]] == was[..path[0]] and now[path[0] + 1..] == was[path[0] + 1..]
 }
 
 proof fn Shelf.page_on_path(self, path: [Int], place: Among) {
@@ -152,8 +141,6 @@ proof fn Shelf.page_on_path(self, path: [Int], place: Among) {
   claim path.size == 1 and 0 <= path[0] < @held().size and @pages[path[0]] == place.page
   claim place.before == pages_under(@children()[..path[0]])
     and place.after == pages_under(@children()[path[0] + 1..])
-
-  prove leads_down(@children(), path) and @children()[path[0]].children().size == 0
 }
 
 // A shelf's totals are wide enough whatever one of its pages is changed to.
@@ -171,9 +158,6 @@ proof fn Shelf.changing_page(self, path: [Int], place: Among, page: Handle, layo
   place.sizes_add_up()
   place.with_page(page).sizes_add_up()
   (was, now) = (place.all(), place.with_page(page).all())
-  prove every k in 0..now.size { now[k].fits(layout) } by {
-    prove k == place.before.size or now[k] == was[k]
-  }
 
   shelf_can_hold(@ruler, now, layout)
 }
@@ -183,19 +167,10 @@ proof fn Shelf.changed_page(self, earlier: Shelf, path: [Int], place: Among, pag
   require @held() == earlier.held().with_item_at(path[0], page)
 
   claim place.with_page(page).is_at(@children(), path)
-
-  earlier.page_on_path(path, place)
-  index = path[0]
-  prove @children()[..index] == earlier.children()[..index]
-    and @children()[index + 1..] == earlier.children()[index + 1..]
 }
 
 proof fn Among.sizes_add_up(self) {
   claim text_of(@all()) == text_of(@before) + @page.text + text_of(@after)
-
-  one_page(@page, 1)
-  texts_join(@before, [@page])
-  texts_join(@before + [@page], @after)
 }
 
 // Whether the page at the end of a path can be changed to another with the same id.

@@ -120,50 +120,12 @@ proof fn others_are_kept(earlier: Pool, later: Pool, first: Int, end: Int) {
   }
 
   claim later.keeps_others(earlier, first, end)
-
-  prove every id in 0..earlier.marks.size {
-    first <= id < end or not earlier.is_used(id) or later.keeps(earlier, id)
-  } by {
-    prove later.room_of(id) == earlier.room_of(id)
-  }
-}
-
-proof fn replacing_one(earlier: Pool, later: Pool, id: PageId) {
-  require earlier.is_sound(),
-    earlier.is_used(id),
-    later.layout == earlier.layout,
-    later.unused == earlier.unused
-  require later.marks.size == earlier.marks.size, later.bytes.size == earlier.bytes.size
-  require later.marks[id].is_sound(later.room_of(id), later.layout.tab_width),
-    later.marks[id].fits(later.layout)
-  require every other in 0..earlier.marks.size {
-    other == id or later.marks[other] == earlier.marks[other]
-  }
-
-  require every i in 0..earlier.bytes.size {
-    id * room <= i < (id + 1) * room or later.bytes[i] == earlier.bytes[i]
-  }
-
-  claim later.is_used(id) and later.has_replaced(earlier, [earlier.handle(id)], [later.handle(id)])
-
-  others_are_kept(earlier, later, id, id + 1)
-  prove has_id([earlier.handle(id)], id)
 }
 
 pub proof fn Pool.holds_each(self, a: [Handle], b: [Handle]) {
   require @holds_all(a + b)
 
   claim @holds_all(a) and @holds_all(b)
-
-  prove every k in 0..a.size { a[k] == (a + b)[k] }
-  prove every k in 0..b.size { b[k] == (a + b)[a.size + k] }
-}
-
-proof fn ids_join(a: [Handle], b: [Handle], id: Int) {
-  claim has_id(a + b, id) == (has_id(a, id) or has_id(b, id))
-
-  prove every k in 0..a.size { a[k] == (a + b)[k] }
-  prove every k in 0..b.size { b[k] == (a + b)[a.size + k] }
 }
 
 // Replacing some of a list of pages leaves those on either side as they were.
@@ -180,38 +142,6 @@ pub proof fn replacing_within(
   spec (before, after) = (left + was + right, left + now + right)
 
   claim later.has_replaced(earlier, before, after)
-
-  growth = now.size - was.size
-  prove every k in 0..was.size { was[k] == before[left.size + k] }
-  prove every k in 0..before.size {
-    left.size <= k < left.size + was.size
-      or (later.holds(before[k]) and not has_id(now, before[k].id))
-  } by {
-    prove earlier.holds(before[k]) and not has_id(was, before[k].id)
-  }
-
-  prove every k in 0..after.size {
-    after[k]
-      == if k < left.size {
-        before[k]
-      } else if k < left.size + now.size {
-        now[k - left.size]
-      } else {
-        before[k - growth]
-      }
-  }
-
-  prove later.holds_all(after)
-  prove every id in 0..earlier.marks.size {
-    if earlier.is_used(id) and not has_id(before, id) {
-      later.keeps(earlier, id) and not has_id(after, id)
-    }
-  } by {
-    ids_join(left, was, id)
-    ids_join(left + was, right, id)
-    ids_join(left, now, id)
-    ids_join(left + now, right, id)
-  }
 }
 
 // One step of a longer change.
@@ -229,8 +159,6 @@ pub proof fn replacing_part(
     later.has_replaced(earlier, was, now)
 
   claim later.has_replaced(first, whole, left + now + right)
-
-  replacing_within(earlier, later, left, was, now, right)
 }
 
 pub proof fn Pool.replacing_nothing(self, pages: [Handle]) {
@@ -246,7 +174,6 @@ pub proof fn Pool.text_is_bounded(self, pages: [Handle]) {
   claim size_of(pages) <= max_size
 
   pigeonhole_in_range(pages, page => Int(page.id), 0, max_pages)
-  prove every k in 0..pages.size { pages[k].text.size <= room } by { prove @holds(pages[k]) }
   pages_are_bounded(pages, room)
 }
 
@@ -270,9 +197,7 @@ pub proof fn Pool.page_is_summed(self, id: PageId) {
     and @handle(id).fits(@layout)
   claim found.marks.ruler.row(tab_width).total() == @handle(id).stretch(tab_width)
 
-  prove found.bytes == @room_of(id)
   found.marks.marks_are_scanned(found.bytes, found.marks.ruler.count, tab_width)
-  prove not continues(found.bytes, found.marks.size)
   copies_read_alike(found.bytes, 0, @text_at(id), 0, found.marks.size, 0, 0)
   measured_alike(found.bytes, 0, @text_at(id), 0, found.marks.size, tab_width)
 }
@@ -315,19 +240,6 @@ spec fn Pieces.has_filled(self, number: Int, marks: Marks, bytes: [u8], layout: 
     and bytes[..marks.size] == @page_text(number, layout)
 }
 
-proof fn Pieces.pages_follow(self, number: Int, layout: Layout) {
-  require number >= 0
-
-  spec (start, end) = (@page_start(number, layout), @page_start(number + 1, layout))
-
-  claim start <= end <= start + layout.page_size() + layout.slack()
-  claim 24 <= layout.page_size() and layout.page_size() + layout.slack() <= room
-  claim @page_text(number, layout) == @whole()[start..end]
-
-  pages_have_room(layout)
-  prove (number + 1) * layout.page_size() == number * layout.page_size() + layout.page_size()
-}
-
 proof fn Pieces.pages_are_cut(self, pages: [Handle], layout: Layout) {
   require every k in 0..pages.size { pages[k].text == @page_text(k, layout) }
   decreases pages.size
@@ -337,14 +249,4 @@ proof fn Pieces.pages_are_cut(self, pages: [Handle], layout: Layout) {
   if pages.size == 0 { return }
   (early, last) = (pages[..pages.size - 1], pages[pages.size - 1])
   @pages_are_cut(early, layout)
-  @pages_follow(early.size, layout)
-  one_page(last, 1)
-  cuts_join(
-    early,
-    [last],
-    @whole(),
-    @page_start(early.size, layout),
-    @page_start(pages.size, layout),
-  )
-  prove early + [last] == pages
 }

@@ -64,8 +64,6 @@ pub proof fn mark_is_possible(row: Row, count: Int) {
   claim row.up_to(count).is_possible(row.tab_width)
   claim 0 <= row.column(count) <= widest(row.up_to(count).size, row.tab_width)
   claim row.up_to(0) == Stretch {}
-
-  joined_is_possible(row.parts, 0, count, row.tab_width)
 }
 
 pub proof fn mark_steps(row: Row, index: Int) {
@@ -92,9 +90,6 @@ pub proof fn marks_rise(row: Row, low: Int, high: Int, column: Int) {
   claim if early.newlines == late.newlines {
     early.column_from(column, row.tab_width) <= late.column_from(column, row.tab_width)
   }
-
-  joined_splits(row.parts, 0, low, high, row.tab_width)
-  join_moves_in_turn(early, joined(row.parts, low, high, row.tab_width), column, row.tab_width)
 }
 
 // No mark is larger than the row's size allows.
@@ -118,10 +113,6 @@ pub proof fn marks_fit(row: Row) {
   mark_is_possible(row, row.parts.size)
   mark_is_possible(row, first)
   lead_shows(row, first)
-  if first < row.parts.size {
-    mark_steps(row, first)
-    marks_rise(row, first + 1, row.parts.size, 0)
-  }
 }
 
 // The row's lead tells which marks are past its first tab.
@@ -138,8 +129,6 @@ pub proof fn lead_shows(row: Row, count: Int) {
 
   claim if count > first and mark.newlines == 0 { mark.lead == row.lead() and row.lead() >= 0 }
 
-  mark_is_possible(row, count)
-  mark_is_possible(row, first)
   if count <= first { marks_rise(row, count, first, 0) }
   if count > 0 {
     lead_shows(row, count - 1)
@@ -156,10 +145,7 @@ pub proof fn even_marks(row: Row, start: Int, end: Int) {
 
   claim row.up_to(end).newlines == row.up_to(start).newlines
 
-  if start < end {
-    even_marks(row, start, end - 1)
-    mark_steps(row, end - 1)
-  }
+  if start < end { even_marks(row, start, end - 1) }
 }
 
 // Rows that begin alike have the same marks there.
@@ -167,9 +153,7 @@ pub proof fn marks_agree(a: Row, b: Row, count: Int) {
   require a.tab_width == b.tab_width >= 1, 0 <= count <= a.parts.size, count <= b.parts.size
   require every k in 0..count { a.parts[k] == b.parts[k] }
 
-  claim every k in 0..=count { a.up_to(k) == b.up_to(k) } by {
-    joined_alike(a.parts, 0, b.parts, 0, k, a.tab_width)
-  }
+  claim every k in 0..=count { a.up_to(k) == b.up_to(k) }
 }
 
 pub proof fn lead_after_truncating(row: Row, count: Int) {
@@ -202,9 +186,7 @@ pub proof fn lead_after_pushing(row: Row, part: Stretch) {
       row.lead()
     }
 
-  marks_agree(row, longer, row.parts.size)
   lead_shows(row, row.parts.size)
-  prove min(longer.first_uneven(0), row.parts.size) == row.first_uneven(0)
 }
 
 // How far a mark's column moves when the part at `index` is replaced by one that ends `moved`
@@ -232,7 +214,6 @@ pub proof fn later_marks_shift(row: Row, index: Int, part: Stretch, count: Int) 
     == row.up_to(count).newlines + part.newlines - row.parts[index].newlines
   claim changed.column(count) == row.column(count) + row.shift_at(index, moved, count)
 
-  prove changed.is_possible()
   mark_steps(row, count - 1)
   mark_steps(changed, count - 1)
   if count == index + 1 {
@@ -279,14 +260,6 @@ pub proof fn lead_after_changing(row: Row, index: Int, part: Stretch) {
   lead_shows(row, index)
   mark_is_possible(row, index)
   later_marks_shift(row, index, part, next)
-  first = row.first_uneven(0)
-  if first < index {
-    prove changed.first_uneven(0) == first
-  } else if part.lead >= 0 or part.newlines > 0 {
-    prove changed.first_uneven(0) == index
-  } else {
-    prove changed.first_uneven(0) == next
-  }
 }
 
 // All that a ruler needs to know to replace one part.
@@ -310,11 +283,8 @@ pub proof fn changing_part(row: Row, index: Int, part: Stretch) {
     changed.lead() == row.lead() and changed.total() == row.total().grown(part.size - replaced.size)
   }
 
-  prove changed.is_possible()
   marks_agree(row, changed, index)
-  lead_after_changing(row, index, part)
   count = row.parts.size
-  later_marks_shift(row, index, part, count)
   lead_shows(row, count)
   lead_shows(changed, count)
   mark_is_possible(row, count)

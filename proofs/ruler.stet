@@ -42,7 +42,6 @@ pub proof fn Ruler.marks_are_ordered(self, tab_width: Int) {
     }
   }
 
-  mark_is_possible(row, 0)
   prove every high in 0..=@count {
     every low in 0..high {
       @offsets[low].int() <= @offsets[high].int()
@@ -74,7 +73,6 @@ proof fn stops_at_first_uneven<Count: Tally + Number, Column: Tally + Number, n>
   claim found == row.first_uneven(start)
 
   first = row.first_uneven(start)
-  even_marks(row, start, first)
   if first < found { mark_steps(row, first) }
   if found < first { even_marks(row, start, found + 1) }
 }
@@ -84,13 +82,4 @@ proof fn low_bits_are_counted(mask: u16) {
 
   claim mask.count_ones() <= 16
     and every k in 0..16 { has_bit(mask, k) == (k < mask.count_ones()) } by bits
-}
-
-proof fn bits_of_uneven(with_tab: u64, after_newline: u64, start: Int) {
-  require 0 <= start < 64
-
-  claim every k in 0..64 {
-    has_bit((with_tab | (after_newline >> 1)) >> start, k)
-      == (has_bit(with_tab, start + k) or has_bit(after_newline, start + k + 1))
-  }
 }

@@ -54,11 +54,7 @@ pub proof fn pages_are_scanned(pages: [Handle], text: [u8], start: Int, tab_widt
 
   if pages.size == 0 { return }
   (early, last) = (pages[..pages.size - 1], pages[pages.size - 1])
-  prove pages == early + [last] + [] == [] + early + [last]
-  middle_lies_at([], early, [last], text, start)
-  middle_lies_at(early, [last], [], text, start)
   pages_are_scanned(early, text, start, tab_width)
-  one_page(last, tab_width)
   cut = start + size_of(early)
   copies_read_alike(last.text, 0, text, cut, last.text.size, 0, 0)
   measured_alike(last.text, 0, text, cut, last.text.size, tab_width)
@@ -75,12 +71,6 @@ pub proof fn cuts_split_none(cut: [Handle], pages: [Handle], text: [u8]) {
   require is_cut_from(cut, text), is_recut(cut, pages)
 
   claim split_no_char(pages)
-
-  prove every offset in 0..=text.size {
-    not is_seam(pages, offset) or not is_inside_char(text, offset)
-  } by {
-    if is_clean_cut(text, offset) { clean_cut_splits_none(text, offset) }
-  }
 }
 
 // An edit makes no character across an earlier offset, unless it's near and may continue one.
@@ -92,11 +82,6 @@ pub proof fn earlier_offset(text: [u8], start: Int, end: Int, added: [u8], offse
   require offset == 0 or offset + 3 <= start or not continues(now, start)
 
   claim not is_inside_char(now, offset) or is_inside_char(text, offset)
-
-  prove are_copied(text, 0, now, 0, start)
-  if offset >= 1 { char_is_copied(text, 0, now, 0, start, offset - 1) }
-  if offset >= 2 { char_is_copied(text, 0, now, 0, start, offset - 2) }
-  if offset >= 3 { char_is_copied(text, 0, now, 0, start, offset - 3) }
 }
 
 // Nor across a later one, unless it's near and the edit ends inside a character.
@@ -108,19 +93,6 @@ proof fn later_offset(text: [u8], start: Int, end: Int, added: [u8], past: Int) 
   require end + past == text.size or past >= 3 or not is_inside_char(now, cut)
 
   claim not is_inside_char(now, cut + past) or is_inside_char(text, end + past)
-
-  prove are_copied(text, end, now, cut, text.size - end)
-  if past >= 1 {
-    char_is_copied(text, end, now, cut, text.size - end, past - 1)
-  }
-
-  if past >= 2 {
-    char_is_copied(text, end, now, cut, text.size - end, past - 2)
-  }
-
-  if past >= 3 {
-    char_is_copied(text, end, now, cut, text.size - end, past - 3)
-  }
 }
 
 // Whether an edit ends between characters, and makes none across an earlier offset.
@@ -139,14 +111,6 @@ pub proof fn edit_between_chars(text: [u8], start: Int, end: Int, added: [u8]) {
   require 0 <= start <= end <= text.size, not continues(added, 0), not continues(text, end)
 
   claim joins_no_chars(text, start, end, added)
-
-  now = edited(text, start, end, added)
-  prove not continues(now, start) and not continues(now, start + added.size)
-  prove every offset in 0..=start {
-    not is_inside_char(now, offset) or is_inside_char(text, offset)
-  } by {
-    earlier_offset(text, start, end, added, offset)
-  }
 }
 
 pub proof fn widened_edit(text: [u8], start: Int, end: Int, added: [u8], wide_end: Int) {
@@ -159,17 +123,6 @@ pub proof fn widened_edit(text: [u8], start: Int, end: Int, added: [u8], wide_en
 
   claim edited(text, wide_start, wide_end, widened) == edited(text, start, end, added)
   claim joins_no_chars(text, wide_start, wide_end, widened)
-
-  now = edited(text, start, end, added)
-  prove edited(text, wide_start, wide_end, widened) == now
-  cut = start + added.size
-  prove every k in 0..4 { continues(now, cut + k) == continues(text, end + k) }
-  prove not is_inside_char(now, cut + wide_end - end) by { cases wide_end == end + 3 }
-  prove every offset in 0..=wide_start {
-    not is_inside_char(now, offset) or is_inside_char(text, offset)
-  } by {
-    earlier_offset(text, start, end, added, offset)
-  }
 }
 
 pub proof fn edit_splits_none(was: [Handle], now: [Handle], start: Int, end: Int, added: [u8]) {
@@ -178,15 +131,6 @@ pub proof fn edit_splits_none(was: [Handle], now: [Handle], start: Int, end: Int
     joins_no_chars(text_of(was), start, end, added)
 
   claim split_no_char(now)
-
-  prove every offset in 0..=size_of(now) {
-    not is_seam(now, offset) or not is_inside_char(text_of(now), offset)
-  } by {
-    if is_clean_cut(text_of(now), offset) { clean_cut_splits_none(text_of(now), offset) }
-    if offset > start + added.size {
-      later_offset(text_of(was), start, end, added, offset - start - added.size)
-    }
-  }
 }
 
 // An edit within one page splits no character if it's far from that page's ends, or is between
@@ -218,7 +162,6 @@ pub proof fn edit_in_page(
   (text, cut) = (text_of(was), start + added.size)
   prove text_of(now) == edited(text, start, end, added)
   prove continues(text_of(now), cut) == continues(text, end)
-  prove added.size == 0 or continues(text_of(now), start) == continues(added, 0)
   prove every offset in 0..=size_of(now) {
     not is_seam(now, offset) or not is_inside_char(text_of(now), offset)
   } by {

@@ -69,9 +69,6 @@ pub proof fn join_is_possible(a: Stretch, b: Stretch, tab_width: Int) {
   require a.is_possible(tab_width), b.is_possible(tab_width)
 
   claim a.join(b, tab_width).is_possible(tab_width)
-
-  prove widest(a.size + b.size, tab_width) == widest(a.size, tab_width) + widest(b.size, tab_width)
-  prove 2 * a.size <= widest(a.size, tab_width) and 2 * b.size <= widest(b.size, tab_width)
 }
 
 pub proof fn join_moves_in_turn(a: Stretch, b: Stretch, column: Int, tab_width: Int) {
@@ -110,10 +107,7 @@ pub proof fn joined_is_possible(parts: [Stretch], start: Int, end: Int, tab_widt
 
   claim joined(parts, start, end, tab_width).is_possible(tab_width)
 
-  if start < end {
-    joined_is_possible(parts, start, end - 1, tab_width)
-    join_is_possible(joined(parts, start, end - 1, tab_width), parts[end - 1], tab_width)
-  }
+  if start < end { joined_is_possible(parts, start, end - 1, tab_width) }
 }
 
 // It doesn't matter where a row is split.
@@ -128,7 +122,6 @@ pub proof fn joined_splits(parts: [Stretch], start: Int, cut: Int, end: Int, tab
   claim joined(parts, start, end, tab_width) == left.join(right, tab_width)
 
   joined_is_possible(parts, start, cut, tab_width)
-  joined_is_possible(parts, cut, end, tab_width)
   if cut < end {
     joined_splits(parts, start, cut, end - 1, tab_width)
     join_is_associative(left, joined(parts, cut, end - 1, tab_width), parts[end - 1], tab_width)
@@ -180,10 +173,7 @@ pub proof fn measured_is_possible(text: [u8], start: Int, end: Int, tab_width: I
 
   claim measured(text, start, end, tab_width).is_possible(tab_width)
 
-  if start < end {
-    measured_is_possible(text, start, end - 1, tab_width)
-    join_is_possible(measured(text, start, end - 1, tab_width), unit(text, end - 1), tab_width)
-  }
+  if start < end { measured_is_possible(text, start, end - 1, tab_width) }
 }
 
 // It doesn't matter where a text is split.
@@ -198,7 +188,6 @@ pub proof fn measured_splits(text: [u8], start: Int, cut: Int, end: Int, tab_wid
   claim measured(text, start, end, tab_width) == left.join(right, tab_width)
 
   measured_is_possible(text, start, cut, tab_width)
-  measured_is_possible(text, cut, end, tab_width)
   if cut < end {
     measured_splits(text, start, cut, end - 1, tab_width)
     join_is_associative(
@@ -321,6 +310,5 @@ pub proof fn one_char_is_measured(text: [u8], at: Int, size: Int, tab_width: Int
 
   claim measured(text, at, at + size, tab_width) == Stretch { size, width: width_at(text, at) }
 
-  char_shape(text, at + size - 1)
   if size > 1 { one_char_is_measured(text, at, size - 1, tab_width) }
 }

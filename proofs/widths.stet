@@ -22,23 +22,6 @@ spec fn has_whole_chars(lanes: u64, bytes: [u8], at: Int) -> Bool {
   }
 }
 
-proof fn spilled_bits(familiar: u64, long: u64) {
-  claim every k in 0..64 {
-    has_bit(familiar | (familiar <<% 1) | (long <<% 2), k)
-      == (has_bit(familiar, k) or has_bit(familiar, k - 1) or has_bit(long, k - 2))
-  }
-
-  claim every k in 0..64 {
-    has_bit((familiar >> 63) | (long >> 62), k)
-      == (has_bit(familiar, k + 63) or has_bit(long, k + 62))
-  }
-
-  claim (familiar >> 63) | (long >> 62) == 0
-    or has_bit(familiar, 63)
-    or has_bit(long, 62)
-    or has_bit(long, 63)
-}
-
 // How the tables were made isn't proved. Instead the build tries all the characters that they let
 // through.
 const families_are_right: Bool = families.has_only_regular_chars()
