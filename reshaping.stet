@@ -76,6 +76,7 @@ fn spliced(take child: Child, start: Int, end: Int, bytes: [u8], edit pool: Pool
   prove children_of(touched[..touched.size - 1]) == lower[first..last]
   prove whole == left + was + right and left == child.pages() + pages_in(row)
 
+  // allow(deep-input): it only recurses to the level below, so the height bounds it.
   (head, tail) = spliced_ends(
     touched,
     start - first_start,
@@ -302,6 +303,7 @@ fn join(edit row: List<Part>, take more: List<Part>, edit pool: Pool, height: Pr
 
     (first, second) = (row.remove(row.size - 1), more.remove(0))
 
+    // allow(deep-input): it only recurses to the level below, so the height bounds it.
     both = merged(first.child, second.child, edit pool)
     proof {
       recutting_within(old pool, pool, before, pair, pages_in(both), after)

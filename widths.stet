@@ -400,7 +400,7 @@ inline fn familiar_lanes(bytes: [u8], at: Int) -> (u64, u64) {
   third = block_at(bytes, at + 2)
   var shared = [u8(0); block_size]
   for k in 0..block_size {
-    shared[k] = families.shared_by(first[k], second[k], third[k])
+    shared[k] = families.tables.shared_by(first[k], second[k], third[k])
   }
 
   starts =
@@ -429,7 +429,7 @@ inline fn Families.shared_by(self, first: u8, second: u8, third: u8) -> u8 {
 }
 
 // These only say where to look. A character whose width isn't as guessed is left out.
-const families: Families = families_of([
+const families: RegularFamilies = checked(families_of([
   prefixes([0xc2], []),  // Latin-1's punctuation
   // Latin, Greek and Cyrillic
   prefixes([0xc3, 0xc4, 0xc5, 0xc6, 0xc7, 0xc8, 0xc9, 0xce, 0xcf, 0xd0, 0xd1, 0xd3], []),
@@ -440,7 +440,28 @@ const families: Families = families_of([
   // Han and most Hangul
   prefixes([0xe4, 0xe5, 0xe6, 0xe7, 0xe8, 0xe9, 0xeb, 0xec], continuations()),
   prefixes([0xef], [0xbc]),  // Full-width punctuation
-])
+]))
+
+// How the tables are made isn't proved. Instead the build tries every character that they let
+// through, and stops if one isn't regular.
+type RegularFamilies { tables: Families }
+  claim every code in 0..64 * 64 * 64 { @tables.is_right_about(code) }
+
+fn checked(tables: Families) -> RegularFamilies {
+  for code in 0..64 * 64 * 64 {
+    if not tables.is_right_about(code) { panic("a family has a character that isn't regular") }
+  }
+
+  RegularFamilies { tables }
+}
+
+// `code` has the low six bits of three bytes.
+fn Families.is_right_about(self, code: Int) -> Bool {
+  require 0 <= code < 64 * 64 * 64
+
+  (first, second, third) = (u8(0xc0 + code / 4096), u8(0x80 + code / 64 % 64), u8(0x80 + code % 64))
+  @shared_by(first, second, third) == 0 or is_as_guessed([first, second, third])
+}
 
 fn continuations() -> List<u8> { List.filled_by(64, low => u8(0x80 + low)) }
 

@@ -22,48 +22,21 @@ spec fn has_whole_chars(lanes: u64, bytes: [u8], at: Int) -> Bool {
   }
 }
 
-// How the tables were made isn't proved. Instead the build tries all the characters that they let
-// through.
-const families_are_right: Bool = families.has_only_regular_chars()
-
-fn Families.has_only_regular_chars(self) -> Bool {
-  claim if result {
-    every code in 0..64 * 64 * 64 { @is_right_about(code) }
-  }
-
-  for code in 0..64 * 64 * 64 {
-    if not @is_right_about(code) { return false }
-  }
-
-  true
-}
-
-// `code` has the low six bits of three bytes.
-fn Families.is_right_about(self, code: Int) -> Bool {
-  require 0 <= code < 64 * 64 * 64
-
-  (first, second, third) = (u8(0xc0 + code / 4096), u8(0x80 + code / 64 % 64), u8(0x80 + code % 64))
-  @shared_by(first, second, third) == 0 or is_as_guessed([first, second, third])
-}
-
 proof fn familiar_is_regular(bytes: [u8], at: Int, first: u8, second: u8, third: u8) {
   require bytes.size <= 1 << 48, 0 <= at
   require first == byte_or_zero(bytes, at),
     second == byte_or_zero(bytes, at + 1),
     third == byte_or_zero(bytes, at + 2)
   require first >= 0xc0, 0x80 <= second < 0xc0, first < 0xe0 or 0x80 <= third < 0xc0
-  require families.shared_by(first, second, third) != 0
+  require families.tables.shared_by(first, second, third) != 0
 
   claim is_regular_at(bytes, at) and char_size(bytes, at) == 2 + Int(first >= 0xe0)
 
-  prove families_are_right
-
   code = (first - 0xc0) * 4096 + (second - 0x80) * 64 + third % 64
   prove code / 4096 == first - 0xc0 and code / 64 % 64 == second - 0x80 and code % 64 == third % 64
-  prove families.has_only_regular_chars()
-  prove families.is_right_about(code)
+  prove families.tables.is_right_about(code)
   tried: [u8] = [first, second, u8(0x80 + third % 64)]
-  prove families.shared_by(first, second, tried[2]) != 0
+  prove families.tables.shared_by(first, second, tried[2]) != 0
   prove is_as_guessed(tried)
   size = char_size(tried, 0)
   prove size == char_size(bytes, at) == 2 + Int(first >= 0xe0)

@@ -1,0 +1,25 @@
+#!/bin/sh
+# Adds the package to an empty program, which has to prove and run. The package's own proofs don't
+# show that, since an importer's prover sees less of it. Run it from the
+# top of the project. With nothing cached it takes over a minute.
+set -e
+package=$PWD
+work=$(mktemp -d)
+trap 'rm -rf "$work"' EXIT
+cd "$work"
+
+stet new . tool empty
+stet add "$package" local/textpos
+cat >src/main.stet <<'END'
+import local/textpos { TextIndex }
+
+fn main() {
+  var index = TextIndex("id\tname\n7\t日本語\n", tab_width: 4)
+  index.insert(8, "1234")
+  position = index.position_of(17) else panic("17 is in the text")
+  Console.print("{position.line} {position.column} {index.offset_of(position) else -1}")
+}
+END
+
+stet prove
+test "$(stet run src/main.stet)" = "1 10 16"
