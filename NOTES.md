@@ -17,3 +17,4 @@
 - A negative column has no offset.
 - An index keeps the tab width that it was made with. To change it, index the text again.
 - Memory that a deletion frees is kept for later edits. It's given back when one edit removes more text than it leaves, and over 1 MB is unused.
+- A text can have up to 2^32 pages, which is about 16 TB. Indexing or inserting more than that panics.

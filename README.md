@@ -65,15 +65,23 @@ On one core, indexing takes about 220 ms either way, and the rest is the same. T
 A new index takes about 8% more memory than its text, and at least 8 KB. Each paste or cut that crosses a page leaves about half a page empty, so by the end of that sitting it's about 16%.
 
 ## What's proved, and what's tested
-Proved, for calls that return:
-- Joining two summaries gives one that moves a cursor exactly as the two would in turn, from any column and at any tab width.
-- Taking a character's width off the end of a summary, as a backspace does, gives one that leaves a cursor that much further left.
-- The next tab stop after a column is the first multiple of the tab width that's past it.
-- An edit is refused exactly when its offsets aren't a range within `size()`, and a refused edit changes nothing.
+The claims are on the calls in textpos.stet. They compare each with the plain scan in scan.stet, which goes a byte at a time from the start of the text and knows nothing of chunks or pages. Those two files are all that you need to read, and proofs/ has the lemmas.
 
-Only tested, against a plain scan from the start (tests/plain.stet):
-- That the vector code reads a chunk correctly, that the running totals agree with the summaries that they're made from, that the tree keeps its text, its balance and its summaries through edits and typing, and so that every answer is the plain scan's wherever the chunks split. The tests use tiny chunks, broken UTF-8 and random edits, and ask for every offset and column. Both sides take character widths from Stet's library, and UTF-8 decoding too, except where widths are guessed. Those guesses are checked for every character up to U+1FFFF.
-- That a jump stays on its line, and never lands inside a character or a CR LF.
-- Speed and answers at full size. test/full-size.sh makes 10,000 edits to each of four texts of 300 MB, and then checks the whole text and 100,000 jumps each way. test/sitting.sh runs the sitting above, and compares its answers with those that an earlier design gave.
+Proved, for any bytes, any tab width and any edits that came before:
+- **Answers.** `size`, `line_count`, `position_of`, `offset_of`, `line_start`, `line_end` and `slice` give exactly what the plain scan does, and give none only for what's outside the text. So where the chunks split never changes an answer.
+- **Edits.** A new index holds the text that it was given. An accepted edit replaces the bytes that it names and no others. An edit is refused exactly when its offsets aren't a range of the text, and then it changes nothing.
+- **Jumps.** `offset_of` never gives an offset on another line, inside a character, or between a CR and its LF. It opens at most two pages, `line_end` opens at most three, and `position_of` and `line_start` open at most one.
+- **No panics.** Every call ends, and no index is out of range and no sum overflows. So the 16-bit and 32-bit totals are wide enough at every tab width, and a page always has room for its edit.
 
-Indexes and sums that the compiler couldn't prove safe are checked at run time.
+Where the proofs stop:
+- Indexing or editing may still run out of memory, or panic in `too_many_pages`, which is meant for a text that needs over 2^32 pages (about 16 TB). An edit also recurses for each level of the tree, and isn't proved to fit on the stack. That ordinary use meets none of these is only tested.
+- The code and the plain scan both take `unicode.char_width` and UTF-8 decoding from Stet's library. The proofs assume that library's claims, and that work on several cores gives a plain loop's result.
+- The tables of characters whose widths are guessed aren't proved to be made correctly. The build tries every character that they let through, and stops if one is wrong.
+- The compiler still keeps its run-time checks, and `stet add` tells a caller of about 260 guards that could panic, 13 calls of `panic` and 4 loops that may not end. It counts without the claims, which rule out all but what's listed here.
+- The first `stet prove` of a program that uses the package proves much of the package again, which takes about a minute. `stet build` doesn't. slow/importer.sh tries that, and the gate doesn't run it.
+
+Only tested:
+- **What a keystroke or a jump touches.** Each is made on a tree whose other pages and branches are cut off, and a keystroke has to leave all of those as they were (tree.tests). One that splits or merges a branch may also touch the pages at either end of it.
+- **That the tree stays shallow and its pages full enough,** that freed pages are used again, and that typing keeps its caret.
+- **Speed, and answers at full size.** test/full-size.sh takes four texts of 300 MB. In each it checks the cursor through about 500 runs of typing and backspacing, makes 10,000 edits, and then checks the whole text and 100,000 jumps each way. It fails if keystrokes or jumps average over 20 µs. test/sitting.sh runs the sitting above, and compares its answers with those that an earlier design gave.
+- **That scan.stet means what "How it counts" says.** The tests compare the package with answers that were worked out by hand, and with a second plain scan (tests/plain.stet) that goes a character at a time. They use broken UTF-8, random edits and long runs of typing, on tiny chunks and on real ones.

@@ -1,7 +1,7 @@
 #!/bin/sh
 # Adds the package to an empty program, which has to prove and run. The package's own proofs don't
-# show that, since an importer's prover sees less of it. Run it from the
-# top of the project. With nothing cached it takes over a minute.
+# show that, since an importer's prover sees less of it. Run it from the top of the project. With
+# nothing cached it takes over a minute.
 set -e
 package=$PWD
 work=$(mktemp -d)
