@@ -75,7 +75,7 @@ Proved, for any bytes, any tab width and any edits that came before:
 
 Where the proofs stop:
 - Indexing or editing may still run out of memory, or panic in `too_many_pages`, which is meant for a text that needs over 2^32 pages (about 16 TB). An edit also recurses for each level of the tree, and isn't proved to fit on the stack. That ordinary use meets none of these is only tested.
-- The code and the plain scan both take `unicode.char_width` and UTF-8 decoding from Stet's library. The proofs assume that library's claims, and that work on several cores gives a plain loop's result.
+- The code and the plain scan both take `unicode.char_width` and UTF-8 decoding from Stet's library. The proofs assume that library's claims, that work on several cores gives a plain loop's result, and that the helpers which the claims call return.
 - The tables of characters whose widths are guessed aren't proved to be made correctly. The build tries every character that they let through, and stops if one is wrong.
 - The compiler still keeps its run-time checks, and `stet add` tells a caller of about 260 guards that could panic, 13 calls of `panic` and 4 loops that may not end. It counts without the claims, which rule out all but what's listed here.
 - The first `stet prove` of a program that uses the package proves much of the package again, which takes about a minute. `stet build` doesn't. slow/importer.sh tries that, and the gate doesn't run it.
