@@ -271,7 +271,6 @@ fn Tree.replace_elsewhere(edit self, start: Int, end: Int, bytes: [u8]) {
     if @replace_in_focus(start, end, bytes, page_start.offset) { return }
   }
 
-  prove @is_sound() and @text() == (old self).text()
   if continues_char(bytes.first()) or continues_char(@byte_at(end)) {
     @splice_with_neighbors(start, end, bytes)
   } else {

@@ -57,7 +57,6 @@ fn spliced(take child: Child, start: Int, end: Int, bytes: [u8], edit pool: Pool
 
   layout = pool.layout
   if child is :page(leaf) {
-    proof one_page(leaf, 1)
     leaves = pool.splice(leaf, start, end, bytes)
     return parts_of(leaves, proof_only(layout))
   }
@@ -146,7 +145,6 @@ fn spliced_ends(
   proof {
     prove all[..all.size - 1] == [head] + touched and all == [head] + touched + [tail]
     one_part(head)
-    one_part(tail)
     rows_join([head], touched)
     rows_join([head] + touched, [tail])
     texts_join(first + between, last)
@@ -160,7 +158,6 @@ fn spliced_ends(
   spec halfway = pool
   proof {
     replacing_front(old pool, released, pool, pages_in(all), first, pages_in(new_head), last)
-    pool.holds_each(pages_in(new_head), last)
   }
 
   new_tail = spliced(tail.child, 0, end - last_start, [], edit pool)
@@ -211,10 +208,7 @@ fn release_all(children: [Child], edit pool: Pool) {
     invariant pool.has_replaced(old pool, pages_under(children), pages_under(children[index..]))
 
     spec (earlier, rest) = (pool, pages_under(children[index + 1..]))
-    proof {
-      around_child(children, index)
-      pool.holds_each(child.pages(), rest)
-    }
+    proof around_child(children, index)
 
     match child {
       :page(leaf) => pool.release(leaf)

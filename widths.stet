@@ -363,20 +363,11 @@ inline fn doubtful_lanes(bytes: [u8], at: Int, vouched_for: u64) -> (u64, u64) {
   (familiar, long) = familiar_lanes(bytes, at)
   doubts = unusual & ~(familiar | (familiar <<% 1) | (long <<% 2))
   overhang = (familiar >> 63) | (long >> 62)
-  prove every k in 0..64 {
-    has_bit(doubts, k)
-      == (first[k] >= 0x7f
-        and not has_bit(vouched_for, k)
-        and not has_bit(familiar, k)
-        and not has_bit(familiar, k - 1)
-        and not has_bit(long, k - 2))
-  }
 
   prove every k in 0..min(64, bytes.size - at) {
     has_bit(doubts, k) or is_regular_at(bytes, at + k)
   } by {
     one_byte_width(bytes, at + k)
-    char_shape(bytes, at + k)
   }
 
   (doubts, overhang)

@@ -168,7 +168,6 @@ proof fn Cells.stops_in_text(
     < column_over(bytes, at, stop + 1, start, tab_width)
 
   @columns_are_scanned(bytes, at, size, start, tab_width)
-  prove has_bit(@tabs | @visible, lane) == (has_bit(@tabs, lane) or has_bit(@visible, lane))
   if stop > at { one_byte_width(bytes, stop - 1) }
   char_shape(bytes, stop)
 }

@@ -29,7 +29,6 @@ pub proof fn Marks.marks_are_scanned(self, bytes: [u8], index: Int, tab_width: I
   claim 0 <= @ruler.offset(index) <= @size and @ruler.count >= 1
   claim @ruler.row(tab_width).up_to(index) == measured(bytes, 0, @ruler.offset(index), tab_width)
 
-  @ruler.marks_are_ordered(tab_width)
   if index > 0 {
     @marks_are_scanned(bytes, index - 1, tab_width)
     measured_splits(bytes, 0, @ruler.offset(index - 1), @ruler.offset(index), tab_width)

@@ -194,7 +194,6 @@ pub proof fn edit_in_context(
 
   three_join(left, was, right, 0)
   three_join(left, now, right, 0)
-  prove text_of(after) == edited(text_of(before), base + start, base + end, added)
   prove every offset in 0..=size_of(after) {
     not is_seam(after, offset)
       or (offset <= base + start and is_seam(before, offset))

@@ -116,7 +116,6 @@ proof fn Node.going_down(self, path: [Int], place: Among, page: Handle, layout: 
 
   lower = @children[path[0]]
   inner = inner_place(@children, path, place.page)
-  inner.has_all(lower.children(), path[1..])
   pages_are_below(lower)
   place.has_all(@children, path)
   @branch(layout).marks_are_summed(@children.size, layout)

@@ -168,10 +168,8 @@ pub proof fn lead_after_truncating(row: Row, count: Int) {
       row.lead()
     }
 
-  marks_agree(row, kept, count)
   lead_shows(row, count)
   mark_is_possible(row, count)
-  prove kept.first_uneven(0) == min(row.first_uneven(0), count)
 }
 
 pub proof fn lead_after_pushing(row: Row, part: Stretch) {

@@ -56,7 +56,6 @@ pub proof fn pages_are_scanned(pages: [Handle], text: [u8], start: Int, tab_widt
   (early, last) = (pages[..pages.size - 1], pages[pages.size - 1])
   pages_are_scanned(early, text, start, tab_width)
   cut = start + size_of(early)
-  copies_read_alike(last.text, 0, text, cut, last.text.size, 0, 0)
   measured_alike(last.text, 0, text, cut, last.text.size, tab_width)
   measured_splits(text, start, cut, cut + last.text.size, tab_width)
 }
