@@ -32,8 +32,15 @@ proof fn familiar_is_regular(bytes: [u8], at: Int, first: u8, second: u8, third:
 
   claim is_regular_at(bytes, at) and char_size(bytes, at) == 2 + Int(first >= 0xe0)
 
+  // These bytes are one of the characters that the build tried, and they decode alike there.
   code = (first - 0xc0) * 4096 + (second - 0x80) * 64 + third % 64
+  prove code / 4096 == first - 0xc0 and code / 64 % 64 == second - 0x80 and code % 64 == third % 64
   prove families.tables.is_right_about(code)
   tried: [u8] = [first, second, u8(0x80 + third % 64)]
+  prove families.tables.shared_by(first, second, tried[2]) != 0
+  prove is_as_guessed(tried)
+  size = char_size(tried, 0)
+  prove size == char_size(bytes, at) == 2 + Int(first >= 0xe0)
+  prove tried[..size] == bytes[at..at + size]
   decodes_in_place(tried, 0)
 }

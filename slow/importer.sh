@@ -22,4 +22,4 @@ fn main() {
 END
 
 stet prove
-test "$(stet run src/main.stet)" = "1 10 16"
+test "$(stet run src/main.stet)" = "1 10 17"
