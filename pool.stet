@@ -27,6 +27,8 @@ pub type Pool {
   bytes: List<u8> = [],  // The room of each page in turn.
   unused: List<PageId> = [],
 }
+  // A list may be copied when it grows, and a keystroke can't wait for a long one.
+  claim @bytes.size <= 1 << 24 and @marks.size * room <= 1 << 24
 
 // A page that's been made or changed.
 pub data Leaf { page: Handle, summary: Summary }
