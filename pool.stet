@@ -1,5 +1,5 @@
-// All the pages of a text, in no particular order. They're in one list because that wastes no
-// memory between them and gets huge pages from the system, which makes a jump much quicker.
+// All the pages of a text, in no particular order. They're in a few long lists because that wastes
+// no memory between them and gets huge pages from the system, which makes a jump much quicker.
 part proofs/pool
 
 import parallel
@@ -23,12 +23,22 @@ pub data Handle { id: PageId = 0, text: ProofOnly<List<u8>> = proof_only([]) }
 
 pub type Pool {
   pub readonly layout: Layout,
+  pub readonly size: Int = 0,  // It counts the pages, whether or not they're in use.
+  slabs: List<Slab> = [],      // All but the last are full.
+  unused: List<PageId> = [],
+}
+
+// Some pages whose ids are next to each other.
+type Slab {
   marks: List<Marks> = [],
   bytes: List<u8> = [],  // The room of each page in turn.
-  unused: List<PageId> = [],
 }
   // A list may be copied when it grows, and a keystroke can't wait for a long one.
   claim @bytes.size <= 1 << 24 and @marks.size * room <= 1 << 24
+
+// Their text just fits in eight huge pages. A jump divides its PageId by this in 32 bits, since
+// with an Int the compiler leaves out some of the versions for AVX-512.
+const slab_pages = 4288
 
 // A page that's been made or changed.
 pub data Leaf { page: Handle, summary: Summary }
@@ -40,26 +50,31 @@ pub fn Pool.new(layout: Layout) -> Pool {
 }
 
 pub inline fn Pool.page(self, id: PageId) -> Page {
-  Page { marks: @marks[id], bytes: @bytes.chunk(id, room) }
+  slab = @slabs[id / slab_pages]
+  Page { marks: slab.marks[id % slab_pages], bytes: slab.bytes.chunk(id % slab_pages, room) }
 }
 
 // Waiting for memory is most of a jump's time. Fetching a page's text along with its marks, and not
 // after they've said where to look, means waiting only once.
 
-pub inline fn Pool.prefetch_marks(self, id: PageId) { @marks.prefetch(id) }
+pub inline fn Pool.prefetch_marks(self, id: PageId) {
+  @slabs[id / slab_pages].marks.prefetch(id % slab_pages)
+}
 
 // Starts to fetch the text up to `offset` from where the mark before it is likely to be.
 pub inline fn Pool.prefetch_up_to(self, id: PageId, offset: Int) {
-  last = Int(id) * room + offset
+  bytes = @slabs[id / slab_pages].bytes
+  last = Int(id % slab_pages) * room + offset
   for step in 0..usual_chunk_size / block_size {
-    @bytes.prefetch(min(last - (offset & (usual_chunk_size - 1)) + step * block_size, last))
+    bytes.prefetch(min(last - (offset & (usual_chunk_size - 1)) + step * block_size, last))
   }
 }
 
 // Starts to fetch all of the chunk that's likely to hold `offset`.
 pub inline fn Pool.prefetch_around(self, id: PageId, offset: Int) {
-  first = Int(id) * room + (offset & ~(usual_chunk_size - 1))
-  for step in 0..usual_chunk_size / block_size { @bytes.prefetch(first + step * block_size) }
+  bytes = @slabs[id / slab_pages].bytes
+  first = Int(id % slab_pages) * room + (offset & ~(usual_chunk_size - 1))
+  for step in 0..usual_chunk_size / block_size { bytes.prefetch(first + step * block_size) }
 }
 
 pub inline fn Pool.leaf(self, id: PageId) -> Leaf {
@@ -72,7 +87,7 @@ pub inline fn Pool.leaf(self, id: PageId) -> Leaf {
   proof @page_is_summed(id)
   Leaf {
     page: Handle { id, text: proof_only(@text_at(id)) },
-    summary: @marks[id].ruler.summary(@layout.tab_width),
+    summary: @page(id).marks.ruler.summary(@layout.tab_width),
   }
 }
 
@@ -84,9 +99,6 @@ pub fn Pool.release(edit self, page: Handle) {
 
   @unused.push(page.id)
 }
-
-// Counts the pages, whether or not they're in use.
-pub fn Pool.size(self) -> Int { @marks.size }
 
 pub fn Pool.unused_count(self) -> Int { @unused.size }
 
@@ -142,7 +154,10 @@ fn Pool.add_run(edit self, text: Pieces, count: Int, edit leaves: List<Leaf>) {
   done = leaves.size
   (first, end) = @claim_run(count - done)
   spec claimed = self
-  text.fill_pages(done, edit @marks[first..end], edit @bytes[first * room..end * room], @layout)
+  edit slab = @slabs[first / slab_pages]
+  from = first % slab_pages
+  to = from + end - first
+  text.fill_pages(done, edit slab.marks[from..to], edit slab.bytes[from * room..to * room], @layout)
   prove every id in first..end {
     @is_used(id) and @text_at(id) == text.page_text(done + id - first, @layout)
   }
@@ -160,33 +175,60 @@ fn Pool.add_run(edit self, text: Pieces, count: Int, edit leaves: List<Leaf>) {
   }
 }
 
-// Returns the range of ids of up to `most` pages that are next to each other, and aren't in use.
+// Returns the range of ids of up to `most` pages that are together in a slab, and aren't in use.
 fn Pool.claim_run(edit self, most: Int) -> (Int, Int) {
   proved require @is_sound(), 1 <= most <= 1 << 46
 
   claim never panics except [too_many_pages]
   claim @is_sound() and @layout == old @layout
-  claim 0 <= result.0 < result.1 <= min(@marks.size, result.0 + most)
+  claim 0 <= result.0 < result.1 <= min(@size, result.0 + most)
+  claim result.0 / slab_pages == (result.1 - 1) / slab_pages
   claim every id in result.0..result.1 { not @is_free(id) and not (old self).is_used(id) }
   claim @keeps_others(old self, 0, 0)
 
   last = @unused.pop() else {
-    if most > max_pages - @marks.size { too_many_pages() }
-    @marks.grow_by(most, Marks())
-    @bytes.grow_by(most * room, 0)
-    return (@marks.size - most, @marks.size)
+    if most > max_pages - @size { too_many_pages() }
+    count = min(most, slab_pages - @size % slab_pages)
+    @grow_by(count)
+    return (@size - count, @size)
   }
 
   var first = Int(last), end = Int(last) + 1
-  while end - first < most and @unused.last() is some(id) and Int(id) == first - 1 {
+  while end - first < most
+      and first % slab_pages > 0
+      and @unused.last() is some(id)
+      and Int(id) == first - 1 {
     invariant @unused.size + end - first == (old @unused).size
       and @unused == (old @unused)[..@unused.size]
+    invariant first / slab_pages == (end - 1) / slab_pages
 
     @unused.pop()
     first -= 1
   }
 
   (first, end)
+}
+
+// Adds pages at the end, which all go in one slab.
+fn Pool.grow_by(edit self, count: Int) {
+  proved require @is_sound(), 1 <= count <= min(slab_pages - @size % slab_pages, max_pages - @size)
+
+  claim never panics
+  claim @is_sound() and @layout == old @layout and @unused == old @unused
+  claim @size == old @size + count and @keeps_others(old self, 0, 0)
+
+  if @size % slab_pages == 0 { @slabs.push(Slab {}) }
+  edit slab = @slabs[@size / slab_pages]
+
+  // Only the first slab starts small. One that's filled at once gets memory that's already zeroed.
+  if @size >= slab_pages and count < slab_pages {
+    slab.marks.reserve_exact(slab_pages - slab.marks.size)
+    slab.bytes.reserve_exact(slab_pages * room - slab.bytes.size)
+  }
+
+  slab.marks.grow_by(count, Marks())
+  slab.bytes.grow_by(count * room, 0)
+  @size += count
 }
 
 pub fn too_many_pages() -> never { panic("a text can have at most {max_pages} pages") }
@@ -221,8 +263,10 @@ pub inline fn Pool.type_at(
       == was.stretch(@layout.tab_width).grown(@text_at(id).size - was.text.size)
 
   proof @page_is_summed(id)
+  edit slab = @slabs[id / slab_pages]
+  edit bytes = slab.bytes.chunk(id % slab_pages, room)
   has_moved =
-    @marks[id].type_at(edit @bytes.chunk(id, room), edit caret, start, added, @layout, page_start)
+    slab.marks[id % slab_pages].type_at(edit bytes, edit caret, start, added, @layout, page_start)
   proof @page_is_summed(id)
 
   has_moved
@@ -238,7 +282,9 @@ pub fn Pool.replace(edit self, id: PageId, start: Int, end: Int, added: [u8]) {
   claim @has_replaced(old self, [(old self).handle(id)], [@handle(id)]) and @is_used(id)
   claim @text_at(id) == edited((old self).text_at(id), start, end, added)
 
-  @marks[id].replace(edit @bytes.chunk(id, room), start, end, added, @layout)
+  edit slab = @slabs[id / slab_pages]
+  edit bytes = slab.bytes.chunk(id % slab_pages, room)
+  slab.marks[id % slab_pages].replace(edit bytes, start, end, added, @layout)
 }
 
 // Replaces a range of a page's text, and returns the pages that take its place.
@@ -252,7 +298,7 @@ pub fn Pool.splice(edit self, page: Handle, start: Int, end: Int, bytes: [u8]) -
   claim result.size > 0 or edited(page.text, start, end, bytes).size == 0
 
   id = page.id
-  size = @marks[id].size - (end - start) + bytes.size
+  size = @page(id).marks.size - (end - start) + bytes.size
   if 0 < size <= @layout.page_size() + @layout.slack() {
     @replace(id, start, end, bytes)
     only = @leaf(id)
@@ -297,7 +343,7 @@ pub fn Pool.merge(edit self, first: Handle, second: Handle) -> List<Leaf> {
   claim is_recut([first, second], pages_of(result))
   claim every leaf in result { leaf.is_sound(@layout) }
 
-  (end, text) = (@marks[first.id].size, copy @page(second.id).text())
+  (end, text) = (@page(first.id).marks.size, copy @page(second.id).text())
   @release(second)
 
   merged = @splice(first, end, end, text)

@@ -58,7 +58,7 @@ fn check_structure(tree: Tree, text: [u8]) {
   whole = whole_of(tree)
   var ids = List<PageId>(), place = plain.Place {}, seam = 0
   height = check_part(whole, tree.pool, edit ids)
-  expect Set.of(ids).size == ids.size and ids.size + tree.pool.unused_count() == tree.pool.size()
+  expect Set.of(ids).size == ids.size and ids.size + tree.pool.unused_count() == tree.pool.size
 
   texts = ids.map(id => copy tree.pool.page(id).text())
   expect height == 2 or tree.root.ruler.count >= 2
@@ -310,7 +310,7 @@ test "backspacing can empty whole pages, and typing can fill new ones" {
   check_run(edit tree, edit text, text.size - 300, :erase_bytes, 2_500, :everyday, edit rng)
   expect tree.pool.unused_count() > 0
   check_run(edit tree, edit text, 300, :several_keys, 1_800, :everyday, edit rng)
-  expect tree.pool.size() > 3
+  expect tree.pool.size > 3
 }
 
 test "ordinary typing keeps its caret" {
@@ -378,14 +378,34 @@ test "a character that an edit puts together is never split between pages" {
 test "the pages that a cut frees are used again, and deleting most of a text gives them back" {
   var text = copy "a\t語\n".repeat(2000).bytes
   var tree = Tree(text, smallest)
-  page_count = tree.pool.size()
+  page_count = tree.pool.size
   replace_in_both(edit tree, edit text, 1200, 3600, [])
   replace_in_both(edit tree, edit text, 6000, 6000, "x".repeat(2000))
-  expect tree.pool.size() == page_count
+  expect tree.pool.size == page_count
 
   replace_in_both(edit tree, edit text, 100, text.size - 100, [])
-  expect tree.pool.size() == 9
+  expect tree.pool.size == 9
   check_answers(tree, text)
+}
+
+test "new pages and reused ones can run on from one of the pool's slabs to the next" {
+  set_time_limit(120s)
+  var rng = random.new(1)
+  var text = samples.text(edit rng, :everyday, 45_000)
+  var tree = Tree(text, smallest)
+  expect tree.pool.size < 4288
+
+  // The paste starts a second slab, the cut frees pages in both, and the next paste takes them.
+  added = samples.text(edit rng, :everyday, 10_000)
+  replace_in_both(edit tree, edit text, 1000, 1000, added)
+  page_count = tree.pool.size
+  expect page_count > 4288
+  replace_in_both(edit tree, edit text, 900, 1100 + added.size, [])
+  replace_in_both(edit tree, edit text, 50_000, 50_000, added)
+  expect tree.pool.size == page_count
+
+  var place = plain.Place {}
+  for offset in 0..=text.size by 61 { place = check_jumps(tree, text, offset, place) }
 }
 
 // These test that a keystroke or a jump touches only a few pages and the branches above them. To
@@ -555,13 +575,13 @@ test "nor does one that splits or merges pages of the real size, on one long lin
   cursor = each(5, 125_000, tree.size())
   check_reach(edit tree, cursor, cursor, "y")
   tree.replace(cursor, cursor, "y".repeat(63))
-  page_count = tree.pool.size()
+  page_count = tree.pool.size
   check_reach(edit tree, cursor, cursor, "\t")
-  expect cursor == 250_000 or tree.pool.size() == page_count + 1
+  expect cursor == 250_000 or tree.pool.size == page_count + 1
 
   tree.replace(cursor, cursor + 64, [])
   check_reach(edit tree, cursor, cursor + 1, [])
-  expect tree.pool.size() - tree.pool.unused_count() == page_count
+  expect tree.pool.size - tree.pool.unused_count() == page_count
 }
 
 test "the tree stays shallow, however unevenly it's edited" {

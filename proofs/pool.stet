@@ -18,9 +18,13 @@ pub spec fn Leaf.is_sound(self, layout: Layout) -> Bool {
 pub spec fn pages_of(leaves: [Leaf]) -> List<Handle> { leaves.map(leaf => leaf.page) }
 
 pub spec fn Pool.is_sound(self) -> Bool {
-  @marks.size <= max_pages
-    and @bytes.size == @marks.size * room
-    and (every k in 0..@unused.size { @unused[k] < @marks.size })
+  0 <= @size <= max_pages
+    and @slabs.size == (@size + slab_pages - 1) / slab_pages
+    and (every k in 0..@slabs.size {
+      @slabs[k].marks.size == min(@size - k * slab_pages, slab_pages)
+        and @slabs[k].bytes.size == @slabs[k].marks.size * room
+    })
+    and (every k in 0..@unused.size { @unused[k] < @size })
     and every k in 0..@unused.size {
       every j in 0..k { @unused[j] != @unused[k] }
     }
@@ -30,25 +34,38 @@ spec fn Pool.is_free(self, id: Int) -> Bool {
   any k in 0..@unused.size { @unused[k] == id }
 }
 
-spec fn Pool.room_of(self, id: Int) -> List<u8> {
-  require 0 <= id, (id + 1) * room <= @bytes.size
+spec fn Pool.has_page(self, id: Int) -> Bool {
+  0 <= id < @size
+    and id / slab_pages < @slabs.size
+    and id % slab_pages < @slabs[id / slab_pages].marks.size
+    and (id % slab_pages + 1) * room <= @slabs[id / slab_pages].bytes.size
+}
 
-  @bytes[id * room..(id + 1) * room]
+spec fn Pool.marks_of(self, id: Int) -> Marks {
+  require @has_page(id)
+
+  @slabs[id / slab_pages].marks[id % slab_pages]
+}
+
+spec fn Pool.room_of(self, id: Int) -> List<u8> {
+  require @has_page(id)
+
+  start = id % slab_pages * room
+  @slabs[id / slab_pages].bytes[start..start + room]
 }
 
 // Whether a page is in use, and its marks are right.
 pub spec fn Pool.is_used(self, id: Int) -> Bool {
-  0 <= id < @marks.size
-    and (id + 1) * room <= @bytes.size
+  @has_page(id)
     and not @is_free(id)
-    and @marks[id].is_sound(@room_of(id), @layout.tab_width)
-    and @marks[id].fits(@layout)
+    and @marks_of(id).is_sound(@room_of(id), @layout.tab_width)
+    and @marks_of(id).fits(@layout)
 }
 
 pub spec fn Pool.text_at(self, id: Int) -> List<u8> {
   require @is_used(id)
 
-  @room_of(id)[..@marks[id].size]
+  @room_of(id)[..@marks_of(id).size]
 }
 
 pub spec fn Pool.handle(self, id: PageId) -> Handle {
@@ -89,17 +106,14 @@ pub spec fn Pool.has_replaced(self, earlier: Pool, was: [Handle], now: [Handle])
     @is_sound() and @layout == earlier.layout and @holds_all(now)
   }
 
-  @is_sound()
-    and @layout == earlier.layout
-    and @holds_all(now)
-    and every id in 0..earlier.marks.size {
-      if earlier.is_used(id) and not has_id(was, id) { @keeps(earlier, id) and not has_id(now, id) }
-    }
+  @is_sound() and @layout == earlier.layout and @holds_all(now) and every id in 0..earlier.size {
+    if earlier.is_used(id) and not has_id(was, id) { @keeps(earlier, id) and not has_id(now, id) }
+  }
 }
 
 // Whether it has all of an earlier pool's pages as they were, apart from some in a row.
 spec fn Pool.keeps_others(self, earlier: Pool, first: Int, end: Int) -> Bool {
-  every id in 0..earlier.marks.size {
+  every id in 0..earlier.size {
     first <= id < end or not earlier.is_used(id) or @keeps(earlier, id)
   }
 }
@@ -108,15 +122,12 @@ proof fn others_are_kept(earlier: Pool, later: Pool, first: Int, end: Int) {
   require earlier.is_sound(),
     later.is_sound(),
     later.layout == earlier.layout,
-    later.marks.size >= earlier.marks.size
+    later.size >= earlier.size
   require later.unused.size <= earlier.unused.size,
     later.unused == earlier.unused[..later.unused.size]
-  require every id in 0..earlier.marks.size {
-    first <= id < end or later.marks[id] == earlier.marks[id]
-  }
-
-  require every i in 0..earlier.bytes.size {
-    first * room <= i < end * room or later.bytes[i] == earlier.bytes[i]
+  require every id in 0..earlier.size {
+    first <= id < end
+      or (later.marks_of(id) == earlier.marks_of(id) and later.room_of(id) == earlier.room_of(id))
   }
 
   claim later.keeps_others(earlier, first, end)
