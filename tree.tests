@@ -388,6 +388,13 @@ test "the pages that a cut frees are used again, and deleting most of a text giv
   check_answers(tree, text)
 }
 
+test "a text that's deleted a line at a time gives its pages back" {
+  line = "a\t語\n"
+  var tree = Tree(line.repeat(2000), smallest)
+  while tree.size() > 0 { tree.replace(0, line.size, []) }
+  expect tree.pool.size == 1
+}
+
 test "new pages and reused ones can run on from one of the pool's slabs to the next" {
   set_time_limit(120s)
   var rng = random.new(1)
