@@ -395,6 +395,31 @@ test "a text that's deleted a line at a time gives its pages back" {
   expect tree.pool.size == 1
 }
 
+test "any edit that removes more than it leaves gives back the unused pages" (
+  seed: u16,
+  style: Style,
+  left: u8,
+  edits: Edits,
+  sizes: Sizes,
+) {
+  set_time_limit(120s)
+  var rng = random.new(seed)
+  var tree = Tree(samples.text(edit rng, style, 30_000), sizes.layout())
+
+  // These cuts are each too small to give anything back.
+  while tree.size() > Int(left) + 3 { tree.replace(0, tree.size() / 3, []) }
+
+  for change in edits {
+    removed = change.removed.of(tree.size(), edit rng)
+    start = rng.below(tree.size() - removed + 1)
+    added = samples.text(edit rng, style, change.added.of(10, edit rng))
+    text = concat([tree.bytes(0, start), added, tree.bytes(start + removed, tree.size())])
+    tree.replace(start, start + removed, added)
+    check_structure(tree, text)
+    if removed > text.size { expect tree.pool.unused_count() <= 256 }
+  }
+}
+
 test "new pages and reused ones can run on from one of the pool's slabs to the next" {
   set_time_limit(120s)
   var rng = random.new(1)
