@@ -10,7 +10,16 @@ pub fn Tree.replace(edit self, start: Int, end: Int, bytes: [u8]) {
   claim @is_sound() and @has_made_edit(old self, start, end, bytes)
 
   if not @type_at_caret(start, end, bytes) { @replace_elsewhere(start, end, bytes) }
+
+  // Unused pages are kept for later edits. But an edit that removes most of the text can afford to
+  // index the rest again, and so give them back.
+  prove @is_sound() and @has_made_edit(old self, start, end, bytes)
+  if end - start > @size() and @pool.unused_count() > max_idle_pages {
+    self = Tree(@bytes(0, @size()), @pool.layout)
+  }
 }
+
+const max_idle_pages = 256
 
 pub spec fn Tree.has_made_edit(self, earlier: Tree, start: Int, end: Int, bytes: [u8]) -> Bool {
   0 <= start <= end <= earlier.text().size
@@ -276,16 +285,7 @@ fn Tree.replace_elsewhere(edit self, start: Int, end: Int, bytes: [u8]) {
   } else {
     @splice(start, end, bytes)
   }
-
-  // Unused pages are kept for later edits. But an edit that removes most of the text can afford to
-  // index the rest again, and so give them back.
-  prove @is_sound() and @has_made_edit(old self, start, end, bytes)
-  if end - start > @size() and @pool.unused_count() > max_idle_pages {
-    self = Tree(@bytes(0, @size()), @pool.layout)
-  }
 }
-
-const max_idle_pages = 256
 
 // Makes an edit in the page that's in focus, if the tree can keep its shape and that page has every
 // byte that could share a character with the edit's. Otherwise it returns false.
