@@ -18,8 +18,16 @@ fn main() {
   index.insert(8, "1234")
   position = index.position_of(17) else panic("17 is in the text")
   Console.print("{position.line} {position.column} {index.offset_of(position) else -1}")
+
+  // A call's proofs are only tried again if the program makes it.
+  index.delete(0, 1)
+  index.replace(0, 1, "ID")
+  (start, end) = (index.line_start(1) else -1, index.line_end(1) else -1)
+  line = index.slice(start, end) else panic("a line is a range of the text")
+  Console.print("{index.size()} {index.line_count()} {start} {line.size}")
 }
 END
 
 stet prove
-test "$(stet run src/main.stet)" = "1 10 17"
+test "$(stet run src/main.stet)" = "1 10 17
+24 3 8 15"
