@@ -77,7 +77,7 @@ Proved, for any bytes, any tab width and any edits that came before:
 - **No panics.** Every call ends, and no index is out of range and no sum overflows. So the 16-bit and 32-bit totals are wide enough at every tab width, and a page always has room for its edit.
 
 Where the proofs stop:
-- Indexing or editing may still run out of memory, or panic in `too_many_pages`, which is meant for a text that needs over 2^32 pages (about 16 TB). An edit also recurses for each level of the tree, and isn't proved to fit on the stack. That ordinary use meets none of these is only tested.
+- Indexing or editing may still run out of memory, or panic in `too_many_pages`, which is meant for a text that needs over 2^32 pages (about 16 TB). The one function that calls it is proved to do so only when the pool has no free page and would pass that many. An edit also recurses for each level of the tree, and isn't proved to fit on the stack. That ordinary use meets none of these is only tested.
 - The code and the plain scan both take `unicode.char_width` and UTF-8 decoding from Stet's library. The proofs assume that library's claims, that work on several cores gives a plain loop's result, and that the helpers which the claims call return.
 - The tables of characters whose widths are guessed aren't proved to be made correctly. The build tries every character that they let through, and stops if one is wrong.
 - The compiler still keeps its run-time checks, and `stet add` tells a caller of about 260 guards that could panic, 13 calls of `panic` and 4 loops that may not end. It counts without the claims, which rule out all but what's listed here.

@@ -186,6 +186,9 @@ fn Pool.claim_run(edit self, most: Int) -> (Int, Int) {
   claim every id in result.0..result.1 { not @is_free(id) and not (old self).is_used(id) }
   claim @keeps_others(old self, 0, 0)
 
+  // It only gives up when every page is in use, and 32 bits can't number the new ones.
+  claim before too_many_pages() { (old @unused).is_empty() and old @size + most > 1 << 32 }
+
   last = @unused.pop() else {
     if most > max_pages - @size { too_many_pages() }
     count = min(most, slab_pages - @size % slab_pages)
