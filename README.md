@@ -36,7 +36,7 @@ A question about something outside the text returns none, and an edit outside it
 ## How it counts
 - Offsets, lines and columns start at 0, and a range leaves out its `end`.
 - A line ends at LF or CR LF. There's always one more line than there are LFs.
-- A tab reaches to the next tab stop. Any other character is as wide as `unicode.char_width` says: 2 for East Asian wide characters and most emoji, 0 for combining marks and control characters, and otherwise 1. Each is measured alone, so an emoji that's joined from several is as wide as all its parts.
+- A tab reaches to the next tab stop. Any other character is as wide as `unicode.char_width` says: 2 for East Asian wide characters and most emoji, 0 for accents and other marks that take no space, for control characters and for most format characters, and otherwise 1. So a mark that does take space, such as Hindi's ा, is 1 wide, and a jump can land just before it. Each is measured alone, so an emoji that's joined from several is as wide as all its parts.
 - A byte that isn't part of valid UTF-8 is kept, and is 1 wide.
 - A column inside a tab or a wide character gives that character's start, and one past the end of a line gives that line's end. An offset inside a character has that character's position.
 - An edit may start or end at any byte. So to load a file without holding it twice, start with `TextIndex("")` and insert each piece that you read at `size()`.
@@ -64,7 +64,7 @@ The table is from before the pages were put in slabs. Timed in turns with that b
 
 On one core, indexing takes about 220 ms either way, and the rest is the same. Text with many combining marks, such as Hindi or Thai, has to be decoded, and a jump in it takes up to about 1 µs.
 
-A new index takes about 10% more memory than its text, and at least 8 KB. Each paste or cut that crosses a page leaves about half a page empty, so by the end of that sitting it's about 16%.
+A new index takes about 10% more memory than its text, and at least 8 KB. Each paste or cut that crosses a page leaves about half a page empty, so by the end of that sitting it's about 18%. Typing over 64 bytes into a full page splits it, so edits in every page can double the memory.
 
 ## What's proved, and what's tested
 The claims are on the calls in textpos.stet. They compare each with the plain scan in scan.stet, which goes a byte at a time from the start of the text and knows nothing of chunks or pages. Those two files are all that you need to read, and proofs/ has the lemmas.
@@ -80,11 +80,11 @@ Where the proofs stop:
 - Indexing or editing may still run out of memory, or panic in `too_many_pages`, which is meant for a text that needs over 2^32 pages (about 16 TB). The one function that calls it is proved to do so only when the pool has no free page and would pass that many. An edit also recurses for each level of the tree, and isn't proved to fit on the stack. That ordinary use meets none of these is only tested.
 - The code and the plain scan both take `unicode.char_width` and UTF-8 decoding from Stet's library. The proofs assume that library's claims, that work on several cores gives a plain loop's result, and that the helpers which the claims call return.
 - The tables of characters whose widths are guessed aren't proved to be made correctly. The build tries every character that they let through, and stops if one is wrong.
-- The compiler still keeps its run-time checks, and `stet add` tells a caller of about 260 guards that could panic, 13 calls of `panic` and 4 loops that may not end. It counts without the claims, which rule out all but what's listed here.
+- The compiler still keeps its run-time checks, and `stet add` tells a caller of about 270 guards that could panic, 13 calls of `panic` and 4 loops that may not end. It counts without the claims, which rule out all but what's listed here.
 - The first `stet prove` of a program that uses the package proves much of the package again, which takes about a minute. `stet build` doesn't. slow/importer.sh tries that, and the gate doesn't run it.
 
 Only tested:
 - **What a keystroke or a jump touches.** Each is made on a tree whose other pages and branches are cut off, and a keystroke has to leave all of those as they were (tree.tests). One that splits or merges a branch may also touch the pages at either end of it.
-- **That the tree stays shallow and its pages full enough,** that freed pages are used again, and that typing keeps its caret.
+- **That the tree stays shallow and its pages full enough,** that freed pages are used again or given back, and that typing keeps its caret.
 - **Speed, and answers at full size.** test/full-size.sh takes four texts of 300 MB. In each it checks the cursor through about 500 runs of typing and backspacing, makes 10,000 edits, and then checks the whole text and 100,000 jumps each way. It fails if keystrokes or jumps average over 20 µs. test/growth.sh grows a log to 600 MB, and fails if any one edit takes over 50 ms. test/sitting.sh runs the sitting above, and compares its answers with those that an earlier design gave.
 - **That scan.stet means what "How it counts" says.** The tests compare the package with answers that were worked out by hand, and with a second plain scan (tests/plain.stet) that goes a character at a time. They use broken UTF-8, random edits and long runs of typing, on tiny chunks and on real ones.
