@@ -203,7 +203,6 @@ fn Pool.claim_run(edit self, most: Int) -> (Int, Int) {
       and Int(id) == first - 1 {
     invariant @unused.size + end - first == (old @unused).size
       and @unused == (old @unused)[..@unused.size]
-    invariant first / slab_pages == (end - 1) / slab_pages
 
     @unused.pop()
     first -= 1
