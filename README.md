@@ -64,7 +64,7 @@ The table is from before the pages were put in slabs. Timed in turns with that b
 
 On one core, indexing takes about 220 ms either way, and the rest is the same. Text with many combining marks, such as Hindi or Thai, has to be decoded, and a jump in it takes up to about 1 µs.
 
-A new index takes about 10% more memory than its text, and at least 8 KB. Each paste or cut that crosses a page leaves about half a page empty, so by the end of that sitting it's about 18%. Typing over 64 bytes into a full page splits it, so edits in every page can double the memory.
+A new index takes about 10% more memory than its text, and at least 8 KB. Each paste or cut that crosses a page leaves about half a page empty, and that sitting adds about another 8%. Typing over 64 bytes into a full page splits it, so edits in every page can double the memory.
 
 ## What's proved, and what's tested
 The claims are on the calls in textpos.stet. They compare each with the plain scan in scan.stet, which goes a byte at a time from the start of the text and knows nothing of chunks or pages. Those two files are all that you need to read, and proofs/ has the lemmas.
