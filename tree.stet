@@ -346,7 +346,6 @@ inline fn Tree.newline_before(self, line: Int, reads_ahead: Bool) -> (Page, Int,
     )
   }
 
-  prove @pool.has_page(leaf.id)
   @pool.prefetch_marks(leaf.id)
   if reads_ahead and shelf.ruler.has_long_lines(index) { @read_ahead(shelf, line_in_shelf + 1) }
 

@@ -34,7 +34,7 @@ spec fn Pool.is_free(self, id: Int) -> Bool {
   any k in 0..@unused.size { @unused[k] == id }
 }
 
-pub spec fn Pool.has_page(self, id: Int) -> Bool {
+spec fn Pool.has_page(self, id: Int) -> Bool {
   0 <= id < @size
     and id / slab_pages < @slabs.size
     and id % slab_pages < @slabs[id / slab_pages].marks.size

@@ -33,7 +33,7 @@ proof fn familiar_is_regular(bytes: [u8], at: Int, first: u8, second: u8, third:
   claim is_regular_at(bytes, at) and char_size(bytes, at) == 2 + Int(first >= 0xe0)
 
   // These bytes are one of the characters that the build tried, and they decode alike there.
-  // `--prune` would remove most of these steps, but an importer's proof needs them.
+  // `--prune` would remove most of these steps, but without them it needs a long search.
   code = (first - 0xc0) * 4096 + (second - 0x80) * 64 + third % 64
   prove code / 4096 == first - 0xc0 and code / 64 % 64 == second - 0x80 and code % 64 == third % 64
   prove families.tables.is_right_about(code)
