@@ -59,7 +59,7 @@ pub inline fn Pool.page(self, id: PageId) -> Page {
 
 pub inline fn Pool.prefetch_marks(self, id: PageId) {
   // Like any prefetch, this is only a hint, and does nothing for a page that isn't there.
-  if @slabs.get(id / slab_pages) is some(slab) { slab.marks.prefetch(id % slab_pages) }
+  if id / slab_pages < @slabs.size { @slabs[id / slab_pages].marks.prefetch(id % slab_pages) }
 }
 
 // Starts to fetch the text up to `offset` from where the mark before it is likely to be.
