@@ -43,7 +43,7 @@ A question about something outside the text returns none, and an edit outside it
 
 ## How it works
 - **Summaries** (summary.stet). A stretch of text is summed up by its size, its count of newlines, and what it does to a column. That last takes only two numbers however many tabs there are: the width before the first tab, and the width from that tab's stop onward.
-- **The tree** (tree.stet, ruler.stet). The text is in pages of about 4 KB, under a B-tree with up to 63 children to a branch. Each branch keeps its children's summaries as running totals, which are searched with vector instructions. Each page does the same for its chunks of about 256 bytes (page.stet), so a jump reads one chunk. The pages are kept in slabs of up to 16 MB (pool.stet), so that a growing text is never moved whole.
+- **The tree** (tree.stet, ruler.stet). The text is in pages of about 4 KB, under a B-tree with up to 63 children to a branch. Each branch keeps its children's summaries as running totals, which are searched with vector instructions. Each page does the same for its chunks of about 256 bytes (page.stet), so a jump reads one chunk. The pages are kept in slabs of up to 64 MB (pool.stet), so that a growing text is never moved whole.
 - **Reading a chunk** (chunk.stet, widths.stet). Newlines, tabs and widths are found 64 bytes at a time. A character's width is guessed from its first byte, and a chunk where any guess is wrong is flagged when it's indexed, and then decoded whenever it's read.
 - **Edits** (editing.stet). An edit refreshes the chunks that it touches and the summaries above them. One that carries on from the last only measures the bytes that it adds or removes (caret.stet). One that doesn't fit its page adds or drops pages (reshaping.stet), and if it makes four or more, they're made on all cores. That links Stet's threads into your program, which adds about 1 MB to it.
 
@@ -60,11 +60,11 @@ A question about something outside the text returns none, and an edit outside it
 | 20,000 screens of up to 50 lines | 370 | 20 | 540 |
 | A million short lines appended | 110 | 140 | 120 |
 
-The table is from before the pages were put in slabs. Timed in turns with that build, indexing whole takes about a quarter longer, indexing in pieces a fifth less, and a jump up to a tenth longer.
+The table is from before the pages were put in slabs. Timed in turns with that build, indexing whole takes up to a quarter longer, and a jump up to a tenth longer.
 
 On one core, indexing takes about 220 ms either way, and the rest is the same. Text with many combining marks, such as Hindi or Thai, has to be decoded, and a jump in it takes up to about 1 µs.
 
-A new index takes about 10% more memory than its text, and at least 8 KB. Each paste or cut that crosses a page leaves about half a page empty, and that sitting adds about another 8%. Typing over 64 bytes into a full page splits it, so edits in every page can double the memory.
+A new index takes about 8% more memory than its text, and at least 8 KB. Each paste or cut that crosses a page leaves about half a page empty, and that sitting adds about another 8%. Typing over 64 bytes into a full page splits it, so edits in every page can double the memory.
 
 ## What's proved, and what's tested
 The claims are on the calls in textpos.stet. They compare each with the plain scan in scan.stet, which goes a byte at a time from the start of the text and knows nothing of chunks or pages. Those two files are all that you need to read, and proofs/ has the lemmas.
@@ -73,7 +73,7 @@ Proved, for any bytes, any tab width and any edits that came before:
 - **Answers.** `size`, `line_count`, `position_of`, `offset_of`, `line_start`, `line_end` and `slice` give exactly what the plain scan does, and give none only for what's outside the text. So where the chunks split never changes an answer.
 - **Edits.** A new index holds the text that it was given. An accepted edit replaces the bytes that it names and no others. An edit is refused exactly when its offsets aren't a range of the text, and then it changes nothing.
 - **Jumps.** `offset_of` never gives an offset on another line, inside a character, or between a CR and its LF. It opens at most two pages, `line_end` opens at most three, and `position_of` and `line_start` open at most one.
-- **Growth.** No list of pages is over 16 MB, so making room for a page never has more than one such slab to move. That claim is in pool.stet.
+- **Growth.** No list of pages is over 64 MB, so making room for a page never has more than one such slab to move. That claim is in pool.stet.
 - **No panics.** Every call ends, and no index is out of range and no sum overflows. So the 16-bit and 32-bit totals are wide enough at every tab width, and a page always has room for its edit.
 
 Where the proofs stop:

@@ -34,11 +34,15 @@ type Slab {
   bytes: List<u8> = [],  // The room of each page in turn.
 }
   // A list may be copied when it grows, and a keystroke can't wait for a long one.
-  claim @bytes.size <= 1 << 24 and @marks.size * room <= 1 << 24
+  claim @bytes.size <= 1 << 26 and @marks.size * room <= 1 << 26
 
-// Their text just fits in eight huge pages. A jump divides its PageId by this in 32 bits, since
-// with an Int the compiler leaves out some of the versions for AVX-512.
-const slab_pages = 4288
+// Their text just fits in 32 huge pages. The allocator keeps smaller blocks when they're freed, and
+// doesn't return them to the system. A jump divides its PageId by this in 32 bits, since with an
+// Int the compiler leaves out some of the versions for AVX-512.
+const slab_pages = 17_152
+
+// A pool with fewer pages than this grows by doubling. Any other reserves each slab whole.
+const few_pages = 1024
 
 // A page that's been made or changed.
 pub data Leaf { page: Handle, summary: Summary }
@@ -223,8 +227,8 @@ fn Pool.grow_by(edit self, count: Int) {
   if @size % slab_pages == 0 { @slabs.push(Slab {}) }
   edit slab = @slabs[@size / slab_pages]
 
-  // Only the first slab starts small. One that's filled at once gets memory that's already zeroed.
-  if @size >= slab_pages and count < slab_pages {
+  // A slab that's filled at once isn't reserved, so that it gets memory that's already zeroed.
+  if @size + count >= few_pages and count < slab_pages {
     slab.marks.reserve_exact(slab_pages - slab.marks.size)
     slab.bytes.reserve_exact(slab_pages * room - slab.bytes.size)
   }

@@ -423,15 +423,15 @@ test "any edit that removes more than it leaves gives back the unused pages" (
 test "new pages and reused ones can run on from one of the pool's slabs to the next" {
   set_time_limit(120s)
   var rng = random.new(1)
-  var text = samples.text(edit rng, :everyday, 45_000)
+  var text = samples.text(edit rng, :everyday, 195_000)
   var tree = Tree(text, smallest)
-  expect tree.pool.size < 4288
+  expect tree.pool.size < 17_152
 
   // The paste starts a second slab, the cut frees pages in both, and the next paste takes them.
-  added = samples.text(edit rng, :everyday, 10_000)
+  added = samples.text(edit rng, :everyday, 20_000)
   replace_in_both(edit tree, edit text, 1000, 1000, added)
   page_count = tree.pool.size
-  expect page_count > 4288
+  expect page_count > 17_152
   replace_in_both(edit tree, edit text, 900, 1100 + added.size, [])
   replace_in_both(edit tree, edit text, 50_000, 50_000, added)
   expect tree.pool.size == page_count
