@@ -1,10 +1,7 @@
 # Notes
 
 ## Open questions
-- SPEC.md doesn't say whether the text is always valid UTF-8. Logs often aren't, so any bytes are accepted and kept as they are, and an edit may start or end inside a character.
-- SPEC.md doesn't say what ends a line. Here it's LF or CR LF. A CR by itself doesn't.
-- SPEC.md leaves widths to the builder. Here each character is measured alone, so a jump can land inside a joined emoji or a flag, or before a vowel sign that takes space. The alternative is to measure whole graphemes, which have no limit on their size.
-- SPEC.md doesn't say when memory goes back. Here a text that's trimmed a little at a time keeps all of it, until one edit removes more than it leaves. The alternative is to compact the pages, which would make some small edit slow, or a call that does so on request.
+None.
 
 ## Rules that must always hold
 1. Every answer is the one that a plain scan from the start of the text would give, however many edits came before.
@@ -12,11 +9,30 @@
 3. An edit changes the bytes that I named and no others, and an edit that's refused changes nothing.
 4. A jump to a line and column never leaves my cursor on another line, inside a character, or between a CR and its LF.
 5. A keystroke or a jump stays quick however large the file or long the line: it touches a few pages of 4 KB and the summaries above them.
+6. Until I remove it, every anchor is found exactly where moving it by hand, edit by edit, would put it. Afterwards its handle never names another.
+7. Anchors never change the text or an answer about it, and a refused edit moves none.
+8. A keystroke or a jump stays quick however many anchors there are. A list may take longer for each anchor that it returns, and an edit for each one strictly inside what it removes.
 
 ## Other rules
+The owner has settled these four:
+- Any bytes are accepted and kept as they are, and an edit may start or end inside a character.
+- A line ends at LF or CR LF. A CR by itself ends none.
+- Each character is measured alone, so a jump can land inside a joined emoji or a flag, or before a vowel sign that takes space.
+- A text that's trimmed a little at a time keeps its memory for later edits.
+
+About the text:
 - A jump passes over characters that have no width, so it never lands between a letter and its accent. If a line begins with one, such as a byte order mark, column 0 is after it and `line_start` is before it.
 - An offset between a CR and its LF has the same position as the CR.
 - A negative column has no offset.
 - An index keeps the tab width that it was made with. To change it, index the text again.
 - Memory that a deletion frees is kept for later edits. It's given back when one edit removes more text than it leaves, and over 1 MB is unused.
 - A text can have up to 2^32 pages, which is about 16 TB, or half that if edits have left them half full. Indexing or inserting more than that panics.
+
+About anchors:
+- An anchor can be placed at any offset from 0 to the size, and any other fails with `BadRange`. It leans left unless I ask for right. Its offset is never rounded.
+- An anchor before an edit stays, and one after it moves by the change in size. No edit removes one or changes its lean.
+- Where nothing is removed, an anchor at the edit stays if it leans left, and goes after the new bytes if it leans right. So does one strictly inside what's removed, where staying means going to the start. One at the start of what's removed stays, and one at its end goes after the new bytes, however they lean.
+- A list or a count includes both its ends. A list is by offset, with ties in the order placed. The next and the previous anchor are strictly after and before, and don't wrap around.
+- An offset outside the text, or a backward range, has no list, count, next or previous. So there's no next anchor after -1.
+- A removed anchor's memory is kept for the next one that's placed, whichever way it leans.
+- A copy of an index has the same anchors under the same handles. A handle from another index, or one that a copy gave out after it was made, never causes a panic: it names either nothing or some unrelated anchor.
