@@ -1,0 +1,204 @@
+// Keeps a number, or *key*, for each of many ids, in order of those keys.
+//
+// It's a weight-balanced binary tree with a node for each id. A node only knows how far its key is
+// from its parent's, so changing one node moves all the keys under it.
+
+import ./slab_list { SlabList }
+
+pub type KeyTree {
+  nodes: SlabList<Node> = SlabList.new(),  // By id. One whose id has no key means nothing.
+  root: Int = no_node,
+}
+
+const no_node = -1
+
+data Node {
+  lead: Int,  // Its key less its parent's, or just its key at the root.
+  parent: Int,
+  left: Int = no_node,
+  right: Int = no_node,
+  count: Int = 1,  // It counts itself, and all the nodes under it.
+}
+
+pub fn KeyTree.new() -> KeyTree { KeyTree {} }
+
+pub fn KeyTree.key_of(self, id: Int) -> Int {
+  var key = 0, at = id
+  while at != no_node {
+    node = @nodes.at(at)
+    key += node.lead
+    at = node.parent
+  }
+
+  key
+}
+
+// Gives a key to an id that has none. A new id has to be the next in turn.
+pub fn KeyTree.insert(edit self, id: Int, key: Int) {
+  (parent, parent_key) = @parent_for(key)
+  @add_leaf(id, parent, key - parent_key)
+  @repair_from(parent)
+}
+
+// Returns the node that a new key would go under, and that node's key.
+fn KeyTree.parent_for(self, key: Int) -> (Int, Int) {
+  var parent = no_node, parent_key = 0, at = @root
+  while at != no_node {
+    node = @nodes.at(at)
+    parent = at
+    parent_key += node.lead
+    at = if key < parent_key { node.left } else { node.right }
+  }
+
+  (parent, parent_key)
+}
+
+fn KeyTree.add_leaf(edit self, id: Int, parent: Int, lead: Int) {
+  leaf = Node { lead, parent }
+  if id == @nodes.size { @nodes.push(leaf) } else { @nodes.set(id, leaf) }
+  if parent == no_node {
+    @root = id
+  } else {
+    above = @nodes.at(parent)
+    @nodes.set(
+      parent,
+      if lead < 0 { Node { ..above, left: id } } else { Node { ..above, right: id } },
+    )
+  }
+}
+
+// Takes away an id's key.
+pub fn KeyTree.remove(edit self, id: Int) {
+  node = @nodes.at(id)
+  if node.left == no_node or node.right == no_node { return @cut_out(id) }
+
+  // The next node in order has no left child, so it can be cut out and put in this one's place.
+  (heir, gap) = @first_under(node.right)
+  @cut_out(heir)
+  @hand_over(id, heir, gap)
+}
+
+// Returns the first node of a subtree, and its key less that of the subtree's parent.
+fn KeyTree.first_under(self, top: Int) -> (Int, Int) {
+  var at = top, gap = @nodes.at(top).lead
+  while @nodes.at(at).left != no_node {
+    at = @nodes.at(at).left
+    gap += @nodes.at(at).lead
+  }
+
+  (at, gap)
+}
+
+// Removes a node that has at most one child.
+fn KeyTree.cut_out(edit self, id: Int) {
+  parent = @nodes.at(id).parent
+  @unlink(id)
+  @repair_from(parent)
+}
+
+fn KeyTree.unlink(edit self, id: Int) {
+  node = @nodes.at(id)
+  child = if node.left == no_node { node.right } else { node.left }
+  @set_parent(child, node.parent, node.lead)
+  @replace_child(node.parent, id, child)
+}
+
+// Puts `heir`, which isn't in the tree, in place of a node whose key is `gap` less than its own.
+fn KeyTree.hand_over(edit self, id: Int, heir: Int, gap: Int) {
+  node = @nodes.at(id)
+  @nodes.set(heir, Node { ..node, lead: node.lead + gap })
+  @set_parent(node.left, heir, -gap)
+  @set_parent(node.right, heir, -gap)
+  @replace_child(node.parent, id, heir)
+}
+
+// Counts and balances each node from `first` up to the root, after they gained or lost one below.
+fn KeyTree.repair_from(edit self, first: Int) {
+  var at = first
+  while at != no_node {
+    parent = @nodes.at(at).parent
+    @repair(at)
+    at = parent
+  }
+}
+
+fn KeyTree.repair(edit self, id: Int) {
+  node = @nodes.at(id)
+  (left, right) = (@weight(node.left), @weight(node.right))
+  @nodes.set(id, Node { ..node, count: left + right - 1 })
+  if left > 3 * right { @lighten(node.left) } else if right > 3 * left { @lighten(node.right) }
+}
+
+// Balances the parent of a node that's over three times its sibling's weight.
+fn KeyTree.lighten(edit self, heavy: Int) {
+  inner = @inner_child(heavy)
+  if @weight(inner) < 2 * (@weight(heavy) - @weight(inner)) {
+    @lift(heavy)
+  } else {
+    @lift(inner)
+    @lift(inner)
+  }
+}
+
+// Rotates a node above its parent, which leaves the order and the keys as they were.
+fn KeyTree.lift(edit self, id: Int) {
+  node = @nodes.at(id)
+  (parent, inner) = (node.parent, @inner_child(id))
+  above = @nodes.at(parent)
+  var raised = Node {
+    ..node,
+    lead: above.lead + node.lead,
+    parent: above.parent,
+    count: above.count,
+  }
+
+  var lowered = Node {
+    ..above,
+    lead: -node.lead,
+    parent: id,
+    count: above.count - node.count + @count_under(inner),
+  }
+
+  if above.left == id {
+    raised.right = parent
+    lowered.left = inner
+  } else {
+    raised.left = parent
+    lowered.right = inner
+  }
+
+  @nodes.set(id, raised)
+  @nodes.set(parent, lowered)
+  @set_parent(inner, parent, node.lead)
+  @replace_child(above.parent, parent, id)
+}
+
+// Returns the child that's between a node and its parent in order.
+inline fn KeyTree.inner_child(self, id: Int) -> Int {
+  node = @nodes.at(id)
+  if @nodes.at(node.parent).left == id { node.right } else { node.left }
+}
+
+inline fn KeyTree.count_under(self, id: Int) -> Int {
+  if id == no_node { 0 } else { @nodes.at(id).count }
+}
+
+inline fn KeyTree.weight(self, id: Int) -> Int { @count_under(id) + 1 }
+
+// Gives a node a new parent, whose key is `gap` less than the old one's.
+inline fn KeyTree.set_parent(edit self, id: Int, parent: Int, gap: Int) {
+  if id == no_node { return }
+  node = @nodes.at(id)
+  @nodes.set(id, Node { ..node, lead: node.lead + gap, parent })
+}
+
+inline fn KeyTree.replace_child(edit self, parent: Int, child: Int, other: Int) {
+  if parent == no_node {
+    @root = other
+    return
+  }
+
+  var node = @nodes.at(parent)
+  if node.left == child { node.left = other } else { node.right = other }
+  @nodes.set(parent, node)
+}
