@@ -22,6 +22,8 @@ data Node {
 
 pub fn KeyTree.new() -> KeyTree { KeyTree {} }
 
+pub inline fn KeyTree.is_empty(self) -> Bool { @root == no_node }
+
 pub fn KeyTree.key_of(self, id: Int) -> Int {
   var key = 0, at = id
   while at != no_node {
@@ -31,6 +33,28 @@ pub fn KeyTree.key_of(self, id: Int) -> Int {
   }
 
   key
+}
+
+// Keys before `start` stay, those from there up to `end` go to `landing`, and the rest grow.
+pub data Shift { start: Int, end: Int, landing: Int, growth: Int }
+
+inline fn Shift.apply(self, key: Int) -> Int {
+  if key < @start { key } else if key < @end { @landing } else { key + @growth }
+}
+
+// Makes a shift that leaves the keys in order. It only visits the nodes whose keys go to its
+// landing, and the paths down to either end of those.
+pub fn KeyTree.shift(edit self, shift: Shift) { @shift_under(@root, 0, 0, shift) }
+
+// Shifts a subtree whose parent's key has gone from `old_base` to `new_base`.
+fn KeyTree.shift_under(edit self, id: Int, old_base: Int, new_base: Int, shift: Shift) {
+  if id == no_node { return }
+  node = @nodes.at(id)
+  old_key = old_base + node.lead
+  new_key = shift.apply(old_key)
+  @nodes.set(id, Node { ..node, lead: new_key - new_base })
+  if old_key >= shift.start { @shift_under(node.left, old_key, new_key, shift) }
+  if old_key < shift.end { @shift_under(node.right, old_key, new_key, shift) }
 }
 
 // Gives a key to an id that has none. A new id has to be the next in turn.

@@ -51,3 +51,37 @@ test "it stays balanced when keys rise, fall or tie, and when the root is always
     tree.expect_keys(keys)
   }
 }
+
+fn tree_of(keys: [Int]) -> KeyTree {
+  var tree = KeyTree()
+  for id, key in keys { tree.insert(id, key) }
+  tree
+}
+
+test "a shift leaves the early keys, gathers those in its range, and moves the rest" {
+  var tree = tree_of([9, 3, 4, 6, 7, 4, 0])
+  tree.shift(Shift { start: 4, end: 7, landing: 3, growth: -2 })
+  tree.expect_keys([7, 3, 3, 3, 5, 3, 0])
+}
+
+// Returns a copy that panics if any node is read, but for those on the way to where `key` starts.
+fn KeyTree.with_only_path_to(self, key: Int) -> KeyTree {
+  var cut = self, at = @root, at_key = 0
+  while at != no_node {
+    var node = @nodes.at(at)
+    at_key += node.lead
+    if at_key < key { node.left = @nodes.size } else { node.right = @nodes.size }
+    cut.nodes.set(at, node)
+    at = if at_key < key { node.right } else { node.left }
+  }
+
+  cut
+}
+
+test "a shift that gathers nothing follows one path, even between two piles" {
+  keys = List.filled_by(500, i => 10 + i % 2 * 5)
+  (start, end) = each((10, 10), (11, 11), (11, 15), (16, 16))
+  var tree = tree_of(keys).with_only_path_to(start)
+  tree.shift(Shift { start, end, landing: start, growth: 1 })
+  for id, key in keys { expect tree.key_of(id) == key + Int(key >= end) }
+}
