@@ -3,11 +3,15 @@
 // All three count from zero. A line ends at LF or CR LF. A tab reaches to the next tab stop, a byte
 // that isn't valid UTF-8 is one column wide, and any other character is as wide as
 // `unicode.char_width` says.
+//
+// It also keeps *anchors*, which are places in the text that follow it through edits.
 
 pub module
 
+import ./anchors { Anchors }
 import ./page { Layout }
 import ./pool { Pool, too_many_pages }
+import ./roster
 import ./scan { column_at, edited, first_byte, is_inside_char, is_line_end, line_at, stops_jump }
 import ./summary
 import ./tree { Tree }
@@ -16,14 +20,21 @@ pub type TabWidth = summary.TabWidth
 
 pub data Position { line: Int, column: Int }
 
-// An edit named offsets that aren't a range of the text, which has `size` bytes.
+// An anchor's handle. One from another index names either nothing or some unrelated anchor, and so
+// does one that a copy of this index gave out after it was made.
+pub type Anchor = roster.Anchor
+
+// It's `:left` for an anchor that stays before what's typed at it, or `:right` to go after that.
+pub type Lean = anchors.Lean
+
+// An edit or a new anchor named offsets that aren't a range of the text, which has `size` bytes.
 pub data BadRange { start: Int, end: Int, size: Int }
 
 BadRange is Shown {
   fn text(self) -> Text { "{@start}..{@end} isn't a range of a text of {@size} bytes" }
 }
 
-pub type TextIndex { tree: Tree }
+pub type TextIndex { tree: Tree, anchors: Anchors }
   claim @tree.is_sound()
 
 // The text that an index holds. The claims below compare each call with a plain scan of it.
@@ -39,7 +50,7 @@ pub fn TextIndex.new(text: [u8], tab_width: TabWidth = 8) -> TextIndex {
   claim never panics except [too_many_pages]
   claim terminates
 
-  TextIndex { tree: Tree(text, Layout { tab_width }) }
+  TextIndex { tree: Tree(text, Layout { tab_width }), anchors: Anchors(text.size) }
 }
 
 // The length of the text in bytes.
@@ -156,6 +167,9 @@ pub fn TextIndex.slice(self, start: Int, end: Int) -> List<u8>? {
 
 // Replaces the bytes from `start` up to `end`. Either may be inside a character, so a file can be
 // appended in pieces of any size.
+//
+// An anchor at the start of what's removed stays, and one at its end goes after the new bytes. One
+// that's strictly inside, or at an edit that removes nothing, goes to the side that it leans to.
 pub fn TextIndex.replace(edit self, start: Int, end: Int, bytes: [u8]) fails BadRange {
   claim fails == not (0 <= start <= end <= (old self).size())
   claim if fails { identical(self, old self) }
@@ -166,6 +180,7 @@ pub fn TextIndex.replace(edit self, start: Int, end: Int, bytes: [u8]) fails Bad
 
   if not @has_range(start, end) { fail BadRange { start, end, size: @size() } }
   @tree.replace(start, end, bytes)
+  @anchors.follow(start, end, bytes.size)
 }
 
 pub fn TextIndex.insert(edit self, offset: Int, bytes: [u8]) fails BadRange {
@@ -188,6 +203,25 @@ pub fn TextIndex.delete(edit self, start: Int, end: Int) fails BadRange {
   claim terminates
 
   @replace(start, end, [])
+}
+
+// Places an anchor at any offset from 0 to `size()`, even inside a character.
+pub fn TextIndex.place_anchor(edit self, offset: Int, lean: Lean = :left) -> Anchor fails BadRange {
+  if not @has_range(offset, offset) { fail BadRange { start: offset, end: offset, size: @size() } }
+  @anchors.place(offset, lean)
+}
+
+// Removes an anchor, and returns whether it was there. Its handle never names another.
+pub fn TextIndex.remove_anchor(edit self, anchor: Anchor) -> ignorable Bool {
+  @anchors.remove(anchor)
+}
+
+// Returns where an anchor is now, or none if it has been removed.
+pub fn TextIndex.anchor_offset(self, anchor: Anchor) -> Int? { @anchors.offset_of(anchor) }
+
+// Returns the position of an anchor's offset, or none if it has been removed.
+pub fn TextIndex.anchor_position(self, anchor: Anchor) -> Position? {
+  @position_of(try @anchor_offset(anchor))
 }
 
 fn TextIndex.has_line(self, line: Int) -> Bool { 0 <= line <= @tree.newlines() }

@@ -83,3 +83,11 @@ pub fn line_starts(text: [u8]) -> List<Int> {
 
   starts
 }
+
+// Moves an anchor by hand, for an edit that replaces `start..end` with `added` bytes.
+pub fn moved(offset: Int, leans_right: Bool, start: Int, end: Int, added: Int) -> Int {
+  if offset < start { return offset }
+  if offset > end { return offset + added - (end - start) }
+  goes_after = if (offset == start) == (offset == end) { leans_right } else { offset == end }
+  if goes_after { start + added } else { start }
+}

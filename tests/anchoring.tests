@@ -1,0 +1,156 @@
+import random
+import textpos { Anchor, BadRange, Lean, Position, TextIndex }
+import ./plain
+
+fn at(line: Int, column: Int) -> Position { Position { line, column } }
+
+fn offsets(index: TextIndex, anchors: [Anchor]) -> List<Int> {
+  anchors.map(anchor => index.anchor_offset(anchor) else panic("the anchor is there"))
+}
+
+test "an anchor's offset and position follow edits before it" {
+  var index = TextIndex("ab\ncd\tx", tab_width: 4)
+  a = index.place_anchor(6)
+  expect index.anchor_offset(a) == 6 and index.anchor_position(a) == at(1, 4)
+  index.insert(0, "new\n")
+  expect index.anchor_offset(a) == 10 and index.anchor_position(a) == at(2, 4)
+  index.insert(7, "日")
+  expect index.anchor_offset(a) == 13 and index.anchor_position(a) == at(2, 8)
+}
+
+test "anchors at an insertion part by their leans" {
+  var index = TextIndex("abcd", tab_width: 4)
+  a = index.place_anchor(2, :right)
+  b = index.place_anchor(2)
+  index.insert(2, "XY")
+  expect offsets(index, [a, b]) == [4, 2]
+  index.delete(2, 4)
+  expect offsets(index, [a, b]) == [2, 2]
+}
+
+test "leans only matter strictly inside what's removed, and outlast the whole text" {
+  var index = TextIndex("one two three", tab_width: 4)
+  a = index.place_anchor(4, :right)
+  b = index.place_anchor(5, :right)
+  c = index.place_anchor(6)
+  d = index.place_anchor(7)
+  e = index.place_anchor(13)
+  index.replace(4, 7, "seven")
+  expect offsets(index, [a, b, c, d, e]) == [4, 9, 4, 9, 15]
+  index.delete(0, 15)
+  expect offsets(index, [a, b, c, d, e]) == [0, 0, 0, 0, 0]
+  index.insert(0, "hi")
+  expect offsets(index, [a, b, c, d, e]) == [2, 2, 0, 0, 0]
+}
+
+test "an anchor inside a character or a CR LF isn't rounded" {
+  var index = TextIndex("a\r", tab_width: 4)
+  a = index.place_anchor(2)
+  index.insert(2, "\n日".bytes[..2])
+  b = index.place_anchor(4)
+  expect index.anchor_position(b) == at(1, 1)
+  index.insert(4, "日".bytes[1..])
+  expect offsets(index, [a, b]) == [2, 4]
+  expect index.anchor_position(a) == at(0, 1) and index.anchor_position(b) == at(1, 0)
+}
+
+test "an anchor outside the text is refused" {
+  var index = TextIndex("abc")
+  offset = each(Int.min_value(), -1, 4, Int.max_value())
+  expect index.place_anchor(offset, each(Lean.all)) fails BadRange {
+    start: offset,
+    end: offset,
+    size: 3,
+  }
+}
+
+test "a removed anchor has no answer, whatever is placed later" {
+  var index = TextIndex("abc")
+  a = index.place_anchor(1)
+  expect index.remove_anchor(a)
+  b = index.place_anchor(1)
+  expect index.anchor_offset(a) is none and index.anchor_position(a) is none
+  expect not index.remove_anchor(a)
+  expect a != b and index.anchor_offset(b) == 1
+}
+
+test "a refused edit moves no anchor" {
+  var index = TextIndex("abc")
+  b = index.place_anchor(1)
+  expect index.delete(0, 4) fails BadRange { .. }
+  expect index.anchor_offset(b) == 1
+}
+
+test "a copy has the same anchors, and is then independent" {
+  var index = TextIndex("abc")
+  b = index.place_anchor(1)
+  var other = copy index
+  other.insert(0, "zz")
+  expect other.anchor_offset(b) == 3 and index.anchor_offset(b) == 1
+  index.remove_anchor(b)
+  expect other.anchor_offset(b) == 3
+}
+
+test "a handle from another index names nothing, or an unrelated anchor" {
+  var index = TextIndex("abc"), other = TextIndex("a longer text")
+  _ = index.place_anchor(1)
+  first = other.place_anchor(12)
+  second = other.place_anchor(13)
+  expect index.anchor_offset(first) == 1
+  expect index.anchor_offset(second) is none and index.anchor_position(second) is none
+  expect not index.remove_anchor(second)
+}
+
+test "a handle can be the key of a map" {
+  var index = TextIndex("abc"), labels = Map<Anchor, Text>()
+  a = index.place_anchor(1)
+  b = index.place_anchor(1)
+  labels[a] = "typo"
+  expect labels.get(a) == "typo" and not labels.has(b)
+}
+
+test "anchors outlast an edit that indexes the text again" {
+  var index = TextIndex("x".repeat(1_200_000))
+  a = index.place_anchor(600_000, :right)
+  b = index.place_anchor(1_200_000)
+  index.replace(1, 1_199_999, "ab")
+  expect offsets(index, [a, b]) == [3, 4]
+}
+
+data Kept { anchor: Anchor, offset: Int, lean: Lean }
+
+test "every anchor is where moving it by hand would put it" (seed: u16) {
+  var rng = random.new(seed)
+  reach = each(2, 30)
+  var index = TextIndex("é\t\r\n".repeat(rng.below(reach)))
+  var bare = copy index, kept = List<Kept>(), removed = List<Anchor>()
+  for _ in 0..100 {
+    start = rng.below(index.size() + 1)
+    match rng.below(6) {
+      0..=2 => {
+        lean = Lean.all[rng.below(2)]
+        kept.push(Kept { anchor: index.place_anchor(start, lean), offset: start, lean })
+      }
+      3 if kept.size > 0 => {
+        anchor = kept.remove(rng.below(kept.size)).anchor
+        expect index.remove_anchor(anchor)
+        removed.push(anchor)
+      }
+      else => {
+        end = min(start + rng.below(2) * rng.between(1, reach), index.size())
+        added = rng.bytes(rng.below(reach))
+        index.replace(start, end, added)
+        bare.replace(start, end, added)
+        for edit one in kept {
+          one.offset = plain.moved(one.offset, one.lean is :right, start, end, added.size)
+        }
+      }
+    }
+
+    expect kept.all(one => index.anchor_offset(one.anchor) == one.offset)
+    expect removed.all(anchor => index.anchor_offset(anchor) is none)
+  }
+
+  expect index.slice(0, index.size()) == bare.slice(0, bare.size())
+  expect kept.all(one => index.anchor_position(one.anchor) == bare.position_of(one.offset))
+}
