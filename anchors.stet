@@ -4,11 +4,13 @@
 // way never pass each other. So the tree has all that lean left, and then all that lean right, as
 // if each kind had its own copy of the text. No edit changes that order.
 
-import ./key_tree { KeyTree, Shift }
+import ./key_tree { Entry, KeyTree, Shift }
 import ./roster { Anchor, Roster }
 
 // Which side of some new bytes an anchor takes, where either would do.
 pub type Lean = left | right
+
+pub data FoundAnchor { anchor: Anchor, offset: Int }
 
 pub type Anchors {
   pub readonly text_size: Int,
@@ -45,6 +47,53 @@ pub fn Anchors.offset_of(self, anchor: Anchor) -> Int? {
 
 inline fn Anchors.offset_at(self, key: Int) -> Int {
   if key < @first_key(:right) { key } else { key - @first_key(:right) }
+}
+
+pub fn Anchors.between(self, first: Int, last: Int) -> List<FoundAnchor> {
+  right = @first_key(:right)
+  var entries = List<Entry>()
+  @tree.collect(first, last, edit entries)
+  @tree.collect(right + first, right + last, edit entries)
+  var found = entries.map(entry => FoundAnchor {
+    anchor: @roster.holder_of(entry.id),
+    offset: @offset_at(entry.key),
+  })
+
+  // Ties are in no order in the tree, since an edit that joins two piles can't afford to merge
+  // them.
+  found.sort_by(one => (one.offset, one.anchor.serial))
+  found
+}
+
+pub fn Anchors.count(self, first: Int, last: Int) -> Int {
+  @count_leaning(:left, first, last) + @count_leaning(:right, first, last)
+}
+
+fn Anchors.count_leaning(self, lean: Lean, first: Int, last: Int) -> Int {
+  base = @first_key(lean)
+  @tree.split_at(base + last + 1).below - @tree.split_at(base + first).below
+}
+
+pub fn Anchors.next_after(self, offset: Int) -> Int? {
+  (left, right) = (@next_leaning(:left, offset), @next_leaning(:right, offset))
+  if left is some(a) and right is some(b) { min(a, b) } else { left else right }
+}
+
+fn Anchors.next_leaning(self, lean: Lean, offset: Int) -> Int? {
+  base = @first_key(lean)
+  key = try @tree.split_at(base + offset + 1).next
+  if key <= base + @text_size { key - base } else { none }
+}
+
+pub fn Anchors.last_before(self, offset: Int) -> Int? {
+  (left, right) = (@last_leaning(:left, offset), @last_leaning(:right, offset))
+  if left is some(a) and right is some(b) { max(a, b) } else { left else right }
+}
+
+fn Anchors.last_leaning(self, lean: Lean, offset: Int) -> Int? {
+  base = @first_key(lean)
+  key = try @tree.split_at(base + offset).last
+  if key >= base { key - base } else { none }
 }
 
 // Moves the anchors for an edit that replaced the bytes from `start` up to `end` with `added`

@@ -35,6 +35,50 @@ pub fn KeyTree.key_of(self, id: Int) -> Int {
   key
 }
 
+// How many keys are below some limit, the last of those, and the first of the rest.
+pub data Split { below: Int = 0, last: Int? = none, next: Int? = none }
+
+pub fn KeyTree.split_at(self, limit: Int) -> Split {
+  var split = Split {}, key = 0, at = @root
+  while at != no_node {
+    node = @nodes.at(at)
+    key += node.lead
+    if key < limit {
+      split.below += node.count - @count_under(node.right)
+      split.last = key
+      at = node.right
+    } else {
+      split.next = key
+      at = node.left
+    }
+  }
+
+  split
+}
+
+pub data Entry { id: Int, key: Int }
+
+// Adds each id whose key is from `first` to `last`, in order of their keys.
+pub fn KeyTree.collect(self, first: Int, last: Int, edit entries: List<Entry>) {
+  @collect_under(@root, 0, first, last, edit entries)
+}
+
+fn KeyTree.collect_under(
+  self,
+  id: Int,
+  base: Int,
+  first: Int,
+  last: Int,
+  edit entries: List<Entry>,
+) {
+  if id == no_node { return }
+  node = @nodes.at(id)
+  key = base + node.lead
+  if first <= key { @collect_under(node.left, key, first, last, edit entries) }
+  if first <= key <= last { entries.push(Entry { id, key }) }
+  if key <= last { @collect_under(node.right, key, first, last, edit entries) }
+}
+
 // Keys before `start` stay, those from there up to `end` go to `landing`, and the rest grow.
 pub data Shift { start: Int, end: Int, landing: Int, growth: Int }
 

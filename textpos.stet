@@ -27,6 +27,9 @@ pub type Anchor = roster.Anchor
 // It's `:left` for an anchor that stays before what's typed at it, or `:right` to go after that.
 pub type Lean = anchors.Lean
 
+// An `anchor` and its `offset`.
+pub type FoundAnchor = anchors.FoundAnchor
+
 // An edit or a new anchor named offsets that aren't a range of the text, which has `size` bytes.
 pub data BadRange { start: Int, end: Int, size: Int }
 
@@ -222,6 +225,29 @@ pub fn TextIndex.anchor_offset(self, anchor: Anchor) -> Int? { @anchors.offset_o
 // Returns the position of an anchor's offset, or none if it has been removed.
 pub fn TextIndex.anchor_position(self, anchor: Anchor) -> Position? {
   @position_of(try @anchor_offset(anchor))
+}
+
+// Lists the anchors from `first` to `last`, including both. They come by offset, and ties in the
+// order that they were placed. Returns none if that isn't a range of the text.
+pub fn TextIndex.anchors_between(self, first: Int, last: Int) -> List<FoundAnchor>? {
+  if @has_range(first, last) { @anchors.between(first, last) } else { none }
+}
+
+// Counts the anchors that `anchors_between` would list, without visiting them.
+pub fn TextIndex.count_anchors(self, first: Int, last: Int) -> Int? {
+  if @has_range(first, last) { @anchors.count(first, last) } else { none }
+}
+
+// Returns the nearest offset strictly after `offset` that has an anchor. Returns none if there's no
+// such anchor, or `offset` is outside the text.
+pub fn TextIndex.next_anchor_offset(self, offset: Int) -> Int? {
+  if @has_range(offset, offset) { @anchors.next_after(offset) } else { none }
+}
+
+// Returns the nearest offset strictly before `offset` that has an anchor. Returns none if there's
+// no such anchor, or `offset` is outside the text.
+pub fn TextIndex.previous_anchor_offset(self, offset: Int) -> Int? {
+  if @has_range(offset, offset) { @anchors.last_before(offset) } else { none }
 }
 
 fn TextIndex.has_line(self, line: Int) -> Bool { 0 <= line <= @tree.newlines() }

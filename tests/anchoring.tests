@@ -8,6 +8,11 @@ fn offsets(index: TextIndex, anchors: [Anchor]) -> List<Int> {
   anchors.map(anchor => index.anchor_offset(anchor) else panic("the anchor is there"))
 }
 
+fn listed(index: TextIndex, first: Int, last: Int) -> List<(Anchor, Int)> {
+  found = index.anchors_between(first, last) else panic("it's a range")
+  found.map(one => (one.anchor, one.offset))
+}
+
 test "an anchor's offset and position follow edits before it" {
   var index = TextIndex("ab\ncd\tx", tab_width: 4)
   a = index.place_anchor(6)
@@ -22,10 +27,11 @@ test "anchors at an insertion part by their leans" {
   var index = TextIndex("abcd", tab_width: 4)
   a = index.place_anchor(2, :right)
   b = index.place_anchor(2)
+  expect listed(index, 2, 2) == [(a, 2), (b, 2)]
   index.insert(2, "XY")
-  expect offsets(index, [a, b]) == [4, 2]
+  expect offsets(index, [a, b]) == [4, 2] and listed(index, 0, 6) == [(b, 2), (a, 4)]
   index.delete(2, 4)
-  expect offsets(index, [a, b]) == [2, 2]
+  expect offsets(index, [a, b]) == [2, 2] and listed(index, 2, 2) == [(a, 2), (b, 2)]
 }
 
 test "leans only matter strictly inside what's removed, and outlast the whole text" {
@@ -37,6 +43,7 @@ test "leans only matter strictly inside what's removed, and outlast the whole te
   e = index.place_anchor(13)
   index.replace(4, 7, "seven")
   expect offsets(index, [a, b, c, d, e]) == [4, 9, 4, 9, 15]
+  expect listed(index, 0, 15) == [(a, 4), (c, 4), (b, 9), (d, 9), (e, 15)]
   index.delete(0, 15)
   expect offsets(index, [a, b, c, d, e]) == [0, 0, 0, 0, 0]
   index.insert(0, "hi")
@@ -117,7 +124,52 @@ test "anchors outlast an edit that indexes the text again" {
   expect offsets(index, [a, b]) == [3, 4]
 }
 
+test "anchors can be listed, counted and stepped through" {
+  var index = TextIndex("0123456789")
+  a = index.place_anchor(10)
+  b = index.place_anchor(5)
+  c = index.place_anchor(0)
+  d = index.place_anchor(5)
+  expect listed(index, 0, 10) == [(c, 0), (b, 5), (d, 5), (a, 10)]
+  expect index.count_anchors(5, 10) == 3
+  expect index.count_anchors(6, 9) == 0 and listed(index, 6, 9).is_empty()
+  expect index.next_anchor_offset(0) == 5 and index.next_anchor_offset(5) == 10
+  expect index.previous_anchor_offset(10) == 5
+  expect index.next_anchor_offset(10) is none and index.previous_anchor_offset(0) is none
+}
+
+test "there's nothing to find outside the text, or in a backward range" {
+  var index = TextIndex("0123456789")
+  _ = index.place_anchor(5, each(Lean.all))
+  outside = each(Int.min_value(), -1, 11, Int.max_value())
+  expect index.next_anchor_offset(outside) is none and index.previous_anchor_offset(outside) is none
+  for (first, last) in [(0, outside), (outside, 10), (6, 5)] {
+    expect index.anchors_between(first, last) is none and index.count_anchors(first, last) is none
+  }
+}
+
+test "ties are in the order placed, even where a removed anchor's memory is used again" {
+  var index = TextIndex("abc")
+  a = index.place_anchor(1)
+  b = index.place_anchor(2)
+  index.remove_anchor(a)
+  c = index.place_anchor(1)
+  index.delete(1, 2)
+  expect listed(index, 1, 1) == [(b, 1), (c, 1)]
+}
+
 data Kept { anchor: Anchor, offset: Int, lean: Lean }
+
+// Compares each search with one through `kept`, which is in the order placed.
+fn expect_found(index: TextIndex, kept: [Kept], first: Int, last: Int) {
+  inside = kept.filter(one => first <= one.offset <= last).sorted_by(one => one.offset)
+  expect listed(index, first, last) == inside.map(one => (one.anchor, one.offset))
+  expect index.count_anchors(first, last) == inside.size
+
+  all = kept.map(one => one.offset)
+  expect index.next_anchor_offset(first) == all.filter(offset => offset > first).min()
+  expect index.previous_anchor_offset(last) == all.filter(offset => offset < last).max()
+}
 
 test "every anchor is where moving it by hand would put it" (seed: u16) {
   var rng = random.new(seed)
@@ -149,6 +201,8 @@ test "every anchor is where moving it by hand would put it" (seed: u16) {
 
     expect kept.all(one => index.anchor_offset(one.anchor) == one.offset)
     expect removed.all(anchor => index.anchor_offset(anchor) is none)
+    first = rng.below(index.size() + 1)
+    expect_found(index, kept, first, rng.between(first, index.size()))
   }
 
   expect index.slice(0, index.size()) == bare.slice(0, bare.size())
