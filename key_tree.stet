@@ -2,15 +2,20 @@
 //
 // It's a weight-balanced binary tree with a node for each id. A node only knows how far its key is
 // from its parent's, so changing one node moves all the keys under it.
+part proofs/links
 
 import ./slab_list { SlabList }
 
 pub type KeyTree {
   nodes: SlabList<Node> = SlabList.new(),  // By id. One whose id has no key means nothing.
   root: Int = no_node,
+  places: ProofOnly<List<Place>> = proof_only([]),
 }
 
 const no_node = -1
+
+// Keys are from 0 to this, which leaves room to add a few together.
+pub const max_key = 1 << 60
 
 data Node {
   lead: Int,  // Its key less its parent's, or just its key at the root.
@@ -20,13 +25,42 @@ data Node {
   count: Int = 1,  // It counts itself, and all the nodes under it.
 }
 
-pub fn KeyTree.new() -> KeyTree { KeyTree {} }
+pub fn KeyTree.new() -> KeyTree {
+  claim result.is_sound() and result.id_count() == 0
 
-pub inline fn KeyTree.is_empty(self) -> Bool { @root == no_node }
+  KeyTree {}
+}
+
+pub inline fn KeyTree.is_empty(self) -> Bool {
+  proved require @is_sound()
+
+  claim if result {
+    every id: Int { not @has(id) }
+  }
+
+  proof @all_are_under_root()
+
+  @root == no_node
+}
 
 pub fn KeyTree.key_of(self, id: Int) -> Int {
+  proved require @is_sound(), @has(id)
+
+  claim never panics
+  claim terminates
+  claim result == @key(id)
+
   var key = 0, at = id
   while at != no_node {
+    invariant (at == no_node or @has(at)) and key == @key(id) - @base(at)
+    decreases if @has(at) { @total() - @places[at].high + @places[at].low + 1 } else { 0 }
+
+    proof {
+      @links_of(id)
+      @links_of(at)
+      @links_of(@node(at).parent)
+    }
+
     node = @nodes.at(at)
     key += node.lead
     at = node.parent
@@ -82,23 +116,85 @@ fn KeyTree.collect_under(
 // Keys before `start` stay, those from there up to `end` go to `landing`, and the rest grow.
 pub data Shift { start: Int, end: Int, landing: Int, growth: Int }
 
+pub spec fn Shift.moved(self, key: Int) -> Int {
+  if key >= @end { key + @growth } else if key >= @start { @landing } else { key }
+}
+
+// Whether it leaves any keys in order.
+pub spec fn Shift.is_sound(self) -> Bool {
+  0 <= @start <= @end
+    and max(@start - 1, 0) <= @landing <= min(@end + @growth, max_key)
+    and @growth.abs() <= max_key
+}
+
 inline fn Shift.apply(self, key: Int) -> Int {
   if key < @start { key } else if key < @end { @landing } else { key + @growth }
 }
 
 // Makes a shift that leaves the keys in order. It only visits the nodes whose keys go to its
 // landing, and the paths down to either end of those.
-pub fn KeyTree.shift(edit self, shift: Shift) { @shift_under(@root, 0, 0, shift) }
+pub fn KeyTree.shift(edit self, shift: Shift) {
+  proved require @is_sound(), shift.is_sound()
+  proved require every id in 0..@id_count() {
+    if @has(id) { shift.moved(@key(id)) <= max_key }
+  }
+
+  claim never panics except ["deep recursion"]
+  claim @is_sound() and @id_count() == (old self).id_count()
+  claim every id in 0..@id_count() {
+    if (old self).has(id) {
+      @has(id) and @key(id) == shift.moved((old self).key(id))
+    } else {
+      not @has(id)
+    }
+  }
+
+  proof @all_are_under_root()
+
+  @shift_under(@root, 0, 0, shift, proof_only(self))
+  @places = proof_only(@places.map(place => Place { ..place, key: shift.moved(place.key) }))
+  proof @shifted(old self, shift)
+}
 
 // Shifts a subtree whose parent's key has gone from `old_base` to `new_base`.
-fn KeyTree.shift_under(edit self, id: Int, old_base: Int, new_base: Int, shift: Shift) {
+fn KeyTree.shift_under(
+  edit self,
+  id: Int,
+  old_base: Int,
+  new_base: Int,
+  shift: Shift,
+  was: ProofOnly<KeyTree>,
+) {
+  proved require was.is_whole(), shift.is_sound(), @nodes.size == was.nodes.size
+  proved require id == no_node
+    or (was.has(id)
+      and old_base == was.base(was.node(id).parent)
+      and new_base == was.shifted_base(was.node(id).parent, shift))
+  proved require every i in 0..@nodes.size {
+    if was.is_under(i, id) { @node(i) == was.node(i) }
+  }
+
+  decreases was.width(id)
+
+  claim never panics except ["deep recursion"]
+  claim terminates
+  claim @nodes.size == old @nodes.size and @root == old @root and @places == old @places
+  claim every i in 0..@nodes.size {
+    if was.is_under(i, id) {
+      was.is_shifted(i, shift, @node(i))
+    } else {
+      @node(i) == (old self).node(i)
+    }
+  }
+
   if id == no_node { return }
+  proof was.shifting_under(id, shift)
   node = @nodes.at(id)
   old_key = old_base + node.lead
   new_key = shift.apply(old_key)
   @nodes.set(id, Node { ..node, lead: new_key - new_base })
-  if old_key >= shift.start { @shift_under(node.left, old_key, new_key, shift) }
-  if old_key < shift.end { @shift_under(node.right, old_key, new_key, shift) }
+  if old_key >= shift.start { @shift_under(node.left, old_key, new_key, shift, was) }
+  if old_key < shift.end { @shift_under(node.right, old_key, new_key, shift, was) }
 }
 
 // Gives a key to an id that has none. A new id has to be the next in turn.
