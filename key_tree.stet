@@ -2,9 +2,9 @@
 //
 // It's a weight-balanced binary tree with a node for each id. A node only knows how far its key is
 // from its parent's, so changing one node moves all the keys under it.
-part proofs/links
+part proofs/balance, proofs/links, proofs/ranks
 
-import ./slab_list { SlabList }
+import ./slab_list { SlabList, max_items }
 
 pub type KeyTree {
   nodes: SlabList<Node> = SlabList.new(),  // By id. One whose id has no key means nothing.
@@ -199,6 +199,14 @@ fn KeyTree.shift_under(
 
 // Gives a key to an id that has none. A new id has to be the next in turn.
 pub fn KeyTree.insert(edit self, id: Int, key: Int) {
+  proved require @is_sound(), 0 <= id <= @id_count(), id < max_items, not @has(id)
+  proved require 0 <= key <= max_key
+
+  claim never panics
+  claim @is_sound() and @id_count() == max((old self).id_count(), id + 1)
+  claim @has(id) and @key(id) == key
+  claim every other: Int { other == id or @keeps(old self, other) }
+
   (parent, parent_key) = @parent_for(key)
   @add_leaf(id, parent, key - parent_key)
   @repair_from(parent)
@@ -206,8 +214,32 @@ pub fn KeyTree.insert(edit self, id: Int, key: Int) {
 
 // Returns the node that a new key would go under, and that node's key.
 fn KeyTree.parent_for(self, key: Int) -> (Int, Int) {
+  proved require @is_whole()
+
+  claim never panics
+  claim terminates
+  claim @has_room_under(result.0, key) and 0 <= result.1 <= max_key and result.1 == @base(result.0)
+
+  proof @all_are_under_root()
+
   var parent = no_node, parent_key = 0, at = @root
   while at != no_node {
+    invariant 0 <= parent_key <= max_key and parent_key == @base(parent)
+    invariant if at == no_node {
+      @has_room_under(parent, key)
+    } else {
+      @has(at)
+        and @node(at).parent == parent
+        and @splits_within(key + 1, @places[at].low, @places[at].high)
+    }
+
+    decreases @width(at)
+
+    proof {
+      @links_of(at)
+      @order_around(at)
+    }
+
     node = @nodes.at(at)
     parent = at
     parent_key += node.lead
@@ -218,6 +250,18 @@ fn KeyTree.parent_for(self, key: Int) -> (Int, Int) {
 }
 
 fn KeyTree.add_leaf(edit self, id: Int, parent: Int, lead: Int) {
+  spec key = (old self).base(parent) + lead
+  proved require @needs_repair_from(no_node), 0 <= id <= @id_count(), id < max_items, not @has(id)
+  proved require 0 <= key <= max_key, @has_room_under(parent, key)
+
+  claim never panics
+  claim @needs_repair_from(parent) and @id_count() == max((old self).id_count(), id + 1)
+  claim @has(id) and @key(id) == key
+  claim every other: Int { other == id or @keeps(old self, other) }
+
+  spec was = self
+  @places = proof_only(with_leaf(@places, id, key, @rank_under(parent, key)))
+
   leaf = Node { lead, parent }
   if id == @nodes.size { @nodes.push(leaf) } else { @nodes.set(id, leaf) }
   if parent == no_node {
@@ -229,23 +273,91 @@ fn KeyTree.add_leaf(edit self, id: Int, parent: Int, lead: Int) {
       if lead < 0 { Node { ..above, left: id } } else { Node { ..above, right: id } },
     )
   }
+
+  proof {
+    was.links_of(parent)
+    was.links_of(was.root)
+    prove @total() == was.total() + 1
+    prove every i in 0..@places.size {
+      if @has(i) { @is_linked_at(i) }
+    } by {
+      if i != id {
+        was.links_of(i)
+        if parent != no_node {
+          was.borders(i, parent)
+          was.borders(parent, i)
+        }
+      }
+    }
+
+    prove @is_linked() by { unfold @is_linked() }
+    prove are_ordered(@places) by {
+      unfold are_ordered(@places)
+      unfold are_ordered(was.places)
+    }
+
+    prove every i in 0..@places.size {
+      if @has(i) { @can_wait(i, parent) }
+    } by {
+      if i != id {
+        was.links_of(i)
+        if parent != no_node {
+          was.borders(i, parent)
+          was.borders(parent, i)
+        }
+      }
+    }
+  }
 }
 
 // Takes away an id's key.
 pub fn KeyTree.remove(edit self, id: Int) {
+  proved require @is_sound(), @has(id)
+
+  claim never panics
+  claim @is_sound() and @id_count() == (old self).id_count() and not @has(id)
+  claim every other: Int { other == id or @keeps(old self, other) }
+
+  proof @links_of(id)
+
   node = @nodes.at(id)
   if node.left == no_node or node.right == no_node { return @cut_out(id) }
 
   // The next node in order has no left child, so it can be cut out and put in this one's place.
   (heir, gap) = @first_under(node.right)
+  proof {
+    @links_of(heir)
+    @order_around(id)
+    @order_around(heir)
+  }
+
   @cut_out(heir)
   @hand_over(id, heir, gap)
 }
 
 // Returns the first node of a subtree, and its key less that of the subtree's parent.
 fn KeyTree.first_under(self, top: Int) -> (Int, Int) {
+  proved require @is_whole(), @has(top)
+
+  claim never panics
+  claim terminates
+  claim @has(result.0)
+    and @places[result.0].rank == @places[top].low
+    and @node(result.0).left == no_node
+  claim result.1 == @key(result.0) - @base(@node(top).parent)
+
+  proof {
+    @links_of(top)
+    @links_of(@node(top).parent)
+  }
+
   var at = top, gap = @nodes.at(top).lead
   while @nodes.at(at).left != no_node {
+    invariant @has(at) and @is_linked_at(at) and @places[at].low == @places[top].low
+    invariant gap == @key(at) - @base(@node(top).parent)
+    decreases @width(at)
+
+    proof @links_of(@node(at).left)
     at = @nodes.at(at).left
     gap += @nodes.at(at).lead
   }
@@ -255,31 +367,111 @@ fn KeyTree.first_under(self, top: Int) -> (Int, Int) {
 
 // Removes a node that has at most one child.
 fn KeyTree.cut_out(edit self, id: Int) {
+  proved require @needs_repair_from(no_node),
+    @has(id),
+    @node(id).left == no_node or @node(id).right == no_node
+
+  claim never panics
+  claim @needs_repair_from(no_node) and @has_order_without(old self, id)
+
   parent = @nodes.at(id).parent
   @unlink(id)
   @repair_from(parent)
 }
 
 fn KeyTree.unlink(edit self, id: Int) {
+  proved require @needs_repair_from(no_node),
+    @has(id),
+    @node(id).left == no_node or @node(id).right == no_node
+
+  claim never panics
+  claim @needs_repair_from((old self).node(id).parent) and @has_order_without(old self, id)
+
+  spec was = self
+  proof @links_around(id)
+
   node = @nodes.at(id)
   child = if node.left == no_node { node.right } else { node.left }
   @set_parent(child, node.parent, node.lead)
   @replace_child(node.parent, id, child)
+  @places = proof_only(was.places.map(place => place.without_rank(was.places[id].rank)))
+  proof {
+    was.order_around(id)
+    prove @total() == was.total() - 1
+    prove every i in 0..@places.size {
+      if @has(i) { @is_linked_at(i) }
+    } by {
+      was.links_of(i)
+    }
+
+    prove @is_linked() by { unfold @is_linked() }
+    prove are_ordered(@places) by {
+      unfold are_ordered(@places)
+      unfold are_ordered(was.places)
+    }
+
+    prove every i in 0..@places.size { @can_wait(i, node.parent) } by {
+      was.links_of(i)
+      if was.is_under(id, i) { was.nests(id, i) }
+    }
+  }
 }
 
 // Puts `heir`, which isn't in the tree, in place of a node whose key is `gap` less than its own.
 fn KeyTree.hand_over(edit self, id: Int, heir: Int, gap: Int) {
+  spec key = (old self).base(id) + gap
+  proved require @needs_repair_from(no_node), @has(id), 0 <= heir < @id_count(), not @has(heir)
+  proved require 0 <= gap, key <= max_key, @splits_within(key, 0, @places[id].rank + 1)
+
+  claim never panics
+  claim @needs_repair_from(no_node) and @id_count() == (old self).id_count()
+  claim not @has(id) and @has(heir) and @key(heir) == key
+  claim every other: Int { other == id or other == heir or @keeps(old self, other) }
+
+  spec was = self
+  proof @links_around(id)
+
   node = @nodes.at(id)
   @nodes.set(heir, Node { ..node, lead: node.lead + gap })
   @set_parent(node.left, heir, -gap)
   @set_parent(node.right, heir, -gap)
   @replace_child(node.parent, id, heir)
+  spec place = was.places[id]
+  @places = proof_only(
+    was.places
+      .with_item_at(heir, Place { ..place, key })
+      .with_item_at(id, Place { ..place, is_used: false })
+  )
+  proof {
+    was.order_around(id)
+    prove @total() == was.total()
+    prove every i in 0..@places.size {
+      if @has(i) { @is_linked_at(i) }
+    } by {
+      was.links_of(i)
+    }
+
+    prove @is_linked() by { unfold @is_linked() }
+    prove are_ordered(@places) by {
+      unfold are_ordered(@places)
+      unfold are_ordered(was.places)
+    }
+  }
 }
 
 // Counts and balances each node from `first` up to the root, after they gained or lost one below.
 fn KeyTree.repair_from(edit self, first: Int) {
+  proved require @needs_repair_from(first)
+
+  claim never panics
+  claim terminates
+  claim @needs_repair_from(no_node) and @has_order_of(old self)
+
   var at = first
   while at != no_node {
+    invariant @needs_repair_from(at) and @has_order_of(old self)
+    decreases @room_above(at)
+
     parent = @nodes.at(at).parent
     @repair(at)
     at = parent
@@ -287,25 +479,72 @@ fn KeyTree.repair_from(edit self, first: Int) {
 }
 
 fn KeyTree.repair(edit self, id: Int) {
+  proved require @needs_repair_from(id), id != no_node
+
+  spec parent = (old self).node(id).parent
+  claim never panics
+  claim @needs_repair_from(parent) and @has_order_of(old self)
+  claim @room_above(parent) < (old self).room_above(id)
+
+  spec was = self
+  proof {
+    @links_around(id)
+    @total_fits()
+  }
+
   node = @nodes.at(id)
   (left, right) = (@weight(node.left), @weight(node.right))
   @nodes.set(id, Node { ..node, count: left + right - 1 })
+  proof @recounted(was, id)
   if left > 3 * right { @lighten(node.left) } else if right > 3 * left { @lighten(node.right) }
 }
 
 // Balances the parent of a node that's over three times its sibling's weight.
 fn KeyTree.lighten(edit self, heavy: Int) {
+  spec top = (old self).node(heavy).parent
+  proved require @is_whole(), @has(heavy), @has(top), @is_next_to_balance(top)
+  proved require @width(heavy) + 1 > 3 * (@width(top) - @width(heavy))
+
+  spec above = (old self).node(top).parent
+  claim never panics
+  claim @needs_repair_from(above) and @has_order_of(old self)
+  claim @width(above) == (old self).width(above)
+
+  proof {
+    @links_of(heavy)
+    @links_of(top)
+    @links_of(@inner_of(heavy))
+    @total_fits()
+  }
+
   inner = @inner_child(heavy)
   if @weight(inner) < 2 * (@weight(heavy) - @weight(inner)) {
     @lift(heavy)
+    prove @is_settled(heavy) and @is_settled(top)
+    proof @rebalanced(old self, top, heavy, heavy)
   } else {
     @lift(inner)
     @lift(inner)
+    prove @is_settled(heavy) and @is_settled(top) and @is_settled(inner)
+    proof @rebalanced(old self, top, heavy, inner)
   }
 }
 
 // Rotates a node above its parent, which leaves the order and the keys as they were.
 fn KeyTree.lift(edit self, id: Int) {
+  proved require @is_whole(), @has(id), @has(@node(id).parent)
+  proved require @is_counted_under(@node(id).parent)
+
+  claim never panics
+  claim @is_whole() and @has_lifted(old self, id)
+
+  spec was = self
+  proof {
+    @links_around(id)
+    @links_around(@node(id).parent)
+    @total_fits()
+  }
+
   node = @nodes.at(id)
   (parent, inner) = (node.parent, @inner_child(id))
   above = @nodes.at(parent)
@@ -335,15 +574,45 @@ fn KeyTree.lift(edit self, id: Int) {
   @nodes.set(parent, lowered)
   @set_parent(inner, parent, node.lead)
   @replace_child(above.parent, parent, id)
+  @places = proof_only(lifted(was.places, id, parent))
+  proof {
+    prove @total() == was.total()
+    prove @node(id) == raised and @node(parent) == lowered
+    prove @is_linked_at(id)
+    prove @is_linked_at(parent)
+    prove if @has(inner) { @is_linked_at(inner) }
+    prove if @has(above.parent) { @is_linked_at(above.parent) }
+    prove every i in 0..@places.size {
+      if @has(i) { @is_linked_at(i) }
+    } by {
+      was.links_of(i)
+    }
+
+    prove @is_linked() by { unfold @is_linked() }
+    prove are_ordered(@places) by {
+      unfold are_ordered(@places)
+      unfold are_ordered(was.places)
+    }
+  }
 }
 
 // Returns the child that's between a node and its parent in order.
 inline fn KeyTree.inner_child(self, id: Int) -> Int {
+  proved require @is_whole(), @has(id), @has(@node(id).parent)
+
+  claim never panics
+  claim result == @inner_of(id)
+
   node = @nodes.at(id)
   if @nodes.at(node.parent).left == id { node.right } else { node.left }
 }
 
 inline fn KeyTree.count_under(self, id: Int) -> Int {
+  proved require no_node <= id < @nodes.size
+
+  claim never panics
+  claim result == if id == no_node { 0 } else { @node(id).count }
+
   if id == no_node { 0 } else { @nodes.at(id).count }
 }
 

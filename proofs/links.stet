@@ -95,8 +95,6 @@ spec fn KeyTree.is_whole(self) -> Bool {
   @nodes.size == @places.size and @is_linked() and are_ordered(@places)
 }
 
-pub spec fn KeyTree.is_sound(self) -> Bool { @is_whole() }
-
 proof fn KeyTree.links_of(self, id: Int) {
   require @is_linked()
 
@@ -104,6 +102,22 @@ proof fn KeyTree.links_of(self, id: Int) {
   claim if @has(id) { @is_linked_at(id) }
 
   unfold @is_linked()
+}
+
+proof fn KeyTree.links_around(self, id: Int) {
+  require @is_linked()
+
+  spec node = @node(id)
+  claim @is_child(@root, no_node, 0, @total())
+  claim if @has(id) { @is_linked_at(id) }
+  claim if @has(node.parent) { @is_linked_at(node.parent) }
+  claim if @has(node.left) { @is_linked_at(node.left) }
+  claim if @has(node.right) { @is_linked_at(node.right) }
+
+  @links_of(id)
+  @links_of(node.parent)
+  @links_of(node.left)
+  @links_of(node.right)
 }
 
 proof fn KeyTree.order_around(self, id: Int) {
