@@ -4,7 +4,7 @@
 // way never pass each other. So the tree has all that lean left, and then all that lean right, as
 // if each kind had its own copy of the text. No edit changes that order.
 
-import ./key_tree { Entry, KeyTree, Shift }
+import ./key_tree { KeyTree, Shift }
 import ./roster { Anchor, Roster }
 
 // Which side of some new bytes an anchor takes, where either would do.
@@ -51,9 +51,7 @@ inline fn Anchors.offset_at(self, key: Int) -> Int {
 
 pub fn Anchors.between(self, first: Int, last: Int) -> List<FoundAnchor> {
   right = @first_key(:right)
-  var entries = List<Entry>()
-  @tree.collect(first, last, edit entries)
-  @tree.collect(right + first, right + last, edit entries)
+  entries = @tree.between(first, last) + @tree.between(right + first, right + last)
   var found = entries.map(entry => FoundAnchor {
     anchor: @roster.holder_of(entry.id),
     offset: @offset_at(entry.key),

@@ -72,9 +72,57 @@ pub fn KeyTree.key_of(self, id: Int) -> Int {
 // How many keys are below some limit, the last of those, and the first of the rest.
 pub data Split { below: Int = 0, last: Int? = none, next: Int? = none }
 
+pub spec fn Split.is_as_near_as(self, key: Int, limit: Int) -> Bool {
+  if key < limit {
+    @last is some(last) and key <= last
+  } else {
+    @next is some(next) and next <= key
+  }
+}
+
 pub fn KeyTree.split_at(self, limit: Int) -> Split {
+  proved require @is_sound()
+
+  claim never panics
+  claim terminates
+  claim result.below == @count_below(limit) and 0 <= result.below <= max_items
+  claim if result.last is some(last) { last < limit and @has_key(last) }
+  claim if result.next is some(next) { next >= limit and @has_key(next) }
+  claim every id in 0..@id_count() {
+    if @has(id) { result.is_as_near_as(@key(id), limit) }
+  }
+
+  proof {
+    @splitting(limit)
+    @all_are_under_root()
+  }
+
   var split = Split {}, key = 0, at = @root
   while at != no_node {
+    invariant if at == no_node {
+      0 <= split.below <= @total() and @splits_within(limit, split.below, split.below)
+    } else {
+      @has(at)
+        and key == @base(@node(at).parent)
+        and split.below == @places[at].low
+        and @splits_within(limit, split.below, @places[at].high)
+    }
+
+    invariant if split.last is some(last) { last < limit and @has_key(last) }
+    invariant if split.next is some(next) { next >= limit and @has_key(next) }
+    invariant every id in 0..@id_count() {
+      if @has(id) { @is_under(id, at) or split.is_as_near_as(@key(id), limit) }
+    }
+
+    decreases @width(at)
+
+    proof {
+      @links_of(at)
+      @links_of(@node(at).right)
+      @order_around(at)
+    }
+
+    prove @is_counted(at) and @is_counted(@node(at).right)
     node = @nodes.at(at)
     key += node.lead
     if key < limit {
@@ -87,14 +135,40 @@ pub fn KeyTree.split_at(self, limit: Int) -> Split {
     }
   }
 
+  proof @split_is_found(limit, no_node, split.below, split.below)
   split
 }
 
 pub data Entry { id: Int, key: Int }
 
-// Adds each id whose key is from `first` to `last`, in order of their keys.
-pub fn KeyTree.collect(self, first: Int, last: Int, edit entries: List<Entry>) {
+// Returns each id whose key is from `first` to `last`, in order of their keys.
+pub fn KeyTree.between(self, first: Int, last: Int) -> List<Entry> {
+  proved require @is_sound(), first <= last
+
+  claim never panics except ["deep recursion"]
+  claim @lists(result, first, last) and result.size == @count_below(last + 1) - @count_below(first)
+
+  proof {
+    @splitting(first)
+    @splitting(last + 1)
+  }
+
+  prove @count_below(first) <= @count_below(last + 1) by {
+    unfold @count_below(first)
+    unfold @count_below(last + 1)
+  }
+
+  var entries = List<Entry>()
   @collect_under(@root, 0, first, last, edit entries)
+  prove every id in 0..@id_count() {
+    if @has(id) and first <= @key(id) <= last {
+      any entry in entries { entry.id == id }
+    }
+  } by {
+    @is_listed(id, entries, @count_below(first))
+  }
+
+  entries
 }
 
 fn KeyTree.collect_under(
@@ -105,7 +179,24 @@ fn KeyTree.collect_under(
   last: Int,
   edit entries: List<Entry>,
 ) {
+  spec start = @count_below(first)
+  spec end = @count_below(last + 1)
+  proved require @is_whole(), @splits_at_count(first), @splits_at_count(last + 1), start <= end
+  proved require @lists_from(entries, start)
+  proved require id == no_node
+    or (@has(id)
+      and base == @base(@node(id).parent)
+      and entries.size == max(min(@places[id].low, end) - start, 0))
+  decreases @width(id)
+
+  claim never panics except ["deep recursion"]
+  claim terminates
+  claim @lists_from(entries, start)
+  claim entries.size
+    == if id == no_node { (old entries).size } else { max(min(@places[id].high, end) - start, 0) }
+
   if id == no_node { return }
+  proof @links_of(id)
   node = @nodes.at(id)
   key = base + node.lead
   if first <= key { @collect_under(node.left, key, first, last, edit entries) }
