@@ -24,9 +24,6 @@ pub spec fn Roster.is_used(self, id: Int) -> Bool { @serial_at(id) != no_serial 
 
 pub spec fn Roster.holds(self, anchor: Anchor) -> Bool { @serial_at(anchor.id) == anchor.serial }
 
-// Whether a handle is too old to be given out from now on.
-pub spec fn Roster.has_passed(self, anchor: Anchor) -> Bool { anchor.serial < @placed }
-
 pub spec fn Roster.is_sound(self) -> Bool {
   opaque
 
@@ -98,7 +95,7 @@ pub fn Roster.remove(edit self, anchor: Anchor) {
 
   claim never panics
   claim @is_sound() and @placed == old @placed and @id_count() == (old self).id_count()
-  claim not @is_used(anchor.id) and @has_passed(anchor)
+  claim not @is_used(anchor.id) and anchor.serial < @placed
   claim every id: Int {
     id == anchor.id or @serial_at(id) == (old self).serial_at(id)
   }

@@ -100,3 +100,26 @@ pub spec fn edited(text: [u8], start: Int, end: Int, added: [u8]) -> List<u8> {
 
   text[..start] + added + text[end..]
 }
+
+// Where an anchor is, and how it leans.
+pub spec data Spot { offset: Int, leans_right: Bool }
+
+// Moves an anchor by hand, for an edit that replaces `start..end` with `added` bytes.
+pub spec fn Spot.moved(self, start: Int, end: Int, added: Int) -> Spot {
+  by_lean = if @leans_right { start + added } else { start }
+  offset = if @offset < start {
+    @offset
+  } else if @offset > end {
+    @offset + added - (end - start)
+  } else if start == end {
+    by_lean
+  } else if @offset == start {
+    start
+  } else if @offset == end {
+    start + added
+  } else {
+    by_lean
+  }
+
+  Spot { ..self, offset }
+}

@@ -11,6 +11,8 @@ pub type SlabList<T: Plain> {
   pub readonly items: ProofOnly<List<T>> = proof_only([]),
 }
   claim @size == @items.size <= max_items and are_slabs_of(@slabs, @items)
+  // A slab may be copied when it grows, and a caller can't wait for a long one.
+  claim every slab in @slabs { slab.size <= 65_536 }
 
 spec fn are_slabs_of<T: Exact>(slabs: [List<T>], items: [T]) -> Bool {
   opaque

@@ -8,13 +8,15 @@
 
 pub module
 
-import ./anchors { Anchors }
+import ./anchors { Anchors, is_in_order }
 import ./page { Layout }
 import ./pool { Pool, too_many_pages }
-import ./roster
+import ./roster { too_many_anchors }
 import ./scan { column_at, edited, first_byte, is_inside_char, is_line_end, line_at, stops_jump }
 import ./summary
 import ./tree { Tree }
+
+pub type Spot = scan.Spot
 
 pub type TabWidth = summary.TabWidth
 
@@ -39,6 +41,15 @@ BadRange is Shown {
 
 pub type TextIndex { tree: Tree, anchors: Anchors }
   claim @tree.is_sound()
+  claim @anchors.is_sound() and @anchors.text_size == @tree.text().size
+  // A handle that was given out, and names nothing now, never names anything again.
+  claim every pub method {
+    @placed() >= (old self).placed() and every anchor: Anchor {
+      if anchor.serial < (old self).placed() and (old self).spot(anchor) is none {
+        @spot(anchor) is none
+      }
+    }
+  }
 
 // The text that an index holds. The claims below compare each call with a plain scan of it.
 pub spec fn TextIndex.text(self) -> List<u8> { @tree.text() }
@@ -46,6 +57,29 @@ pub spec fn TextIndex.text(self) -> List<u8> { @tree.text() }
 pub spec fn TextIndex.tab_width(self) -> Int { @tree.tab_width() }
 
 pub spec fn TextIndex.last_line(self) -> Int { line_at(@text(), @text().size) }
+
+// Where the anchor that a handle names is, if it names one.
+pub spec fn TextIndex.spot(self, anchor: Anchor) -> Spot? { @anchors.spot(anchor) }
+
+// How many anchors have ever been placed. It's the next one's serial.
+pub spec fn TextIndex.placed(self) -> Int { @anchors.placed() }
+
+pub spec fn TextIndex.has_anchor_in(self, first: Int, last: Int) -> Bool {
+  any anchor: Anchor { @spot(anchor) is some(spot) and first <= spot.offset <= last }
+}
+
+// Whether it has just the anchors of `earlier`, each moved by hand for an edit.
+pub spec fn TextIndex.has_moved_anchors(
+  self,
+  earlier: TextIndex,
+  start: Int,
+  end: Int,
+  added: Int,
+) -> Bool {
+  every anchor: Anchor {
+    @spot(anchor) == earlier.spot(anchor)?.moved(start, end, added)
+  }
+}
 
 // Indexes a copy of `text`, which may be any bytes.
 pub fn TextIndex.new(text: [u8], tab_width: TabWidth = 8) -> TextIndex {
@@ -177,6 +211,7 @@ pub fn TextIndex.replace(edit self, start: Int, end: Int, bytes: [u8]) fails Bad
   claim fails == not (0 <= start <= end <= (old self).size())
   claim if fails { identical(self, old self) }
   claim if succeeds { @text() == edited((old self).text(), start, end, bytes) }
+  claim if succeeds { @has_moved_anchors(old self, start, end, bytes.size) }
   claim @tab_width() == (old self).tab_width()
   claim never panics except [too_many_pages, "deep recursion"]
   claim terminates
@@ -190,6 +225,7 @@ pub fn TextIndex.insert(edit self, offset: Int, bytes: [u8]) fails BadRange {
   claim fails == not (0 <= offset <= (old self).size())
   claim if fails { identical(self, old self) }
   claim if succeeds { @text() == edited((old self).text(), offset, offset, bytes) }
+  claim if succeeds { @has_moved_anchors(old self, offset, offset, bytes.size) }
   claim @tab_width() == (old self).tab_width()
   claim never panics except [too_many_pages, "deep recursion"]
   claim terminates
@@ -201,6 +237,7 @@ pub fn TextIndex.delete(edit self, start: Int, end: Int) fails BadRange {
   claim fails == not (0 <= start <= end <= (old self).size())
   claim if fails { identical(self, old self) }
   claim if succeeds { @text() == edited((old self).text(), start, end, []) }
+  claim if succeeds { @has_moved_anchors(old self, start, end, 0) }
   claim @tab_width() == (old self).tab_width()
   claim never panics except [too_many_pages, "deep recursion"]
   claim terminates
@@ -210,43 +247,116 @@ pub fn TextIndex.delete(edit self, start: Int, end: Int) fails BadRange {
 
 // Places an anchor at any offset from 0 to `size()`, even inside a character.
 pub fn TextIndex.place_anchor(edit self, offset: Int, lean: Lean = :left) -> Anchor fails BadRange {
+  claim fails == not (0 <= offset <= (old self).size())
+  claim if fails { identical(self, old self) }
+  claim if succeeds {
+    (old self).spot(result) is none
+      and @spot(result) == Spot { offset, leans_right: lean is :right }
+      and every other: Anchor { other == result or @spot(other) == (old self).spot(other) }
+  }
+
+  claim if succeeds {
+    result.serial == (old self).placed() and @placed() == result.serial + 1
+  }
+
+  claim @text() == (old self).text() and @tab_width() == (old self).tab_width()
+  claim never panics except [too_many_anchors]
+  claim terminates
+
   if not @has_range(offset, offset) { fail BadRange { start: offset, end: offset, size: @size() } }
   @anchors.place(offset, lean)
 }
 
 // Removes an anchor, and returns whether it was there. Its handle never names another.
 pub fn TextIndex.remove_anchor(edit self, anchor: Anchor) -> ignorable Bool {
+  claim result == ((old self).spot(anchor) is not none) and @spot(anchor) is none
+  claim if result { anchor.serial < @placed() }
+  claim every other: Anchor { other == anchor or @spot(other) == (old self).spot(other) }
+  claim @text() == (old self).text() and @tab_width() == (old self).tab_width()
+  claim never panics
+  claim terminates
+
   @anchors.remove(anchor)
 }
 
 // Returns where an anchor is now, or none if it has been removed.
-pub fn TextIndex.anchor_offset(self, anchor: Anchor) -> Int? { @anchors.offset_of(anchor) }
+pub fn TextIndex.anchor_offset(self, anchor: Anchor) -> Int? {
+  claim result == @spot(anchor)?.offset
+  claim if result is some(offset) { 0 <= offset <= @text().size }
+  claim never panics
+  claim terminates
+
+  @anchors.offset_of(anchor)
+}
 
 // Returns the position of an anchor's offset, or none if it has been removed.
 pub fn TextIndex.anchor_position(self, anchor: Anchor) -> Position? {
+  claim (result is not none) == (@spot(anchor) is not none)
+  claim if @anchor_offset(anchor) is some(offset) { result == @position_of(offset) }
+  claim never panics
+  claim terminates
+
   @position_of(try @anchor_offset(anchor))
 }
 
 // Lists the anchors from `first` to `last`, including both. They come by offset, and ties in the
 // order that they were placed. Returns none if that isn't a range of the text.
 pub fn TextIndex.anchors_between(self, first: Int, last: Int) -> List<FoundAnchor>? {
+  claim (result is not none) == (0 <= first <= last <= @text().size)
+  claim if result is some(found) {
+    is_in_order(found)
+      and (every one in found {
+        @spot(one.anchor)?.offset == one.offset and first <= one.offset <= last
+      })
+      and every anchor: Anchor {
+        if @spot(anchor) is some(spot) and first <= spot.offset <= last {
+          any one in found { one.anchor == anchor }
+        }
+      }
+  }
+
+  claim result?.size == @count_anchors(first, last)
+  claim never panics except ["deep recursion"]
+  claim terminates
+
   if @has_range(first, last) { @anchors.between(first, last) } else { none }
 }
 
 // Counts the anchors that `anchors_between` would list, without visiting them.
 pub fn TextIndex.count_anchors(self, first: Int, last: Int) -> Int? {
+  claim (result is not none) == (0 <= first <= last <= @text().size)
+  claim never panics
+  claim terminates
+
   if @has_range(first, last) { @anchors.count(first, last) } else { none }
 }
 
 // Returns the nearest offset strictly after `offset` that has an anchor. Returns none if there's no
 // such anchor, or `offset` is outside the text.
 pub fn TextIndex.next_anchor_offset(self, offset: Int) -> Int? {
+  claim (result is not none)
+    == (0 <= offset <= @text().size and @has_anchor_in(offset + 1, @text().size))
+  claim if result is some(next) {
+    next > offset and @has_anchor_in(next, next) and not @has_anchor_in(offset + 1, next - 1)
+  }
+
+  claim never panics
+  claim terminates
+
   if @has_range(offset, offset) { @anchors.next_after(offset) } else { none }
 }
 
 // Returns the nearest offset strictly before `offset` that has an anchor. Returns none if there's
 // no such anchor, or `offset` is outside the text.
 pub fn TextIndex.previous_anchor_offset(self, offset: Int) -> Int? {
+  claim (result is not none) == (0 <= offset <= @text().size and @has_anchor_in(0, offset - 1))
+  claim if result is some(last) {
+    last < offset and @has_anchor_in(last, last) and not @has_anchor_in(last + 1, offset - 1)
+  }
+
+  claim never panics
+  claim terminates
+
   if @has_range(offset, offset) { @anchors.last_before(offset) } else { none }
 }
 

@@ -186,7 +186,7 @@ spec fn lifted(places: [Place], id: Int, parent: Int) -> List<Place> {
 }
 
 spec fn KeyTree.has_lifted(self, was: KeyTree, id: Int) -> Bool {
-  (node, parent) = (was.node(id), was.node(id).parent)
+  parent = was.node(id).parent
   was.has(id)
     and was.has(parent)
     and @places == lifted(was.places, id, parent)
