@@ -38,8 +38,6 @@ pub inline fn KeyTree.is_empty(self) -> Bool {
     every id: Int { not @has(id) }
   }
 
-  proof @all_are_under_root()
-
   @root == no_node
 }
 
@@ -148,14 +146,10 @@ pub fn KeyTree.between(self, first: Int, last: Int) -> List<Entry> {
   claim never panics except ["deep recursion"]
   claim @lists(result, first, last) and result.size == @count_below(last + 1) - @count_below(first)
 
+  // The keys in the range have the ranks between these two splits.
   proof {
     @splitting(first)
     @splitting(last + 1)
-  }
-
-  prove @count_below(first) <= @count_below(last + 1) by {
-    unfold @count_below(first)
-    unfold @count_below(last + 1)
   }
 
   var entries = List<Entry>()
@@ -239,8 +233,6 @@ pub fn KeyTree.shift(edit self, shift: Shift) {
       not @has(id)
     }
   }
-
-  proof @all_are_under_root()
 
   @shift_under(@root, 0, 0, shift, proof_only(self))
   @places = proof_only(@places.map(place => Place { ..place, key: shift.moved(place.key) }))
@@ -382,10 +374,7 @@ fn KeyTree.add_leaf(edit self, id: Int, parent: Int, lead: Int) {
     }
 
     prove @is_linked() by { unfold @is_linked() }
-    prove are_ordered(@places) by {
-      unfold are_ordered(@places)
-      unfold are_ordered(was.places)
-    }
+    prove are_ordered(@places) by { unfold are_ordered(was.places) }
 
     prove every i in 0..@places.size {
       if @has(i) { @can_wait(i, parent) }
@@ -419,7 +408,6 @@ pub fn KeyTree.remove(edit self, id: Int) {
   proof {
     @links_of(heir)
     @order_around(id)
-    @order_around(heir)
   }
 
   @cut_out(heir)
@@ -495,11 +483,8 @@ fn KeyTree.unlink(edit self, id: Int) {
       was.links_of(i)
     }
 
-    prove @is_linked() by { unfold @is_linked() }
-    prove are_ordered(@places) by {
-      unfold are_ordered(@places)
-      unfold are_ordered(was.places)
-    }
+    prove @is_linked()
+    prove are_ordered(@places)
 
     prove every i in 0..@places.size { @can_wait(i, node.parent) } by {
       was.links_of(i)
@@ -542,11 +527,8 @@ fn KeyTree.hand_over(edit self, id: Int, heir: Int, gap: Int) {
       was.links_of(i)
     }
 
-    prove @is_linked() by { unfold @is_linked() }
-    prove are_ordered(@places) by {
-      unfold are_ordered(@places)
-      unfold are_ordered(was.places)
-    }
+    prove @is_linked()
+    prove are_ordered(@places)
   }
 }
 
@@ -560,6 +542,7 @@ fn KeyTree.repair_from(edit self, first: Int) {
 
   var at = first
   while at != no_node {
+    // Only this node and those above it can still be miscounted or out of balance.
     invariant @needs_repair_from(at) and @has_order_of(old self)
     decreases @room_above(at)
 
@@ -633,7 +616,6 @@ fn KeyTree.lift(edit self, id: Int) {
   proof {
     @links_around(id)
     @links_around(@node(id).parent)
-    @total_fits()
   }
 
   node = @nodes.at(id)
@@ -679,11 +661,8 @@ fn KeyTree.lift(edit self, id: Int) {
       was.links_of(i)
     }
 
-    prove @is_linked() by { unfold @is_linked() }
-    prove are_ordered(@places) by {
-      unfold are_ordered(@places)
-      unfold are_ordered(was.places)
-    }
+    prove @is_linked()
+    prove are_ordered(@places)
   }
 }
 

@@ -132,10 +132,6 @@ proof fn KeyTree.borders(self, id: Int, next: Int) {
   }
 
   parent = @node(id).parent
-  @links_of(id)
-  @links_of(next)
-  @links_of(parent)
-  @order_around(next)
   if parent != no_node { @borders(parent, next) }
 }
 

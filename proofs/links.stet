@@ -100,8 +100,6 @@ proof fn KeyTree.links_of(self, id: Int) {
 
   claim @is_child(@root, no_node, 0, @total())
   claim if @has(id) { @is_linked_at(id) }
-
-  unfold @is_linked()
 }
 
 proof fn KeyTree.links_around(self, id: Int) {
@@ -113,11 +111,6 @@ proof fn KeyTree.links_around(self, id: Int) {
   claim if @has(node.parent) { @is_linked_at(node.parent) }
   claim if @has(node.left) { @is_linked_at(node.left) }
   claim if @has(node.right) { @is_linked_at(node.right) }
-
-  @links_of(id)
-  @links_of(node.parent)
-  @links_of(node.left)
-  @links_of(node.right)
 }
 
 proof fn KeyTree.order_around(self, id: Int) {
@@ -129,8 +122,6 @@ proof fn KeyTree.order_around(self, id: Int) {
         or (@places[other].rank > @places[id].rank and @key(other) >= @key(id))
     }
   }
-
-  unfold are_ordered(@places)
 }
 
 // Whether a node's subtree is all on one side of `top`, and its parent is under `top`.
@@ -151,10 +142,7 @@ proof fn KeyTree.nests(self, id: Int, top: Int) {
   claim id == top or @is_nested(id, top)
 
   if id != top {
-    @links_of(top)
-    @order_around(top)
     child = if @places[id].rank < @places[top].rank { @node(top).left } else { @node(top).right }
-    @links_of(child)
     @nests(id, child)
   }
 }
@@ -171,8 +159,6 @@ proof fn KeyTree.nesting_around(self, id: Int) {
 
   claim every other in 0..@places.size {
     if other != id and @is_under(id, other) { @is_nested(id, other) }
-  } by {
-    @nests(id, other)
   }
 }
 
@@ -182,12 +168,7 @@ proof fn KeyTree.all_are_under_root(self) {
   claim @is_child(@root, no_node, 0, @total())
   claim every id in 0..@places.size {
     if @has(id) { @is_under(id, @root) and 0 <= @key(id) <= max_key }
-  } by {
-    @links_of(id)
-    @links_of(@root)
   }
-
-  @links_of(@root)
 }
 
 // A node as it has to be after a shift.
@@ -214,9 +195,6 @@ proof fn KeyTree.skipped_is_shifted(self, id: Int, top: Int, shift: Shift) {
 
   claim @is_shifted(id, shift, @node(id))
 
-  @links_of(top)
-  @links_of(id)
-  @order_around(top)
   @nests(id, if @places[id].rank < @places[top].rank { @node(top).left } else { @node(top).right })
 }
 
@@ -234,13 +212,8 @@ proof fn KeyTree.shifting_under(self, top: Int, shift: Shift) {
       @is_shifted(id, shift, @node(id))
     }
   } by {
-    @links_of(top)
     @skipped_is_shifted(id, top, shift)
   }
-
-  @links_of(top)
-  @links_of(@node(top).parent)
-  @order_around(top)
 }
 
 proof fn KeyTree.shifted(self, was: KeyTree, shift: Shift) {
@@ -254,17 +227,7 @@ proof fn KeyTree.shifted(self, was: KeyTree, shift: Shift) {
 
   claim @is_sound()
 
-  was.links_of(@root)
   prove every id in 0..@places.size {
     if @has(id) { @is_linked_at(id) }
-  } by {
-    was.links_of(id)
   }
-
-  prove are_ordered(@places) by {
-    unfold are_ordered(@places)
-    unfold are_ordered(was.places)
-  }
-
-  unfold @is_linked()
 }

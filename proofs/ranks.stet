@@ -11,16 +11,7 @@ proof fn KeyTree.one_has_rank(self, rank: Int, top: Int) {
 
   claim count_before(@places, rank + 1) == count_before(@places, rank) + 1
 
-  @links_of(top)
-  if rank == @places[top].rank {
-    @order_around(top)
-    count_differs_at(
-      @places,
-      top,
-      place => place.is_used and place.rank < rank + 1,
-      place => place.is_used and place.rank < rank,
-    )
-  } else {
+  if rank != @places[top].rank {
     @one_has_rank(rank, if rank < @places[top].rank { @node(top).left } else { @node(top).right })
   }
 }
@@ -31,7 +22,6 @@ proof fn KeyTree.rank_is_count(self, rank: Int) {
 
   claim count_before(@places, rank) == rank
 
-  @all_are_under_root()
   if rank > 0 {
     @rank_is_count(rank - 1)
     @one_has_rank(rank - 1, @root)
@@ -43,7 +33,6 @@ proof fn KeyTree.total_fits(self) {
 
   claim 0 <= @total() <= max_items
 
-  @links_of(@root)
   @rank_is_count(@total())
 }
 
@@ -68,15 +57,7 @@ proof fn KeyTree.split_is_found(self, limit: Int, top: Int, low: Int, high: Int)
 
   if top == no_node {
     @rank_is_count(low)
-    count_same(
-      @places,
-      place => place.is_used and place.key < limit,
-      place => place.is_used and place.rank < low,
-    )
-    unfold @count_below(limit)
   } else {
-    @links_of(top)
-    @order_around(top)
     if @key(top) < limit {
       @split_is_found(limit, @node(top).right, @places[top].rank + 1, high)
     } else {
@@ -90,7 +71,6 @@ proof fn KeyTree.splitting(self, limit: Int) {
 
   claim @splits_at_count(limit) and @is_child(@root, no_node, 0, @total()) and @total() <= max_items
 
-  @all_are_under_root()
   @total_fits()
   @split_is_found(limit, @root, 0, @total())
 }
@@ -131,6 +111,5 @@ proof fn KeyTree.is_listed(self, id: Int, entries: [Entry], start: Int) {
 
   claim any entry in entries { entry.id == id }
 
-  @order_around(id)
   prove entries[@places[id].rank - start].id == id
 }
