@@ -25,9 +25,21 @@ fn main() {
   (start, end) = (index.line_start(1) else -1, index.line_end(1) else -1)
   line = index.slice(start, end) else panic("a line is a range of the text")
   Console.print("{index.size()} {index.line_count()} {start} {line.size}")
+
+  mark = index.place_anchor(2)
+  cursor = index.place_anchor(2, :right)
+  index.insert(2, "s")
+  found = index.anchors_between(0, 3) else panic("it's a range of the text")
+  (next, previous) = (index.next_anchor_offset(2) else -1, index.previous_anchor_offset(3) else -1)
+  Console.print("{found[0].anchor == mark} {index.count_anchors(0, 3) else -1} {next} {previous}")
+  column = index.anchor_position(cursor)?.column else -1
+  was_there = index.remove_anchor(mark)
+  Console.print("{column} {was_there} {index.anchor_offset(mark) else -1}")
 }
 END
 
 stet prove
 test "$(stet run src/main.stet)" = "1 10 17
-24 3 8 15"
+24 3 8 15
+true 2 3 2
+3 true -1"
