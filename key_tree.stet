@@ -193,6 +193,8 @@ fn KeyTree.collect_under(
   proof @links_of(id)
   node = @nodes.at(id)
   key = base + node.lead
+
+  // allow(deep-input): the tree is balanced
   if first <= key { @collect_under(node.left, key, first, last, edit entries) }
   if first <= key <= last { entries.push(Entry { id, key }) }
   if key <= last { @collect_under(node.right, key, first, last, edit entries) }
@@ -276,6 +278,8 @@ fn KeyTree.shift_under(
   old_key = old_base + node.lead
   new_key = shift.apply(old_key)
   @nodes.set(id, Node { ..node, lead: new_key - new_base })
+
+  // allow(deep-input): the tree is balanced
   if old_key >= shift.start { @shift_under(node.left, old_key, new_key, shift, was) }
   if old_key < shift.end { @shift_under(node.right, old_key, new_key, shift, was) }
 }

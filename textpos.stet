@@ -84,6 +84,7 @@ pub spec fn TextIndex.has_moved_anchors(
 // Indexes a copy of `text`, which may be any bytes.
 pub fn TextIndex.new(text: [u8], tab_width: TabWidth = 8) -> TextIndex {
   claim result.text() == text and result.tab_width() == tab_width
+  claim every anchor: Anchor { result.spot(anchor) is none }
   claim never panics except [too_many_pages]
   claim terminates
 
@@ -324,6 +325,7 @@ pub fn TextIndex.anchors_between(self, first: Int, last: Int) -> List<FoundAncho
 
 // Counts the anchors that `anchors_between` would list, without visiting them.
 pub fn TextIndex.count_anchors(self, first: Int, last: Int) -> Int? {
+  // The last claim of `anchors_between` says what the count is.
   claim (result is not none) == (0 <= first <= last <= @text().size)
   claim never panics
   claim terminates
