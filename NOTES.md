@@ -36,3 +36,4 @@ About anchors:
 - An offset outside the text, or a backward range, has no list, count, next or previous. So there's no next anchor after -1.
 - A removed anchor's memory is kept for the next one that's placed, whichever way it leans.
 - A copy of an index has the same anchors under the same handles. A handle from another index, or one that a copy gave out after it was made, never causes a panic: it names either nothing or some unrelated anchor.
+- One index can have 2^56 anchors placed in it over its life, which would take centuries. Placing another panics.

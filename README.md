@@ -1,6 +1,6 @@
 # textpos
 
-A Stet package for text editors. It holds a text of any size, converts among byte offsets, lines and screen columns, and keeps those answers current through edits. On 300 MB, a jump takes about half a microsecond and a keystroke half that, even if it's all one line.
+A Stet package for text editors. It holds a text of any size, converts among byte offsets, lines and screen columns, and keeps those answers current through edits. On 300 MB, a jump or a keystroke takes under a microsecond, even if it's all one line. It also keeps millions of anchors, which are places that follow the text through edits.
 
 Add it to your program with `stet add PATH/TO/THIS/FOLDER local/textpos`.
 
@@ -41,50 +41,113 @@ A question about something outside the text returns none, and an edit outside it
 - A column inside a tab or a wide character gives that character's start, and one past the end of a line gives that line's end. An offset inside a character has that character's position.
 - An edit may start or end at any byte. So to load a file without holding it twice, start with `TextIndex("")` and insert each piece that you read at `size()`.
 
+## Anchors
+Use them for selections, bookmarks, diagnostics and search hits.
+
+```stet
+var index = TextIndex("one two")
+start = index.place_anchor(4)
+end = index.place_anchor(7, :right)
+index.insert(7, "!")
+index.insert(0, "> ")
+
+Console.print("{index.anchor_offset(start) else panic("it's there")}")  // 6
+for found in index.anchors_between(0, index.size()) else panic("it's a range") {
+  Console.print("{found.offset} {found.anchor == end}")  // 6 false, and then 10 true
+}
+```
+
+| Call | What it does |
+|-|-|
+| `place_anchor(offset, lean = :left)` | Returns a new anchor's handle, an `Anchor`. It fails with `BadRange` unless the offset is from 0 to `size()`. |
+| `remove_anchor(anchor)` | Removes it, and returns whether it was there. Its handle never has an answer again. |
+| `anchor_offset(anchor)`, `anchor_position(anchor)` | Return where it is now. The offset is never rounded, even inside a character or a CR LF. |
+| `anchors_between(first, last)` | Lists each `anchor` with its `offset`, by offset and then in the order placed. **Both ends are included.** |
+| `count_anchors(first, last)` | Counts those, without visiting them. |
+| `next_anchor_offset(offset)`, `previous_anchor_offset(offset)` | Return the nearest offset that has an anchor, strictly after or before. They don't wrap around. |
+
+An offset outside the text, or a backward range, gives none, and not an empty list or 0.
+
+No edit removes an anchor or changes its lean. This is where an edit puts one:
+
+| Where the anchor was | If it leans `:left` | If it leans `:right` |
+|-|-|-|
+| Before the edit, or at the start of what's removed | It stays | The same |
+| Strictly inside what's removed, or at an edit that removes nothing | Before the new bytes | After the new bytes |
+| After the edit, or at the end of what's removed | It moves by the change in size | The same |
+
+Handles can be compared, and can be the keys of a `Map`. A copy of an index has the same anchors under the same handles, and from then on the two are independent. A handle from elsewhere never causes a panic, but it isn't detected either: it names either nothing or some unrelated anchor, which `remove_anchor` would remove. That includes a handle that one copy gave out after the two parted. So if you undo by going back to a copy, drop the handles that are newer than it.
+
 ## How it works
 - **Summaries** (summary.stet). A stretch of text is summed up by its size, its count of newlines, and what it does to a column. That last takes only two numbers however many tabs there are: the width before the first tab, and the width from that tab's stop onward.
 - **The tree** (tree.stet, ruler.stet). The text is in pages of about 4 KB, under a B-tree with up to 63 children to a branch. Each branch keeps its children's summaries as running totals, which are searched with vector instructions. Each page does the same for its chunks of about 256 bytes (page.stet), so a jump reads one chunk. The pages are kept in slabs of up to 64 MB (pool.stet), so that a growing text is never moved whole.
 - **Reading a chunk** (chunk.stet, widths.stet). Newlines, tabs and widths are found 64 bytes at a time. A character's width is guessed from its first byte, and a chunk where any guess is wrong is flagged when it's indexed, and then decoded whenever it's read.
 - **Edits** (editing.stet). An edit refreshes the chunks that it touches and the summaries above them. One that carries on from the last only measures the bytes that it adds or removes (caret.stet). One that doesn't fit its page adds or drops pages (reshaping.stet), and if it makes four or more, they're made on all cores. That links Stet's threads into your program, which adds about 1 MB to it.
+- **Anchors** (anchors.stet). They're in a balanced binary tree of their own, where each knows only its distance from its parent (key_tree.stet). All that lean left come before all that lean right, so no edit changes their order. An edit follows a path or two down to each kind, and visits those strictly inside what it removes. A handle has the place of its node, and a serial that's never used again (roster.stet).
 
-`stet build bench/sitting.stet -o tmp/sitting && tmp/sitting` times an editor's long sitting with 300 MB of text. These are milliseconds on four cores of a shared Xeon with AVX-512, where runs differ by a fifth or more.
+`stet build bench/sitting.stet -o tmp/sitting && tmp/sitting` times an editor's long sitting with 300 MB of text. These are milliseconds on four cores of a shared Xeon with AVX-512, and each is the median of nine runs, which differ by a third or more.
 
 | | A log | One line of fields | Russian and Chinese |
 |-|-:|-:|-:|
-| Index it whole | 80 | 80 | 70 |
-| Index it in pieces of 64 KB | 200 | 160 | 180 |
-| A million keystrokes, each with the cursor's position | 190 | 220 | 240 |
-| 10,000 cuts and pastes of up to 64 KB | 150 | 150 | 140 |
-| A million offsets to positions | 410 | 420 | 370 |
-| A million positions to offsets | 480 | 480 | 510 |
-| 20,000 screens of up to 50 lines | 370 | 20 | 540 |
-| A million short lines appended | 110 | 140 | 120 |
+| Index it whole | 120 | 110 | 120 |
+| Index it in pieces of 64 KB | 210 | 220 | 270 |
+| A million keystrokes, each with the cursor's position | 340 | 350 | 410 |
+| 10,000 cuts and pastes of up to 64 KB | 270 | 220 | 220 |
+| A million offsets to positions | 640 | 580 | 580 |
+| A million positions to offsets | 670 | 600 | 710 |
+| 20,000 screens of up to 50 lines | 510 | 20 | 730 |
+| A million short lines appended | 140 | 130 | 150 |
 
-The table is from before the pages were put in slabs. Timed in turns with that build, indexing whole takes up to a quarter longer, and a jump up to a tenth longer.
+That index has no anchors. The build from before anchors were added, timed in turns with this one, took the same in all, to within 3%.
 
-On one core, indexing takes about 220 ms either way, and the rest is the same. Text with many combining marks, such as Hindi or Thai, has to be decoded, and a jump in it takes up to about 1 µs.
+On one core, indexing takes about 260 ms either way, and the rest is no slower. Text with many combining marks, such as Hindi or Thai, has to be decoded, and a jump in it takes up to about twice as long.
 
 A new index takes about 8% more memory than its text, and at least 8 KB. Each paste or cut that crosses a page leaves about half a page empty, and that sitting adds about another 8%. Typing over 64 bytes into a full page splits it, so edits in every page can double the memory.
 
+`stet build bench/anchoring.stet -o tmp/anchoring && tmp/anchoring` times a million anchors in the log, half of them leaning each way, or as many as you give it. These are microseconds for one call, on the same machine. Questions and removals are at random places, so they mostly wait for memory.
+
+| | A million anchors | Ten million |
+|-|-:|-:|
+| Type a letter, with them spread out (0.3 with no anchors) | 0.7 | 1.0 |
+| Type a letter, with all of them piled where the typing began | 0.7 | 0.9 |
+| Backspace there | 0.6 | 0.8 |
+| Place one, in order | 0.7 | 0.8 |
+| Place one at random | 2.5 | 5.0 |
+| Remove one | 1.7 | 3.0 |
+| Get one's offset | 1.9 | 3.0 |
+| Get one's position | 2.7 | 4.3 |
+| Count those up to an offset | 3.8 | 6.6 |
+| Find the previous one | 3.6 | 5.3 |
+| List those in 6 KB, which is 20 or 200 | 5.2 | 14 |
+| List them all | 76,000 | 760,000 |
+| Delete the whole text | 30,000 | 300,000 |
+
+A million anchors take 48 MB, besides 16 bytes for each handle that you keep. A removed one takes 8 bytes more, until the next one that's placed uses its memory again. That memory is kept for as long as the index is.
+
 ## What's proved, and what's tested
-The claims are on the calls in textpos.stet. They compare each with the plain scan in scan.stet, which goes a byte at a time from the start of the text and knows nothing of chunks or pages. Those two files are all that you need to read, and proofs/ has the lemmas.
+The claims are on the calls in textpos.stet. They compare each with the plain scan in scan.stet, which goes a byte at a time from the start of the text and knows nothing of chunks or pages. That file also says how an anchor is moved by hand. Those two files, and `is_in_order` in anchors.stet, are all that you need to read, and proofs/ has the lemmas.
 
 Proved, for any bytes, any tab width and any edits that came before:
 - **Answers.** `size`, `line_count`, `position_of`, `offset_of`, `line_start`, `line_end` and `slice` give exactly what the plain scan does, and give none only for what's outside the text. So where the chunks split never changes an answer.
 - **Edits.** A new index holds the text that it was given. An accepted edit replaces the bytes that it names and no others. An edit is refused exactly when its offsets aren't a range of the text, and then it changes nothing.
 - **Jumps.** `offset_of` never gives an offset on another line, inside a character, or between a CR and its LF. It opens at most two pages, `line_end` opens at most three, and `position_of` and `line_start` open at most one.
-- **Growth.** No list of pages is over 64 MB, so making room for a page never has more than one such slab to move. That claim is in pool.stet.
-- **No panics.** Every call ends, and no index is out of range and no sum overflows. So the 16-bit and 32-bit totals are wide enough at every tab width, and a page always has room for its edit.
+- **Anchors.** Until it's removed, an anchor is exactly where moving it by hand, edit by edit, would put it, and leans as it did. After that its handle never names another. Placing one is refused only outside the text. Placing or removing one changes neither the text nor any other anchor, and a refused edit moves none.
+- **Finding anchors.** A list has each anchor in its range once, and no other, by offset and then in the order placed. A count is that list's size. The next and the previous are the nearest, and are none only if there's no such anchor or the offset is outside the text.
+- **The anchors' tree is balanced.** Counting one extra for each, neither side of a node has over three times the other's anchors (proofs/balance.stet). A new anchor only gets a new node when none is free (roster.stet).
+- **Growth.** No list of pages is over 64 MB, so making room for a page never has more than one such slab to move. That claim is in pool.stet. Nor does a slab of anchors hold over 65,536 (slab_list.stet).
+- **No panics.** Every call ends, and no index is out of range and no sum overflows, whatever handle it's given. So the 16-bit and 32-bit totals are wide enough at every tab width, and a page always has room for its edit.
 
 Where the proofs stop:
-- Indexing or editing may still run out of memory, or panic in `too_many_pages`, which is meant for a text that needs over 2^32 pages (about 16 TB). The one function that calls it is proved to do so only when the pool has no free page and would pass that many. An edit also recurses for each level of the tree, and isn't proved to fit on the stack. That ordinary use meets none of these is only tested.
+- Indexing or editing may still run out of memory, or panic in `too_many_pages`, which is meant for a text that needs over 2^32 pages (about 16 TB). The one function that calls it is proved to do so only when the pool has no free page and would pass that many. Placing an anchor panics in `too_many_anchors`, which is proved to wait until 2^56 have been placed in one index. An edit or a list of anchors also recurses for each level of a tree, and isn't proved to fit on the stack. That ordinary use meets none of these is only tested.
 - The code and the plain scan both take `unicode.char_width` and UTF-8 decoding from Stet's library. The proofs assume that library's claims, that work on several cores gives a plain loop's result, and that the helpers which the claims call return.
 - The tables of characters whose widths are guessed aren't proved to be made correctly. The build tries every character that they let through, and stops if one is wrong.
-- The compiler still keeps its run-time checks, and `stet add` tells a caller of about 270 guards that could panic, 13 calls of `panic` and 4 loops that may not end. It counts without the claims, which rule out all but what's listed here.
-- The first `stet prove` of a program that uses the package proves much of the package again, which takes about a minute. `stet build` doesn't. slow/importer.sh tries that, and the gate doesn't run it.
+- The compiler still keeps its run-time checks, and `stet add` tells a caller of about 350 guards that could panic, 14 calls of `panic` and 9 loops that may not end. It counts without the claims, which rule out all but what's listed here.
+- The first `stet prove` of a program that uses the package proves much of the package again, which takes up to about two minutes. `stet build` doesn't. slow/importer.sh tries that, and the gate doesn't run it.
 
 Only tested:
 - **What a keystroke or a jump touches.** Each is made on a tree whose other pages and branches are cut off, and a keystroke has to leave all of those as they were (tree.tests). One that splits or merges a branch may also touch the pages at either end of it.
-- **That the tree stays shallow and its pages full enough,** that freed pages are used again or given back, and that typing keeps its caret.
+- **That the text's tree stays shallow and its pages full enough,** that freed pages are used again or given back, and that typing keeps its caret.
 - **Speed, and answers at full size.** test/full-size.sh takes four texts of 300 MB. In each it checks the cursor through about 500 runs of typing and backspacing, makes 10,000 edits, and then checks the whole text and 100,000 jumps each way. It fails if keystrokes or jumps average over 20 µs. test/growth.sh grows a log to 600 MB, and fails if any one edit takes over 50 ms. test/sitting.sh runs the sitting above, and compares its answers with those that an earlier design gave.
+- **That anchors stay quick.** test/anchors.sh runs the million above and checks where they end up. It fails if a kind of call averages over 100 µs, or if listing them all or deleting the text takes over 2 s. key_tree.tests shifts a tree that's cut off but for one path.
+- **That scan.stet moves an anchor as "Anchors" says,** and that copies are independent. tests/anchoring.tests has cases that were worked out by hand, and compares random sessions with a plain list.
 - **That scan.stet means what "How it counts" says.** The tests compare the package with answers that were worked out by hand, and with a second plain scan (tests/plain.stet) that goes a character at a time. They use broken UTF-8, random edits and long runs of typing, on tiny chunks and on real ones.
