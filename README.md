@@ -1,6 +1,6 @@
 # textpos
 
-A Stet package for text editors. It holds a text of any size, converts among byte offsets, lines and screen columns, and keeps those answers current through edits. On 300 MB, a jump or a keystroke takes under a microsecond, even if it's all one line. It also keeps millions of anchors, which are places that follow the text through edits.
+A Stet package for text editors. It holds a text of any size, converts among byte offsets, lines and screen columns, and keeps those answers current through edits. On 300 MB, a jump or a keystroke usually takes under a microsecond, even if it's all one line. It also keeps millions of anchors, which are places that follow the text through edits.
 
 Add it to your program with `stet add PATH/TO/THIS/FOLDER local/textpos`.
 
@@ -100,7 +100,7 @@ Handles can be compared, and can be the keys of a `Map`. A copy of an index has 
 
 That index has no anchors. The build from before anchors were added, timed in turns with this one, took the same in all, to within 3%.
 
-On one core, indexing takes about 260 ms either way, and the rest is no slower. Text with many combining marks, such as Hindi or Thai, has to be decoded, and a jump in it takes up to about twice as long.
+On one core, indexing takes about 260 ms either way, and the rest is no slower. Text with many combining marks, such as Hindi or Thai, has to be decoded, and a jump in it takes about 1.2 µs.
 
 A new index takes about 8% more memory than its text, and at least 8 KB. Each paste or cut that crosses a page leaves about half a page empty, and that sitting adds about another 8%. Typing over 64 bytes into a full page splits it, so edits in every page can double the memory.
 
