@@ -8,10 +8,12 @@ None.
 2. Where the chunks happen to split never changes an answer, even on one enormous line full of tabs.
 3. An edit changes the bytes that I named and no others, and an edit that's refused changes nothing.
 4. A jump to a line and column never leaves my cursor on another line, inside a character, or between a CR and its LF.
-5. A keystroke or a jump stays quick however large the file or long the line: it touches a few pages of 4 KB and the summaries above them.
+5. A keystroke, a jump or a step stays quick however large the file or long the line: it touches a few pages of 4 KB and the summaries above them.
 6. Until I remove it, every anchor is found exactly where moving it by hand, edit by edit, would put it. Afterwards its handle never names another.
 7. Anchors never change the text or an answer about it, and a refused edit moves none.
 8. A keystroke or a jump stays quick however many anchors there are. A list may take longer for each anchor that it returns, and an edit for each one strictly inside what it removes.
+9. A step that has an answer always moves the way that I asked, and never skips a place where the cursor can stop.
+10. From a place where the cursor can stop, a step one way, if it has an answer, and then a step the other way bring me back.
 
 ## Other rules
 The owner has settled these four:
@@ -27,6 +29,12 @@ About the text:
 - An index keeps the tab width that it was made with. To change it, index the text again.
 - Memory that a deletion frees is kept for later edits. It's given back when one edit removes more text than it leaves, and over 1 MB is unused.
 - A text can have up to 2^32 pages, which is about 16 TB, or half that if edits have left them half full. Indexing or inserting more than that panics.
+
+About steps:
+- The cursor can stop just where a jump can land: before a tab, a character that has width or a byte that isn't valid UTF-8, and at a line's end.
+- So a CR LF is one step, and a CR by itself is passed over, like any other control character that has no width.
+- From any offset from 0 to the size, a step goes to the nearest stop strictly on that side. From between a CR and its LF, that's the line's end or the next line's column 0.
+- There's no answer if that side has no stop, or the offset is outside the text.
 
 About anchors:
 - An anchor can be placed at any offset from 0 to the size, and any other fails with `BadRange`. It leans left unless I ask for right. Its offset is never rounded.
