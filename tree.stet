@@ -486,6 +486,23 @@ inline fn Tree.before_carriage_return(self, found: Page, page_start: Int, newlin
   offset - Int(follows_return)
 }
 
+// Returns the first offset after `offset` where a jump can land, if there's one. Steps are made of
+// jumps so that they never read along a run of characters with no width, which may be of any
+// length.
+pub fn Tree.step_right(self, offset: Int) -> Int? {
+  proved require @is_sound(), 0 <= offset <= @text().size
+
+  // This only goes around again while `next` is inside a character or a CR LF.
+  for next in offset + 1..=@size() {
+    cursor = @cursor_at(next)
+    if cursor.offset < next { continue }
+    landing = @offset_at(cursor.line, cursor.column)
+    if landing >= next { return landing }
+  }
+
+  none
+}
+
 // Copies the bytes from `start` up to `end`.
 pub simd fn Tree.bytes(self, start: Int, end: Int) -> List<u8> {
   proved require @is_sound(), 0 <= start <= end <= @text().size

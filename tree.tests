@@ -95,6 +95,16 @@ fn check_answers(tree: Tree, text: [u8]) {
       expect tree.offset_at(line, column) == place.offset
     }
   }
+
+  check_steps(tree, text)
+}
+
+// Steps from every offset.
+fn check_steps(tree: Tree, text: [u8]) {
+  stops = plain.cursor_stops(text, tree.pool.layout.tab_width)
+  for offset in 0..=text.size {
+    expect tree.step_right(offset) == stops.get(stops.partition_point(stop => stop <= offset))
+  }
 }
 
 fn cursor_of(place: plain.Place) -> Cursor {

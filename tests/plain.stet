@@ -75,6 +75,18 @@ pub fn at_column(
   place
 }
 
+// Lists the offsets where the cursor can stop: each line's end, and each character that has width.
+pub fn cursor_stops(text: [u8], tab_width: Int) -> List<Int> {
+  var stops = List<Int>(), place = Place {}
+  while place.offset < text.size {
+    next = step(text, place, tab_width)
+    if next.line > place.line or next.column > place.column { stops.push(place.offset) }
+    place = next
+  }
+
+  stops + [text.size]
+}
+
 pub fn line_starts(text: [u8]) -> List<Int> {
   var starts: List<Int> = [0]
   for offset, byte in text {

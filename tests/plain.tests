@@ -15,3 +15,8 @@ test "the plain scan finds the character that covers a column" {
   expect at_column(text, 1, 5, 4)?.offset == 12
   expect at_column(text, 2, 0, 4) is none
 }
+
+test "the plain scan finds where the cursor can stop" {
+  text = concat(["a\t語e\u{301}", [0xff], "\r\n\rb"])
+  expect cursor_stops(text, 4) == [0, 1, 2, 5, 8, 9, 12, 13]
+}
