@@ -199,6 +199,12 @@ pub fn TextIndex.step_right(self, offset: Int) -> Int? {
   if @has_range(offset, offset) { @tree.step_right(offset) } else { none }
 }
 
+// Returns where the left arrow goes, which is the nearest offset strictly before `offset` where a
+// jump can land. Returns none if there's no such place, or `offset` is outside the text.
+pub fn TextIndex.step_left(self, offset: Int) -> Int? {
+  if @has_range(offset, offset) { @tree.step_left(offset) } else { none }
+}
+
 // Copies the bytes from `start` up to `end`, or returns none if that isn't a range of the text.
 pub fn TextIndex.slice(self, start: Int, end: Int) -> List<u8>? {
   claim (result is not none) == (0 <= start <= end <= @text().size)

@@ -503,6 +503,20 @@ pub fn Tree.step_right(self, offset: Int) -> Int? {
   none
 }
 
+// Returns the last offset before `offset` where a jump can land, if there's one.
+pub fn Tree.step_left(self, offset: Int) -> Int? {
+  proved require @is_sound(), 0 <= offset <= @text().size
+
+  if offset == 0 { return none }
+  Cursor { line, column, .. } = @cursor_at(offset - 1)
+  landing = @offset_at(line, column)
+  if landing < offset { return landing }
+
+  // The character on the left has no width, so the jump passed over it.
+  if column > 0 { return @offset_at(line, column - 1) }
+  if line > 0 { @line_end(line - 1) } else { none }
+}
+
 // Copies the bytes from `start` up to `end`.
 pub simd fn Tree.bytes(self, start: Int, end: Int) -> List<u8> {
   proved require @is_sound(), 0 <= start <= end <= @text().size

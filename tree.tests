@@ -104,6 +104,7 @@ fn check_steps(tree: Tree, text: [u8]) {
   stops = plain.cursor_stops(text, tree.pool.layout.tab_width)
   for offset in 0..=text.size {
     expect tree.step_right(offset) == stops.get(stops.partition_point(stop => stop <= offset))
+    expect tree.step_left(offset) == stops.get(stops.partition_point(stop => stop < offset) - 1)
   }
 }
 
