@@ -566,6 +566,32 @@ test "a jump reads only the page that it lands in, and the branches above that" 
   }
 }
 
+test "a step reads only a few pages, however much it passes over" (
+  seed: u16,
+  style: Style,
+  sizes: Sizes,
+) {
+  set_time_limit(120s)
+  var rng = random.new(seed), text = List<u8>()
+  for widthless in ["\u{301}", "\u{0}", "\r", "\u{200d}"] {
+    text.extend(widthless.repeat(rng.below(200)))
+    text.append(samples.text(edit rng, style, rng.below(60)))
+  }
+
+  tree = Tree(text, sizes.layout())
+  check_steps(tree, text)
+  for _ in 0..10 {
+    offset = rng.below(text.size + 1)
+    (left, right) = (tree.step_left(offset), tree.step_right(offset))
+
+    // A step right may look to the end of a character, and a step left may try the next stop first.
+    (before, after) = (left else offset, right else offset)
+    near: List<Int> = [offset - 1, offset + 4, after, after + 1]
+    expect tree.pruned_to(near).step_right(offset) == right
+    expect tree.pruned_to(near + [before, before + 1]).step_left(offset) == left
+  }
+}
+
 // Makes a keystroke, and checks what it reads and what it changes.
 fn check_reach(edit tree: Tree, start: Int, end: Int, added: [u8]) {
   // It may split or merge each part that it's in, and so meet what's at either end of that part.

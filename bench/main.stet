@@ -101,6 +101,13 @@ fn check(index: TextIndex, text: [u8], edit rng: random.Rng) {
         != plain.at_column(text, goal.line, goal.column, tab_width, place)?.offset {
       fail Mismatch { what: "the offset of {goal}" }
     }
+
+    stop = plain.first_stop(text, tab_width, place)
+    if stop.offset == text.size { continue }
+    next = plain.first_stop(text, tab_width, plain.step(text, stop, tab_width))
+    if index.step_right(stop.offset) != next.offset or index.step_left(next.offset) != stop.offset {
+      fail Mismatch { what: "a step between offsets {stop.offset} and {next.offset}" }
+    }
   }
 }
 
@@ -154,7 +161,40 @@ fn run(kind: Kind, megabytes: Int) {
     }
   })
 
+  timed("{jump_count} steps right", jump_count, () => {
+    for _ in 0..jump_count {
+      if index.step_right(rng.below(index.size())) is none { fail Mismatch { what: "a step" } }
+    }
+  })
+
+  first_stop = index.offset_of(Position { line: 0, column: 0 }) else panic("there's a line 0")
+  timed("{jump_count} steps left", jump_count, () => {
+    for _ in 0..jump_count {
+      offset = index.size() - rng.below(index.size() - first_stop)
+      if index.step_left(offset) is none { fail Mismatch { what: "a step" } }
+    }
+  })
+
   check(index, expected, edit rng)
+}
+
+// The longest step there is: nearly all of the text is accents on its first letter.
+fn run_long_steps(megabytes: Int) {
+  Console.print("one letter's accents, {megabytes} MB")
+  var rng = random.new(1)
+  index = TextIndex("e" + "\u{301}".repeat(megabytes * 500_000) + "!")
+  last = index.size() - 1
+  timed("{jump_count} steps right", jump_count, () => {
+    for _ in 0..jump_count {
+      if index.step_right(rng.below(last)) != last { fail Mismatch { what: "a long step right" } }
+    }
+  })
+
+  timed("{jump_count} steps left", jump_count, () => {
+    for _ in 0..jump_count {
+      if index.step_left(1 + rng.below(last)) != 0 { fail Mismatch { what: "a long step left" } }
+    }
+  })
 }
 
 fn main() -> u8 {
@@ -168,6 +208,7 @@ fn main() -> u8 {
   }
 
   for kind in Kind.all { run(kind, megabytes) }
+  run_long_steps(megabytes)
   Console.print("Every answer that was checked matches a plain scan.")
   0
 }

@@ -75,16 +75,30 @@ pub fn at_column(
   place
 }
 
-// Lists the offsets where the cursor can stop: each line's end, and each character that has width.
-pub fn cursor_stops(text: [u8], tab_width: Int) -> List<Int> {
-  var stops = List<Int>(), place = Place {}
-  while place.offset < text.size {
+// Returns the first place, at or after `from`, where the cursor can stop. That's a line's end or a
+// character that has width.
+pub fn first_stop(text: [u8], tab_width: Int, from: Place = Place {}) -> Place {
+  require from.offset <= text.size
+
+  var place = from
+  while not is_line_end(text, place.offset) {
     next = step(text, place, tab_width)
-    if next.line > place.line or next.column > place.column { stops.push(place.offset) }
+    if next.column > place.column { break }
     place = next
   }
 
-  stops + [text.size]
+  place
+}
+
+pub fn cursor_stops(text: [u8], tab_width: Int) -> List<Int> {
+  var stop = first_stop(text, tab_width)
+  var offsets: List<Int> = [stop.offset]
+  while stop.offset < text.size {
+    stop = first_stop(text, tab_width, step(text, stop, tab_width))
+    offsets.push(stop.offset)
+  }
+
+  offsets
 }
 
 pub fn line_starts(text: [u8]) -> List<Int> {
