@@ -94,6 +94,18 @@ pub spec fn stops_jump(text: [u8], offset: Int, line: Int, column: Int, tab_widt
     and (is_line_end(text, offset) or column_at(text, offset + 1, tab_width) > column)
 }
 
+// Whether the cursor can stop at `offset`: at a line's end, or before anything that has width.
+pub spec fn is_cursor_stop(text: [u8], offset: Int) -> Bool {
+  0 <= offset <= text.size
+    and (is_line_end(text, offset) or text[offset] == '\t' or width_at(text, offset) > 0)
+    and not (text.get(offset - 1) == '\r' and text.get(offset) == '\n')
+}
+
+// Whether it can stop nowhere from `start` up to `end`.
+pub spec fn has_no_stop(text: [u8], start: Int, end: Int) -> Bool {
+  every offset in start..end { not is_cursor_stop(text, offset) }
+}
+
 // A text with the bytes from `start` up to `end` replaced.
 pub spec fn edited(text: [u8], start: Int, end: Int, added: [u8]) -> List<u8> {
   require 0 <= start <= end <= text.size

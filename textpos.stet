@@ -11,8 +11,12 @@ pub module
 import ./anchors { Anchors, is_in_order }
 import ./page { Layout }
 import ./pool { Pool, too_many_pages }
+import ./proofs/steps { jump_in_place, landing_is_stop, no_stop_inside_char }
 import ./roster { too_many_anchors }
-import ./scan { column_at, edited, first_byte, is_inside_char, is_line_end, line_at, stops_jump }
+import ./scan {
+  column_at, edited, first_byte, has_no_stop, is_cursor_stop, is_inside_char, is_line_end, line_at,
+  stops_jump,
+}
 import ./summary
 import ./tree { Tree }
 
@@ -196,13 +200,55 @@ pub fn TextIndex.line_end(self, line: Int) -> Int? {
 // Returns where the right arrow goes, which is the nearest offset strictly after `offset` where a
 // jump can land. Returns none if there's no such place, or `offset` is outside the text.
 pub fn TextIndex.step_right(self, offset: Int) -> Int? {
+  claim (result is not none) == (0 <= offset < @text().size)
+  claim if result is some(stop) {
+    stop > offset and is_cursor_stop(@text(), stop) and has_no_stop(@text(), offset + 1, stop)
+  }
+
+  claim never panics
+  claim terminates
+
   if @has_range(offset, offset) { @tree.step_right(offset) } else { none }
 }
 
 // Returns where the left arrow goes, which is the nearest offset strictly before `offset` where a
 // jump can land. Returns none if there's no such place, or `offset` is outside the text.
 pub fn TextIndex.step_left(self, offset: Int) -> Int? {
+  claim (result is not none)
+    == (0 <= offset <= @text().size and not has_no_stop(@text(), 0, offset))
+  claim if result is some(stop) {
+    stop < offset and is_cursor_stop(@text(), stop) and has_no_stop(@text(), stop + 1, offset)
+  }
+
+  claim never panics
+  claim terminates
+
   if @has_range(offset, offset) { @tree.step_left(offset) } else { none }
+}
+
+// From where the cursor can stop, a step the other way undoes a step.
+pub proof fn TextIndex.steps_come_back(self, offset: Int) {
+  require is_cursor_stop(@text(), offset)
+
+  claim if @step_right(offset) is some(stop) { @step_left(stop) == offset }
+  claim if @step_left(offset) is some(stop) { @step_right(stop) == offset }
+}
+
+// Steps and jumps agree on where the cursor can be, so the arrows never leave it inside a character
+// or a CR LF, and can reach any place that a jump can.
+pub proof fn TextIndex.stops_are_landings(self, offset: Int, position: Position) {
+  claim if @offset_of(position) == offset { is_cursor_stop(@text(), offset) }
+  claim if is_cursor_stop(@text(), offset) and @position_of(offset) == position {
+    @offset_of(position) == offset
+  }
+
+  if @offset_of(position) is some(landing) {
+    landing_is_stop(@text(), landing, position.line, position.column, @tab_width())
+    if is_cursor_stop(@text(), offset) and @position_of(offset) == position {
+      no_stop_inside_char(@text(), offset)
+      jump_in_place(@text(), offset, landing, @tab_width())
+    }
+  }
 }
 
 // Copies the bytes from `start` up to `end`, or returns none if that isn't a range of the text.

@@ -21,12 +21,18 @@ import ./proofs/seams {
   cuts_split_none, edit_between_chars, edit_in_page, edit_splits_none, joins_no_chars, lie_at,
   middle_lies_at, pages_are_scanned, split_no_char, widened_edit,
 }
+import ./proofs/steps {
+  back_a_column, back_a_line, jump_in_place, no_stop_inside_char, position_is_valid,
+}
 import ./proofs/stretch {
   Stretch, join_moves_in_turn, measured, measured_alike, measured_is_possible, measured_is_scanned,
   measured_splits, same_line, widest,
 }
 import ./ruler { Ruler, Tally }
-import ./scan { column_at, edited, first_byte, is_inside_char, is_line_end, line_at, stops_jump }
+import ./scan {
+  column_at, edited, first_byte, has_no_stop, is_cursor_stop, is_inside_char, is_line_end, line_at,
+  stops_jump,
+}
 import ./summary { Cursor, Summary, TabWidth, max_column, max_size }
 import ./widths { continues_char, max_continuation }
 
@@ -492,11 +498,24 @@ inline fn Tree.before_carriage_return(self, found: Page, page_start: Int, newlin
 pub fn Tree.step_right(self, offset: Int) -> Int? {
   proved require @is_sound(), 0 <= offset <= @text().size
 
+  claim never panics
+  claim (result is none) == (offset == @text().size)
+  claim if result is some(stop) {
+    stop > offset and is_cursor_stop(@text(), stop) and has_no_stop(@text(), offset + 1, stop)
+  }
+
+  proof @root_is_scanned()
+
   // This only goes around again while `next` is inside a character or a CR LF.
   for next in offset + 1..=@size() {
+    invariant has_no_stop(@text(), offset + 1, next)
+
     cursor = @cursor_at(next)
+    proof no_stop_inside_char(@text(), next)
     if cursor.offset < next { continue }
+    proof position_is_valid(@text(), next, @tab_width())
     landing = @offset_at(cursor.line, cursor.column)
+    proof jump_in_place(@text(), next, landing, @tab_width())
     if landing >= next { return landing }
   }
 
@@ -507,13 +526,33 @@ pub fn Tree.step_right(self, offset: Int) -> Int? {
 pub fn Tree.step_left(self, offset: Int) -> Int? {
   proved require @is_sound(), 0 <= offset <= @text().size
 
+  claim never panics
+  claim if result is some(stop) {
+    stop < offset and is_cursor_stop(@text(), stop) and has_no_stop(@text(), stop + 1, offset)
+  } else {
+    has_no_stop(@text(), 0, offset)
+  }
+
   if offset == 0 { return none }
   Cursor { line, column, .. } = @cursor_at(offset - 1)
+  spec start = first_byte(@text(), offset - 1)
+  proof position_is_valid(@text(), start, @tab_width())
   landing = @offset_at(line, column)
+  proof {
+    no_stop_inside_char(@text(), offset - 1)
+    jump_in_place(@text(), start, landing, @tab_width())
+  }
+
   if landing < offset { return landing }
 
   // The character on the left has no width, so the jump passed over it.
-  if column > 0 { return @offset_at(line, column - 1) }
+  if column > 0 {
+    previous = @offset_at(line, column - 1)
+    proof back_a_column(@text(), start, previous, @tab_width())
+    return previous
+  }
+
+  proof back_a_line(@text(), start, @tab_width())
   if line > 0 { @line_end(line - 1) } else { none }
 }
 

@@ -16,7 +16,7 @@ pub spec fn is_by(text: [u8], offset: Int, line: Int, column: Int, tab_width: In
     or (line_at(text, offset) == line and column_at(text, offset, tab_width) <= column)
 }
 
-proof fn columns_rise(text: [u8], low: Int, high: Int, tab_width: Int) {
+pub proof fn columns_rise(text: [u8], low: Int, high: Int, tab_width: Int) {
   require 0 <= low <= high <= text.size, tab_width >= 1, line_at(text, low) == line_at(text, high)
   decreases high
 
