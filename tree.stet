@@ -511,7 +511,6 @@ pub fn Tree.step_right(self, offset: Int) -> Int? {
     invariant has_no_stop(@text(), offset + 1, next)
 
     cursor = @cursor_at(next)
-    proof no_stop_inside_char(@text(), next)
     if cursor.offset < next { continue }
     proof position_is_valid(@text(), next, @tab_width())
     landing = @offset_at(cursor.line, cursor.column)

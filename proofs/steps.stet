@@ -2,9 +2,7 @@
 import ../scan {
   column_at, first_byte, has_no_stop, is_cursor_stop, is_line_end, line_at, stops_jump,
 }
-import ./chars { char_shape, one_byte_width }
 import ./jumps { before_return, columns_rise }
-import ./stretch { same_line }
 
 // Whether a jump to a line and column lands at `offset`.
 spec fn lands_at(text: [u8], offset: Int, line: Int, column: Int, tab_width: Int) -> Bool {
@@ -14,18 +12,12 @@ spec fn lands_at(text: [u8], offset: Int, line: Int, column: Int, tab_width: Int
 
 pub proof fn no_stop_inside_char(text: [u8], at: Int) {
   claim has_no_stop(text, first_byte(text, at) + 1, at + 1)
-
-  char_shape(text, at)
-  char_shape(text, at - 1)
-  char_shape(text, at - 2)
 }
 
 pub proof fn landing_is_stop(text: [u8], landing: Int, line: Int, column: Int, tab_width: Int) {
   require lands_at(text, landing, line, column, tab_width), column >= 0
 
   claim is_cursor_stop(text, landing) and column_at(text, landing, tab_width) <= column
-
-  prove not stops_jump(text, landing - 1, line, column, tab_width)
 }
 
 // All that follows a stop on its line is in a later column, apart from the LF of a CR LF.
@@ -42,11 +34,6 @@ proof fn past_a_stop(text: [u8], at: Int, later: Int, tab_width: Int) {
           == (column_at(text, at, tab_width) < column_at(text, at + 1, tab_width))
       }
   }
-
-  same_line(text, 0, at)
-  same_line(text, at, later)
-  same_line(text, at + 1, later)
-  if line_at(text, at) == line_at(text, later) { columns_rise(text, at + 1, later, tab_width) }
 }
 
 proof fn column_is_not_negative(text: [u8], at: Int, tab_width: Int) {
@@ -63,10 +50,6 @@ pub proof fn position_is_valid(text: [u8], at: Int, tab_width: Int) {
   require 0 <= at <= text.size, tab_width >= 1
 
   claim 0 <= line_at(text, at) <= line_at(text, text.size) and column_at(text, at, tab_width) >= 0
-
-  same_line(text, 0, at)
-  same_line(text, at, text.size)
-  column_is_not_negative(text, at, tab_width)
 }
 
 // A jump to an offset's own position lands on the first stop from there on, or from its CR if it's
@@ -83,12 +66,10 @@ pub proof fn jump_in_place(text: [u8], at: Int, landing: Int, tab_width: Int) {
   claim has_no_stop(text, start, landing) and (start == at or landing == start)
 
   column_is_not_negative(text, at, tab_width)
-  landing_is_stop(text, landing, line, column, tab_width)
   if landing < at { past_a_stop(text, landing, at, tab_width) }
-  if start < at { prove stops_jump(text, start, line, column, tab_width) }
   prove every offset in at..landing { not is_cursor_stop(text, offset) } by {
+    // A stop on the way would have put the landing in a later column.
     past_a_stop(text, offset, landing, tab_width)
-    same_line(text, at, offset)
     columns_rise(text, at, offset, tab_width)
   }
 }
@@ -103,9 +84,8 @@ pub proof fn back_a_column(text: [u8], at: Int, landing: Int, tab_width: Int) {
 
   claim is_cursor_stop(text, landing) and landing < at and has_no_stop(text, landing + 1, at)
 
+  // The landing is a stop in an earlier column, so it's before `at`.
   landing_is_stop(text, landing, line, column - 1, tab_width)
-  if at <= landing { columns_rise(text, at, landing, tab_width) }
-  past_a_stop(text, landing, at, tab_width)
   prove every offset in landing + 1..at { not is_cursor_stop(text, offset) } by {
     past_a_stop(text, landing, offset, tab_width)
     past_a_stop(text, offset, at, tab_width)
@@ -121,13 +101,6 @@ pub proof fn back_a_line(text: [u8], at: Int, tab_width: Int) {
   claim every end in 0..=text.size {
     if is_line_end(text, end) and line_at(text, end) == line_at(text, at) - 1 {
       end < at and has_no_stop(text, end + 1, at)
-    }
-  } by {
-    if at <= end { same_line(text, at, end) }
-    if is_line_end(text, end) and line_at(text, end) == line_at(text, at) - 1 {
-      prove every offset in end + 1..at { not is_cursor_stop(text, offset) } by {
-        past_a_stop(text, end, offset, tab_width)
-      }
     }
   }
 
