@@ -25,6 +25,7 @@ fn main() {
   (start, end) = (index.line_start(1) else -1, index.line_end(1) else -1)
   line = index.slice(start, end) else panic("a line is a range of the text")
   Console.print("{index.size()} {index.line_count()} {start} {line.size}")
+  Console.print("{index.step_left(17) else -1} {index.step_right(17) else -1}")
 
   mark = index.place_anchor(2)
   cursor = index.place_anchor(2, :right)
@@ -41,5 +42,6 @@ END
 stet prove
 test "$(stet run src/main.stet)" = "1 10 17
 24 3 8 15
+14 20
 true 2 3 2
 3 true -1"
