@@ -26,6 +26,7 @@ For a longer example, run `stet build demo/main.stet -o tmp/demo && tmp/demo`.
 | `TextIndex(text, tab_width = 8)` | Indexes a copy of any bytes. The tab width is from 1 to 65,535. |
 | `position_of(offset)` | Returns the line and column of an offset. |
 | `offset_of(position)` | Returns the offset of the character that covers a line and column. |
+| `step_left(offset)`, `step_right(offset)` | Return where the left or right arrow goes, which is the nearest offset strictly on that side where the cursor can stop. They return none if there's no such place, and don't wrap around. |
 | `line_start(line)`, `line_end(line)` | Return where a line starts, and where its LF or CR LF does. |
 | `size()`, `line_count()` | Count the bytes and the lines. |
 | `slice(start, end)` | Copies part of the text. |
@@ -39,6 +40,7 @@ A question about something outside the text returns none, and an edit outside it
 - A tab reaches to the next tab stop. Any other character is as wide as `unicode.char_width` says: 2 for East Asian wide characters and most emoji, 0 for accents and other marks that take no space, for control characters and for most format characters, and otherwise 1. So a mark that does take space, such as Hindi's ा, is 1 wide, and a jump can land just before it. Each is measured alone, so an emoji that's joined from several is as wide as all its parts.
 - A byte that isn't part of valid UTF-8 is kept, and is 1 wide.
 - A column inside a tab or a wide character gives that character's start, and one past the end of a line gives that line's end. An offset inside a character has that character's position.
+- The cursor can stop just where a jump can land: at a line's end, and before a tab, a character that has width or a byte that isn't valid UTF-8. So a step crosses one of those, or one LF or CR LF, and passes over whatever has no width, such as an accent or a CR by itself. If the text begins with a byte order mark, the first stop is after it. A step may start from any offset from 0 to `size()`, even inside a character.
 - An edit may start or end at any byte. So to load a file without holding it twice, start with `TextIndex("")` and insert each piece that you read at `size()`.
 
 ## Anchors
@@ -82,6 +84,7 @@ Handles can be compared, and can be the keys of a `Map`. A copy of an index has 
 - **Summaries** (summary.stet). A stretch of text is summed up by its size, its count of newlines, and what it does to a column. That last takes only two numbers however many tabs there are: the width before the first tab, and the width from that tab's stop onward.
 - **The tree** (tree.stet, ruler.stet). The text is in pages of about 4 KB, under a B-tree with up to 63 children to a branch. Each branch keeps its children's summaries as running totals, which are searched with vector instructions. Each page does the same for its chunks of about 256 bytes (page.stet), so a jump reads one chunk. The pages are kept in slabs of up to 64 MB (pool.stet), so that a growing text is never moved whole.
 - **Reading a chunk** (chunk.stet, widths.stet). Newlines, tabs and widths are found 64 bytes at a time. A character's width is guessed from its first byte, and a chunk where any guess is wrong is flagged when it's indexed, and then decoded whenever it's read.
+- **Steps** (tree.stet). A step finds a neighboring byte's position and jumps there, so it never reads along a run of characters that have no width.
 - **Edits** (editing.stet). An edit refreshes the chunks that it touches and the summaries above them. One that carries on from the last only measures the bytes that it adds or removes (caret.stet). One that doesn't fit its page adds or drops pages (reshaping.stet), and if it makes four or more, they're made on all cores. That links Stet's threads into your program, which adds about 1 MB to it.
 - **Anchors** (anchors.stet). They're in a balanced binary tree of their own, where each knows only its distance from its parent (key_tree.stet). All that lean left come before all that lean right, so no edit changes their order. An edit follows a path or two down to each kind, and visits those strictly inside what it removes. A handle has the place of its node, and a serial that's never used again (roster.stet).
 
@@ -101,6 +104,8 @@ Handles can be compared, and can be the keys of a `Map`. A copy of an index has 
 That index has no anchors. The build from before anchors were added, timed in turns with this one, took the same in all, to within 3%.
 
 On one core, indexing takes about 260 ms either way, and the rest is no slower. Text with many combining marks, such as Hindi or Thai, has to be decoded, and a jump in it takes about 1.2 µs.
+
+A step from a random offset in 300 MB takes 0.4 to 1.5 µs, and about 1.5 µs if it passes over 300 MB of accents. test/full-size.sh prints those times.
 
 A new index takes about 8% more memory than its text, and at least 8 KB. Each paste or cut that crosses a page leaves about half a page empty, and that sitting adds about another 8%. Typing over 64 bytes into a full page splits it, so edits in every page can double the memory.
 
@@ -131,6 +136,7 @@ Proved, for any bytes, any tab width and any edits that came before:
 - **Answers.** `size`, `line_count`, `position_of`, `offset_of`, `line_start`, `line_end` and `slice` give exactly what the plain scan does, and give none only for what's outside the text. So where the chunks split never changes an answer.
 - **Edits.** A new index holds the text that it was given. An accepted edit replaces the bytes that it names and no others. An edit is refused exactly when its offsets aren't a range of the text, and then it changes nothing.
 - **Jumps.** `offset_of` never gives an offset on another line, inside a character, or between a CR and its LF. It opens at most two pages, `line_end` opens at most three, and `position_of` and `line_start` open at most one.
+- **Steps.** A step goes to the nearest stop strictly on the side that you asked for, so it always moves that way and skips none. It gives none only if that side has no stop, or the offset is outside the text. From a stop, a step that has an answer is undone by a step the other way. The stops are exactly the offsets that `offset_of` can give.
 - **Anchors.** Until it's removed, an anchor is exactly where moving it by hand, edit by edit, would put it, and leans as it did. After that its handle never names another. Placing one is refused only outside the text. Placing or removing one changes neither the text nor any other anchor, and a refused edit moves none.
 - **Finding anchors.** A list has each anchor in its range once, and no other, by offset and then in the order placed. A count is that list's size. The next and the previous are the nearest, and are none only if there's no such anchor or the offset is outside the text.
 - **The anchors' tree is balanced.** Counting one extra for each, neither side of a node has over three times the other's anchors (proofs/balance.stet). A new anchor only gets a new node when none is free (roster.stet).
@@ -146,8 +152,9 @@ Where the proofs stop:
 
 Only tested:
 - **What a keystroke or a jump touches.** Each is made on a tree whose other pages and branches are cut off, and a keystroke has to leave all of those as they were (tree.tests). One that splits or merges a branch may also touch the pages at either end of it.
+- **That a step reads only a few pages,** however much it passes over. It's made on a tree that's cut off in the same way (tree.tests).
 - **That the text's tree stays shallow and its pages full enough,** that freed pages are used again or given back, and that typing keeps its caret.
-- **Speed, and answers at full size.** test/full-size.sh takes four texts of 300 MB. In each it checks the cursor through about 500 runs of typing and backspacing, makes 10,000 edits, and then checks the whole text and 100,000 jumps each way. It fails if keystrokes or jumps average over 20 µs. test/growth.sh grows a log to 600 MB, and fails if any one edit takes over 50 ms. test/sitting.sh runs the sitting above, and compares its answers with those that an earlier design gave.
+- **Speed, and answers at full size.** test/full-size.sh takes four texts of 300 MB. In each it checks the cursor through about 500 runs of typing and backspacing, makes 10,000 edits, and then checks the whole text, and 100,000 jumps and about as many steps each way. It also steps over 300 MB of accents. It fails if keystrokes, jumps or steps average over 20 µs. test/growth.sh grows a log to 600 MB, and fails if any one edit takes over 50 ms. test/sitting.sh runs the sitting above, and compares its answers with those that an earlier design gave.
 - **That anchors stay quick.** test/anchors.sh runs the million above and checks where they end up. It fails if a kind of call averages over 100 µs, or if listing them all or deleting the text takes over 2 s. key_tree.tests shifts a tree that's cut off but for one path.
 - **That scan.stet moves an anchor as "Anchors" says,** and that copies are independent. tests/anchoring.tests has cases that were worked out by hand, and compares random sessions with a plain list.
 - **That scan.stet means what "How it counts" says.** The tests compare the package with answers that were worked out by hand, and with a second plain scan (tests/plain.stet) that goes a character at a time. They use broken UTF-8, random edits and long runs of typing, on tiny chunks and on real ones.
