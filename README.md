@@ -132,19 +132,22 @@ A million anchors take 48 MB, besides 16 bytes for each handle that you keep. A 
 ## What's proved, and what's tested
 The claims are on the calls in textpos.stet. They compare each with the plain scan in scan.stet, which goes a byte at a time from the start of the text and knows nothing of chunks or pages. That file also says how an anchor is moved by hand. Those two files, and `is_in_order` in anchors.stet, are all that you need to read, and proofs/ has the lemmas.
 
-Proved, for any bytes, any tab width and any edits that came before:
+Proved, for any bytes, any tab width from 1 to 65,535 and any edits that came before:
 - **Answers.** `size`, `line_count`, `position_of`, `offset_of`, `line_start`, `line_end` and `slice` give exactly what the plain scan does, and give none only for what's outside the text. So where the chunks split never changes an answer.
 - **Edits.** A new index holds the text that it was given. An accepted edit replaces the bytes that it names and no others. An edit is refused exactly when its offsets aren't a range of the text, and then it changes nothing.
-- **Jumps.** `offset_of` never gives an offset on another line, inside a character, or between a CR and its LF. It opens at most two pages, `line_end` opens at most three, and `position_of` and `line_start` open at most one.
+- **Jumps.** `offset_of` never gives an offset on another line, inside a character, or between a CR and its LF. However large the text, `position_of` and `line_start` read at most one of its 4 KB pages, `offset_of` two and `line_end` three.
 - **Steps.** A step goes to the nearest stop strictly on the side that you asked for, so it always moves that way and skips none. It gives none only if that side has no stop, or the offset is outside the text. From a stop, a step that has an answer is undone by a step the other way. The stops are exactly the offsets that `offset_of` can give.
 - **Anchors.** Until it's removed, an anchor is exactly where moving it by hand, edit by edit, would put it, and leans as it did. After that its handle never names another. Placing one is refused only outside the text. Placing or removing one changes neither the text nor any other anchor, and a refused edit moves none.
-- **Finding anchors.** A list has each anchor in its range once, and no other, by offset and then in the order placed. A count is that list's size. The next and the previous are the nearest, and are none only if there's no such anchor or the offset is outside the text.
-- **The anchors' tree is balanced.** Counting one extra for each, neither side of a node has over three times the other's anchors (proofs/balance.stet). A new anchor only gets a new node when none is free (roster.stet).
-- **Growth.** No list of pages is over 64 MB, so making room for a page never has more than one such slab to move. That claim is in pool.stet. Nor does a slab of anchors hold over 65,536 (slab_list.stet).
-- **No panics.** Every call ends, and no index is out of range and no sum overflows, whatever handle it's given. So the 16-bit and 32-bit totals are wide enough at every tab width, and a page always has room for its edit.
+- **Finding anchors.** `anchors_between` lists each anchor in its range once, and no other, by offset and then in the order placed. `count_anchors` gives that list's size. `next_anchor_offset` and `previous_anchor_offset` find the nearest anchor strictly on their side, and give none only if there isn't one or the offset is outside the text.
+- **The anchors' tree is balanced.** If one side of a node has n anchors, the other has at most 3n + 2 (proofs/balance.stet).
+- **Memory.** The text is kept in slabs of at most 64 MB (pool.stet), and the anchors in slabs of at most 65,536 (slab_list.stet), so neither is ever one huge block that has to move as it grows. A new anchor takes a removed one's place if there is one (roster.stet).
+- **No panics.** Apart from the cases below, every call ends and none panics, whatever offset, position or handle it's given. So no total overflows, even at the widest tabs.
 
 Where the proofs stop:
-- Indexing or editing may still run out of memory, or panic in `too_many_pages`, which is meant for a text that needs over 2^32 pages (about 16 TB). The one function that calls it is proved to do so only when the pool has no free page and would pass that many. Placing an anchor panics in `too_many_anchors`, which is proved to wait until 2^56 have been placed in one index. An edit or a list of anchors also recurses for each level of a tree, and isn't proved to fit on the stack. That ordinary use meets none of these is only tested.
+- **A tab width outside 1 to 65,535 panics.** Check one that comes from a user with `textpos.TabWidth.of(n)`, which gives none for it.
+- **The rules for anchors are about one index and the handles that it gave out.** They don't cover a handle from another index, or going back to an older copy. After such an undo, a handle that's newer than the copy can name the next anchor that you place, and `remove_anchor` would then remove that one.
+- No call's time is proved, nor how much memory an index takes in all. A call may still run out of memory.
+- Indexing or editing panics if the text needs over 2^32 pages (about 16 TB), and placing an anchor panics once 2^56 have been placed in one index. An edit or a list of anchors also recurses for each level of a tree, and isn't proved to fit on the stack. That ordinary use meets none of these is only tested.
 - The code and the plain scan both take `unicode.char_width` and UTF-8 decoding from Stet's library. The proofs assume that library's claims, that work on several cores gives a plain loop's result, and that the helpers which the claims call return.
 - The tables of characters whose widths are guessed aren't proved to be made correctly. The build tries every character that they let through, and stops if one is wrong.
 - The compiler still keeps its run-time checks, and `stet add` tells a caller of about 350 guards that could panic, 14 calls of `panic` and 9 loops that may not end. It counts without the claims, which rule out all but what's listed here.
