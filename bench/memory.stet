@@ -1,7 +1,9 @@
 // Checks how much memory an index *needs*, which is the least limit that it works under. That
 // counts what's reserved and never touched, so resident memory wouldn't show it.
+import random
+import runtime
 import tasks
-import textpos { Position, TextIndex }
+import textpos { Position, TabWidth, TextIndex }
 
 const line = "2027-01-06T09:00:00Z\tINFO\tworker-7\trequest served\n"
 const mb = 1_000_000
@@ -54,7 +56,84 @@ fn check_indexing_cases(log: [u8]) {
   })
 }
 
+// Returns how much more the running check may take.
+fn memory_left() -> Int { runtime.read(:memory_left) else panic("a check has a limit") }
+
+// Draws a number from 1 to `most` that's as likely to have few digits as many.
+fn any_size(most: Int, edit rng: random.Rng) -> Int {
+  F64(most).pow(rng.float()).to_int_clamped(1, most)
+}
+
+// The widest tabs make the most branches.
+const tab_widths: List<TabWidth> = [8, 65_535]
+
+fn check_new_indexes(log: [u8], edit rng: random.Rng) {
+  var size = 0
+  while size <= log.size {
+    for tab_width in tab_widths {
+      check_under(size + size / 4 + mb, "index {size} bytes with tabs of {tab_width}", () => {
+        TextIndex(log[..size], tab_width).size() == size
+      })
+    }
+
+    size += 1 + rng.below(size / 4 + 1)
+  }
+}
+
+// Where each new piece goes. Those that go at the start can leave every page half empty.
+type Way = at_end | at_start | at_cursor
+
+data Growth { first_size: Int, last_size: Int, piece_size: Int, way: Way, tab_width: TabWidth }
+
+fn most_when_grown(size: Int) -> Int { size * 5 / 2 + mb }
+
+const most_reserved = 70_300_000
+
+// Checks what the index has after every piece, and not just the last.
+fn Growth.check(self, text: [u8]) {
+  check_under(most_when_grown(@last_size), "{self}", () => {
+    at_first = memory_left()
+    var index = TextIndex(text[..@first_size], @tab_width)
+    for piece in text[@first_size..@last_size].chunks(@piece_size) {
+      before = memory_left()
+      offset = match @way {
+        :at_end => index.size()
+        :at_start => 0
+        :at_cursor => index.size() - @first_size / 2
+      }
+
+      index.insert(offset, piece)
+      if at_first - memory_left() > most_when_grown(index.size()) { return false }
+      if before - memory_left() > piece.size * 5 / 4 + most_reserved { return false }
+    }
+
+    index.size() == @last_size
+  })
+}
+
+fn check_growing_indexes(log: [u8], edit rng: random.Rng) {
+  // A piece that starts inside a character is copied once more.
+  prose = "Журнал\t日本語\n".repeat(5 * mb)
+  for way in Way.all {
+    for tab_width in tab_widths {
+      for piece_size in [1_921, 4_096] {
+        Growth { first_size: 0, last_size: 150 * mb, piece_size, way, tab_width }.check(log)
+      }
+
+      for _ in 0..30 {
+        last_size = 100_000 * any_size(1000, edit rng)
+        first_size = rng.below(2) * rng.below(last_size)
+        piece_size = max(any_size(last_size, edit rng), (last_size - first_size) / 100_000)
+        Growth { first_size, last_size, piece_size, way, tab_width }.check(prose)
+      }
+    }
+  }
+}
+
 fn main() {
   log = line.repeat(300 * mb / line.size)
+  var rng = random.new(1)
+  check_new_indexes(log, edit rng)
+  check_growing_indexes(log, edit rng)
   check_indexing_cases(log)
 }
