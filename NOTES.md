@@ -14,6 +14,8 @@ None.
 8. A keystroke or a jump stays quick however many anchors there are. A list may take longer for each anchor that it returns, and an edit for each one strictly inside what it removes.
 9. A step that has an answer always moves the way that I asked, and never skips a place where the cursor can stop.
 10. From a place where the cursor can stop, a step one way, if it has an answer, and then a step the other way bring me back.
+11. At every size, a new index needs at most a quarter more than its text, plus 1 MB. One that's loaded in pieces, appended to or typed into needs at most two and a half times its text, plus 1 MB, and never reserves over 70 MB ahead. What it *needs* is the least memory limit that it works under.
+12. No keystroke waits for a growing text to be moved.
 
 ## Other rules
 The owner has settled these four:
@@ -28,7 +30,7 @@ About the text:
 - A negative column has no offset.
 - An index keeps the tab width that it was made with. To change it, index the text again.
 - Memory that a deletion frees is kept for later edits. It's given back when one edit removes more text than it leaves, and over 1 MB is unused.
-- A text can have up to 2^32 pages, which is about 16 TB, or half that if edits have left them half full. Indexing or inserting more than that panics.
+- A text can have up to about 2^32 pages, which is about 16 TB, or half that if edits have left them half full. Indexing or inserting more than that panics.
 
 About steps:
 - The cursor can stop just where a jump can land: before a tab, a character that has width or a byte that isn't valid UTF-8, and at a line's end.

@@ -80,9 +80,16 @@ No edit removes an anchor or changes its lean. This is where an edit puts one:
 
 Handles can be compared, and can be the keys of a `Map`. A copy of an index has the same anchors under the same handles, and from then on the two are independent. A handle from elsewhere never causes a panic, but it isn't detected either: it names either nothing or some unrelated anchor, which `remove_anchor` would remove. That includes a handle that one copy gave out after the two parted. So if you undo by going back to a copy, drop the handles that are newer than it.
 
+## Memory
+What an index *needs* is the least memory limit that it works under, which counts what's reserved and never touched. These leave out anchors, and your own copy of the text.
+
+- **A new index** needs at most a quarter more than its text, plus 1 MB. It usually takes about 8% more, and at least 8 KB.
+- **One that's loaded in pieces, appended to or typed into** reserves ahead, by at most 70 MB. It needs at most two and a half times its text, plus 1 MB.
+- **Edits all through a text** may double what it needs, beyond those bounds. Typing over 64 bytes into a full page splits it, and each paste or cut that crosses a page leaves about half a page empty. The sitting below adds about 8%.
+
 ## How it works
 - **Summaries** (summary.stet). A stretch of text is summed up by its size, its count of newlines, and what it does to a column. That last takes only two numbers however many tabs there are: the width before the first tab, and the width from that tab's stop onward.
-- **The tree** (tree.stet, ruler.stet). The text is in pages of about 4 KB, under a B-tree with up to 63 children to a branch. Each branch keeps its children's summaries as running totals, which are searched with vector instructions. Each page does the same for its chunks of about 256 bytes (page.stet), so a jump reads one chunk. The pages are kept in slabs of up to 64 MB (pool.stet), so that a growing text is never moved whole.
+- **The tree** (tree.stet, ruler.stet). The text is in pages of about 4 KB, under a B-tree with up to 63 children to a branch. Each branch keeps its children's summaries as running totals, which are searched with vector instructions. Each page does the same for its chunks of about 256 bytes (page.stet), so a jump reads one chunk. The pages are kept in slabs of up to 64 MB (pool.stet). A growing text gets another slab, which about doubles its room until it reaches that size, and the pages that it has stay where they are.
 - **Reading a chunk** (chunk.stet, widths.stet). Newlines, tabs and widths are found 64 bytes at a time. A character's width is guessed from its first byte, and a chunk where any guess is wrong is flagged when it's indexed, and then decoded whenever it's read.
 - **Steps** (tree.stet). A step finds a neighboring byte's position and jumps there, so it never reads along a run of characters that have no width.
 - **Edits** (editing.stet). An edit refreshes the chunks that it touches and the summaries above them. One that carries on from the last only measures the bytes that it adds or removes (caret.stet). One that doesn't fit its page adds or drops pages (reshaping.stet), and if it makes four or more, they're made on all cores. That links Stet's threads into your program, which adds about 1 MB to it.
@@ -106,8 +113,6 @@ That index has no anchors. The build from before anchors were added, timed in tu
 On one core, indexing takes about 260 ms either way, and the rest is no slower. Text with many combining marks, such as Hindi or Thai, has to be decoded, and a jump in it takes about 1.2 µs.
 
 A step from a random offset in 300 MB takes 0.4 to 1.5 µs, and about 1.5 µs if it passes over 300 MB of accents. test/full-size.sh prints those times.
-
-A new index takes about 8% more memory than its text, and at least 8 KB. Each paste or cut that crosses a page leaves about half a page empty, and that sitting adds about another 8%. Typing over 64 bytes into a full page splits it, so edits in every page can double the memory.
 
 `stet build bench/anchoring.stet -o tmp/anchoring && tmp/anchoring` times a million anchors in the log, half of them leaning each way, or as many as you give it. These are microseconds for one call, on the same machine. Questions and removals are at random places, so they mostly wait for memory.
 
@@ -147,7 +152,7 @@ Where the proofs stop:
 - **A tab width outside 1 to 65,535 panics.** Check one that comes from a user with `textpos.TabWidth.of(n)`, which gives none for it.
 - **The rules for anchors are about one index and the handles that it gave out.** They don't cover a handle from another index, or going back to an older copy. After such an undo, a handle that's newer than the copy can name the next anchor that you place, and `remove_anchor` would then remove that one.
 - No call's time is proved, nor how much memory an index takes in all. A call may still run out of memory.
-- Indexing or editing panics if the text needs over 2^32 pages (about 16 TB), and placing an anchor panics once 2^56 have been placed in one index. An edit or a list of anchors also recurses for each level of a tree, and isn't proved to fit on the stack. That ordinary use meets none of these is only tested.
+- Indexing or editing panics if a text runs out of ids for its pages, which takes over 4.2 billion of them (about 16 TB), and placing an anchor panics once 2^56 have been placed in one index. An edit or a list of anchors also recurses for each level of a tree, and isn't proved to fit on the stack. That ordinary use meets none of these is only tested.
 - The code and the plain scan both take `unicode.char_width` and UTF-8 decoding from Stet's library. The proofs assume that library's claims, that work on several cores gives a plain loop's result, and that the helpers which the claims call return.
 - The tables of characters whose widths are guessed aren't proved to be made correctly. The build tries every character that they let through, and stops if one is wrong.
 - The compiler still keeps its run-time checks, and `stet add` tells a caller of about 350 guards that could panic, 14 calls of `panic` and 9 loops that may not end. It counts without the claims, which rule out all but what's listed here.
@@ -158,6 +163,7 @@ Only tested:
 - **That a step reads only a few pages,** however much it passes over. It's made on a tree that's cut off in the same way (tree.tests).
 - **That the text's tree stays shallow and its pages full enough,** that freed pages are used again or given back, and that typing keeps its caret.
 - **Speed, and answers at full size.** test/full-size.sh takes four texts of 300 MB. In each it checks the cursor through about 500 runs of typing and backspacing, makes 10,000 edits, and then checks the whole text, and 100,000 jumps and about as many steps each way. It also steps over 300 MB of accents. It fails if keystrokes, jumps or steps average over 20 µs. test/growth.sh grows a log to 600 MB, and fails if any one edit takes over 50 ms. test/sitting.sh runs the sitting above, and compares its answers with those that an earlier design gave.
+- **The bounds under "Memory".** test/memory.sh runs under real limits. It makes new indexes of sizes from 0 to 300 MB, and grows about 200 others by pieces of many sizes, at the end, the start or a cursor.
 - **That anchors stay quick.** test/anchors.sh runs the million above and checks where they end up. It fails if a kind of call averages over 100 µs, or if listing them all or deleting the text takes over 2 s. key_tree.tests shifts a tree that's cut off but for one path.
 - **That scan.stet moves an anchor as "Anchors" says,** and that copies are independent. tests/anchoring.tests has cases that were worked out by hand, and compares random sessions with a plain list.
 - **That scan.stet means what "How it counts" says.** The tests compare the package with answers that were worked out by hand, and with a second plain scan (tests/plain.stet) that goes a character at a time. They use broken UTF-8, random edits and long runs of typing, on tiny chunks and on real ones.

@@ -24,11 +24,14 @@ pub data Handle { id: PageId = 0, text: ProofOnly<List<u8>> = proof_only([]) }
 pub type Pool {
   pub readonly layout: Layout,
   pub readonly size: Int = 0,  // It counts the pages, whether or not they're in use.
-  slabs: List<Slab> = [],      // All but the last are full.
+  spare: Int = 0,              // How many more the last slab has reserved. The others are full.
+  budget: Int = 0,             // How many it may have in all, if it reserves ahead.
+  slabs: List<Slab> = [],
   unused: List<PageId> = [],
 }
 
-// Some pages whose ids are next to each other.
+// Some pages whose ids are next to each other. Its memory is reserved once, so that it needn't move
+// as it fills. Each slab has `slab_pages` ids to itself, and a short one leaves the rest unused.
 type Slab {
   marks: List<Marks> = [],
   bytes: List<u8> = [],  // The room of each page in turn.
@@ -41,8 +44,7 @@ type Slab {
 // Int the compiler leaves out some of the versions for AVX-512.
 const slab_pages = 17_152
 
-// A pool with fewer pages than this grows by doubling. Any other reserves each slab whole.
-const few_pages = 1024
+const max_slabs = max_pages / slab_pages
 
 // A page that's been made or changed.
 pub data Leaf { page: Handle, summary: Summary }
@@ -106,6 +108,17 @@ pub fn Pool.release(edit self, page: Handle) {
 }
 
 pub fn Pool.unused_count(self) -> Int { @unused.size }
+
+// Lets the pool reserve ahead, up to twice the pages that a text would fill. That goes by the text
+// and not by the pages that it's in, since those may be half empty.
+pub fn Pool.budget_for(edit self, text_size: Int) {
+  proved require @is_sound(), 0 <= text_size <= max_size
+
+  claim never panics
+  claim @has_replaced(old self, [], [])
+
+  @budget = 2 * text_size / @layout.page_size()
+}
 
 // A long paste is indexed sooner on several cores, but typing shouldn't wake them.
 const min_parallel_pages = 4
@@ -186,19 +199,20 @@ fn Pool.claim_run(edit self, most: Int) -> (Int, Int) {
 
   claim never panics except [too_many_pages]
   claim @is_sound() and @layout == old @layout
-  claim 0 <= result.0 < result.1 <= min(@size, result.0 + most)
+  claim 0 <= result.0 < result.1 <= result.0 + most and @has_page(result.1 - 1)
   claim result.0 / slab_pages == (result.1 - 1) / slab_pages
   claim every id in result.0..result.1 { not @is_free(id) and not (old self).is_used(id) }
   claim @keeps_others(old self, 0, 0)
 
-  // It only gives up when every page is in use, and 32 bits can't number the new ones.
-  claim before too_many_pages() { (old @unused).is_empty() and old @size + most > 1 << 32 }
+  // It only gives up when every page is in use, and they have nearly all the ids that fit in 32
+  // bits.
+  claim before too_many_pages() { (old @unused).is_empty() and old @size > 4_200_000_000 }
 
   last = @unused.pop() else {
-    if most > max_pages - @size { too_many_pages() }
-    count = min(most, slab_pages - @size % slab_pages)
-    @grow_by(count)
-    return (@size - count, @size)
+    if @spare == 0 { @add_slab(most) }
+    count = min(most, @spare)
+    first_new = @grow_by(count)
+    return (first_new, first_new + count)
   }
 
   var first = Int(last), end = Int(last) + 1
@@ -216,29 +230,51 @@ fn Pool.claim_run(edit self, most: Int) -> (Int, Int) {
   (first, end)
 }
 
-// Adds pages at the end, which all go in one slab.
-fn Pool.grow_by(edit self, count: Int) {
-  proved require @is_sound(), 1 <= count <= min(slab_pages - @size % slab_pages, max_pages - @size)
+// Starts a slab that has room for `wanted` pages, or is as long as a slab can be.
+fn Pool.add_slab(edit self, wanted: Int) {
+  proved require @is_sound(), @spare == 0, wanted >= 1
+
+  claim never panics except [too_many_pages]
+  claim @is_sound() and @layout == old @layout and @unused == old @unused
+  claim @spare >= 1 and @keeps_others(old self, 0, 0)
+  claim every id in 0..max_pages { @has_page(id) == (old self).has_page(id) }
+
+  if @slabs.size == max_slabs { too_many_pages() }
+  @slabs.push(Slab {})
+
+  // Even over its budget it grows by a sixteenth, so that few slabs are short.
+  ahead = max(@budget - @size, @size / 16)
+  @spare = min(max(wanted, ahead), slab_pages)
+}
+
+// Adds some of the last slab's spare pages, and returns the id of the first.
+fn Pool.grow_by(edit self, count: Int) -> Int {
+  proved require @is_sound(), 1 <= count <= @spare
 
   claim never panics
   claim @is_sound() and @layout == old @layout and @unused == old @unused
-  claim @size == old @size + count and @keeps_others(old self, 0, 0)
+  claim @keeps_others(old self, 0, 0)
+  claim result >= 0 and result / slab_pages == (result + count - 1) / slab_pages
+  claim every id in result..result + count { @has_page(id) and not (old self).has_page(id) }
 
-  if @size % slab_pages == 0 { @slabs.push(Slab {}) }
-  edit slab = @slabs[@size / slab_pages]
+  number = @slabs.size - 1
+  edit slab = @slabs[number]
+  held = slab.marks.size
 
   // A slab that's filled at once isn't reserved, so that it gets memory that's already zeroed.
-  if @size + count >= few_pages and count < slab_pages {
-    slab.marks.reserve_exact(slab_pages - slab.marks.size)
-    slab.bytes.reserve_exact(slab_pages * room - slab.bytes.size)
+  if count < held + @spare {
+    slab.marks.reserve_exact(@spare)
+    slab.bytes.reserve_exact(@spare * room)
   }
 
   slab.marks.grow_by(count, Marks())
   slab.bytes.grow_by(count * room, 0)
   @size += count
+  @spare -= count
+  number * slab_pages + held
 }
 
-pub fn too_many_pages() -> never { panic("a text can have at most {max_pages} pages") }
+pub fn too_many_pages() -> never { panic("a text's pages have used up their {max_pages} ids") }
 
 // Replaces the bytes from `start` up to a caret in a page. Returns false if that changed nothing in
 // the page's summary but its size.

@@ -10,6 +10,10 @@ fn Tree.splice(edit self, start: Int, end: Int, bytes: [u8]) {
   claim never panics except [too_many_pages, "deep recursion"]
   claim @is_sound() and @has_made_edit(old self, start, end, bytes)
 
+  // This leaves out the new bytes, since `splice_with_neighbors` may be holding a copy of them.
+  @pool.budget_for(@size())
+  proof replacing_within(old @pool, @pool, @pages(), [], [], [])
+
   top = replace(edit @root, empty_node(proof_only(@root.height)))
   proof pages_are_below(:node(top))
   row = spliced(:node(top), start, end, bytes, edit @pool)

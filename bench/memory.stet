@@ -1,5 +1,6 @@
 // Checks how much memory an index *needs*, which is the least limit that it works under. That
 // counts what's reserved and never touched, so resident memory wouldn't show it.
+// Under a limit, pages are made on one core, as the build warns.
 import random
 import runtime
 import tasks

@@ -17,14 +17,23 @@ pub spec fn Leaf.is_sound(self, layout: Layout) -> Bool {
 
 pub spec fn pages_of(leaves: [Leaf]) -> List<Handle> { leaves.map(leaf => leaf.page) }
 
+// The most slabs that it can take to reserve so many pages. Each adds a sixteenth, which is at
+// least 128 pages once there are 2,048, and a whole slab before there are 4,300 slabs.
+spec fn most_slabs(pages: Int) -> Int {
+  min(pages, min(2048 + pages / 128, 4300 + pages / slab_pages))
+}
+
 pub spec fn Pool.is_sound(self) -> Bool {
-  0 <= @size <= max_pages
-    and @slabs.size == (@size + slab_pages - 1) / slab_pages
+  @size >= 0
+    and @spare >= 0
+    and 0 <= @budget <= max_size
+    and @size + @spare <= @slabs.size * slab_pages
+    and @slabs.size <= min(most_slabs(@size + @spare), max_slabs)
+    and (@slabs.size == 0 or @slabs[@slabs.size - 1].marks.size + @spare <= slab_pages)
     and (every k in 0..@slabs.size {
-      @slabs[k].marks.size == min(@size - k * slab_pages, slab_pages)
-        and @slabs[k].bytes.size == @slabs[k].marks.size * room
+      @slabs[k].marks.size <= slab_pages and @slabs[k].bytes.size == @slabs[k].marks.size * room
     })
-    and (every k in 0..@unused.size { @unused[k] < @size })
+    and (every k in 0..@unused.size { @has_page(@unused[k]) })
     and every k in 0..@unused.size {
       every j in 0..k { @unused[j] != @unused[k] }
     }
@@ -35,7 +44,7 @@ spec fn Pool.is_free(self, id: Int) -> Bool {
 }
 
 spec fn Pool.has_page(self, id: Int) -> Bool {
-  0 <= id < @size
+  0 <= id < max_pages
     and id / slab_pages < @slabs.size
     and id % slab_pages < @slabs[id / slab_pages].marks.size
     and (id % slab_pages + 1) * room <= @slabs[id / slab_pages].bytes.size
@@ -106,28 +115,28 @@ pub spec fn Pool.has_replaced(self, earlier: Pool, was: [Handle], now: [Handle])
     @is_sound() and @layout == earlier.layout and @holds_all(now)
   }
 
-  @is_sound() and @layout == earlier.layout and @holds_all(now) and every id in 0..earlier.size {
+  @is_sound() and @layout == earlier.layout and @holds_all(now) and every id in 0..max_pages {
     if earlier.is_used(id) and not has_id(was, id) { @keeps(earlier, id) and not has_id(now, id) }
   }
 }
 
 // Whether it has all of an earlier pool's pages as they were, apart from some in a row.
 spec fn Pool.keeps_others(self, earlier: Pool, first: Int, end: Int) -> Bool {
-  every id in 0..earlier.size {
+  every id in 0..max_pages {
     first <= id < end or not earlier.is_used(id) or @keeps(earlier, id)
   }
 }
 
 proof fn others_are_kept(earlier: Pool, later: Pool, first: Int, end: Int) {
-  require earlier.is_sound(),
-    later.is_sound(),
-    later.layout == earlier.layout,
-    later.size >= earlier.size
+  require earlier.is_sound(), later.is_sound(), later.layout == earlier.layout
   require later.unused.size <= earlier.unused.size,
     later.unused == earlier.unused[..later.unused.size]
-  require every id in 0..earlier.size {
+  require every id in 0..max_pages {
     first <= id < end
-      or (later.marks_of(id) == earlier.marks_of(id) and later.room_of(id) == earlier.room_of(id))
+      or not earlier.has_page(id)
+      or (later.has_page(id)
+        and later.marks_of(id) == earlier.marks_of(id)
+        and later.room_of(id) == earlier.room_of(id))
   }
 
   claim later.keeps_others(earlier, first, end)

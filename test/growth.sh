@@ -19,3 +19,4 @@ check() {
 check 0
 check 3000000
 check 8000000
+check 60000000
