@@ -57,6 +57,29 @@ fn check_indexing_cases(log: [u8]) {
   })
 }
 
+fn check_deleting_cases(log: [u8]) {
+  for (left, lines) in [
+    (149, 2_980_001),
+    (140, 2_800_001),
+    (100, 2_000_001),
+    (29, 580_001),
+    (0, 1),
+  ] {
+    check_under(450 * mb, "cut 300 MB down to {left}", () => {
+      var index = TextIndex(log)
+      index.delete(0, log.size - left * mb)
+      index.line_count() == lines
+    })
+  }
+
+  check_under(450 * mb, "cut 300 MB down to 10, and index 300 more", () => {
+    var first = TextIndex(log)
+    first.delete(0, log.size - 10 * mb)
+    second = TextIndex(log)
+    first.line_count() == 200_001 and second.line_count() == 6_000_001
+  })
+}
+
 // Returns how much more the running check may take.
 fn memory_left() -> Int { runtime.read(:memory_left) else panic("a check has a limit") }
 
@@ -137,4 +160,5 @@ fn main() {
   check_new_indexes(log, edit rng)
   check_growing_indexes(log, edit rng)
   check_indexing_cases(log)
+  check_deleting_cases(log)
 }
