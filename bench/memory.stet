@@ -91,11 +91,13 @@ fn any_size(most: Int, edit rng: random.Rng) -> Int {
 // The widest tabs make the most branches.
 const tab_widths: List<TabWidth> = [8, 65_535]
 
+fn most_when_new(size: Int) -> Int { size + size / 4 + mb }
+
 fn check_new_indexes(log: [u8], edit rng: random.Rng) {
   var size = 0
   while size <= log.size {
     for tab_width in tab_widths {
-      check_under(size + size / 4 + mb, "index {size} bytes with tabs of {tab_width}", () => {
+      check_under(most_when_new(size), "index {size} bytes with tabs of {tab_width}", () => {
         TextIndex(log[..size], tab_width).size() == size
       })
     }
@@ -154,11 +156,45 @@ fn check_growing_indexes(log: [u8], edit rng: random.Rng) {
   }
 }
 
+data Deletion { size: Int, start: Int, left: Int, is_loaded_in_pieces: Bool }
+
+fn Deletion.index(self, log: [u8]) -> TextIndex {
+  if @is_loaded_in_pieces { appended(log[..@size], 50_000) } else { TextIndex(log[..@size]) }
+}
+
+fn Deletion.check(self, log: [u8]) {
+  (had, _) = tasks.isolated(limits: tasks.Limits { memory: most_when_grown(@size) }, () => {
+    at_first = memory_left()
+    index = @index(log)
+    (at_first - memory_left(), index.size())  // The index would be freed if nothing used it.
+  })
+
+  check_under(had + had / 4 + mb, "{self}", () => {
+    at_first = memory_left()
+    var index = @index(log)
+    index.delete(@start, @start + @size - @left)
+    has_given_back = at_first - memory_left() <= most_when_new(@left)
+    index.size() == @left and (has_given_back or @left * 10 >= @size)
+  })
+}
+
+fn check_deletions(log: [u8], edit rng: random.Rng) {
+  for is_loaded_in_pieces in [false, true] {
+    for _ in 0..25 {
+      size = 100_000 * any_size(2000, edit rng)
+      for left in [0, rng.below(size / 10), size / 10 - 1, size / 10, rng.below(size)] {
+        Deletion { size, start: rng.below(left + 1), left, is_loaded_in_pieces }.check(log)
+      }
+    }
+  }
+}
+
 fn main() {
   log = line.repeat(300 * mb / line.size)
   var rng = random.new(1)
   check_new_indexes(log, edit rng)
   check_growing_indexes(log, edit rng)
+  check_deletions(log, edit rng)
   check_indexing_cases(log)
   check_deleting_cases(log)
 }
