@@ -15,7 +15,8 @@ None.
 9. A step that has an answer always moves the way that I asked, and never skips a place where the cursor can stop.
 10. From a place where the cursor can stop, a step one way, if it has an answer, and then a step the other way bring me back.
 11. At every size, a new index needs at most a quarter more than its text, plus 1 MB. One that's loaded in pieces, appended to or typed into needs at most two and a half times its text, plus 1 MB, and never reserves over 70 MB ahead. What it *needs* is the least memory limit that it works under.
-12. No keystroke waits for a growing text to be moved.
+12. A deletion needs at most a quarter more than the index already had, besides what it may reserve ahead. One that leaves under a tenth of the text gives back the unused memory, where that's over 1 MB.
+13. No keystroke waits for a growing text to be moved.
 
 ## Other rules
 The owner has settled these four:
@@ -29,7 +30,7 @@ About the text:
 - An offset between a CR and its LF has the same position as the CR.
 - A negative column has no offset.
 - An index keeps the tab width that it was made with. To change it, index the text again.
-- Memory that a deletion frees is kept for later edits. It's given back when one edit removes more text than it leaves, and over 1 MB is unused.
+- Memory that a deletion frees is kept for later edits. It's given back when one edit, even a replacement, leaves under a tenth of the text, and about 1 MB or more is unused.
 - A text can have up to about 2^32 pages, which is about 16 TB, or half that if edits have left them half full. Indexing or inserting more than that panics.
 
 About steps:

@@ -85,6 +85,7 @@ What an index *needs* is the least memory limit that it works under, which count
 
 - **A new index** needs at most a quarter more than its text, plus 1 MB. It usually takes about 8% more, and at least 8 KB.
 - **One that's loaded in pieces, appended to or typed into** reserves ahead, by at most 70 MB. It needs at most two and a half times its text, plus 1 MB.
+- **A deletion** needs at most a quarter more than the index already had, besides what it may reserve ahead. One that leaves under a tenth of the text gives back the unused memory, if that's over 1 MB. Any other keeps it for later edits, so a text that's trimmed a little at a time keeps its memory. Of what's given back, the allocator may hold on to about 70 MB for the rest of your program.
 - **Edits all through a text** may double what it needs, beyond those bounds. Typing over 64 bytes into a full page splits it, and each paste or cut that crosses a page leaves about half a page empty. The sitting below adds about 8%.
 
 ## How it works
@@ -163,7 +164,7 @@ Only tested:
 - **That a step reads only a few pages,** however much it passes over. It's made on a tree that's cut off in the same way (tree.tests).
 - **That the text's tree stays shallow and its pages full enough,** that freed pages are used again or given back, and that typing keeps its caret.
 - **Speed, and answers at full size.** test/full-size.sh takes four texts of 300 MB. In each it checks the cursor through about 500 runs of typing and backspacing, makes 10,000 edits, and then checks the whole text, and 100,000 jumps and about as many steps each way. It also steps over 300 MB of accents. It fails if keystrokes, jumps or steps average over 20 µs. test/growth.sh grows a log to 600 MB, and fails if any one edit takes over 50 ms. test/sitting.sh runs the sitting above, and compares its answers with those that an earlier design gave.
-- **The bounds under "Memory".** test/memory.sh runs under real limits. It makes new indexes of sizes from 0 to 300 MB, and grows about 200 others by pieces of many sizes, at the end, the start or a cursor.
+- **The bounds under "Memory".** test/memory.sh runs under real limits. It makes new indexes of sizes from 0 to 300 MB, and grows about 200 others by pieces of many sizes, at the end, the start or a cursor. It also makes about 400 deletions, and measures what each gives back.
 - **That anchors stay quick.** test/anchors.sh runs the million above and checks where they end up. It fails if a kind of call averages over 100 µs, or if listing them all or deleting the text takes over 2 s. key_tree.tests shifts a tree that's cut off but for one path.
 - **That scan.stet moves an anchor as "Anchors" says,** and that copies are independent. tests/anchoring.tests has cases that were worked out by hand, and compares random sessions with a plain list.
 - **That scan.stet means what "How it counts" says.** The tests compare the package with answers that were worked out by hand, and with a second plain scan (tests/plain.stet) that goes a character at a time. They use broken UTF-8, random edits and long runs of typing, on tiny chunks and on real ones.

@@ -9,17 +9,19 @@ pub fn Tree.replace(edit self, start: Int, end: Int, bytes: [u8]) {
   claim never panics except [too_many_pages, "deep recursion"]
   claim @is_sound() and @has_made_edit(old self, start, end, bytes)
 
+  old_size = @size()
   if not @type_at_caret(start, end, bytes) { @replace_elsewhere(start, end, bytes) }
 
-  // Unused pages are kept for later edits. But an edit that removes most of the text can afford to
-  // index the rest again, and so give them back.
+  // Unused pages are kept for later edits, since giving them back means holding what's left twice
+  // more while it's indexed again. Under a tenth of the text can afford that.
   prove @is_sound() and @has_made_edit(old self, start, end, bytes)
-  if end - start > @size() and @pool.unused_count() > max_idle_pages {
+  if 10 * @size() < old_size and @pool.reserved_bytes() - @size() > max_idle_bytes {
     self = Tree(@bytes(0, @size()), @pool.layout)
   }
 }
 
-const max_idle_pages = 256
+// With the branches and the list of unused pages, this is still under 1 MB.
+const max_idle_bytes = 950_000
 
 pub spec fn Tree.has_made_edit(self, earlier: Tree, start: Int, end: Int, bytes: [u8]) -> Bool {
   0 <= start <= end <= earlier.text().size

@@ -44,6 +44,9 @@ type Slab {
 // Int the compiler leaves out some of the versions for AVX-512.
 const slab_pages = 17_152
 
+// A page's room and its marks.
+const page_bytes = room + 192
+
 const max_slabs = max_pages / slab_pages
 
 // A page that's been made or changed.
@@ -108,6 +111,16 @@ pub fn Pool.release(edit self, page: Handle) {
 }
 
 pub fn Pool.unused_count(self) -> Int { @unused.size }
+
+// The memory of all its pages, including those that are only reserved.
+pub fn Pool.reserved_bytes(self) -> Int {
+  proved require @is_sound()
+
+  claim never panics
+  claim result >= 0
+
+  (@size + @spare) * page_bytes
+}
 
 // Lets the pool reserve ahead, up to twice the pages that a text would fill. That goes by the text
 // and not by the pages that it's in, since those may be half empty.

@@ -406,7 +406,7 @@ test "a text that's deleted a line at a time gives its pages back" {
   expect tree.pool.size == 1
 }
 
-test "any edit that removes more than it leaves gives back the unused pages" (
+test "any edit that leaves under a tenth of the text gives back the unused pages" (
   seed: u16,
   style: Style,
   left: u8,
@@ -425,9 +425,10 @@ test "any edit that removes more than it leaves gives back the unused pages" (
     start = rng.below(tree.size() - removed + 1)
     added = samples.text(edit rng, style, change.added.of(10, edit rng))
     text = concat([tree.bytes(0, start), added, tree.bytes(start + removed, tree.size())])
+    is_under_a_tenth = 10 * text.size < tree.size()
     tree.replace(start, start + removed, added)
     check_structure(tree, text)
-    if removed > text.size { expect tree.pool.unused_count() <= 256 }
+    if is_under_a_tenth { expect tree.pool.unused_count() * 4096 <= 1_000_000 }
   }
 }
 

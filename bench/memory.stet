@@ -180,6 +180,11 @@ fn Deletion.check(self, log: [u8]) {
 
 fn check_deletions(log: [u8], edit rng: random.Rng) {
   for is_loaded_in_pieces in [false, true] {
+    // About here, what's only reserved decides whether over 1 MB is unused.
+    for size in 400_000..1_100_000 by 10_000 {
+      Deletion { size, start: 0, left: 0, is_loaded_in_pieces }.check(log)
+    }
+
     for _ in 0..25 {
       size = 100_000 * any_size(2000, edit rng)
       for left in [0, rng.below(size / 10), size / 10 - 1, size / 10, rng.below(size)] {
