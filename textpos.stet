@@ -304,6 +304,9 @@ pub fn TextIndex.delete(edit self, start: Int, end: Int) fails BadRange {
   @replace(start, end, [])
 }
 
+// Takes the index to a copy that was kept of it, earlier or later, for undo and redo.
+pub fn TextIndex.restore(edit self, kept: TextIndex) { self = kept }
+
 // Places an anchor at any offset from 0 to `size()`, even inside a character.
 pub fn TextIndex.place_anchor(edit self, offset: Int, lean: Lean = :left) -> Anchor fails BadRange {
   claim fails == not (0 <= offset <= (old self).size())

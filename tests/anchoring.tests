@@ -98,6 +98,49 @@ test "a copy has the same anchors, and is then independent" {
   expect other.anchor_offset(b) == 3
 }
 
+test "after an undo, removing a search hit leaves my bookmark" {
+  var index = TextIndex("one two three")
+  kept = copy index
+  hit = index.place_anchor(4)
+  index.restore(kept)
+  bookmark = index.place_anchor(8)
+  expect hit != bookmark and index.anchor_offset(hit) is none
+  expect not index.remove_anchor(hit)
+  expect index.anchor_offset(bookmark) == 8
+}
+
+test "an undo brings back the copy's text and anchors, and no others" {
+  var index = TextIndex("one two three")
+  a = index.place_anchor(0)
+  kept = copy index
+  index.remove_anchor(a)
+  h = index.place_anchor(4)
+  index.insert(0, "x")
+  index.restore(kept)
+  b = index.place_anchor(8)
+  expect index.slice(0, index.size()) == "one two three".bytes
+  expect index.anchor_offset(h) is none and index.anchor_position(h) is none and h != b
+  expect not index.remove_anchor(h)
+  expect listed(index, 0, 13) == [(a, 0), (b, 8)]
+}
+
+test "no handle is given out twice, through undo and redo" {
+  var index = TextIndex("abc")
+  first = copy index
+  a = index.place_anchor(1)
+  second = copy index
+  index.restore(first)
+  b = index.place_anchor(2)
+  index.restore(second)
+  c = index.place_anchor(1)
+  expect listed(index, 0, 3) == [(a, 1), (c, 1)] and index.anchor_offset(b) is none
+
+  index.restore(first)
+  d = index.place_anchor(0)
+  expect [a, b, c].all(anchor => index.anchor_offset(anchor) is none)
+  expect index.anchor_offset(d) == 0 and Set.of([a, b, c, d]).size == 4
+}
+
 test "a handle from another index names nothing, or an unrelated anchor" {
   var index = TextIndex("abc"), other = TextIndex("a longer text")
   _ = index.place_anchor(1)
