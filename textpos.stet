@@ -46,9 +46,11 @@ BadRange is Shown {
 pub type TextIndex { tree: Tree, anchors: Anchors }
   claim @tree.is_sound()
   claim @anchors.is_sound() and @anchors.text_size == @tree.text().size
-  // A handle that was given out, and names nothing now, never names anything again.
-  claim every pub method {
-    @placed() >= (old self).placed() and every anchor: Anchor {
+  // A new handle's serial is `placed()`, so none is ever given out twice.
+  claim every pub method { @placed() >= (old self).placed() }
+  // A handle that was given out, and names nothing now, only comes back with a copy that has it.
+  claim every pub method except [restore] {
+    every anchor: Anchor {
       if anchor.serial < (old self).placed() and (old self).spot(anchor) is none {
         @spot(anchor) is none
       }
@@ -305,7 +307,15 @@ pub fn TextIndex.delete(edit self, start: Int, end: Int) fails BadRange {
 }
 
 // Takes the index to a copy that was kept of it, earlier or later, for undo and redo.
-pub fn TextIndex.restore(edit self, kept: TextIndex) { self = kept }
+pub fn TextIndex.restore(edit self, kept: TextIndex) {
+  claim @text() == kept.text() and @tab_width() == kept.tab_width()
+  claim every anchor: Anchor { @spot(anchor) == kept.spot(anchor) }
+  claim @placed() == max((old self).placed(), kept.placed())
+  claim never panics
+  claim terminates
+
+  self = kept
+}
 
 // Places an anchor at any offset from 0 to `size()`, even inside a character.
 pub fn TextIndex.place_anchor(edit self, offset: Int, lean: Lean = :left) -> Anchor fails BadRange {

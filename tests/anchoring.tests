@@ -251,3 +251,53 @@ test "every anchor is where moving it by hand would put it" (seed: u16) {
   expect index.slice(0, index.size()) == bare.slice(0, bare.size())
   expect kept.all(one => index.anchor_position(one.anchor) == bare.position_of(one.offset))
 }
+
+// What an index should hold at some moment, with its anchors in the order placed.
+data Version { text: List<u8>, kept: List<Kept> }
+
+type Action = place | remove | replace | keep_copy | restore
+
+test "however often I undo and redo, a handle names its own anchor or nothing" (seed: u16) {
+  var rng = random.new(seed), index = TextIndex("abc"), given = List<Anchor>()
+  var now = Version { text: copy "abc".bytes, kept: [] }
+  var copies: List<(TextIndex, Version)> = [(index, now)]
+  for _ in 0..100 {
+    start = rng.below(now.text.size + 1)
+    match Action.all[rng.below(Action.all.size)] {
+      :place => {
+        lean = Lean.all[rng.below(2)]
+        anchor = index.place_anchor(start, lean)
+        expect not given.has(anchor)
+        given.push(anchor)
+        now.kept.push(Kept { anchor, offset: start, lean })
+      }
+      :remove => {
+        anchor = rng.choice(given) else continue
+        expect index.remove_anchor(anchor) == now.kept.any(one => one.anchor == anchor)
+        now.kept.retain(one => one.anchor != anchor)
+      }
+      :replace => {
+        (end, added) = (rng.between(start, now.text.size), rng.bytes(rng.below(9)))
+        index.replace(start, end, added)
+        for edit one in now.kept {
+          one.offset = plain.moved(one.offset, one.lean is :right, start, end, added.size)
+        }
+
+        now.text.replace_range(start, end, added)
+      }
+      :keep_copy => copies.push((index, now))
+      :restore => {
+        (other, then) = copies[rng.below(copies.size)]
+        index.restore(other)
+        now = then
+      }
+    }
+
+    expect index.slice(0, index.size()) == now.text
+    expect_found(index, now.kept, 0, now.text.size)
+    for anchor in given {
+      expect index.anchor_offset(anchor)
+        == now.kept.first_where(one => one.anchor == anchor)?.offset
+    }
+  }
+}
