@@ -9,7 +9,7 @@ None.
 3. An edit changes the bytes that I named and no others, and an edit that's refused changes nothing.
 4. A jump to a line and column never leaves my cursor on another line, inside a character, or between a CR and its LF.
 5. A keystroke, a jump or a step stays quick however large the file or long the line: it touches a few pages of 4 KB and the summaries above them.
-6. Until I remove it, every anchor is found exactly where moving it by hand, edit by edit, would put it. Afterwards its handle never names another.
+6. Until I remove it, every anchor is found exactly where moving it by hand, edit by edit, would put it. However often I undo and redo by `restore`, a handle names its own anchor or nothing, and none is given out twice.
 7. Anchors never change the text or an answer about it, and a refused edit moves none.
 8. A keystroke or a jump stays quick however many anchors there are. A list may take longer for each anchor that it returns, and an edit for each one strictly inside what it removes.
 9. A step that has an answer always moves the way that I asked, and never skips a place where the cursor can stop.
@@ -19,11 +19,14 @@ None.
 13. No keystroke waits for a growing text to be moved.
 
 ## Other rules
-The owner has settled these four:
+The owner has settled these:
 - Any bytes are accepted and kept as they are, and an edit may start or end inside a character.
 - A line ends at LF or CR LF. A CR by itself ends none.
 - Each character is measured alone, so a jump can land inside a joined emoji or a flag, or before a vowel sign that takes space.
 - A text that's trimmed a little at a time keeps its memory for later edits.
+- Edits all through a text may double what it needs, beyond the bounds above.
+- A tab width outside 1 to 65,535 panics.
+- A handle isn't detected if it's from another index, or from a copy in which I placed anchors separately, or if I simply overwrite an index with a copy. It never causes a panic: it names either nothing or some unrelated anchor.
 
 About the text:
 - A jump passes over characters that have no width, so it never lands between a letter and its accent. If a line begins with one, such as a byte order mark, column 0 is after it and `line_start` is before it.
@@ -46,5 +49,7 @@ About anchors:
 - A list or a count includes both its ends. A list is by offset, with ties in the order placed. The next and the previous anchor are strictly after and before, and don't wrap around.
 - An offset outside the text, or a backward range, has no list, count, next or previous. So there's no next anchor after -1.
 - A removed anchor's memory is kept for the next one that's placed, whichever way it leans.
-- A copy of an index has the same anchors under the same handles. A handle from another index, or one that a copy gave out after it was made, never causes a panic: it names either nothing or some unrelated anchor.
+- A copy of an index has the same anchors under the same handles.
+- `restore` takes an index to a copy that I kept, earlier or later. The text and anchors are then exactly the copy's, so a removed anchor can come back, and nothing else brings one back. The copy is unchanged, and can be used again.
+- `restore` doesn't check that it's given a copy of that index. Given another index, it takes that one's tab width too, and handles aren't detected, as above.
 - One index can have 2^56 anchors placed in it over its life, which would take centuries. Placing another panics.

@@ -31,6 +31,7 @@ For a longer example, run `stet build demo/main.stet -o tmp/demo && tmp/demo`.
 | `size()`, `line_count()` | Count the bytes and the lines. |
 | `slice(start, end)` | Copies part of the text. |
 | `insert(offset, bytes)`, `delete(start, end)`, `replace(start, end, bytes)` | Edit the text. |
+| `restore(kept)` | Takes the index to a copy that you kept of it, for undo and redo. |
 
 A question about something outside the text returns none, and an edit outside it fails with `BadRange`.
 
@@ -62,7 +63,7 @@ for found in index.anchors_between(0, index.size()) else panic("it's a range") {
 | Call | What it does |
 |-|-|
 | `place_anchor(offset, lean = :left)` | Returns a new anchor's handle, an `Anchor`. It fails with `BadRange` unless the offset is from 0 to `size()`. |
-| `remove_anchor(anchor)` | Removes it, and returns whether it was there. Its handle never has an answer again. |
+| `remove_anchor(anchor)` | Removes it, and returns whether it was there. Its handle has no answer again, unless you restore a copy that has it. |
 | `anchor_offset(anchor)`, `anchor_position(anchor)` | Return where it is now. The offset is never rounded, even inside a character or a CR LF. |
 | `anchors_between(first, last)` | Lists each `anchor` with its `offset`, by offset and then in the order placed. **Both ends are included.** |
 | `count_anchors(first, last)` | Counts those, without visiting them. |
@@ -78,7 +79,25 @@ No edit removes an anchor or changes its lean. This is where an edit puts one:
 | Strictly inside what's removed, or at an edit that removes nothing | Before the new bytes | After the new bytes |
 | After the edit, or at the end of what's removed | It moves by the change in size | The same |
 
-Handles can be compared, and can be the keys of a `Map`. A copy of an index has the same anchors under the same handles, and from then on the two are independent. A handle from elsewhere never causes a panic, but it isn't detected either: it names either nothing or some unrelated anchor, which `remove_anchor` would remove. That includes a handle that one copy gave out after the two parted. So if you undo by going back to a copy, drop the handles that are newer than it.
+Handles can be compared, and can be the keys of a `Map`. A copy of an index has the same anchors under the same handles, and from then on the two are independent. A handle from elsewhere never causes a panic, but it isn't detected either: it names either nothing or some unrelated anchor, which `remove_anchor` would remove. That goes for one from another index, or from a copy in which you placed anchors separately. It also goes for the newer handles if you simply overwrite an index with a copy, so use `restore`.
+
+## Undo and redo
+Keep a copy, and later take the index to it.
+
+```stet
+var index = TextIndex("one two three")
+before = copy index
+hit = index.place_anchor(4)
+index.insert(0, "> ")
+
+after = copy index
+index.restore(before)  // Undo.
+Console.print("{index.size()} {index.anchor_offset(hit) is none}")  // 13 true
+index.restore(after)  // Redo.
+Console.print("{index.size()} {index.anchor_offset(hit) else panic("it's back")}")  // 15 6
+```
+
+The text and anchors are then exactly the copy's, under the same handles, so an anchor that you removed since is back. Any other handle that the index has given out names nothing, and none that it gives out later equals an earlier one. You can restore the same copy again.
 
 ## Memory
 What an index *needs* is the least memory limit that it works under, which counts what's reserved and never touched. These leave out anchors, and your own copy of the text.
@@ -143,7 +162,8 @@ Proved, for any bytes, any tab width from 1 to 65,535 and any edits that came be
 - **Edits.** A new index holds the text that it was given. An accepted edit replaces the bytes that it names and no others. An edit is refused exactly when its offsets aren't a range of the text, and then it changes nothing.
 - **Jumps.** `offset_of` never gives an offset on another line, inside a character, or between a CR and its LF. However large the text, `position_of` and `line_start` read at most one of its 4 KB pages, `offset_of` two and `line_end` three.
 - **Steps.** A step goes to the nearest stop strictly on the side that you asked for, so it always moves that way and skips none. It gives none only if that side has no stop, or the offset is outside the text. From a stop, a step that has an answer is undone by a step the other way. The stops are exactly the offsets that `offset_of` can give.
-- **Anchors.** Until it's removed, an anchor is exactly where moving it by hand, edit by edit, would put it, and leans as it did. After that its handle never names another. Placing one is refused only outside the text. Placing or removing one changes neither the text nor any other anchor, and a refused edit moves none.
+- **Anchors.** Until it's removed, an anchor is exactly where moving it by hand, edit by edit, would put it, and leans as it did. After that its handle never names another, and only `restore` brings it back. Placing one is refused only outside the text. Placing or removing one changes neither the text nor any other anchor, and a refused edit moves none.
+- **Undo and redo.** After `restore`, the text is the copy's, and every handle names just what it names in the copy. No call, not even `restore`, lets an index give out the same handle twice.
 - **Finding anchors.** `anchors_between` lists each anchor in its range once, and no other, by offset and then in the order placed. `count_anchors` gives that list's size. `next_anchor_offset` and `previous_anchor_offset` find the nearest anchor strictly on their side, and give none only if there isn't one or the offset is outside the text.
 - **The anchors' tree is balanced.** If one side of a node has n anchors, the other has at most 3n + 2 (proofs/balance.stet).
 - **Memory.** The text is kept in slabs of at most 64 MB (pool.stet), and the anchors in slabs of at most 65,536 (slab_list.stet), so neither is ever one huge block that has to move as it grows. A new anchor takes a removed one's place if there is one (roster.stet).
@@ -151,7 +171,7 @@ Proved, for any bytes, any tab width from 1 to 65,535 and any edits that came be
 
 Where the proofs stop:
 - **A tab width outside 1 to 65,535 panics.** Check one that comes from a user with `textpos.TabWidth.of(n)`, which gives none for it.
-- **The rules for anchors are about one index and the handles that it gave out.** They don't cover a handle from another index, or going back to an older copy. After such an undo, a handle that's newer than the copy can name the next anchor that you place, and `remove_anchor` would then remove that one.
+- **The rules for anchors are about one index and the handles that it gave out.** They don't cover a handle from another index or from a copy in which you placed anchors separately, or overwriting an index with a copy. After `index = kept`, a handle that's newer than the copy can name the next anchor that you place, and `remove_anchor` would then remove that one.
 - No call's time is proved, nor how much memory an index takes in all. A call may still run out of memory.
 - Indexing or editing panics if a text runs out of ids for its pages, which takes over 4.2 billion of them (about 16 TB), and placing an anchor panics once 2^56 have been placed in one index. An edit or a list of anchors also recurses for each level of a tree, and isn't proved to fit on the stack. That ordinary use meets none of these is only tested.
 - The code and the plain scan both take `unicode.char_width` and UTF-8 decoding from Stet's library. The proofs assume that library's claims, that work on several cores gives a plain loop's result, and that the helpers which the claims call return.
@@ -166,5 +186,5 @@ Only tested:
 - **Speed, and answers at full size.** test/full-size.sh takes four texts of 300 MB. In each it checks the cursor through about 500 runs of typing and backspacing, makes 10,000 edits, and then checks the whole text, and 100,000 jumps and about as many steps each way. It also steps over 300 MB of accents. It fails if keystrokes, jumps or steps average over 20 µs. test/growth.sh grows a log to 600 MB, and fails if any one edit takes over 50 ms. test/sitting.sh runs the sitting above, and compares its answers with those that an earlier design gave.
 - **The bounds under "Memory".** test/memory.sh runs under real limits. It makes new indexes of sizes from 0 to 300 MB, and grows about 200 others by pieces of many sizes, at the end, the start or a cursor. It also makes about 400 deletions, and measures what each gives back.
 - **That anchors stay quick.** test/anchors.sh runs the million above and checks where they end up. It fails if a kind of call averages over 100 µs, or if listing them all or deleting the text takes over 2 s. key_tree.tests shifts a tree that's cut off but for one path.
-- **That scan.stet moves an anchor as "Anchors" says,** and that copies are independent. tests/anchoring.tests has cases that were worked out by hand, and compares random sessions with a plain list.
+- **That scan.stet moves an anchor as "Anchors" says,** and that copies are independent. tests/anchoring.tests has cases that were worked out by hand, and compares random sessions with a plain list, some of them with undo and redo.
 - **That scan.stet means what "How it counts" says.** The tests compare the package with answers that were worked out by hand, and with a second plain scan (tests/plain.stet) that goes a character at a time. They use broken UTF-8, random edits and long runs of typing, on tiny chunks and on real ones.

@@ -78,6 +78,19 @@ pub fn Anchors.remove(edit self, anchor: Anchor) -> Bool {
   true
 }
 
+pub fn Anchors.restore(edit self, kept: Anchors) {
+  proved require @is_sound(), kept.is_sound()
+
+  claim never panics
+  claim @is_sound() and @text_size == kept.text_size
+  claim @placed() == max((old self).placed(), kept.placed())
+  claim every anchor: Anchor { @spot(anchor) == kept.spot(anchor) }
+
+  @text_size = kept.text_size
+  @roster.restore(kept.roster)
+  @tree = kept.tree
+}
+
 pub fn Anchors.offset_of(self, anchor: Anchor) -> Int? {
   proved require @is_sound()
 

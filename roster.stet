@@ -103,3 +103,14 @@ pub fn Roster.remove(edit self, anchor: Anchor) {
   @serials.set(anchor.id, no_serial)
   @unused.push(anchor.id)
 }
+
+// Has just a copy's handles in use. The serials that were given out since stay spent.
+pub fn Roster.restore(edit self, kept: Roster) {
+  proved require @is_sound(), kept.is_sound()
+
+  claim never panics
+  claim @is_sound() and @placed == max(old @placed, kept.placed) and @id_count() == kept.id_count()
+  claim every id: Int { @serial_at(id) == kept.serial_at(id) }
+
+  self = Roster { ..kept, placed: max(@placed, kept.placed) }
+}

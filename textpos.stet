@@ -27,7 +27,7 @@ pub type TabWidth = summary.TabWidth
 pub data Position { line: Int, column: Int }
 
 // An anchor's handle. One from another index names either nothing or some unrelated anchor, and so
-// does one that a copy of this index gave out after it was made.
+// does one that a copy of this index gave out after it was made. To undo, use `restore`.
 pub type Anchor = roster.Anchor
 
 // It's `:left` for an anchor that stays before what's typed at it, or `:right` to go after that.
@@ -306,7 +306,9 @@ pub fn TextIndex.delete(edit self, start: Int, end: Int) fails BadRange {
   @replace(start, end, [])
 }
 
-// Takes the index to a copy that was kept of it, earlier or later, for undo and redo.
+// Takes the index to a copy that was kept of it, earlier or later, for undo and redo. Its text
+// and anchors are then the copy's, and any other handle that it has given out names nothing. Unlike
+// overwriting it with the copy, this never lets it give out the same handle twice.
 pub fn TextIndex.restore(edit self, kept: TextIndex) {
   claim @text() == kept.text() and @tab_width() == kept.tab_width()
   claim every anchor: Anchor { @spot(anchor) == kept.spot(anchor) }
@@ -314,7 +316,8 @@ pub fn TextIndex.restore(edit self, kept: TextIndex) {
   claim never panics
   claim terminates
 
-  self = kept
+  @tree = kept.tree
+  @anchors.restore(kept.anchors)
 }
 
 // Places an anchor at any offset from 0 to `size()`, even inside a character.
@@ -339,7 +342,8 @@ pub fn TextIndex.place_anchor(edit self, offset: Int, lean: Lean = :left) -> Anc
   @anchors.place(offset, lean)
 }
 
-// Removes an anchor, and returns whether it was there. Its handle never names another.
+// Removes an anchor, and returns whether it was there. Its handle never names another, and only
+// `restore` can bring it back.
 pub fn TextIndex.remove_anchor(edit self, anchor: Anchor) -> ignorable Bool {
   claim result == ((old self).spot(anchor) is not none) and @spot(anchor) is none
   claim if result { anchor.serial < @placed() }

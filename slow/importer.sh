@@ -34,8 +34,11 @@ fn main() {
   (next, previous) = (index.next_anchor_offset(2) else -1, index.previous_anchor_offset(3) else -1)
   Console.print("{found[0].anchor == mark} {index.count_anchors(0, 3) else -1} {next} {previous}")
   column = index.anchor_position(cursor)?.column else -1
+  kept = copy index
   was_there = index.remove_anchor(mark)
   Console.print("{column} {was_there} {index.anchor_offset(mark) else -1}")
+  index.restore(kept)
+  Console.print("{index.anchor_offset(mark) else -1}")
 }
 END
 
@@ -44,4 +47,5 @@ test "$(stet run src/main.stet)" = "1 10 17
 24 3 8 15
 14 20
 true 2 3 2
-3 true -1"
+3 true -1
+2"
