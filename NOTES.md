@@ -16,7 +16,7 @@ None.
 10. From a place where the cursor can stop, a step one way, if it has an answer, and then a step the other way bring me back.
 11. At every size, a new index needs at most a quarter more than its text, plus 1 MB. One that's loaded in pieces, appended to or typed into needs at most two and a half times its text, plus 1 MB, and never reserves over 70 MB ahead. What it *needs* is the least memory limit that it works under.
 12. A deletion needs at most a quarter more than the index already had, besides what it may reserve ahead. One that leaves under a tenth of the text gives back the unused memory, where that's over 1 MB.
-13. No keystroke waits for a growing text to be moved.
+13. No keystroke waits for a growing text to be moved, even after `restore`.
 
 ## Other rules
 The owner has settled these:
@@ -34,6 +34,7 @@ About the text:
 - A negative column has no offset.
 - An index keeps the tab width that it was made with. To change it, index the text again.
 - Memory that a deletion frees is kept for later edits. It's given back when one edit, even a replacement, leaves under a tenth of the text, and about 1 MB or more is unused.
+- A plain copy of an index leaves out what was reserved ahead. If I edit that copy itself, one edit may move up to 64 MB of it.
 - A text can have up to about 2^32 pages, which is about 16 TB, or half that if edits have left them half full. Indexing or inserting more than that panics.
 
 About steps:
@@ -51,5 +52,6 @@ About anchors:
 - A removed anchor's memory is kept for the next one that's placed, whichever way it leans.
 - A copy of an index has the same anchors under the same handles.
 - `restore` takes an index to a copy that I kept, earlier or later. The text and anchors are then exactly the copy's, so a removed anchor can come back, and nothing else brings one back. The copy is unchanged, and can be used again.
+- `restore` takes no longer than making a copy.
 - `restore` doesn't check that it's given a copy of that index. Given another index, it takes that one's tab width too, and handles aren't detected, as above.
 - One index can have 2^56 anchors placed in it over its life, which would take centuries. Placing another panics.

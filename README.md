@@ -99,6 +99,8 @@ Console.print("{index.size()} {index.anchor_offset(hit) else panic("it's back")}
 
 The text and anchors are then exactly the copy's, under the same handles, so an anchor that you removed since is back. Any other handle that the index has given out names nothing, and none that it gives out later equals an earlier one. You can restore the same copy again.
 
+**A copy shares nothing with its index,** however little has changed. For 300 MB it takes 100 to 120 ms, and as much memory again as the index. `restore` takes the same time, and frees the old text first. A copy leaves out what was reserved ahead, so if you edit the copy itself, one edit may have to move its last 64 MB or less. That took about 1 ms on Linux, and doesn't happen after `restore`.
+
 ## Memory
 What an index *needs* is the least memory limit that it works under, which counts what's reserved and never touched. These leave out anchors, and your own copy of the text.
 
@@ -185,6 +187,7 @@ Only tested:
 - **That the text's tree stays shallow and its pages full enough,** that freed pages are used again or given back, and that typing keeps its caret.
 - **Speed, and answers at full size.** test/full-size.sh takes four texts of 300 MB. In each it checks the cursor through about 500 runs of typing and backspacing, makes 10,000 edits, and then checks the whole text, and 100,000 jumps and about as many steps each way. It also steps over 300 MB of accents. It fails if keystrokes, jumps or steps average over 20 µs. test/growth.sh grows a log to 600 MB, and fails if any one edit takes over 50 ms. test/sitting.sh runs the sitting above, and compares its answers with those that an earlier design gave.
 - **The bounds under "Memory".** test/memory.sh runs under real limits. It makes new indexes of sizes from 0 to 300 MB, and grows about 200 others by pieces of many sizes, at the end, the start or a cursor. It also makes about 400 deletions, and measures what each gives back.
+- **What an undo costs.** test/undo.sh fails if `restore` takes much over twice as long as a copy, and test/memory.sh if it holds a third index or loses what was reserved.
 - **That anchors stay quick.** test/anchors.sh runs the million above and checks where they end up. It fails if a kind of call averages over 100 µs, or if listing them all or deleting the text takes over 2 s. key_tree.tests shifts a tree that's cut off but for one path.
 - **That scan.stet moves an anchor as "Anchors" says,** and that copies are independent. tests/anchoring.tests has cases that were worked out by hand, and compares random sessions with a plain list, some of them with undo and redo.
 - **That scan.stet means what "How it counts" says.** The tests compare the package with answers that were worked out by hand, and with a second plain scan (tests/plain.stet) that goes a character at a time. They use broken UTF-8, random edits and long runs of typing, on tiny chunks and on real ones.

@@ -39,6 +39,11 @@ type Slab {
   // A list may be copied when it grows, and a keystroke can't wait for a long one.
   claim @bytes.size <= 1 << 26 and @marks.size * room <= 1 << 26
 
+inline fn Slab.reserve(edit self, more_pages: Int) {
+  @marks.reserve_exact(more_pages)
+  @bytes.reserve_exact(more_pages * room)
+}
+
 // Their text just fits in 32 huge pages. The allocator keeps smaller blocks when they're freed, and
 // doesn't return them to the system. A jump divides its PageId by this in 32 bits, since with an
 // Int the compiler leaves out some of the versions for AVX-512.
@@ -56,6 +61,29 @@ pub fn Pool.new(layout: Layout) -> Pool {
   claim result.is_sound() and result.layout == layout
 
   Pool { layout }
+}
+
+// Becomes the same as another pool. A plain copy would hold both pools' pages at once, and would
+// leave out the spare ones, so that the last slab would have to move as it filled.
+pub fn Pool.restore(edit self, kept: Pool) {
+  proved require kept.is_sound()
+
+  claim never panics
+  claim identical(self, kept)
+
+  @slabs.clear()
+  var slabs = List<Slab>()
+  for number, slab in kept.slabs {
+    invariant identical(slabs, kept.slabs[..number])
+
+    var copied = Slab {}
+    copied.reserve(slab.marks.size + if number == kept.slabs.size - 1 { kept.spare } else { 0 })
+    copied.marks.extend(slab.marks)
+    copied.bytes.extend(slab.bytes)
+    slabs.push(copied)
+  }
+
+  self = Pool { ..kept, slabs }
 }
 
 pub inline fn Pool.page(self, id: PageId) -> Page {
@@ -275,10 +303,7 @@ fn Pool.grow_by(edit self, count: Int) -> Int {
   held = slab.marks.size
 
   // A slab that's filled at once isn't reserved, so that it gets memory that's already zeroed.
-  if count < held + @spare {
-    slab.marks.reserve_exact(@spare)
-    slab.bytes.reserve_exact(@spare * room)
-  }
+  if count < held + @spare { slab.reserve(@spare) }
 
   slab.marks.grow_by(count, Marks())
   slab.bytes.grow_by(count * room, 0)

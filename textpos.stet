@@ -316,7 +316,7 @@ pub fn TextIndex.restore(edit self, kept: TextIndex) {
   claim never panics
   claim terminates
 
-  @tree = kept.tree
+  @tree.restore(kept.tree)
   @anchors.restore(kept.anchors)
 }
 

@@ -108,6 +108,18 @@ pub fn Tree.new(text: [u8], layout: Layout) -> Tree {
   Tree { pool, root }
 }
 
+pub fn Tree.restore(edit self, kept: Tree) {
+  proved require kept.is_sound()
+
+  claim never panics
+  claim identical(self, kept)
+
+  @pool.restore(kept.pool)
+  @root = kept.root
+  @focus = kept.focus
+  @caret = kept.caret
+}
+
 pub inline fn Tree.size(self) -> Int {
   proved require @has_sound_pages()
 

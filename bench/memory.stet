@@ -194,12 +194,29 @@ fn check_deletions(log: [u8], edit rng: random.Rng) {
   }
 }
 
+// An undo doesn't hold three indexes at once. Nor does it lose what was reserved, which the next
+// edit could only get back by moving a slab.
+fn check_undo(log: [u8], size: Int) {
+  check_under(2 * most_when_new(size) + most_reserved, "undo in {size} bytes", () => {
+    var index = TextIndex(log[..size])
+    index.insert(0, log[..10_000])
+    kept = copy index
+    index.insert(0, log[..10_000])
+    index.restore(kept)
+
+    before = memory_left()
+    index.insert(0, log[..10_000])
+    before - memory_left() < 100_000 and index.size() == kept.size() + 10_000
+  })
+}
+
 fn main() {
   log = line.repeat(300 * mb / line.size)
   var rng = random.new(1)
   check_new_indexes(log, edit rng)
   check_growing_indexes(log, edit rng)
   check_deletions(log, edit rng)
+  for size in [3 * mb, 30 * mb, 300 * mb] { check_undo(log, size) }
   check_indexing_cases(log)
   check_deleting_cases(log)
 }
