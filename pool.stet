@@ -74,8 +74,6 @@ pub fn Pool.restore(edit self, kept: Pool) {
   @slabs.clear()
   var slabs = List<Slab>()
   for number, slab in kept.slabs {
-    invariant identical(slabs, kept.slabs[..number])
-
     var copied = Slab {}
     copied.reserve(slab.marks.size + if number == kept.slabs.size - 1 { kept.spare } else { 0 })
     copied.marks.extend(slab.marks)
@@ -212,7 +210,6 @@ fn Pool.add_run(edit self, text: Pieces, count: Int, edit leaves: List<Leaf>) {
 
   done = leaves.size
   (first, end) = @claim_run(count - done)
-  spec claimed = self
   edit slab = @slabs[first / slab_pages]
   from = first % slab_pages
   to = from + end - first
@@ -221,7 +218,6 @@ fn Pool.add_run(edit self, text: Pieces, count: Int, edit leaves: List<Leaf>) {
     @is_used(id) and @text_at(id) == text.page_text(done + id - first, @layout)
   }
 
-  proof others_are_kept(claimed, self, first, end)
   for id in first..end {
     invariant leaves.size == done + id - first and leaves[..done] == old leaves
     invariant every k in done..leaves.size {

@@ -12,7 +12,6 @@ fn Tree.splice(edit self, start: Int, end: Int, bytes: [u8]) {
 
   // This leaves out the new bytes, since `splice_with_neighbors` may be holding a copy of them.
   @pool.budget_for(@size())
-  proof replacing_within(old @pool, @pool, @pages(), [], [], [])
 
   top = replace(edit @root, empty_node(proof_only(@root.height)))
   proof pages_are_below(:node(top))

@@ -127,21 +127,6 @@ spec fn Pool.keeps_others(self, earlier: Pool, first: Int, end: Int) -> Bool {
   }
 }
 
-proof fn others_are_kept(earlier: Pool, later: Pool, first: Int, end: Int) {
-  require earlier.is_sound(), later.is_sound(), later.layout == earlier.layout
-  require later.unused.size <= earlier.unused.size,
-    later.unused == earlier.unused[..later.unused.size]
-  require every id in 0..max_pages {
-    first <= id < end
-      or not earlier.has_page(id)
-      or (later.has_page(id)
-        and later.marks_of(id) == earlier.marks_of(id)
-        and later.room_of(id) == earlier.room_of(id))
-  }
-
-  claim later.keeps_others(earlier, first, end)
-}
-
 pub proof fn Pool.holds_each(self, a: [Handle], b: [Handle]) {
   require @holds_all(a + b)
 
