@@ -178,7 +178,7 @@ Where the proofs stop:
 - Indexing or editing panics if a text runs out of ids for its pages, which takes over 4.2 billion of them (about 16 TB), and placing an anchor panics once 2^56 have been placed in one index. An edit or a list of anchors also recurses for each level of a tree, and isn't proved to fit on the stack. That ordinary use meets none of these is only tested.
 - The code and the plain scan both take `unicode.char_width` and UTF-8 decoding from Stet's library. The proofs assume that library's claims, that work on several cores gives a plain loop's result, and that the helpers which the claims call return.
 - The tables of characters whose widths are guessed aren't proved to be made correctly. The build tries every character that they let through, and stops if one is wrong.
-- The compiler still keeps its run-time checks, and `stet add` tells a caller of about 350 guards that could panic, 14 calls of `panic` and 9 loops that may not end. It counts without the claims, which rule out all but what's listed here.
+- The compiler still keeps its run-time checks, and `stet add` tells a caller of about 360 guards that could panic, 14 calls of `panic` and 9 loops that may not end. It counts without the claims, which rule out all but what's listed here.
 - The first `stet prove` of a program that uses the package proves much of the package again, which takes up to about two minutes. `stet build` doesn't. slow/importer.sh tries that, and the gate doesn't run it.
 
 Only tested:
