@@ -1,7 +1,7 @@
 # Notes
 
 ## Open questions
-None.
+1. Does rule 13 cover a plain copy that I edit without `restore`? I took it not to. Such a copy leaves out what was reserved ahead, so one edit may move up to 64 MB of it, which took about 1 ms. Ruling that out would have every copy hold the reserved memory too.
 
 ## Rules that must always hold
 1. Every answer is the one that a plain scan from the start of the text would give, however many edits came before.
@@ -34,7 +34,6 @@ About the text:
 - A negative column has no offset.
 - An index keeps the tab width that it was made with. To change it, index the text again.
 - Memory that a deletion frees is kept for later edits. It's given back when one edit, even a replacement, leaves under a tenth of the text, and about 1 MB or more is unused.
-- A plain copy of an index leaves out what was reserved ahead. If I edit that copy itself, one edit may move up to 64 MB of it.
 - A text can have up to about 2^32 pages, which is about 16 TB, or half that if edits have left them half full. Indexing or inserting more than that panics.
 
 About steps:
