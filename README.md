@@ -37,8 +37,8 @@ A question about something outside the text returns none, and an edit outside it
 
 ## How it counts
 - Offsets, lines and columns start at 0, and a range leaves out its `end`.
-- A line ends at LF or CR LF. There's always one more line than there are LFs.
-- A tab reaches to the next tab stop. Any other character is as wide as `unicode.char_width` says: 2 for East Asian wide characters and most emoji, 0 for accents and other marks that take no space, for control characters and for most format characters, and otherwise 1. So a mark that does take space, such as Hindi's ा, is 1 wide, and a jump can land just before it. Each is measured alone, so an emoji that's joined from several is as wide as all its parts.
+- A line ends at LF or CR LF, and a CR by itself ends none. There's always one more line than there are LFs.
+- A tab reaches to the next tab stop. Any other character is as wide as `unicode.char_width` says: 2 for East Asian wide characters and most emoji, 0 for accents and other marks that take no space, for control characters and for most format characters, and otherwise 1. So a mark that does take space, such as Hindi's ा, is 1 wide, and a jump can land just before it. Each is measured alone, so an emoji that's joined from several is as wide as all its parts, and a jump can land inside it, or inside a flag.
 - A byte that isn't part of valid UTF-8 is kept, and is 1 wide.
 - A column inside a tab or a wide character gives that character's start, and one past the end of a line gives that line's end. An offset inside a character has that character's position.
 - The cursor can stop just where a jump can land: at a line's end, and before a tab, a character that has width or a byte that isn't valid UTF-8. So a step crosses one of those, or one LF or CR LF, and passes over whatever has no width, such as an accent or a CR by itself. If the text begins with a byte order mark, the first stop is after it. A step may start from any offset from 0 to `size()`, even inside a character.
@@ -97,9 +97,9 @@ index.restore(after)  // Redo.
 Console.print("{index.size()} {index.anchor_offset(hit) else panic("it's back")}")  // 15 6
 ```
 
-The text and anchors are then exactly the copy's, under the same handles, so an anchor that you removed since is back. Any other handle that the index has given out names nothing, and none that it gives out later equals an earlier one. You can restore the same copy again.
+The text and anchors are then exactly the copy's, under the same handles, so an anchor that you removed since is back. Any other handle that the index has given out names nothing, and none that it gives out later equals an earlier one. The copy is unchanged, so you can restore it again.
 
-**A copy shares nothing with its index,** however little has changed. For 300 MB it takes 100 to 120 ms, and as much memory again as the index. `restore` takes the same time, and frees the old text first. A copy leaves out what was reserved ahead, so if you edit the copy itself, one edit may have to move its last 64 MB or less. That took about 1 ms on Linux, and doesn't happen after `restore`.
+**A copy shares nothing with its index,** however little has changed. For 300 MB it takes 100 to 120 ms, and as much memory again as the index. `restore` takes no longer, and frees the old text first. A copy leaves out what was reserved ahead, so if you edit the copy itself, one edit may have to move its last 64 MB or less. That took about 1 ms on Linux, and doesn't happen after `restore`.
 
 ## Memory
 What an index *needs* is the least memory limit that it works under, which counts what's reserved and never touched. These leave out anchors, and your own copy of the text.
@@ -154,7 +154,7 @@ A step from a random offset in 300 MB takes 0.4 to 1.5 µs, and about 1.5 µs if
 | List them all | 76,000 | 760,000 |
 | Delete the whole text | 30,000 | 300,000 |
 
-A million anchors take 48 MB, besides 16 bytes for each handle that you keep. A removed one takes 8 bytes more, until the next one that's placed uses its memory again. That memory is kept for as long as the index is.
+A million anchors take 48 MB, besides 16 bytes for each handle that you keep. A removed one takes 8 bytes more, until the next one that's placed uses its memory again, whichever way that leans. That memory is kept for as long as the index is.
 
 ## What's proved, and what's tested
 The claims are on the calls in textpos.stet. They compare each with the plain scan in scan.stet, which goes a byte at a time from the start of the text and knows nothing of chunks or pages. That file also says how an anchor is moved by hand. Those two files, and `is_in_order` in anchors.stet, are all that you need to read, and proofs/ has the lemmas.
@@ -175,7 +175,7 @@ Where the proofs stop:
 - **A tab width outside 1 to 65,535 panics.** Check one that comes from a user with `textpos.TabWidth.of(n)`, which gives none for it.
 - **The rules for anchors are about one index and the handles that it gave out.** They don't cover a handle from another index or from a copy in which you placed anchors separately, or overwriting an index with a copy. After `index = kept`, a handle that's newer than the copy can name the next anchor that you place, and `remove_anchor` would then remove that one.
 - No call's time is proved, nor how much memory an index takes in all. A call may still run out of memory.
-- Indexing or editing panics if a text runs out of ids for its pages, which takes over 4.2 billion of them (about 16 TB), and placing an anchor panics once 2^56 have been placed in one index. An edit or a list of anchors also recurses for each level of a tree, and isn't proved to fit on the stack. That ordinary use meets none of these is only tested.
+- Indexing or editing panics if a text runs out of ids for its pages, which takes over 4.2 billion of them (about 16 TB, or half that if edits have left them half full), and placing an anchor panics once 2^56 have been placed in one index. An edit or a list of anchors also recurses for each level of a tree, and isn't proved to fit on the stack. That ordinary use meets none of these is only tested.
 - The code and the plain scan both take `unicode.char_width` and UTF-8 decoding from Stet's library. The proofs assume that library's claims, that work on several cores gives a plain loop's result, and that the helpers which the claims call return.
 - The tables of characters whose widths are guessed aren't proved to be made correctly. The build tries every character that they let through, and stops if one is wrong.
 - The compiler still keeps its run-time checks, and `stet add` tells a caller of about 360 guards that could panic, 14 calls of `panic` and 9 loops that may not end. It counts without the claims, which rule out all but what's listed here.
