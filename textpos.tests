@@ -77,6 +77,12 @@ test "the widest tabs can fill many pages, through edits" {
   }
 }
 
+test "a tab width is from 1 to 65,535" {
+  expect TabWidth.of(0) is none and TabWidth.of(65_536) is none
+  expect TabWidth.of(1) == 1 and TabWidth.of(65_535) == 65_535
+  expect TextIndex("a\t\tb", tab_width: 1).position_of(3) == at(0, 3)
+}
+
 test "there's no answer for what's outside the text" {
   index = TextIndex("a\nb")
   outside = each(Int.min_value(), -1, 4, Int.max_value())
@@ -101,6 +107,32 @@ test "answers follow insertions, deletions and replacements" {
   expect index.position_of(5) == at(1, 4) and index.line_count() == 2
   index.delete(0, 4)
   expect contents(index) == "\tc".bytes and index.line_count() == 1
+}
+
+test "the tab width outlasts a deletion that indexes the text again" {
+  var index = TextIndex("x".repeat(1_200_000) + "\tb", tab_width: 5)
+  index.delete(0, 1_199_998)
+  expect index.size() == 4
+  expect index.position_of(3) == at(0, 5) and index.offset_of(at(0, 4)) == 2
+}
+
+test "typing carries on from where it was when the restored copy was kept" {
+  var index = TextIndex("a\tb", tab_width: 4)
+  index.insert(1, "x")
+  kept = copy index
+  index.insert(2, "yz")
+  expect index.position_of(5) == at(0, 8)
+  index.restore(kept)
+  expect index.position_of(3) == at(0, 4)
+  index.insert(2, "日")
+  expect index.size() == 7
+  expect index.position_of(5) == at(0, 4) and index.position_of(6) == at(0, 8)
+}
+
+test "restoring another index takes its text and its tab width" {
+  var index = TextIndex("xyz", tab_width: 4)
+  index.restore(TextIndex("a\tb", tab_width: 8))
+  expect contents(index) == "a\tb".bytes and index.position_of(2) == at(0, 8)
 }
 
 test "an edit outside the text is refused, and changes nothing" {

@@ -50,6 +50,16 @@ test "leans only matter strictly inside what's removed, and outlast the whole te
   expect offsets(index, [a, b, c, d, e]) == [2, 2, 0, 0, 0]
 }
 
+test "inserting nothing moves no anchor, but replacing a text with itself does" {
+  var index = TextIndex("abc")
+  a = index.place_anchor(1, :left)
+  b = index.place_anchor(1, :right)
+  index.insert(1, "")
+  expect offsets(index, [a, b]) == [1, 1]
+  index.replace(0, 3, "abc")
+  expect offsets(index, [a, b]) == [0, 3]
+}
+
 test "an anchor inside a character or a CR LF isn't rounded" {
   var index = TextIndex("a\r", tab_width: 4)
   a = index.place_anchor(2)
@@ -122,6 +132,19 @@ test "an undo brings back the copy's text and anchors, and no others" {
   expect index.anchor_offset(h) is none and index.anchor_position(h) is none and h != b
   expect not index.remove_anchor(h)
   expect listed(index, 0, 13) == [(a, 0), (b, 8)]
+}
+
+test "an undo brings back a log that was wholly deleted, with its anchor and its lean" {
+  var index = TextIndex(("x".repeat(49) + "\n").repeat(40_000), tab_width: 8)
+  a = index.place_anchor(1_000_000, :right)
+  kept = copy index
+  index.delete(0, index.size())
+  expect index.anchor_offset(a) == 0
+  index.restore(kept)
+  expect index.line_count() == 40_001
+  expect index.anchor_offset(a) == 1_000_000 and index.anchor_position(a) == at(20_000, 0)
+  index.insert(1_000_000, "\t")
+  expect index.anchor_offset(a) == 1_000_001 and index.anchor_position(a) == at(20_000, 8)
 }
 
 test "no handle is given out twice, through undo and redo" {

@@ -1,5 +1,5 @@
 import random
-import textpos { TextIndex }
+import textpos { Position, TextIndex }
 import ./samples { Style }
 
 // Lists where steps right go, until one has no answer.
@@ -53,6 +53,13 @@ test "each part of a joined emoji is a step" {
   expect steps_left(index, 12) == [11, 7, 0]
 }
 
+test "a vowel sign that takes space is a step, and so is each half of a flag" {
+  index = TextIndex("\u{915}\u{93e}\u{1f1eb}\u{1f1f7}")
+  expect steps_right(index, 0) == [3, 6, 10, 14]
+  expect index.position_of(6) == Position { line: 0, column: 2 }
+  expect index.offset_of(Position { line: 0, column: 1 }) == 3
+}
+
 test "there's no step in an empty text, or from outside a text" {
   (empty, index) = (TextIndex("", tab_width: 4), TextIndex("abc", tab_width: 4))
   outside = each(Int.min_value(), -1, 4, Int.max_value())
@@ -64,6 +71,15 @@ test "a CR LF is one step, and a CR by itself is passed over" {
   index = TextIndex("a\r\nb\r\r\n\rc\r")
   expect steps_right(index, 0) == [1, 3, 5, 8, 10] and index.step_right(2) == 3
   expect steps_left(index, 10) == [8, 5, 3, 1, 0] and index.step_left(2) == 1
+}
+
+test "an edit can join a CR to an LF, and part them again" {
+  var index = TextIndex("a\rx\nb")
+  expect index.line_end(0) == 3 and index.step_right(0) == 2
+  index.delete(2, 3)
+  expect index.line_end(0) == 1 and steps_right(index, 0) == [1, 3, 4]
+  index.insert(2, "y")
+  expect index.line_end(0) == 3
 }
 
 test "a line with no width has one stop, at its end" {
