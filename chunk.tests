@@ -1,7 +1,7 @@
 import random
 import ./summary { Cursor }
-import ./tests/plain
-import ./tests/samples { Style }
+import ./test/plain
+import ./test/samples { Style }
 import ./widths
 
 // Puts text in blocks, after `margin` bytes that aren't part of the chunk, and before a few more.

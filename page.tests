@@ -1,7 +1,7 @@
 import random
 import ./summary { Cursor }
-import ./tests/plain
-import ./tests/samples { Style }
+import ./test/plain
+import ./test/samples { Style }
 
 type Sizes { tab_width: Int, chunk_size: Int } where 1 <= tab_width <= 9 and 12 <= chunk_size <= 70
 

@@ -1,6 +1,6 @@
 import random
-import ./tests/plain
-import ./tests/samples { Style }
+import ./test/plain
+import ./test/samples { Style }
 
 fn at(line: Int, column: Int) -> Position { Position { line, column } }
 

@@ -3,8 +3,8 @@ import random
 import ./page { Layout }
 import ./pool { Handle, PageId, Pool }
 import ./summary { Cursor, TabWidth }
-import ./tests/plain
-import ./tests/samples { Style }
+import ./test/plain
+import ./test/samples { Style }
 import ./widths
 
 // With these, a few hundred bytes make a tree of several levels.

@@ -1,6 +1,6 @@
 import random
-import ./tests/plain
-import ./tests/samples
+import ./test/plain
+import ./test/samples
 
 // Returns whether `measure` agrees with a plain scan, and only regular blocks are called regular.
 fn is_measured_plainly(text: [u8]) -> Bool {

@@ -1,7 +1,7 @@
 // Times the package on huge texts, and checks the edited text and its answers against a plain scan.
 import random
 import textpos { Position, TextIndex }
-import ../tests/plain
+import ../test/plain
 import ./texts { Kind }
 
 const edit_count = 10_000
