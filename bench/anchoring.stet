@@ -2,7 +2,7 @@
 // that each kind of call takes, and panics if an anchor isn't where it should be.
 import random
 import textpos { Anchor, Lean, TextIndex }
-import ./sitting_texts
+import ./texts
 
 const text_size = 300_000_000
 const letters = 100_000
@@ -112,7 +112,7 @@ fn main() -> u8 {
   }
 
   var rng = random.new(1)
-  index = TextIndex(sitting_texts.make(:log, text_size, edit rng), tab_width: 4)
+  index = TextIndex(texts.make(:log, text_size, edit rng), tab_width: 4)
   var run = Run { index, rng }
   timed("type-without", letters, i => run.index.insert(150 + i, "x"))
   run.index.delete(150, 150 + letters)

@@ -1,14 +1,13 @@
 // Follows a log that grows by one short line at a time, and prints how many milliseconds the
 // slowest of those edits took. An average would hide one that waits for the whole text.
 import textpos { TextIndex }
-
-const line = "2027-01-06T09:00:00Z\tINFO\tworker-7\trequest served\n"
+import ./texts { fixed_line }
 
 fn slowest_append(first_size: Int, last_size: Int) -> Duration {
-  var index = TextIndex(line.repeat(first_size / line.size)), slowest = 0s
+  var index = TextIndex(fixed_line.repeat(first_size / fixed_line.size)), slowest = 0s
   while index.size() < last_size {
     start = Clock.monotonic()
-    index.insert(index.size(), line)
+    index.insert(index.size(), fixed_line)
     slowest = max(slowest, Clock.monotonic() - start)
   }
 

@@ -4,6 +4,7 @@ import textpos { Position, TextIndex }
 import ../test/plain
 import ./texts { Kind }
 
+const kinds: List<Kind> = [:mixed_log, :one_line_of_tabs, :one_line_of_wide, :blank_lines]
 const edit_count = 10_000
 const jump_count = 100_000
 const run_count = 500
@@ -207,7 +208,7 @@ fn main() -> u8 {
     }
   }
 
-  for kind in Kind.all { run(kind, megabytes) }
+  for kind in kinds { run(kind, megabytes) }
   run_long_steps(megabytes)
   Console.print("Every answer that was checked matches a plain scan.")
   0

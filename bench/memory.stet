@@ -5,8 +5,8 @@ import random
 import runtime
 import tasks
 import textpos { Position, TabWidth, TextIndex }
+import ./texts { appended, fixed_line }
 
-const line = "2027-01-06T09:00:00Z\tINFO\tworker-7\trequest served\n"
 const mb = 1_000_000
 
 // A check ran out of memory, or got a wrong answer.
@@ -30,12 +30,6 @@ fn check_under<E: Copy>(limit: Int, what: Str, work: concurrent fn() -> Bool fai
   }
 }
 
-fn appended(text: [u8], piece_size: Int) -> TextIndex {
-  var index = TextIndex("")
-  for piece in text.chunks(piece_size) { index.insert(index.size(), piece) }
-  index
-}
-
 fn check_indexing_cases(log: [u8]) {
   check_under(6 * mb, "index 4 MB", () => TextIndex(log[..4 * mb]).line_count() == 80_001)
   check_under(85 * mb, "index 67 MB", () => TextIndex(log[..67 * mb]).line_count() == 1_340_001)
@@ -49,7 +43,7 @@ fn check_indexing_cases(log: [u8]) {
   })
 
   check_under(26 * mb, "append 200,000 lines", () => {
-    appended(log[..200_000 * line.size], line.size).line_count() == 200_001
+    appended(log[..200_000 * fixed_line.size], fixed_line.size).line_count() == 200_001
   })
 
   check_under(400 * mb, "load 300 MB in pieces", () => {
@@ -211,7 +205,7 @@ fn check_undo(log: [u8], size: Int) {
 }
 
 fn main() {
-  log = line.repeat(300 * mb / line.size)
+  log = fixed_line.repeat(300 * mb / fixed_line.size)
   var rng = random.new(1)
   check_new_indexes(log, edit rng)
   check_growing_indexes(log, edit rng)

@@ -2,7 +2,7 @@
 // and a digest of the answers, so that two builds can be compared.
 import random
 import textpos { Position, TabWidth, TextIndex }
-import ./sitting_texts { Kind }
+import ./texts { Kind }
 
 const piece_size = 64 * 1024
 const screen_lines = 50
@@ -86,12 +86,6 @@ fn Sitting.draw_screen(edit self) {
   }
 }
 
-fn appended(text: [u8], tab_width: TabWidth) -> TextIndex {
-  var index = TextIndex("", tab_width)
-  for piece in text.chunks(piece_size) { index.insert(index.size(), piece) }
-  index
-}
-
 fn timed<R, E>(what: Str, edit report: Text, work: fn() -> R fails E) -> R fails E {
   start = Clock.monotonic()
   answer = work()
@@ -103,14 +97,14 @@ fn timed<R, E>(what: Str, edit report: Text, work: fn() -> R fails E) -> R fails
 fn run(kind: Kind, tab_width: TabWidth, size: Int) {
   million = 1_000_000
   var rng = random.new(1), report = ""
-  text = sitting_texts.make(kind, size, edit rng)
-  keys = List.filled_by(4096, _ => sitting_texts.key(kind, edit rng))
+  text = texts.make(kind, size, edit rng)
+  keys = List.filled_by(4096, _ => texts.key(kind, edit rng))
   lines = List.filled_by(4096, i => "{i}\t" + "done ".repeat(rng.between(1, 6)) + "\n")
 
   start = Clock.monotonic()
   line_count = timed("whole", edit report, () => TextIndex(text, tab_width)).line_count()
   var sitting = Sitting {
-    index: timed("pieces", edit report, () => appended(text, tab_width)),
+    index: timed("pieces", edit report, () => texts.appended(text, piece_size, tab_width)),
     rng,
   }
 
@@ -142,7 +136,7 @@ fn run(kind: Kind, tab_width: TabWidth, size: Int) {
 
 fn main() -> u8 {
   match Env.args() {
-    [] => for kind in Kind.all {
+    [] => for kind in [Kind.log, :fields, :prose] {
       for tab_width in [4, 8] { run(kind, tab_width, 300_000_000) }
     }
     [name, width, bytes]

@@ -1,15 +1,9 @@
 // Prints how many microseconds it takes to copy an index of a log, and to restore that copy. Each
 // is the quickest of several tries, and includes freeing the index that it replaces.
-import textpos { TextIndex }
-
-const line = "2027-01-06T09:00:00Z\tINFO\tworker-7\trequest served\n"
+import ./texts { fixed_line }
 
 fn run(size: Int) {
-  var index = TextIndex("")
-  for piece in line.repeat(size / line.size).bytes.chunks(50_000) {
-    index.insert(index.size(), piece)
-  }
-
+  var index = texts.appended(fixed_line.repeat(size / fixed_line.size), 50_000)
   var kept = copy index, copying = forever, restoring = forever
   for _ in 0..7 {
     start = Clock.monotonic()
