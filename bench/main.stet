@@ -1,13 +1,21 @@
 // Times the package on huge texts, and checks the edited text and its answers against a plain scan.
+// It fails if an answer is wrong, or a kind of call is over its limit.
 import random
 import textpos { Position, TextIndex }
 import ../test/plain
 import ./texts { Kind }
+import ./timing { timed }
 
 const kinds: List<Kind> = [:mixed_log, :one_line_of_tabs, :one_line_of_wide, :blank_lines]
 const edit_count = 10_000
 const jump_count = 100_000
 const run_count = 500
+
+// These leave room for a slow machine. An edit, a jump or a step that scanned the text, or its one
+// enormous line, would still be far over.
+const call_limit = 20us
+const scattered_edit_limit = 200us
+const indexing_limit_per_megabyte = 50ms
 
 // Not a power of two, so that tab stops take the slower path.
 const tab_width = 6
@@ -112,30 +120,22 @@ fn check(index: TextIndex, text: [u8], edit rng: random.Rng) {
   }
 }
 
-fn timed<R, E>(what: Str, count: Int, work: fn() -> R fails E) -> R fails E {
-  start = Clock.monotonic()
-  answer = work()
-  micros = F64((Clock.monotonic() - start).micros())
-  each = if count > 1 { "{(micros / F64(count)).to_fixed(2).pad_start(8)} us each" } else { "" }
-  Console.print("  {what.pad_end(28)}{(micros / 1000.0).to_fixed(0).pad_start(6)} ms{each}")
-  answer
-}
-
 fn run(kind: Kind, megabytes: Int) {
   Console.print("{kind.name}, {megabytes} MB")
   var rng = random.new(1)
   text = texts.make(kind, megabytes * 1_000_000, edit rng)
-  var index = timed("index", 1, () => TextIndex(text, tab_width))
+  indexing_limit = indexing_limit_per_megabyte * megabytes
+  var index = timed("index", 1, indexing_limit, () => TextIndex(text, tab_width))
   typed_text = check_typing(edit index, text, kind, edit rng)
 
   (edits, expected) = plan_edits(typed_text, kind, edit rng)
-  timed("{edit_count} scattered edits", edit_count, () => {
+  timed("{edit_count} scattered edits", edit_count, scattered_edit_limit, () => {
     for change in edits { index.replace(change.start, change.end, change.bytes) }
   })
 
   // These keystrokes and the cut below are undone, so they leave the expected text alone.
   middle = index.size() / 2
-  timed("{edit_count} keys, with cursor", edit_count, () => {
+  timed("{edit_count} keys, with cursor", edit_count, call_limit, () => {
     for typed in 0..edit_count {
       index.insert(middle + typed, "k")
       if index.position_of(middle + typed + 1) is none { fail Mismatch { what: "the size" } }
@@ -143,33 +143,33 @@ fn run(kind: Kind, megabytes: Int) {
   })
 
   index.delete(middle, middle + edit_count)
-  timed("cut and paste half", 1, () => {
+  timed("cut and paste half", 1, forever, () => {
     (start, end) = (middle / 2, middle / 2 + middle)
     clipboard = index.slice(start, end) else fail Mismatch { what: "the size" }
     index.delete(start, end)
     index.insert(start, clipboard)
   })
 
-  var positions = timed("{jump_count} offsets", jump_count, () => {
+  var positions = timed("{jump_count} offsets", jump_count, call_limit, () => {
     List.filled_by(jump_count, _ => index.position_of(rng.below(index.size()))
       else fail Mismatch { what: "the size" })
   })
 
   rng.shuffle(edit positions)
-  timed("{jump_count} positions", jump_count, () => {
+  timed("{jump_count} positions", jump_count, call_limit, () => {
     if positions.any(position => index.offset_of(position) is none) {
       fail Mismatch { what: "the line count" }
     }
   })
 
-  timed("{jump_count} steps right", jump_count, () => {
+  timed("{jump_count} steps right", jump_count, call_limit, () => {
     for _ in 0..jump_count {
       if index.step_right(rng.below(index.size())) is none { fail Mismatch { what: "a step" } }
     }
   })
 
   first_stop = index.offset_of(Position { line: 0, column: 0 }) else panic("there's a line 0")
-  timed("{jump_count} steps left", jump_count, () => {
+  timed("{jump_count} steps left", jump_count, call_limit, () => {
     for _ in 0..jump_count {
       offset = index.size() - rng.below(index.size() - first_stop)
       if index.step_left(offset) is none { fail Mismatch { what: "a step" } }
@@ -185,13 +185,13 @@ fn run_long_steps(megabytes: Int) {
   var rng = random.new(1)
   index = TextIndex("e" + "\u{301}".repeat(megabytes * 500_000) + "!")
   last = index.size() - 1
-  timed("{jump_count} steps right", jump_count, () => {
+  timed("{jump_count} steps right", jump_count, call_limit, () => {
     for _ in 0..jump_count {
       if index.step_right(rng.below(last)) != last { fail Mismatch { what: "a long step right" } }
     }
   })
 
-  timed("{jump_count} steps left", jump_count, () => {
+  timed("{jump_count} steps left", jump_count, call_limit, () => {
     for _ in 0..jump_count {
       if index.step_left(1 + rng.below(last)) != 0 { fail Mismatch { what: "a long step left" } }
     }

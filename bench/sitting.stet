@@ -1,8 +1,9 @@
-// Times an editor's long sitting with a huge text. It prints the milliseconds that each part takes,
-// and a digest of the answers, so that two builds can be compared.
+// Times an editor's long sitting with a huge text. It prints how long each part takes, and a
+// digest of the answers, so that two builds can be compared.
 import random
 import textpos { Position, TabWidth, TextIndex }
 import ./texts { Kind }
+import ./timing { timed }
 
 const piece_size = 64 * 1024
 const screen_lines = 50
@@ -86,52 +87,45 @@ fn Sitting.draw_screen(edit self) {
   }
 }
 
-fn timed<R, E>(what: Str, edit report: Text, work: fn() -> R fails E) -> R fails E {
-  start = Clock.monotonic()
-  answer = work()
-  millis = (Clock.monotonic() - start).ms()
-  report.add(" {what} " + "{millis}".pad_end(4))
-  answer
-}
-
 fn run(kind: Kind, tab_width: TabWidth, size: Int) {
+  Console.print("{kind.name}, tab width {tab_width}")
   million = 1_000_000
-  var rng = random.new(1), report = ""
+  var rng = random.new(1)
   text = texts.make(kind, size, edit rng)
   keys = List.filled_by(4096, _ => texts.key(kind, edit rng))
   lines = List.filled_by(4096, i => "{i}\t" + "done ".repeat(rng.between(1, 6)) + "\n")
 
   start = Clock.monotonic()
-  line_count = timed("whole", edit report, () => TextIndex(text, tab_width)).line_count()
+  line_count = timed("whole", 1, forever, () => TextIndex(text, tab_width)).line_count()
   var sitting = Sitting {
-    index: timed("pieces", edit report, () => texts.appended(text, piece_size, tab_width)),
+    index: timed("pieces", 1, forever, () => texts.appended(text, piece_size, tab_width)),
     rng,
   }
 
   sitting.note(line_count)
-  timed("keys", edit report, () => sitting.type_in_bursts(keys, million))
-  timed("pastes", edit report, () => sitting.cut_and_paste(10_000))
-  positions = timed("offsets", edit report, () => {
+  timed("keys", million, forever, () => sitting.type_in_bursts(keys, million))
+  timed("pastes", 10_000, forever, () => sitting.cut_and_paste(10_000))
+  positions = timed("offsets", million, forever, () => {
     List.filled_by(million, _ => sitting.note_position(sitting.any_offset()))
   })
 
-  timed("positions", edit report, () => {
+  timed("positions", million, forever, () => {
     for position in positions { sitting.note(sitting.index.offset_of(position)) }
   })
 
-  timed("screens", edit report, () => {
+  timed("screens", 20_000, forever, () => {
     for _ in 0..20_000 { sitting.draw_screen() }
   })
 
-  timed("lines", edit report, () => {
+  timed("lines", million, forever, () => {
     for i in 0..million {
       sitting.index.insert(sitting.index.size(), lines[i % lines.size])
     }
   })
 
   sitting.note_position(sitting.index.size())
-  total = (Clock.monotonic() - start).ms()
-  Console.print("{kind.name.pad_end(6)} {tab_width}:{report} total {total} digest {sitting.digest}")
+  Console.print("  total {(Clock.monotonic() - start).ms()} ms")
+  Console.print("  digest {sitting.digest}")
 }
 
 fn main() -> u8 {

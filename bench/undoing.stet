@@ -1,6 +1,8 @@
-// Prints how many microseconds it takes to copy an index of a log, and to restore that copy. Each
-// is the quickest of several tries, and includes freeing the index that it replaces.
+// Prints how long it takes to copy an index of a log, and to restore that copy, and fails if that's
+// much longer. Each is the quickest of several tries, and includes freeing the index that it
+// replaces.
 import ./texts { fixed_line }
+import ./timing { TooSlow }
 
 fn run(size: Int) {
   var index = texts.appended(fixed_line.repeat(size / fixed_line.size), 50_000)
@@ -17,7 +19,9 @@ fn run(size: Int) {
     if index.size() != kept.size() { panic("the edit wasn't undone") }
   }
 
-  Console.print("{index.size()} bytes: copy {copying.micros()} restore {restoring.micros()}")
+  Console.print("{index.size()} bytes: copy {copying}, restore {restoring}")
+  limit = copying * 2 + 5ms  // This leaves room for a busy machine.
+  if restoring > limit { fail TooSlow { what: "restore", took: restoring, limit } }
 }
 
 fn main() {
