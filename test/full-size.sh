@@ -5,5 +5,5 @@ set -e
 work=$(mktemp -d)
 trap 'rm -rf "$work"' EXIT
 
-stet build bench/main.stet -o "$work/bench"
-"$work/bench" 300
+stet build bench/full_size.stet -o "$work/full_size"
+"$work/full_size" 300

@@ -4,5 +4,5 @@ set -e
 work=$(mktemp -d)
 trap 'rm -rf "$work"' EXIT
 
-stet build bench/memory.stet -o "$work/memory"
-"$work/memory"
+stet build memory/check_bounds.stet -o "$work/check_bounds"
+"$work/check_bounds"

@@ -5,7 +5,7 @@ import random
 import runtime
 import tasks
 import textpos { Position, TabWidth, TextIndex }
-import ./texts { appended, fixed_line }
+import ../bench/texts { appended, fixed_line }
 
 const mb = 1_000_000
 

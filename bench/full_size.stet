@@ -203,7 +203,7 @@ fn main() -> u8 {
     [] => 300
     [size] if size.to_int() is some(n) and 1 <= n <= 100_000 => n
     else => {
-      Log.line("usage: bench [MEGABYTES]")
+      Log.line("usage: full_size [MEGABYTES]")
       return 2
     }
   }
