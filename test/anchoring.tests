@@ -224,103 +224,122 @@ test "ties are in the order placed, even where a removed anchor's memory is used
   expect listed(index, 1, 1) == [(b, 1), (c, 1)]
 }
 
-data Kept { anchor: Anchor, offset: Int, lean: Lean }
+// The rest compares random sessions with a plain model.
 
-// Compares each search with one through `kept`, which is in the order placed.
-fn expect_found(index: TextIndex, kept: [Kept], first: Int, last: Int) {
-  inside = kept.filter(one => first <= one.offset <= last).sorted_by(one => one.offset)
+data ModelAnchor { anchor: Anchor, offset: Int, lean: Lean }
+
+// What an index should hold, with its anchors in the order placed.
+data Model { text: List<u8>, anchors: List<ModelAnchor> = [] }
+
+fn Model.replace(edit self, start: Int, end: Int, added: [u8]) {
+  @text.replace_range(start, end, copy added)
+  for edit one in @anchors {
+    one.offset = plain.moved(one.offset, one.lean is :right, start, end, added.size)
+  }
+}
+
+fn Model.offset_of(self, anchor: Anchor) -> Int? {
+  @anchors.first_where(one => one.anchor == anchor)?.offset
+}
+
+// Compares each of an index's searches with one through the model's list.
+fn Model.check_searches(self, index: TextIndex, first: Int, last: Int) {
+  inside = @anchors.filter(one => first <= one.offset <= last).sorted_by(one => one.offset)
   expect listed(index, first, last) == inside.map(one => (one.anchor, one.offset))
   expect index.count_anchors(first, last) == inside.size
 
-  all = kept.map(one => one.offset)
+  all = @anchors.map(one => one.offset)
   expect index.next_anchor_offset(first) == all.filter(offset => offset > first).min()
   expect index.previous_anchor_offset(last) == all.filter(offset => offset < last).max()
+}
+
+type Action =
+  | place
+  | remove              // An anchor that's there.
+  | remove_any          // Any handle that was ever given out.
+  | replace_up_to(Int)  // About this many bytes, by about as many. Half of these remove nothing.
+  | replace_any
+  | keep_copy
+  | restore
+
+type Session {
+  index: TextIndex,
+  model: Model,
+  kept: List<(TextIndex, Model)>,
+  given: List<Anchor> = [],
+}
+
+fn Session.act(edit self, action: Action, edit rng: random.Rng) {
+  size = @model.text.size
+  start = rng.below(size + 1)
+  match action {
+    :place => @place(start, Lean.all[rng.below(2)])
+    :remove => if rng.choice(@model.anchors) is some(one) { @remove(one.anchor) }
+    :remove_any => if rng.choice(@given) is some(anchor) { @remove(anchor) }
+    :replace_up_to(reach) => {
+      end = min(start + rng.below(2) * rng.between(1, reach), size)
+      @replace(start, end, rng.bytes(rng.below(reach)))
+    }
+    :replace_any => @replace(start, rng.between(start, size), rng.bytes(rng.below(9)))
+    :keep_copy => @kept.push((@index, @model))
+    :restore => {
+      (kept_index, kept_model) = @kept[rng.below(@kept.size)]
+      @index.restore(kept_index)
+      @model = kept_model
+    }
+  }
+}
+
+fn Session.place(edit self, offset: Int, lean: Lean) {
+  anchor = @index.place_anchor(offset, lean)
+  expect not @given.has(anchor)
+  @given.push(anchor)
+  @model.anchors.push(ModelAnchor { anchor, offset, lean })
+}
+
+fn Session.remove(edit self, anchor: Anchor) {
+  expect @index.remove_anchor(anchor) == (@model.offset_of(anchor) is not none)
+  @model.anchors.retain(one => one.anchor != anchor)
+}
+
+fn Session.replace(edit self, start: Int, end: Int, added: [u8]) {
+  @index.replace(start, end, added)
+  @model.replace(start, end, added)
+}
+
+fn Session.check(self, edit rng: random.Rng) {
+  size = @model.text.size
+  expect @index.slice(0, @index.size()) == @model.text
+  expect @given.all(anchor => @index.anchor_offset(anchor) == @model.offset_of(anchor))
+  @model.check_searches(@index, 0, size)
+  first = rng.below(size + 1)
+  @model.check_searches(@index, first, rng.between(first, size))
+}
+
+// Takes 100 actions that are drawn from `choices`, and checks the index after each.
+fn check_session(text: [u8], choices: [Action], edit rng: random.Rng) {
+  (index, model) = (TextIndex(text), Model { text: copy text })
+  var session = Session { index, model, kept: [(index, model)] }
+  for _ in 0..100 {
+    session.act(choices[rng.below(choices.size)], edit rng)
+    session.check(edit rng)
+  }
+
+  without_anchors = TextIndex(session.model.text)
+  for one in session.model.anchors {
+    expect session.index.anchor_position(one.anchor) == without_anchors.position_of(one.offset)
+  }
 }
 
 test "every anchor is where moving it by hand would put it" (seed: u16) {
   var rng = random.new(seed)
   reach = each(2, 30)
-  var index = TextIndex("é\t\r\n".repeat(rng.below(reach)))
-  var bare = copy index, kept = List<Kept>(), removed = List<Anchor>()
-  for _ in 0..100 {
-    start = rng.below(index.size() + 1)
-    match rng.below(6) {
-      0..=2 => {
-        lean = Lean.all[rng.below(2)]
-        kept.push(Kept { anchor: index.place_anchor(start, lean), offset: start, lean })
-      }
-      3 if kept.size > 0 => {
-        anchor = kept.remove(rng.below(kept.size)).anchor
-        expect index.remove_anchor(anchor)
-        removed.push(anchor)
-      }
-      else => {
-        end = min(start + rng.below(2) * rng.between(1, reach), index.size())
-        added = rng.bytes(rng.below(reach))
-        index.replace(start, end, added)
-        bare.replace(start, end, added)
-        for edit one in kept {
-          one.offset = plain.moved(one.offset, one.lean is :right, start, end, added.size)
-        }
-      }
-    }
-
-    expect kept.all(one => index.anchor_offset(one.anchor) == one.offset)
-    expect removed.all(anchor => index.anchor_offset(anchor) is none)
-    first = rng.below(index.size() + 1)
-    expect_found(index, kept, first, rng.between(first, index.size()))
-  }
-
-  expect index.slice(0, index.size()) == bare.slice(0, bare.size())
-  expect kept.all(one => index.anchor_position(one.anchor) == bare.position_of(one.offset))
+  text = "é\t\r\n".repeat(rng.below(reach))
+  change = Action.replace_up_to(reach)
+  check_session(text, [:place, :place, :place, :remove, change, change], edit rng)
 }
 
-// What an index should hold at some moment, with its anchors in the order placed.
-data Version { text: List<u8>, kept: List<Kept> }
-
-type Action = place | remove | replace | keep_copy | restore
-
 test "however often I undo and redo, a handle names its own anchor or nothing" (seed: u16) {
-  var rng = random.new(seed), index = TextIndex("abc"), given = List<Anchor>()
-  var now = Version { text: copy "abc".bytes, kept: [] }
-  var copies: List<(TextIndex, Version)> = [(index, now)]
-  for _ in 0..100 {
-    start = rng.below(now.text.size + 1)
-    match Action.all[rng.below(Action.all.size)] {
-      :place => {
-        lean = Lean.all[rng.below(2)]
-        anchor = index.place_anchor(start, lean)
-        expect not given.has(anchor)
-        given.push(anchor)
-        now.kept.push(Kept { anchor, offset: start, lean })
-      }
-      :remove => {
-        anchor = rng.choice(given) else continue
-        expect index.remove_anchor(anchor) == now.kept.any(one => one.anchor == anchor)
-        now.kept.retain(one => one.anchor != anchor)
-      }
-      :replace => {
-        (end, added) = (rng.between(start, now.text.size), rng.bytes(rng.below(9)))
-        index.replace(start, end, added)
-        for edit one in now.kept {
-          one.offset = plain.moved(one.offset, one.lean is :right, start, end, added.size)
-        }
-
-        now.text.replace_range(start, end, added)
-      }
-      :keep_copy => copies.push((index, now))
-      :restore => {
-        (other, then) = copies[rng.below(copies.size)]
-        index.restore(other)
-        now = then
-      }
-    }
-
-    expect index.slice(0, index.size()) == now.text
-    expect_found(index, now.kept, 0, now.text.size)
-    for anchor in given {
-      expect index.anchor_offset(anchor)
-        == now.kept.first_where(one => one.anchor == anchor)?.offset
-    }
-  }
+  var rng = random.new(seed)
+  check_session("abc", [:place, :remove_any, :replace_any, :keep_copy, :restore], edit rng)
 }
