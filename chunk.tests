@@ -1,7 +1,7 @@
 import random
 import ./summary { Cursor }
 import ./test/plain
-import ./test/samples { Style }
+import ./test/samples { SmallTabWidth, Style }
 import ./widths
 
 // Puts text in blocks, after `margin` bytes that aren't part of the chunk, and before a few more.
@@ -39,8 +39,6 @@ test "a newline is found in every lane of a whole or partial block" {
     expect chunk_of(blocks, 0, size).nth_newline(0) == offset
   }
 }
-
-type SmallTabWidth = Int where 1 <= it <= 9
 
 test "two summaries move a cursor as a plain scan does, even if they share a character" (
   seed: u16,

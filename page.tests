@@ -1,37 +1,31 @@
 import random
 import ./summary { Cursor }
+import ./test/answers
 import ./test/plain
-import ./test/samples { Style }
+import ./test/samples { SmallTabWidth, Style }
 
-type Sizes { tab_width: Int, chunk_size: Int } where 1 <= tab_width <= 9 and 12 <= chunk_size <= 70
+type Sizes { tab_width: SmallTabWidth, chunk_size: Int } where 12 <= chunk_size <= 70
 
-// Asks for every offset, every line, and every column up to just past the end of each line.
-fn check_answers(page: Page, text: [u8], start: Cursor, tab_width: TabWidth) {
+// Checks a page that holds `text`, and begins at `start` in some larger one.
+fn check_page(page: Page, text: [u8], start: Cursor, tab_width: TabWidth) {
   expect page.text() == text and page.bytes[text.size..].all(byte => byte == 0)
 
-  var place = plain.Place { column: start.column }
-  for offset in 0..=text.size {
-    place = plain.at_offset(text, offset, tab_width, place)
+  places = answers.places(text, tab_width, start.column)
+  for offset, place in places {
     cursor = page.cursor_at(start.offset + offset, start, tab_width)
     expect (cursor.line, cursor.column) == (start.line + place.line, place.column)
   }
 
-  expect start.after(page.marks.ruler.summary(tab_width), tab_width) == Cursor {
-    offset: start.offset + text.size,
-    line: start.line + place.line,
-    column: place.column,
-  }
+  end = places[text.size]
+  expect start.after(page.marks.ruler.summary(tab_width), tab_width)
+    == Cursor { offset: start.offset + text.size, line: start.line + end.line, column: end.column }
 
-  for line, offset in plain.line_starts(text) {
-    expect line == 0 or page.newline_before(line, proof_only(tab_width)) == offset - 1
-    place = plain.Place { offset, line, column: if line == 0 { start.column } else { 0 } }
-    end = plain.at_column(text, line, Int.max_value(), tab_width, place) else panic("no such line")
-    for column in place.column..end.column + 2 {
-      place = plain.at_column(text, line, column, tab_width, place) else panic("no such line")
-
+  for number, line in answers.lines(text, tab_width, start.column) {
+    expect number == 0 or page.newline_before(number, proof_only(tab_width)) == line.start - 1
+    for (column, offset) in line.landings {
       // It's the tree that steps back over the CR of a CR LF.
-      expect page.offset_at(start.line + line, column, start, tab_width)
-        == place.offset + Int(text[place.offset..].starts_with("\r\n"))
+      expect page.offset_at(start.line + number, column, start, tab_width)
+        == offset + Int(text[offset..].starts_with("\r\n"))
     }
   }
 }
@@ -60,12 +54,7 @@ test "after any edits, a page answers as a plain scan does" (
     marks.replace(edit bytes, start, end, added, layout)
   }
 
-  check_answers(
-    Page { marks, bytes },
-    text,
-    Cursor { offset: 7, line: 3, column },
-    layout.tab_width,
-  )
+  check_page(Page { marks, bytes }, text, Cursor { offset: 7, line: 3, column }, layout.tab_width)
 }
 
 test "a page can be typed full, and then emptied" {
@@ -83,5 +72,5 @@ test "a page can be typed full, and then emptied" {
     == plain.at_offset(text, text.size, layout.tab_width).column
 
   while marks.size > 0 { marks.replace(edit bytes, 0, 1, [], layout) }
-  check_answers(Page { marks, bytes }, "", Cursor {}, layout.tab_width)
+  check_page(Page { marks, bytes }, "", Cursor {}, layout.tab_width)
 }

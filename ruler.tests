@@ -1,7 +1,6 @@
 import random
 import ./summary { Cursor, Summary, TabWidth }
-
-type SmallTabWidth = Int where 1 <= it <= 9
+import ./test/samples { SmallTabWidth }
 
 // Long runs without a newline, or without a tab, come up as often as mixtures do.
 fn any_part(edit rng: random.Rng, kinds: Int) -> Summary {

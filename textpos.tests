@@ -1,8 +1,7 @@
 import random
+import ./test/answers { at }
 import ./test/plain
 import ./test/samples { Style }
-
-fn at(line: Int, column: Int) -> Position { Position { line, column } }
 
 test "offsets and positions convert both ways" {
   index = TextIndex("id\tname\n7\t日本語!\n", tab_width: 4)

@@ -3,16 +3,14 @@ import random
 import ./page { Layout }
 import ./pool { Handle, PageId, Pool }
 import ./summary { Cursor, TabWidth }
+import ./test/answers
 import ./test/plain
-import ./test/samples { Style }
+import ./test/samples { SmallTabWidth, Style }
 import ./widths
 
 // With these, a few hundred bytes make a tree of several levels.
-type Sizes { tab_width: Int, chunk_size: Int, page_chunks: Int, fanout: Int }
-  where 1 <= tab_width <= 9
-    and 12 <= chunk_size <= 20
-    and 2 <= page_chunks <= 3
-    and 3 <= fanout <= 9
+type Sizes { tab_width: SmallTabWidth, chunk_size: Int, page_chunks: Int, fanout: Int }
+  where 12 <= chunk_size <= 20 and 2 <= page_chunks <= 3 and 3 <= fanout <= 9
 
 fn Sizes.layout(self) -> Layout {
   Layout {
@@ -77,23 +75,15 @@ fn check_structure(tree: Tree, text: [u8]) {
 // Asks for every offset, every line, and every column up to just past the end of each line.
 fn check_answers(tree: Tree, text: [u8]) {
   tab_width = tree.pool.layout.tab_width
-  var place = plain.Place {}
-  for offset in 0..=text.size {
-    place = plain.at_offset(text, offset, tab_width, place)
+  for offset, place in answers.places(text, tab_width) {
     cursor = tree.cursor_at(offset)
     expect (cursor.line, cursor.column) == (place.line, place.column)
   }
 
-  for line, start in plain.line_starts(text) {
-    expect tree.line_start(line) == start
-    place = plain.Place { offset: start, line }
-    end = plain.at_column(text, line, Int.max_value(), tab_width, place) else panic("no such line")
-    expect tree.offset_at(line, Int.max_value()) == end.offset and tree.line_end(line) == end.offset
-
-    for column in 0..end.column + 2 {
-      place = plain.at_column(text, line, column, tab_width, place) else panic("no such line")
-      expect tree.offset_at(line, column) == place.offset
-    }
+  for number, line in answers.lines(text, tab_width) {
+    expect tree.line_start(number) == line.start and tree.line_end(number) == line.end
+    expect tree.offset_at(number, Int.max_value()) == line.end
+    for (column, offset) in line.landings { expect tree.offset_at(number, column) == offset }
   }
 
   check_steps(tree, text)

@@ -1,8 +1,7 @@
 import random
-import textpos { Anchor, BadRange, Lean, Position, TextIndex }
+import textpos { Anchor, BadRange, Lean, TextIndex }
+import ./answers { at }
 import ./plain
-
-fn at(line: Int, column: Int) -> Position { Position { line, column } }
 
 fn offsets(index: TextIndex, anchors: [Anchor]) -> List<Int> {
   anchors.map(anchor => index.anchor_offset(anchor) else panic("the anchor is there"))

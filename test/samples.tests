@@ -23,6 +23,9 @@ const everyday_characters: List<Text> = ["a", " ", "\t", "\r", "я", "«", "—"
 // Parts of characters, some of which make a whole one when they meet.
 const stray_bytes: List<u8> = [0x80, 0x80, 0x98, 0x9f, 0xa9, 0xc3, 0xe8, 0xed, 0xf0, 0xff]
 
+// With these, even a short text has many tab stops.
+pub type SmallTabWidth = Int where 1 <= it <= 9
+
 pub type Style = short_lines | long_lines | one_line | tabs | fields | everyday | broken
 
 pub fn text(edit rng: random.Rng, style: Style, pieces: Int) -> List<u8> {

@@ -1,5 +1,6 @@
 import random
-import textpos { Position, TextIndex }
+import textpos { TextIndex }
+import ./answers { at }
 import ./samples { Style }
 
 // Lists where steps right go, until one has no answer.
@@ -56,8 +57,7 @@ test "each part of a joined emoji is a step" {
 test "a vowel sign that takes space is a step, and so is each half of a flag" {
   index = TextIndex("\u{915}\u{93e}\u{1f1eb}\u{1f1f7}")
   expect steps_right(index, 0) == [3, 6, 10, 14]
-  expect index.position_of(6) == Position { line: 0, column: 2 }
-  expect index.offset_of(Position { line: 0, column: 1 }) == 3
+  expect index.position_of(6) == at(0, 2) and index.offset_of(at(0, 1)) == 3
 }
 
 test "there's no step in an empty text, or from outside a text" {
