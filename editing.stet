@@ -62,7 +62,7 @@ simd fn Tree.type_at_caret(edit self, start: Int, end: Int, bytes: [u8]) -> Bool
 
   prove not continues(bytes, 0) and not continues((old self).text(), end)
   has_moved = @pool.type_at(id, edit caret, start, bytes, @focus.start)
-  spec (place, changed) = (@focus.place, @pool.handle(id))
+  spec (place, changed) = (@focus.place, @pool.page_ref(id))
   proof editing_in_focus(old @pool, @pool, place, changed, start, end, bytes)
   if has_moved {
     set_summary(edit @root.value, @focus.path, @pool.leaf(id), layout, @focus.place)
@@ -91,7 +91,7 @@ simd fn grow(
   edit node: Node,
   path: [Int],
   growth: Int,
-  changed: ProofOnly<Handle>,
+  changed: ProofOnly<PageRef>,
   layout: ProofOnly<Layout>,
   place: ProofOnly<Among>,
 ) {
@@ -316,7 +316,7 @@ fn Tree.replace_in_focus(edit self, start: Int, end: Int, bytes: [u8], page_star
   }
 
   @pool.replace(id, start - page_start, end - page_start, bytes)
-  spec changed = @pool.handle(id)
+  spec changed = @pool.page_ref(id)
   proof editing_in_focus(old @pool, @pool, @focus.place, changed, start, end, bytes)
   set_summary(edit @root.value, @focus.path, @pool.leaf(id), layout, @focus.place)
   proof @focus.place.with_page(changed).has_all(@root.children, @focus.path)

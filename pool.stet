@@ -18,8 +18,9 @@ pub type PageId = u32
 
 const max_pages = 1 << 32
 
-// A page's id. The proofs also keep its text here, so that they can say what a tree holds.
-pub data Handle { id: PageId = 0, text: ProofOnly<List<u8>> = proof_only([]) }
+// Refers to a page by its id. The proofs also keep its text here, so that they can say what a tree
+// holds.
+pub data PageRef { id: PageId = 0, text: ProofOnly<List<u8>> = proof_only([]) }
 
 pub type Pool {
   pub readonly layout: Layout,
@@ -55,7 +56,7 @@ const page_bytes = room + 192
 const max_slabs = max_pages / slab_pages
 
 // A page that's been made or changed.
-pub data Leaf { page: Handle, summary: Summary }
+pub data Leaf { page: PageRef, summary: Summary }
 
 pub fn Pool.new(layout: Layout) -> Pool {
   claim result.is_sound() and result.layout == layout
@@ -122,12 +123,12 @@ pub inline fn Pool.leaf(self, id: PageId) -> Leaf {
 
   proof @page_is_summed(id)
   Leaf {
-    page: Handle { id, text: proof_only(@text_at(id)) },
+    page: PageRef { id, text: proof_only(@text_at(id)) },
     summary: @page(id).marks.ruler.summary(@layout.tab_width),
   }
 }
 
-pub fn Pool.release(edit self, page: Handle) {
+pub fn Pool.release(edit self, page: PageRef) {
   proved require @is_sound(), @holds(page)
 
   claim never panics
@@ -328,15 +329,15 @@ pub inline fn Pool.type_at(
   proved require @text_at(id).size - (caret.offset - start) + added.size
     <= @layout.page_size() + @layout.slack()
 
-  spec was = (old self).handle(id)
+  spec was = (old self).page_ref(id)
   claim never panics
-  claim @has_replaced(old self, [was], [@handle(id)]) and @is_used(id)
+  claim @has_replaced(old self, [was], [@page_ref(id)]) and @is_used(id)
   claim @page(id).has_caret(caret, page_start, @layout.tab_width)
     and caret.offset == start + added.size
   claim @text_at(id)
     == edited(was.text, start - page_start.offset, old caret.offset - page_start.offset, added)
   claim result
-    or @handle(id).stretch(@layout.tab_width)
+    or @page_ref(id).stretch(@layout.tab_width)
       == was.stretch(@layout.tab_width).grown(@text_at(id).size - was.text.size)
 
   proof @page_is_summed(id)
@@ -356,7 +357,7 @@ pub fn Pool.replace(edit self, id: PageId, start: Int, end: Int, added: [u8]) {
     <= @layout.page_size() + @layout.slack()
 
   claim never panics
-  claim @has_replaced(old self, [(old self).handle(id)], [@handle(id)]) and @is_used(id)
+  claim @has_replaced(old self, [(old self).page_ref(id)], [@page_ref(id)]) and @is_used(id)
   claim @text_at(id) == edited((old self).text_at(id), start, end, added)
 
   edit slab = @slabs[id / slab_pages]
@@ -365,7 +366,7 @@ pub fn Pool.replace(edit self, id: PageId, start: Int, end: Int, added: [u8]) {
 }
 
 // Replaces a range of a page's text, and returns the pages that take its place.
-pub fn Pool.splice(edit self, page: Handle, start: Int, end: Int, bytes: [u8]) -> List<Leaf> {
+pub fn Pool.splice(edit self, page: PageRef, start: Int, end: Int, bytes: [u8]) -> List<Leaf> {
   proved require @is_sound(), @holds(page), 0 <= start <= end <= page.text.size
 
   claim never panics except [too_many_pages]
@@ -412,7 +413,7 @@ pub fn Pool.splice(edit self, page: Handle, start: Int, end: Int, bytes: [u8]) -
 }
 
 // Moves the text of one page to the end of another, which has room for it.
-pub fn Pool.merge(edit self, first: Handle, second: Handle) -> List<Leaf> {
+pub fn Pool.merge(edit self, first: PageRef, second: PageRef) -> List<Leaf> {
   proved require @is_sound(), @holds_all([first, second])
 
   claim never panics except [too_many_pages]

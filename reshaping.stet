@@ -223,7 +223,7 @@ fn release_all(children: [Child], edit pool: Pool) {
   }
 }
 
-fn release_pages(pages: [Handle], edit pool: Pool) {
+fn release_pages(pages: [PageRef], edit pool: Pool) {
   proved require pool.is_sound(), pool.holds_all(pages)
 
   claim never panics
@@ -498,7 +498,7 @@ fn empty_parent_of(child: Child, layout: ProofOnly<Layout>) -> Child {
     return :node(empty_node(proof_only(Height { levels: child.height() + 1 })))
   }
 
-  :shelf(Box.of(Shelf { ruler: Ruler(), pages: [Handle {}; 64] }))
+  :shelf(Box.of(Shelf { ruler: Ruler(), pages: [PageRef {}; 64] }))
 }
 
 // The rest of these treat the two kinds of branch alike.

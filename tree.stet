@@ -7,8 +7,8 @@ part editing, reshaping, proofs/branches, proofs/goals, proofs/paths
 
 import ./page { Caret, Layout, Page, pages_have_room, room }
 import ./pool {
-  Handle, Leaf, PageId, Pieces, Pool, pages_are_bounded, pages_of, replacing_part, replacing_within,
-  too_many_pages,
+  PageRef, Leaf, PageId, Pieces, Pool, pages_are_bounded, pages_of, replacing_part,
+  replacing_within, too_many_pages,
 }
 import ./proofs/chars { are_copied, continues, copies_read_alike, read_alike }
 import ./proofs/jumps { before_return, is_by, jump_is_scanned, line_ends_once, line_starts_once }
@@ -37,12 +37,12 @@ import ./summary { Cursor, Summary, TabWidth, max_column, max_size }
 import ./widths { continues_char, max_continuation }
 
 // A *branch* is a node or a shelf, and has a child for each part of its ruler.
-type Child = page(Handle) | shelf(Box<Shelf>) | node(Box<Node>)
+type Child = page(PageRef) | shelf(Box<Shelf>) | node(Box<Node>)
 type Node { ruler: Ruler<Int, Int, 64>, children: List<Child>, height: ProofOnly<Height> }
 
 // Most branches are just above the pages. Their numbers fit in 32 bits, which helps to keep them
 // all in the processor's cache.
-type Shelf { ruler: Ruler<i32, i32, 64>, pages: [Handle; 64] }
+type Shelf { ruler: Ruler<i32, i32, 64>, pages: [PageRef; 64] }
 
 pub type Tree {
   pool: Pool,
@@ -51,7 +51,7 @@ pub type Tree {
   caret: Caret? = none,  // Where the last edit ended, if it was typed in the page that's in focus.
 }
 
-pub spec fn Tree.pages(self) -> List<Handle> { pages_under(@root.children) }
+pub spec fn Tree.pages(self) -> List<PageRef> { pages_under(@root.children) }
 
 // Whether the branches are sound, and the pool has the pages that they name.
 spec fn Tree.is_whole(self) -> Bool {
@@ -93,7 +93,7 @@ type Focus {
   path: List<Int> = [],  // The child to take from each branch, starting at the root.
   id: PageId = 0,
   least_size: Int = 0,  // Any smaller, and it would have to be merged or dropped.
-  place: ProofOnly<Among> = proof_only(Among { before: [], page: Handle {}, after: [] }),
+  place: ProofOnly<Among> = proof_only(Among { before: [], page: PageRef {}, after: [] }),
   start: ProofOnly<Cursor> = proof_only(Cursor {}),
 }
 
@@ -391,7 +391,7 @@ inline fn Tree.read_ahead(self, shelf: Shelf, line: Int) {
   index = shelf.ruler.part_before_line(line)
   id = shelf.pages[index].id
   proof {
-    prove @pool.holds(shelf.held()[index]) and @pool.handle(id) == shelf.pages[index]
+    prove @pool.holds(shelf.held()[index]) and @pool.page_ref(id) == shelf.pages[index]
     @pool.page_is_summed(id)
     mark_steps(shelf.ruler.row(@tab_width()), index)
   }

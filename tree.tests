@@ -1,7 +1,7 @@
 import codec
 import random
 import ./page { Layout }
-import ./pool { Handle, PageId, Pool }
+import ./pool { PageRef, PageId, Pool }
 import ./summary { Cursor, TabWidth }
 import ./test/answers
 import ./test/plain
@@ -26,7 +26,7 @@ const smallest = Layout { tab_width: 3, chunk_size: 12, page_chunks: 2, fanout: 
 // Checks a child and all below it, collects its pages, and returns its height.
 fn check_part(part: Part, pool: Pool, edit ids: List<PageId>) -> Int {
   layout = pool.layout
-  if part.child is :page(Handle { id, .. }) {
+  if part.child is :page(PageRef { id, .. }) {
     expect part.summary == pool.leaf(id).summary
     expect part.summary.size <= layout.page_size() + layout.slack()
     ids.push(id)
@@ -480,7 +480,7 @@ fn pruned(part: Part, start: Int, seams: [Int], layout: Layout) -> Part {
     return if is_kept {
       part
     } else {
-      Part { ..part, child: :page(Handle { id: PageId.max_value() }) }
+      Part { ..part, child: :page(PageRef { id: PageId.max_value() }) }
     }
   }
 
@@ -504,7 +504,7 @@ fn Tree.pruned_to(self, seams: [Int]) -> Tree {
 // Describes each part that touches none of `seams`: a page by its bytes, and a branch by its ruler.
 fn add_contents(part: Part, start: Int, seams: [Int], pool: Pool, edit contents: Set<Text>) {
   is_wanted = not part.touches(start, seams)
-  if part.child is :page(Handle { id, .. }) {
+  if part.child is :page(PageRef { id, .. }) {
     if is_wanted { contents.add("{id}: {codec.hex(pool.page(id).text())}") }
     return
   }

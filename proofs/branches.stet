@@ -12,7 +12,7 @@ spec fn Child.height(self) -> Int {
   }
 }
 
-spec fn Shelf.held(self) -> List<Handle> { @pages[..@ruler.count.clamp(0, 64)] }
+spec fn Shelf.held(self) -> List<PageRef> { @pages[..@ruler.count.clamp(0, 64)] }
 
 spec fn Shelf.children(self) -> List<Child> { @held().map(leaf => Child.page(leaf)) }
 
@@ -25,7 +25,7 @@ spec fn Child.children(self) -> List<Child> {
 }
 
 // All the pages at or below a child, in order.
-spec fn Child.pages(self) -> List<Handle> {
+spec fn Child.pages(self) -> List<PageRef> {
   opaque
 
   match self {
@@ -35,7 +35,7 @@ spec fn Child.pages(self) -> List<Handle> {
   }
 }
 
-spec fn pages_under(children: [Child]) -> List<Handle> {
+spec fn pages_under(children: [Child]) -> List<PageRef> {
   opaque
 
   claim children.size > 0 or result.size == 0
@@ -45,7 +45,7 @@ spec fn pages_under(children: [Child]) -> List<Handle> {
 
 spec fn children_of(row: [Part]) -> List<Child> { row.map(part => part.child) }
 
-spec fn pages_in(row: [Part]) -> List<Handle> { pages_under(children_of(row)) }
+spec fn pages_in(row: [Part]) -> List<PageRef> { pages_under(children_of(row)) }
 
 // The most children that a branch has room for. A shelf's columns have to fit in 32 bits, even if
 // each of its pages is full of tabs.
@@ -186,7 +186,7 @@ proof fn around_part(row: [Part], index: Int) {
   around_child(children, index)
 }
 
-proof fn pages_as_children(pages: [Handle], children: [Child]) {
+proof fn pages_as_children(pages: [PageRef], children: [Child]) {
   require children.size == pages.size,
     every k in 0..pages.size { children[k] == Child.page(pages[k]) }
   decreases pages.size
@@ -301,7 +301,7 @@ proof fn Child.range_is_found(self, start: Int, end: Int, first: Int, last: Int,
 }
 
 // A shelf's 32-bit totals are wide enough for any pages that it has room for.
-proof fn shelf_can_hold(ruler: Ruler<i32, i32, 64>, pages: [Handle], layout: Layout) {
+proof fn shelf_can_hold(ruler: Ruler<i32, i32, 64>, pages: [PageRef], layout: Layout) {
   require pages.size <= room_at(1, layout), every k in 0..pages.size { pages[k].fits(layout) }
 
   claim ruler.can_hold(size_of(pages), layout.tab_width)
@@ -318,17 +318,17 @@ proof fn at_most_the_quotient(count: Int, each: Int, total: Int) {
 }
 
 // Whether a pool has the pages `now` in place of `was`, with the same text.
-spec fn has_recut(earlier: Pool, later: Pool, was: [Handle], now: [Handle]) -> Bool {
+spec fn has_recut(earlier: Pool, later: Pool, was: [PageRef], now: [PageRef]) -> Bool {
   later.has_replaced(earlier, was, now) and is_recut(was, now)
 }
 
 proof fn recutting_within(
   earlier: Pool,
   later: Pool,
-  left: [Handle],
-  was: [Handle],
-  now: [Handle],
-  right: [Handle],
+  left: [PageRef],
+  was: [PageRef],
+  now: [PageRef],
+  right: [PageRef],
 ) {
   require earlier.holds_all(left + was + right), has_recut(earlier, later, was, now)
 
@@ -343,10 +343,10 @@ proof fn recutting_front(
   first: Pool,
   earlier: Pool,
   later: Pool,
-  whole: [Handle],
-  was: [Handle],
-  now: [Handle],
-  right: [Handle],
+  whole: [PageRef],
+  was: [PageRef],
+  now: [PageRef],
+  right: [PageRef],
 ) {
   require has_recut(first, earlier, whole, was + right), has_recut(earlier, later, was, now)
 
@@ -360,10 +360,10 @@ proof fn replacing_front(
   first: Pool,
   earlier: Pool,
   later: Pool,
-  whole: [Handle],
-  was: [Handle],
-  now: [Handle],
-  right: [Handle],
+  whole: [PageRef],
+  was: [PageRef],
+  now: [PageRef],
+  right: [PageRef],
 ) {
   require earlier.has_replaced(first, whole, was + right), later.has_replaced(earlier, was, now)
 

@@ -80,7 +80,7 @@ proof fn Goal.is_local(self, text: [u8], start: Cursor, size: Int, passed: Int, 
 }
 
 // Whether some of the tree's pages start at `start`, and have the goal in them.
-spec fn Tree.has_goal_in(self, pages: [Handle], goal: Goal, start: Cursor) -> Bool {
+spec fn Tree.has_goal_in(self, pages: [PageRef], goal: Goal, start: Cursor) -> Bool {
   @pool.holds_all(pages)
     and pages.size > 0
     and lie_at(pages, @text(), start.offset)
@@ -166,7 +166,7 @@ proof fn Tree.entered(self, branch: Branch, goal: Goal, start: Cursor, index: In
 }
 
 // A page reads as its part of the text does.
-proof fn Tree.page_is_read(self, page: Handle, start: Int) {
+proof fn Tree.page_is_read(self, page: PageRef, start: Int) {
   require @pool.holds_all([page]), lie_at([page], @text(), start)
 
   spec found = @pool.page(page.id)
@@ -232,7 +232,7 @@ proof fn Tree.focus_is_read(self) {
   claim @pages() == place.all() and start.offset == size_of(place.before)
   claim @text() == text_of(place.before) + place.page.text + text_of(place.after)
   claim @pool.holds_all([place.page]) and lie_at([place.page], @text(), start.offset)
-  claim @pool.holds(place.page) and @pool.handle(@focus.id) == place.page
+  claim @pool.holds(place.page) and @pool.page_ref(@focus.id) == place.page
   claim @is_scanned(start, start.offset)
 
   place.has_all(@root.children, @focus.path)

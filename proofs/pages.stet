@@ -1,5 +1,5 @@
 // What a list of pages holds, and how an edit may change where one page ends and the next begins.
-import ../pool { Handle }
+import ../pool { PageRef }
 import ../scan { char_size, edited, is_inside_char }
 import ./chars { are_copied, char_is_copied, char_shape, continues, copies_read_alike, read_alike }
 import ./stretch {
@@ -7,7 +7,7 @@ import ./stretch {
   measured_splits,
 }
 
-pub spec fn text_of(pages: [Handle]) -> List<u8> {
+pub spec fn text_of(pages: [PageRef]) -> List<u8> {
   opaque
 
   decreases pages.size
@@ -21,10 +21,10 @@ pub spec fn text_of(pages: [Handle]) -> List<u8> {
   }
 }
 
-pub spec fn size_of(pages: [Handle]) -> Int { text_of(pages).size }
+pub spec fn size_of(pages: [PageRef]) -> Int { text_of(pages).size }
 
 // Joins the summaries of pages that are each read by themselves.
-pub spec fn summed(pages: [Handle], tab_width: Int) -> Stretch {
+pub spec fn summed(pages: [PageRef], tab_width: Int) -> Stretch {
   opaque
 
   require tab_width >= 1
@@ -39,7 +39,7 @@ pub spec fn summed(pages: [Handle], tab_width: Int) -> Stretch {
 }
 
 // Whether a page begins or ends at `offset`.
-pub spec fn is_seam(pages: [Handle], offset: Int) -> Bool {
+pub spec fn is_seam(pages: [PageRef], offset: Int) -> Bool {
   opaque
 
   decreases pages.size
@@ -50,7 +50,7 @@ pub spec fn is_seam(pages: [Handle], offset: Int) -> Bool {
   offset == size_of(pages) or (pages.size > 0 and is_seam(pages[..pages.size - 1], offset))
 }
 
-pub proof fn one_page(page: Handle, tab_width: Int) {
+pub proof fn one_page(page: PageRef, tab_width: Int) {
   require tab_width >= 1
 
   claim text_of([page]) == page.text and summed([page], tab_width) == page.stretch(tab_width)
@@ -59,7 +59,7 @@ pub proof fn one_page(page: Handle, tab_width: Int) {
   measured_is_possible(page.text, 0, page.text.size, tab_width)
 }
 
-pub proof fn texts_join(a: [Handle], b: [Handle]) {
+pub proof fn texts_join(a: [PageRef], b: [PageRef]) {
   decreases b.size
 
   claim text_of(a + b) == text_of(a) + text_of(b)
@@ -67,7 +67,7 @@ pub proof fn texts_join(a: [Handle], b: [Handle]) {
   if b.size > 0 { texts_join(a, b[..b.size - 1]) }
 }
 
-pub proof fn seams_join(a: [Handle], b: [Handle], offset: Int) {
+pub proof fn seams_join(a: [PageRef], b: [PageRef], offset: Int) {
   decreases b.size
 
   claim is_seam(a + b, offset) == (is_seam(a, offset) or is_seam(b, offset - size_of(a)))
@@ -75,7 +75,7 @@ pub proof fn seams_join(a: [Handle], b: [Handle], offset: Int) {
   if b.size > 0 { seams_join(a, b[..b.size - 1], offset) }
 }
 
-pub proof fn sums_join(a: [Handle], b: [Handle], tab_width: Int) {
+pub proof fn sums_join(a: [PageRef], b: [PageRef], tab_width: Int) {
   require tab_width >= 1
   decreases b.size
 
@@ -96,7 +96,7 @@ pub proof fn sums_join(a: [Handle], b: [Handle], tab_width: Int) {
   }
 }
 
-pub proof fn sum_is_possible(pages: [Handle], tab_width: Int) {
+pub proof fn sum_is_possible(pages: [PageRef], tab_width: Int) {
   require tab_width >= 1
   decreases pages.size
 
@@ -120,7 +120,7 @@ pub spec fn is_clean_cut(text: [u8], offset: Int) -> Bool {
 
 // Whether `now` has the text of `was` with a range replaced. Each of its seams is an old one, or is
 // at the end of the new bytes, or is a clean cut.
-pub spec fn is_edit(was: [Handle], now: [Handle], start: Int, end: Int, added: [u8]) -> Bool {
+pub spec fn is_edit(was: [PageRef], now: [PageRef], start: Int, end: Int, added: [u8]) -> Bool {
   opaque
 
   claim if result {
@@ -140,7 +140,7 @@ pub spec fn is_edit(was: [Handle], now: [Handle], start: Int, end: Int, added: [
 
 // Whether `now` has the text of `was`, and no seam that could split a character unless `was` has
 // it.
-pub spec fn is_recut(was: [Handle], now: [Handle]) -> Bool {
+pub spec fn is_recut(was: [PageRef], now: [PageRef]) -> Bool {
   opaque
 
   claim if result { text_of(now) == text_of(was) }
@@ -151,7 +151,7 @@ pub spec fn is_recut(was: [Handle], now: [Handle]) -> Bool {
   }
 }
 
-pub proof fn three_join(left: [Handle], middle: [Handle], right: [Handle], offset: Int) {
+pub proof fn three_join(left: [PageRef], middle: [PageRef], right: [PageRef], offset: Int) {
   spec (all, inner) = (left + middle + right, offset - size_of(left))
 
   claim text_of(all) == text_of(left) + text_of(middle) + text_of(right)
@@ -160,7 +160,7 @@ pub proof fn three_join(left: [Handle], middle: [Handle], right: [Handle], offse
   claim if is_clean_cut(text_of(middle), inner) { is_clean_cut(text_of(all), offset) }
 }
 
-pub proof fn recut_in_context(left: [Handle], was: [Handle], now: [Handle], right: [Handle]) {
+pub proof fn recut_in_context(left: [PageRef], was: [PageRef], now: [PageRef], right: [PageRef]) {
   require is_recut(was, now)
 
   spec (before, after) = (left + was + right, left + now + right)
@@ -178,10 +178,10 @@ pub proof fn recut_in_context(left: [Handle], was: [Handle], now: [Handle], righ
 }
 
 pub proof fn edit_in_context(
-  left: [Handle],
-  was: [Handle],
-  now: [Handle],
-  right: [Handle],
+  left: [PageRef],
+  was: [PageRef],
+  now: [PageRef],
+  right: [PageRef],
   start: Int,
   end: Int,
   added: [u8],
@@ -208,9 +208,9 @@ pub proof fn edit_in_context(
 }
 
 pub proof fn edit_then_recut(
-  was: [Handle],
-  now: [Handle],
-  later: [Handle],
+  was: [PageRef],
+  now: [PageRef],
+  later: [PageRef],
   start: Int,
   end: Int,
   added: [u8],
@@ -223,11 +223,11 @@ pub proof fn edit_then_recut(
 // An edit that runs off the end of `head`, and a deletion from the start of `tail`, are one edit if
 // the pages between them are dropped.
 pub proof fn edit_across(
-  head: [Handle],
-  new_head: [Handle],
-  dropped: [Handle],
-  tail: [Handle],
-  new_tail: [Handle],
+  head: [PageRef],
+  new_head: [PageRef],
+  dropped: [PageRef],
+  tail: [PageRef],
+  new_tail: [PageRef],
   start: Int,
   end: Int,
   added: [u8],
@@ -255,19 +255,19 @@ pub proof fn edit_across(
   }
 }
 
-pub proof fn recut_twice(was: [Handle], now: [Handle], later: [Handle]) {
+pub proof fn recut_twice(was: [PageRef], now: [PageRef], later: [PageRef]) {
   require is_recut(was, now), is_recut(now, later)
 
   claim is_recut(was, later)
 }
 
 // Whether the pages were cut from one text, so that each seam between them is a clean cut.
-pub spec fn is_cut_from(pages: [Handle], text: [u8]) -> Bool {
+pub spec fn is_cut_from(pages: [PageRef], text: [u8]) -> Bool {
   text_of(pages) == text
     and every offset in 1..text.size { not is_seam(pages, offset) or is_clean_cut(text, offset) }
 }
 
-pub proof fn cut_is_edit(page: Handle, now: [Handle], start: Int, end: Int, added: [u8]) {
+pub proof fn cut_is_edit(page: PageRef, now: [PageRef], start: Int, end: Int, added: [u8]) {
   require 0 <= start <= end <= page.text.size,
     is_cut_from(now, edited(page.text, start, end, added))
 
@@ -275,7 +275,7 @@ pub proof fn cut_is_edit(page: Handle, now: [Handle], start: Int, end: Int, adde
 }
 
 // Pages that are cut from the two sides of a clean cut are cut from the whole.
-pub proof fn cuts_join(a: [Handle], b: [Handle], text: [u8], cut: Int, end: Int) {
+pub proof fn cuts_join(a: [PageRef], b: [PageRef], text: [u8], cut: Int, end: Int) {
   require 0 <= cut <= end <= text.size, cut == 0 or cut == end or is_clean_cut(text[..end], cut)
   require is_cut_from(a, text[..cut]), is_cut_from(b, text[cut..end])
 

@@ -2,7 +2,7 @@
 part of tree
 
 // A child, and the pages on either side of it.
-spec data Spot { before: List<Handle>, child: Child, after: List<Handle> }
+spec data Spot { before: List<PageRef>, child: Child, after: List<PageRef> }
 
 spec fn leads_down(children: [Child], path: [Int]) -> Bool {
   decreases path.size
@@ -27,9 +27,9 @@ spec fn spot_at(children: [Child], path: [Int]) -> Spot {
 spec fn leads_to(
   children: [Child],
   path: [Int],
-  before: [Handle],
-  page: Handle,
-  after: [Handle],
+  before: [PageRef],
+  page: PageRef,
+  after: [PageRef],
 ) -> Bool {
   opaque
 
@@ -38,11 +38,11 @@ spec fn leads_to(
 }
 
 // A page, and the others on either side.
-spec data Among { before: List<Handle>, page: Handle, after: List<Handle> }
+spec data Among { before: List<PageRef>, page: PageRef, after: List<PageRef> }
 
-spec fn Among.all(self) -> List<Handle> { @before + [@page] + @after }
+spec fn Among.all(self) -> List<PageRef> { @before + [@page] + @after }
 
-spec fn Among.with_page(self, page: Handle) -> Among { Among { ..self, page } }
+spec fn Among.with_page(self, page: PageRef) -> Among { Among { ..self, page } }
 
 spec fn Among.is_at(self, children: [Child], path: [Int]) -> Bool {
   leads_to(children, path, @before, @page, @after)
@@ -91,14 +91,14 @@ proof fn path_goes_on(children: [Child], path: [Int], index: Int) {
 }
 
 // The same page, among just those that are below the path's first child.
-spec fn inner_place(children: [Child], path: [Int], page: Handle) -> Among {
+spec fn inner_place(children: [Child], path: [Int], page: PageRef) -> Among {
   require leads_down(children, path), path.size > 1
 
   spot = spot_at(children[path[0]].children(), path[1..])
   Among { before: spot.before, page, after: spot.after }
 }
 
-proof fn Node.going_down(self, path: [Int], place: Among, page: Handle, layout: Layout) {
+proof fn Node.going_down(self, path: [Int], place: Among, page: PageRef, layout: Layout) {
   require @is_sound(layout),
     place.is_at(@children, path),
     size_of(place.with_page(page).all()) <= max_size
@@ -126,7 +126,7 @@ proof fn Node.going_down(self, path: [Int], place: Among, page: Handle, layout: 
   texts_join(inner.after, pages_under(@children[path[0] + 1..]))
 }
 
-proof fn coming_up(was: [Child], now: [Child], path: [Int], place: Among, page: Handle) {
+proof fn coming_up(was: [Child], now: [Child], path: [Int], place: Among, page: PageRef) {
   require place.is_at(was, path), leads_down(was, path), path.size > 1, now.size == was.size
   require every k in 0..was.size { k == path[0] or now[k] == was[k] }
   require inner_place(was, path, page).is_at(now[path[0]].children(), path[1..])
@@ -143,7 +143,7 @@ proof fn Shelf.page_on_path(self, path: [Int], place: Among) {
 }
 
 // A shelf's totals are wide enough whatever one of its pages is changed to.
-proof fn Shelf.changing_page(self, path: [Int], place: Among, page: Handle, layout: Layout) {
+proof fn Shelf.changing_page(self, path: [Int], place: Among, page: PageRef, layout: Layout) {
   require @is_sound(layout), place.is_at(@children(), path), page.fits(layout)
 
   claim path.size == 1 and 0 <= path[0] < @ruler.count and @pages[path[0]] == place.page
@@ -161,7 +161,7 @@ proof fn Shelf.changing_page(self, path: [Int], place: Among, page: Handle, layo
   shelf_can_hold(@ruler, now, layout)
 }
 
-proof fn Shelf.changed_page(self, earlier: Shelf, path: [Int], place: Among, page: Handle) {
+proof fn Shelf.changed_page(self, earlier: Shelf, path: [Int], place: Among, page: PageRef) {
   require place.is_at(earlier.children(), path), path.size == 1, 0 <= path[0] < earlier.held().size
   require @held() == earlier.held().with_item_at(path[0], page)
 
@@ -173,7 +173,7 @@ proof fn Among.sizes_add_up(self) {
 }
 
 // Whether the page at the end of a path can be changed to another with the same id.
-spec fn Node.can_change(self, path: [Int], place: Among, page: Handle, layout: Layout) -> Bool {
+spec fn Node.can_change(self, path: [Int], place: Among, page: PageRef, layout: Layout) -> Bool {
   @is_sound(layout)
     and place.is_at(@children, path)
     and page.id == place.page.id
@@ -197,7 +197,7 @@ proof fn editing_in_focus(
   earlier: Pool,
   later: Pool,
   place: Among,
-  changed: Handle,
+  changed: PageRef,
   start: Int,
   end: Int,
   added: [u8],

@@ -1,13 +1,13 @@
 // What a pool holds, and what a change to some of its pages leaves alone.
 part of pool
 
-pub spec fn Handle.stretch(self, tab_width: Int) -> Stretch {
+pub spec fn PageRef.stretch(self, tab_width: Int) -> Stretch {
   require tab_width >= 1
 
   measured(@text, 0, @text.size, tab_width)
 }
 
-pub spec fn Handle.fits(self, layout: Layout) -> Bool {
+pub spec fn PageRef.fits(self, layout: Layout) -> Bool {
   @text.size <= layout.page_size() + layout.slack()
 }
 
@@ -15,7 +15,7 @@ pub spec fn Leaf.is_sound(self, layout: Layout) -> Bool {
   @page.fits(layout) and @summary.sums_up(@page.stretch(layout.tab_width), layout.tab_width)
 }
 
-pub spec fn pages_of(leaves: [Leaf]) -> List<Handle> { leaves.map(leaf => leaf.page) }
+pub spec fn pages_of(leaves: [Leaf]) -> List<PageRef> { leaves.map(leaf => leaf.page) }
 
 // The most slabs that it can take to reserve so many pages. Each adds a sixteenth, which is at
 // least 128 pages once there are 2,048, and a whole slab before there are 4,300 slabs.
@@ -77,18 +77,18 @@ pub spec fn Pool.text_at(self, id: Int) -> List<u8> {
   @room_of(id)[..@marks_of(id).size]
 }
 
-pub spec fn Pool.handle(self, id: PageId) -> Handle {
+pub spec fn Pool.page_ref(self, id: PageId) -> PageRef {
   require @is_used(id)
 
-  Handle { id, text: @text_at(id) }
+  PageRef { id, text: @text_at(id) }
 }
 
-pub spec fn Pool.holds(self, page: Handle) -> Bool {
+pub spec fn Pool.holds(self, page: PageRef) -> Bool {
   @is_used(page.id) and @text_at(page.id) == page.text
 }
 
-// Whether these are different pages of the pool, with the text that their handles say.
-pub spec fn Pool.holds_all(self, pages: [Handle]) -> Bool {
+// Whether these are different pages of the pool, with the text that the references say.
+pub spec fn Pool.holds_all(self, pages: [PageRef]) -> Bool {
   opaque
 
   claim pages.size > 0 or result
@@ -98,7 +98,7 @@ pub spec fn Pool.holds_all(self, pages: [Handle]) -> Bool {
   }
 }
 
-spec fn has_id(pages: [Handle], id: Int) -> Bool {
+spec fn has_id(pages: [PageRef], id: Int) -> Bool {
   any k in 0..pages.size { pages[k].id == id }
 }
 
@@ -108,7 +108,7 @@ spec fn Pool.keeps(self, earlier: Pool, id: Int) -> Bool {
 
 // Whether this pool has the pages `now` where an earlier one had `was`, and all its others as they
 // were.
-pub spec fn Pool.has_replaced(self, earlier: Pool, was: [Handle], now: [Handle]) -> Bool {
+pub spec fn Pool.has_replaced(self, earlier: Pool, was: [PageRef], now: [PageRef]) -> Bool {
   opaque
 
   claim if result {
@@ -127,7 +127,7 @@ spec fn Pool.keeps_others(self, earlier: Pool, first: Int, end: Int) -> Bool {
   }
 }
 
-pub proof fn Pool.holds_each(self, a: [Handle], b: [Handle]) {
+pub proof fn Pool.holds_each(self, a: [PageRef], b: [PageRef]) {
   require @holds_all(a + b)
 
   claim @holds_all(a) and @holds_all(b)
@@ -137,10 +137,10 @@ pub proof fn Pool.holds_each(self, a: [Handle], b: [Handle]) {
 pub proof fn replacing_within(
   earlier: Pool,
   later: Pool,
-  left: [Handle],
-  was: [Handle],
-  now: [Handle],
-  right: [Handle],
+  left: [PageRef],
+  was: [PageRef],
+  now: [PageRef],
+  right: [PageRef],
 ) {
   require earlier.holds_all(left + was + right), later.has_replaced(earlier, was, now)
 
@@ -154,11 +154,11 @@ pub proof fn replacing_part(
   first: Pool,
   earlier: Pool,
   later: Pool,
-  whole: [Handle],
-  left: [Handle],
-  was: [Handle],
-  now: [Handle],
-  right: [Handle],
+  whole: [PageRef],
+  left: [PageRef],
+  was: [PageRef],
+  now: [PageRef],
+  right: [PageRef],
 ) {
   require earlier.has_replaced(first, whole, left + was + right),
     later.has_replaced(earlier, was, now)
@@ -166,14 +166,14 @@ pub proof fn replacing_part(
   claim later.has_replaced(first, whole, left + now + right)
 }
 
-pub proof fn Pool.replacing_nothing(self, pages: [Handle]) {
+pub proof fn Pool.replacing_nothing(self, pages: [PageRef]) {
   require @is_sound(), @holds_all(pages)
 
   claim @has_replaced(self, pages, pages)
 }
 
 // There are only so many ids, so there's only so much text.
-pub proof fn Pool.text_is_bounded(self, pages: [Handle]) {
+pub proof fn Pool.text_is_bounded(self, pages: [PageRef]) {
   require @holds_all(pages)
 
   claim size_of(pages) <= max_size
@@ -182,7 +182,7 @@ pub proof fn Pool.text_is_bounded(self, pages: [Handle]) {
   pages_are_bounded(pages, room)
 }
 
-pub proof fn pages_are_bounded(pages: [Handle], most: Int) {
+pub proof fn pages_are_bounded(pages: [PageRef], most: Int) {
   require every k in 0..pages.size { pages[k].text.size <= most }
   decreases pages.size
 
@@ -199,8 +199,8 @@ pub proof fn Pool.page_is_summed(self, id: PageId) {
 
   claim found.marks.is_sound(found.bytes, tab_width)
     and found.text() == @text_at(id)
-    and @handle(id).fits(@layout)
-  claim found.marks.ruler.row(tab_width).total() == @handle(id).stretch(tab_width)
+    and @page_ref(id).fits(@layout)
+  claim found.marks.ruler.row(tab_width).total() == @page_ref(id).stretch(tab_width)
 
   found.marks.marks_are_scanned(found.bytes, found.marks.ruler.count, tab_width)
   copies_read_alike(found.bytes, 0, @text_at(id), 0, found.marks.size, 0, 0)
@@ -245,7 +245,7 @@ spec fn Pieces.has_filled(self, number: Int, marks: Marks, bytes: [u8], layout: 
     and bytes[..marks.size] == @page_text(number, layout)
 }
 
-proof fn Pieces.pages_are_cut(self, pages: [Handle], layout: Layout) {
+proof fn Pieces.pages_are_cut(self, pages: [PageRef], layout: Layout) {
   require every k in 0..pages.size { pages[k].text == @page_text(k, layout) }
   decreases pages.size
 

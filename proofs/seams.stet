@@ -1,6 +1,6 @@
 // No character is split between two pages, so pages that are read by themselves give the answers of
 // one scan of the whole text.
-import ../pool { Handle }
+import ../pool { PageRef }
 import ../scan { edited, is_inside_char }
 import ./chars { are_copied, char_is_copied, continues, copies_read_alike }
 import ./pages {
@@ -10,7 +10,7 @@ import ./pages {
 import ./stretch { measured, measured_alike, measured_splits }
 
 // Whether some pages hold the part of a text from `start` on, and split none of its characters.
-pub spec fn lie_at(pages: [Handle], text: [u8], start: Int) -> Bool {
+pub spec fn lie_at(pages: [PageRef], text: [u8], start: Int) -> Bool {
   opaque
 
   claim if result {
@@ -25,12 +25,12 @@ pub spec fn lie_at(pages: [Handle], text: [u8], start: Int) -> Bool {
     }
 }
 
-pub spec fn split_no_char(pages: [Handle]) -> Bool { lie_at(pages, text_of(pages), 0) }
+pub spec fn split_no_char(pages: [PageRef]) -> Bool { lie_at(pages, text_of(pages), 0) }
 
 pub proof fn middle_lies_at(
-  left: [Handle],
-  middle: [Handle],
-  right: [Handle],
+  left: [PageRef],
+  middle: [PageRef],
+  right: [PageRef],
   text: [u8],
   start: Int,
 ) {
@@ -46,7 +46,7 @@ pub proof fn middle_lies_at(
   }
 }
 
-pub proof fn pages_are_scanned(pages: [Handle], text: [u8], start: Int, tab_width: Int) {
+pub proof fn pages_are_scanned(pages: [PageRef], text: [u8], start: Int, tab_width: Int) {
   require lie_at(pages, text, start), tab_width >= 1
   decreases pages.size
 
@@ -66,7 +66,7 @@ pub proof fn clean_cut_splits_none(text: [u8], offset: Int) {
   claim not is_inside_char(text, offset)
 }
 
-pub proof fn cuts_split_none(cut: [Handle], pages: [Handle], text: [u8]) {
+pub proof fn cuts_split_none(cut: [PageRef], pages: [PageRef], text: [u8]) {
   require is_cut_from(cut, text), is_recut(cut, pages)
 
   claim split_no_char(pages)
@@ -124,7 +124,7 @@ pub proof fn widened_edit(text: [u8], start: Int, end: Int, added: [u8], wide_en
   claim joins_no_chars(text, wide_start, wide_end, widened)
 }
 
-pub proof fn edit_splits_none(was: [Handle], now: [Handle], start: Int, end: Int, added: [u8]) {
+pub proof fn edit_splits_none(was: [PageRef], now: [PageRef], start: Int, end: Int, added: [u8]) {
   require split_no_char(was),
     is_edit(was, now, start, end, added),
     joins_no_chars(text_of(was), start, end, added)
@@ -135,10 +135,10 @@ pub proof fn edit_splits_none(was: [Handle], now: [Handle], start: Int, end: Int
 // An edit within one page splits no character if it's far from that page's ends, or is between
 // characters.
 pub proof fn edit_in_page(
-  before: [Handle],
-  page: Handle,
-  changed: Handle,
-  after: [Handle],
+  before: [PageRef],
+  page: PageRef,
+  changed: PageRef,
+  after: [PageRef],
   start: Int,
   end: Int,
   added: [u8],
