@@ -229,7 +229,7 @@ inline fn key_of(bytes: [u8]) -> Key? {
 
   (size, width) = widths.measure_char(bytes, 0)
   if size != bytes.size { return none }
-  Key { width, is_regular: width == widths.guess_from_lead(bytes[0]) }
+  Key { width, is_regular: width == widths.guess_from_first_byte(bytes[0]) }
 }
 
 // Returns the summary of some whole characters, and whether they're regular.

@@ -18,7 +18,7 @@ const no_node = -1
 pub const max_key = 1 << 60
 
 data Node {
-  lead: Int,  // Its key less its parent's, or just its key at the root.
+  delta: Int,  // Its key less its parent's, or just its key at the root.
   parent: Int,
   left: Int = no_node,
   right: Int = no_node,
@@ -60,7 +60,7 @@ pub fn KeyTree.key_of(self, id: Int) -> Int {
     }
 
     node = @nodes.at(at)
-    key += node.lead
+    key += node.delta
     at = node.parent
   }
 
@@ -122,7 +122,7 @@ pub fn KeyTree.split_at(self, limit: Int) -> Split {
 
     prove @is_counted(at) and @is_counted(@node(at).right)
     node = @nodes.at(at)
-    key += node.lead
+    key += node.delta
     if key < limit {
       split.below += node.count - @count_under(node.right)
       split.last = key
@@ -192,7 +192,7 @@ fn KeyTree.collect_under(
   if id == no_node { return }
   proof @links_of(id)
   node = @nodes.at(id)
-  key = base + node.lead
+  key = base + node.delta
 
   // allow(deep-input): the tree is balanced
   if first <= key { @collect_under(node.left, key, first, last, edit entries) }
@@ -275,9 +275,9 @@ fn KeyTree.shift_under(
   if id == no_node { return }
   proof was.shifting_under(id, shift)
   node = @nodes.at(id)
-  old_key = old_base + node.lead
+  old_key = old_base + node.delta
   new_key = shift.apply(old_key)
-  @nodes.set(id, Node { ..node, lead: new_key - new_base })
+  @nodes.set(id, Node { ..node, delta: new_key - new_base })
 
   // allow(deep-input): the tree is balanced
   if old_key >= shift.start { @shift_under(node.left, old_key, new_key, shift, was) }
@@ -329,15 +329,15 @@ fn KeyTree.parent_for(self, key: Int) -> (Int, Int) {
 
     node = @nodes.at(at)
     parent = at
-    parent_key += node.lead
+    parent_key += node.delta
     at = if key < parent_key { node.left } else { node.right }
   }
 
   (parent, parent_key)
 }
 
-fn KeyTree.add_leaf(edit self, id: Int, parent: Int, lead: Int) {
-  spec key = (old self).base(parent) + lead
+fn KeyTree.add_leaf(edit self, id: Int, parent: Int, delta: Int) {
+  spec key = (old self).base(parent) + delta
   proved require @needs_repair_from(no_node), 0 <= id <= @id_count(), id < max_items, not @has(id)
   proved require 0 <= key <= max_key, @has_room_under(parent, key)
 
@@ -349,7 +349,7 @@ fn KeyTree.add_leaf(edit self, id: Int, parent: Int, lead: Int) {
   spec was = self
   @places = proof_only(with_leaf(@places, id, key, @rank_under(parent, key)))
 
-  leaf = Node { lead, parent }
+  leaf = Node { delta, parent }
   if id == @nodes.size { @nodes.push(leaf) } else { @nodes.set(id, leaf) }
   if parent == no_node {
     @root = id
@@ -357,7 +357,7 @@ fn KeyTree.add_leaf(edit self, id: Int, parent: Int, lead: Int) {
     above = @nodes.at(parent)
     @nodes.set(
       parent,
-      if lead < 0 { Node { ..above, left: id } } else { Node { ..above, right: id } },
+      if delta < 0 { Node { ..above, left: id } } else { Node { ..above, right: id } },
     )
   }
 
@@ -434,7 +434,7 @@ fn KeyTree.first_under(self, top: Int) -> (Int, Int) {
     @links_of(@node(top).parent)
   }
 
-  var at = top, gap = @nodes.at(top).lead
+  var at = top, gap = @nodes.at(top).delta
   while @nodes.at(at).left != no_node {
     invariant @has(at) and @is_linked_at(at) and @places[at].low == @places[top].low
     invariant gap == @key(at) - @base(@node(top).parent)
@@ -442,7 +442,7 @@ fn KeyTree.first_under(self, top: Int) -> (Int, Int) {
 
     proof @links_of(@node(at).left)
     at = @nodes.at(at).left
-    gap += @nodes.at(at).lead
+    gap += @nodes.at(at).delta
   }
 
   (at, gap)
@@ -475,7 +475,7 @@ fn KeyTree.unlink(edit self, id: Int) {
 
   node = @nodes.at(id)
   child = if node.left == no_node { node.right } else { node.left }
-  @set_parent(child, node.parent, node.lead)
+  @set_parent(child, node.parent, node.delta)
   @replace_child(node.parent, id, child)
   @places = proof_only(was.places.map(place => place.without_rank(was.places[id].rank)))
   proof {
@@ -512,7 +512,7 @@ fn KeyTree.hand_over(edit self, id: Int, heir: Int, gap: Int) {
   proof @links_around(id)
 
   node = @nodes.at(id)
-  @nodes.set(heir, Node { ..node, lead: node.lead + gap })
+  @nodes.set(heir, Node { ..node, delta: node.delta + gap })
   @set_parent(node.left, heir, -gap)
   @set_parent(node.right, heir, -gap)
   @replace_child(node.parent, id, heir)
@@ -627,14 +627,14 @@ fn KeyTree.lift(edit self, id: Int) {
   above = @nodes.at(parent)
   var raised = Node {
     ..node,
-    lead: above.lead + node.lead,
+    delta: above.delta + node.delta,
     parent: above.parent,
     count: above.count,
   }
 
   var lowered = Node {
     ..above,
-    lead: -node.lead,
+    delta: -node.delta,
     parent: id,
     count: above.count - node.count + @count_under(inner),
   }
@@ -649,7 +649,7 @@ fn KeyTree.lift(edit self, id: Int) {
 
   @nodes.set(id, raised)
   @nodes.set(parent, lowered)
-  @set_parent(inner, parent, node.lead)
+  @set_parent(inner, parent, node.delta)
   @replace_child(above.parent, parent, id)
   @places = proof_only(lifted(was.places, id, parent))
   proof {
@@ -696,7 +696,7 @@ inline fn KeyTree.weight(self, id: Int) -> Int { @count_under(id) + 1 }
 inline fn KeyTree.set_parent(edit self, id: Int, parent: Int, gap: Int) {
   if id == no_node { return }
   node = @nodes.at(id)
-  @nodes.set(id, Node { ..node, lead: node.lead + gap, parent })
+  @nodes.set(id, Node { ..node, delta: node.delta + gap, parent })
 }
 
 inline fn KeyTree.replace_child(edit self, parent: Int, child: Int, other: Int) {

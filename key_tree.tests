@@ -4,7 +4,7 @@ import random
 fn KeyTree.checked_keys(self, id: Int, parent: Int, parent_key: Int) -> List<Int> {
   if id == no_node { return [] }
   node = @nodes.at(id)
-  key = parent_key + node.lead
+  key = parent_key + node.delta
   (left, right) = (@checked_keys(node.left, id, key), @checked_keys(node.right, id, key))
   expect node.parent == parent and node.count == left.size + 1 + right.size
   expect max(left.size, right.size) + 1 <= 3 * (min(left.size, right.size) + 1)
@@ -69,7 +69,7 @@ fn KeyTree.with_only_path_to(self, key: Int) -> KeyTree {
   var cut = self, at = @root, at_key = 0
   while at != no_node {
     var node = @nodes.at(at)
-    at_key += node.lead
+    at_key += node.delta
     if at_key < key { node.left = @nodes.size } else { node.right = @nodes.size }
     cut.nodes.set(at, node)
     at = if at_key < key { node.right } else { node.left }

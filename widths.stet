@@ -25,7 +25,7 @@ pub spec fn Widths.is_right(self, lane: Int, bytes: [u8], at: Int) -> Bool {
 }
 
 pub spec fn guessed_width(byte: u8) -> Int {
-  if byte < 0x20 or 0x80 <= byte < 0xc0 { 0 } else if byte >= first_wide_lead { 2 } else { 1 }
+  if byte < 0x20 or 0x80 <= byte < 0xc0 { 0 } else if byte >= wide_first_byte { 2 } else { 1 }
 }
 
 pub spec fn is_regular_at(bytes: [u8], at: Int) -> Bool {
@@ -37,7 +37,7 @@ pub spec fn byte_or_zero(bytes: [u8], at: Int) -> u8 {
 }
 
 // The first byte of U+3000, where the East Asian characters begin.
-const first_wide_lead = 0xe3
+const wide_first_byte = 0xe3
 
 // The most bytes that can follow the first byte of a character.
 pub const max_continuation = 3
@@ -88,8 +88,8 @@ pub inline fn lanes_before(lane: Int) -> u64 {
 }
 
 // Returns the width that a character outside ASCII has if it's regular.
-pub inline fn guess_from_lead(first_byte: u8) -> Int {
-  if first_byte >= first_wide_lead { 2 } else { 1 }
+pub inline fn guess_from_first_byte(first_byte: u8) -> Int {
+  if first_byte >= wide_first_byte { 2 } else { 1 }
 }
 
 // Returns the widths that a block has if it's regular.
@@ -102,7 +102,7 @@ pub inline fn guess(block: Block) -> Widths {
 
   Widths {
     visible: masks.bitmask_x64(k => (block[k] >= 0x20) & (not is_continuation(block[k]))),
-    wide: masks.bitmask_x64(k => block[k] >= first_wide_lead),
+    wide: masks.bitmask_x64(k => block[k] >= wide_first_byte),
   }
 }
 
@@ -489,5 +489,6 @@ fn families_of(prefixes_by_family: [List<List<u8>>]) -> Families {
 }
 
 fn is_as_guessed(bytes: [u8]) -> Bool {
-  bytes.decode_char(0) is some((char, _)) and unicode.char_width(char) == guess_from_lead(bytes[0])
+  bytes.decode_char(0) is some((char, _))
+    and unicode.char_width(char) == guess_from_first_byte(bytes[0])
 }

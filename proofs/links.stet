@@ -24,7 +24,7 @@ pub spec fn KeyTree.keeps(self, earlier: KeyTree, id: Int) -> Bool {
 }
 
 spec fn KeyTree.node(self, id: Int) -> Node {
-  @nodes.items.get(id) else Node { lead: 0, parent: no_node }
+  @nodes.items.get(id) else Node { delta: 0, parent: no_node }
 }
 
 spec fn KeyTree.total(self) -> Int {
@@ -35,7 +35,7 @@ spec fn KeyTree.width(self, id: Int) -> Int {
   if @has(id) { max(@places[id].high - @places[id].low, 0) } else { 0 }
 }
 
-// The key that a child's lead is counted from.
+// The key that a child's delta is counted from.
 spec fn KeyTree.base(self, parent: Int) -> Int {
   if @has(parent) { @key(parent) } else { 0 }
 }
@@ -59,7 +59,7 @@ spec fn KeyTree.is_linked_at(self, id: Int) -> Bool {
   (node, place) = (@node(id), @places[id])
   0 <= place.low <= place.rank < place.high <= @total()
     and 0 <= place.key <= max_key
-    and node.lead == place.key - @base(node.parent)
+    and node.delta == place.key - @base(node.parent)
     and @is_child(node.left, id, place.low, place.rank)
     and @is_child(node.right, id, place.rank + 1, place.high)
     and if node.parent == no_node {
@@ -176,8 +176,8 @@ spec fn KeyTree.is_shifted(self, id: Int, shift: Shift, node: Node) -> Bool {
   require @has(id)
 
   was = @node(id)
-  node == Node { ..was, lead: node.lead }
-    and node.lead == shift.moved(@key(id)) - @shifted_base(was.parent, shift)
+  node == Node { ..was, delta: node.delta }
+    and node.delta == shift.moved(@key(id)) - @shifted_base(was.parent, shift)
 }
 
 spec fn KeyTree.shifted_base(self, parent: Int, shift: Shift) -> Int {
