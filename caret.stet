@@ -139,7 +139,7 @@ pub inline fn Marks.type_at(
   spec cut = from + added.size
   proof was.typing_is_local(bytes, from, to, added, @size, caret.chunk, tab_width)
   if not added.is_empty() {
-    (typed, is_regular) = measure_typed(bytes, from, added, tab_width)
+    (typed, is_regular) = summarize_typed(bytes, from, added, tab_width)
     proof measured_splits(bytes, chunk_start, from, cut, tab_width)
     caret.before = in_turn(caret.before, typed, tab_width)
     @irregular = with_bit(@irregular, caret.chunk, not is_regular)
@@ -197,7 +197,7 @@ inline fn shortened(
 }
 
 // Returns the summary of the bytes that have been `added` at `from`, and whether they're regular.
-inline fn measure_typed(
+inline fn summarize_typed(
   bytes: [u8],
   from: Int,
   added: [u8],
@@ -211,7 +211,7 @@ inline fn measure_typed(
     every i in from..from + added.size { is_regular_at(bytes, i) }
   }
 
-  key = key_of(added) else return measure(bytes, from, from + added.size, tab_width)
+  key = key_of(added) else return summarize(bytes, from, from + added.size, tab_width)
   proof key_is_measured(key, added, bytes, from, tab_width)
   (Summary { size: added.size, motion: :forward(key.width) }, key.is_regular)
 }
@@ -233,7 +233,7 @@ inline fn key_of(bytes: [u8]) -> Key? {
 }
 
 // Returns the summary of some whole characters, and whether they're regular.
-simd fn measure(bytes: [u8], start: Int, end: Int, tab_width: TabWidth) -> (Summary, Bool) {
+simd fn summarize(bytes: [u8], start: Int, end: Int, tab_width: TabWidth) -> (Summary, Bool) {
   proved require 0 <= start <= end <= bytes.size == room
 
   claim never panics

@@ -191,7 +191,7 @@ inline fn Chunk.cells(self, at: Int, lanes: u64, size: ProofOnly<Int>) -> Cells 
   claim result.shows(@bytes, at, size)
 
   block = block_at(@bytes, at)
-  found = if @is_regular { widths.guess(block) } else { widths.measure(@bytes, at) }
+  found = if @is_regular { widths.guess(block) } else { widths.measure_block(@bytes, at) }
   prove every k in 0..size { found.is_right(k, @bytes, at + k) }
   (visible, wide) = (found.visible & lanes, found.wide & lanes)
   Cells {

@@ -241,7 +241,7 @@ inline fn Marks.share(
     }
 
     (from, to) = (span_start + span * number / count, span_start + span * (number + 1) / count)
-    (part, is_regular) = measure(bytes, from, to, tab_width)
+    (part, is_regular) = summarize(bytes, from, to, tab_width)
     @irregular =
       with_bit(without_lanes(@irregular, first + number, 1), first + number, not is_regular)
     _ = @ruler.set(first + number, part, tab_width)

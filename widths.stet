@@ -107,7 +107,7 @@ pub inline fn guess(block: Block) -> Widths {
 }
 
 // Returns the widths of the block at `at`, whether or not it's regular.
-pub simd fn measure(bytes: [u8], at: Int) -> Widths {
+pub simd fn measure_block(bytes: [u8], at: Int) -> Widths {
   proved require 0 <= at <= bytes.size
 
   claim never panics

@@ -2,7 +2,8 @@ import random
 import ./test/plain
 import ./test/samples
 
-// Returns whether `measure` agrees with a plain scan, and only regular blocks are called regular.
+// Returns whether `measure_block` agrees with a plain scan, and only regular blocks are called
+// regular.
 fn is_measured_plainly(text: [u8]) -> Bool {
   bytes = samples.padded(text)
   var expected = List.filled(bytes.size / block_size, Widths { visible: 0, wide: 0 }), offset = 0
@@ -17,7 +18,7 @@ fn is_measured_plainly(text: [u8]) -> Bool {
   irregular = irregular_blocks(bytes, 0, text.size)
   for number, widths in expected {
     at = number * block_size
-    if measure(bytes, at) != widths { return false }
+    if measure_block(bytes, at) != widths { return false }
     if (irregular >> number) & 1 == 0 and guess(block_at(bytes, at)) != widths { return false }
   }
 
