@@ -3,6 +3,7 @@
 part proofs/chunk
 
 import masks
+import ./bit_masks { bits_before }
 import ./proofs/bits { is_piece, ones_before, ones_rise, piece_is_counted }
 import ./proofs/chars { char_shape, one_byte_width }
 import ./proofs/stretch {
@@ -11,7 +12,7 @@ import ./proofs/stretch {
 }
 import ./scan { line_at, stop_after, width_at }
 import ./summary { Motion, Summary, TabWidth, max_column, next_tab_stop }
-import ./widths { block_at, block_size, byte_or_zero, is_regular_at, lanes_before }
+import ./widths { block_at, block_size, byte_or_zero, is_regular_at }
 
 // The part from `start` to `end` of `bytes`. It may begin or end inside a character, whose whole
 // width belongs to its first byte.
@@ -24,7 +25,7 @@ pub spec fn Chunk.is_sound(self) -> Bool {
 }
 
 // Returns the lanes of the block at `at` that are in the chunk.
-inline fn Chunk.lanes(self, at: Int) -> u64 { lanes_before(@end - at) }
+inline fn Chunk.lanes(self, at: Int) -> u64 { bits_before(@end - at) }
 
 inline fn Chunk.lanes_with(self, byte: u8, at: Int) -> u64 {
   proved require 0 <= at < @end <= @bytes.size

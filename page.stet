@@ -2,6 +2,7 @@
 // text between two marks is a *chunk*, and a question or a keystroke reads just one.
 part caret, proofs/page
 
+import ./bit_masks { bits_before, with_bit, without_bits }
 import ./chunk { Chunk }
 import ./proofs/chars {
   are_copied, char_is_copied, char_shape, continues, copies_read_alike, one_byte_width, read_alike,
@@ -15,8 +16,7 @@ import ./ruler { Ruler }
 import ./scan { char_size, char_width, first_byte, edited, is_inside_char, line_at, width_at }
 import ./summary { Cursor, Summary, TabWidth, max_column, max_size }
 import ./widths {
-  block_size, continues_char, guessed_width, is_continuation, is_regular_at, lanes_before,
-  max_continuation, with_bit, without_lanes,
+  block_size, continues_char, guessed_width, is_continuation, is_regular_at, max_continuation,
 }
 
 pub const usual_chunk_size = 256
@@ -118,7 +118,7 @@ simd fn Marks.mark_from(edit self, bytes: [u8], first: Int, layout: Layout) {
   while @ruler.offset(kept) != kept * layout.chunk_size { kept -= 1 }
 
   @ruler.truncate(kept, proof_only(layout.tab_width))
-  @irregular &= lanes_before(kept)
+  @irregular &= bits_before(kept)
   irregular_blocks = widths.irregular_blocks(bytes, @ruler.size(), @size)
   count = min(max(@size.ceil_div(layout.chunk_size), 1), layout.page_chunks)
   prove @size
@@ -147,7 +147,7 @@ inline fn misses_blocks(blocks: u64, start: Int, end: Int) -> Bool {
     every i in start..end { not has_bit(blocks, i / block_size) }
   }
 
-  early = blocks & lanes_before(end.ceil_div(block_size))
+  early = blocks & bits_before(end.ceil_div(block_size))
   early >> (start / block_size) == 0
 }
 
@@ -243,7 +243,7 @@ inline fn Marks.share(
     (from, to) = (span_start + span * number / count, span_start + span * (number + 1) / count)
     (part, is_regular) = summarize(bytes, from, to, tab_width)
     @irregular =
-      with_bit(without_lanes(@irregular, first + number, 1), first + number, not is_regular)
+      with_bit(without_bits(@irregular, first + number, 1), first + number, not is_regular)
     _ = @ruler.set(first + number, part, tab_width)
     prove @is_right_at(next, bytes, 0, tab_width)
     prove every k in 0..next { @is_right_at(k, bytes, 0, tab_width) } by {

@@ -7,6 +7,7 @@ part proofs/widths
 
 import masks
 import unicode
+import ./bit_masks { bits_before, with_bit, without_bits }
 import ./proofs/chars { char_shape, continues, decodes_in_place, one_byte_width }
 import ./scan { char_size, char_width, first_byte, is_inside_char, width_at }
 
@@ -76,15 +77,6 @@ fn last_block(bytes: [u8], at: Int) -> Block {
   var block = [u8(0); block_size]
   if at < bytes.size { block[..bytes.size - at].copy_from(bytes[at..]) }
   block
-}
-
-// Returns a mask of the lanes before `lane`.
-pub inline fn lanes_before(lane: Int) -> u64 {
-  require lane >= 0
-
-  claim every k in 0..64 { has_bit(result, k) == (k < lane) }
-
-  if lane < block_size { ~(~u64(0) <<% lane) } else { ~u64(0) }
 }
 
 // Returns the width that a character outside ASCII has if it's regular.
@@ -172,7 +164,7 @@ pub simd fn irregular_blocks(bytes: [u8], start: Int, end: Int) -> u64 {
 
     (doubts, next_overhang) = doubtful_lanes(bytes, at, overhang)
     if doubts != 0 {
-      asked = doubts & ~lanes_before(max(start - at, 0)) & lanes_before(end - at)
+      asked = doubts & ~bits_before(max(start - at, 0)) & bits_before(end - at)
       prove every k in 0..64 {
         has_bit(asked, k) == (has_bit(doubts, k) and start <= at + k < end)
       }
@@ -186,18 +178,6 @@ pub simd fn irregular_blocks(bytes: [u8], start: Int, end: Int) -> u64 {
   }
 
   irregular
-}
-
-// Sets one bit of a mask, if `is_set` is true.
-pub inline fn with_bit(mask: u64, lane: Int, is_set: Bool) -> u64 {
-  proved require 0 <= lane < 64
-
-  claim never panics
-  claim every k in 0..64 {
-    has_bit(result, k) == (has_bit(mask, k) or (is_set and k == lane))
-  }
-
-  mask | (u64(is_set) << lane)
 }
 
 // With more doubts than this in a block, it's quicker to call it irregular than to find out.
@@ -270,7 +250,7 @@ inline fn corrected(guessed: Widths, bytes: [u8], at: Int, doubts: u64) -> Width
     visible = with_bit(visible, lane, width >= 1)
     wide = with_bit(wide, lane, width == 2)
 
-    strays = without_lanes(strays, lane, size)
+    strays = without_bits(strays, lane, size)
     starts = masks.clear_first_set_bit(starts)
     spec done = lane + 1
   }
@@ -288,7 +268,7 @@ inline fn corrected(guessed: Widths, bytes: [u8], at: Int, doubts: u64) -> Width
     first = at + masks.first_set_bit(strays)
     start = char_start(bytes, first)
     if start < first {
-      strays &= ~lanes_before(start + measure_char(bytes, start).0 - at)
+      strays &= ~bits_before(start + measure_char(bytes, start).0 - at)
     }
 
     prove if has_whole_chars(doubts, bytes, at) {
@@ -303,18 +283,6 @@ inline fn corrected(guessed: Widths, bytes: [u8], at: Int, doubts: u64) -> Width
   }
 
   Widths { visible: visible | strays, wide }
-}
-
-// Clears `count` bits of a mask, from `lane` on.
-pub inline fn without_lanes(mask: u64, lane: Int, count: Int) -> u64 {
-  proved require 0 <= lane < 64, 1 <= count <= 4
-
-  claim never panics
-  claim every k in 0..64 {
-    has_bit(result, k) == (has_bit(mask, k) and not (lane <= k < lane + count))
-  }
-
-  mask & ~(lanes_before(count) <<% lane)
 }
 
 // Returns the size and width of the character that starts at `at`. A byte that isn't part of valid
