@@ -86,97 +86,6 @@ inline fn Focus.allows(self, size: Int, layout: Layout) -> Bool {
   @least_size <= size <= layout.page_size() + layout.slack()
 }
 
-// Changes the size of the page at the end of a path, which is now `changed`.
-simd fn grow(
-  edit node: Node,
-  path: [Int],
-  growth: Int,
-  changed: ProofOnly<PageRef>,
-  layout: ProofOnly<Layout>,
-  place: ProofOnly<Among>,
-) {
-  proved require node.can_change(path, place, changed, layout)
-  proved require changed.stretch(layout.tab_width)
-    == place.page.stretch(layout.tab_width).grown(growth)
-
-  claim never panics except ["deep recursion"]
-  claim node.has_changed(old node, path, place.with_page(changed), layout)
-  claim node.ruler.row(layout.tab_width).total()
-    == (old node).ruler.row(layout.tab_width).total().grown(growth)
-
-  proof node.going_down(path, place, changed, layout)
-  spec (inner, earlier) = (inner_place(node.children, path, place.page), node.children[path[0]])
-  proof earlier.is_a_branch(layout)
-  match edit node.children[path[0]] {
-    :node(lower) => grow(edit lower.value, path[1..], growth, changed, layout, proof_only(inner))
-    :shelf(shelf) => {
-      spec was = shelf.value
-      proof {
-        was.changing_page(path[1..], inner, changed, layout)
-        measured_is_possible(changed.text, 0, changed.text.size, layout.tab_width)
-      }
-
-      shelf.ruler.grow(path[1], growth, proof_only(layout.tab_width))
-      shelf.pages[path[1]].text = proof_only(changed.text)
-      prove shelf.pages[path[1]] == changed and shelf.is_sound(layout)
-      proof shelf.changed_page(was, path[1..], inner, changed)
-    }
-    :page(_) => panic("pages are on shelves")
-  }
-
-  proof {
-    coming_up((old node).children, node.children, path, place, changed)
-    node.children[path[0]].is_a_branch(layout)
-    inner.with_page(changed).has_all(node.children[path[0]].children(), path[1..])
-    sum_is_possible(node.children[path[0]].pages(), layout.tab_width)
-  }
-
-  node.ruler.grow(path[0], growth, proof_only(layout.tab_width))
-}
-
-// Changes the summary of the page at the end of a path.
-simd fn set_summary(
-  edit node: Node,
-  path: [Int],
-  leaf: Leaf,
-  layout: Layout,
-  place: ProofOnly<Among>,
-) {
-  proved require node.can_change(path, place, leaf.page, layout), leaf.is_sound(layout)
-
-  claim never panics except ["deep recursion"]
-  claim node.has_changed(old node, path, place.with_page(leaf.page), layout)
-
-  proof node.going_down(path, place, leaf.page, layout)
-  spec inner = inner_place(node.children, path, place.page)
-  tab_width = layout.tab_width
-  var part = leaf.summary
-  match edit node.children[path[0]] {
-    :node(lower) => {
-      set_summary(edit lower.value, path[1..], leaf, layout, proof_only(inner))
-      part = lower.ruler.summary(tab_width)
-    }
-    :shelf(shelf) => {
-      spec was = shelf.value
-      proof was.changing_page(path[1..], inner, leaf.page, layout)
-      _ = shelf.ruler.set(path[1], leaf.summary, tab_width)
-      shelf.pages[path[1]].text = leaf.page.text
-      prove shelf.pages[path[1]] == leaf.page and shelf.is_sound(layout)
-      proof shelf.changed_page(was, path[1..], inner, leaf.page)
-      part = shelf.ruler.summary(tab_width)
-    }
-    :page(_) => panic("pages are on shelves")
-  }
-
-  proof {
-    coming_up((old node).children, node.children, path, place, leaf.page)
-    node.children[path[0]].is_a_branch(layout)
-    inner.with_page(leaf.page).has_all(node.children[path[0]].children(), path[1..])
-  }
-
-  _ = node.ruler.set(path[0], part, tab_width)
-}
-
 // Focuses on the page that holds the byte at `offset`, or else on the last page, and returns the
 // place where it starts.
 simd fn Tree.focus_on(edit self, offset: Int) -> Cursor {
@@ -208,45 +117,6 @@ simd fn Tree.focus_on(edit self, offset: Int) -> Cursor {
   (id, least_size) = (shelf.pages[index].id, @least_size(shelf, index))
   @focus = Focus { path, id, least_size, place: proof_only(place), start: proof_only(start) }
   start
-}
-
-// Walks down to the shelf that has an offset as `descend` does, and notes the way there.
-inline fn Tree.trace_path(
-  self,
-  offset: Int,
-  edit start: Cursor,
-  edit path: List<Int>,
-) -> read Shelf {
-  from self
-  proved require @has_sound_pages(), 0 <= offset <= @text().size, start == Cursor {}, path.size == 0
-
-  claim never panics
-  claim result.is_sound(@pool.layout)
-    and @has_goal_in(pages_under(result.children()), :offset(offset), start)
-  claim @is_traced(path, result.children(), start) and path.size > 0
-
-  proof @starting(:offset(offset))
-  var node: read Node = @root.value
-  loop {
-    invariant @is_traced(path, node.children, start)
-
-    spec levels = node.height.levels
-
-    decreases levels
-
-    index = @enter_node(node, :offset(offset), edit start)
-    proof if path.size > 0 {
-      path_goes_on(@root.children, path, index)
-      texts_join(spot_at(@root.children, path).before, pages_under(node.children[..index]))
-    }
-
-    path.push(index)
-    match node.children[index] {
-      :node(lower) => node = lower.value
-      :shelf(shelf) => return shelf.value
-      :page(_) => panic("pages are on shelves")
-    }
-  }
 }
 
 // Returns the size below which one of a shelf's pages would have to be merged or dropped.

@@ -3,7 +3,7 @@
 // Between calls, every ruler is current, every page is at the same depth, and no two siblings that
 // are next to each other would fit in one. Only an empty text has an empty page. No character is
 // split between two pages, so each page can be read by itself.
-part editing, reshaping, proofs/branches, proofs/goals, proofs/paths
+part editing, reshaping, walking, proofs/branches, proofs/goals, proofs/paths
 
 import ./page { Caret, Layout, Page, pages_have_room, room }
 import ./pool {
@@ -138,110 +138,6 @@ pub inline fn Tree.newlines(self) -> Int {
 
   proof @root_is_scanned()
   @root.ruler.newlines()
-}
-
-// What a walk down the tree is looking for. The last two don't keep track of the column.
-type Goal = offset(Int) | position(Int, Int) | byte(Int) | before_line(Int)
-
-// Picks the part that has the goal, and moves `start` from the start of the row to the start of
-// that part.
-inline fn enter<T: Tally + Number>(
-  row: Ruler<T, T, 64>,
-  goal: Goal,
-  edit start: Cursor,
-  tab_width: TabWidth,
-) -> Int {
-  proved require row.is_sound(tab_width), goal.can_enter(row.row(tab_width), start)
-
-  claim never panics
-  claim goal.enters(row.row(tab_width), old start, result, start)
-
-  proof row.marks_are_ordered(tab_width)
-
-  index = match goal {
-    :offset(offset) | :byte(offset) => row.part_at_offset(offset - start.offset)
-    :position(line, column) => row.part_at_position(line, column, start, tab_width)
-    :before_line(line) => row.part_before_line(line - start.line)
-  }
-
-  match goal {
-    :offset(_) | :position(_, _) => start = row.place_of(index, start, tab_width)
-    :byte(_) => start.offset += row.offset(index)
-    :before_line(_) => {
-      start.offset += row.offset(index)
-      start.line += row.line(index)
-    }
-  }
-
-  index
-}
-
-inline fn Tree.enter_node(self, node: Node, goal: Goal, edit start: Cursor) -> Int {
-  proved require node.is_sound(@pool.layout), @has_goal_in(pages_under(node.children), goal, start)
-
-  claim never panics
-  claim 0 <= result < node.children.size and node.children[result] is not :page(_)
-  claim node.children[result].is_part(node.height.levels - 1, @pool.layout)
-  claim @has_goal_in(pages_under(node.children[result].children()), goal, start)
-  claim start.offset == old start.offset + size_of(pages_under(node.children[..result]))
-
-  proof @entering(node.branch(@pool.layout), goal, start)
-  index = enter(node.ruler, goal, edit start, @pool.layout.tab_width)
-  proof {
-    @entered(node.branch(@pool.layout), goal, old start, index, start)
-    pages_are_below(node.children[index])
-  }
-
-  index
-}
-
-inline fn Tree.enter_shelf(self, shelf: Shelf, goal: Goal, edit start: Cursor) -> Int {
-  proved require shelf.is_sound(@pool.layout),
-    @has_goal_in(pages_under(shelf.children()), goal, start)
-
-  claim never panics
-  claim 0 <= result < shelf.ruler.count and @has_goal_in([shelf.pages[result]], goal, start)
-  claim start.offset == old start.offset + size_of(pages_under(shelf.children()[..result]))
-  claim goal.allows(old start, Stretch {}, @tab_width()) and (old start).is_in_range()
-
-  proof {
-    shelf.is_a_branch(@pool.layout)
-    @entering(shelf.branch(@pool.layout), goal, start)
-  }
-
-  index = enter(shelf.ruler, goal, edit start, @pool.layout.tab_width)
-  proof @entered(shelf.branch(@pool.layout), goal, old start, index, start)
-  index
-}
-
-// Walks down to the shelf that has the goal, and moves `start` to where that starts.
-inline fn Tree.descend(self, goal: Goal, edit start: Cursor) -> read Shelf {
-  from self
-  proved require @has_sound_pages(), @can_reach(goal), start == Cursor {}
-
-  claim never panics
-  claim result.is_sound(@pool.layout) and @has_goal_in(pages_under(result.children()), goal, start)
-
-  proof @starting(goal)
-  var node: read Node = @root.value
-  loop {
-    // The goal is in this node's part of the text, and `start` is where that begins.
-    invariant node.is_sound(@pool.layout) and @has_goal_in(pages_under(node.children), goal, start)
-
-    spec levels = node.height.levels
-
-    decreases levels
-
-    match node.children[@enter_node(node, goal, edit start)] {
-      :node(lower) => node = lower.value
-      :shelf(shelf) => {
-        // The search of its ruler will wait for memory, so these can be fetched meanwhile.
-        for index in 0..64 by 16 { shelf.pages.prefetch(index) }
-        return shelf.value
-      }
-      :page(_) => panic("pages are on shelves")
-    }
-  }
 }
 
 // Returns the text from `offset` to the end of its page.
