@@ -48,7 +48,7 @@ inline fn Slab.reserve(edit self, more_pages: Int) {
 // Their text just fits in 32 huge pages. The allocator keeps smaller blocks when they're freed, and
 // doesn't return them to the system. A jump divides its PageId by this in 32 bits, since with an
 // Int the compiler leaves out some of the versions for AVX-512.
-const slab_pages = 17_152
+pub const slab_pages = 17_152
 
 // A page's room and its marks.
 const page_bytes = room + 192
