@@ -107,7 +107,7 @@ test "at the real sizes, runs of typing and backspacing answer as a plain scan d
   check_runs(seed, style, tab_width)
 }
 
-test "so do runs in each style of text, with the usual tabs and the widest" {
+test "runs of typing answer as a plain scan does in each style, with usual and widest tabs" {
   set_time_limit(120s)
   tab_width = each(4, 8, 100, 65_535)
   check_runs(tab_width, each(Style.all), tab_width)

@@ -17,10 +17,15 @@ test "the pages that a cut frees are used again, and deleting most of a text giv
   check_answers(tree, text)
 }
 
-test "a text that's deleted a line at a time gives its pages back" {
+test "a text that's trimmed a line at a time keeps its pages, until the last deletion empties it" {
   line = "a\t語\n"
   var tree = Tree(line.repeat(2000), smallest)
-  while tree.size() > 0 { tree.replace(0, line.size, []) }
+  page_count = tree.pool.size
+  while tree.size() > line.size { tree.replace(0, line.size, []) }
+  expect tree.pool.size == page_count
+
+  // This is the only one that leaves under a tenth of the text.
+  tree.replace(0, line.size, [])
   expect tree.pool.size == 1
 }
 

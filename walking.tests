@@ -173,7 +173,7 @@ test "a keystroke that splits every level touches nothing else" {
   expect tree.height() == height + 1
 }
 
-test "nor does one that splits or merges pages of the real size, on one long line" {
+test "a keystroke that splits or merges real pages on one long line touches nothing else" {
   set_time_limit(120s)
   var tree = Tree("x\t語".repeat(50_000), Layout { tab_width: 8 })
   cursor = each(5, 125_000, tree.size())
