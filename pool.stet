@@ -2,8 +2,8 @@
 // no memory between them and gets huge pages from the system, which makes a jump much quicker.
 part proofs/pool
 
-import parallel
 import ./page { Caret, Layout, Marks, Page, pages_have_room, room, usual_chunk_size }
+import ./pieces { Pieces }
 import ./proofs/chars { continues, copies_read_alike }
 import ./proofs/pages {
   cut_is_edit, cuts_join, is_clean_cut, is_cut_from, is_edit, is_recut, one_page, size_of, text_of,
@@ -159,9 +159,6 @@ pub fn Pool.budget_for(edit self, text_size: Int) {
 
   @budget = 2 * text_size / @layout.page_size()
 }
-
-// A long paste is indexed sooner on several cores, but typing shouldn't wake them.
-const min_parallel_pages = 4
 
 // Cuts text between characters into new pages, which are full but for the last. Empty text makes
 // one empty page.
@@ -428,103 +425,4 @@ pub fn Pool.merge(edit self, first: PageRef, second: PageRef) -> List<Leaf> {
   proof texts_join([first], [second])
 
   merged
-}
-
-// A text that's in three pieces.
-pub data Pieces { head: [u8] = [], middle: [u8] = [], tail: [u8] = [] }
-
-fn Pieces.size(self) -> Int { @head.size + @middle.size + @tail.size }
-
-fn Pieces.copy_to(self, start: Int, edit out: [u8]) {
-  proved require 0 <= start, start + out.size <= @size()
-
-  claim never panics
-  claim out == @whole()[start..start + out.size]
-
-  copy_overlap(@head, -start, edit out)
-  copy_overlap(@middle, @head.size - start, edit out)
-  copy_overlap(@tail, @head.size + @middle.size - start, edit out)
-}
-
-// Copies as much of a piece as lands in `out`, if it's put at `at`.
-inline fn copy_overlap(piece: [u8], at: Int, edit out: [u8]) {
-  proved require at.abs() <= 1 << 60
-
-  claim never panics
-  claim every i in 0..out.size {
-    out[i] == if at <= i < at + piece.size { piece[i - at] } else { (old out)[i] }
-  }
-
-  (from, to) = (max(at, 0), min(at + piece.size, out.size))
-  if from < to { out[from..to].copy_from(piece[from - at..to - at]) }
-}
-
-fn Pieces.from(self, offset: Int) -> Pieces {
-  proved require 0 <= offset <= @size()
-
-  claim never panics
-  claim result.whole() == @whole()[offset..]
-
-  head = min(offset, @head.size)
-  middle = min(offset - head, @middle.size)
-  Pieces { head: @head[head..], middle: @middle[middle..], tail: @tail[offset - head - middle..] }
-}
-
-fn Pieces.byte_at(self, offset: Int) -> u8 {
-  proved require 0 <= offset < @size()
-
-  claim never panics
-  claim result == @whole()[offset]
-
-  if offset < @head.size { return @head[offset] }
-  inner = offset - @head.size
-  if inner < @middle.size { @middle[inner] } else { @tail[inner - @middle.size] }
-}
-
-// Returns an offset at or just before `offset` that isn't inside a character.
-fn Pieces.cut_near(self, offset: Int) -> Int {
-  proved require offset == 0 or offset >= max_continuation
-
-  claim never panics
-  claim result == clean_cut_near(@whole(), offset)
-
-  if offset == 0 or offset >= @size() { return min(offset, @size()) }
-  for cut in reverse offset - max_continuation..offset + 1 {
-    if not is_continuation(@byte_at(cut)) { return cut }
-  }
-
-  offset  // No character is long enough to reach it.
-}
-
-// Copies the text's pages from number `first` on to `bytes`, and makes their marks.
-fn Pieces.fill_pages(self, first: Int, edit marks: [Marks], edit bytes: [u8], layout: Layout) {
-  proved require 0 <= first, first + marks.size <= 1 << 46, bytes.size == marks.size * room
-
-  claim never panics
-  claim every k in 0..marks.size {
-    @has_filled(first + k, marks[k], bytes[k * room..(k + 1) * room], layout)
-  }
-
-  if marks.size < min_parallel_pages {
-    for k in 0..marks.size {
-      marks[k] = @fill_page(first + k, edit bytes.chunk(k, room), layout)
-    }
-  } else {
-    parallel.each_index(marks.size, k => {
-      marks[k] = @fill_page(first + k, edit bytes.chunk(k, room), layout)
-    })
-  }
-}
-
-// Copies one page's worth of the text to `bytes`, and returns that page's marks.
-fn Pieces.fill_page(self, number: Int, edit bytes: [u8], layout: Layout) -> Marks {
-  proved require 0 <= number < 1 << 46, bytes.size == room
-
-  claim never panics
-  claim @has_filled(number, result, bytes, layout)
-
-  start = @cut_near(number * layout.page_size())
-  size = @cut_near((number + 1) * layout.page_size()) - start
-  @copy_to(start, edit bytes[..size])
-  page.marks_for(edit bytes, size, layout)
 }

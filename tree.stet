@@ -6,9 +6,10 @@
 part editing, reshaping, walking, proofs/branches, proofs/goals, proofs/paths
 
 import ./page { Caret, Layout, Page, pages_have_room, room }
+import ./pieces { Pieces }
 import ./pool {
-  PageRef, Leaf, PageId, Pieces, Pool, pages_are_bounded, pages_of, replacing_part,
-  replacing_within, too_many_pages,
+  PageRef, Leaf, PageId, Pool, pages_are_bounded, pages_of, replacing_part, replacing_within,
+  too_many_pages,
 }
 import ./proofs/chars { are_copied, continues, copies_read_alike, read_alike }
 import ./proofs/jumps { before_return, is_by, jump_is_scanned, line_ends_once, line_starts_once }
