@@ -119,9 +119,9 @@ test "backspacing can empty whole pages, and typing can fill new ones" {
   var text = samples.text(edit rng, :everyday, 5_000)
   var tree = Tree(text, Layout { tab_width: 8 })
   check_run(edit tree, edit text, text.size - 300, :erase_bytes, 2_500, :everyday, edit rng)
-  expect tree.pool.unused_count() > 0
+  expect tree.pool.free_count() > 0
   check_run(edit tree, edit text, 300, :several_keys, 1_800, :everyday, edit rng)
-  expect tree.pool.size > 3
+  expect tree.pool.page_count > 3
 }
 
 test "ordinary typing keeps its caret" {

@@ -24,15 +24,15 @@ pub data PageRef { id: PageId = 0, text: ProofOnly<List<u8>> = proof_only([]) }
 
 pub type Pool {
   pub readonly layout: Layout,
-  pub readonly size: Int = 0,  // It counts the pages, whether or not they're in use.
-  spare: Int = 0,              // How many more the last slab has reserved. The others are full.
-  budget: Int = 0,             // How many it may have in all, if it reserves ahead.
+  pub readonly page_count: Int = 0,  // It counts those that are in use, and those that are free.
+  pages_ahead: Int = 0,  // How many more the last slab has reserved. The others are full.
+  budget: Int = 0,  // How many it may have in all, if it reserves ahead.
   slabs: List<Slab> = [],
-  unused: List<PageId> = [],
+  free_ids: List<PageId> = [],  // The pages that were released, and can be used again.
 }
 
 // Some pages whose ids are next to each other. Its memory is reserved once, so that it needn't move
-// as it fills. Each slab has `slab_pages` ids to itself, and a short one leaves the rest unused.
+// as it fills. Each slab has `slab_pages` ids to itself, and a short one skips the rest.
 type Slab {
   marks: List<Marks> = [],
   bytes: List<u8> = [],  // The room of each page in turn.
@@ -65,7 +65,7 @@ pub fn Pool.new(layout: Layout) -> Pool {
 }
 
 // Becomes the same as another pool. A plain copy would hold both pools' pages at once, and would
-// leave out the spare ones, so that the last slab would have to move as it filled.
+// leave out those reserved ahead, so that the last slab would have to move as it filled.
 pub fn Pool.restore(edit self, kept: Pool) {
   proved require kept.is_sound()
 
@@ -76,7 +76,9 @@ pub fn Pool.restore(edit self, kept: Pool) {
   var slabs = List<Slab>()
   for number, slab in kept.slabs {
     var copied = Slab {}
-    copied.reserve(slab.marks.size + if number == kept.slabs.size - 1 { kept.spare } else { 0 })
+    copied.reserve(
+      slab.marks.size + if number == kept.slabs.size - 1 { kept.pages_ahead } else { 0 }
+    )
     copied.marks.extend(slab.marks)
     copied.bytes.extend(slab.bytes)
     slabs.push(copied)
@@ -134,19 +136,19 @@ pub fn Pool.release(edit self, page: PageRef) {
   claim never panics
   claim @has_replaced(old self, [page], [])
 
-  @unused.push(page.id)
+  @free_ids.push(page.id)
 }
 
-pub fn Pool.unused_count(self) -> Int { @unused.size }
+pub fn Pool.free_count(self) -> Int { @free_ids.size }
 
-// The memory of all its pages, including those that are only reserved.
-pub fn Pool.reserved_bytes(self) -> Int {
+// The memory of all its pages: in use, free or reserved ahead.
+pub fn Pool.total_bytes(self) -> Int {
   proved require @is_sound()
 
   claim never panics
   claim result >= 0
 
-  (@size + @spare) * page_bytes
+  (@page_count + @pages_ahead) * page_bytes
 }
 
 // Lets the pool reserve ahead, up to twice the pages that a text would fill. That goes by the text
@@ -241,11 +243,13 @@ fn Pool.claim_run(edit self, most: Int) -> (Int, Int) {
 
   // It only gives up when every page is in use, and they have nearly all the ids that fit in 32
   // bits.
-  claim before too_many_pages() { (old @unused).is_empty() and old @size > 4_200_000_000 }
+  claim before too_many_pages() {
+    (old @free_ids).is_empty() and old @page_count > 4_200_000_000
+  }
 
-  last = @unused.pop() else {
-    if @spare == 0 { @add_slab(most) }
-    count = min(most, @spare)
+  last = @free_ids.pop() else {
+    if @pages_ahead == 0 { @add_slab(most) }
+    count = min(most, @pages_ahead)
     first_new = @grow_by(count)
     return (first_new, first_new + count)
   }
@@ -253,12 +257,12 @@ fn Pool.claim_run(edit self, most: Int) -> (Int, Int) {
   var first = Int(last), end = Int(last) + 1
   while end - first < most
       and first % slab_pages > 0
-      and @unused.last() is some(id)
+      and @free_ids.last() is some(id)
       and Int(id) == first - 1 {
-    invariant @unused.size + end - first == (old @unused).size
-      and @unused == (old @unused)[..@unused.size]
+    invariant @free_ids.size + end - first == (old @free_ids).size
+      and @free_ids == (old @free_ids)[..@free_ids.size]
 
-    @unused.pop()
+    @free_ids.pop()
     first -= 1
   }
 
@@ -267,27 +271,27 @@ fn Pool.claim_run(edit self, most: Int) -> (Int, Int) {
 
 // Starts a slab that has room for `wanted` pages, or is as long as a slab can be.
 fn Pool.add_slab(edit self, wanted: Int) {
-  proved require @is_sound(), @spare == 0, wanted >= 1
+  proved require @is_sound(), @pages_ahead == 0, wanted >= 1
 
   claim never panics except [too_many_pages]
-  claim @is_sound() and @layout == old @layout and @unused == old @unused
-  claim @spare >= 1 and @keeps_others(old self, 0, 0)
+  claim @is_sound() and @layout == old @layout and @free_ids == old @free_ids
+  claim @pages_ahead >= 1 and @keeps_others(old self, 0, 0)
   claim every id in 0..max_pages { @has_page(id) == (old self).has_page(id) }
 
   if @slabs.size == max_slabs { too_many_pages() }
   @slabs.push(Slab {})
 
   // Even over its budget it grows by a sixteenth, so that few slabs are short.
-  ahead = max(@budget - @size, @size / 16)
-  @spare = min(max(wanted, ahead), slab_pages)
+  ahead = max(@budget - @page_count, @page_count / 16)
+  @pages_ahead = min(max(wanted, ahead), slab_pages)
 }
 
-// Adds some of the last slab's spare pages, and returns the id of the first.
+// Adds some of the pages that the last slab has reserved, and returns the id of the first.
 fn Pool.grow_by(edit self, count: Int) -> Int {
-  proved require @is_sound(), 1 <= count <= @spare
+  proved require @is_sound(), 1 <= count <= @pages_ahead
 
   claim never panics
-  claim @is_sound() and @layout == old @layout and @unused == old @unused
+  claim @is_sound() and @layout == old @layout and @free_ids == old @free_ids
   claim @keeps_others(old self, 0, 0)
   claim result >= 0 and result / slab_pages == (result + count - 1) / slab_pages
   claim every id in result..result + count { @has_page(id) and not (old self).has_page(id) }
@@ -297,12 +301,12 @@ fn Pool.grow_by(edit self, count: Int) -> Int {
   held = slab.marks.size
 
   // A slab that's filled at once isn't reserved, so that it gets memory that's already zeroed.
-  if count < held + @spare { slab.reserve(@spare) }
+  if count < held + @pages_ahead { slab.reserve(@pages_ahead) }
 
   slab.marks.grow_by(count, Marks())
   slab.bytes.grow_by(count * room, 0)
-  @size += count
-  @spare -= count
+  @page_count += count
+  @pages_ahead -= count
   number * slab_pages + held
 }
 

@@ -7,26 +7,26 @@ import ./test/samples { Style }
 test "the pages that a cut frees are used again, and deleting most of a text gives them back" {
   var text = copy "a\t語\n".repeat(2000).bytes
   var tree = Tree(text, smallest)
-  page_count = tree.pool.size
+  page_count = tree.pool.page_count
   replace_in_both(edit tree, edit text, 1200, 3600, [])
   replace_in_both(edit tree, edit text, 6000, 6000, "x".repeat(2000))
-  expect tree.pool.size == page_count
+  expect tree.pool.page_count == page_count
 
   replace_in_both(edit tree, edit text, 100, text.size - 100, [])
-  expect tree.pool.size == 9
+  expect tree.pool.page_count == 9
   check_answers(tree, text)
 }
 
 test "a text that's trimmed a line at a time keeps its pages, until the last deletion empties it" {
   line = "a\t語\n"
   var tree = Tree(line.repeat(2000), smallest)
-  page_count = tree.pool.size
+  page_count = tree.pool.page_count
   while tree.size() > line.size { tree.replace(0, line.size, []) }
-  expect tree.pool.size == page_count
+  expect tree.pool.page_count == page_count
 
   // This is the only one that leaves under a tenth of the text.
   tree.replace(0, line.size, [])
-  expect tree.pool.size == 1
+  expect tree.pool.page_count == 1
 }
 
 test "any edit that leaves under a tenth of the text gives back the unused pages" (
@@ -51,7 +51,7 @@ test "any edit that leaves under a tenth of the text gives back the unused pages
     is_under_a_tenth = 10 * text.size < tree.size()
     tree.replace(start, start + removed, added)
     check_structure(tree, text)
-    if is_under_a_tenth { expect tree.pool.unused_count() * 4096 <= 1_000_000 }
+    if is_under_a_tenth { expect tree.pool.free_count() * 4096 <= 1_000_000 }
   }
 }
 
@@ -60,16 +60,16 @@ test "new pages and reused ones can run on from one of the pool's slabs to the n
   var rng = random.new(1)
   var text = samples.text(edit rng, :everyday, 195_000)
   var tree = Tree(text, smallest)
-  expect tree.pool.size < slab_pages
+  expect tree.pool.page_count < slab_pages
 
   // The paste starts a second slab, the cut frees pages in both, and the next paste takes them.
   added = samples.text(edit rng, :everyday, 20_000)
   replace_in_both(edit tree, edit text, 1000, 1000, added)
-  page_count = tree.pool.size
+  page_count = tree.pool.page_count
   expect page_count > slab_pages
   replace_in_both(edit tree, edit text, 900, 1100 + added.size, [])
   replace_in_both(edit tree, edit text, 50_000, 50_000, added)
-  expect tree.pool.size == page_count
+  expect tree.pool.page_count == page_count
 
   var place = plain.Place {}
   for offset in 0..=text.size by 61 { place = check_jumps(tree, text, offset, place) }

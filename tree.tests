@@ -73,7 +73,7 @@ fn check_structure(tree: Tree, text: [u8]) {
   whole = whole_of(tree)
   var ids = List<PageId>(), place = plain.Place {}, seam = 0
   height = check_part(whole, tree.pool, edit ids)
-  expect Set.of(ids).size == ids.size and ids.size + tree.pool.unused_count() == tree.pool.size
+  expect Set.of(ids).size == ids.size and ids.size + tree.pool.free_count() == tree.pool.page_count
 
   texts = ids.map(id => copy tree.pool.page(id).text())
   expect height == 2 or tree.root.ruler.count >= 2

@@ -179,13 +179,13 @@ test "a keystroke that splits or merges real pages on one long line touches noth
   cursor = each(5, 125_000, tree.size())
   check_reach(edit tree, cursor, cursor, "y")
   tree.replace(cursor, cursor, "y".repeat(63))
-  page_count = tree.pool.size
+  page_count = tree.pool.page_count
   check_reach(edit tree, cursor, cursor, "\t")
-  expect cursor == 250_000 or tree.pool.size == page_count + 1
+  expect cursor == 250_000 or tree.pool.page_count == page_count + 1
 
   tree.replace(cursor, cursor + 64, [])
   check_reach(edit tree, cursor, cursor + 1, [])
-  expect tree.pool.size - tree.pool.unused_count() == page_count
+  expect tree.pool.page_count - tree.pool.free_count() == page_count
 }
 
 test "the tree stays shallow, however unevenly it's edited" {

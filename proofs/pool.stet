@@ -24,23 +24,23 @@ spec fn most_slabs(pages: Int) -> Int {
 }
 
 pub spec fn Pool.is_sound(self) -> Bool {
-  @size >= 0
-    and @spare >= 0
+  @page_count >= 0
+    and @pages_ahead >= 0
     and 0 <= @budget <= max_size
-    and @size + @spare <= @slabs.size * slab_pages
-    and @slabs.size <= min(most_slabs(@size + @spare), max_slabs)
-    and (@slabs.size == 0 or @slabs[@slabs.size - 1].marks.size + @spare <= slab_pages)
+    and @page_count + @pages_ahead <= @slabs.size * slab_pages
+    and @slabs.size <= min(most_slabs(@page_count + @pages_ahead), max_slabs)
+    and (@slabs.size == 0 or @slabs[@slabs.size - 1].marks.size + @pages_ahead <= slab_pages)
     and (every k in 0..@slabs.size {
       @slabs[k].marks.size <= slab_pages and @slabs[k].bytes.size == @slabs[k].marks.size * room
     })
-    and (every k in 0..@unused.size { @has_page(@unused[k]) })
-    and every k in 0..@unused.size {
-      every j in 0..k { @unused[j] != @unused[k] }
+    and (every k in 0..@free_ids.size { @has_page(@free_ids[k]) })
+    and every k in 0..@free_ids.size {
+      every j in 0..k { @free_ids[j] != @free_ids[k] }
     }
 }
 
 spec fn Pool.is_free(self, id: Int) -> Bool {
-  any k in 0..@unused.size { @unused[k] == id }
+  any k in 0..@free_ids.size { @free_ids[k] == id }
 }
 
 spec fn Pool.has_page(self, id: Int) -> Bool {
