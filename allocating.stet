@@ -1,4 +1,5 @@
-// Finds room for new pages, and takes back those that are released.
+// Finds room for new pages, and takes back those that are released. memory/rules.stet says how
+// much to reserve.
 part of pool
 
 // Some pages whose ids are next to each other. Its memory is reserved once, so that it needn't move
@@ -14,14 +15,6 @@ inline fn Slab.reserve(edit self, more_pages: Int) {
   @marks.reserve_exact(more_pages)
   @bytes.reserve_exact(more_pages * room)
 }
-
-// Their text just fits in 32 huge pages. The allocator keeps smaller blocks when they're freed, and
-// doesn't return them to the system. A jump divides its PageId by this in 32 bits, since with an
-// Int the compiler leaves out some of the versions for AVX-512.
-pub const slab_pages = 17_152
-
-// A page's room and its marks.
-const page_bytes = room + 192
 
 const max_slabs = max_pages / slab_pages
 
@@ -46,19 +39,8 @@ pub fn Pool.total_bytes(self) -> Int {
   (@page_count + @pages_ahead) * page_bytes
 }
 
-// Lets the pool reserve ahead, up to twice the pages that a text would fill. That goes by the text
-// and not by the pages that it's in, since those may be half empty.
-pub fn Pool.budget_for(edit self, text_size: Int) {
-  proved require @is_sound(), 0 <= text_size <= max_size
-
-  claim never panics
-  claim @has_replaced(old self, [], [])
-
-  @budget = 2 * text_size / @layout.page_size()
-}
-
 // Returns the range of ids of up to `most` pages that are together in a slab, and aren't in use.
-fn Pool.claim_run(edit self, most: Int) -> (Int, Int) {
+fn Pool.claim_run(edit self, most: Int, budget: Budget) -> (Int, Int) {
   proved require @is_sound(), 1 <= most <= 1 << 46
 
   claim never panics except [too_many_pages]
@@ -75,7 +57,7 @@ fn Pool.claim_run(edit self, most: Int) -> (Int, Int) {
   }
 
   last = @free_ids.pop() else {
-    if @pages_ahead == 0 { @add_slab(most) }
+    if @pages_ahead == 0 { @add_slab(most, budget) }
     count = min(most, @pages_ahead)
     first_new = @grow_by(count)
     return (first_new, first_new + count)
@@ -97,7 +79,7 @@ fn Pool.claim_run(edit self, most: Int) -> (Int, Int) {
 }
 
 // Starts a slab that has room for `wanted` pages, or is as long as a slab can be.
-fn Pool.add_slab(edit self, wanted: Int) {
+fn Pool.add_slab(edit self, wanted: Int, budget: Budget) {
   proved require @is_sound(), @pages_ahead == 0, wanted >= 1
 
   claim never panics except [too_many_pages]
@@ -107,10 +89,7 @@ fn Pool.add_slab(edit self, wanted: Int) {
 
   if @slabs.size == max_slabs { too_many_pages() }
   @slabs.push(Slab {})
-
-  // Even over its budget it grows by a sixteenth, so that few slabs are short.
-  ahead = max(@budget - @page_count, @page_count / 16)
-  @pages_ahead = min(max(wanted, ahead), slab_pages)
+  @pages_ahead = rules.new_slab_pages(@page_count, wanted, budget)
 }
 
 // Adds some of the pages that the last slab has reserved, and returns the id of the first.
@@ -127,7 +106,8 @@ fn Pool.grow_by(edit self, count: Int) -> Int {
   edit slab = @slabs[number]
   held = slab.marks.size
 
-  // A slab that's filled at once isn't reserved, so that it gets memory that's already zeroed.
+  // Reserving waits until now, since a slab that's filled at once gets memory that's already zeroed
+  // if it isn't reserved, and a plain copy of a pool has lost what was.
   if count < held + @pages_ahead { slab.reserve(@pages_ahead) }
 
   slab.marks.grow_by(count, Marks())

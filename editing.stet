@@ -12,16 +12,11 @@ pub fn Tree.replace(edit self, start: Int, end: Int, bytes: [u8]) {
   old_size = @size()
   if not @type_at_caret(start, end, bytes) { @replace_elsewhere(start, end, bytes) }
 
-  // Free pages are kept for later edits, since giving them back means holding what's left twice
-  // more while it's indexed again. Under a tenth of the text can afford that.
   prove @is_sound() and @has_made_edit(old self, start, end, bytes)
-  if 10 * @size() < old_size and @pool.total_bytes() - @size() > give_back_threshold {
+  if rules.should_give_back(old_size, @size(), @pool.total_bytes()) {
     self = Tree(@bytes(0, @size()), @pool.layout)
   }
 }
-
-// With the branches and the list of free pages, this is still under 1 MB.
-const give_back_threshold = 950_000
 
 pub spec fn Tree.has_made_edit(self, earlier: Tree, start: Int, end: Int, bytes: [u8]) -> Bool {
   0 <= start <= end <= earlier.text().size

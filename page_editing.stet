@@ -56,7 +56,14 @@ pub fn Pool.replace(edit self, id: PageId, start: Int, end: Int, added: [u8]) {
 }
 
 // Replaces a range of a page's text, and returns the pages that take its place.
-pub fn Pool.splice(edit self, page: PageRef, start: Int, end: Int, bytes: [u8]) -> List<Leaf> {
+pub fn Pool.splice(
+  edit self,
+  page: PageRef,
+  start: Int,
+  end: Int,
+  bytes: [u8],
+  budget: Budget,
+) -> List<Leaf> {
   proved require @is_sound(), @holds(page), 0 <= start <= end <= page.text.size
 
   claim never panics except [too_many_pages]
@@ -92,7 +99,7 @@ pub fn Pool.splice(edit self, page: PageRef, start: Int, end: Int, bytes: [u8]) 
   first = @leaf(id)
 
   spec shortened = self
-  rest = @add(text.from(cut))
+  rest = @add(text.from(cut), budget)
   proof {
     one_page(first.page, 1)
     cuts_join([first.page], pages_of(rest), whole, cut, whole.size)
@@ -114,7 +121,7 @@ pub fn Pool.merge(edit self, first: PageRef, second: PageRef) -> List<Leaf> {
   (end, text) = (@page(first.id).marks.size, copy @page(second.id).text())
   @release(second)
 
-  merged = @splice(first, end, end, text)
+  merged = @splice(first, end, end, text, no_budget)
   proof texts_join([first], [second])
 
   merged

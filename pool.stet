@@ -2,6 +2,7 @@
 // no memory between them and gets huge pages from the system, which makes a jump much quicker.
 part allocating, page_editing, prefetching, proofs/pool
 
+import ./memory/rules { Budget, no_budget, page_bytes, slab_pages }
 import ./page { Caret, Layout, Marks, Page, pages_have_room, room, usual_chunk_size }
 import ./pieces { Pieces }
 import ./proofs/chars { continues, copies_read_alike }
@@ -26,7 +27,6 @@ pub type Pool {
   pub readonly layout: Layout,
   pub readonly page_count: Int = 0,  // It counts those that are in use, and those that are free.
   pages_ahead: Int = 0,  // How many more the last slab has reserved. The others are full.
-  budget: Int = 0,  // How many it may have in all, if it reserves ahead.
   slabs: List<Slab> = [],
   free_ids: List<PageId> = [],  // The pages that were released, and can be used again.
 }
@@ -41,6 +41,8 @@ pub fn Pool.new(layout: Layout) -> Pool {
 }
 
 pub inline fn Pool.page(self, id: PageId) -> Page {
+  // This divides in 32 bits, since with an Int the compiler leaves out some of the versions for
+  // AVX-512.
   slab = @slabs[id / slab_pages]
   Page { marks: slab.marks[id % slab_pages], bytes: slab.bytes.chunk(id % slab_pages, room) }
 }
@@ -61,7 +63,7 @@ pub inline fn Pool.leaf(self, id: PageId) -> Leaf {
 
 // Cuts text between characters into new pages, which are full but for the last. Empty text makes
 // one empty page.
-pub fn Pool.add(edit self, text: Pieces) -> List<Leaf> {
+pub fn Pool.add(edit self, text: Pieces, budget: Budget) -> List<Leaf> {
   proved require @is_sound()
 
   claim never panics except [too_many_pages]
@@ -81,7 +83,7 @@ pub fn Pool.add(edit self, text: Pieces) -> List<Leaf> {
     }
 
     spec (earlier, done) = (self, pages_of(leaves))
-    @add_run(text, count, edit leaves)
+    @add_run(text, count, budget, edit leaves)
     proof {
       prove pages_of(leaves) == done + pages_of(leaves[done.size..]) + [] and done == done + [] + []
       replacing_part(old self, earlier, self, [], done, [], pages_of(leaves[done.size..]), [])
@@ -94,7 +96,7 @@ pub fn Pool.add(edit self, text: Pieces) -> List<Leaf> {
 }
 
 // Makes some more of a text's `count` pages, as many as the pool has next to each other.
-fn Pool.add_run(edit self, text: Pieces, count: Int, edit leaves: List<Leaf>) {
+fn Pool.add_run(edit self, text: Pieces, count: Int, budget: Budget, edit leaves: List<Leaf>) {
   proved require @is_sound(), leaves.size < count <= 1 << 46
 
   spec kept = (old leaves).size
@@ -106,7 +108,7 @@ fn Pool.add_run(edit self, text: Pieces, count: Int, edit leaves: List<Leaf>) {
   }
 
   done = leaves.size
-  (first, end) = @claim_run(count - done)
+  (first, end) = @claim_run(count - done, budget)
   edit slab = @slabs[first / slab_pages]
   from = first % slab_pages
   to = from + end - first

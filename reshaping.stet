@@ -10,12 +10,10 @@ fn Tree.splice(edit self, start: Int, end: Int, bytes: [u8]) {
   claim never panics except [too_many_pages, "deep recursion"]
   claim @is_sound() and @has_made_edit(old self, start, end, bytes)
 
-  // This leaves out the new bytes, since `splice_with_neighbors` may be holding a copy of them.
-  @pool.budget_for(@size())
-
+  budget = rules.edit_budget(@size(), @pool.layout)
   top = replace(edit @root, empty_node(proof_only(@root.height)))
   proof pages_are_below(:node(top))
-  row = spliced(:node(top), start, end, bytes, edit @pool)
+  row = spliced(:node(top), start, end, bytes, budget, edit @pool)
   @root = root_of(row, edit @pool)
   proof {
     edit_splits_none((old self).pages(), @pages(), start, end, bytes)
@@ -45,7 +43,14 @@ fn parts_of(leaves: [Leaf], layout: ProofOnly<Layout>) -> List<Part> {
 }
 
 // Replaces a range of a child's text, and returns the children that take its place.
-fn spliced(take child: Child, start: Int, end: Int, bytes: [u8], edit pool: Pool) -> List<Part> {
+fn spliced(
+  take child: Child,
+  start: Int,
+  end: Int,
+  bytes: [u8],
+  budget: Budget,
+  edit pool: Pool,
+) -> List<Part> {
   proved require pool.is_sound(),
     child.is_part(child.height(), pool.layout),
     pool.holds_all(child.pages())
@@ -60,7 +65,7 @@ fn spliced(take child: Child, start: Int, end: Int, bytes: [u8], edit pool: Pool
 
   layout = pool.layout
   if child is :page(leaf) {
-    leaves = pool.splice(leaf, start, end, bytes)
+    leaves = pool.splice(leaf, start, end, bytes, budget)
     return parts_of(leaves, proof_only(layout))
   }
 
@@ -85,6 +90,7 @@ fn spliced(take child: Child, start: Int, end: Int, bytes: [u8], edit pool: Pool
     end - first_start,
     last_start - first_start,
     bytes,
+    budget,
     edit pool,
   )
   spec (spliced_pool, now) = (pool, pages_in(head) + pages_in(tail))
@@ -120,6 +126,7 @@ fn spliced_ends(
   end: Int,
   last_start: Int,
   bytes: [u8],
+  budget: Budget,
   edit pool: Pool,
 ) -> (List<Part>, List<Part>) {
   proved require pool.is_sound(),
@@ -140,7 +147,7 @@ fn spliced_ends(
   spec all = touched
   head = touched.remove(0)
   tail = touched.pop() else {
-    only = spliced(head.child, start, end, bytes, edit pool)
+    only = spliced(head.child, start, end, bytes, budget, edit pool)
     return (only, [])
   }
 
@@ -157,13 +164,13 @@ fn spliced_ends(
   spec released = pool
   proof replacing_within(old pool, pool, first, between, [], last)
 
-  new_head = spliced(head.child, start, head.summary.size, bytes, edit pool)
+  new_head = spliced(head.child, start, head.summary.size, bytes, budget, edit pool)
   spec halfway = pool
   proof {
     replacing_front(old pool, released, pool, pages_in(all), first, pages_in(new_head), last)
   }
 
-  new_tail = spliced(tail.child, 0, end - last_start, [], edit pool)
+  new_tail = spliced(tail.child, 0, end - last_start, [], budget, edit pool)
   proof {
     replacing_part(
       old pool,
@@ -433,7 +440,9 @@ fn root_of(take row: List<Part>, edit pool: Pool) -> Box<Node> {
   layout = pool.layout
   spec given = pages_in(row)
   proof pool.replacing_nothing(given)
-  if row.is_empty() { row = parts_of(pool.add(Pieces {}), proof_only(layout)) }
+  if row.is_empty() {
+    row = parts_of(pool.add(Pieces {}, no_budget), proof_only(layout))
+  }
 
   spec whole = pages_in(row)
   prove has_recut(old pool, pool, given, whole)

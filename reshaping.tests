@@ -1,6 +1,6 @@
 // When a tree uses its pages again, and when it gives them back.
 import random
-import ./pool { slab_pages }
+import ./memory/rules { slab_pages }
 import ./test/plain
 import ./test/samples { Style }
 

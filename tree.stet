@@ -5,6 +5,7 @@
 // split between two pages, so each page can be read by itself.
 part editing, reshaping, walking, proofs/branches, proofs/goals, proofs/paths
 
+import ./memory/rules { Budget, no_budget }
 import ./page { Caret, Layout, Page, pages_have_room, room }
 import ./pieces { Pieces }
 import ./pool {
@@ -103,7 +104,7 @@ pub fn Tree.new(text: [u8], layout: Layout) -> Tree {
   claim result.is_sound() and result.text() == text and result.tab_width() == layout.tab_width
 
   var pool = Pool(layout)
-  leaves = pool.add(Pieces { middle: text })
+  leaves = pool.add(Pieces { middle: text }, no_budget)
   root = root_of(parts_of(leaves, proof_only(layout)), edit pool)
   proof cuts_split_none(pages_of(leaves), pages_under(root.children), text)
   Tree { pool, root }

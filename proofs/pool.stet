@@ -26,7 +26,6 @@ spec fn most_slabs(pages: Int) -> Int {
 pub spec fn Pool.is_sound(self) -> Bool {
   @page_count >= 0
     and @pages_ahead >= 0
-    and 0 <= @budget <= max_size
     and @page_count + @pages_ahead <= @slabs.size * slab_pages
     and @slabs.size <= min(most_slabs(@page_count + @pages_ahead), max_slabs)
     and (@slabs.size == 0 or @slabs[@slabs.size - 1].marks.size + @pages_ahead <= slab_pages)
