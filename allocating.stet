@@ -50,10 +50,13 @@ fn Pool.claim_run(edit self, most: Int, budget: Budget) -> (Int, Int) {
   claim every id in result.0..result.1 { not @is_free(id) and not (old self).is_used(id) }
   claim @keeps_others(old self, 0, 0)
 
-  // It only gives up when every page is in use, and they have nearly all the ids that fit in 32
-  // bits.
+  // It only gives up when every page is in use and the ids have run out. Apart from too few for
+  // another slab, each id that fits in 32 bits is then a page's, or was skipped by a short slab.
+  // Under one in fifty are skipped.
   claim before too_many_pages() {
-    (old @free_ids).is_empty() and old @page_count > 4_200_000_000
+    (old @free_ids).is_empty()
+      and old @page_count + (old self).skipped_ids() + slab_pages > 1 << 32
+      and (old self).skipped_ids() < (1 << 32) / 50
   }
 
   last = @free_ids.pop() else {
@@ -98,7 +101,7 @@ fn Pool.grow_by(edit self, count: Int) -> Int {
 
   claim never panics
   claim @is_sound() and @layout == old @layout and @free_ids == old @free_ids
-  claim @keeps_others(old self, 0, 0)
+  claim @page_count == old @page_count + count and @keeps_others(old self, 0, 0)
   claim result >= 0 and result / slab_pages == (result + count - 1) / slab_pages
   claim every id in result..result + count { @has_page(id) and not (old self).has_page(id) }
 

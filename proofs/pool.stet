@@ -23,10 +23,16 @@ spec fn most_slabs(pages: Int) -> Int {
   min(pages, min(2048 + pages / 128, 4300 + pages / slab_pages))
 }
 
+// How many of the slabs' ids have no page, and aren't reserved for one.
+spec fn Pool.skipped_ids(self) -> Int {
+  @slabs.sum(slab => slab_pages - slab.marks.size) - @pages_ahead
+}
+
 pub spec fn Pool.is_sound(self) -> Bool {
   @page_count >= 0
     and @pages_ahead >= 0
     and @page_count + @pages_ahead <= @slabs.size * slab_pages
+    and @page_count + @pages_ahead + @skipped_ids() == @slabs.size * slab_pages
     and @slabs.size <= min(most_slabs(@page_count + @pages_ahead), max_slabs)
     and (@slabs.size == 0 or @slabs[@slabs.size - 1].marks.size + @pages_ahead <= slab_pages)
     and (every k in 0..@slabs.size {
