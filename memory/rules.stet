@@ -51,15 +51,14 @@ pub fn new_slab_pages(page_count: Int, wanted: Int, budget: Budget) -> Int {
   min(max(wanted, ahead), slab_pages)
 }
 
-// With the branches and the list of free pages, this is still under 1 MB.
-const give_back_threshold = 950_000
+// An edit gives memory back if both of these hold. Otherwise the pages that it freed are kept for
+// later edits. They're apart so that a keystroke only has to ask the first.
 
-// Returns whether an edit should give memory back, if it left a pool of `pool_bytes`. Otherwise the
-// pages that it freed are kept for later edits.
-pub inline fn should_give_back(old_text_size: Int, text_size: Int, pool_bytes: Int) -> Bool {
-  proved require 0 <= text_size <= max_size, pool_bytes >= 0
+pub inline fn can_afford_giving_back(old_text_size: Int, text_size: Int) -> Bool {
+  10 * text_size < old_text_size
+}
 
-  claim never panics
-
-  10 * text_size < old_text_size and pool_bytes - text_size > give_back_threshold
+pub inline fn is_worth_giving_back(pool_bytes: Int, text_size: Int) -> Bool {
+  // With the branches and the list of free pages, this is still under 1 MB.
+  pool_bytes - text_size > 950_000
 }

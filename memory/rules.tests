@@ -12,9 +12,13 @@ test new_slab_pages {
   100_000, 1, Budget { pages: 200_000 } => slab_pages
 }
 
-test should_give_back {
-  10_000_000, 999_999, 11_000_000   => true
-  10_000_000, 1_000_000, 11_000_000 => false
-  900_000, 0, 950_001               => true
-  900_000, 0, 950_000               => false
+test can_afford_giving_back {
+  1000, 99  => true
+  1000, 100 => false
+  0, 0      => false
+}
+
+test is_worth_giving_back {
+  950_101, 100 => true
+  950_100, 100 => false
 }
