@@ -561,7 +561,7 @@ simd fn Child.part_at(self, offset: Int, layout: ProofOnly<Layout>) -> (Int, Int
   proved require self is not :page(_), @is_part(@height(), layout), 0 <= offset <= size_of(@pages())
 
   claim never panics
-  claim @branch(layout).has_byte_in(result.0, offset)
+  claim @outline(layout).has_byte_in(result.0, offset)
   claim result.1 == size_of(pages_under(@children()[..result.0]))
 
   proof @is_a_branch(layout)
@@ -571,7 +571,7 @@ simd fn Child.part_at(self, offset: Int, layout: ProofOnly<Layout>) -> (Int, Int
     :node(node) => start_at(node.ruler, offset, proof_only(layout.tab_width))
   }
 
-  proof @branch(layout).marks_are_summed(found.0, layout)
+  proof @outline(layout).marks_are_summed(found.0, layout)
   found
 }
 
@@ -602,7 +602,7 @@ simd fn Child.take_parts(edit self, kept: Int, layout: Layout) -> List<Part> {
   claim are_parts(result, @height() - 1, layout)
   claim @pages() == pages_under(lower[..kept]) and (old self).pages() == @pages() + pages_in(result)
 
-  spec branch = @branch(layout)
+  spec outline = @outline(layout)
   proof {
     @is_a_branch(layout)
     children_split(lower, kept)
@@ -614,7 +614,7 @@ simd fn Child.take_parts(edit self, kept: Int, layout: Layout) -> List<Part> {
     :page(_) => panic("a page isn't a branch")
     :shelf(shelf) => {
       for index in kept..shelf.ruler.count {
-        invariant branch.has_given(parts, kept, index)
+        invariant outline.has_given(parts, kept, index)
 
         parts.push(Part {
           summary: shelf.ruler.part(index, layout.tab_width),
@@ -626,7 +626,7 @@ simd fn Child.take_parts(edit self, kept: Int, layout: Layout) -> List<Part> {
     }
     :node(node) => {
       for index, child in take node.children.split_off(kept) {
-        invariant branch.has_given(parts, kept, kept + index)
+        invariant outline.has_given(parts, kept, kept + index)
 
         parts.push(Part { summary: node.ruler.part(kept + index, layout.tab_width), child })
       }
@@ -635,7 +635,7 @@ simd fn Child.take_parts(edit self, kept: Int, layout: Layout) -> List<Part> {
     }
   }
 
-  prove branch.has_given(parts, kept, lower.size)
+  prove outline.has_given(parts, kept, lower.size)
   prove @children() == lower[..kept] and children_of(parts) == lower[kept..]
   proof pages_are_below(self)
   parts

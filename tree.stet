@@ -198,7 +198,7 @@ simd fn Tree.find_cursor(self, offset: Int) -> Cursor {
     shelf.is_a_branch(@pool.layout)
     shelf.ruler.marks_are_ordered(@tab_width())
     marks_fit(shelf.ruler.row(@tab_width()))
-    @entering(shelf.branch(@pool.layout), :offset(offset), shelf_start)
+    @entering(shelf.outline(@pool.layout), :offset(offset), shelf_start)
   }
 
   // This enters the shelf in two steps, so that the page is fetched while its place is worked out.
@@ -208,7 +208,7 @@ simd fn Tree.find_cursor(self, offset: Int) -> Cursor {
   @pool.prefetch_up_to(leaf.id, offset - shelf_start.offset - shelf.ruler.offset(index))
   start = shelf.ruler.place_of(index, shelf_start, @pool.layout.tab_width)
   proof {
-    @entered(shelf.branch(@pool.layout), :offset(offset), shelf_start, index, start)
+    @entered(shelf.outline(@pool.layout), :offset(offset), shelf_start, index, start)
     prove shelf.children()[index].pages() == [leaf]
     @page_is_read(leaf, start.offset)
     Goal.offset(offset).is_local(@text(), start, leaf.text.size, 0, @tab_width())

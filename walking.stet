@@ -47,10 +47,10 @@ inline fn Tree.enter_node(self, node: Node, goal: Goal, edit start: Cursor) -> I
   claim @has_goal_in(pages_under(node.children[result].children()), goal, start)
   claim start.offset == old start.offset + size_of(pages_under(node.children[..result]))
 
-  proof @entering(node.branch(@pool.layout), goal, start)
+  proof @entering(node.outline(@pool.layout), goal, start)
   index = enter(node.ruler, goal, edit start, @pool.layout.tab_width)
   proof {
-    @entered(node.branch(@pool.layout), goal, old start, index, start)
+    @entered(node.outline(@pool.layout), goal, old start, index, start)
     pages_are_below(node.children[index])
   }
 
@@ -68,11 +68,11 @@ inline fn Tree.enter_shelf(self, shelf: Shelf, goal: Goal, edit start: Cursor) -
 
   proof {
     shelf.is_a_branch(@pool.layout)
-    @entering(shelf.branch(@pool.layout), goal, start)
+    @entering(shelf.outline(@pool.layout), goal, start)
   }
 
   index = enter(shelf.ruler, goal, edit start, @pool.layout.tab_width)
-  proof @entered(shelf.branch(@pool.layout), goal, old start, index, start)
+  proof @entered(shelf.outline(@pool.layout), goal, old start, index, start)
   index
 }
 

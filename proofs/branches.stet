@@ -109,29 +109,29 @@ spec fn height_of(row: [Part]) -> Int {
 }
 
 // A node or a shelf, apart from how it's stored.
-spec data Branch { row: Row, children: List<Child>, height: Int }
+spec data Outline { row: Row, children: List<Child>, height: Int }
 
-spec fn Node.branch(self, layout: Layout) -> Branch {
-  Branch { row: @ruler.row(layout.tab_width), children: @children, height: @height.levels }
+spec fn Node.outline(self, layout: Layout) -> Outline {
+  Outline { row: @ruler.row(layout.tab_width), children: @children, height: @height.levels }
 }
 
-spec fn Shelf.branch(self, layout: Layout) -> Branch {
-  Branch { row: @ruler.row(layout.tab_width), children: @children(), height: 1 }
+spec fn Shelf.outline(self, layout: Layout) -> Outline {
+  Outline { row: @ruler.row(layout.tab_width), children: @children(), height: 1 }
 }
 
-spec fn Child.branch(self, layout: Layout) -> Branch {
+spec fn Child.outline(self, layout: Layout) -> Outline {
   match self {
-    :page(_) => Branch {
+    :page(_) => Outline {
       row: Row { parts: [], tab_width: layout.tab_width },
       children: [],
       height: 0,
     }
-    :shelf(shelf) => shelf.branch(layout)
-    :node(node) => node.branch(layout)
+    :shelf(shelf) => shelf.outline(layout)
+    :node(node) => node.outline(layout)
   }
 }
 
-spec fn Branch.is_sound(self, layout: Layout) -> Bool {
+spec fn Outline.is_sound(self, layout: Layout) -> Bool {
   @row.tab_width == layout.tab_width
     and @row.is_possible()
     and @row.parts.size == @children.size
@@ -210,7 +210,7 @@ proof fn pages_are_below(branch: Child) {
 proof fn Shelf.is_a_branch(self, layout: Layout) {
   require @is_sound(layout)
 
-  claim @branch(layout).is_sound(layout) and pages_under(@children()) == @held()
+  claim @outline(layout).is_sound(layout) and pages_under(@children()) == @held()
 
   pages_as_children(@held(), @children())
 }
@@ -218,22 +218,22 @@ proof fn Shelf.is_a_branch(self, layout: Layout) {
 proof fn Child.is_a_branch(self, layout: Layout) {
   require @is_sound(layout), self is not :page(_)
 
-  spec branch = @branch(layout)
+  spec outline = @outline(layout)
 
-  claim branch.is_sound(layout)
-    and branch.children == @children()
-    and branch.height == @height() >= 1
+  claim outline.is_sound(layout)
+    and outline.children == @children()
+    and outline.height == @height() >= 1
   claim @pages() == pages_under(@children()) and (@pages().size > 0) == (@children().size > 0)
-  claim branch.row.total() == summed(@pages(), layout.tab_width)
+  claim outline.row.total() == summed(@pages(), layout.tab_width)
     and @children().size <= room_at(@height(), layout)
 
   pages_are_below(self)
   if self is :shelf(shelf) { shelf.is_a_branch(layout) }
-  branch.marks_are_summed(branch.children.size, layout)
+  outline.marks_are_summed(outline.children.size, layout)
 }
 
 // Each mark is the sum of the pages before it.
-proof fn Branch.marks_are_summed(self, index: Int, layout: Layout) {
+proof fn Outline.marks_are_summed(self, index: Int, layout: Layout) {
   require @is_sound(layout), 0 <= index <= @children.size
   decreases index
 
@@ -247,7 +247,7 @@ proof fn Branch.marks_are_summed(self, index: Int, layout: Layout) {
 }
 
 // Whether `parts` are the children from `start` up to `end`, with their summaries.
-spec fn Branch.has_given(self, parts: [Part], start: Int, end: Int) -> Bool {
+spec fn Outline.has_given(self, parts: [Part], start: Int, end: Int) -> Bool {
   0 <= start <= end <= min(@children.size, @row.parts.size)
     and parts.size == end - start
     and every k in 0..parts.size {
@@ -257,7 +257,7 @@ spec fn Branch.has_given(self, parts: [Part], start: Int, end: Int) -> Bool {
 }
 
 // Whether a child holds the byte at `offset`, or else is the last.
-spec fn Branch.has_byte_in(self, index: Int, offset: Int) -> Bool {
+spec fn Outline.has_byte_in(self, index: Int, offset: Int) -> Bool {
   0 <= index < @children.size
     and @row.up_to(index).size <= offset
     and (index == @children.size - 1 or offset < @row.up_to(index + 1).size)
@@ -266,8 +266,8 @@ spec fn Branch.has_byte_in(self, index: Int, offset: Int) -> Bool {
 // A range begins in the child that has its first byte, and ends in the one that has its last.
 proof fn Child.range_is_found(self, start: Int, end: Int, first: Int, last: Int, layout: Layout) {
   require self is not :page(_), @is_sound(layout), 0 <= start <= end <= size_of(@pages())
-  require @branch(layout).has_byte_in(first, start),
-    @branch(layout).has_byte_in(last, max(end - 1, start))
+  require @outline(layout).has_byte_in(first, start),
+    @outline(layout).has_byte_in(last, max(end - 1, start))
 
   spec lower = @children()
   spec base = size_of(pages_under(lower[..first]))
@@ -283,14 +283,14 @@ proof fn Child.range_is_found(self, start: Int, end: Int, first: Int, last: Int,
   claim base <= start <= base + size_of(lower[first].pages())
   claim end <= base + size_of(pages_under(lower[first..last + 1])) <= max_size
 
-  branch = @branch(layout)
+  outline = @outline(layout)
   @is_a_branch(layout)
-  if last < first { marks_rise(branch.row, last + 1, first, 0) }
-  marks_rise(branch.row, last + 1, lower.size, 0)
-  mark_steps(branch.row, first)
-  branch.marks_are_summed(first, layout)
-  branch.marks_are_summed(last, layout)
-  branch.marks_are_summed(last + 1, layout)
+  if last < first { marks_rise(outline.row, last + 1, first, 0) }
+  marks_rise(outline.row, last + 1, lower.size, 0)
+  mark_steps(outline.row, first)
+  outline.marks_are_summed(first, layout)
+  outline.marks_are_summed(last, layout)
+  outline.marks_are_summed(last + 1, layout)
   children_split(lower, last + 1)
   prove lower[..last + 1] == lower[..first] + lower[first..last + 1]
   prove lower[..last] == lower[..first] + lower[first..last]

@@ -114,53 +114,53 @@ proof fn Tree.starting(self, goal: Goal) {
   @root_is_scanned()
 }
 
-proof fn Tree.entering(self, branch: Branch, goal: Goal, start: Cursor) {
-  spec (pages, layout) = (pages_under(branch.children), @pool.layout)
+proof fn Tree.entering(self, outline: Outline, goal: Goal, start: Cursor) {
+  spec (pages, layout) = (pages_under(outline.children), @pool.layout)
 
-  require branch.is_sound(layout), @has_goal_in(pages, goal, start)
+  require outline.is_sound(layout), @has_goal_in(pages, goal, start)
 
-  claim goal.can_enter(branch.row, start)
+  claim goal.can_enter(outline.row, start)
 
-  @mark_is_scanned(branch, start.offset, branch.children.size)
+  @mark_is_scanned(outline, start.offset, outline.children.size)
   goal.is_local(@text(), start, size_of(pages), size_of(pages), layout.tab_width)
 }
 
-proof fn Tree.mark_is_scanned(self, branch: Branch, start: Int, index: Int) {
-  require branch.is_sound(@pool.layout), lie_at(pages_under(branch.children), @text(), start)
-  require 0 <= index <= branch.children.size
+proof fn Tree.mark_is_scanned(self, outline: Outline, start: Int, index: Int) {
+  require outline.is_sound(@pool.layout), lie_at(pages_under(outline.children), @text(), start)
+  require 0 <= index <= outline.children.size
 
-  spec passed = size_of(pages_under(branch.children[..index]))
+  spec passed = size_of(pages_under(outline.children[..index]))
 
-  claim passed <= size_of(pages_under(branch.children))
-  claim branch.row.up_to(index) == measured(@text(), start, start + passed, @pool.layout.tab_width)
+  claim passed <= size_of(pages_under(outline.children))
+  claim outline.row.up_to(index) == measured(@text(), start, start + passed, @pool.layout.tab_width)
 
-  (before, after) = (pages_under(branch.children[..index]), pages_under(branch.children[index..]))
-  branch.marks_are_summed(index, @pool.layout)
-  children_split(branch.children, index)
+  (before, after) = (pages_under(outline.children[..index]), pages_under(outline.children[index..]))
+  outline.marks_are_summed(index, @pool.layout)
+  children_split(outline.children, index)
   texts_join(before, after)
   middle_lies_at([], before, after, @text(), start)
   pages_are_scanned(before, @text(), start, @pool.layout.tab_width)
 }
 
-proof fn Tree.entered(self, branch: Branch, goal: Goal, start: Cursor, index: Int, next: Cursor) {
-  spec (pages, layout) = (pages_under(branch.children), @pool.layout)
+proof fn Tree.entered(self, outline: Outline, goal: Goal, start: Cursor, index: Int, next: Cursor) {
+  spec (pages, layout) = (pages_under(outline.children), @pool.layout)
 
-  require branch.is_sound(layout),
+  require outline.is_sound(layout),
     @has_goal_in(pages, goal, start),
-    goal.enters(branch.row, start, index, next)
+    goal.enters(outline.row, start, index, next)
 
-  spec lower = branch.children[index]
+  spec lower = outline.children[index]
 
-  claim lower.is_part(branch.height - 1, layout) and @has_goal_in(lower.pages(), goal, next)
-  claim next.offset == start.offset + size_of(pages_under(branch.children[..index]))
+  claim lower.is_part(outline.height - 1, layout) and @has_goal_in(lower.pages(), goal, next)
+  claim next.offset == start.offset + size_of(pages_under(outline.children[..index]))
 
   (before, after) =
-    (pages_under(branch.children[..index]), pages_under(branch.children[index + 1..]))
-  around_child(branch.children, index)
+    (pages_under(outline.children[..index]), pages_under(outline.children[index + 1..]))
+  around_child(outline.children, index)
   middle_lies_at(before, lower.pages(), after, @text(), start.offset)
   texts_join(before, lower.pages())
-  @mark_is_scanned(branch, start.offset, index)
-  @mark_is_scanned(branch, start.offset, index + 1)
+  @mark_is_scanned(outline, start.offset, index)
+  @mark_is_scanned(outline, start.offset, index + 1)
   goal.is_local(@text(), start, size_of(pages), size_of(before), layout.tab_width)
   goal.is_local(@text(), start, size_of(pages), size_of(before + lower.pages()), layout.tab_width)
 }

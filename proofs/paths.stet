@@ -118,7 +118,7 @@ proof fn Node.going_down(self, path: [Int], place: Among, page: PageRef, layout:
   inner = inner_place(@children, path, place.page)
   pages_are_below(lower)
   place.has_all(@children, path)
-  @branch(layout).marks_are_summed(@children.size, layout)
+  @outline(layout).marks_are_summed(@children.size, layout)
   place.sizes_add_up()
   place.with_page(page).sizes_add_up()
   inner.sizes_add_up()
@@ -152,7 +152,7 @@ proof fn Shelf.changing_page(self, path: [Int], place: Among, page: PageRef, lay
   @page_on_path(path, place)
   @is_a_branch(layout)
   place.has_all(@children(), path)
-  @branch(layout).marks_are_summed(@ruler.count, layout)
+  @outline(layout).marks_are_summed(@ruler.count, layout)
   prove @children()[..@ruler.count] == @children()
   place.sizes_add_up()
   place.with_page(page).sizes_add_up()
