@@ -74,7 +74,7 @@ simd fn Tree.type_at_caret(edit self, start: Int, end: Int, bytes: [u8]) -> Bool
   }
 
   @focus.place = proof_only(place.with_page(changed))
-  proof @focus.place.has_all(@root.children, @focus.path)
+  proof @focus.place.has_all(@root.children(), @focus.path)
   true
 }
 
@@ -94,18 +94,18 @@ simd fn Tree.focus_on(edit self, offset: Int) -> Cursor {
   var start = Cursor {}, path = @focus.path.take()
   path.clear()
   shelf = @trace_path(offset, edit start, edit path)
-  spec spot = spot_at(@root.children, path)
+  spec spot = spot_at(@root.children(), path)
   index = @enter_shelf(shelf, :offset(offset), edit start)
-  proof path_goes_on(@root.children, path, index)
+  proof path_goes_on(@root.children(), path, index)
   path.push(index)
 
-  spec (found, leaf) = (spot_at(@root.children, path), shelf.pages[index])
+  spec (found, leaf) = (spot_at(@root.children(), path), shelf.pages[index])
   spec place = Among { before: found.before, page: leaf, after: found.after }
   proof {
     texts_join(spot.before, pages_under(shelf.children()[..index]))
     one_page(leaf, 1)
     Goal.offset(offset).is_local(@text(), start, leaf.text.size, 0, @tab_width())
-    place.has_all(@root.children, path)
+    place.has_all(@root.children(), path)
     middle_lies_at([], place.before, [leaf] + place.after, @text(), 0)
     pages_are_scanned(place.before, @text(), 0, @tab_width())
   }
@@ -185,7 +185,7 @@ fn Tree.replace_in_focus(edit self, start: Int, end: Int, bytes: [u8], page_star
   spec changed = @pool.page_ref(id)
   proof editing_in_focus(old @pool, @pool, @focus.place, changed, start, end, bytes)
   set_summary(edit @root.value, @focus.path, @pool.leaf(id), layout, @focus.place)
-  proof @focus.place.with_page(changed).has_all(@root.children, @focus.path)
+  proof @focus.place.with_page(changed).has_all(@root.children(), @focus.path)
   true
 }
 

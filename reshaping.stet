@@ -13,12 +13,15 @@ fn Tree.splice(edit self, start: Int, end: Int, bytes: [u8]) {
   budget = rules.edit_budget(@size(), @pool.layout)
   top = replace(edit @root, empty_node(proof_only(@root.height)))
   proof pages_are_below(:node(top))
-  row = spliced(:node(top), start, end, bytes, budget, edit @pool)
+  row = spliced(:branch(:node(top)), start, end, bytes, budget, edit @pool)
   @root = root_of(row, edit @pool)
   proof {
     edit_splits_none((old self).pages(), @pages(), start, end, bytes)
   }
 }
+
+// One of a row of siblings, which are all pages or all branches.
+type Child = page(PageRef) | branch(Branch)
 
 // A child that's been taken out of its parent. Its summary comes with it, so that moving it doesn't
 // mean reading it.
@@ -64,24 +67,24 @@ fn spliced(
   claim are_parts(result, child.height(), pool.layout)
 
   layout = pool.layout
-  if child is :page(leaf) {
-    leaves = pool.splice(leaf, start, end, bytes, budget)
-    return parts_of(leaves, proof_only(layout))
+  var branch = match take child {
+    :page(leaf) => return parts_of(pool.splice(leaf, start, end, bytes, budget), proof_only(layout))
+    :branch(found) => found
   }
 
-  spec (whole, lower) = (child.pages(), child.children())
-  (first, first_start) = child.part_at(start, proof_only(layout))
-  (last, last_start) = child.part_at(max(end - 1, start), proof_only(layout))
-  proof child.range_is_found(start, end, first, last, layout)
-  after = child.take_parts(last + 1, layout)
-  touched = child.take_parts(first, layout)
+  spec (whole, lower) = (branch.pages(), branch.children())
+  (first, first_start) = branch.part_at(start, proof_only(layout))
+  (last, last_start) = branch.part_at(max(end - 1, start), proof_only(layout))
+  proof branch.range_is_found(start, end, first, last, layout)
+  after = branch.take_parts(last + 1, layout)
+  touched = branch.take_parts(first, layout)
 
   // The parts before the edit stay where they are, apart from one that it may merge with.
-  var row = child.take_parts(max(first - 1, 0), layout)
+  var row = branch.take_parts(max(first - 1, 0), layout)
   spec (left, was, right) = (pages_under(lower[..first]), pages_in(touched), pages_in(after))
   prove children_of(touched) == lower[first..last + 1] and children_of(after) == lower[last + 1..]
   prove children_of(touched[..touched.size - 1]) == lower[first..last]
-  prove whole == left + was + right and left == child.pages() + pages_in(row)
+  prove whole == left + was + right and left == branch.pages() + pages_in(row)
 
   // allow(deep-input): it only recurses to the level below, so the height bounds it.
   (head, tail) = spliced_ends(
@@ -98,7 +101,7 @@ fn spliced(
   proof {
     replacing_within(old pool, pool, left, was, now, right)
     edit_in_context(left, was, now, right, start - first_start, end - first_start, bytes)
-    prove left + now + right == child.pages() + loose + []
+    prove left + now + right == branch.pages() + loose + []
   }
 
   join_all(
@@ -107,15 +110,15 @@ fn spliced(
     tail,
     after,
     edit pool,
-    proof_only(Height { levels: child.height() - 1 }),
+    proof_only(Height { levels: branch.height() - 1 }),
   )
   proof {
-    replacing_part(old pool, spliced_pool, pool, whole, child.pages(), loose, pages_in(row), [])
-    recut_in_context(child.pages(), loose, pages_in(row), [])
-    pool.text_is_bounded(child.pages() + pages_in(row))
+    replacing_part(old pool, spliced_pool, pool, whole, branch.pages(), loose, pages_in(row), [])
+    recut_in_context(branch.pages(), loose, pages_in(row), [])
+    pool.text_is_bounded(branch.pages() + pages_in(row))
   }
 
-  refilled(child, row, layout)
+  refilled(branch, row, layout)
 }
 
 // Replaces a range that begins in the first of some siblings and ends in the last, which starts at
@@ -160,7 +163,7 @@ fn spliced_ends(
     texts_join(first + between, last)
   }
 
-  release_all(children_of_parts(touched), edit pool)
+  release_all(touched, edit pool)
   spec released = pool
   proof replacing_within(old pool, pool, first, between, [], last)
 
@@ -197,36 +200,46 @@ fn spliced_ends(
   (new_head, new_tail)
 }
 
-fn children_of_parts(take row: List<Part>) -> List<Child> {
-  claim never panics
-  claim result == children_of(row)
-
-  var children = List<Child>()
-  for part in take row { children.push(part.child) }
-  children
-}
-
-// Gives up all the pages below some children, without reading them.
-fn release_all(children: [Child], edit pool: Pool) {
-  proved require pool.is_sound(), pool.holds_all(pages_under(children))
-  proved require every k in 0..children.size { children[k].is_sound(pool.layout) }
+// Gives up all the pages below some parts, without reading them.
+fn release_all(row: [Part], edit pool: Pool) {
+  proved require pool.is_sound(), pool.holds_all(pages_in(row))
+  proved require every k in 0..row.size { row[k].child.is_sound(pool.layout) }
 
   claim never panics except ["deep recursion"]
-  claim pool.has_replaced(old pool, pages_under(children), [])
+  claim pool.has_replaced(old pool, pages_in(row), [])
 
-  for index, child in children {
-    invariant pool.has_replaced(old pool, pages_under(children), pages_under(children[index..]))
+  for index, part in row {
+    invariant pool.has_replaced(old pool, pages_in(row), pages_in(row[index..]))
 
-    spec (earlier, rest) = (pool, pages_under(children[index + 1..]))
-    proof around_child(children, index)
+    spec (earlier, rest) = (pool, pages_in(row[index + 1..]))
+    proof around_part(row, index)
 
-    match child {
+    match part.child {
       :page(leaf) => pool.release(leaf)
-      :shelf(shelf) => release_pages(shelf.pages[..shelf.ruler.count], edit pool)
-      :node(node) => release_all(node.children, edit pool)
+      :branch(branch) => release_branch(branch, edit pool)
     }
 
-    proof replacing_front(old pool, earlier, pool, pages_under(children), child.pages(), [], rest)
+    proof replacing_front(old pool, earlier, pool, pages_in(row), part.child.pages(), [], rest)
+  }
+}
+
+fn release_branch(branch: Branch, edit pool: Pool) {
+  proved require pool.is_sound(), pool.holds_all(branch.pages()), branch.is_sound(pool.layout)
+
+  claim never panics except ["deep recursion"]
+  claim pool.has_replaced(old pool, branch.pages(), [])
+
+  proof pages_are_below(branch)
+  match branch {
+    :shelf(shelf) => release_pages(shelf.pages[..shelf.ruler.count], edit pool)
+    :node(node) => for index, lower in node.branches {
+      invariant pool.has_replaced(old pool, branch.pages(), pages_under(node.children()[index..]))
+
+      spec (earlier, rest) = (pool, pages_under(node.children()[index + 1..]))
+      proof around_child(node.children(), index)
+      release_branch(lower, edit pool)
+      proof replacing_front(old pool, earlier, pool, branch.pages(), lower.pages(), [], rest)
+    }
   }
 }
 
@@ -326,11 +339,11 @@ fn fit_in_one(left: Part, right: Part, layout: Layout) -> Bool {
 
   claim never panics
 
-  if left.child is :page(_) {
-    return left.summary.size + right.summary.size <= layout.page_size()
+  if left.child is :branch(first) and right.child is :branch(second) {
+    return first.count() + second.count() <= first.fanout(layout)
   }
 
-  left.child.count() + right.child.count() <= left.child.fanout(layout)
+  left.summary.size + right.summary.size <= layout.page_size()
 }
 
 fn merged(take left: Child, take right: Child, edit pool: Pool) -> List<Part> {
@@ -344,30 +357,33 @@ fn merged(take left: Child, take right: Child, edit pool: Pool) -> List<Part> {
     and are_parts(result, left.height(), pool.layout)
 
   layout = pool.layout
-  if left is :page(first) and right is :page(second) {
-    return parts_of(pool.merge(first, second), proof_only(layout))
+
+  // The proofs know that siblings have one height. To say that in their type would take two copies
+  // of this file's code, one for rows of pages and one for rows of branches.
+  var (first, second) = match (take left, take right) {
+    (:page(a), :page(b)) => return parts_of(pool.merge(a, b), proof_only(layout))
+    (:branch(a), :branch(b)) => (a, b)
+    else => panic("siblings are all pages or all branches")
   }
 
-  var row = left.take_parts(left.count() - 1, layout)
-  more = right.take_parts(0, layout)
+  var row = first.take_parts(first.count() - 1, layout)
+  more = second.take_parts(0, layout)
   spec loose = pages_in(row) + pages_in(more)
 
-  join(edit row, more, edit pool, proof_only(Height { levels: left.height() - 1 }))
+  join(edit row, more, edit pool, proof_only(Height { levels: first.height() - 1 }))
   proof {
-    recutting_within(old pool, pool, left.pages(), loose, pages_in(row), [])
-    pool.text_is_bounded(left.pages() + pages_in(row))
+    recutting_within(old pool, pool, first.pages(), loose, pages_in(row), [])
+    pool.text_is_bounded(first.pages() + pages_in(row))
   }
 
-  refilled(left, row, layout)
+  refilled(first, row, layout)
 }
 
 // Adds parts to a branch. Returns it, unless it's empty, and new branches for those that don't fit.
-fn refilled(take branch: Child, take parts: List<Part>, layout: Layout) -> List<Part> {
+fn refilled(take branch: Branch, take parts: List<Part>, layout: Layout) -> List<Part> {
   spec height = (old branch).height()
   spec whole = (old branch).pages() + pages_in(old parts)
-  proved require branch is not :page(_),
-    branch.is_sound(layout),
-    are_parts(parts, height - 1, layout)
+  proved require branch.is_sound(layout), are_parts(parts, height - 1, layout)
   proved require size_of(whole) <= max_size
 
   claim never panics
@@ -375,21 +391,21 @@ fn refilled(take branch: Child, take parts: List<Part>, layout: Layout) -> List<
   claim 3 * result.size <= branch.children().size + parts.size + 2
 
   // A branch may grow a little past its first size, so that most pastes don't split it.
-  proof branch.is_a_branch(layout)
+  proof branch.is_outlined(layout)
   fanout = branch.fanout(layout)
   has_room = branch.count() + parts.size <= fanout + fanout / 8
   spec (all, first_count) = (parts, branch.children().size)
   prove all[0..] == all
   var row = List<Part>()
   for index, part in take parts {
-    invariant branch is not :page(_) and branch.is_sound(layout) and branch.height() == height
+    invariant branch.is_sound(layout) and branch.height() == height
     invariant are_parts(row, height, layout)
       and whole == pages_in(row) + branch.pages() + pages_in(all[index..])
     invariant not has_room or branch.children().size == first_count + index
     invariant 3 * row.size + branch.children().size <= first_count + index
 
     proof {
-      branch.is_a_branch(layout)
+      branch.is_outlined(layout)
       around_part(all, index)
     }
 
@@ -413,7 +429,7 @@ fn refilled(take branch: Child, take parts: List<Part>, layout: Layout) -> List<
     branch.push(part, layout)
   }
 
-  proof branch.is_a_branch(layout)
+  proof branch.is_outlined(layout)
   if branch.count() > 0 {
     last = part_for(branch, layout)
     proof {
@@ -434,8 +450,8 @@ fn root_of(take row: List<Part>, edit pool: Pool) -> Box<Node> {
     are_parts(row, height_of(row), pool.layout)
 
   claim never panics except [too_many_pages]
-  claim result.is_sound(pool.layout) and pages_under(result.children).size > 0
-  claim has_recut(old pool, pool, pages_in(row), pages_under(result.children))
+  claim result.is_sound(pool.layout) and pages_under(result.children()).size > 0
+  claim has_recut(old pool, pool, pages_in(row), pages_under(result.children()))
 
   layout = pool.layout
   spec given = pages_in(row)
@@ -451,7 +467,7 @@ fn root_of(take row: List<Part>, edit pool: Pool) -> Box<Node> {
     pool.text_is_bounded(whole)
   }
 
-  while row.size > 1 or row[0].child is not :node(_) {
+  while row.size > 1 or row[0].child is not :branch(:node(_)) {
     invariant row.size > 0 and pages_in(row) == whole and are_parts(row, height_of(row), layout)
 
     spec missing_levels = max(2 - height_of(row), 0)
@@ -465,42 +481,36 @@ fn root_of(take row: List<Part>, edit pool: Pool) -> Box<Node> {
 
   proof around_part(row, 0)
   var top = row.remove(0).child
-  while top is :node(node) and node.children is [:node(_)] {
-    invariant top is :node(_) and top.is_sound(layout) and top.pages() == whole
+  loop {
+    invariant top is :branch(:node(_)) and top.is_sound(layout) and top.pages() == whole
 
     spec levels = top.height()
 
     decreases levels
 
-    var only = top.take_parts(0, layout)
-    proof {
-      pages_are_below(top)
-      around_part(only, 0)
-    }
-
-    prove only[0].child == children_of(only)[0]
-    top = only.remove(0).child
+    :branch(:node(node)) = take top else panic("both loops stop at a node")
+    proof pages_are_below(:node(node))
+    if node.branches is not [:node(_)] { return node }
+    proof around_child(node.children(), 0)
+    var branches = take node.branches
+    top = :branch(branches.remove(0))
   }
-
-  proof pages_are_below(top)
-  :node(root) = take top else panic("both loops end at a node")
-  root
 }
 
 fn empty_node(height: ProofOnly<Height>) -> Box<Node> {
   claim never panics
-  claim result.children.size == 0 and result.height == height
+  claim result.branches.size == 0 and result.height == height
   claim every tab_width: TabWidth { result.ruler.is_sound(tab_width) }
   claim result.ruler.parts.size == 0
 
-  Box.of(Node { ruler: Ruler(), children: [], height })
+  Box.of(Node { ruler: Ruler(), branches: [], height })
 }
 
-fn empty_parent_of(child: Child, layout: ProofOnly<Layout>) -> Child {
+fn empty_parent_of(child: Child, layout: ProofOnly<Layout>) -> Branch {
   proved require child.is_sound(layout)
 
   claim never panics
-  claim result is not :page(_) and result.is_sound(layout) and result.height() == child.height() + 1
+  claim result.is_sound(layout) and result.height() == child.height() + 1
   claim result.children().size == 0 and result.pages().size == 0
 
   if child is not :page(_) {
@@ -514,7 +524,7 @@ fn empty_parent_of(child: Child, layout: ProofOnly<Layout>) -> Child {
 
 // Returns how many children a new branch gets. With very wide tabs a shelf gets fewer, so that its
 // columns still fit in 32 bits.
-fn Child.fanout(self, layout: Layout) -> Int {
+fn Branch.fanout(self, layout: Layout) -> Int {
   proved require @is_sound(layout)
 
   claim never panics
@@ -525,48 +535,45 @@ fn Child.fanout(self, layout: Layout) -> Int {
   min(layout.fanout, Int(i32.max_value()) / widest_page * 8 / 9)
 }
 
-inline fn Child.count(self) -> Int {
+inline fn Branch.count(self) -> Int {
   match self {
-    :page(_) => panic("a page isn't a branch")
     :shelf(shelf) => shelf.ruler.count
     :node(node) => node.ruler.count
   }
 }
 
-fn Child.summary(self, layout: Layout) -> Summary {
-  proved require self is not :page(_), @is_sound(layout)
+fn Branch.summary(self, layout: Layout) -> Summary {
+  proved require @is_sound(layout)
 
   claim never panics
   claim result.sums_up(summed(@pages(), layout.tab_width), layout.tab_width)
 
-  proof @is_a_branch(layout)
+  proof @is_outlined(layout)
   match self {
-    :page(_) => panic("a page isn't a branch")
     :shelf(shelf) => shelf.ruler.summary(layout.tab_width)
     :node(node) => node.ruler.summary(layout.tab_width)
   }
 }
 
-inline fn part_for(take branch: Child, layout: Layout) -> Part {
-  proved require branch is not :page(_), branch.is_part(branch.height(), layout)
+inline fn part_for(take branch: Branch, layout: Layout) -> Part {
+  proved require branch.is_part(branch.height(), layout)
 
   claim never panics
-  claim result.child == branch and result.is_sound(branch.height(), layout)
+  claim result.child == :branch(branch) and result.is_sound(branch.height(), layout)
 
-  Part { summary: branch.summary(layout), child: branch }
+  Part { summary: branch.summary(layout), child: :branch(branch) }
 }
 
 // Returns the index of the part that holds the byte at `offset`, and where that starts.
-simd fn Child.part_at(self, offset: Int, layout: ProofOnly<Layout>) -> (Int, Int) {
-  proved require self is not :page(_), @is_part(@height(), layout), 0 <= offset <= size_of(@pages())
+simd fn Branch.part_at(self, offset: Int, layout: ProofOnly<Layout>) -> (Int, Int) {
+  proved require @is_part(@height(), layout), 0 <= offset <= size_of(@pages())
 
   claim never panics
   claim @outline(layout).has_byte_in(result.0, offset)
   claim result.1 == size_of(pages_under(@children()[..result.0]))
 
-  proof @is_a_branch(layout)
+  proof @is_outlined(layout)
   found = match self {
-    :page(_) => panic("a page isn't a branch")
     :shelf(shelf) => start_at(shelf.ruler, offset, proof_only(layout.tab_width))
     :node(node) => start_at(node.ruler, offset, proof_only(layout.tab_width))
   }
@@ -592,26 +599,25 @@ inline fn start_at<T: Tally + Number>(
 }
 
 // Takes out the parts after the first `kept`.
-simd fn Child.take_parts(edit self, kept: Int, layout: Layout) -> List<Part> {
-  proved require self is not :page(_), @is_sound(layout), 0 <= kept <= @children().size
+simd fn Branch.take_parts(edit self, kept: Int, layout: Layout) -> List<Part> {
+  proved require @is_sound(layout), 0 <= kept <= @children().size
 
   spec lower = (old self).children()
   claim never panics
-  claim self is not :page(_) and @is_sound(layout) and @height() == (old self).height()
+  claim @is_sound(layout) and @height() == (old self).height()
   claim @children() == lower[..kept] and children_of(result) == lower[kept..]
   claim are_parts(result, @height() - 1, layout)
   claim @pages() == pages_under(lower[..kept]) and (old self).pages() == @pages() + pages_in(result)
 
   spec outline = @outline(layout)
   proof {
-    @is_a_branch(layout)
+    @is_outlined(layout)
     children_split(lower, kept)
   }
 
   var parts = List<Part>()
   parts.reserve(@count() - kept)
   match edit self {
-    :page(_) => panic("a page isn't a branch")
     :shelf(shelf) => {
       for index in kept..shelf.ruler.count {
         invariant outline.has_given(parts, kept, index)
@@ -625,10 +631,13 @@ simd fn Child.take_parts(edit self, kept: Int, layout: Layout) -> List<Part> {
       shelf.ruler.truncate(kept, proof_only(layout.tab_width))
     }
     :node(node) => {
-      for index, child in take node.children.split_off(kept) {
+      for index, branch in take node.branches.split_off(kept) {
         invariant outline.has_given(parts, kept, kept + index)
 
-        parts.push(Part { summary: node.ruler.part(kept + index, layout.tab_width), child })
+        parts.push(Part {
+          summary: node.ruler.part(kept + index, layout.tab_width),
+          child: :branch(branch),
+        })
       }
 
       node.ruler.truncate(kept, proof_only(layout.tab_width))
@@ -641,24 +650,24 @@ simd fn Child.take_parts(edit self, kept: Int, layout: Layout) -> List<Part> {
   parts
 }
 
-inline fn Child.push(edit self, take part: Part, layout: Layout) {
-  proved require self is not :page(_), @is_sound(layout), part.is_sound(@height() - 1, layout)
+// Adds a part from the level below. As in `merged`, it's the proofs that rule out any other.
+inline fn Branch.push(edit self, take part: Part, layout: Layout) {
+  proved require @is_sound(layout), part.is_sound(@height() - 1, layout)
   proved require @children().size < room_at(@height(), layout),
     size_of(@pages() + part.child.pages()) <= max_size
 
   claim never panics
-  claim self is not :page(_) and @is_sound(layout) and @height() == (old self).height()
+  claim @is_sound(layout) and @height() == (old self).height()
   claim @children() == (old self).children() + [part.child]
     and @pages() == (old self).pages() + part.child.pages()
 
   spec (lower, added) = (@children(), part.child)
   proof {
-    @is_a_branch(layout)
+    @is_outlined(layout)
     texts_join(@pages(), added.pages())
   }
 
   match edit self {
-    :page(_) => panic("a page isn't a branch")
     :shelf(shelf) => {
       :page(leaf) = part.child else panic("a shelf holds pages")
       proof {
@@ -672,7 +681,8 @@ inline fn Child.push(edit self, take part: Part, layout: Layout) {
     }
     :node(node) => {
       node.ruler.push(part.summary, layout.tab_width)
-      node.children.push(part.child)
+      :branch(branch) = take part.child else panic("a node holds branches")
+      node.branches.push(branch)
     }
   }
 

@@ -38,9 +38,10 @@ import ./scan {
 import ./summary { Cursor, Summary, TabWidth, max_column, max_size }
 import ./widths { continues_char, max_continuation }
 
-// A *branch* is a node or a shelf, and has a child for each part of its ruler.
-type Child = page(PageRef) | shelf(Box<Shelf>) | node(Box<Node>)
-type Node { ruler: Ruler<Int, Int, 64>, children: List<Child>, height: ProofOnly<Height> }
+// A branch has a child for each part of its ruler. A shelf's children are pages, and a node's are
+// other branches.
+type Branch = shelf(Box<Shelf>) | node(Box<Node>)
+type Node { ruler: Ruler<Int, Int, 64>, branches: List<Branch>, height: ProofOnly<Height> }
 
 // Most branches are just above the pages. Their numbers fit in 32 bits, which helps to keep them
 // all in the processor's cache.
@@ -53,7 +54,7 @@ pub type Tree {
   caret: Caret? = none,  // Where the last edit ended, if it was typed in the page that's in focus.
 }
 
-pub spec fn Tree.pages(self) -> List<PageRef> { pages_under(@root.children) }
+pub spec fn Tree.pages(self) -> List<PageRef> { pages_under(@root.children()) }
 
 // Whether the branches are sound, and the pool has the pages that they name.
 spec fn Tree.is_whole(self) -> Bool {
@@ -72,7 +73,7 @@ pub spec fn Tree.has_sound_pages(self) -> Bool { @is_whole() and split_no_char(@
 // Whether the focus leads to its page, and knows where that starts.
 spec fn Tree.is_focused(self) -> Bool {
   place = @focus.place
-  place.is_at(@root.children, @focus.path)
+  place.is_at(@root.children(), @focus.path)
     and place.page.id == @focus.id
     and @focus.start.is_after(Cursor {}, summed(place.before, @tab_width()), @tab_width())
     and @focus.start.is_in_range()
@@ -106,7 +107,7 @@ pub fn Tree.new(text: [u8], layout: Layout) -> Tree {
   var pool = Pool(layout)
   leaves = pool.add(Pieces { middle: text }, no_budget)
   root = root_of(parts_of(leaves, proof_only(layout)), edit pool)
-  proof cuts_split_none(pages_of(leaves), pages_under(root.children), text)
+  proof cuts_split_none(pages_of(leaves), pages_under(root.children()), text)
   Tree { pool, root }
 }
 
@@ -195,7 +196,7 @@ simd fn Tree.find_cursor(self, offset: Int) -> Cursor {
   var shelf_start = Cursor {}
   shelf = @descend(:offset(offset), edit shelf_start)
   proof {
-    shelf.is_a_branch(@pool.layout)
+    shelf.is_outlined(@pool.layout)
     shelf.ruler.marks_are_ordered(@tab_width())
     marks_fit(shelf.ruler.row(@tab_width()))
     @entering(shelf.outline(@pool.layout), :offset(offset), shelf_start)
@@ -249,7 +250,7 @@ inline fn Tree.newline_before(self, line: Int, reads_ahead: Bool) -> (Page, Int,
   index = @enter_shelf(shelf, :before_line(line), edit start)
   leaf = shelf.pages[index]
   proof {
-    shelf.is_a_branch(@pool.layout)
+    shelf.is_outlined(@pool.layout)
     marks_fit(shelf.ruler.row(@tab_width()))
     @page_is_read(leaf, start.offset)
     scan_goes_on(

@@ -25,34 +25,40 @@ fn Sizes.layout(self) -> Layout {
 
 const smallest = Layout { tab_width: 3, chunk_size: 12, page_chunks: 2, fanout: 3 }
 
-fn parts_in(branch: Child, layout: Layout) -> List<Part> {
+fn parts_in(branch: Branch, layout: Layout) -> List<Part> {
   var emptied = copy branch
   emptied.take_parts(0, layout)
 }
 
 fn whole_of(tree: Tree) -> Part {
-  Part { summary: tree.root.ruler.summary(tree.pool.layout.tab_width), child: :node(tree.root) }
+  Part {
+    summary: tree.root.ruler.summary(tree.pool.layout.tab_width),
+    child: :branch(:node(tree.root)),
+  }
 }
 
 // Checks a child and all below it, collects its pages, and returns its height.
 fn check_part(part: Part, pool: Pool, edit ids: List<PageId>) -> Int {
   layout = pool.layout
-  if part.child is :page(PageRef { id, .. }) {
-    expect part.summary == pool.leaf(id).summary
-    expect part.summary.size <= layout.page_size() + layout.slack()
-    ids.push(id)
-    return 0
+  branch = match part.child {
+    :page(PageRef { id, .. }) => {
+      expect part.summary == pool.leaf(id).summary
+      expect part.summary.size <= layout.page_size() + layout.slack()
+      ids.push(id)
+      return 0
+    }
+    :branch(found) => found
   }
 
-  expect part.summary == part.child.summary(layout)
-  parts = parts_in(part.child, layout)
+  expect part.summary == branch.summary(layout)
+  parts = parts_in(branch, layout)
   expect 1 <= parts.size <= layout.fanout + layout.fanout / 8
   for index in 1..parts.size {
     (left, right) = (parts[index - 1], parts[index])
-    if right.child is :page(_) {
-      expect left.summary.size + right.summary.size > layout.page_size()
+    if left.child is :branch(first) and right.child is :branch(second) {
+      expect first.count() + second.count() > layout.fanout
     } else {
-      expect left.child.count() + right.child.count() > layout.fanout
+      expect left.summary.size + right.summary.size > layout.page_size()
     }
   }
 

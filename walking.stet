@@ -39,19 +39,20 @@ inline fn enter<T: Tally + Number>(
 }
 
 inline fn Tree.enter_node(self, node: Node, goal: Goal, edit start: Cursor) -> Int {
-  proved require node.is_sound(@pool.layout), @has_goal_in(pages_under(node.children), goal, start)
+  proved require node.is_sound(@pool.layout),
+    @has_goal_in(pages_under(node.children()), goal, start)
 
   claim never panics
-  claim 0 <= result < node.children.size and node.children[result] is not :page(_)
-  claim node.children[result].is_part(node.height.levels - 1, @pool.layout)
-  claim @has_goal_in(pages_under(node.children[result].children()), goal, start)
-  claim start.offset == old start.offset + size_of(pages_under(node.children[..result]))
+  claim 0 <= result < node.branches.size
+  claim node.branches[result].is_part(node.height.levels - 1, @pool.layout)
+  claim @has_goal_in(pages_under(node.branches[result].children()), goal, start)
+  claim start.offset == old start.offset + size_of(pages_under(node.children()[..result]))
 
   proof @entering(node.outline(@pool.layout), goal, start)
   index = enter(node.ruler, goal, edit start, @pool.layout.tab_width)
   proof {
     @entered(node.outline(@pool.layout), goal, old start, index, start)
-    pages_are_below(node.children[index])
+    pages_are_below(node.branches[index])
   }
 
   index
@@ -67,7 +68,7 @@ inline fn Tree.enter_shelf(self, shelf: Shelf, goal: Goal, edit start: Cursor) -
   claim goal.allows(old start, Stretch {}, @tab_width()) and (old start).is_in_range()
 
   proof {
-    shelf.is_a_branch(@pool.layout)
+    shelf.is_outlined(@pool.layout)
     @entering(shelf.outline(@pool.layout), goal, start)
   }
 
@@ -88,20 +89,20 @@ inline fn Tree.descend(self, goal: Goal, edit start: Cursor) -> read Shelf {
   var node: read Node = @root.value
   loop {
     // The goal is in this node's part of the text, and `start` is where that begins.
-    invariant node.is_sound(@pool.layout) and @has_goal_in(pages_under(node.children), goal, start)
+    invariant node.is_sound(@pool.layout)
+      and @has_goal_in(pages_under(node.children()), goal, start)
 
     spec levels = node.height.levels
 
     decreases levels
 
-    match node.children[@enter_node(node, goal, edit start)] {
+    match node.branches[@enter_node(node, goal, edit start)] {
       :node(lower) => node = lower.value
       :shelf(shelf) => {
         // The search of its ruler will wait for memory, so these can be fetched meanwhile.
         for index in 0..64 by 16 { shelf.pages.prefetch(index) }
         return shelf.value
       }
-      :page(_) => panic("pages are on shelves")
     }
   }
 }
@@ -124,7 +125,7 @@ inline fn Tree.trace_path(
   proof @starting(:offset(offset))
   var node: read Node = @root.value
   loop {
-    invariant @is_traced(path, node.children, start)
+    invariant @is_traced(path, node.children(), start)
 
     spec levels = node.height.levels
 
@@ -132,15 +133,14 @@ inline fn Tree.trace_path(
 
     index = @enter_node(node, :offset(offset), edit start)
     proof if path.size > 0 {
-      path_goes_on(@root.children, path, index)
-      texts_join(spot_at(@root.children, path).before, pages_under(node.children[..index]))
+      path_goes_on(@root.children(), path, index)
+      texts_join(spot_at(@root.children(), path).before, pages_under(node.children()[..index]))
     }
 
     path.push(index)
-    match node.children[index] {
+    match node.branches[index] {
       :node(lower) => node = lower.value
       :shelf(shelf) => return shelf.value
-      :page(_) => panic("pages are on shelves")
     }
   }
 }
@@ -164,9 +164,9 @@ simd fn grow(
     == (old node).ruler.row(layout.tab_width).total().grown(growth)
 
   proof node.going_down(path, place, changed, layout)
-  spec (inner, earlier) = (inner_place(node.children, path, place.page), node.children[path[0]])
-  proof earlier.is_a_branch(layout)
-  match edit node.children[path[0]] {
+  spec (inner, earlier) = (inner_place(node.children(), path, place.page), node.branches[path[0]])
+  proof earlier.is_outlined(layout)
+  match edit node.branches[path[0]] {
     :node(lower) => grow(edit lower.value, path[1..], growth, changed, layout, proof_only(inner))
     :shelf(shelf) => {
       spec was = shelf.value
@@ -180,14 +180,13 @@ simd fn grow(
       prove shelf.pages[path[1]] == changed and shelf.is_sound(layout)
       proof shelf.changed_page(was, path[1..], inner, changed)
     }
-    :page(_) => panic("pages are on shelves")
   }
 
   proof {
-    coming_up((old node).children, node.children, path, place, changed)
-    node.children[path[0]].is_a_branch(layout)
-    inner.with_page(changed).has_all(node.children[path[0]].children(), path[1..])
-    sum_is_possible(node.children[path[0]].pages(), layout.tab_width)
+    coming_up((old node).children(), node.children(), path, place, changed)
+    node.branches[path[0]].is_outlined(layout)
+    inner.with_page(changed).has_all(node.branches[path[0]].children(), path[1..])
+    sum_is_possible(node.branches[path[0]].pages(), layout.tab_width)
   }
 
   node.ruler.grow(path[0], growth, proof_only(layout.tab_width))
@@ -207,10 +206,10 @@ simd fn set_summary(
   claim node.has_changed(old node, path, place.with_page(leaf.page), layout)
 
   proof node.going_down(path, place, leaf.page, layout)
-  spec inner = inner_place(node.children, path, place.page)
+  spec inner = inner_place(node.children(), path, place.page)
   tab_width = layout.tab_width
   var part = leaf.summary
-  match edit node.children[path[0]] {
+  match edit node.branches[path[0]] {
     :node(lower) => {
       set_summary(edit lower.value, path[1..], leaf, layout, proof_only(inner))
       part = lower.ruler.summary(tab_width)
@@ -224,13 +223,12 @@ simd fn set_summary(
       proof shelf.changed_page(was, path[1..], inner, leaf.page)
       part = shelf.ruler.summary(tab_width)
     }
-    :page(_) => panic("pages are on shelves")
   }
 
   proof {
-    coming_up((old node).children, node.children, path, place, leaf.page)
-    node.children[path[0]].is_a_branch(layout)
-    inner.with_page(leaf.page).has_all(node.children[path[0]].children(), path[1..])
+    coming_up((old node).children(), node.children(), path, place, leaf.page)
+    node.branches[path[0]].is_outlined(layout)
+    inner.with_page(leaf.page).has_all(node.branches[path[0]].children(), path[1..])
   }
 
   _ = node.ruler.set(path[0], part, tab_width)

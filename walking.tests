@@ -9,10 +9,10 @@ fn add_seams(part: Part, start: Int, offset: Int, layout: Layout, edit seams: Li
   end = start + part.summary.size
   if offset < start - 4 or offset > end + 4 { return }
   seams.extend([start, end])
-  if part.child is :page(_) { return }
+  :branch(branch) = part.child else return
 
   var at = start
-  for lower in parts_in(part.child, layout) {
+  for lower in parts_in(branch, layout) {
     add_seams(lower, at, offset, layout, edit seams)
     at += lower.summary.size
   }
@@ -26,7 +26,7 @@ fn Part.touches(self, start: Int, seams: [Int]) -> Bool {
 // left with no children, and a page with an id that the pool will panic at.
 fn pruned(part: Part, start: Int, seams: [Int], layout: Layout) -> Part {
   is_kept = part.touches(start, seams)
-  if part.child is :page(_) {
+  :branch(whole) = part.child else {
     return if is_kept {
       part
     } else {
@@ -34,7 +34,7 @@ fn pruned(part: Part, start: Int, seams: [Int], layout: Layout) -> Part {
     }
   }
 
-  var branch = copy part.child, at = start
+  var branch = copy whole, at = start
   parts = branch.take_parts(0, layout)
   if is_kept {
     for lower in parts {
@@ -43,23 +43,26 @@ fn pruned(part: Part, start: Int, seams: [Int], layout: Layout) -> Part {
     }
   }
 
-  Part { summary: part.summary, child: branch }
+  Part { summary: part.summary, child: :branch(branch) }
 }
 
 fn Tree.pruned_to(self, seams: [Int]) -> Tree {
-  :node(root) = pruned(whole_of(self), 0, seams, @pool.layout).child else panic("it's a node")
+  :branch(:node(root)) =
+    pruned(whole_of(self), 0, seams, @pool.layout).child else panic("it's a node")
   Tree { ..self, root }
 }
 
 // Describes each part that touches none of `seams`: a page by its bytes, and a branch by its ruler.
 fn add_contents(part: Part, start: Int, seams: [Int], pool: Pool, edit contents: Set<Text>) {
   is_wanted = not part.touches(start, seams)
-  if part.child is :page(PageRef { id, .. }) {
-    if is_wanted { contents.add("{id}: {codec.hex(pool.page(id).text())}") }
-    return
+  parts = match part.child {
+    :page(PageRef { id, .. }) => {
+      if is_wanted { contents.add("{id}: {codec.hex(pool.page(id).text())}") }
+      return
+    }
+    :branch(branch) => parts_in(branch, pool.layout)
   }
 
-  parts = parts_in(part.child, pool.layout)
   if is_wanted { contents.add("{parts.map(lower => lower.summary)}") }
   var at = start
   for lower in parts {

@@ -4,34 +4,48 @@ part of tree
 // A node's height, which only the proofs keep. A page's is 0, and a shelf's is 1.
 spec data Height { levels: Int }
 
-spec fn Child.height(self) -> Int {
+spec fn Branch.height(self) -> Int {
   match self {
-    :page(_) => 0
     :shelf(_) => 1
     :node(node) => node.height.levels
   }
+}
+
+spec fn Child.height(self) -> Int {
+  if self is :branch(branch) { branch.height() } else { 0 }
 }
 
 spec fn Shelf.held(self) -> List<PageRef> { @pages[..@ruler.count.clamp(0, 64)] }
 
 spec fn Shelf.children(self) -> List<Child> { @held().map(leaf => Child.page(leaf)) }
 
-spec fn Child.children(self) -> List<Child> {
+spec fn Node.children(self) -> List<Child> { @branches.map(lower => Child.branch(lower)) }
+
+spec fn Branch.children(self) -> List<Child> {
   match self {
-    :page(_) => []
     :shelf(shelf) => shelf.children()
-    :node(node) => node.children
+    :node(node) => node.children()
   }
 }
 
-// All the pages at or below a child, in order.
-spec fn Child.pages(self) -> List<PageRef> {
+spec fn Child.children(self) -> List<Child> {
+  if self is :branch(branch) { branch.children() } else { [] }
+}
+
+// All the pages below a branch, in order.
+spec fn Branch.pages(self) -> List<PageRef> {
   opaque
 
   match self {
-    :page(leaf) => [leaf]
     :shelf(shelf) => shelf.held()
-    :node(node) => node.children.flat_map(lower => lower.pages())
+    :node(node) => node.branches.flat_map(lower => lower.pages())
+  }
+}
+
+spec fn Child.pages(self) -> List<PageRef> {
+  match self {
+    :page(leaf) => [leaf]
+    :branch(branch) => branch.pages()
   }
 }
 
@@ -69,26 +83,36 @@ spec fn Node.is_sound(self, layout: Layout) -> Bool {
   decreases (max(@height.levels, 0), 0)
 
   @ruler.is_sound(layout.tab_width)
-    and @ruler.count == @children.size
+    and @ruler.count == @branches.size
     and @height.levels >= 2
-    and every k in 0..@children.size {
-      @children[k].height() == @height.levels - 1
-        and @children[k].is_sound(layout)
-        and @children[k].pages().size > 0
-        and @ruler.parts[k] == summed(@children[k].pages(), layout.tab_width)
+    and every k in 0..@branches.size {
+      @branches[k].height() == @height.levels - 1
+        and @branches[k].is_sound(layout)
+        and @branches[k].pages().size > 0
+        and @ruler.parts[k] == summed(@branches[k].pages(), layout.tab_width)
     }
 }
 
-// Whether each ruler at or below a child has its children's summaries, and its pages are all at
+// Whether each ruler at or below a branch has its children's summaries, and its pages are all at
 // one depth.
-spec fn Child.is_sound(self, layout: Layout) -> Bool {
+spec fn Branch.is_sound(self, layout: Layout) -> Bool {
   decreases (max(@height(), 0), 1)
 
   match self {
-    :page(leaf) => leaf.fits(layout)
     :shelf(shelf) => shelf.is_sound(layout)
     :node(node) => node.is_sound(layout)
   }
+}
+
+spec fn Child.is_sound(self, layout: Layout) -> Bool {
+  match self {
+    :page(leaf) => leaf.fits(layout)
+    :branch(branch) => branch.is_sound(layout)
+  }
+}
+
+spec fn Branch.is_part(self, height: Int, layout: Layout) -> Bool {
+  @height() == height and @is_sound(layout) and @pages().size > 0
 }
 
 spec fn Child.is_part(self, height: Int, layout: Layout) -> Bool {
@@ -112,20 +136,15 @@ spec fn height_of(row: [Part]) -> Int {
 spec data Outline { row: Row, children: List<Child>, height: Int }
 
 spec fn Node.outline(self, layout: Layout) -> Outline {
-  Outline { row: @ruler.row(layout.tab_width), children: @children, height: @height.levels }
+  Outline { row: @ruler.row(layout.tab_width), children: @children(), height: @height.levels }
 }
 
 spec fn Shelf.outline(self, layout: Layout) -> Outline {
   Outline { row: @ruler.row(layout.tab_width), children: @children(), height: 1 }
 }
 
-spec fn Child.outline(self, layout: Layout) -> Outline {
+spec fn Branch.outline(self, layout: Layout) -> Outline {
   match self {
-    :page(_) => Outline {
-      row: Row { parts: [], tab_width: layout.tab_width },
-      children: [],
-      height: 0,
-    }
     :shelf(shelf) => shelf.outline(layout)
     :node(node) => node.outline(layout)
   }
@@ -199,15 +218,29 @@ proof fn pages_as_children(pages: [PageRef], children: [Child]) {
   }
 }
 
-proof fn pages_are_below(branch: Child) {
-  require branch is not :page(_)
+proof fn branches_as_children(branches: [Branch], children: [Child]) {
+  require children.size == branches.size,
+    every k in 0..branches.size { children[k] == Child.branch(branches[k]) }
+  decreases branches.size
 
-  claim branch.pages() == pages_under(branch.children())
+  claim pages_under(children) == branches.flat_map(lower => lower.pages())
 
-  if branch is :shelf(shelf) { pages_as_children(shelf.held(), shelf.children()) }
+  if branches.size > 0 {
+    last = branches.size - 1
+    branches_as_children(branches[..last], children[..last])
+  }
 }
 
-proof fn Shelf.is_a_branch(self, layout: Layout) {
+proof fn pages_are_below(branch: Branch) {
+  claim branch.pages() == pages_under(branch.children())
+
+  match branch {
+    :shelf(shelf) => pages_as_children(shelf.held(), shelf.children())
+    :node(node) => branches_as_children(node.branches, node.children())
+  }
+}
+
+proof fn Shelf.is_outlined(self, layout: Layout) {
   require @is_sound(layout)
 
   claim @outline(layout).is_sound(layout) and pages_under(@children()) == @held()
@@ -215,8 +248,8 @@ proof fn Shelf.is_a_branch(self, layout: Layout) {
   pages_as_children(@held(), @children())
 }
 
-proof fn Child.is_a_branch(self, layout: Layout) {
-  require @is_sound(layout), self is not :page(_)
+proof fn Branch.is_outlined(self, layout: Layout) {
+  require @is_sound(layout)
 
   spec outline = @outline(layout)
 
@@ -228,7 +261,7 @@ proof fn Child.is_a_branch(self, layout: Layout) {
     and @children().size <= room_at(@height(), layout)
 
   pages_are_below(self)
-  if self is :shelf(shelf) { shelf.is_a_branch(layout) }
+  if self is :shelf(shelf) { shelf.is_outlined(layout) }
   outline.marks_are_summed(outline.children.size, layout)
 }
 
@@ -264,8 +297,8 @@ spec fn Outline.has_byte_in(self, index: Int, offset: Int) -> Bool {
 }
 
 // A range begins in the child that has its first byte, and ends in the one that has its last.
-proof fn Child.range_is_found(self, start: Int, end: Int, first: Int, last: Int, layout: Layout) {
-  require self is not :page(_), @is_sound(layout), 0 <= start <= end <= size_of(@pages())
+proof fn Branch.range_is_found(self, start: Int, end: Int, first: Int, last: Int, layout: Layout) {
+  require @is_sound(layout), 0 <= start <= end <= size_of(@pages())
   require @outline(layout).has_byte_in(first, start),
     @outline(layout).has_byte_in(last, max(end - 1, start))
 
@@ -284,7 +317,7 @@ proof fn Child.range_is_found(self, start: Int, end: Int, first: Int, last: Int,
   claim end <= base + size_of(pages_under(lower[first..last + 1])) <= max_size
 
   outline = @outline(layout)
-  @is_a_branch(layout)
+  @is_outlined(layout)
   if last < first { marks_rise(outline.row, last + 1, first, 0) }
   marks_rise(outline.row, last + 1, lower.size, 0)
   mark_steps(outline.row, first)

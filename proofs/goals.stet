@@ -101,7 +101,7 @@ proof fn Tree.root_is_scanned(self) {
   claim @root.ruler.size() == @text().size <= max_size
   claim @root.ruler.newlines() == line_at(@text(), @text().size) <= max_size
 
-  Child.node(@root).is_a_branch(@pool.layout)
+  Branch.node(@root).is_outlined(@pool.layout)
   pages_are_scanned(@pages(), @text(), 0, @pool.layout.tab_width)
   same_line(@text(), 0, @text().size)
 }
@@ -235,7 +235,7 @@ proof fn Tree.focus_is_read(self) {
   claim @pool.holds(place.page) and @pool.page_ref(@focus.id) == place.page
   claim @is_scanned(start, start.offset)
 
-  place.has_all(@root.children, @focus.path)
+  place.has_all(@root.children(), @focus.path)
   middle_lies_at([], place.before, [place.page] + place.after, @text(), 0)
   pages_are_scanned(place.before, @text(), 0, @tab_width())
   measured_is_scanned(@text(), start.offset, @tab_width())

@@ -59,7 +59,7 @@ proof fn spot_has_all(children: [Child], path: [Int]) {
   around_child(children, path[0])
   if path.size > 1 {
     spot_has_all(children[path[0]].children(), path[1..])
-    pages_are_below(children[path[0]])
+    if children[path[0]] is :branch(lower) { pages_are_below(lower) }
   }
 }
 
@@ -100,30 +100,30 @@ spec fn inner_place(children: [Child], path: [Int], page: PageRef) -> Among {
 
 proof fn Node.going_down(self, path: [Int], place: Among, page: PageRef, layout: Layout) {
   require @is_sound(layout),
-    place.is_at(@children, path),
+    place.is_at(@children(), path),
     size_of(place.with_page(page).all()) <= max_size
 
-  claim leads_down(@children, path) and path.size > 1 and @children[path[0]] is not :page(_)
-  claim @children[path[0]].is_part(@height.levels - 1, layout)
-  claim @ruler.parts[path[0]] == summed(@children[path[0]].pages(), layout.tab_width)
-  claim inner_place(@children, path, place.page).is_at(@children[path[0]].children(), path[1..])
-  claim @children[path[0]].pages() == inner_place(@children, path, place.page).all()
-  claim size_of(inner_place(@children, path, page).all()) - size_of(@children[path[0]].pages())
+  claim leads_down(@children(), path) and path.size > 1
+  claim @branches[path[0]].is_part(@height.levels - 1, layout)
+  claim @ruler.parts[path[0]] == summed(@branches[path[0]].pages(), layout.tab_width)
+  claim inner_place(@children(), path, place.page).is_at(@branches[path[0]].children(), path[1..])
+  claim @branches[path[0]].pages() == inner_place(@children(), path, place.page).all()
+  claim size_of(inner_place(@children(), path, page).all()) - size_of(@branches[path[0]].pages())
     == page.text.size - place.page.text.size
-  claim size_of(inner_place(@children, path, page).all())
+  claim size_of(inner_place(@children(), path, page).all())
     <= @ruler.size() + page.text.size - place.page.text.size
     <= max_size
 
-  lower = @children[path[0]]
-  inner = inner_place(@children, path, place.page)
+  lower = @branches[path[0]]
+  inner = inner_place(@children(), path, place.page)
   pages_are_below(lower)
-  place.has_all(@children, path)
-  @outline(layout).marks_are_summed(@children.size, layout)
+  place.has_all(@children(), path)
+  @outline(layout).marks_are_summed(@children().size, layout)
   place.sizes_add_up()
   place.with_page(page).sizes_add_up()
   inner.sizes_add_up()
-  texts_join(pages_under(@children[..path[0]]), inner.before)
-  texts_join(inner.after, pages_under(@children[path[0] + 1..]))
+  texts_join(pages_under(@children()[..path[0]]), inner.before)
+  texts_join(inner.after, pages_under(@children()[path[0] + 1..]))
 }
 
 proof fn coming_up(was: [Child], now: [Child], path: [Int], place: Among, page: PageRef) {
@@ -150,7 +150,7 @@ proof fn Shelf.changing_page(self, path: [Int], place: Among, page: PageRef, lay
   claim @ruler.can_hold(@ruler.size() + page.text.size - place.page.text.size, layout.tab_width)
 
   @page_on_path(path, place)
-  @is_a_branch(layout)
+  @is_outlined(layout)
   place.has_all(@children(), path)
   @outline(layout).marks_are_summed(@ruler.count, layout)
   prove @children()[..@ruler.count] == @children()
@@ -175,22 +175,22 @@ proof fn Among.sizes_add_up(self) {
 // Whether the page at the end of a path can be changed to another with the same id.
 spec fn Node.can_change(self, path: [Int], place: Among, page: PageRef, layout: Layout) -> Bool {
   @is_sound(layout)
-    and place.is_at(@children, path)
+    and place.is_at(@children(), path)
     and page.id == place.page.id
     and page.fits(layout)
     and size_of(place.with_page(page).all()) <= max_size
 }
 
 spec fn Node.has_changed(self, earlier: Node, path: [Int], place: Among, layout: Layout) -> Bool {
-  @is_sound(layout) and @height == earlier.height and place.is_at(@children, path)
+  @is_sound(layout) and @height == earlier.height and place.is_at(@children(), path)
 }
 
 // Whether a path leads to the branch that has these children, and that starts at `start`.
 spec fn Tree.is_traced(self, path: [Int], children: [Child], start: Cursor) -> Bool {
-  if path.size == 0 { return children == @root.children and start.offset == 0 }
-  leads_down(@root.children, path)
-    and spot_at(@root.children, path).child.children() == children
-    and size_of(spot_at(@root.children, path).before) == start.offset
+  if path.size == 0 { return children == @root.children() and start.offset == 0 }
+  leads_down(@root.children(), path)
+    and spot_at(@root.children(), path).child.children() == children
+    and size_of(spot_at(@root.children(), path).before) == start.offset
 }
 
 proof fn editing_in_focus(
