@@ -93,7 +93,7 @@ simd fn Tree.focus_on(edit self, offset: Int) -> Cursor {
 
   var start = Cursor {}, path = @focus.path.take()
   path.clear()
-  shelf = @trace_path(offset, edit start, edit path)
+  shelf = @trace(:offset(offset), edit start, edit path, notes_path: true)
   spec spot = spot_at(@root.children(), path)
   index = @enter_shelf(shelf, :offset(offset), edit start)
   proof path_goes_on(@root.children(), path, index)

@@ -85,62 +85,55 @@ inline fn Tree.descend(self, goal: Goal, edit start: Cursor) -> read Shelf {
   claim never panics
   claim result.is_sound(@pool.layout) and @has_goal_in(pages_under(result.children()), goal, start)
 
+  // This is inlined, so a jump pays nothing for the path.
+  var no_path = List<Int>()
+  @trace(goal, edit start, edit no_path, notes_path: false)
+}
+
+// Does the work of `descend`, and can note the child that it takes from each node.
+inline fn Tree.trace(
+  self,
+  goal: Goal,
+  edit start: Cursor,
+  edit path: List<Int>,
+  notes_path: Bool,
+) -> read Shelf {
+  from self
+  proved require @has_sound_pages(), @can_reach(goal), start == Cursor {}, path.size == 0
+
+  claim never panics
+  claim result.is_sound(@pool.layout) and @has_goal_in(pages_under(result.children()), goal, start)
+  claim if notes_path { @is_traced(path, result.children(), start) and path.size > 0 }
+
   proof @starting(goal)
   var node: read Node = @root.value
   loop {
     // The goal is in this node's part of the text, and `start` is where that begins.
     invariant node.is_sound(@pool.layout)
       and @has_goal_in(pages_under(node.children()), goal, start)
+    invariant if notes_path { @is_traced(path, node.children(), start) }
 
     spec levels = node.height.levels
 
     decreases levels
 
-    match node.branches[@enter_node(node, goal, edit start)] {
+    index = @enter_node(node, goal, edit start)
+    if notes_path {
+      proof if path.size > 0 {
+        path_goes_on(@root.children(), path, index)
+        texts_join(spot_at(@root.children(), path).before, pages_under(node.children()[..index]))
+      }
+
+      path.push(index)
+    }
+
+    match node.branches[index] {
       :node(lower) => node = lower.value
       :shelf(shelf) => {
         // The search of its ruler will wait for memory, so these can be fetched meanwhile.
-        for index in 0..64 by 16 { shelf.pages.prefetch(index) }
+        for first in 0..64 by 16 { shelf.pages.prefetch(first) }
         return shelf.value
       }
-    }
-  }
-}
-
-// Walks down to the shelf that has an offset as `descend` does, and notes the way there.
-inline fn Tree.trace_path(
-  self,
-  offset: Int,
-  edit start: Cursor,
-  edit path: List<Int>,
-) -> read Shelf {
-  from self
-  proved require @has_sound_pages(), 0 <= offset <= @text().size, start == Cursor {}, path.size == 0
-
-  claim never panics
-  claim result.is_sound(@pool.layout)
-    and @has_goal_in(pages_under(result.children()), :offset(offset), start)
-  claim @is_traced(path, result.children(), start) and path.size > 0
-
-  proof @starting(:offset(offset))
-  var node: read Node = @root.value
-  loop {
-    invariant @is_traced(path, node.children(), start)
-
-    spec levels = node.height.levels
-
-    decreases levels
-
-    index = @enter_node(node, :offset(offset), edit start)
-    proof if path.size > 0 {
-      path_goes_on(@root.children(), path, index)
-      texts_join(spot_at(@root.children(), path).before, pages_under(node.children()[..index]))
-    }
-
-    path.push(index)
-    match node.branches[index] {
-      :node(lower) => node = lower.value
-      :shelf(shelf) => return shelf.value
     }
   }
 }
