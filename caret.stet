@@ -246,6 +246,8 @@ simd fn summarize(bytes: [u8], start: Int, end: Int, tab_width: TabWidth) -> (Su
   (Chunk { bytes, start, end, is_regular }.summary(tab_width), is_regular)
 }
 
+// This keeps `Chunk.summary`, which is long, from being inlined in the code for a keystroke.
+// Without it, typing was 10 to 15% slower.
 simd fn summary_of(text: Chunk, tab_width: TabWidth) -> Summary {
   proved require text.is_sound()
 

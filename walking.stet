@@ -139,6 +139,10 @@ inline fn Tree.trace(
 }
 
 // Changes the size of the page at the end of a path, which is now `changed`.
+//
+// Most keystrokes change nothing else in a page's summary. `set_summary` would do for them too, but
+// it sums up each branch again, which made typing 9 to 14% slower. One walk that's told which job
+// to do took 2 to 3% more instructions for a keystroke, so the two are kept apart.
 simd fn grow(
   edit node: Node,
   path: [Int],
