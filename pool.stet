@@ -5,15 +5,12 @@ part allocating, page_editing, prefetching, proofs/pool
 import ./memory/rules { Budget, no_budget, page_bytes, slab_pages }
 import ./page { Caret, Layout, Marks, Page, pages_have_room, room, usual_chunk_size }
 import ./pieces { Pieces }
-import ./proofs/chars { continues, copies_read_alike }
-import ./proofs/pages {
-  cut_is_edit, cuts_join, is_clean_cut, is_cut_from, is_edit, is_recut, one_page, size_of, text_of,
-  texts_join,
-}
+import ./proofs/chars { copies_read_alike }
+import ./proofs/pages { cuts_join, is_cut_from, is_recut, one_page, size_of, texts_join }
 import ./proofs/stretch { Stretch, measured, measured_alike }
 import ./scan { edited }
 import ./summary { Cursor, Summary, max_size }
-import ./widths { block_size, is_continuation, max_continuation }
+import ./widths { block_size }
 
 pub type PageId = u32
 

@@ -6,29 +6,29 @@
 part editing, reshaping, walking, proofs/branches, proofs/goals, proofs/paths
 
 import ./memory/rules { Budget, no_budget }
-import ./page { Caret, Layout, Page, pages_have_room, room }
+import ./page { Caret, Layout, Page }
 import ./pieces { Pieces }
 import ./pool {
-  PageRef, Leaf, PageId, Pool, pages_are_bounded, pages_of, replacing_part, replacing_within,
+  Leaf, PageId, PageRef, Pool, pages_are_bounded, pages_of, replacing_part, replacing_within,
   too_many_pages,
 }
 import ./proofs/chars { are_copied, continues, copies_read_alike, read_alike }
 import ./proofs/jumps { before_return, is_by, jump_is_scanned, line_ends_once, line_starts_once }
 import ./proofs/pages {
-  cut_is_edit, edit_across, edit_in_context, edit_then_recut, is_edit, is_recut, one_page,
-  recut_in_context, recut_twice, size_of, sum_is_possible, summed, sums_join, text_of, texts_join,
+  edit_across, edit_in_context, is_edit, is_recut, one_page, recut_in_context, size_of,
+  sum_is_possible, summed, sums_join, text_of, texts_join,
 }
-import ./proofs/row { Row, mark_is_possible, mark_steps, marks_fit, marks_rise }
+import ./proofs/row { Row, mark_steps, marks_fit, marks_rise }
 import ./proofs/seams {
-  cuts_split_none, edit_between_chars, edit_in_page, edit_splits_none, joins_no_chars, lie_at,
-  middle_lies_at, pages_are_scanned, split_no_char, widened_edit,
+  cuts_split_none, edit_in_page, edit_splits_none, joins_no_chars, lie_at, middle_lies_at,
+  pages_are_scanned, split_no_char, widened_edit,
 }
 import ./proofs/steps {
   back_a_column, back_a_line, jump_in_place, no_stop_inside_char, position_is_valid,
 }
 import ./proofs/stretch {
-  Stretch, join_moves_in_turn, measured, measured_alike, measured_is_possible, measured_is_scanned,
-  measured_splits, same_line, widest,
+  Stretch, join_moves_in_turn, measured, measured_is_possible, measured_is_scanned, measured_splits,
+  same_line, widest,
 }
 import ./ruler { Ruler, Tally }
 import ./scan {

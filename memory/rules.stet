@@ -4,7 +4,7 @@
 // - A new index has no budget, so its slabs just hold its pages. Those are full, and each takes
 //   4,096 bytes for 3,840 of text. With the branches, that's well under a quarter more.
 // - Edits leave pages at least half full on average, since two neighbors that would fit in one are
-//   merged. So a growing text has at most about twice the pages that it would fill. A new slab
+//   merged. So a growing text has at most about twice the pages that it would fill. Reserving ahead
 //   takes the pool to that same number, or a sixteenth past what it has, whichever is more. Either
 //   is under two and a half times the text.
 // - Only the last slab has pages reserved ahead, and the longest slab is about 70 MB. Each is
