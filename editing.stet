@@ -12,7 +12,6 @@ pub fn Tree.replace(edit self, start: Int, end: Int, bytes: [u8]) {
   old_size = @size()
   if not @type_at_caret(start, end, bytes) { @replace_elsewhere(start, end, bytes) }
 
-  prove @is_sound() and @has_made_edit(old self, start, end, bytes)
   if rules.can_afford_giving_back(old_size, @size())
       and rules.is_worth_giving_back(@pool.total_bytes(), @size()) {
     self = Tree(@bytes(0, @size()), @pool.layout)

@@ -395,7 +395,6 @@ fn refilled(take branch: Branch, take parts: List<Part>, layout: Layout) -> List
   fanout = branch.fanout(layout)
   has_room = branch.count() + parts.size <= fanout + fanout / 8
   spec (all, first_count) = (parts, branch.children().size)
-  prove all[0..] == all
   var row = List<Part>()
   for index, part in take parts {
     invariant branch.is_sound(layout) and branch.height() == height
@@ -644,8 +643,6 @@ simd fn Branch.take_parts(edit self, kept: Int, layout: Layout) -> List<Part> {
     }
   }
 
-  prove outline.has_given(parts, kept, lower.size)
-  prove @children() == lower[..kept] and children_of(parts) == lower[kept..]
   proof pages_are_below(self)
   parts
 }
@@ -687,9 +684,4 @@ inline fn Branch.push(edit self, take part: Part, layout: Layout) {
   }
 
   prove @children() == lower + [added]
-  proof {
-    pages_are_below(self)
-    one_child(added)
-    children_join(lower, [added])
-  }
 }

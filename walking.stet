@@ -174,7 +174,6 @@ simd fn grow(
 
       shelf.ruler.grow(path[1], growth, proof_only(layout.tab_width))
       shelf.pages[path[1]].text = proof_only(changed.text)
-      prove shelf.pages[path[1]] == changed and shelf.is_sound(layout)
       proof shelf.changed_page(was, path[1..], inner, changed)
     }
   }
@@ -216,7 +215,6 @@ simd fn set_summary(
       proof was.changing_page(path[1..], inner, leaf.page, layout)
       _ = shelf.ruler.set(path[1], leaf.summary, tab_width)
       shelf.pages[path[1]].text = leaf.page.text
-      prove shelf.pages[path[1]] == leaf.page and shelf.is_sound(layout)
       proof shelf.changed_page(was, path[1..], inner, leaf.page)
       part = shelf.ruler.summary(tab_width)
     }

@@ -164,8 +164,6 @@ proof fn children_join(a: [Child], b: [Child]) {
   claim pages_under(a + b) == pages_under(a) + pages_under(b)
 }
 
-proof fn one_child(child: Child) { claim pages_under([child]) == child.pages() }
-
 proof fn children_split(children: [Child], cut: Int) {
   require 0 <= cut <= children.size
 
@@ -326,7 +324,6 @@ proof fn Branch.range_is_found(self, start: Int, end: Int, first: Int, last: Int
   outline.marks_are_summed(last + 1, layout)
   children_split(lower, last + 1)
   prove lower[..last + 1] == lower[..first] + lower[first..last + 1]
-  prove lower[..last] == lower[..first] + lower[first..last]
   children_join(lower[..first], lower[first..last + 1])
   children_join(lower[..first], lower[first..last])
   texts_join(pages_under(lower[..first]), pages_under(lower[first..last + 1]))
