@@ -82,7 +82,7 @@ All of this is proved for any bytes, any tab width from 1 to 65,535 and any edit
 - **The text's tree stays shallow, and its pages stay full enough** (walking.tests, tree.tests). Freed pages are used again or given back (reshaping.tests), and ordinary typing takes the quickest path (editing.tests).
 - **It's quick and right at full size.** test/full-size.sh takes four texts of 300 MB. In each it checks the cursor through about 500 runs of typing and backspacing, makes 10,000 edits, and then checks the whole text, and 100,000 jumps and about as many steps each way. It also steps over 300 MB of accents. It fails if keystrokes, jumps or steps average over 20 µs. test/growth.sh grows a log to 600 MB, and fails if any one edit takes over 50 ms. test/sitting.sh runs the sitting under "Speed", and compares its answers with recorded digests.
 - **It keeps to the bounds under "Memory".** test/memory.sh runs under real limits. It makes new indexes of sizes from 0 to 300 MB, and grows about 200 others by pieces of many sizes, at the end, the start or a cursor. It also makes about 400 deletions, and measures what each gives back.
-- **An undo costs no more than a copy.** test/undo.sh fails if `restore` takes much over twice as long as a copy, and test/memory.sh if it holds a third index or loses what was reserved.
+- **An undo costs about as much as a copy.** test/undo.sh fails if `restore` takes much over twice as long as a copy, and test/memory.sh if it holds a third index or loses what was reserved.
 - **Anchors stay quick.** test/anchors.sh places a million and checks where they end up. It fails if a kind of call averages over 100 µs, or if listing them all or deleting the text takes over 2 s. key_tree.tests shifts a tree that's cut off but for one path.
 - **scan.stet moves an anchor as "Anchors" says,** and copies are independent. test/anchoring.tests has cases that were worked out by hand, and compares random sessions with a plain list, some of them with undo and redo.
 - **scan.stet means what "How it counts" says.** The tests compare the package with answers that were worked out by hand, and with a second plain scan (test/plain.stet) that goes a character at a time. They use broken UTF-8, random edits and long runs of typing, on tiny chunks and on real ones.
